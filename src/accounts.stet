@@ -1,0 +1,22 @@
+// Logging in and out. Nobody signs up by themselves.
+import server/http { Anyone, NoLimit, Request, Response }
+import server/members
+import server/verbs { Verbs }
+import ./access { Employee }
+import ./state { database }
+
+pub fn add_routes(edit router: http.Router<Text>) {
+  router.write("POST /logout", log_out)
+
+  // These hash a password, so they get a longer time limit.
+  router.with(members.slow, group => { group.write("POST /login", log_in) })
+}
+
+// server/members limits this itself.
+fn log_in(_: Anyone<NoLimit>, request: Request) -> Response {
+  members.log_in_by_name(request, database)
+}
+
+fn log_out(caller: Employee, request: Request) -> Response {
+  members.log_out(request, caller, database)
+}

@@ -1,0 +1,29 @@
+import json
+import server/scenarios { anonymous, kill, start }
+import ./samples { usual_law }
+import ./scenes { log_in, with_server }
+
+with scenarios
+
+test "the administrator's rules are kept through a crash" {
+  with_server(() => {
+    (admin, rules) = (log_in("admin"), json.encode(usual_law()))
+    expect admin.get("/rules").status() == 404
+    expect anonymous().put("/rules", rules).status() == 401
+    expect admin.put("/rules", rules).status() == 200
+
+    kill()
+    start([])
+    expect admin.get("/rules").body == rules
+  })
+}
+
+test "rules that make no sense are refused" {
+  with_server(() => {
+    (admin, rules) = (log_in("admin"), json.encode(usual_law()))
+    expect admin.put("/rules", rules.replace("London", "Atlantis")).text_at("field") == "time_zone"
+    expect admin.put("/rules", rules.replace("660", "0")).text_at("field") == "min_rest_minutes"
+    expect admin.put("/rules", `{"time_zone":"UTC"}`).status() == 400
+    expect admin.get("/rules").status() == 404
+  })
+}
