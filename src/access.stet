@@ -1,6 +1,7 @@
 // Who may do what. A route's first parameter names the least role that may call it, and each role
 // includes those below it.
 import server/http
+import server/verbs
 
 pub table Role  | rank: Int {
   driver        | 0
@@ -9,4 +10,5 @@ pub table Role  | rank: Int {
 }
 
 pub type Employee = http.SignedIn<Text>
+pub type Scheduler = verbs.HasRole<Text, 1>
 pub type Administrator = http.Staff<Text>  // main sets `staff_role` to the administrator's rank.

@@ -3,24 +3,49 @@ import server/saved_state { Tx }
 import server/store
 import ./access { Role }
 import ./law { Law }
+import ./seniority { Driver, Ranked }
 
 // The key of the only row in a table that holds a setting.
 pub const current = "current"
 
-pub type State { pub law: store.Table<Text, Law> = store.Table() }
+pub data DriverIndexes { badge: store.Index<Int> }
+
+pub DriverIndexes is store.Indexes<Text, Driver> {
+  fn add_keys(edit self, _id: Text, driver: Driver) { @badge.add_unique(driver.badge) }
+}
+
+pub type State {
+  pub law: store.Table<Text, Law> = store.Table(),
+  // by account
+  pub drivers: store.Table<Text, Driver, store.InMemory, DriverIndexes> = store.Table(),
+}
+
 pub State is store.Tables
 
 pub const database = saved_state.Database<State>.new()
+
+pub fn State.drivers_by_seniority(self) -> List<Ranked> {
+  seniority.in_order(@drivers.all().map(row => Ranked { id: row.key(), driver: row.value() }))
+}
 
 pub State is saved_state.Stored {
   keeps_members = true
 
   // This runs after every change, whichever route made it. If a rule is broken, nothing is saved.
   fn rules(before: State, after: State, edit tx: Tx) {
-    State { law } = after  // A new table won't compile until it's listed here.
+    State { law, drivers } = after  // A new table won't compile until it's listed here.
 
-    is_administered =
-      tx.role >= Role.administrator.rank or law.all_changes(before.law, (_, _, _) => false)
-    tx.guard_rule("only the administrator changes the settings", is_administered)
+    keeps_settings = law.all_changes(before.law, (_, _, _) => false)
+      and drivers.all_changes(before.drivers, (_, _, _) => false)
+    tx.guard_rule(
+      "only the administrator changes the settings and seniority",
+      tx.role >= Role.administrator.rank or keeps_settings,
+    )
+
+    tx.guard_rule(
+      "there are at most 10,000 drivers",
+      drivers.size() <= 10_000,
+      message: "There can be at most 10,000 drivers.",
+    )
   }
 }
