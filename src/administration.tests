@@ -1,6 +1,6 @@
 import json
 import server/scenarios { anonymous, kill, start }
-import ./samples { usual_law }
+import ./samples { usual_law, usual_network_json }
 import ./scenes { log_in, with_server }
 
 with scenarios
@@ -25,5 +25,18 @@ test "rules that make no sense are refused" {
     expect admin.put("/rules", rules.replace("660", "0")).text_at("field") == "min_rest_minutes"
     expect admin.put("/rules", `{"time_zone":"UTC"}`).status() == 400
     expect admin.get("/rules").status() == 404
+  })
+}
+
+test "travel times are kept only if they lead from one relief point to another" {
+  with_server(() => {
+    admin = log_in("admin")
+    expect admin.put("/relief-points", usual_network_json).status() == 204
+    for times in [`{"markte":5}`, `{"depot":5}`, `{"market":-1}`] {
+      body = `{"relief_points":{"market":{},"depot":` + times + "}}"
+      expect admin.put("/relief-points", body).status() == 400
+    }
+
+    expect admin.get("/relief-points").body == usual_network_json
   })
 }

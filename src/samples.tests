@@ -1,5 +1,7 @@
 // Values that several files' tests share.
+import json
 import ./law { BreakTotal, Law }
+import ./network { Network }
 
 pub fn usual_law() -> Law {
   Law {
@@ -12,4 +14,12 @@ pub fn usual_law() -> Law {
     max_duty_minutes: 780,
     min_rest_minutes: 660,
   }
+}
+
+// The pier can be left, but nobody has said how to reach it.
+pub const usual_network_json =
+  `{"relief_points":{"depot":{"market":10},"market":{"depot":20},"pier":{"market":40}}}`
+
+pub fn usual_network() -> Network {
+  json.try_decode<Network>(usual_network_json) else panic("that's a network")
 }

@@ -3,6 +3,7 @@ import server/saved_state { Tx }
 import server/store
 import ./access { Role }
 import ./law { Law }
+import ./network { Network }
 import ./seniority { Driver, Ranked }
 
 // The key of the only row in a table that holds a setting.
@@ -16,6 +17,7 @@ pub DriverIndexes is store.Indexes<Text, Driver> {
 
 pub type State {
   pub law: store.Table<Text, Law> = store.Table(),
+  pub network: store.Table<Text, Frozen<Network>> = store.Table(),
   // by account
   pub drivers: store.Table<Text, Driver, store.InMemory, DriverIndexes> = store.Table(),
 }
@@ -33,9 +35,10 @@ pub State is saved_state.Stored {
 
   // This runs after every change, whichever route made it. If a rule is broken, nothing is saved.
   fn rules(before: State, after: State, edit tx: Tx) {
-    State { law, drivers } = after  // A new table won't compile until it's listed here.
+    State { law, network, drivers } = after  // A new table won't compile until it's listed here.
 
     keeps_settings = law.all_changes(before.law, (_, _, _) => false)
+      and network.all_changes(before.network, (_, _, _) => false)
       and drivers.all_changes(before.drivers, (_, _, _) => false)
     tx.guard_rule(
       "only the administrator changes the settings and seniority",
