@@ -12,11 +12,13 @@ import server/saved_state
 import ./access { Role }
 import ./accounts
 import ./administration
+import ./block_routes
 import ./state { database }
 
 fn add_routes(edit router: http.Router<Text>) {
   accounts.add_routes(edit router)
   administration.add_routes(edit router)
+  block_routes.add_routes(edit router)
   router.health("/healthz", () => true)
 }
 

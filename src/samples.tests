@@ -1,5 +1,7 @@
 // Values that several files' tests share.
 import json
+import ./blocks { Trip }
+import ./calendar { ClockTime }
 import ./law { BreakTotal, Law }
 import ./network { Network }
 
@@ -22,4 +24,12 @@ pub const usual_network_json =
 
 pub fn usual_network() -> Network {
   json.try_decode<Network>(usual_network_json) else panic("that's a network")
+}
+
+pub fn clock(text: Str) -> ClockTime { ClockTime.read(text) else panic("that isn't a time") }
+
+// Reads a trip such as "a depot 08:00 market 09:00".
+pub fn trip(line: Str) -> Trip {
+  [id, from, departs, to, arrives] = line.words().list() else panic("that isn't a trip")
+  Trip { id, from, departs: clock(departs), to, arrives: clock(arrives) }
 }

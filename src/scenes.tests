@@ -1,7 +1,9 @@
 // Steps for the tests that run the real server on a simulated network, disk and clock.
 import json
-import server/scenarios { TestClient, anonymous, as_user }
+import server/scenarios { Reply, TestClient, anonymous, as_user }
+import ./blocks { Trip }
 import ./main
+import ./samples { usual_law, usual_network_json }
 
 pub fn with_server(scene: fn()) {
   scenarios.run(main.main, settings: ["ADMIN_NAME=admin", "ADMIN_PASSWORD=admin password"], scene)
@@ -28,4 +30,22 @@ pub fn appoint(admin: TestClient, name: Str) -> Person {
 pub fn hire(admin: TestClient, name: Str, badge: Int, serving_since: Str) -> Person {
   body = account(name).put("badge", badge).put("serving_since", serving_since).finish()
   Person { id: admin.post("/drivers", body).text_at("id"), client: log_in(name) }
+}
+
+pub data Depot { admin: TestClient, scheduler: TestClient }
+
+// Supplies the usual rules and relief points, and adds a scheduler.
+pub fn open_depot() -> Depot {
+  admin = log_in("admin")
+  expect admin.put("/rules", json.encode(usual_law())).status() == 200
+  expect admin.put("/relief-points", usual_network_json).status() == 204
+  Depot { admin, scheduler: appoint(admin, "sam").client }
+}
+
+pub fn block_json(trips: List<Trip>) -> Text { json.object().put("trips", trips).finish() }
+
+// The codes of a rejection's reasons, with spaces between them.
+pub fn codes(reply: Reply) -> Text {
+  expect reply.status() == 422
+  List.filled_by(reply.int_at("reasons.size"), at => reply.text_at("reasons.{at}.code")).join(" ")
 }

@@ -1,0 +1,65 @@
+// The routes by which schedulers load blocks.
+import error
+import json { Json }
+import server/http { Request, Response }
+import server/verbs { Verbs }
+import ./access { Scheduler }
+import ./blocks { Block, Trip, Trips }
+import ./calendar { ServiceDate }
+import ./network { Name }
+import ./reasons { Reason, reject }
+import ./state { State, database }
+
+pub fn add_routes(edit router: http.Router<Text>) {
+  router.read("GET /days/:date/blocks", list)
+  router.read("GET /days/:date/blocks/:name", show)
+  router.write("PUT /days/:date/blocks/:name", load)
+  router.write("DELETE /days/:date/blocks/:name", delete)
+}
+
+data Blocks is Json { blocks: List<BlockView> }
+data BlockView is Json { name: Text, trips: List<Trip> }
+
+fn view(name: Str, block: Block) -> BlockView { BlockView { name, trips: block.trips } }
+
+fn list(_: Scheduler, request: Request, date: ServiceDate) -> Blocks {
+  database.read(request, state => {
+    Blocks { blocks: state.blocks.all().under(date).map(row => view(row.key().1, row.value())) }
+  })
+}
+
+fn show(_: Scheduler, date: ServiceDate, name: Name) -> BlockView {
+  view(name, error.found(database.state().blocks.get((date, name))))
+}
+
+data NewBlock is Json { trips: Trips }
+
+fn load(by: Scheduler, request: Request, date: ServiceDate, name: Name, new: NewBlock) -> Response {
+  database.write(request, by.caller, (state, _) => {
+    save(edit state, date, name, Block { trips: new.trips })
+  })
+}
+
+fn save(edit state: State, date: ServiceDate, name: Name, block: Block) -> Response {
+  problems =
+    block.problems(state.current_network()) + trips_on_other_buses(state, date, name, block)
+  if not problems.is_empty() { return reject("the block can't be worked", problems) }
+  state.blocks.put((date, name), block)
+  http.json_of(200, view(name, block))
+}
+
+fn trips_on_other_buses(state: State, date: ServiceDate, name: Str, block: Block) -> List<Reason> {
+  block.trips.filter_map(trip => {
+    ((_, other), _) = try state.blocks.find(it => it.trip, (date, trip.id))
+    if other == name { return none }
+    Reason { code: :repeated_trip, message: "trip {trip.id} is already in block {other}" }
+  })
+}
+
+fn delete(by: Scheduler, request: Request, date: ServiceDate, name: Name) -> Response {
+  database.write(request, by.caller, (state, _) => {
+    _ = error.found(state.blocks.get((date, name)))
+    state.blocks.remove((date, name))
+    http.empty(204)
+  })
+}

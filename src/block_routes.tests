@@ -1,0 +1,47 @@
+import server/scenarios
+import ./samples { trip }
+import ./scenes { block_json, codes, open_depot, with_server }
+
+with scenarios
+
+const path = "/days/2027-03-08/blocks"
+
+test "a block is loaded, replaced and deleted" {
+  with_server(() => {
+    sam = open_depot().scheduler
+    night = [trip("a depot 23:00 mill 24:10"), trip("b mill 24:10 depot 25:00")]
+    expect sam.put("{path}/bus1", block_json(night)).status() == 200
+    expect sam.get("{path}/bus1").text_at("trips.1.arrives") == "25:00"
+
+    expect sam.put("{path}/bus1", block_json([trip("a depot 23:00 market 23:30")])).status() == 200
+    expect sam.get(path).int_at("blocks.0.trips.size") == 1
+    expect sam.get("/days/2027-03-09/blocks").int_at("blocks.size") == 0
+
+    expect sam.delete("{path}/bus1").status() == 204
+    expect sam.delete("{path}/bus1").status() == 404
+  })
+}
+
+test "a block that no bus could run is rejected with every reason" {
+  with_server(() => {
+    sam = open_depot().scheduler
+    trips = [trip("a mill 08:00 market 09:00"), trip("a depot 08:59 mill 10:00")]
+    expect codes(sam.put("{path}/bus1", block_json(trips)))
+      == "repeated_trip trips_overlap trips_do_not_connect not_a_relief_point not_a_relief_point"
+
+    late = block_json([trip("a depot 23:50 market 24:20")])
+    expect sam.put("{path}/bus1", late.replace("24:20", "00:20")).status() == 400
+    expect sam.put("{path}/bus1", block_json([])).status() == 400
+    expect sam.get(path).int_at("blocks.size") == 0
+  })
+}
+
+test "a trip is on only one bus each day" {
+  with_server(() => {
+    sam = open_depot().scheduler
+    body = block_json([trip("a depot 08:00 market 09:00")])
+    expect sam.put("{path}/bus1", body).status() == 200
+    expect codes(sam.put("{path}/bus2", body)) == "repeated_trip"
+    expect sam.put("/days/2027-03-09/blocks/bus2", body).status() == 200
+  })
+}

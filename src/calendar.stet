@@ -1,0 +1,30 @@
+// Dates and times as a timetable has them.
+import time
+
+// The date that a timetable is for, even where its trips run past midnight.
+pub type ServiceDate = time.Date where 2001 <= it.year <= 9000
+
+pub type MinuteOfDay = Int where 0 <= it < 48 * 60
+
+// A time on a service date, written HH:MM. The hours go on past midnight, so 25:10 is ten past one
+// the next morning.
+pub data ClockTime { minutes: MinuteOfDay }
+
+pub ClockTime is Shown {
+  fn text(self) -> Text {
+    "{(@minutes / 60).zero_pad(2)}:{(@minutes % 60).zero_pad(2)}"
+  }
+}
+
+pub ClockTime is FromText {
+  misfit = "must be a time from 00:00 to 47:59"
+
+  fn read(text: Str) -> ClockTime? {
+    (hours_text, rest) = text.cut(':')
+    minutes_text = try rest
+    if hours_text.size != 2 or minutes_text.size != 2 { return none }
+    (hours, minutes) = (try hours_text.to_u64(), try minutes_text.to_u64())
+    if hours >= 48 or minutes >= 60 { return none }
+    ClockTime { minutes: Int(hours * 60 + minutes) }
+  }
+}
