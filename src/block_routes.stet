@@ -1,26 +1,30 @@
-// The routes by which schedulers load blocks.
+// The routes by which schedulers load blocks and cut them into pieces.
 import error
 import json { Json }
 import server/http { Request, Response }
 import server/verbs { Verbs }
 import ./access { Scheduler }
-import ./blocks { Block, Trip, Trips }
+import ./blocks { Block, Cuts, Trips }
 import ./calendar { ServiceDate }
 import ./network { Name }
 import ./reasons { Reason, reject }
 import ./state { State, database }
+import ./views { PieceView }
 
 pub fn add_routes(edit router: http.Router<Text>) {
   router.read("GET /days/:date/blocks", list)
   router.read("GET /days/:date/blocks/:name", show)
   router.write("PUT /days/:date/blocks/:name", load)
+  router.write("PUT /days/:date/blocks/:name/cuts", cut)
   router.write("DELETE /days/:date/blocks/:name", delete)
 }
 
 data Blocks is Json { blocks: List<BlockView> }
-data BlockView is Json { name: Text, trips: List<Trip> }
+data BlockView is Json { name: Text, pieces: List<PieceView> }
 
-fn view(name: Str, block: Block) -> BlockView { BlockView { name, trips: block.trips } }
+fn view(name: Name, block: Block) -> BlockView {
+  BlockView { name, pieces: block.pieces(name).map(piece => views.of_piece(piece)) }
+}
 
 fn list(_: Scheduler, request: Request, date: ServiceDate) -> Blocks {
   database.read(request, state => {
@@ -32,11 +36,20 @@ fn show(_: Scheduler, date: ServiceDate, name: Name) -> BlockView {
   view(name, error.found(database.state().blocks.get((date, name))))
 }
 
-data NewBlock is Json { trips: Trips }
+data NewBlock is Json { trips: Trips, cut_after: Cuts = [] }
 
 fn load(by: Scheduler, request: Request, date: ServiceDate, name: Name, new: NewBlock) -> Response {
   database.write(request, by.caller, (state, _) => {
-    save(edit state, date, name, Block { trips: new.trips })
+    save(edit state, date, name, Block { trips: new.trips, cut_after: new.cut_after })
+  })
+}
+
+data NewCuts is Json { cut_after: Cuts }
+
+fn cut(by: Scheduler, request: Request, date: ServiceDate, name: Name, new: NewCuts) -> Response {
+  database.write(request, by.caller, (state, _) => {
+    block = error.found(state.blocks.get((date, name)))
+    save(edit state, date, name, Block { ..block, cut_after: new.cut_after })
   })
 }
 

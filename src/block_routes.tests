@@ -11,10 +11,10 @@ test "a block is loaded, replaced and deleted" {
     sam = open_depot().scheduler
     night = [trip("a depot 23:00 mill 24:10"), trip("b mill 24:10 depot 25:00")]
     expect sam.put("{path}/bus1", block_json(night)).status() == 200
-    expect sam.get("{path}/bus1").text_at("trips.1.arrives") == "25:00"
+    expect sam.get("{path}/bus1").text_at("pieces.0.trips.1.arrives") == "25:00"
 
     expect sam.put("{path}/bus1", block_json([trip("a depot 23:00 market 23:30")])).status() == 200
-    expect sam.get(path).int_at("blocks.0.trips.size") == 1
+    expect sam.get(path).int_at("blocks.0.pieces.0.trips.size") == 1
     expect sam.get("/days/2027-03-09/blocks").int_at("blocks.size") == 0
 
     expect sam.delete("{path}/bus1").status() == 204
@@ -43,5 +43,27 @@ test "a trip is on only one bus each day" {
     expect sam.put("{path}/bus1", body).status() == 200
     expect codes(sam.put("{path}/bus2", body)) == "repeated_trip"
     expect sam.put("/days/2027-03-09/blocks/bus2", body).status() == 200
+  })
+}
+
+test "a block is cut only between trips, and only at relief points" {
+  with_server(() => {
+    sam = open_depot().scheduler
+    trips = [
+      trip("a depot 08:00 mill 09:00"),
+      trip("b mill 09:05 market 10:00"),
+      trip("c market 10:10 depot 11:00"),
+    ]
+
+    expect sam.put("{path}/bus1", block_json(trips)).int_at("pieces.size") == 1
+    expect codes(sam.put("{path}/bus1/cuts", `{"cut_after":["a","b","c","z"]}`))
+      == "not_a_relief_point bad_cut bad_cut"
+
+    halves = sam.put("{path}/bus1/cuts", `{"cut_after":["b"]}`)
+    expect halves.int_at("pieces.size") == 2 and halves.text_at("pieces.0.ends") == "10:00"
+    expect halves.text_at("pieces.1.id") == "c" and halves.text_at("pieces.1.from") == "market"
+
+    expect sam.put("{path}/bus1/cuts", `{"cut_after":[]}`).int_at("pieces.size") == 1
+    expect sam.put("{path}/bus2/cuts", `{"cut_after":[]}`).status() == 404
   })
 }

@@ -1,4 +1,4 @@
-// A block is one bus's trips for a day.
+// A block is one bus's trips for a day. Cuts between its trips divide it into pieces.
 import json { Json }
 import ./calendar { ClockTime }
 import ./network { Name, Network }
@@ -12,9 +12,41 @@ pub Trip is Json
 
 pub type Trips = List<Trip> where 1 <= it.size <= 500, "must have 1 to 500 trips"
 
-pub data Block { trips: Trips }
+// The ids of the trips after which the driver changes.
+pub type Cuts = List<Name> where it.size <= 500, "must have at most 500 cuts"
 
-// Why one bus couldn't run these trips, or no driver could get on or off it.
+pub data Block { trips: Trips, cut_after: Cuts }
+
+// The trips from one cut to the next, which one driver works without leaving the bus.
+pub data Piece { block: Name, trips: Trips }
+
+// A piece is known by its first trip, so that a cut elsewhere in the block doesn't rename it.
+pub fn Piece.id(self) -> Name { @trips[0].id }
+
+pub fn Piece.from(self) -> Name { @trips[0].from }
+pub fn Piece.to(self) -> Name { @trips[@trips.size - 1].to }
+pub fn Piece.starts(self) -> ClockTime { @trips[0].departs }
+pub fn Piece.ends(self) -> ClockTime { @trips[@trips.size - 1].arrives }
+
+pub fn Block.pieces(self, name: Name) -> List<Piece> {
+  // Cutting never loses, repeats or reorders a trip.
+  claim result.flat_map(piece => piece.trips) == @trips
+
+  var pieces = List<Piece>(), first = 0
+  for at, trip in @trips {
+    invariant first <= at and pieces.flat_map(piece => piece.trips) == @trips[..first]
+    invariant if at == @trips.size { first == at }
+
+    if at == @trips.size - 1 or @cut_after.has(trip.id) {
+      pieces.push(Piece { block: name, trips: copy @trips[first..at + 1] })
+      first = at + 1
+    }
+  }
+
+  pieces
+}
+
+// Why one bus couldn't run these trips, or drivers couldn't get on and off where it's cut.
 pub fn Block.problems(self, network: Network) -> List<Reason> {
   var found = List<Reason>(), ids = Set<Text>()
   for at, trip in @trips {
@@ -28,7 +60,16 @@ pub fn Block.problems(self, network: Network) -> List<Reason> {
 
   found.append(relief_problems(network, @trips[0].from, "the block starts"))
   found.append(relief_problems(network, @trips[@trips.size - 1].to, "the block ends"))
+  for id in @cut_after { found.append(@cut_problems(network, id)) }
   found
+}
+
+fn Block.cut_problems(self, network: Network, id: Str) -> List<Reason> {
+  trip = @trips[..@trips.size - 1].first_where(each => each.id == id) else return [
+    Reason { code: :bad_cut, message: "the block has no trip {id} with another after it" },
+  ]
+
+  relief_problems(network, trip.to, "the cut after trip {id} is")
 }
 
 fn connection_problems(earlier: Trip, later: Trip) -> List<Reason> {

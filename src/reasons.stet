@@ -8,6 +8,7 @@ pub type Code =
   | trips_overlap
   | trips_do_not_connect
   | not_a_relief_point
+  | bad_cut
 
 // `code` is for programs, and `message` is for people.
 pub data Reason { code: Code, message: Text }

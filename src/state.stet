@@ -6,7 +6,7 @@ import server/store
 import ./access { Role }
 import ./blocks { Block }
 import ./law { Law }
-import ./network { Network }
+import ./network { Name, Network }
 import ./seniority { Driver, Ranked }
 
 // The key of the only row in a table that holds a setting.
@@ -19,7 +19,7 @@ pub DriverIndexes is store.Indexes<Text, Driver> {
 }
 
 // A block or a duty is known by its service date and its name.
-pub type DayKey = (Date, Text)
+pub type DayKey = (Date, Name)
 
 pub data BlockIndexes { trip: store.Index<DayKey>, trips_on: store.Index<Date> }
 
