@@ -19,6 +19,7 @@ pub data Block { trips: Trips, cut_after: Cuts }
 
 // The trips from one cut to the next, which one driver works without leaving the bus.
 pub data Piece { block: Name, trips: Trips }
+  where trips[0].departs.minutes < trips[trips.size - 1].arrives.minutes
 
 // A piece is known by its first trip, so that a cut elsewhere in the block doesn't rename it.
 pub fn Piece.id(self) -> Name { @trips[0].id }
@@ -27,6 +28,9 @@ pub fn Piece.from(self) -> Name { @trips[0].from }
 pub fn Piece.to(self) -> Name { @trips[@trips.size - 1].to }
 pub fn Piece.starts(self) -> ClockTime { @trips[0].departs }
 pub fn Piece.ends(self) -> ClockTime { @trips[@trips.size - 1].arrives }
+
+// Layovers count, since the driver stays with the bus.
+pub fn Piece.driving_minutes(self) -> Int { @ends().minutes - @starts().minutes }
 
 pub fn Block.pieces(self, name: Name) -> List<Piece> {
   // Cutting never loses, repeats or reorders a trip.

@@ -9,6 +9,14 @@ pub type Code =
   | trips_do_not_connect
   | not_a_relief_point
   | bad_cut
+  // of a duty
+  | pieces_overlap
+  | no_travel_time
+  | cannot_reach_bus
+  | too_long_without_break
+  | too_little_break_time
+  | too_much_daily_driving
+  | duty_too_long
 
 // `code` is for programs, and `message` is for people.
 pub data Reason { code: Code, message: Text }

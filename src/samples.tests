@@ -1,6 +1,6 @@
 // Values that several files' tests share.
 import json
-import ./blocks { Trip }
+import ./blocks { Piece, Trip }
 import ./calendar { ClockTime }
 import ./law { BreakTotal, Law }
 import ./network { Network }
@@ -33,3 +33,6 @@ pub fn trip(line: Str) -> Trip {
   [id, from, departs, to, arrives] = line.words().list() else panic("that isn't a trip")
   Trip { id, from, departs: clock(departs), to, arrives: clock(arrives) }
 }
+
+// A piece of one trip, which is written as for `trip`.
+pub fn piece(line: Str) -> Piece { Piece { block: "bus", trips: [trip(line)] } }
