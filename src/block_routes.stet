@@ -4,7 +4,7 @@ import json { Json }
 import server/http { Request, Response }
 import server/verbs { Verbs }
 import ./access { Scheduler }
-import ./blocks { Block, Cuts, Trips }
+import ./blocks { Block, Cuts, Piece, Trips }
 import ./calendar { ServiceDate }
 import ./network { Name }
 import ./reasons { Reason, reject }
@@ -57,6 +57,12 @@ fn save(edit state: State, date: ServiceDate, name: Name, block: Block) -> Respo
   problems =
     block.problems(state.current_network()) + trips_on_other_buses(state, date, name, block)
   if not problems.is_empty() { return reject("the block can't be worked", problems) }
+
+  needed = pieces_still_needed(state, date, name, block.pieces(name))
+  if not needed.is_empty() {
+    return reject("that would change pieces that are in duties", needed)
+  }
+
   state.blocks.put((date, name), block)
   http.json_of(200, view(name, block))
 }
@@ -69,9 +75,25 @@ fn trips_on_other_buses(state: State, date: ServiceDate, name: Str, block: Block
   })
 }
 
+// A piece that's in a duty has to stay exactly as it is, or the duty would no longer be the one
+// that was checked. The rest of its block may change.
+fn pieces_still_needed(state: State, date: ServiceDate, name: Name, kept: [Piece]) -> List<Reason> {
+  block = state.blocks.get((date, name)) else return []
+  block.pieces(name).filter_map(piece => {
+    duty = try state.duty_with_trip(date, piece.id())
+    if kept.has(piece) { return none }
+    Reason { code: :piece_in_use, message: "piece {piece.id()} is in duty {duty}" }
+  })
+}
+
 fn delete(by: Scheduler, request: Request, date: ServiceDate, name: Name) -> Response {
   database.write(request, by.caller, (state, _) => {
     _ = error.found(state.blocks.get((date, name)))
+    needed = pieces_still_needed(state, date, name, [])
+    if not needed.is_empty() {
+      return reject("the block has pieces that are in duties", needed)
+    }
+
     state.blocks.remove((date, name))
     http.empty(204)
   })

@@ -84,7 +84,7 @@ fn break_between(earlier: Piece, later: Piece, law: Law, network: Network) -> In
   if free >= law.min_break_minutes { free } else { 0 }
 }
 
-pub fn Duty.break_minutes(self, law: Law, network: Network) -> Int {
+fn Duty.break_minutes(self, law: Law, network: Network) -> Int {
   claim result == duty_spec.total_breaks(@pieces, @pieces.size, law, network)
 
   var total = 0

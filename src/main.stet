@@ -13,12 +13,14 @@ import ./access { Role }
 import ./accounts
 import ./administration
 import ./block_routes
+import ./duty_routes
 import ./state { database }
 
 fn add_routes(edit router: http.Router<Text>) {
   accounts.add_routes(edit router)
   administration.add_routes(edit router)
   block_routes.add_routes(edit router)
+  duty_routes.add_routes(edit router)
   router.health("/healthz", () => true)
 }
 

@@ -10,6 +10,8 @@ pub type Code =
   | not_a_relief_point
   | bad_cut
   // of a duty
+  | unknown_piece
+  | piece_in_use
   | pieces_overlap
   | no_travel_time
   | cannot_reach_bus

@@ -49,3 +49,15 @@ pub fn codes(reply: Reply) -> Text {
   expect reply.status() == 422
   List.filled_by(reply.int_at("reasons.size"), at => reply.text_at("reasons.{at}.code")).join(" ")
 }
+
+// Loads a block that's cut after every trip but its last. Each line is as for `samples.trip`.
+pub fn load_block(scheduler: TestClient, date: Str, name: Str, lines: [Str]) -> Reply {
+  trips = lines.map(line => samples.trip(line))
+  cuts = trips[..trips.size - 1].map(trip => trip.id)
+  body = json.object().put("trips", trips).put("cut_after", cuts).finish()
+  scheduler.put("/days/{date}/blocks/{name}", body)
+}
+
+pub fn join_pieces(scheduler: TestClient, date: Str, name: Str, pieces: List<Text>) -> Reply {
+  scheduler.put("/days/{date}/duties/{name}", json.object().put("pieces", pieces).finish())
+}

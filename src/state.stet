@@ -1,10 +1,13 @@
 // The stored data, and the rules that every change to it has to follow.
+part state_rules
+
 import error
 import time { Date }
 import server/saved_state { Tx }
 import server/store
 import ./access { Role }
-import ./blocks { Block }
+import ./blocks { Block, Piece }
+import ./duties { Duty }
 import ./law { Law }
 import ./network { Name, Network }
 import ./seniority { Driver, Ranked }
@@ -30,27 +33,51 @@ pub BlockIndexes is store.Indexes<DayKey, Block> {
   }
 }
 
+pub data DutyIndexes { trip: store.Index<DayKey> }
+
+pub DutyIndexes is store.Indexes<DayKey, Duty> {
+  fn add_keys(edit self, key: DayKey, duty: Duty) {
+    for piece in duty.pieces {
+      for trip in piece.trips { @trip.add_unique((key.0, trip.id)) }  // No trip is in two duties.
+    }
+  }
+}
+
 pub type State {
   pub law: store.Table<Text, Law> = store.Table(),
   pub network: store.Table<Text, Frozen<Network>> = store.Table(),
   // by account
   pub drivers: store.Table<Text, Driver, store.InMemory, DriverIndexes> = store.Table(),
   pub blocks: store.Table<DayKey, Block, store.InMemory, BlockIndexes> = store.Table(),
+  pub duties: store.Table<DayKey, Duty, store.InMemory, DutyIndexes> = store.Table(),
 }
 
 pub State is store.Tables
 
 pub const database = saved_state.Database<State>.new()
 
+pub fn State.current_law(self) -> Law { @law.get(current) else fail not_set_up() }
+
 pub fn State.current_network(self) -> Frozen<Network> {
-  @network.get(current) else fail error.conflict(
-    "the administrator hasn't supplied the relief points",
-    code: "not_set_up",
-  )
+  @network.get(current) else fail not_set_up()
+}
+
+fn not_set_up() -> error.Error {
+  error.conflict("the administrator has to supply the rules and relief points", code: "not_set_up")
 }
 
 pub fn State.drivers_by_seniority(self) -> List<Ranked> {
   seniority.in_order(@drivers.all().map(row => Ranked { id: row.key(), driver: row.value() }))
+}
+
+pub fn State.find_piece(self, date: Date, id: Name) -> Piece? {
+  ((_, name), block) = try @blocks.find(it => it.trip, (date, id))
+  block.pieces(name).first_where(piece => piece.id() == id)
+}
+
+// Returns the duty's name.
+pub fn State.duty_with_trip(self, date: Date, id: Name) -> Name? {
+  @duties.all_with_key(it => it.trip, (date, id)).keys().first().map(key => key.1)
 }
 
 pub State is saved_state.Stored {
@@ -59,35 +86,10 @@ pub State is saved_state.Stored {
   // This runs after every change, whichever route made it. If a rule is broken, nothing is saved.
   fn rules(before: State, after: State, edit tx: Tx) {
     // A new table won't compile until it's listed here.
-    State { law, network, drivers, blocks } = after
+    State { law: _, network: _, drivers: _, blocks: _, duties: _ } = after
 
-    keeps_settings = law.all_changes(before.law, (_, _, _) => false)
-      and network.all_changes(before.network, (_, _, _) => false)
-      and drivers.all_changes(before.drivers, (_, _, _) => false)
-    tx.guard_rule(
-      "only the administrator changes the settings and seniority",
-      tx.role >= Role.administrator.rank or keeps_settings,
-    )
-
-    tx.guard_rule(
-      "only a scheduler changes the schedule",
-      tx.role >= Role.scheduler.rank or blocks.all_changes(before.blocks, (_, _, _) => false),
-    )
-
-    // A request may break these, so each has a message, which is sent with a 409.
-    tx.guard_rule(
-      "a day has at most 25,000 trips",
-      blocks.all_changes(
-        before.blocks,
-        ((date, _), _, _) => blocks.sum_by(it => it.trips_on, date) <= 25_000,
-      ),
-      message: "A day can have at most 25,000 trips.",
-    )
-
-    tx.guard_rule(
-      "there are at most 10,000 drivers",
-      drivers.size() <= 10_000,
-      message: "There can be at most 10,000 drivers.",
-    )
+    guard_roles(before, after, edit tx)
+    guard_duties(before, after, edit tx)
+    guard_quotas(before, after, edit tx)
   }
 }

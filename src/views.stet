@@ -1,8 +1,11 @@
 // What several routes send. These are apart from the stored types, so that a field that's added to
 // a row isn't sent by accident.
 import json { Json }
+import time { Date }
 import ./blocks { Piece, Trip }
 import ./calendar { ClockTime }
+import ./duties { Duty }
+import ./state { DayKey }
 
 pub data PieceView {
   id: Text,
@@ -25,5 +28,27 @@ pub fn of_piece(piece: Piece) -> PieceView {
     to: piece.to(),
     ends: piece.ends(),
     trips: piece.trips,
+  }
+}
+
+pub data DutyView {
+  date: Date,
+  name: Text,
+  starts: ClockTime,
+  ends: ClockTime,
+  driving_minutes: Int,
+  pieces: List<PieceView>,
+}
+
+pub DutyView is Json
+
+pub fn of_duty(key: DayKey, duty: Duty) -> DutyView {
+  DutyView {
+    date: key.0,
+    name: key.1,
+    starts: duty.starts(),
+    ends: duty.ends(),
+    driving_minutes: duty.driving_minutes(),
+    pieces: duty.pieces.map(piece => of_piece(piece)),
   }
 }

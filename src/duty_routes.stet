@@ -1,0 +1,86 @@
+// The routes by which schedulers join pieces into duties.
+import error
+import json { Json }
+import server/http { Request, Response }
+import server/verbs { Verbs }
+import ./access { Scheduler }
+import ./blocks { Piece }
+import ./calendar { ServiceDate }
+import ./duties { Duty }
+import ./network { Name }
+import ./reasons { Reason, reject }
+import ./state { State, database }
+import ./views { DutyView }
+
+pub fn add_routes(edit router: http.Router<Text>) {
+  router.read("GET /days/:date/duties", list)
+  router.read("GET /days/:date/duties/:name", show)
+  router.write("PUT /days/:date/duties/:name", assemble)
+  router.write("DELETE /days/:date/duties/:name", delete)
+}
+
+data Duties is Json { duties: List<DutyView> }
+
+fn list(_: Scheduler, request: Request, date: ServiceDate) -> Duties {
+  database.read(request, state => {
+    Duties {
+      duties: state.duties.all().under(date).map(row => views.of_duty(row.key(), row.value())),
+    }
+  })
+}
+
+fn show(_: Scheduler, date: ServiceDate, name: Name) -> DutyView {
+  views.of_duty((date, name), error.found(database.state().duties.get((date, name))))
+}
+
+type PieceIds = List<Name> where 1 <= it.size <= 50, "must have 1 to 50 pieces"
+data NewDuty is Json { pieces: PieceIds }
+
+fn assemble(
+  by: Scheduler,
+  request: Request,
+  date: ServiceDate,
+  name: Name,
+  new: NewDuty,
+) -> Response {
+  database.write(request, by.caller, (state, _) => {
+    (pieces, unavailable) = gather(state, date, name, new.pieces)
+    if not unavailable.is_empty() {
+      return reject("the duty can't have those pieces", unavailable)
+    }
+
+    duty = Duty { pieces: pieces.sorted_by(piece => piece.starts().minutes) }
+    problems = duty.problems(state.current_law(), state.current_network())
+    if not problems.is_empty() { return reject("the duty can't be worked", problems) }
+
+    state.duties.put((date, name), duty)
+    http.json_of(200, views.of_duty((date, name), duty))
+  })
+}
+
+// Returns the pieces that this duty may have, and why it can't have the others.
+fn gather(state: State, date: ServiceDate, name: Str, ids: [Name]) -> (List<Piece>, List<Reason>) {
+  var pieces = List<Piece>(), unavailable = List<Reason>()
+  for id in ids {
+    piece = state.find_piece(date, id) else {
+      unavailable.push(Reason { code: :unknown_piece, message: "no piece starts with trip {id}" })
+      continue
+    }
+
+    if state.duty_with_trip(date, id) is some(other) and other != name {
+      unavailable.push(Reason { code: :piece_in_use, message: "piece {id} is in duty {other}" })
+    } else {
+      pieces.push(piece)
+    }
+  }
+
+  (pieces, unavailable)
+}
+
+fn delete(by: Scheduler, request: Request, date: ServiceDate, name: Name) -> Response {
+  database.write(request, by.caller, (state, _) => {
+    _ = error.found(state.duties.get((date, name)))
+    state.duties.remove((date, name))
+    http.empty(204)
+  })
+}

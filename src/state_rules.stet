@@ -1,0 +1,70 @@
+// The rules that every change has to pass. Routes refuse a bad request themselves, with reasons, so
+// these are for the day that a route has a bug.
+part of state
+
+fn guard_roles(before: State, after: State, edit tx: Tx) {
+  keeps_settings = after.law.all_changes(before.law, (_, _, _) => false)
+    and after.network.all_changes(before.network, (_, _, _) => false)
+    and after.drivers.all_changes(before.drivers, (_, _, _) => false)
+  tx.guard_rule(
+    "only the administrator changes the settings and seniority",
+    tx.role >= Role.administrator.rank or keeps_settings,
+  )
+
+  keeps_schedule = after.blocks.all_changes(before.blocks, (_, _, _) => false)
+    and after.duties.all_changes(before.duties, (_, was, now) => was?.pieces == now?.pieces)
+  tx.guard_rule(
+    "only a scheduler changes the schedule",
+    tx.role >= Role.scheduler.rank or keeps_schedule,
+  )
+}
+
+fn guard_duties(before: State, after: State, edit tx: Tx) {
+  are_workable = after.duties.all_changes(before.duties, (_, was, now) => {
+    duty = now else return true
+    was?.pieces == duty.pieces or after.is_workable(duty)
+  })
+
+  tx.guard_rule("a duty is workable when it's saved", are_workable)
+
+  // A duty has its own copy of each piece, which an edit on either side could make stale.
+  use_real_pieces = after.duties.all_changes(before.duties, ((date, _), was, now) => {
+    duty = now else return true
+    was?.pieces == duty.pieces
+      or duty.pieces.all(piece => after.find_piece(date, piece.id()) == piece)
+  })
+
+  keep_used_pieces = after.blocks.all_changes(before.blocks, ((date, name), was, now) => {
+    old_block = was else return true
+    kept = now?.pieces(name) else []
+    old_block.pieces(name)
+      .all(piece => after.duty_with_trip(date, piece.id()) is none or kept.has(piece))
+  })
+
+  tx.guard_rule("a duty's pieces are those of the blocks", use_real_pieces and keep_used_pieces)
+}
+
+fn State.is_workable(self, duty: Duty) -> Bool {
+  @law.get(current) is some(limits)
+    and @network.get(current) is some(points)
+    and duty.problems(limits, points).is_empty()
+}
+
+// A request may break these, so each has a message, which is sent with a 409. They keep the work
+// of checking a whole week within what one change may take.
+fn guard_quotas(before: State, after: State, edit tx: Tx) {
+  trips_fit = after.blocks.all_changes(before.blocks, ((date, _), _, _) => {
+    after.blocks.sum_by(it => it.trips_on, date) <= 25_000
+  })
+
+  tx.guard_rule("trips fit", trips_fit, message: "A day can have at most 25,000 trips.")
+
+  duties_fit = after.duties.all_changes(before.duties, ((date, _), _, _) => {
+    after.duties.count_under(date) <= 3_000
+  })
+
+  tx.guard_rule("duties fit", duties_fit, message: "A day can have at most 3,000 duties.")
+
+  drivers_fit = after.drivers.size() <= 10_000
+  tx.guard_rule("drivers fit", drivers_fit, message: "There can be at most 10,000 drivers.")
+}
