@@ -2,6 +2,7 @@
 // a duty that meets one to the minute is legal.
 import json { Json }
 import tzdata
+import zone { Zone }
 
 pub type Minutes = Int where 0 <= it <= 10_080
 pub type DailyMinutes = Int where 1 <= it <= 2_880
@@ -25,3 +26,7 @@ pub data Law {
 }
 
 pub Law is Json
+
+pub fn Law.local_zone(self) -> Zone {
+  tzdata.load(@time_zone) else panic("a ZoneName names a zone")
+}

@@ -19,6 +19,10 @@ pub type Code =
   | too_little_break_time
   | too_much_daily_driving
   | duty_too_long
+  // of giving a duty to a driver
+  | second_duty_in_day
+  | too_little_rest
+  | too_much_weekly_driving
 
 // `code` is for programs, and `message` is for people.
 pub data Reason { code: Code, message: Text }

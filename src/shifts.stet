@@ -1,0 +1,88 @@
+// Whether one driver can work a duty as well as those that they already have.
+import time { Date }
+import zone
+import ./duties { Duty }
+import ./law { Law, Minutes }
+import ./reasons { Reason }
+
+// Minutes since 1970 in UTC, so that duties of different dates can be compared.
+pub type Instant = Int where -10_000_000_000 <= it <= 10_000_000_000
+
+// A duty, placed in real time.
+pub data Shift { date: Date, duty: Text, start: Instant, end: Instant, driving_minutes: Minutes }
+  where start < end
+
+// As in GTFS, a date's times count from twelve hours before its noon. That's midnight on most days,
+// and keeps the daytime right on those when the clocks change.
+pub fn day_origin(date: Date, local: zone.Zone) -> Instant {
+  noon = zone.LocalTime { date, time: time.TimeOfDay { hour: 12, minute: 0, second: 0, ms: 0 } }
+  (:unique(moment) | :ambiguous(moment, _) | :skipped(_, moment)) = local.to_moment(noon)
+  moment.seconds().floor_div(60) - 12 * 60
+}
+
+pub fn Shift.of(date: Date, name: Str, duty: Duty, local: zone.Zone) -> Shift {
+  origin = day_origin(date, local)
+  Shift {
+    date,
+    duty: name,
+    start: origin + duty.starts().minutes,
+    end: origin + duty.ends().minutes,
+    driving_minutes: duty.driving_minutes(),
+  }
+}
+
+spec fn leaves_rest(a: Shift, b: Shift, law: Law) -> Bool {
+  a.end + law.min_rest_minutes <= b.start or b.end + law.min_rest_minutes <= a.start
+}
+
+// Returns every reason that a driver who has `held` can't work this too. `held` may be in any
+// order.
+pub fn Shift.problems(self, held: [Shift], law: Law) -> List<Reason> {
+  claim result.is_empty()
+    == ((every other in held { other.date != @date and leaves_rest(self, other, law) })
+      and @driving_minutes + held
+          .filter(other => other.date.monday() == @date.monday())
+          .sum(other => other.driving_minutes)
+        <= law.max_weekly_driving_minutes)
+
+  // Whichever comes first, the driver is at no other work for the whole rest on either side.
+  claim if result.is_empty() {
+    every other in held {
+      every minute in other.start..other.end {
+        not (@start - law.min_rest_minutes <= minute < @end + law.min_rest_minutes)
+      }
+    }
+  }
+
+  var found = held.filter_map(other => @clash(other, law))
+  same_week = held.filter(other => other.date.monday() == @date.monday())
+  driving = @driving_minutes + same_week.sum(other => other.driving_minutes)
+  if driving > law.max_weekly_driving_minutes {
+    message =
+      "the week has {driving} minutes of driving, and the limit is {law.max_weekly_driving_minutes}"
+    found.push(Reason { code: :too_much_weekly_driving, message })
+  }
+
+  found
+}
+
+fn Shift.clash(self, other: Shift, law: Law) -> Reason? {
+  claim (result is none) == (other.date != @date and leaves_rest(self, other, law))
+
+  if other.date == @date {
+    return Reason {
+      code: :second_duty_in_day,
+      message: "the driver has duty {other.duty} that day",
+    }
+  }
+
+  rest = max(other.start - @end, @start - other.end)
+  if rest >= law.min_rest_minutes { return none }
+  message = if rest < 0 {
+    "it overlaps duty {other.duty} of {other.date}"
+  } else {
+    "there are {rest} minutes between it and duty {other.duty} of {other.date}, and the least rest is {law.min_rest_minutes}"
+  }
+
+  Reason { code: :too_little_rest, message }
+}
