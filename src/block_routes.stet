@@ -54,6 +54,7 @@ fn cut(by: Scheduler, request: Request, date: ServiceDate, name: Name, new: NewC
 }
 
 fn save(edit state: State, date: ServiceDate, name: Name, block: Block) -> Response {
+  state.check_open(date)
   problems =
     block.problems(state.current_network()) + trips_on_other_buses(state, date, name, block)
   if not problems.is_empty() { return reject("the block can't be worked", problems) }
@@ -88,6 +89,7 @@ fn pieces_still_needed(state: State, date: ServiceDate, name: Name, kept: [Piece
 
 fn delete(by: Scheduler, request: Request, date: ServiceDate, name: Name) -> Response {
   database.write(request, by.caller, (state, _) => {
+    state.check_open(date)
     _ = error.found(state.blocks.get((date, name)))
     needed = pieces_still_needed(state, date, name, [])
     if not needed.is_empty() {

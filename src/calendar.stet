@@ -4,6 +4,18 @@ import time
 // The date that a timetable is for, even where its trips run past midnight.
 pub type ServiceDate = time.Date where 2001 <= it.year <= 9000
 
+// A week is known by its first day.
+pub type Monday = time.Date where 2001 <= it.year <= 9000 and it.weekday() == 1
+
+// For dates that are near a ServiceDate.
+pub fn days_after(date: time.Date, count: Int) -> time.Date {
+  date.plus_days(count) else panic("service dates are far from the ends of the calendar")
+}
+
+pub fn days_of(week: time.Date) -> List<time.Date> {
+  List.filled_by(7, day => days_after(week, day))
+}
+
 pub type MinuteOfDay = Int where 0 <= it < 48 * 60
 
 // A time on a service date, written HH:MM. The hours go on past midnight, so 25:10 is ten past one

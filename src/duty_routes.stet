@@ -3,7 +3,7 @@ import error
 import json { Json }
 import server/http { Request, Response }
 import server/verbs { Verbs }
-import ./access { Scheduler }
+import ./access { Employee, Scheduler }
 import ./blocks { Piece }
 import ./calendar { ServiceDate }
 import ./duties { Duty }
@@ -21,16 +21,19 @@ pub fn add_routes(edit router: http.Router<Text>) {
 
 data Duties is Json { duties: List<DutyView> }
 
-fn list(_: Scheduler, request: Request, date: ServiceDate) -> Duties {
+fn list(caller: Employee, request: Request, date: ServiceDate) -> Duties {
   database.read(request, state => {
+    access.check_may_see(caller, state.stage(date.monday()))
     Duties {
       duties: state.duties.all().under(date).map(row => views.of_duty(row.key(), row.value())),
     }
   })
 }
 
-fn show(_: Scheduler, date: ServiceDate, name: Name) -> DutyView {
-  views.of_duty((date, name), error.found(database.state().duties.get((date, name))))
+fn show(caller: Employee, date: ServiceDate, name: Name) -> DutyView {
+  state = database.state()
+  access.check_may_see(caller, state.stage(date.monday()))
+  views.of_duty((date, name), error.found(state.duties.get((date, name))))
 }
 
 type PieceIds = List<Name> where 1 <= it.size <= 50, "must have 1 to 50 pieces"
@@ -44,6 +47,7 @@ fn assemble(
   new: NewDuty,
 ) -> Response {
   database.write(request, by.caller, (state, _) => {
+    state.check_open(date)
     (pieces, unavailable) = gather(state, date, name, new.pieces)
     if not unavailable.is_empty() {
       return reject("the duty can't have those pieces", unavailable)
@@ -79,6 +83,7 @@ fn gather(state: State, date: ServiceDate, name: Str, ids: [Name]) -> (List<Piec
 
 fn delete(by: Scheduler, request: Request, date: ServiceDate, name: Name) -> Response {
   database.write(request, by.caller, (state, _) => {
+    state.check_open(date)
     _ = error.found(state.duties.get((date, name)))
     state.duties.remove((date, name))
     http.empty(204)

@@ -14,6 +14,7 @@ import ./accounts
 import ./administration
 import ./block_routes
 import ./duty_routes
+import ./picking
 import ./state { database }
 
 fn add_routes(edit router: http.Router<Text>) {
@@ -21,6 +22,7 @@ fn add_routes(edit router: http.Router<Text>) {
   administration.add_routes(edit router)
   block_routes.add_routes(edit router)
   duty_routes.add_routes(edit router)
+  picking.add_routes(edit router)
   router.health("/healthz", () => true)
 }
 

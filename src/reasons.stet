@@ -1,5 +1,6 @@
 // Why something was rejected. A client is told every reason at once, so that it can mend them all.
 import json { Json }
+import time { Date }
 import server/http
 
 pub type Code =
@@ -24,9 +25,14 @@ pub type Code =
   | too_little_rest
   | too_much_weekly_driving
 
-// `code` is for programs, and `message` is for people.
-pub data Reason { code: Code, message: Text }
+// `code` is for programs, and `message` is for people. Where a request is about several duties,
+// `date` and `duty` say which is at fault.
+pub data Reason { code: Code, message: Text, date: Date? = none, duty: Text? = none }
 pub Reason is Json
+
+pub fn about(duty: (Date, Text), reasons: [Reason]) -> List<Reason> {
+  reasons.map(reason => Reason { ..reason, date: duty.0, duty: duty.1 })
+}
 
 data Rejection is Json { error: Text = "rejected", message: Text, reasons: List<Reason> }
 

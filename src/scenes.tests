@@ -61,3 +61,31 @@ pub fn load_block(scheduler: TestClient, date: Str, name: Str, lines: [Str]) -> 
 pub fn join_pieces(scheduler: TestClient, date: Str, name: Str, pieces: List<Text>) -> Reply {
   scheduler.put("/days/{date}/duties/{name}", json.object().put("pieces", pieces).finish())
 }
+
+// Loads a block of one trip from the depot and back, and makes it a duty. All three get `name`.
+pub fn add_duty(scheduler: TestClient, date: Str, name: Str, starts: Str, ends: Str) {
+  expect load_block(scheduler, date, name, ["{name} depot {starts} depot {ends}"]).status() == 200
+  expect join_pieces(scheduler, date, name, [name]).status() == 200
+}
+
+pub fn publish(scheduler: TestClient, week: Str) -> Reply {
+  scheduler.post("/weeks/{week}/publish", `{"turn_minutes":60}`)
+}
+
+pub const monday = "2027-03-08"
+pub const tuesday = "2027-03-09"
+
+pub data Garage { admin: TestClient, sam: TestClient, ann: Person, bo: Person, cy: Person }
+
+// Ann has served longest, and then Bo, though they're added the other way round. The week of
+// `monday` is a draft, whose "night" is too close to Tuesday's "early" but not to its "late".
+pub fn small_garage() -> Garage {
+  Depot { admin, scheduler: sam } = open_depot()
+  cy = hire(admin, "cy", 1, "2020-01-01")
+  bo = hire(admin, "bo", 2, "2010-01-01")
+  ann = hire(admin, "ann", 3, "2000-01-01")
+  add_duty(sam, monday, "night", "21:00", "25:00")
+  add_duty(sam, tuesday, "early", "08:00", "12:00")
+  add_duty(sam, tuesday, "late", "12:00", "16:00")
+  Garage { admin, sam, ann, bo, cy }
+}

@@ -1,5 +1,5 @@
 // The stored data, and the rules that every change to it has to follow.
-part state_rules
+part roster, state_rules
 
 import error
 import time { Date }
@@ -7,10 +7,13 @@ import server/saved_state { Tx }
 import server/store
 import ./access { Role }
 import ./blocks { Block, Piece }
+import ./calendar
 import ./duties { Duty }
 import ./law { Law }
 import ./network { Name, Network }
+import ./reasons { Reason }
 import ./seniority { Driver, Ranked }
+import ./weeks { Place, Stage }
 
 // The key of the only row in a table that holds a setting.
 pub const current = "current"
@@ -50,6 +53,8 @@ pub type State {
   pub drivers: store.Table<Text, Driver, store.InMemory, DriverIndexes> = store.Table(),
   pub blocks: store.Table<DayKey, Block, store.InMemory, BlockIndexes> = store.Table(),
   pub duties: store.Table<DayKey, Duty, store.InMemory, DutyIndexes> = store.Table(),
+  pub stages: store.Table<Date, Stage> = store.Table(),  // by Monday, for weeks that aren't drafts
+  pub queue: store.Table<(Date, Int), Place> = store.Table(),  // by Monday and position
 }
 
 pub State is store.Tables
@@ -70,6 +75,25 @@ pub fn State.drivers_by_seniority(self) -> List<Ranked> {
   seniority.in_order(@drivers.all().map(row => Ranked { id: row.key(), driver: row.value() }))
 }
 
+// The ids of the drivers who would get a turn if a week were published now.
+pub fn State.picking_order(self) -> List<Text> {
+  @drivers_by_seniority().filter(each => each.driver.is_active).map(each => each.id)
+}
+
+pub fn State.stage(self, week: Date) -> Stage { @stages.get(week) else :draft }
+
+pub fn State.wrong_stage(self, week: Date) -> error.Error {
+  error.conflict(
+    "that can't be done while the week's stage is {@stage(week).name()}",
+    code: "wrong_stage",
+  )
+}
+
+// Fails unless this date's blocks and duties may be changed.
+pub fn State.check_open(self, date: Date) {
+  if not @stage(date.monday()).allows_schedule_changes() { fail @wrong_stage(date.monday()) }
+}
+
 pub fn State.find_piece(self, date: Date, id: Name) -> Piece? {
   ((_, name), block) = try @blocks.find(it => it.trip, (date, id))
   block.pieces(name).first_where(piece => piece.id() == id)
@@ -86,10 +110,18 @@ pub State is saved_state.Stored {
   // This runs after every change, whichever route made it. If a rule is broken, nothing is saved.
   fn rules(before: State, after: State, edit tx: Tx) {
     // A new table won't compile until it's listed here.
-    State { law: _, network: _, drivers: _, blocks: _, duties: _ } = after
+    State { law: _, network: _, drivers: _, blocks: _, duties: _, stages: _, queue: _ } = after
+
+    // These are proved for every route, as well as checked.
+    kept_still = tx.keeps_rule(
+      "the schedule stands still during picking, and once it's final",
+      changes_only_open_weeks(before, after),
+    )
+    proved require kept_still
 
     guard_roles(before, after, edit tx)
     guard_duties(before, after, edit tx)
+    guard_stages(before, after, edit tx)
     guard_quotas(before, after, edit tx)
   }
 }

@@ -50,6 +50,24 @@ fn State.is_workable(self, duty: Duty) -> Bool {
     and duty.problems(limits, points).is_empty()
 }
 
+fn changes_only_open_weeks(before: State, after: State) -> Bool {
+  after.blocks.all_changes(before.blocks, ((date, _), _, _) => before.is_open(date))
+    and after.duties.all_changes(before.duties, ((date, _), _, _) => before.is_open(date))
+}
+
+fn guard_stages(before: State, after: State, edit tx: Tx) {
+  is_by_seniority = after.stages.all_changes(before.stages, (week, was, _) => {
+    was is not none
+      or after.queue.all().under(week).map(row => row.value().driver) == before.picking_order()
+  })
+
+  tx.guard_rule("a week is published with its drivers in order of seniority", is_by_seniority)
+}
+
+fn State.is_open(self, date: Date) -> Bool {
+  @stages.get(date.monday()) is none | some(:draft | :assigning)
+}
+
 // A request may break these, so each has a message, which is sent with a 409. They keep the work
 // of checking a whole week within what one change may take.
 fn guard_quotas(before: State, after: State, edit tx: Tx) {

@@ -5,7 +5,7 @@ import time { Date }
 import ./blocks { Piece, Trip }
 import ./calendar { ClockTime }
 import ./duties { Duty }
-import ./state { DayKey }
+import ./state { DayKey, State }
 
 pub data PieceView {
   id: Text,
@@ -51,4 +51,25 @@ pub fn of_duty(key: DayKey, duty: Duty) -> DutyView {
     driving_minutes: duty.driving_minutes(),
     pieces: duty.pieces.map(piece => of_piece(piece)),
   }
+}
+
+pub data DriverName is Json { id: Text, name: Text }
+
+pub fn of_driver(state: State, id: Str) -> DriverName {
+  DriverName { id, name: state.drivers.get(id)?.name else panic("drivers are never deleted") }
+}
+
+pub data WeekView { week: Date, stage: Text, turn: TurnView? }
+pub WeekView is Json { writes_null = true }
+pub data TurnView { driver: DriverName, due_at: Moment }
+
+pub fn of_week(state: State, week: Date) -> WeekView {
+  stage = state.stage(week)
+  turn: TurnView? = if stage is :picking(current) {
+    TurnView { driver: of_driver(state, current.driver), due_at: current.due_at() }
+  } else {
+    none
+  }
+
+  WeekView { week, stage: stage.name(), turn }
 }
