@@ -25,7 +25,9 @@ fn list(caller: Employee, request: Request, date: ServiceDate) -> Duties {
   database.read(request, state => {
     access.check_may_see(caller, state.stage(date.monday()))
     Duties {
-      duties: state.duties.all().under(date).map(row => views.of_duty(row.key(), row.value())),
+      duties: state.duties.all()
+        .under(date)
+        .map(row => views.of_duty(state, row.key(), row.value())),
     }
   })
 }
@@ -33,7 +35,7 @@ fn list(caller: Employee, request: Request, date: ServiceDate) -> Duties {
 fn show(caller: Employee, date: ServiceDate, name: Name) -> DutyView {
   state = database.state()
   access.check_may_see(caller, state.stage(date.monday()))
-  views.of_duty((date, name), error.found(state.duties.get((date, name))))
+  views.of_duty(state, (date, name), error.found(state.duties.get((date, name))))
 }
 
 type PieceIds = List<Name> where 1 <= it.size <= 50, "must have 1 to 50 pieces"
@@ -58,7 +60,7 @@ fn assemble(
     if not problems.is_empty() { return reject("the duty can't be worked", problems) }
 
     state.duties.put((date, name), duty)
-    http.json_of(200, views.of_duty((date, name), duty))
+    http.json_of(200, views.of_duty(state, (date, name), duty))
   })
 }
 

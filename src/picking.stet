@@ -4,15 +4,17 @@ import json { Json }
 import server/http { Request, Response }
 import server/verbs { Verbs }
 import ./access { Employee, Scheduler }
-import ./calendar { Monday }
+import ./calendar { Monday, ServiceDate }
+import ./network { Name }
 import ./reasons { reject }
-import ./state { State, database }
+import ./state { DayKey, State, database }
 import ./views
-import ./weeks { Outcome, Place, Turn, TurnMinutes }
+import ./weeks { Assignment, Outcome, Place, Turn, TurnMinutes }
 
 pub fn add_routes(edit router: http.Router<Text>) {
   router.read("GET /weeks/:week", show_week)
   router.read("GET /weeks/:week/queue", show_queue)
+  router.write("POST /weeks/:week/picks", pick)
 
   // This goes through every duty of the week.
   router.with(http.Options { cpu: 2s }, group => {
@@ -51,11 +53,49 @@ fn publish(by: Scheduler, request: Request, week: Monday, sent: Publication) -> 
       return reject("the rules have changed since some duties were made", problems)
     }
 
-    order = state.picking_order()
-    first = order.first() else fail error.conflict("there are no drivers", code: "no_drivers")
-    for position, driver in order { state.queue.put((week, position), Place { driver }) }
-    turn = Turn { position: 0, driver: first, began_at: tx.now, minutes: sent.turn_minutes }
+    for position, driver in state.picking_order() {
+      state.queue.put((week, position), Place { driver })
+    }
+
+    first = state.queue.get((week, 0))
+      else fail error.conflict("there are no drivers", code: "no_drivers")
+    turn = Turn { position: 0, driver: first.driver, began_at: tx.now, minutes: sent.turn_minutes }
     state.stages.put(week, :picking(turn))
     http.json_of(200, views.of_week(state, week))
   })
+}
+
+data Choice is Json { date: ServiceDate, name: Name }
+fn Choice.key(self) -> DayKey { (@date, @name) }
+
+type Choices = List<Choice> where it.size <= 7, "must have at most one duty for each day"
+data Picks is Json { duties: Choices }
+
+// A driver takes their whole week at once, or none of it. An empty list passes.
+fn pick(caller: Employee, request: Request, week: Monday, sent: Picks) -> Response {
+  database.write(request, caller, (state, tx) => {
+    :picking(turn) = state.stage(week) else fail state.wrong_stage(week)
+    if turn.driver != tx.user_id {
+      fail error.conflict("it isn't your turn", code: "not_your_turn")
+    }
+
+    wanted = sent.duties.map(choice => choice.key())
+    error.check(wanted.all(key => key.0.monday() == week), "every duty must be in that week")
+    problems = state.problems_giving(turn.driver, week, wanted)
+    if not problems.is_empty() { return reject("you can't take those duties", problems) }
+
+    for key in wanted {
+      state.assignments.put(key, Assignment { driver: turn.driver, source: :picked })
+    }
+
+    end_turn(edit state, week, turn, :picked, tx.now)
+    http.json_of(200, views.of_week(state, week))
+  })
+}
+
+fn end_turn(edit state: State, week: Monday, turn: Turn, outcome: Outcome, now: Moment) {
+  state.queue.put((week, turn.position), Place { driver: turn.driver, outcome })
+  position = turn.position + 1
+  next = state.queue.get((week, position)) else return state.stages.put(week, :assigning)
+  state.stages.put(week, :picking(Turn { ..turn, position, driver: next.driver, began_at: now }))
 }

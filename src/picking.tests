@@ -1,9 +1,15 @@
+import tasks
 import server/scenarios { TestClient }
-import ./scenes { Garage, codes, load_block, monday, small_garage, tuesday, with_server }
+import ./scenes {
+  Garage, add_duty, codes, load_block, monday, pick_duties, small_garage, tuesday, with_server,
+}
 
 with scenarios
 
 const week_path = "/weeks/2027-03-08"
+const night = "2027-03-08/night"
+const early = "2027-03-09/early"
+const late = "2027-03-09/late"
 
 // Such as "ann:picked bo:waiting".
 fn queue_text(client: TestClient) -> Text {
@@ -50,5 +56,71 @@ test "duties are checked again when they're published" {
     expect codes(rejected) == "not_a_relief_point not_a_relief_point not_a_relief_point"
     expect rejected.text_at("reasons.0.duty") == "night"
     expect sam.get(week_path).text_at("stage") == "draft"
+  })
+}
+
+test "drivers pick one at a time, longest-serving first" {
+  with_server(() => {
+    Garage { admin, sam, ann, bo, cy } = small_garage()
+    expect pick_duties(ann, monday, [late]).text_at("error") == "wrong_stage"
+    expect scenes.publish(sam, monday).status() == 200
+
+    // The queue was fixed when the week was published.
+    expect admin.put("/drivers/{cy.id}", `{"badge":1,"serving_since":"1990-01-01"}`).status() == 200
+    expect pick_duties(cy, monday, [late]).text_at("error") == "not_your_turn"
+    expect pick_duties(bo, monday, [late]).text_at("error") == "not_your_turn"
+    expect sam.post("{week_path}/picks", `{"duties":[]}`).text_at("error") == "not_your_turn"
+
+    expect pick_duties(ann, monday, [late]).text_at("turn.driver.name") == "bo"
+    expect pick_duties(ann, monday, [night]).text_at("error") == "not_your_turn"
+    expect codes(pick_duties(bo, monday, [late, "{monday}/dawn"])) == "duty_taken unknown_duty"
+    expect pick_duties(bo, monday, []).text_at("turn.driver.name") == "cy"
+    expect pick_duties(cy, monday, [early]).text_at("stage") == "assigning"
+
+    expect queue_text(sam) == "ann:picked bo:picked cy:picked"
+    expect cy.client.get("/days/{tuesday}/duties/late").text_at("driver.name") == "ann"
+  })
+}
+
+test "a pick that cuts rest short takes nothing, and the driver keeps the turn" {
+  with_server(() => {
+    Garage { sam, ann, .. } = small_garage()
+    expect scenes.publish(sam, monday).status() == 200
+    expect codes(pick_duties(ann, monday, [night, early])) == "too_little_rest"
+    expect codes(pick_duties(ann, monday, [early, night])) == "too_little_rest"
+    expect codes(pick_duties(ann, monday, [late, late])) == "second_duty_in_day"
+    expect sam.get("/days/{monday}/duties/night").json_at("driver") == "null"
+    expect pick_duties(ann, monday, [night, late]).status() == 200
+  })
+}
+
+test "rest is kept from one week into the next, whichever is picked first" {
+  with_server(() => {
+    Garage { sam, ann, .. } = small_garage()
+    (sunday, next_monday) = ("2027-03-14", "2027-03-15")
+    add_duty(sam, sunday, "owl", "22:00", "26:00")
+    add_duty(sam, next_monday, "lark", "12:59", "16:00")
+    for week in [monday, next_monday] { expect scenes.publish(sam, week).status() == 200 }
+    expect pick_duties(ann, monday, ["{next_monday}/lark"]).status() == 400
+
+    picks = [(monday, "{sunday}/owl"), (next_monday, "{next_monday}/lark")]
+    first = each(0, 1)
+    expect pick_duties(ann, picks[first].0, [picks[first].1]).status() == 200
+    expect codes(pick_duties(ann, picks[1 - first].0, [picks[1 - first].1])) == "too_little_rest"
+  })
+}
+
+test "when everyone picks the same duty at once, only the senior driver gets it" {
+  with_server(() => {
+    Garage { sam, ann, bo, cy, .. } = small_garage()
+    expect scenes.publish(sam, monday).status() == 200
+    drivers = [cy, bo, ann, ann]
+    statuses = simulate(only: [], () => {
+      tasks.map_index(4, at => pick_duties(drivers[at], monday, [late]).status())
+    })
+
+    expect statuses.count(status => status == 200) == 1
+    expect sam.get("/days/{tuesday}/duties/late").text_at("driver.name") == "ann"
+    expect queue_text(sam) == "ann:picked bo:waiting cy:waiting"
   })
 }

@@ -21,6 +21,8 @@ pub type Code =
   | too_much_daily_driving
   | duty_too_long
   // of giving a duty to a driver
+  | unknown_duty
+  | duty_taken
   | second_duty_in_day
   | too_little_rest
   | too_much_weekly_driving

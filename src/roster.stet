@@ -13,3 +13,43 @@ pub fn State.unworkable_duties(self, week: Date) -> List<Reason> {
 
   found
 }
+
+// A driver's shifts in this week, and any that are near enough to affect their rest in it. A duty
+// ends within two days of its date, and a rest is at most two days, so five days is far enough.
+fn State.shifts_around(self, driver: Str, week: Date, local: Zone) -> List<Shift> {
+  (first, last) = (calendar.days_after(week, -5), calendar.days_after(week, 6 + 5))
+  keys =
+    @assignments.all_by(it => it.driver_day).from((driver, first)).through((driver, last)).keys()
+  keys.map(key => {
+    @duties.read(key, duty => Shift.of(key.0, key.1, duty, local))
+      else panic("a duty that has a driver can't be deleted")
+  })
+}
+
+// Returns every reason that this driver can't be given all of these duties of one week.
+pub fn State.problems_giving(self, driver: Str, week: Date, wanted: [DayKey]) -> List<Reason> {
+  (limits, points) = (@current_law(), @current_network())
+  local = limits.local_zone()
+  var found = List<Reason>(), held = @shifts_around(driver, week, local)
+  for key in wanted {
+    duty = @duties.get(key) else {
+      found.append(reasons.about(key, [
+        Reason { code: :unknown_duty, message: "there's no such duty" },
+      ]))
+      continue
+    }
+
+    if @assignments.has(key) {
+      found.append(reasons.about(key, [
+        Reason { code: :duty_taken, message: "it already has a driver" },
+      ]))
+      continue
+    }
+
+    shift = Shift.of(key.0, key.1, duty, local)
+    found.append(reasons.about(key, duty.problems(limits, points) + shift.problems(held, limits)))
+    held.push(shift)
+  }
+
+  found
+}

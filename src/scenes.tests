@@ -89,3 +89,13 @@ pub fn small_garage() -> Garage {
   add_duty(sam, tuesday, "late", "12:00", "16:00")
   Garage { admin, sam, ann, bo, cy }
 }
+
+// Each duty is written as "2027-03-08/night".
+pub fn pick_duties(driver: Person, week: Str, duties: [Str]) -> Reply {
+  choices = duties.map(duty => {
+    (date, name) = duty.cut('/')
+    json.object().put("date", date).put("name", name else panic("a duty has a name")).finish()
+  })
+
+  driver.client.post("/weeks/{week}/picks", `{"duties":[` + choices.join(",") + "]}")
+}

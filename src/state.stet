@@ -3,6 +3,7 @@ part roster, state_rules
 
 import error
 import time { Date }
+import zone { Zone }
 import server/saved_state { Tx }
 import server/store
 import ./access { Role }
@@ -13,7 +14,8 @@ import ./law { Law }
 import ./network { Name, Network }
 import ./reasons { Reason }
 import ./seniority { Driver, Ranked }
-import ./weeks { Place, Stage }
+import ./shifts { Shift }
+import ./weeks { Assignment, Place, Stage }
 
 // The key of the only row in a table that holds a setting.
 pub const current = "current"
@@ -46,6 +48,14 @@ pub DutyIndexes is store.Indexes<DayKey, Duty> {
   }
 }
 
+pub data AssignmentIndexes { driver_day: store.Index<(Text, Date)> }
+
+pub AssignmentIndexes is store.Indexes<DayKey, Assignment> {
+  fn add_keys(edit self, key: DayKey, assignment: Assignment) {
+    @driver_day.add_unique((assignment.driver, key.0))
+  }
+}
+
 pub type State {
   pub law: store.Table<Text, Law> = store.Table(),
   pub network: store.Table<Text, Frozen<Network>> = store.Table(),
@@ -55,6 +65,9 @@ pub type State {
   pub duties: store.Table<DayKey, Duty, store.InMemory, DutyIndexes> = store.Table(),
   pub stages: store.Table<Date, Stage> = store.Table(),  // by Monday, for weeks that aren't drafts
   pub queue: store.Table<(Date, Int), Place> = store.Table(),  // by Monday and position
+  // By duty, so a duty can't have two drivers.
+  pub assignments: store.Table<DayKey, Assignment, store.InMemory, AssignmentIndexes> =
+    store.Table(),
 }
 
 pub State is store.Tables
@@ -110,7 +123,16 @@ pub State is saved_state.Stored {
   // This runs after every change, whichever route made it. If a rule is broken, nothing is saved.
   fn rules(before: State, after: State, edit tx: Tx) {
     // A new table won't compile until it's listed here.
-    State { law: _, network: _, drivers: _, blocks: _, duties: _, stages: _, queue: _ } = after
+    State {
+      law: _,
+      network: _,
+      drivers: _,
+      blocks: _,
+      duties: _,
+      stages: _,
+      queue: _,
+      assignments: _,
+    } = after
 
     // These are proved for every route, as well as checked.
     kept_still = tx.keeps_rule(
@@ -119,9 +141,16 @@ pub State is saved_state.Stored {
     )
     proved require kept_still
 
+    kept_turns = tx.keeps_rule("nobody picks out of turn", gives_duties_in_turn(before, after, tx))
+    proved require kept_turns
+
+    kept_order = tx.keeps_rule("turns follow the queue", moves_stages_in_order(before, after, tx))
+    proved require kept_order
+
     guard_roles(before, after, edit tx)
     guard_duties(before, after, edit tx)
     guard_stages(before, after, edit tx)
+    guard_assignments(before, after, edit tx)
     guard_quotas(before, after, edit tx)
   }
 }

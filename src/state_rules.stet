@@ -55,6 +55,49 @@ fn changes_only_open_weeks(before: State, after: State) -> Bool {
     and after.duties.all_changes(before.duties, ((date, _), _, _) => before.is_open(date))
 }
 
+fn gives_duties_in_turn(before: State, after: State, tx: Tx) -> Bool {
+  after.assignments.all_changes(before.assignments, ((date, _), was, now) => {
+    was is none
+      and before.stages.get(date.monday()) is some(:picking(turn))
+      and turn.driver == tx.user_id
+      and now?.driver == turn.driver
+  })
+}
+
+fn moves_stages_in_order(before: State, after: State, tx: Tx) -> Bool {
+  after.stages.all_changes(
+    before.stages,
+    (week, was, now) => match (was else :draft, now else :draft) {
+      (:draft, :picking(first)) => first.position == 0 and after.is_queued(week, first)
+      (:picking(turn), :picking(next)) => {
+        may_end(turn, tx) and next.position == turn.position + 1 and after.is_queued(week, next)
+      }
+      (:picking(turn), :assigning) => {
+        may_end(turn, tx) and not after.queue.has((week, turn.position + 1))
+      }
+      else => false
+    },
+  )
+}
+
+fn State.is_queued(self, week: Date, turn: weeks.Turn) -> Bool {
+  @queue.get((week, turn.position))?.driver == turn.driver
+}
+
+fn may_end(turn: weeks.Turn, tx: Tx) -> Bool { turn.driver == tx.user_id }
+
+fn guard_assignments(before: State, after: State, edit tx: Tx) {
+  are_legal = after.assignments.all_changes(before.assignments, (key, _, now) => {
+    assignment = now else return true
+    limits = after.law.get(current) else return false
+    shifts = after.shifts_around(assignment.driver, key.0.monday(), limits.local_zone())
+    shift = shifts.first_where(each => (each.date, each.duty) == key) else return false
+    shift.problems(shifts.filter(each => each != shift), limits).is_empty()
+  })
+
+  tx.guard_rule("a duty leaves its driver their rest", are_legal)
+}
+
 fn guard_stages(before: State, after: State, edit tx: Tx) {
   is_by_seniority = after.stages.all_changes(before.stages, (week, was, _) => {
     was is not none

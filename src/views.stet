@@ -6,6 +6,7 @@ import ./blocks { Piece, Trip }
 import ./calendar { ClockTime }
 import ./duties { Duty }
 import ./state { DayKey, State }
+import ./weeks { Source }
 
 pub data PieceView {
   id: Text,
@@ -37,18 +38,23 @@ pub data DutyView {
   starts: ClockTime,
   ends: ClockTime,
   driving_minutes: Int,
+  driver: DriverName?,
+  source: Source?,
   pieces: List<PieceView>,
 }
 
-pub DutyView is Json
+pub DutyView is Json { writes_null = true }
 
-pub fn of_duty(key: DayKey, duty: Duty) -> DutyView {
+pub fn of_duty(state: State, key: DayKey, duty: Duty) -> DutyView {
+  assignment = state.assignments.get(key)
   DutyView {
     date: key.0,
     name: key.1,
     starts: duty.starts(),
     ends: duty.ends(),
     driving_minutes: duty.driving_minutes(),
+    driver: assignment.map(each => of_driver(state, each.driver)),
+    source: assignment?.source,
     pieces: duty.pieces.map(piece => of_piece(piece)),
   }
 }

@@ -27,3 +27,9 @@ pub Outcome is Json
 
 // One place in a week's queue.
 pub data Place { driver: Text, outcome: Outcome = :waiting }
+
+pub type Source = picked | assigned
+pub Source is Json
+
+// Who works a duty, and whether they chose it.
+pub data Assignment { driver: Text, source: Source }
