@@ -15,10 +15,12 @@ pub fn add_routes(edit router: http.Router<Text>) {
   router.read("GET /weeks/:week", show_week)
   router.read("GET /weeks/:week/queue", show_queue)
   router.write("POST /weeks/:week/picks", pick)
+  router.write("POST /weeks/:week/skip", skip)
 
-  // This goes through every duty of the week.
+  // These go through every duty of the week.
   router.with(http.Options { cpu: 2s }, group => {
     group.write("POST /weeks/:week/publish", publish)
+    group.write("POST /weeks/:week/withdraw", withdraw)
   })
 }
 
@@ -65,6 +67,24 @@ fn publish(by: Scheduler, request: Request, week: Monday, sent: Publication) -> 
   })
 }
 
+// This is how the schedule is changed during picking. Every pick is dropped, so that nobody has
+// chosen from different duties than their juniors will.
+fn withdraw(by: Scheduler, request: Request, week: Monday) -> Response {
+  database.write(request, by.caller, (state, _) => {
+    if state.stage(week) is not :picking(_) | :assigning { fail state.wrong_stage(week) }
+    _ = state.queue.remove_range(:under(week))
+    state.stages.remove(week)
+
+    // The proof of the rules needs these to go last, and to be tested.
+    for key in state.assigned_duties(week) {
+      if key.0.monday() != week { panic("a week's duties are in that week") }
+      state.assignments.remove(key)
+    }
+
+    http.json_of(200, views.of_week(state, week))
+  })
+}
+
 data Choice is Json { date: ServiceDate, name: Name }
 fn Choice.key(self) -> DayKey { (@date, @name) }
 
@@ -89,6 +109,26 @@ fn pick(caller: Employee, request: Request, week: Monday, sent: Picks) -> Respon
     }
 
     end_turn(edit state, week, turn, :picked, tx.now)
+    http.json_of(200, views.of_week(state, week))
+  })
+}
+
+// Naming the driver keeps a late or repeated request from skipping someone else.
+data Skip is Json { driver: Text }
+
+// A turn never ends by itself, so neither a night nor an outage can cost a driver their place.
+fn skip(by: Scheduler, request: Request, week: Monday, sent: Skip) -> Response {
+  database.write(request, by.caller, (state, tx) => {
+    :picking(turn) = state.stage(week) else fail state.wrong_stage(week)
+    if turn.driver != sent.driver {
+      fail error.conflict("it isn't that driver's turn", code: "not_their_turn")
+    }
+
+    if tx.now < turn.due_at() and state.is_active_driver(turn.driver) {
+      fail error.conflict("the driver has until {turn.due_at()}", code: "turn_not_over")
+    }
+
+    end_turn(edit state, week, turn, :missed, tx.now)
     http.json_of(200, views.of_week(state, week))
   })
 }

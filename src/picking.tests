@@ -1,5 +1,5 @@
 import tasks
-import server/scenarios { TestClient }
+import server/scenarios { Reply, TestClient, kill, start, wait }
 import ./scenes {
   Garage, add_duty, codes, load_block, monday, pick_duties, small_garage, tuesday, with_server,
 }
@@ -122,5 +122,66 @@ test "when everyone picks the same duty at once, only the senior driver gets it"
     expect statuses.count(status => status == 200) == 1
     expect sam.get("/days/{tuesday}/duties/late").text_at("driver.name") == "ann"
     expect queue_text(sam) == "ann:picked bo:waiting cy:waiting"
+  })
+}
+
+fn skip_turn(scheduler: TestClient, driver: scenes.Person) -> Reply {
+  scheduler.post("{week_path}/skip", json.object().put("driver", driver.id).finish())
+}
+
+test "a driver can be skipped once their time is up, and the next gets a full turn" {
+  with_server(() => {
+    Garage { sam, ann, bo, .. } = small_garage()
+    expect scenes.publish(sam, monday).status() == 200
+    wait(59m)
+    expect skip_turn(sam, ann).text_at("error") == "turn_not_over"
+    wait(5h)
+    expect skip_turn(bo.client, ann).status() == 403
+    expect skip_turn(sam, ann).text_at("turn.driver.name") == "bo"
+
+    expect skip_turn(sam, ann).text_at("error") == "not_their_turn"
+    expect skip_turn(sam, bo).text_at("error") == "turn_not_over"
+    expect pick_duties(ann, monday, [late]).text_at("error") == "not_your_turn"
+    expect queue_text(sam) == "ann:missed bo:waiting cy:waiting"
+  })
+}
+
+test "an outage costs nobody their turn" {
+  with_server(() => {
+    Garage { sam, ann, .. } = small_garage()
+    expect scenes.publish(sam, monday).status() == 200
+    kill()
+    wait(48h)
+    start([])
+    expect pick_duties(ann, monday, [late]).text_at("turn.driver.name") == "bo"
+  })
+}
+
+test "a driver who has left can be skipped at once" {
+  with_server(() => {
+    Garage { admin, sam, ann, .. } = small_garage()
+    expect scenes.publish(sam, monday).status() == 200
+    expect admin.put("/accounts/{ann.id}/active", `{"active":false}`).status() == 204
+    expect skip_turn(sam, ann).text_at("turn.driver.name") == "bo"
+  })
+}
+
+test "withdrawing a week drops its picks and no others, and picking starts again from the top" {
+  with_server(() => {
+    Garage { sam, ann, .. } = small_garage()
+    (sunday, next_monday) = ("2027-03-14", "2027-03-15")
+    for date in [sunday, next_monday] { add_duty(sam, date, "noon", "12:00", "13:00") }
+    for week in [monday, next_monday] { expect scenes.publish(sam, week).status() == 200 }
+    expect pick_duties(ann, monday, [night, "{sunday}/noon"]).status() == 200
+    expect pick_duties(ann, next_monday, ["{next_monday}/noon"]).status() == 200
+
+    expect sam.post("{week_path}/withdraw", "").text_at("stage") == "draft"
+    expect sam.post("{week_path}/withdraw", "").status() == 409
+    expect queue_text(sam) == ""
+    expect sam.get("/days/{next_monday}/duties/noon").text_at("driver.name") == "ann"
+
+    expect sam.delete("/days/{tuesday}/duties/late").status() == 204
+    expect scenes.publish(sam, monday).text_at("turn.driver.name") == "ann"
+    expect pick_duties(ann, monday, [night, "{sunday}/noon"]).status() == 200
   })
 }

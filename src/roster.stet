@@ -53,3 +53,8 @@ pub fn State.problems_giving(self, driver: Str, week: Date, wanted: [DayKey]) ->
 
   found
 }
+
+// The duties of this week that have drivers.
+pub fn State.assigned_duties(self, week: Date) -> List<DayKey> {
+  calendar.days_of(week).flat_map(date => @assignments.all().under(date).keys())
+}

@@ -93,6 +93,8 @@ pub fn State.picking_order(self) -> List<Text> {
   @drivers_by_seniority().filter(each => each.driver.is_active).map(each => each.id)
 }
 
+pub fn State.is_active_driver(self, id: Str) -> Bool { @drivers.get(id)?.is_active == true }
+
 pub fn State.stage(self, week: Date) -> Stage { @stages.get(week) else :draft }
 
 pub fn State.wrong_stage(self, week: Date) -> error.Error {

@@ -17,6 +17,15 @@ fn guard_roles(before: State, after: State, edit tx: Tx) {
     "only a scheduler changes the schedule",
     tx.role >= Role.scheduler.rank or keeps_schedule,
   )
+
+  ends_own_turn = after.stages.all_changes(before.stages, (_, was, now) => {
+    was is some(:picking(turn)) and turn.driver == tx.user_id and now is not none
+  })
+
+  tx.guard_rule(
+    "only a scheduler moves a week on, apart from a driver who ends their own turn",
+    tx.role >= Role.scheduler.rank or ends_own_turn,
+  )
 }
 
 fn guard_duties(before: State, after: State, edit tx: Tx) {
@@ -57,10 +66,13 @@ fn changes_only_open_weeks(before: State, after: State) -> Bool {
 
 fn gives_duties_in_turn(before: State, after: State, tx: Tx) -> Bool {
   after.assignments.all_changes(before.assignments, ((date, _), was, now) => {
-    was is none
-      and before.stages.get(date.monday()) is some(:picking(turn))
-      and turn.driver == tx.user_id
-      and now?.driver == turn.driver
+    is_withdrawn = now is none and not after.stages.has(date.monday())
+    match before.stages.get(date.monday()) else :draft {
+      :picking(turn) =>
+        is_withdrawn or (was is none and now?.driver == turn.driver and turn.driver == tx.user_id)
+      :assigning => is_withdrawn
+      :draft | :final => false
+    }
   })
 }
 
@@ -70,11 +82,14 @@ fn moves_stages_in_order(before: State, after: State, tx: Tx) -> Bool {
     (week, was, now) => match (was else :draft, now else :draft) {
       (:draft, :picking(first)) => first.position == 0 and after.is_queued(week, first)
       (:picking(turn), :picking(next)) => {
-        may_end(turn, tx) and next.position == turn.position + 1 and after.is_queued(week, next)
+        before.may_end(turn, tx)
+          and next.position == turn.position + 1
+          and after.is_queued(week, next)
       }
       (:picking(turn), :assigning) => {
-        may_end(turn, tx) and not after.queue.has((week, turn.position + 1))
+        before.may_end(turn, tx) and not after.queue.has((week, turn.position + 1))
       }
+      (:picking(_) | :assigning, :draft) => true
       else => false
     },
   )
@@ -84,7 +99,12 @@ fn State.is_queued(self, week: Date, turn: weeks.Turn) -> Bool {
   @queue.get((week, turn.position))?.driver == turn.driver
 }
 
-fn may_end(turn: weeks.Turn, tx: Tx) -> Bool { turn.driver == tx.user_id }
+// Only its driver can end a turn, until their time is up or they've left.
+fn State.may_end(self, turn: weeks.Turn, tx: Tx) -> Bool {
+  is_forfeit =
+    tx.now - turn.began_at >= 1m * turn.minutes or @drivers.get(turn.driver)?.is_active != true
+  turn.driver == tx.user_id or is_forfeit
+}
 
 fn guard_assignments(before: State, after: State, edit tx: Tx) {
   are_legal = after.assignments.all_changes(before.assignments, (key, _, now) => {
