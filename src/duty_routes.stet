@@ -49,14 +49,15 @@ fn assemble(
   new: NewDuty,
 ) -> Response {
   database.write(request, by.caller, (state, _) => {
-    state.check_open(date)
+    check_may_change(state, date, name)
     (pieces, unavailable) = gather(state, date, name, new.pieces)
     if not unavailable.is_empty() {
       return reject("the duty can't have those pieces", unavailable)
     }
 
     duty = Duty { pieces: pieces.sorted_by(piece => piece.starts().minutes) }
-    problems = duty.problems(state.current_law(), state.current_network())
+    rules = state.work_rules()
+    problems = duty.problems(rules.law, rules.network)
     if not problems.is_empty() { return reject("the duty can't be worked", problems) }
 
     state.duties.put((date, name), duty)
@@ -85,9 +86,17 @@ fn gather(state: State, date: ServiceDate, name: Str, ids: [Name]) -> (List<Piec
 
 fn delete(by: Scheduler, request: Request, date: ServiceDate, name: Name) -> Response {
   database.write(request, by.caller, (state, _) => {
-    state.check_open(date)
+    check_may_change(state, date, name)
     _ = error.found(state.duties.get((date, name)))
     state.duties.remove((date, name))
     http.empty(204)
   })
+}
+
+// A driver's rest was checked against the duty as it is, and they may have chosen it for that.
+fn check_may_change(state: State, date: ServiceDate, name: Name) {
+  state.check_open(date)
+  if state.assignments.has((date, name)) {
+    fail error.conflict("take its driver off the duty first", code: "has_driver")
+  }
 }

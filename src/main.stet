@@ -15,6 +15,7 @@ import ./administration
 import ./block_routes
 import ./duty_routes
 import ./picking
+import ./roster_routes
 import ./state { database }
 
 fn add_routes(edit router: http.Router<Text>) {
@@ -23,6 +24,7 @@ fn add_routes(edit router: http.Router<Text>) {
   block_routes.add_routes(edit router)
   duty_routes.add_routes(edit router)
   picking.add_routes(edit router)
+  roster_routes.add_routes(edit router)
   router.health("/healthz", () => true)
 }
 

@@ -101,7 +101,7 @@ fn pick(caller: Employee, request: Request, week: Monday, sent: Picks) -> Respon
 
     wanted = sent.duties.map(choice => choice.key())
     error.check(wanted.all(key => key.0.monday() == week), "every duty must be in that week")
-    problems = state.problems_giving(turn.driver, week, wanted)
+    problems = state.problems_giving(turn.driver, week, wanted, state.work_rules())
     if not problems.is_empty() { return reject("you can't take those duties", problems) }
 
     for key in wanted {

@@ -21,6 +21,7 @@ pub type Code =
   | too_much_daily_driving
   | duty_too_long
   // of giving a duty to a driver
+  | not_an_active_driver
   | unknown_duty
   | duty_taken
   | second_duty_in_day

@@ -3,34 +3,45 @@ part of state
 
 // Duties were workable when they were saved, but the rules may have changed since.
 pub fn State.unworkable_duties(self, week: Date) -> List<Reason> {
-  (limits, points) = (@current_law(), @current_network())
+  rules = @work_rules()
   var found = List<Reason>()
   for date in calendar.days_of(week) {
     for row in @duties.all().under(date) {
-      found.append(reasons.about(row.key(), row.value().problems(limits, points)))
+      found.append(reasons.about(row.key(), row.value().problems(rules.law, rules.network)))
     }
   }
 
   found
 }
 
+pub fn State.duties_of(self, driver: Str, first: Date, last: Date) -> List<DayKey> {
+  @assignments.all_by(it => it.driver_day).from((driver, first)).through((driver, last)).keys()
+}
+
+pub fn State.assigned_duty(self, key: DayKey) -> Duty {
+  @duties.get(key) else panic("a duty that has a driver can't be deleted")
+}
+
 // A driver's shifts in this week, and any that are near enough to affect their rest in it. A duty
 // ends within two days of its date, and a rest is at most two days, so five days is far enough.
 fn State.shifts_around(self, driver: Str, week: Date, local: Zone) -> List<Shift> {
-  (first, last) = (calendar.days_after(week, -5), calendar.days_after(week, 6 + 5))
-  keys =
-    @assignments.all_by(it => it.driver_day).from((driver, first)).through((driver, last)).keys()
-  keys.map(key => {
-    @duties.read(key, duty => Shift.of(key.0, key.1, duty, local))
-      else panic("a duty that has a driver can't be deleted")
-  })
+  keys = @duties_of(driver, calendar.days_after(week, -5), calendar.days_after(week, 6 + 5))
+  keys.map(key => Shift.of(key.0, key.1, @assigned_duty(key), local))
 }
 
 // Returns every reason that this driver can't be given all of these duties of one week.
-pub fn State.problems_giving(self, driver: Str, week: Date, wanted: [DayKey]) -> List<Reason> {
-  (limits, points) = (@current_law(), @current_network())
-  local = limits.local_zone()
-  var found = List<Reason>(), held = @shifts_around(driver, week, local)
+pub fn State.problems_giving(
+  self,
+  driver: Str,
+  week: Date,
+  wanted: [DayKey],
+  rules: WorkRules,
+) -> List<Reason> {
+  if not @is_active_driver(driver) {
+    return [Reason { code: :not_an_active_driver, message: "no active driver has that id" }]
+  }
+
+  var found = List<Reason>(), held = @shifts_around(driver, week, rules.local)
   for key in wanted {
     duty = @duties.get(key) else {
       found.append(reasons.about(key, [
@@ -46,8 +57,10 @@ pub fn State.problems_giving(self, driver: Str, week: Date, wanted: [DayKey]) ->
       continue
     }
 
-    shift = Shift.of(key.0, key.1, duty, local)
-    found.append(reasons.about(key, duty.problems(limits, points) + shift.problems(held, limits)))
+    shift = Shift.of(key.0, key.1, duty, rules.local)
+    found.append(
+      reasons.about(key, duty.problems(rules.law, rules.network) + shift.problems(held, rules.law))
+    )
     held.push(shift)
   }
 

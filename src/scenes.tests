@@ -99,3 +99,10 @@ pub fn pick_duties(driver: Person, week: Str, duties: [Str]) -> Reply {
 
   driver.client.post("/weeks/{week}/picks", `{"duties":[` + choices.join(",") + "]}")
 }
+
+pub fn assign_duty(scheduler: TestClient, date: Str, name: Str, driver_id: Str) -> Reply {
+  scheduler.put(
+    "/days/{date}/duties/{name}/driver",
+    json.object().put("driver", driver_id).finish(),
+  )
+}

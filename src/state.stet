@@ -74,7 +74,13 @@ pub State is store.Tables
 
 pub const database = saved_state.Database<State>.new()
 
-pub fn State.current_law(self) -> Law { @law.get(current) else fail not_set_up() }
+// All that the administrator has supplied, ready to judge many duties by.
+pub data WorkRules { law: Law, network: Frozen<Network>, local: Zone }
+
+pub fn State.work_rules(self) -> WorkRules {
+  limits = @law.get(current) else fail not_set_up()
+  WorkRules { law: limits, network: @current_network(), local: limits.local_zone() }
+}
 
 pub fn State.current_network(self) -> Frozen<Network> {
   @network.get(current) else fail not_set_up()
@@ -148,6 +154,12 @@ pub State is saved_state.Stored {
 
     kept_order = tx.keeps_rule("turns follow the queue", moves_stages_in_order(before, after, tx))
     proved require kept_order
+
+    kept_duties = tx.keeps_rule(
+      "a duty doesn't change under its driver",
+      keeps_duties_that_have_drivers(before, after),
+    )
+    proved require kept_duties
 
     guard_roles(before, after, edit tx)
     guard_duties(before, after, edit tx)

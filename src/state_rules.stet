@@ -11,10 +11,13 @@ fn guard_roles(before: State, after: State, edit tx: Tx) {
     tx.role >= Role.administrator.rank or keeps_settings,
   )
 
-  keeps_schedule = after.blocks.all_changes(before.blocks, (_, _, _) => false)
-    and after.duties.all_changes(before.duties, (_, was, now) => was?.pieces == now?.pieces)
+  only_picks =
+    after.assignments.all_changes(before.assignments, (_, _, now) => now?.source == :picked)
+  keeps_schedule = only_picks
+    and after.blocks.all_changes(before.blocks, (_, _, _) => false)
+    and after.duties.all_changes(before.duties, (_, _, _) => false)
   tx.guard_rule(
-    "only a scheduler changes the schedule",
+    "only a scheduler changes the schedule or assigns duties",
     tx.role >= Role.scheduler.rank or keeps_schedule,
   )
 
@@ -29,18 +32,17 @@ fn guard_roles(before: State, after: State, edit tx: Tx) {
 }
 
 fn guard_duties(before: State, after: State, edit tx: Tx) {
-  are_workable = after.duties.all_changes(before.duties, (_, was, now) => {
+  are_workable = after.duties.all_changes(before.duties, (_, _, now) => {
     duty = now else return true
-    was?.pieces == duty.pieces or after.is_workable(duty)
+    after.is_workable(duty)
   })
 
   tx.guard_rule("a duty is workable when it's saved", are_workable)
 
   // A duty has its own copy of each piece, which an edit on either side could make stale.
-  use_real_pieces = after.duties.all_changes(before.duties, ((date, _), was, now) => {
+  use_real_pieces = after.duties.all_changes(before.duties, ((date, _), _, now) => {
     duty = now else return true
-    was?.pieces == duty.pieces
-      or duty.pieces.all(piece => after.find_piece(date, piece.id()) == piece)
+    duty.pieces.all(piece => after.find_piece(date, piece.id()) == piece)
   })
 
   keep_used_pieces = after.blocks.all_changes(before.blocks, ((date, name), was, now) => {
@@ -64,13 +66,17 @@ fn changes_only_open_weeks(before: State, after: State) -> Bool {
     and after.duties.all_changes(before.duties, ((date, _), _, _) => before.is_open(date))
 }
 
+fn keeps_duties_that_have_drivers(before: State, after: State) -> Bool {
+  after.duties.all_changes(before.duties, (key, _, _) => not after.assignments.has(key))
+}
+
 fn gives_duties_in_turn(before: State, after: State, tx: Tx) -> Bool {
   after.assignments.all_changes(before.assignments, ((date, _), was, now) => {
     is_withdrawn = now is none and not after.stages.has(date.monday())
     match before.stages.get(date.monday()) else :draft {
       :picking(turn) =>
         is_withdrawn or (was is none and now?.driver == turn.driver and turn.driver == tx.user_id)
-      :assigning => is_withdrawn
+      :assigning => now?.source != :picked
       :draft | :final => false
     }
   })
@@ -109,6 +115,7 @@ fn State.may_end(self, turn: weeks.Turn, tx: Tx) -> Bool {
 fn guard_assignments(before: State, after: State, edit tx: Tx) {
   are_legal = after.assignments.all_changes(before.assignments, (key, _, now) => {
     assignment = now else return true
+    if not after.duties.has(key) { return false }
     limits = after.law.get(current) else return false
     shifts = after.shifts_around(assignment.driver, key.0.monday(), limits.local_zone())
     shift = shifts.first_where(each => (each.date, each.duty) == key) else return false

@@ -1,0 +1,100 @@
+// The routes for a week's roster once picking is over.
+import error
+import json { Json }
+import time { Date }
+import server/http { Request, Response }
+import server/verbs { Verbs }
+import ./access { Employee, Scheduler }
+import ./calendar { ClockTime, Monday, ServiceDate }
+import ./network { Name }
+import ./reasons { reject }
+import ./state { DayKey, State, database }
+import ./views { DriverName, DutyView }
+import ./weeks { Assignment }
+
+pub fn add_routes(edit router: http.Router<Text>) {
+  router.read("GET /weeks/:week/roster", show_roster)
+  router.read("GET /weeks/:week/my-duties", show_own_duties)
+  router.read("GET /days/:date/duties/:name/candidates", list_candidates)
+  router.write("PUT /days/:date/duties/:name/driver", assign)
+  router.write("DELETE /days/:date/duties/:name/driver", unassign)
+}
+
+data Roster is Json { stage: Text, duties: List<RosterLine> }
+data RosterLine { date: Date, name: Text, starts: ClockTime, ends: ClockTime, driver: DriverName? }
+RosterLine is Json { writes_null = true }
+
+fn show_roster(caller: Employee, request: Request, week: Monday) -> Roster {
+  database.read(request, state => {
+    access.check_may_see(caller, state.stage(week))
+    duties = calendar.days_of(week).flat_map(date => {
+      state.duties.all().under(date).map(row => {
+        (key, duty) = (row.key(), row.value())
+        driver = state.assignments.get(key).map(each => views.of_driver(state, each.driver))
+        RosterLine { date, name: key.1, starts: duty.starts(), ends: duty.ends(), driver }
+      })
+    })
+
+    Roster { stage: state.stage(week).name(), duties }
+  })
+}
+
+data OwnDuties is Json { stage: Text, duties: List<DutyView> }
+
+fn show_own_duties(caller: Employee, week: Monday) -> OwnDuties {
+  state = database.state()
+  keys = state.duties_of(caller.id, week, calendar.days_after(week, 6))
+  duties = keys.map(key => views.of_duty(state, key, state.assigned_duty(key)))
+  OwnDuties { stage: state.stage(week).name(), duties }
+}
+
+data Candidates is Json { drivers: List<DriverName> }
+
+// The drivers who could be given a leftover duty, most junior first, as is the custom for work that
+// nobody chose.
+fn list_candidates(_: Scheduler, request: Request, date: ServiceDate, name: Name) -> Candidates {
+  database.read(request, state => {
+    _ = error.found(state.duties.get((date, name)))
+    rules = state.work_rules()
+    able = state.picking_order().reversed().filter(driver => {
+      state.problems_giving(driver, date.monday(), [(date, name)], rules).is_empty()
+    })
+
+    Candidates { drivers: able.map(driver => views.of_driver(state, driver)) }
+  })
+}
+
+data Chosen is Json { driver: Text }
+
+fn assign(
+  by: Scheduler,
+  request: Request,
+  date: ServiceDate,
+  name: Name,
+  sent: Chosen,
+) -> Response {
+  database.write(request, by.caller, (state, _) => {
+    key: DayKey = (date, name)
+    check_assigning(state, date.monday())
+    duty = error.found(state.duties.get(key))
+    problems = state.problems_giving(sent.driver, date.monday(), [key], state.work_rules())
+    if not problems.is_empty() { return reject("that driver can't take the duty", problems) }
+
+    state.assignments.put(key, Assignment { driver: sent.driver, source: :assigned })
+    http.json_of(200, views.of_duty(state, key, duty))
+  })
+}
+
+fn unassign(by: Scheduler, request: Request, date: ServiceDate, name: Name) -> Response {
+  database.write(request, by.caller, (state, _) => {
+    check_assigning(state, date.monday())
+    _ = error.found(state.assignments.get((date, name)))
+    state.assignments.remove((date, name))
+    http.empty(204)
+  })
+}
+
+// Until every driver has had their turn, assigning a duty would be a way to jump the queue.
+fn check_assigning(state: State, week: Date) {
+  if state.stage(week) is not :assigning { fail state.wrong_stage(week) }
+}
