@@ -27,10 +27,20 @@ pub type Code =
   | second_duty_in_day
   | too_little_rest
   | too_much_weekly_driving
+  // of a roster
+  | no_driver
+  | trips_not_covered
 
 // `code` is for programs, and `message` is for people. Where a request is about several duties,
-// `date` and `duty` say which is at fault.
-pub data Reason { code: Code, message: Text, date: Date? = none, duty: Text? = none }
+// `date` and `duty` say which is at fault, and `trips` lists any that lack a duty.
+pub data Reason {
+  code: Code,
+  message: Text,
+  date: Date? = none,
+  duty: Text? = none,
+  trips: List<Text>? = none,
+}
+
 pub Reason is Json
 
 pub fn about(duty: (Date, Text), reasons: [Reason]) -> List<Reason> {
