@@ -71,3 +71,51 @@ pub fn State.problems_giving(
 pub fn State.assigned_duties(self, week: Date) -> List<DayKey> {
   calendar.days_of(week).flat_map(date => @assignments.all().under(date).keys())
 }
+
+// Returns every reason that the week can't be finalized.
+pub fn State.roster_problems(self, week: Date, now: Moment) -> List<Reason> {
+  rules = @work_rules()
+  var found = calendar.days_of(week).flat_map(date => @coverage_problems(date))
+  for row in @drivers.all() { found.append(@driver_problems(row.key(), week, rules, now)) }
+  found
+}
+
+fn State.coverage_problems(self, date: Date) -> List<Reason> {
+  day = @duties.all().under(date).map(row => {
+    coverage.Staffing {
+      name: row.key().1,
+      duty: row.value(),
+      driver: @assignments.get(row.key())?.driver,
+    }
+  })
+
+  coverage.problems(@blocks.all().under(date).values(), day)
+    .map(reason => Reason { ..reason, date })
+}
+
+// Each duty was checked when it was given, but since then the rules may have changed or its driver
+// may have left. One that's over is history, and mustn't keep the rest of its week from being
+// mended.
+fn State.driver_problems(
+  self,
+  driver: Str,
+  week: Date,
+  rules: WorkRules,
+  now: Moment,
+) -> List<Reason> {
+  held = @shifts_around(driver, week, rules.local)
+  var found = List<Reason>()
+  for shift in held {
+    if shift.date.monday() != week or shift.is_over(now) { continue }
+    key: DayKey = (shift.date, shift.duty)
+    var faults = @assigned_duty(key).problems(rules.law, rules.network)
+      + shift.problems(held.filter(other => other.date != shift.date), rules.law)
+    if not @is_active_driver(driver) {
+      faults.push(Reason { code: :not_an_active_driver, message: "its driver is no longer active" })
+    }
+
+    found.append(reasons.about(key, faults))
+  }
+
+  found
+}

@@ -7,7 +7,7 @@ import server/verbs { Verbs }
 import ./access { Employee, Scheduler }
 import ./calendar { ClockTime, Monday, ServiceDate }
 import ./network { Name }
-import ./reasons { reject }
+import ./reasons { Reason, reject }
 import ./state { DayKey, State, database }
 import ./views { DriverName, DutyView }
 import ./weeks { Assignment }
@@ -18,6 +18,14 @@ pub fn add_routes(edit router: http.Router<Text>) {
   router.read("GET /days/:date/duties/:name/candidates", list_candidates)
   router.write("PUT /days/:date/duties/:name/driver", assign)
   router.write("DELETE /days/:date/duties/:name/driver", unassign)
+  router.read("GET /weeks/:week/problems", list_problems)
+  router.write("POST /weeks/:week/reopen", reopen)
+
+  // This goes through every trip of the week.
+  router.with(
+    http.Options { cpu: 2s },
+    group => group.write("POST /weeks/:week/finalize", finalize),
+  )
 }
 
 data Roster is Json { stage: Text, duties: List<RosterLine> }
@@ -91,6 +99,33 @@ fn unassign(by: Scheduler, request: Request, date: ServiceDate, name: Name) -> R
     _ = error.found(state.assignments.get((date, name)))
     state.assignments.remove((date, name))
     http.empty(204)
+  })
+}
+
+data Problems is Json { problems: List<Reason> }
+
+fn list_problems(_: Scheduler, request: Request, week: Monday) -> Problems {
+  now = Clock.now()
+  database.read(request, state => Problems { problems: state.roster_problems(week, now) })
+}
+
+fn finalize(by: Scheduler, request: Request, week: Monday) -> Response {
+  database.write(request, by.caller, (state, tx) => {
+    check_assigning(state, week)
+    problems = state.roster_problems(week, tx.now)
+    if not problems.is_empty() { return reject("the roster can't be finalized", problems) }
+
+    state.stages.put(week, :final)
+    http.json_of(200, views.of_week(state, week))
+  })
+}
+
+// This is how a final roster is changed. Everyone keeps their duties until a scheduler moves them.
+fn reopen(by: Scheduler, request: Request, week: Monday) -> Response {
+  database.write(request, by.caller, (state, _) => {
+    if state.stage(week) is not :final { fail state.wrong_stage(week) }
+    state.stages.put(week, :assigning)
+    http.json_of(200, views.of_week(state, week))
   })
 }
 

@@ -1,8 +1,10 @@
 import tasks
-import server/scenarios { TestClient }
+import server/scenarios { Reply, TestClient, move_clock }
+import ./law
+import ./samples { usual_law }
 import ./scenes {
-  Garage, assign_duty, codes, join_pieces, monday, pick_duties, publish, small_garage, tuesday,
-  with_server,
+  Garage, assign_duty, codes, join_pieces, load_block, monday, pick_duties, publish, small_garage,
+  tuesday, with_server,
 }
 
 with scenarios
@@ -75,5 +77,115 @@ test "two duties that clash can't both be given to a driver at the same moment" 
     })
 
     expect statuses.has(200) and statuses.has(422)
+  })
+}
+
+fn post(scheduler: TestClient, step: Str) -> Reply { scheduler.post("/weeks/{monday}/{step}", "") }
+
+// Gives "early" to Bo and "late" to Ann, whose rest before it is exactly eleven hours.
+fn fully_assigned() -> Garage {
+  garage = after_picking()
+  expect assign_duty(garage.sam, tuesday, "early", garage.bo.id).status() == 200
+  expect assign_duty(garage.sam, tuesday, "late", garage.ann.id).status() == 200
+  garage
+}
+
+test "a roster is finalized only once every trip has a driver" {
+  with_server(() => {
+    Garage { sam, bo, cy, .. } = after_picking()
+    sunday = "2027-03-14"
+    expect load_block(sam, sunday, "extra", ["x depot 08:00 depot 09:00"]).status() == 200
+    expect assign_duty(sam, tuesday, "early", bo.id).status() == 200
+    rejected = post(sam, "finalize")
+    expect codes(rejected) == "no_driver trips_not_covered"
+    expect rejected.text_at("reasons.0.duty") == "late"
+    expect rejected.text_at("reasons.1.date") == sunday
+      and rejected.json_at("reasons.1.trips") == `["x"]`
+    expect sam.get("/weeks/{monday}/problems").json_at("problems") == rejected.json_at("reasons")
+
+    expect assign_duty(sam, tuesday, "late", cy.id).status() == 200
+    expect join_pieces(sam, sunday, "extra", ["x"]).status() == 200
+    expect codes(post(sam, "finalize")) == "no_driver"
+    expect assign_duty(sam, sunday, "extra", cy.id).status() == 200
+    expect post(sam, "finalize").text_at("stage") == "final"
+  })
+}
+
+test "a roster can't be finalized while a driver still has a turn to come" {
+  with_server(() => {
+    Garage { sam, ann, bo, .. } = small_garage()
+    expect post(sam, "finalize").text_at("error") == "wrong_stage"
+    expect publish(sam, monday).status() == 200
+    expect pick_duties(ann, monday, ["{monday}/night", "{tuesday}/late"]).status() == 200
+    expect pick_duties(bo, monday, ["{tuesday}/early"]).status() == 200
+    for step in ["finalize", "reopen"] { expect post(sam, step).text_at("error") == "wrong_stage" }
+  })
+}
+
+test "a final roster changes only after it's reopened, and is then checked again" {
+  with_server(() => {
+    Garage { sam, bo, .. } = fully_assigned()
+    expect post(sam, "finalize").status() == 200
+    (driver_path, moved) =
+      ("/days/{tuesday}/duties/early/driver", ["early depot 07:00 depot 11:00"])
+    expect sam.delete(driver_path).status() == 409
+    expect load_block(sam, tuesday, "early", moved).status() == 409
+    expect post(sam, "withdraw").status() == 409
+
+    expect post(sam, "reopen").text_at("stage") == "assigning"
+    expect sam.delete(driver_path).status() == 204
+    expect sam.delete("/days/{tuesday}/duties/early").status() == 204
+    expect load_block(sam, tuesday, "early", moved).status() == 200
+    expect codes(post(sam, "finalize")) == "trips_not_covered"
+
+    expect join_pieces(sam, tuesday, "early", ["early"]).status() == 200
+    expect assign_duty(sam, tuesday, "early", bo.id).status() == 200
+    expect post(sam, "finalize").status() == 200
+    expect bo.client.get("/weeks/{monday}/my-duties").text_at("duties.0.starts") == "07:00"
+  })
+}
+
+test "a roster is judged by the newest rules" {
+  with_server(() => {
+    Garage { admin, sam, .. } = fully_assigned()
+    expect admin.put("/rules", json.encode(law.Law { ..usual_law(), min_rest_minutes: 661 }))
+        .status()
+      == 200
+    expect codes(post(sam, "finalize")) == "too_little_rest too_little_rest"
+    expect admin.put("/rules", json.encode(law.Law { ..usual_law(), max_duty_minutes: 239 }))
+        .status()
+      == 200
+    expect codes(post(sam, "finalize")) == "duty_too_long duty_too_long duty_too_long"
+  })
+}
+
+test "a driver who has left covers only the duties that they've already worked" {
+  with_server(() => {
+    Garage { admin, sam, ann, cy, .. } = fully_assigned()
+    move_clock(24h * 8)  // to nine on Tuesday morning
+    expect admin.put("/accounts/{ann.id}/active", `{"active":false}`).status() == 204
+    rejected = post(sam, "finalize")
+    expect codes(rejected) == "not_an_active_driver"
+      and rejected.text_at("reasons.0.duty") == "late"
+
+    expect sam.delete("/days/{tuesday}/duties/late/driver").status() == 204
+    expect codes(assign_duty(sam, tuesday, "late", ann.id)) == "not_an_active_driver"
+    expect assign_duty(sam, tuesday, "late", cy.id).status() == 200
+    expect post(sam, "finalize").status() == 200
+  })
+}
+
+test "when a driver is taken off as the roster is finalized, only one of the two happens" {
+  with_server(() => {
+    sam = fully_assigned().sam
+    statuses = simulate(only: [], () => tasks.map_index(2, at => {
+      if at == 0 {
+        post(sam, "finalize").status()
+      } else {
+        sam.delete("/days/{tuesday}/duties/late/driver").status()
+      }
+    }))
+
+    expect statuses == [200, 409] or statuses == [422, 204]
   })
 }

@@ -31,6 +31,8 @@ pub fn Shift.of(date: Date, name: Str, duty: Duty, local: zone.Zone) -> Shift {
   }
 }
 
+pub fn Shift.is_over(self, now: Moment) -> Bool { @end * 60 <= now.seconds() }
+
 spec fn leaves_rest(a: Shift, b: Shift, law: Law) -> Bool {
   a.end + law.min_rest_minutes <= b.start or b.end + law.min_rest_minutes <= a.start
 }

@@ -9,6 +9,7 @@ import server/store
 import ./access { Role }
 import ./blocks { Block, Piece }
 import ./calendar
+import ./coverage
 import ./duties { Duty }
 import ./law { Law }
 import ./network { Name, Network }

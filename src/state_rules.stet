@@ -96,6 +96,7 @@ fn moves_stages_in_order(before: State, after: State, tx: Tx) -> Bool {
         before.may_end(turn, tx) and not after.queue.has((week, turn.position + 1))
       }
       (:picking(_) | :assigning, :draft) => true
+      (:assigning, :final) | (:final, :assigning) => true
       else => false
     },
   )
@@ -132,6 +133,20 @@ fn guard_stages(before: State, after: State, edit tx: Tx) {
   })
 
   tx.guard_rule("a week is published with its drivers in order of seniority", is_by_seniority)
+
+  is_covered = after.stages.all_changes(before.stages, (week, _, now) => {
+    now is not some(:final) or calendar.days_of(week).all(date => after.drives_every_trip(date))
+  })
+
+  tx.guard_rule("every trip of a final roster has a driver", is_covered)
+}
+
+// This goes by the index, and shares nothing with `roster_problems`. The index is unique, so a trip
+// can't have a second driver.
+fn State.drives_every_trip(self, date: Date) -> Bool {
+  @blocks.all().under(date).values().all(block => block.trips.all(trip => {
+    @duty_with_trip(date, trip.id) is some(name) and @assignments.has((date, name))
+  }))
 }
 
 fn State.is_open(self, date: Date) -> Bool {
