@@ -48,11 +48,17 @@ fn guard_duties(before: State, after: State, edit tx: Tx) {
   keep_used_pieces = after.blocks.all_changes(before.blocks, ((date, name), was, now) => {
     old_block = was else return true
     kept = now?.pieces(name) else []
-    old_block.pieces(name)
-      .all(piece => after.duty_with_trip(date, piece.id()) is none or kept.has(piece))
+    old_block.pieces(name).all(piece => kept.has(piece) or not after.is_in_a_duty(date, piece))
   })
 
   tx.guard_rule("a duty's pieces are those of the blocks", use_real_pieces and keep_used_pieces)
+}
+
+fn State.is_in_a_duty(self, date: Date, piece: Piece) -> Bool {
+  @duties
+    .all_with_key(it => it.trip, (date, piece.id()))
+    .values()
+    .any(duty => duty.pieces.has(piece))
 }
 
 fn State.is_workable(self, duty: Duty) -> Bool {
@@ -133,6 +139,12 @@ fn guard_stages(before: State, after: State, edit tx: Tx) {
   })
 
   tx.guard_rule("a week is published with its drivers in order of seniority", is_by_seniority)
+
+  keeps_queue = after.queue.all_changes(before.queue, ((week, _), was, now) => {
+    was?.driver == now?.driver or not before.stages.has(week) or not after.stages.has(week)
+  })
+
+  tx.guard_rule("a published queue keeps its order", keeps_queue)
 
   is_covered = after.stages.all_changes(before.stages, (week, _, now) => {
     now is not some(:final) or calendar.days_of(week).all(date => after.drives_every_trip(date))

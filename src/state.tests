@@ -1,0 +1,157 @@
+// These break each rule in `State.rules` on purpose. The routes never do, so nothing else would
+// notice if a rule were weakened or removed.
+import ./samples { trip, usual_law, usual_network }
+import ./weeks { Turn }
+
+const monday = Date { year: 2027, month: 3, day: 8 }
+const tuesday = Date { year: 2027, month: 3, day: 9 }
+
+fn turn_of(driver: Str, position: Size) -> Stage {
+  :picking(Turn { position, driver, began_at: Moment.epoch(), minutes: 60 })
+}
+
+fn put_duty(edit state: State, date: Date, name: Name, times: Str) {
+  trips = [trip("{name} depot {times.replace("-", " depot ")}")]
+  state.blocks.put((date, name), Block { trips, cut_after: [] })
+  state.duties.put((date, name), Duty { pieces: [Piece { block: name, trips }] })
+}
+
+fn give(edit state: State, date: Date, name: Name, driver: Str, source: weeks.Source) {
+  state.assignments.put((date, name), Assignment { driver, source })
+}
+
+// Ann, Bo and Cy are queued in that order. Once it's published, Ann has "night", and "early" is
+// free.
+fn sample_state(stage: Stage) -> State {
+  var state = State {}
+  state.law.put(current, usual_law())
+  state.network.put(current, Frozen.of(usual_network()))
+  put_duty(edit state, monday, "night", "21:00-25:00")
+  put_duty(edit state, tuesday, "early", "08:00-12:00")
+  for at, name in ["ann", "bo", "cy"] {
+    state.drivers.put(name, Driver { name, badge: at + 1, serving_since: monday })
+    state.queue.put((monday, at), Place { driver: name })
+  }
+
+  if stage is :draft { return state }
+  state.stages.put(monday, stage)
+  give(edit state, monday, "night", "ann", :picked)
+  state
+}
+
+// Returns the first rule that the edit breaks, or "". Sam is a scheduler.
+fn broken(user: Str, stage: Stage, make_edit: fn(edit State)) -> Text {
+  role = match user {
+    "admin" => 2
+    "sam" => 1
+    else => 0
+  }
+
+  before = sample_state(stage)
+  var after = copy before, tx = saved_state.fake_tx(user, Moment.epoch(), role)
+  make_edit(edit after)
+  saved_state.run_rules(before, after, edit tx)
+  tx.broken_rule.map(rule => "{rule.text()}") else ""
+}
+
+test "only the driver whose turn it is takes a duty, and only a free one" {
+  (stage, rule) = (turn_of("bo", 1), "nobody picks out of turn")
+  expect broken("bo", stage, state => give(edit state, tuesday, "early", "bo", :picked)) == ""
+  expect broken("cy", stage, state => give(edit state, tuesday, "early", "cy", :picked)) == rule
+  expect broken("sam", stage, state => give(edit state, tuesday, "early", "bo", :assigned)) == rule
+  expect broken("bo", stage, state => give(edit state, monday, "night", "bo", :picked)) == rule
+  expect broken("sam", stage, state => state.assignments.remove((monday, "night"))) == rule
+  expect broken("bo", :assigning, state => give(edit state, tuesday, "early", "bo", :picked))
+    == rule
+  expect broken("sam", :final, state => state.assignments.remove((monday, "night"))) == rule
+}
+
+test "a turn passes only to the next driver, and only its own driver ends it early" {
+  (stage, rule) = (turn_of("ann", 0), "turns follow the queue")
+  expect broken("ann", stage, state => state.stages.put(monday, turn_of("bo", 1))) == ""
+  expect broken("sam", stage, state => state.stages.put(monday, turn_of("bo", 1))) == rule
+  for next in [turn_of("cy", 2), turn_of("cy", 1), :assigning, :final] {
+    expect broken("ann", stage, state => state.stages.put(monday, next)) == rule
+  }
+}
+
+test "the queue is by seniority, and stays as it was published" {
+  expect broken("sam", :draft, state => state.stages.put(monday, turn_of("ann", 0))) == ""
+  expect broken("sam", :draft, state => {
+    state.queue.remove((monday, 2))
+    state.stages.put(monday, turn_of("ann", 0))
+  }).contains("seniority")
+
+  expect broken("sam", turn_of("ann", 0), state => state.queue.put((monday, 1), Place {
+    driver: "cy",
+  })) == "a published queue keeps its order"
+}
+
+test "a duty leaves its driver their rest" {
+  expect broken("sam", :assigning, state => give(edit state, tuesday, "early", "bo", :assigned))
+    == ""
+  expect broken("sam", :assigning, state => give(edit state, tuesday, "early", "ann", :assigned))
+    .contains("rest")
+}
+
+test "a final roster has a driver for every trip" {
+  expect broken("sam", :assigning, state => state.stages.put(monday, :final)).contains("every trip")
+  expect broken("sam", :assigning, state => {
+    give(edit state, tuesday, "early", "bo", :assigned)
+    state.stages.put(monday, :final)
+  }) == ""
+}
+
+test "the schedule changes only in an open week, and not under a driver" {
+  expect broken("sam", :assigning, state => put_duty(edit state, tuesday, "early", "09:00-10:00"))
+    == ""
+  expect broken("sam", :assigning, state => put_duty(edit state, monday, "night", "09:00-10:00"))
+    .contains("under its driver")
+  for stage in [turn_of("ann", 0), :final] {
+    expect broken("sam", stage, state => put_duty(edit state, tuesday, "new", "09:00-10:00"))
+      .contains("stands still")
+  }
+}
+
+test "a duty is workable, and is made of its blocks' pieces" {
+  expect broken("sam", :draft, state => put_duty(edit state, tuesday, "long", "06:00-16:00"))
+    .contains("workable")
+  expect broken("sam", :draft, state => state.blocks.remove((monday, "night"))).contains("pieces")
+  expect broken("sam", :draft, state => {
+    put_duty(edit state, tuesday, "new", "09:00-10:00")
+    state.blocks.remove((tuesday, "new"))
+  }).contains("pieces")
+}
+
+test "each role changes only what's theirs" {
+  expect broken("admin", :draft, state => state.drivers.remove("cy")) == ""
+  expect broken("sam", :draft, state => state.drivers.remove("cy")).contains("administrator")
+  expect broken("sam", :draft, state => state.law.remove(current)).contains("administrator")
+  expect broken("bo", :draft, state => state.duties.remove((monday, "night"))).contains("scheduler")
+  expect broken("bo", :assigning, state => give(edit state, tuesday, "early", "bo", :assigned))
+    .contains("scheduler")
+  expect broken("bo", :final, state => state.stages.put(monday, :assigning)).contains("scheduler")
+}
+
+test "a day's trips and duties, and the drivers, have quotas" {
+  expect broken(
+    "sam",
+    :draft,
+    state => for bus in 0..50 {
+      trips = List.filled_by(500, at => trip("{bus}/{at} depot 08:00 depot 09:00"))
+      state.blocks.put((monday, "{bus}"), Block { trips, cut_after: [] })
+    },
+  ).contains("25,000")
+  expect broken(
+    "sam",
+    :draft,
+    state => for at in 0..3_000 { put_duty(edit state, monday, "{at}", "08:00-09:00") },
+  ).contains("3,000")
+  expect broken(
+    "admin",
+    :draft,
+    state => for badge in 4..=10_001 {
+      state.drivers.put("{badge}", Driver { name: "", badge, serving_since: monday })
+    },
+  ).contains("10,000")
+}
