@@ -1,6 +1,14 @@
 // Tests of the server as a whole.
-import server/scenarios { anonymous }
-import ./scenes { log_in, with_server }
+import json
+import tasks
+import server/access_test { Customer }
+import server/request_search
+import server/scenarios { Reply, TestClient, anonymous }
+import ./samples { usual_law, usual_network_json }
+import ./scenes {
+  Garage, Person, add_duty, appoint, assign_duty, hire, log_in, monday, pick_duties, publish,
+  small_garage, tuesday, with_server,
+}
 
 with scenarios
 
@@ -11,4 +19,95 @@ test "a token works from logging in to logging out" {
     expect admin.post("/logout", "").status() == 204
     expect admin.get("/rules").status() == 401
   })
+}
+
+// This runs many times, with a crash, a power loss or a disk fault at each write in turn.
+test "whatever fails, a pick and the end of its turn are saved together, and only once" {
+  with_server(() => {
+    Garage { sam, ann, .. } = small_garage()
+    expect publish(sam, monday).status() == 200
+    keyed = Person { ..ann, client: ann.client.with_header("idempotency-key", "my-week") }
+    wanted = ["{monday}/night", "{tuesday}/late"]
+    choices = wanted.map(each => each[..])
+    reply = simulate(() => pick_duties(keyed, monday, choices))
+
+    taken = ann.client.get("/weeks/{monday}/my-duties").int_at("duties.size")
+    turn = sam.get("/weeks/{monday}").text_at("turn.driver.name")
+    expect (taken == 2 and turn == "bo")
+      or (taken == 0 and turn == "ann" and reply.end is not :status(200))
+
+    expect pick_duties(keyed, monday, choices).text_at("turn.driver.name") == "bo"
+    expect ann.client.get("/weeks/{monday}/my-duties").int_at("duties.size") == 2
+  })
+}
+
+fn with_staff(scene: fn()) {
+  with_server(() => {
+    admin = scenes.open_depot().admin
+    _ = hire(admin, "ann", 1, "2000-01-01")
+    _ = hire(admin, "bo", 2, "2010-01-01")
+    _ = hire(admin, "cy", 3, "2020-01-01")
+    scene()
+  })
+}
+
+// Takes one week to a final roster and back, and leaves the next in the middle of picking. Everyone
+// works for one operator, so a second "customer" just has other weeks.
+fn set_up(name: Str) -> Customer {
+  is_first = name == access_test.names[0]
+  (first, second) = if is_first { (monday, "2027-03-15") } else { ("2027-04-05", "2027-04-12") }
+  (admin, sam) = (log_in("admin"), log_in("sam"))
+  _ = admin.put("/rules", json.encode(usual_law()))
+  _ = admin.put("/relief-points", usual_network_json)
+  drivers = sam.get("/drivers")
+  ann = Person { id: drivers.text_at("drivers.0.id"), client: log_in("ann") }
+  driver = Person { id: drivers.text_at("drivers.1.id"), client: log_in("bo") }
+  leaver = drivers.text_at("drivers.2.id")
+  _ = admin.put("/accounts/{leaver}/password", `{"password":"cy password"}`)
+  _ = admin.put("/accounts/{leaver}/active", `{"active":true}`)
+  for week in [first, second] {
+    add_duty(sam, week, "early", "06:00", "10:00")
+    trips = ["a depot 20:00 market 21:00", "b market 21:00 pier 22:00", "c pier 23:00 depot 24:30"]
+    _ = scenes.load_block(sam, week, "late", trips)
+    _ = sam.put("/days/{week}/blocks/late/cuts", `{"cut_after":["a","b"]}`)
+    _ = scenes.join_pieces(sam, week, "late", ["a", "b"])
+    _ = publish(sam, week)
+    _ = pick_duties(ann, week, ["{week}/early"])
+  }
+
+  _ = pick_duties(driver, first, [])
+  _ = admin.put("/accounts/{leaver}/active", `{"active":false}`)
+  _ = sam.post("/weeks/{first}/skip", json.object().put("driver", leaver).finish())
+  _ = sam.delete("/days/{first}/duties/early/driver")
+  _ = sam.delete("/days/{first}/duties/late")
+  _ = sam.delete("/days/{first}/blocks/late")
+  _ = assign_duty(sam, first, "early", driver.id)
+  _ = sam.post("/weeks/{first}/finalize", "")
+  _ = sam.post("/weeks/{first}/reopen", "")
+
+  own_account = "/login /logout /password /healthz"
+  Customer {
+    people: [admin, sam, driver.client],
+    refused: [
+      (sam, "POST PUT DELETE /* except {own_account} /days/* /weeks/*"),
+      (sam, "GET /accounts"),
+      (driver.client, "POST PUT DELETE /* except {own_account} /weeks/:week/picks"),
+      (
+        driver.client,
+        "GET /accounts /drivers /days/:date/blocks/* /days/:date/duties/:name/candidates /weeks/:week/problems",
+      ),
+    ],
+  }
+}
+
+// This finds every route by itself, including any that's added later.
+test "each route refuses strangers, and the roles that it isn't for" {
+  set_time_limit(5m)
+  access_test.run(with_staff, set_up, [:shared("/*")])
+}
+
+// This fails if a generated request breaks a rule in state.stet, causes a panic or gets a 500.
+test "no sequence of requests breaks a rule" (seed: request_search.Seed) {
+  set_time_limit(5m)
+  request_search.run(with_staff, seed, set_up)
 }
