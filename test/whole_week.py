@@ -1,0 +1,196 @@
+#!/usr/bin/env python3
+"""Takes the built server through a whole week, with a kill on the way, and times each route.
+
+Usage: PROGRAM=... PORT=... whole_week.py [DUTIES_PER_DAY [NAME_BYTES [DRIVERS_ON_FILE]]]
+"""
+import http.client
+import json
+import os
+import subprocess
+import sys
+import tempfile
+import threading
+import time
+from concurrent.futures import ThreadPoolExecutor
+
+sizes = [int(arg) for arg in sys.argv[1:]]
+DUTIES, NAME_BYTES, DRIVERS = sizes + [60, 100, 70][len(sizes):]
+BUSES = DUTIES // 2
+PICKERS = 10  # These log in and pick. The others are skipped, and then given what's left.
+WEEK = "/weeks/2100-03-01"
+DATES = [f"2100-03-0{day}" for day in range(1, 8)]
+PASSWORD = "a long password"
+
+slowest = {}
+local = threading.local()
+
+
+def call(token, method, route, *names, body=None, expected=200):
+    if not hasattr(local, "connection"):
+        local.connection = http.client.HTTPConnection("127.0.0.1", int(os.environ["PORT"]))
+    headers = {"content-type": "application/json"}
+    if token:
+        headers["authorization"] = f"Bearer {token}"
+    began = time.monotonic()
+    payload = None if body is None else json.dumps(body, separators=(",", ":"))
+    local.connection.request(method, route.format(*names), payload, headers)
+    response = local.connection.getresponse()
+    text = response.read()
+    key = f"{method} {route}"
+    slowest[key] = max(slowest.get(key, 0), time.monotonic() - began)
+    assert response.status == expected, (key, names, response.status, text[:500])
+    return json.loads(text) if text else None
+
+
+def each(items, action):
+    with ThreadPoolExecutor(4) as pool:
+        return list(pool.map(action, items))
+
+
+def start(folder):
+    settings = {"DATA": f"{folder}/data", "ADMIN_NAME": "admin", "ADMIN_PASSWORD": PASSWORD}
+    with open(f"{folder}/log", "a") as log:
+        server = subprocess.Popen(
+            [os.environ["PROGRAM"]], env={**os.environ, **settings}, stdout=subprocess.PIPE, stderr=log
+        )
+    assert server.stdout.readline(), open(f"{folder}/log").read()[-2000:]
+    vars(local).clear()
+    return server
+
+
+def log_in(name):
+    return call(None, "POST", "/login", body={"name": name, "password": PASSWORD})["token"]
+
+
+def padded(name):
+    return name.ljust(NAME_BYTES, "_")
+
+
+def clock(minutes):
+    return f"{minutes // 60:02}:{minutes % 60:02}"
+
+
+def trips_of(bus, count, minutes):
+    stops = [padded("stop0"), padded("stop1")]
+    return [
+        {
+            "id": padded(f"{bus}-{at}"),
+            "from": stops[at % 2],
+            "departs": clock(360 + at * minutes),
+            "to": stops[(at + 1) % 2],
+            "arrives": clock(360 + (at + 1) * minutes),
+        }
+        for at in range(count)
+    ]
+
+
+def set_up(admin):
+    call(admin, "PUT", "/rules", body={
+        "time_zone": "Europe/London",
+        "min_break_minutes": 30,
+        "break_totals": [{"duty_over_minutes": 300, "break_minutes": 45}],
+        "max_driving_without_break_minutes": 270,
+        "max_daily_driving_minutes": 540,
+        "max_weekly_driving_minutes": 2400,
+        "max_duty_minutes": 780,
+        "min_rest_minutes": 660,
+    })
+    points = [padded("stop0"), padded("stop1")] + [f"relief point {at}" for at in range(198)]
+    network = {here: {there: 10 for there in points if there != here} for here in points}
+    call(admin, "PUT", "/relief-points", body={"relief_points": network}, expected=204)
+    assert call(admin, "GET", "/relief-points") == {"relief_points": network}
+
+    def hire(at):
+        driver = {"name": f"d{at}", "password": PASSWORD, "badge": at + 1, "serving_since": "2000-01-01"}
+        return call(admin, "POST", "/drivers", body=driver, expected=201)["id"]
+
+    drivers = each(range(DRIVERS), hire)
+    assert [driver["id"] for driver in call(admin, "GET", "/drivers")["drivers"]] == drivers
+    assert len(call(admin, "GET", "/accounts")["accounts"]) == DRIVERS + 1
+    return drivers
+
+
+def try_largest_block(admin):
+    trips = trips_of("big", 500, 1)
+    block = {"trips": trips, "cut_after": [trip["id"] for trip in trips[:-1]]}
+    assert len(call(admin, "PUT", "/days/2100-04-01/blocks/big", body=block)["pieces"]) == 500
+    call(admin, "PUT", "/days/2100-04-01/duties/big", body={"pieces": block["cut_after"][:50]})
+    call(admin, "PUT", "/days/2100-04-01/blocks/big", body=block)
+
+
+# Each bus is cut into four pieces of two hours, and two duties take every other one.
+def build_schedule(admin):
+    def add_bus(place):
+        date, bus = place
+        trips = trips_of(bus, 16, 30)
+        ids = [trip["id"] for trip in trips]
+        block = {"trips": trips, "cut_after": ids[3:12:4]}
+        call(admin, "PUT", "/days/{}/blocks/{}", date, padded(f"bus{bus}"), body=block)
+        for half in range(2):
+            duty = {"pieces": ids[half * 4::8]}
+            call(admin, "PUT", "/days/{}/duties/{}", date, padded(f"duty{bus * 2 + half}"), body=duty)
+
+    each([(date, bus) for date in DATES for bus in range(BUSES)], add_bus)
+    assert len(call(admin, "GET", "/days/{}/blocks", DATES[0])["blocks"]) == BUSES
+    assert len(call(admin, "GET", "/days/{}/duties", DATES[0])["duties"]) == DUTIES
+
+
+def fill_roster(admin, drivers):
+    def set_active(active):
+        body = {"active": active}
+        each(drivers[PICKERS:], lambda id: call(admin, "PUT", "/accounts/{}/active", id, body=body, expected=204))
+
+    call(admin, "POST", f"{WEEK}/publish", body={"turn_minutes": 60})
+    assert len(call(admin, "GET", f"{WEEK}/queue")["queue"]) == DRIVERS
+    for at in range(PICKERS):
+        duties = [{"date": date, "name": padded(f"duty{at}")} for date in DATES]
+        call(log_in(f"d{at}"), "POST", f"{WEEK}/picks", body={"duties": duties})
+    set_active(False)
+    for driver in drivers[PICKERS:]:
+        call(admin, "POST", f"{WEEK}/skip", body={"driver": driver})
+    set_active(True)
+
+    leftovers = [(date, at) for date in DATES for at in range(PICKERS, DUTIES)]
+    assert len(call(admin, "POST", f"{WEEK}/finalize", expected=422)["reasons"]) == len(leftovers)
+
+    def assign(leftover):
+        date, at = leftover
+        call(admin, "PUT", "/days/{}/duties/{}/driver", date, padded(f"duty{at}"), body={"driver": drivers[at]})
+
+    each(leftovers[:-1], assign)
+    able = call(admin, "GET", "/days/{}/duties/{}/candidates", DATES[-1], padded(f"duty{DUTIES - 1}"))
+    assert [driver["id"] for driver in able["drivers"]] == drivers[DUTIES - 1:][::-1]
+    assign(leftovers[-1])
+    assert call(admin, "GET", f"{WEEK}/problems") == {"problems": []}
+    assert call(admin, "POST", f"{WEEK}/finalize")["stage"] == "final"
+
+
+def main(folder):
+    server = start(folder)
+    try:
+        admin = log_in("admin")
+        drivers = set_up(admin)
+        try_largest_block(admin)
+        build_schedule(admin)
+        fill_roster(admin, drivers)
+
+        server.kill()
+        server.wait()
+        server = start(folder)
+        roster = call(admin, "GET", f"{WEEK}/roster")
+        assert roster["stage"] == "final" and len(roster["duties"]) == 7 * DUTIES
+        for duty in roster["duties"]:
+            assert duty["driver"]["id"] == drivers[int(duty["name"].strip("duty_"))], duty
+
+        call(admin, "POST", f"{WEEK}/reopen")
+        assert call(admin, "POST", f"{WEEK}/withdraw")["stage"] == "draft"
+        server.terminate()
+        assert server.wait(60) == 0
+    finally:
+        server.kill()
+        for key, seconds in slowest.items():
+            print(f"{seconds * 1000:7.0f} ms  {key}")
+
+
+with tempfile.TemporaryDirectory() as temporary:
+    main(temporary)
