@@ -1,5 +1,7 @@
 import tasks
 import server/scenarios { Reply, TestClient, kill, start, wait }
+import ./law
+import ./samples
 import ./scenes {
   Garage, add_duty, codes, load_block, monday, pick_duties, small_garage, tuesday, with_server,
 }
@@ -107,6 +109,32 @@ test "rest is kept from one week into the next, whichever is picked first" {
     first = each(0, 1)
     expect pick_duties(ann, picks[first].0, [picks[first].1]).status() == 200
     expect codes(pick_duties(ann, picks[1 - first].0, [picks[1 - first].1])) == "too_little_rest"
+  })
+}
+
+test "the longest rest after the latest duty reaches three days into another week" {
+  with_server(() => {
+    Garage { admin, sam, ann, .. } = small_garage()
+    strictest = law.Law { ..samples.usual_law(), min_rest_minutes: 2_880 }
+    expect admin.put("/rules", json.encode(strictest)).status() == 200
+    (earlier_week, friday) = ("2027-03-01", "2027-03-05")
+    add_duty(sam, friday, "last", "46:00", "47:59")
+    for week in [earlier_week, monday] { expect scenes.publish(sam, week).status() == 200 }
+
+    picks = [(earlier_week, "{friday}/last"), (monday, "{monday}/night")]
+    first = each(0, 1)
+    expect pick_duties(ann, picks[first].0, [picks[first].1]).status() == 200
+    expect codes(pick_duties(ann, picks[1 - first].0, [picks[1 - first].1])) == "too_little_rest"
+  })
+}
+
+test "a duty that new rules forbid can't be picked" {
+  with_server(() => {
+    Garage { admin, sam, ann, .. } = small_garage()
+    expect scenes.publish(sam, monday).status() == 200
+    stricter = law.Law { ..samples.usual_law(), max_driving_without_break_minutes: 239 }
+    expect admin.put("/rules", json.encode(stricter)).status() == 200
+    expect codes(pick_duties(ann, monday, [late])) == "too_long_without_break"
   })
 }
 
