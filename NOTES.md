@@ -10,7 +10,11 @@ SPEC.md is a brief, so these were decided without the owner. Each is worth confi
 - **Who goes first of two drivers who have served equally long?** The one with the lower badge
   number.
 - **Which rules apply if the administrator changes them partway through a week?** The newest, to
-  everything that's done from then on. A roster that's already final stays as it is.
+  everything that's done from then on. A roster that's already final stays as it is, and
+  its list of problems shows what it now breaks.
+- **May the administrator know people's passwords?** The service sends no mail, so the administrator
+  sets each first password and resets forgotten ones. They could therefore pick as any driver.
+- **How long are old weeks kept?** For ever, and in memory. Nothing archives them yet.
 
 ## What must always hold
 1. A week is never finalized unless every trip has exactly one driver.
@@ -22,3 +26,44 @@ SPEC.md is a brief, so these were decided without the owner. Each is worth confi
    another week or across a change of the clocks.
 6. A final roster doesn't change under me, unless a scheduler openly reopens the week.
 7. Only the administrator sets the rules and seniority, and only schedulers change the schedule.
+
+## Other rules
+Times
+- As in GTFS, a date's times count from twelve hours before its noon in the rules' time zone, and a
+  difference between two of them is real elapsed time. So if the clocks go forward at 01:00 on
+  Sunday, Saturday's 26:00 is 03:00 on the wall.
+- Every limit may be met exactly.
+- A duty belongs to its date's week, even where it runs past Sunday midnight.
+- Dates are from 2001 to 9000, and a week in the past can be edited like any other.
+
+Blocks and duties
+- Each of a block's trips leaves from where the last one ended, so an empty run is loaded as a trip.
+  A block starts and ends at relief points, and is cut only between trips.
+- A trip's id is unique on its date. A duty's pieces all come from its own date's blocks.
+- Loading a block again replaces its cuts too. It's refused if that changes a piece that's in a duty.
+- A travel time is for one direction. Without one, a duty that needs that journey is rejected.
+- A break is a gap between pieces, less the travel, if what's left is at least `min_break_minutes`.
+  Travel isn't driving either, but it counts toward the duty's length.
+
+Picking
+- A week can be published with trips that are in no duty yet, but not with no duties, with no active
+  driver, or with a duty that the rules now forbid. Drivers can't see a draft's duties.
+- The queue is fixed when the week is published. A driver who joins later can be given leftovers.
+  `serving_since` only sets the order, and isn't a start date.
+- A driver has at most one duty on each date. A rejected pick takes nothing and keeps the turn.
+- A missed turn: a driver may still pick after their time is up, until a scheduler skips them. They
+  then lose that week's turn. A driver who is no longer active can be skipped at once.
+- The schedule can't change during picking. A scheduler waits, or withdraws the week.
+
+Afterward
+- Leftover duties: once every turn is over, a scheduler assigns them, under the same checks as a
+  pick. They may choose any active driver, and may also take a driver off a duty that they picked.
+- Later schedule changes: reopen the week, take the driver off any duty that has to change, edit,
+  assign and finalize again. There's no second round of picking, unless the week is withdrawn.
+- Finalizing checks each duty again, for the newest rules and an active driver, unless it's already
+  over. Every trip needs a driver regardless.
+- A driver who is made inactive can't log in, and keeps their duties until a scheduler moves them.
+
+Sizes
+- A name has at most 100 bytes, a block 500 trips, and a duty 50 pieces. A day has at most 25,000
+  trips and 3,000 duties, and there are at most 10,000 drivers, active or not.
