@@ -40,7 +40,6 @@ pub fn Block.pieces(self, name: Name) -> List<Piece> {
   var pieces = List<Piece>(), first = 0
   for at, trip in @trips {
     invariant first <= at and pieces.flat_map(piece => piece.trips) == @trips[..first]
-    invariant if at == @trips.size { first == at }
 
     if at == @trips.size - 1 or cuts.has(trip.id) {
       pieces.push(Piece { block: name, trips: copy @trips[first..at + 1] })

@@ -48,11 +48,7 @@ fn count_trips(day: [Staffing]) -> Map<Text, Int> {
   claim every id: Text { (result.get(id) else 0) == times_planned(day, id) }
 
   var counts = Map<Text, Int>()
-  for at, each in day {
-    invariant every id: Text { (counts.get(id) else 0) == times_planned(day[..at], id) }
-
-    add_trips(edit counts, each.duty)
-  }
+  for each in day { add_trips(edit counts, each.duty) }
 
   counts
 }

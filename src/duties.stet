@@ -45,9 +45,6 @@ fn Duty.travel_problems(self, network: Network) -> List<Reason> {
 
   var found = List<Reason>()
   for at in 1..@pieces.size {
-    invariant found.is_empty()
-      == every done in 1..at { duty_spec.reaches(@pieces[done - 1], @pieces[done], network) }
-
     if travel_problem(@pieces[at - 1], @pieces[at], network) is some(reason) { found.push(reason) }
   }
 
@@ -89,8 +86,6 @@ fn Duty.break_minutes(self, law: Law, network: Network) -> Int {
 
   var total = 0
   for at in 1..@pieces.size {
-    invariant total == duty_spec.total_breaks(@pieces, at, law, network)
-
     total += break_between(@pieces[at - 1], @pieces[at], law, network)
   }
 

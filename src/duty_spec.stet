@@ -108,6 +108,7 @@ pub proof fn never_on_two_buses(
   claim end(pieces[first]) <= start(pieces[second])
   decreases second
 
+  // Each piece starts after the one before it ends, and induction does the rest.
   prove reaches(pieces[second - 1], pieces[second], network)
 
   if first < second - 1 { never_on_two_buses(pieces, law, network, first, second - 1) }
