@@ -9,10 +9,20 @@ pub type Monday = time.Date where 2001 <= it.year <= 9000 and it.weekday() == 1
 
 // For dates that are near a ServiceDate.
 pub fn days_after(date: time.Date, count: Int) -> time.Date {
+  claim result.day_number() == date.day_number() + count
+
   date.plus_days(count) else panic("service dates are far from the ends of the calendar")
 }
 
 pub fn days_of(week: time.Date) -> List<time.Date> {
+  claim result.size == 7
+  claim every at, date in result { date.day_number() == week.day_number() + at }
+
+  // Stages and picks find a date's week by `monday`, so no day can fall between two weeks.
+  claim if week.weekday() == 1 {
+    every date: time.Date { result.has(date) == (date.monday() == week) }
+  }
+
   List.filled_by(7, day => days_after(week, day))
 }
 

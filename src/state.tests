@@ -102,6 +102,17 @@ test "a final roster has a driver for every trip" {
   }) == ""
 }
 
+test "a trip with no driver stops its own week from being final, on whichever day it is" {
+  day = each(7..=15)
+  rule = broken("sam", :assigning, state => {
+    give(edit state, tuesday, "early", "bo", :assigned)
+    put_duty(edit state, monday.with_day(day), "extra", "12:00-13:00")
+    state.stages.put(monday, :final)
+  })
+
+  expect rule == if 8 <= day <= 14 { "every trip of a final roster has a driver" } else { "" }
+}
+
 test "the schedule changes only in an open week, and not under a driver" {
   expect broken("sam", :assigning, state => put_duty(edit state, tuesday, "early", "09:00-10:00"))
     == ""
