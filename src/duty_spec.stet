@@ -89,9 +89,10 @@ pub spec fn breaks_are_enough(pieces: [Piece], law: Law, network: Network) -> Bo
 
 // ## Driving
 
+pub spec fn driving(pieces: [Piece]) -> Int { pieces.sum(piece => end(piece) - start(piece)) }
+
 pub spec fn is_within_daily_limits(pieces: [Piece], law: Law) -> Bool {
-  pieces.sum(piece => end(piece) - start(piece)) <= law.max_daily_driving_minutes
-    and length(pieces) <= law.max_duty_minutes
+  driving(pieces) <= law.max_daily_driving_minutes and length(pieces) <= law.max_duty_minutes
 }
 
 // ## The harm that those rules are there to prevent

@@ -128,6 +128,28 @@ test "the longest rest after the latest duty reaches three days into another wee
   })
 }
 
+test "a pick keeps rest across a change of the clocks, in the rules' time zone" {
+  with_server(() => {
+    scenes.Depot { admin, scheduler: sam } = scenes.open_depot()
+    ann = scenes.hire(admin, "ann", 1, "2000-01-01")
+    changes = samples.nights_of_clock_changes()
+    change = changes[each(0..changes.size)]
+    scenes.set_rules(admin, law.Law { ..samples.usual_law(), time_zone: change.zone })
+    (first_week, second_week) = scenes.publish_night(sam, change)
+
+    evening = "{change.evening}/evening"
+    (too_soon, rested) = ("{change.morning}/too-soon", "{change.morning}/rested")
+    if first_week == second_week {
+      expect codes(pick_duties(ann, first_week, [evening, too_soon])) == "too_little_rest"
+      expect pick_duties(ann, first_week, [evening, rested]).status() == 200
+    } else {
+      expect pick_duties(ann, first_week, [evening]).status() == 200
+      expect codes(pick_duties(ann, second_week, [too_soon])) == "too_little_rest"
+      expect pick_duties(ann, second_week, [rested]).status() == 200
+    }
+  })
+}
+
 test "a duty that new rules forbid can't be picked" {
   with_server(() => {
     Garage { admin, sam, ann, .. } = small_garage()

@@ -159,6 +159,33 @@ test "a roster is judged by the newest rules" {
   })
 }
 
+test "assigning and finalizing keep rest across a change of the clocks" {
+  with_server(() => {
+    move_clock(24h * -3_000)  // to 2018, since finalizing doesn't check a duty that's over
+    scenes.Depot { admin, scheduler: sam } = scenes.open_depot()
+    ann = scenes.hire(admin, "ann", 1, "2000-01-01")
+    nights = samples.nights_of_clock_changes()
+    night = nights[each(0..nights.size)]
+    rules = law.Law { ..usual_law(), time_zone: night.zone }
+    scenes.set_rules(admin, rules)
+    (first_week, week) = scenes.publish_night(sam, night)
+    for passed in Set.of([first_week, week]) { expect pick_duties(ann, passed, []).status() == 200 }
+
+    expect assign_duty(sam, night.evening, "evening", ann.id).status() == 200
+    expect codes(assign_duty(sam, night.morning, "too-soon", ann.id)) == "too_little_rest"
+    expect assign_duty(sam, night.morning, "rested", ann.id).status() == 200
+    for kind in ["duties", "blocks"] {
+      expect sam.delete("/days/{night.morning}/{kind}/too-soon").status() == 204
+    }
+
+    scenes.set_rules(admin, law.Law { ..rules, min_rest_minutes: 661 })
+    expect codes(sam.post("/weeks/{week}/finalize", ""))
+      == if first_week == week { "too_little_rest too_little_rest" } else { "too_little_rest" }
+    scenes.set_rules(admin, rules)
+    expect sam.post("/weeks/{week}/finalize", "").status() == 200
+  })
+}
+
 test "a driver who has left covers only the duties that they've already worked" {
   with_server(() => {
     Garage { admin, sam, ann, cy, .. } = fully_assigned()

@@ -1,7 +1,9 @@
 // Steps for the tests that run the real server on a simulated network, disk and clock.
 import json
+import time { Date }
 import server/scenarios { Reply, TestClient, anonymous, as_user }
 import ./blocks { Trip }
+import ./law { Law }
 import ./main
 import ./samples { usual_law, usual_network_json }
 
@@ -32,12 +34,16 @@ pub fn hire(admin: TestClient, name: Str, badge: Int, serving_since: Str) -> Per
   Person { id: admin.post("/drivers", body).text_at("id"), client: log_in(name) }
 }
 
+pub fn set_rules(admin: TestClient, rules: Law) {
+  expect admin.put("/rules", json.encode(rules)).status() == 200
+}
+
 pub data Depot { admin: TestClient, scheduler: TestClient }
 
 // Supplies the usual rules and relief points, and adds a scheduler.
 pub fn open_depot() -> Depot {
   admin = log_in("admin")
-  expect admin.put("/rules", json.encode(usual_law())).status() == 200
+  set_rules(admin, usual_law())
   expect admin.put("/relief-points", usual_network_json).status() == 204
   Depot { admin, scheduler: appoint(admin, "sam").client }
 }
@@ -70,6 +76,20 @@ pub fn add_duty(scheduler: TestClient, date: Str, name: Str, starts: Str, ends: 
 
 pub fn publish(scheduler: TestClient, week: Str) -> Reply {
   scheduler.post("/weeks/{week}/publish", `{"turn_minutes":60}`)
+}
+
+fn week_of(date: Str) -> Text {
+  "{(Date.parse(date) else panic("that isn't a date")).monday()}"
+}
+
+// Publishes the duties "evening", "too-soon" and "rested", and returns the weeks of the two dates.
+pub fn publish_night(scheduler: TestClient, night: samples.Night) -> (Text, Text) {
+  add_duty(scheduler, night.evening, "evening", "18:00", "22:00")
+  add_duty(scheduler, night.morning, "too-soon", "{night.minute_too_soon()}", "12:00")
+  add_duty(scheduler, night.morning, "rested", "{night.rested}", "12:00")
+  (first, second) = (week_of(night.evening), week_of(night.morning))
+  for week in Set.of([first, second]) { expect publish(scheduler, week).status() == 200 }
+  (first, second)
 }
 
 pub const monday = "2027-03-08"

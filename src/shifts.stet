@@ -2,6 +2,7 @@
 import time { Date }
 import zone
 import ./duties { Duty }
+import ./duty_spec
 import ./law { Law, Minutes }
 import ./reasons { Reason }
 
@@ -12,15 +13,32 @@ pub type Instant = Int where -10_000_000_000 <= it <= 10_000_000_000
 pub data Shift { date: Date, duty: Text, start: Instant, end: Instant, driving_minutes: Minutes }
   where start < end
 
+// Whether the zone's clocks show this date's noon at that moment.
+spec fn is_noon(moment: Moment, date: Date, local: zone.Zone) -> Bool {
+  moment.micros() + 1_000_000 * local.offset_at(moment).seconds
+    == 1_000_000 * (date.day_number() * 86_400 + 43_200)
+}
+
 // As in GTFS, a date's times count from twelve hours before its noon. That's midnight on most days,
 // and keeps the daytime right on those when the clocks change.
 pub fn day_origin(date: Date, local: zone.Zone) -> Instant {
+  // This leaves out a date whose noon the clocks skip, or show twice.
+  claim if 0 < date.year < 9999 {
+    every moment: Moment {
+      if every other: Moment { is_noon(other, date, local) == (other == moment) } {
+        result + 720 == moment.seconds().floor_div(60)
+      }
+    }
+  }
+
   noon = zone.LocalTime { date, time: time.TimeOfDay { hour: 12, minute: 0, second: 0, ms: 0 } }
   (:unique(moment) | :ambiguous(moment, _) | :skipped(_, moment)) = local.to_moment(noon)
   moment.seconds().floor_div(60) - 12 * 60
 }
 
 pub fn Shift.of(date: Date, name: Str, duty: Duty, local: zone.Zone) -> Shift {
+  claim result.date == date and result.duty == name and result.places(duty, local)
+
   origin = day_origin(date, local)
   Shift {
     date,
@@ -29,6 +47,21 @@ pub fn Shift.of(date: Date, name: Str, duty: Duty, local: zone.Zone) -> Shift {
     end: origin + duty.ends().minutes,
     driving_minutes: duty.driving_minutes(),
   }
+}
+
+// When a duty of this date makes its first departure, and its last arrival.
+pub spec fn real_start(date: Date, duty: Duty, local: zone.Zone) -> Int {
+  day_origin(date, local) + duty_spec.start(duty.pieces[0])
+}
+
+pub spec fn real_end(date: Date, duty: Duty, local: zone.Zone) -> Int {
+  day_origin(date, local) + duty_spec.end(duty.pieces[duty.pieces.size - 1])
+}
+
+pub spec fn Shift.places(self, duty: Duty, local: zone.Zone) -> Bool {
+  @start == real_start(@date, duty, local)
+    and @end == real_end(@date, duty, local)
+    and @driving_minutes == duty_spec.driving(duty.pieces)
 }
 
 pub fn Shift.is_over(self, now: Moment) -> Bool { @end * 60 <= now.seconds() }

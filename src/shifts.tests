@@ -1,14 +1,15 @@
 import ./samples { piece, usual_law }
 
-// Reads a shift in London, such as "2027-03-08 06:00 10:00".
-fn shift(line: Str) -> Shift {
+// Reads a shift, such as "2027-03-08 06:00 10:00".
+fn shift(line: Str, law: Law) -> Shift {
   [date, starts, ends] = line.words().list() else panic("that isn't a shift")
   duty = Duty { pieces: [piece("a depot {starts} depot {ends}")] }
-  Shift.of(Date.parse(date) else panic("that isn't a date"), "d", duty, usual_law().local_zone())
+  Shift.of(Date.parse(date) else panic("that isn't a date"), "d", duty, law.local_zone())
 }
 
-fn codes(wanted: Str, held: [Str]) -> Text {
-  problems = shift(wanted).problems(held.map(line => shift(line)), usual_law())
+fn codes(wanted: Str, held: [Str], time_zone: Str = "Europe/London") -> Text {
+  law = Law { ..usual_law(), time_zone }
+  problems = shift(wanted, law).problems(held.map(line => shift(line, law)), law)
   problems.map(reason => reason.code.name).join(" ")
 }
 
@@ -33,6 +34,39 @@ test "the night that the clocks go forward is an hour short" {
 test "the night that the clocks go back is an hour long" {
   expect codes("2027-10-31 07:59 12:00", ["2027-10-30 18:00 22:00"]) == "too_little_rest"
   expect codes("2027-10-31 08:00 12:00", ["2027-10-30 18:00 22:00"]) == ""
+}
+
+test "rest is real time wherever the clocks change" {
+  for night in samples.nights_of_clock_changes() {
+    evening = "{night.evening} 18:00 22:00"
+    expect codes("{night.morning} {night.rested} 12:00", [evening], night.zone) == ""
+    expect codes("{night.morning} {night.minute_too_soon()} 12:00", [evening], night.zone)
+      == "too_little_rest"
+  }
+}
+
+test "work that runs through a change of the clocks ends at its real time" {
+  // In New York, these end at 04:00 and at 02:00 on the wall.
+  (spring, autumn) = ("2027-03-13 23:00 27:00", "2027-11-06 23:00 27:00")
+  expect codes("2027-03-14 14:59 16:00", [spring], "America/New_York") == "too_little_rest"
+  expect codes("2027-03-14 15:00 16:00", [spring], "America/New_York") == ""
+  expect codes("2027-11-07 12:59 16:00", [autumn], "America/New_York") == "too_little_rest"
+  expect codes("2027-11-07 13:00 16:00", [autumn], "America/New_York") == ""
+}
+
+test "a date that never happened gives no rest" {
+  // Samoa went straight from 29 to 31 December, so the times of the 30th are those of the 31st.
+  (evening, morning) = ("2011-12-29 18:00 22:00", each("2011-12-30", "2011-12-31"))
+  expect codes("{morning} 08:59 12:00", [evening], "Pacific/Apia") == "too_little_rest"
+  expect codes("{morning} 09:00 12:00", [evening], "Pacific/Apia") == ""
+}
+
+test "a shift is over from the moment of its last arrival, by the local clocks" {
+  (time_zone, in_utc) =
+    each(("America/New_York", "2027-03-09T06:00:00Z"), ("Asia/Kathmandu", "2027-03-08T19:15:00Z"))
+  night = shift("2027-03-08 21:00 25:00", Law { ..usual_law(), time_zone })
+  arrival = time.parse(in_utc) else panic("that's a time")
+  expect night.is_over(arrival) and not night.is_over(arrival - 1s)
 }
 
 test "rest is kept at both ends of the calendar" {
