@@ -15,17 +15,49 @@ pub fn State.unworkable_duties(self, week: Date) -> List<Reason> {
 }
 
 pub fn State.duties_of(self, driver: Str, first: Date, last: Date) -> List<DayKey> {
-  @assignments.all_by(it => it.driver_day).from((driver, first)).through((driver, last)).keys()
+  claim every key: DayKey {
+    result.has(key)
+      == (roster_spec.works(self, driver, key)
+        and first.day_number() <= key.0.day_number() <= last.day_number())
+  }
+
+  claim result.all_distinct(key => key)
+
+  keys = @assignments
+    .all_by(it => it.driver_day)
+    .from((driver, first.day_number()))
+    .through((driver, last.day_number()))
+    .keys()
+  prove every key in keys {
+    roster_spec.works(self, driver, key)
+      and first.day_number() <= key.0.day_number() <= last.day_number()
+  }
+
+  prove every key: DayKey {
+    if roster_spec.works(self, driver, key)
+        and first.day_number() <= key.0.day_number() <= last.day_number() {
+      keys.has(key)
+    }
+  }
+
+  // The store doesn't promise that an index gives each row only once.
+  var found = List<DayKey>()
+  for key in keys { found.push_unique(key) }
+  found
 }
 
 pub fn State.assigned_duty(self, key: DayKey) -> Duty {
   @duties.get(key) else panic("a duty that has a driver can't be deleted")
 }
 
-// A driver's shifts in this week, and any that are near enough to affect their rest in it. A duty
-// ends within two days of its date, and a rest is at most two days, so five days is far enough.
+// A driver's shifts in this week, and any that are near enough to affect their rest in it.
+// `nearby_shifts_decide_rest` proves that five days is far enough.
 fn State.shifts_around(self, driver: Str, week: Date, local: Zone) -> List<Shift> {
+  claim roster_spec.are_shifts_around(self, driver, week, result, local)
+  claim shifts.driving_in(result, week) == roster_spec.weekly_driving(self, driver, week)
+
   keys = @duties_of(driver, calendar.days_after(week, -5), calendar.days_after(week, 6 + 5))
+  proof roster_lemmas.adds_up_to_weekly_driving(self, driver, week, keys)
   keys.map(key => Shift.of(key.0, key.1, @assigned_duty(key), local))
 }
 

@@ -4,13 +4,14 @@ import zone
 import ./duties { Duty }
 import ./duty_spec
 import ./law { Law, Minutes }
+import ./network { Name }
 import ./reasons { Reason }
 
 // Minutes since 1970 in UTC, so that duties of different dates can be compared.
 pub type Instant = Int where -10_000_000_000 <= it <= 10_000_000_000
 
 // A duty, placed in real time.
-pub data Shift { date: Date, duty: Text, start: Instant, end: Instant, driving_minutes: Minutes }
+pub data Shift { date: Date, duty: Name, start: Instant, end: Instant, driving_minutes: Minutes }
   where start < end
 
 // Whether the zone's clocks show this date's noon at that moment.
@@ -36,7 +37,15 @@ pub fn day_origin(date: Date, local: zone.Zone) -> Instant {
   moment.seconds().floor_div(60) - 12 * 60
 }
 
-pub fn Shift.of(date: Date, name: Str, duty: Duty, local: zone.Zone) -> Shift {
+// A Zone could be a week from UTC, for all that its type says. shifts.tests tries this of every
+// zone that the rules can name.
+pub spec fn is_within_a_day_of_utc(local: zone.Zone) -> Bool {
+  every date: Date {
+    -1_440 <= day_origin(date, local) - date.day_number() * 1_440 <= 1_440
+  }
+}
+
+pub fn Shift.of(date: Date, name: Name, duty: Duty, local: zone.Zone) -> Shift {
   claim result.date == date and result.duty == name and result.places(duty, local)
 
   origin = day_origin(date, local)
@@ -64,21 +73,25 @@ pub spec fn Shift.places(self, duty: Duty, local: zone.Zone) -> Bool {
     and @driving_minutes == duty_spec.driving(duty.pieces)
 }
 
+pub fn Shift.key(self) -> (Date, Name) { (@date, @duty) }
+
 pub fn Shift.is_over(self, now: Moment) -> Bool { @end * 60 <= now.seconds() }
 
-spec fn leaves_rest(a: Shift, b: Shift, law: Law) -> Bool {
-  a.end + law.min_rest_minutes <= b.start or b.end + law.min_rest_minutes <= a.start
+pub spec fn are_apart(a: Shift, b: Shift, law: Law) -> Bool {
+  a.date != b.date
+    and (a.end + law.min_rest_minutes <= b.start or b.end + law.min_rest_minutes <= a.start)
+}
+
+pub spec fn driving_in(held: [Shift], week: Date) -> Int {
+  held.sum(shift => if shift.date.monday() == week { shift.driving_minutes } else { 0 })
 }
 
 // Returns every reason that a driver who has `held` can't work this too. `held` may be in any
 // order.
 pub fn Shift.problems(self, held: [Shift], law: Law) -> List<Reason> {
   claim result.is_empty()
-    == ((every other in held { other.date != @date and leaves_rest(self, other, law) })
-      and @driving_minutes + held
-          .filter(other => other.date.monday() == @date.monday())
-          .sum(other => other.driving_minutes)
-        <= law.max_weekly_driving_minutes)
+    == ((every other in held { are_apart(self, other, law) })
+      and @driving_minutes + driving_in(held, @date.monday()) <= law.max_weekly_driving_minutes)
 
   // Whichever comes first, the driver is at no other work for the whole rest on either side.
   claim if result.is_empty() {
@@ -102,7 +115,7 @@ pub fn Shift.problems(self, held: [Shift], law: Law) -> List<Reason> {
 }
 
 fn Shift.clash(self, other: Shift, law: Law) -> Reason? {
-  claim (result is none) == (other.date != @date and leaves_rest(self, other, law))
+  claim (result is none) == are_apart(self, other, law)
 
   if other.date == @date {
     return Reason {

@@ -1,3 +1,4 @@
+import tzdata
 import ./samples { piece, usual_law }
 
 // Reads a shift, such as "2027-03-08 06:00 10:00".
@@ -67,6 +68,22 @@ test "a shift is over from the moment of its last arrival, by the local clocks" 
   night = shift("2027-03-08 21:00 25:00", Law { ..usual_law(), time_zone })
   arrival = time.parse(in_utc) else panic("that's a time")
   expect night.is_over(arrival) and not night.is_over(arrival - 1s)
+}
+
+// The proofs about rest rely on this. An offset holds from one change to the next, so it's enough
+// to try the dates around each, until the zones settle into their yearly rules.
+test "in every zone, a date's times count from within a day of its midnight in UTC" {
+  (first, last) = (Date { year: 0, month: 1, day: 1 }, Date { year: 9999, month: 12, day: 31 })
+  for time_zone in tzdata.names() {
+    local = Law { ..usual_law(), time_zone }.local_zone()
+    var dates: List<Date> = [first, last], moment = first.start_of_day()
+    while time.date(moment).year < 2100 {
+      moment = local.next_change(moment) else break
+      for day in -1..=1 { dates.push(time.date(moment + 24h * day)) }
+    }
+
+    expect dates.all(date => (day_origin(date, local) - date.day_number() * 1_440).abs() <= 1_440)
+  }
 }
 
 test "rest is kept at both ends of the calendar" {

@@ -14,6 +14,8 @@ import ./duties { Duty }
 import ./law { Law }
 import ./network { Name, Network }
 import ./reasons { Reason }
+import ./roster_lemmas
+import ./roster_spec
 import ./seniority { Driver, Ranked }
 import ./shifts { Shift }
 import ./weeks { Assignment, Place, Stage }
@@ -49,11 +51,12 @@ pub DutyIndexes is store.Indexes<DayKey, Duty> {
   }
 }
 
-pub data AssignmentIndexes { driver_day: store.Index<(Text, Date)> }
+// This has the day's number, since a proof can follow a range of Ints but not one of Dates.
+pub data AssignmentIndexes { driver_day: store.Index<(Text, Int)> }
 
 pub AssignmentIndexes is store.Indexes<DayKey, Assignment> {
   fn add_keys(edit self, key: DayKey, assignment: Assignment) {
-    @driver_day.add_unique((assignment.driver, key.0))
+    @driver_day.add_unique((assignment.driver, key.0.day_number()))
   }
 }
 

@@ -124,9 +124,9 @@ fn guard_assignments(before: State, after: State, edit tx: Tx) {
     assignment = now else return true
     if not after.duties.has(key) { return false }
     limits = after.law.get(current) else return false
-    shifts = after.shifts_around(assignment.driver, key.0.monday(), limits.local_zone())
-    shift = shifts.first_where(each => (each.date, each.duty) == key) else return false
-    shift.problems(shifts.filter(each => each != shift), limits).is_empty()
+    held = after.shifts_around(assignment.driver, key.0.monday(), limits.local_zone())
+    shift = held.first_where(each => (each.date, each.duty) == key) else return false
+    shift.problems(held.filter(each => each != shift), limits).is_empty()
   })
 
   tx.guard_rule("a duty leaves its driver their rest", are_legal)

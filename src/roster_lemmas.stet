@@ -1,0 +1,71 @@
+// Why the code, which looks at a few days, gives the answers that roster_spec.stet does for all
+// time.
+import time { Date }
+import ./roster_spec {
+  are_shifts_around, driving_in, is_placed, keeps_rest, leave_rest, weekly_driving, works,
+}
+import ./shifts { Shift, are_apart, is_within_a_day_of_utc }
+import ./state { DayKey, State, WorkRules }
+
+pub proof fn nearby_shifts_decide_rest(
+  state: State,
+  driver: Str,
+  shift: Shift,
+  held: [Shift],
+  rules: WorkRules,
+) {
+  require is_within_a_day_of_utc(rules.local), is_placed(state, shift, rules.local)
+  require are_shifts_around(state, driver, shift.date.monday(), held, rules.local)
+  claim keeps_rest(state, driver, shift.key(), rules) == every other in held {
+    other.key() == shift.key() or are_apart(shift, other, rules.law)
+  }
+
+  prove every other in held {
+    are_apart(shift, other, rules.law) == leave_rest(state, shift.key(), other.key(), rules)
+  }
+
+  prove every other: DayKey {
+    -5 <= other.0.day_number() - shift.date.day_number() <= 5
+      or leave_rest(state, shift.key(), other, rules)
+  } by {
+    distant_duties_leave_rest(state, shift.key(), other, rules)
+  }
+
+  prove 0 <= shift.date.day_number() - shift.date.monday().day_number() <= 6
+}
+
+// A duty ends within two days of its origin, a rest is at most two days, and each of the two
+// origins is within a day of midnight in UTC.
+proof fn distant_duties_leave_rest(state: State, a: DayKey, b: DayKey, rules: WorkRules) {
+  require is_within_a_day_of_utc(rules.local)
+  claim -5 <= b.0.day_number() - a.0.day_number() <= 5 or leave_rest(state, a, b, rules)
+}
+
+pub proof fn adds_up_to_weekly_driving(state: State, driver: Str, week: Date, keys: [DayKey]) {
+  require keys.all_distinct(key => key), every key in keys { works(state, driver, key) }
+  require every key: DayKey {
+    if works(state, driver, key) and key.0.monday() == week { keys.has(key) }
+  }
+
+  claim keys.sum(key => driving_in(state, week, key)) == weekly_driving(state, driver, week)
+
+  same_sum(keys, state.assignments.contents().keys(), key => if works(state, driver, key) {
+    driving_in(state, week, key)
+  } else {
+    0
+  })
+}
+
+proof fn same_sum(part: [DayKey], whole: [DayKey], amount: fn(DayKey) -> Int) {
+  require part.all_distinct(key => key), whole.all_distinct(key => key)
+  require every key in part { whole.has(key) }
+  require every key in whole { part.has(key) or amount(key) == 0 }
+  claim part.sum(amount) == whole.sum(amount)
+  decreases part.size
+
+  if part.last() is some(last) and whole.find(last) is some(at) {
+    distinct_without(whole, at, key => key)
+    sum_without(whole, at, amount)
+    same_sum(part[..part.size - 1], whole.without(at), amount)
+  }
+}
