@@ -69,12 +69,35 @@ pub fn State.problems_giving(
   wanted: [DayKey],
   rules: WorkRules,
 ) -> List<Reason> {
+  claim if shifts.is_within_a_day_of_utc(rules.local)
+      and every key in wanted { key.0.monday() == week } {
+    result.is_empty() == roster_spec.may_take(self, driver, week, wanted, rules)
+  }
+
   if not @is_active_driver(driver) {
     return [Reason { code: :not_an_active_driver, message: "no active driver has that id" }]
   }
 
   var found = List<Reason>(), held = @shifts_around(driver, week, rules.local)
-  for key in wanted {
+  spec around = held
+  spec applies = shifts.is_within_a_day_of_utc(rules.local)
+    and every key in wanted { key.0.monday() == week }
+  for at, key in wanted {
+    invariant if applies {
+      found.is_empty() == roster_spec.may_take(self, driver, week, wanted[..at], rules)
+    }
+
+    invariant if found.is_empty() {
+      roster_lemmas.extends(self, held, around, wanted[..at], rules.local)
+    }
+
+    invariant if found.is_empty() {
+      shifts.driving_in(held, week)
+        == shifts.driving_in(around, week)
+          + wanted[..at].sum(each => roster_spec.driving_in(self, week, each))
+    }
+
+    proof roster_lemmas.taking_one_more(self, driver, week, wanted, at, rules)
     duty = @duties.get(key) else {
       found.append(reasons.about(key, [
         Reason { code: :unknown_duty, message: "there's no such duty" },
@@ -90,6 +113,20 @@ pub fn State.problems_giving(
     }
 
     shift = Shift.of(key.0, key.1, duty, rules.local)
+    proof {
+      if applies and found.is_empty() {
+        roster_lemmas.held_shifts_decide_rest(
+          self,
+          driver,
+          shift,
+          held,
+          around,
+          wanted[..at],
+          rules,
+        )
+      }
+    }
+
     found.append(
       reasons.about(key, duty.problems(rules.law, rules.network) + shift.problems(held, rules.law))
     )

@@ -1,8 +1,10 @@
 // Why the code, which looks at a few days, gives the answers that roster_spec.stet does for all
 // time.
 import time { Date }
+import zone { Zone }
 import ./roster_spec {
-  are_shifts_around, driving_in, is_placed, keeps_rest, leave_rest, weekly_driving, works,
+  may_add, may_take, are_shifts_around, driving_in, is_placed, keeps_rest, leave_rest,
+  weekly_driving, works,
 }
 import ./shifts { Shift, are_apart, is_within_a_day_of_utc }
 import ./state { DayKey, State, WorkRules }
@@ -68,4 +70,70 @@ proof fn same_sum(part: [DayKey], whole: [DayKey], amount: fn(DayKey) -> Int) {
     sum_without(whole, at, amount)
     same_sum(part[..part.size - 1], whole.without(at), amount)
   }
+}
+
+// ## Giving out duties
+
+// Whether `held` is `around`, and then the shifts of the duties that are `taken`.
+pub spec fn extends(
+  state: State,
+  held: [Shift],
+  around: [Shift],
+  taken: [DayKey],
+  local: Zone,
+) -> Bool {
+  held.size == around.size + taken.size
+    and (every at, shift in around { held[at] == shift })
+    and every at, key in taken {
+      held[around.size + at].key() == key and is_placed(state, held[around.size + at], local)
+    }
+}
+
+pub proof fn held_shifts_decide_rest(
+  state: State,
+  driver: Str,
+  shift: Shift,
+  held: [Shift],
+  around: [Shift],
+  taken: [DayKey],
+  rules: WorkRules,
+) {
+  require is_within_a_day_of_utc(rules.local), is_placed(state, shift, rules.local)
+  require state.assignments.row(shift.key()) is none
+  require are_shifts_around(state, driver, shift.date.monday(), around, rules.local)
+  require extends(state, held, around, taken, rules.local)
+  claim (every other in held { are_apart(shift, other, rules.law) })
+    == (keeps_rest(state, driver, shift.key(), rules)
+      and every other in taken { leave_rest(state, shift.key(), other, rules) })
+
+  nearby_shifts_decide_rest(state, driver, shift, around, rules)
+  prove every at, key in taken {
+    are_apart(shift, held[around.size + at], rules.law)
+      == leave_rest(state, shift.key(), key, rules)
+  }
+
+  prove every at in around.size..held.size {
+    are_apart(shift, held[at], rules.law)
+      == leave_rest(state, shift.key(), taken[at - around.size], rules)
+  }
+}
+
+pub proof fn taking_one_more(
+  state: State,
+  driver: Str,
+  week: Date,
+  wanted: [DayKey],
+  at: Int,
+  rules: WorkRules,
+) {
+  require 0 <= at < wanted.size
+  claim may_take(state, driver, week, wanted[..at + 1], rules)
+    == (may_take(state, driver, week, wanted[..at], rules)
+      and may_add(state, driver, wanted[..at], wanted[at], rules)
+      and weekly_driving(state, driver, week)
+          + wanted[..at].sum(key => driving_in(state, week, key))
+          + driving_in(state, week, wanted[at])
+        <= rules.law.max_weekly_driving_minutes)
+
+  prove driving_in(state, week, wanted[at]) >= 0
 }

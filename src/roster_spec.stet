@@ -10,6 +10,47 @@ pub spec fn works(state: State, driver: Str, key: DayKey) -> Bool {
   state.assignments.row(key) is some(assignment) and assignment.driver == driver
 }
 
+pub spec fn is_active(state: State, driver: Str) -> Bool {
+  state.drivers.row(driver) is some(found) and found.is_active
+}
+
+// Whether the duty exists, and these rules allow it.
+pub spec fn is_allowed(state: State, key: DayKey, rules: WorkRules) -> Bool {
+  state.duties.row(key) is some(duty)
+    and duty_spec.is_workable(duty.pieces, rules.law, rules.network)
+}
+
+// ## Giving out duties
+
+// Whether a driver may be given all of these duties, which are in that week.
+pub spec fn may_take(
+  state: State,
+  driver: Str,
+  week: Date,
+  wanted: [DayKey],
+  rules: WorkRules,
+) -> Bool {
+  is_active(state, driver)
+    and (every at in 0..wanted.size { may_add(state, driver, wanted[..at], wanted[at], rules) })
+    and (wanted.is_empty()
+      or weekly_driving(state, driver, week) + wanted.sum(key => driving_in(state, week, key))
+        <= rules.law.max_weekly_driving_minutes)
+}
+
+// Whether they may have this duty as well as the `earlier` ones, but for their weekly driving.
+pub spec fn may_add(
+  state: State,
+  driver: Str,
+  earlier: [DayKey],
+  key: DayKey,
+  rules: WorkRules,
+) -> Bool {
+  is_allowed(state, key, rules)
+    and state.assignments.row(key) is none
+    and keeps_rest(state, driver, key, rules)
+    and every other in earlier { leave_rest(state, key, other, rules) }
+}
+
 // ## Rest
 
 // Whether one driver would have the full rest between these two duties, whichever comes first.
