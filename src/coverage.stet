@@ -5,13 +5,13 @@ import ./reasons { Reason }
 
 pub data Staffing { name: Text, duty: Duty, driver: Text? }
 
-spec fn times_in(duty: Duty, id: Text) -> Int {
+pub spec fn times_in(duty: Duty, id: Text) -> Int {
   duty.pieces.sum(piece => piece.trips.count(trip => trip.id == id))
 }
 
 spec fn times_planned(day: [Staffing], id: Text) -> Int { day.sum(each => times_in(each.duty, id)) }
 
-spec fn drivers_of(day: [Staffing], id: Text) -> Int {
+pub spec fn drivers_of(day: [Staffing], id: Text) -> Int {
   day.sum(each => if each.driver is none { 0 } else { times_in(each.duty, id) })
 }
 

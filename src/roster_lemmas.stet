@@ -2,6 +2,7 @@
 // time.
 import time { Date }
 import zone { Zone }
+import ./law { Law }
 import ./roster_spec {
   may_add, may_take, are_shifts_around, driving_in, is_placed, keeps_rest, leave_rest,
   weekly_driving, works,
@@ -58,7 +59,8 @@ pub proof fn adds_up_to_weekly_driving(state: State, driver: Str, week: Date, ke
   })
 }
 
-proof fn same_sum(part: [DayKey], whole: [DayKey], amount: fn(DayKey) -> Int) {
+// A sum over some keys can leave out those that add nothing, and take the rest in any order.
+pub proof fn same_sum(part: [DayKey], whole: [DayKey], amount: fn(DayKey) -> Int) {
   require part.all_distinct(key => key), whole.all_distinct(key => key)
   require every key in part { whole.has(key) }
   require every key in whole { part.has(key) or amount(key) == 0 }
@@ -136,4 +138,25 @@ pub proof fn taking_one_more(
         <= rules.law.max_weekly_driving_minutes)
 
   prove driving_in(state, week, wanted[at]) >= 0
+}
+
+// ## Finalizing
+
+pub proof fn setting_one_aside(held: [Shift], shift: Shift, law: Law) {
+  require held.all_distinct(each => each.key()), held.has(shift)
+
+  spec others = held.filter(other => other != shift)
+  spec week = shift.date.monday()
+  claim shift.driving_minutes + shifts.driving_in(others, week) == shifts.driving_in(held, week)
+  claim (every other in others { are_apart(shift, other, law) })
+    == every other in held { other.key() == shift.key() or are_apart(shift, other, law) }
+
+  if held.find(shift) is some(at) {
+    sum_differs_at(
+      held,
+      at,
+      each => if each.date.monday() == week { each.driving_minutes } else { 0 },
+      each => if each != shift and each.date.monday() == week { each.driving_minutes } else { 0 },
+    )
+  }
 }

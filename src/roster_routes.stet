@@ -106,13 +106,15 @@ data Problems is Json { problems: List<Reason> }
 
 fn list_problems(_: Scheduler, request: Request, week: Monday) -> Problems {
   now = Clock.now()
-  database.read(request, state => Problems { problems: state.roster_problems(week, now) })
+  database.read(request, state => Problems {
+    problems: state.roster_problems(week, state.work_rules(), now),
+  })
 }
 
 fn finalize(by: Scheduler, request: Request, week: Monday) -> Response {
   database.write(request, by.caller, (state, tx) => {
     check_assigning(state, week)
-    problems = state.roster_problems(week, tx.now)
+    problems = state.roster_problems(week, state.work_rules(), tx.now)
     if not problems.is_empty() { return reject("the roster can't be finalized", problems) }
 
     state.stages.put(week, :final)

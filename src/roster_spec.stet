@@ -2,6 +2,7 @@
 // tables row by row, and uses no index.
 import time { Date }
 import zone { Zone }
+import ./coverage
 import ./duty_spec
 import ./shifts { Shift, real_end, real_start }
 import ./state { DayKey, State, WorkRules }
@@ -49,6 +50,71 @@ pub spec fn may_add(
     and state.assignments.row(key) is none
     and keeps_rest(state, driver, key, rules)
     and every other in earlier { leave_rest(state, key, other, rules) }
+}
+
+// ## Finalizing
+
+pub spec fn may_finalize(state: State, week: Date, rules: WorkRules, now: Moment) -> Bool {
+  (every date: Date {
+    if date.monday() == week { is_covered(state, date) }
+  }) and every driver: Text { may_work_week(state, driver, week, rules, now) }
+}
+
+// Whether each of a date's duties has a driver, and each of its trips has exactly one.
+pub spec fn is_covered(state: State, date: Date) -> Bool {
+  (every key: DayKey {
+    if key.0 == date and state.duties.row(key) is not none {
+      state.assignments.row(key) is not none
+    }
+  })
+    and every key: DayKey {
+      if key.0 == date and state.blocks.row(key) is some(block) {
+        every trip in block.trips { drivers_of(state, date, trip.id) == 1 }
+      }
+    }
+}
+
+pub spec fn drivers_of(state: State, date: Date, trip: Text) -> Int {
+  state.duties.contents().keys().sum(key => times_driven(state, key, date, trip))
+}
+
+// How many times a duty's driver works this trip of that date.
+pub spec fn times_driven(state: State, key: DayKey, date: Date, trip: Text) -> Int {
+  duty = state.duties.row(key) else return 0
+  if key.0 == date and state.assignments.row(key) is not none {
+    coverage.times_in(duty, trip)
+  } else {
+    0
+  }
+}
+
+// Whether the driver may work each of their duties of this week that isn't over yet.
+pub spec fn may_work_week(
+  state: State,
+  driver: Str,
+  week: Date,
+  rules: WorkRules,
+  now: Moment,
+) -> Bool {
+  every key: DayKey {
+    if works(state, driver, key)
+        and key.0.monday() == week
+        and not is_over(state, key, rules.local, now) {
+      may_work(state, driver, key, rules)
+    }
+  }
+}
+
+// Whether a driver may work a duty that they already have.
+pub spec fn may_work(state: State, driver: Str, key: DayKey, rules: WorkRules) -> Bool {
+  is_active(state, driver)
+    and is_allowed(state, key, rules)
+    and keeps_rest(state, driver, key, rules)
+    and weekly_driving(state, driver, key.0.monday()) <= rules.law.max_weekly_driving_minutes
+}
+
+pub spec fn is_over(state: State, key: DayKey, local: Zone, now: Moment) -> Bool {
+  state.duties.row(key) is some(duty) and real_end(key.0, duty, local) * 60 <= now.seconds()
 }
 
 // ## Rest

@@ -8,7 +8,7 @@ import server/saved_state { Tx }
 import server/store
 import ./access { Role }
 import ./blocks { Block, Piece }
-import ./calendar
+import ./calendar { Monday }
 import ./coverage
 import ./duties { Duty }
 import ./law { Law }

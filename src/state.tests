@@ -113,6 +113,13 @@ test "a trip with no driver stops its own week from being final, on whichever da
   expect rule == if 8 <= day <= 14 { "every trip of a final roster has a driver" } else { "" }
 }
 
+test "a roster isn't covered by someone who isn't on file as a driver" {
+  var state = sample_state(:assigning)
+  give(edit state, tuesday, "early", "nobody", :assigned)
+  problems = state.roster_problems(monday, state.work_rules(), Moment.epoch())
+  expect problems.map(reason => reason.code) == [:not_an_active_driver]
+}
+
 test "the schedule changes only in an open week, and not under a driver" {
   expect broken("sam", :assigning, state => put_duty(edit state, tuesday, "early", "09:00-10:00"))
     == ""
