@@ -94,6 +94,35 @@ test "a duty leaves its driver their rest" {
     .contains("rest")
 }
 
+test "a duty goes only to an active driver" {
+  rule = "a duty goes only to an active driver"
+  expect broken("sam", :assigning, state => give(edit state, tuesday, "early", "sam", :assigned))
+    == rule
+
+  // Ann keeps the duty that she has, but Bo can't be given one.
+  leaver = each("ann", "bo")
+  expect broken("admin", :assigning, state => {
+    _ = state.drivers.update(leaver, driver => { driver.is_active = false })
+    give(edit state, tuesday, "early", "bo", :assigned)
+  }) == if leaver == "bo" { rule } else { "" }
+}
+
+test "a duty is given out only if today's rules allow it, but can always be taken back" {
+  rule = "a duty is given out only if today's rules allow it"
+  stricter = Law { ..usual_law(), max_duty_minutes: 239 }
+  expect broken("sam", :assigning, state => give(edit state, tuesday, "none", "bo", :assigned))
+    == rule
+  expect broken("admin", :assigning, state => {
+    state.law.put(current, stricter)
+    give(edit state, tuesday, "early", "bo", :assigned)
+  }) == rule
+
+  expect broken("admin", :assigning, state => {
+    state.law.put(current, stricter)
+    state.assignments.remove((monday, "night"))
+  }) == ""
+}
+
 test "a final roster has a driver for every trip" {
   expect broken("sam", :assigning, state => state.stages.put(monday, :final)).contains("every trip")
   expect broken("sam", :assigning, state => {

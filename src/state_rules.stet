@@ -120,6 +120,19 @@ fn State.may_end(self, turn: weeks.Turn, tx: Tx) -> Bool {
 }
 
 fn guard_assignments(before: State, after: State, edit tx: Tx) {
+  are_active = after.assignments.all_changes(before.assignments, (_, _, now) => {
+    assignment = now else return true
+    after.drivers.get(assignment.driver) is some(driver) and driver.is_active
+  })
+
+  tx.guard_rule("a duty goes only to an active driver", are_active)
+
+  are_allowed = after.assignments.all_changes(before.assignments, (key, _, now) => {
+    now is none or (after.duties.get(key) is some(duty) and after.is_workable(duty))
+  })
+
+  tx.guard_rule("a duty is given out only if today's rules allow it", are_allowed)
+
   are_legal = after.assignments.all_changes(before.assignments, (key, _, now) => {
     assignment = now else return true
     if not after.duties.has(key) { return false }
