@@ -95,11 +95,39 @@ fn not_set_up() -> error.Error {
 }
 
 pub fn State.drivers_by_seniority(self) -> List<Ranked> {
-  seniority.in_order(@drivers.all().map(row => Ranked { id: row.key(), driver: row.value() }))
+  claim every each in result { @drivers.row(each.id) == each.driver }
+  claim every id: Text {
+    @drivers.row(id) is none or any each in result { each.id == id }
+  }
+
+  claim result.all_distinct(each => each.id)
+  claim seniority.is_in_order(result)
+
+  unsorted = @drivers.all().to_list().map(((id, driver)) => Ranked { id, driver })
+  ranked = seniority.in_order(unsorted)
+  prove unsorted.all_distinct(each => each.id)
+  prove every each in unsorted { @drivers.row(each.id) == each.driver }
+  prove every id: Text {
+    @drivers.row(id) is none or any each in unsorted { each.id == id }
+  }
+
+  proof permutation_has_same_items(ranked, unsorted)
+  proof permutation_distinct(ranked, unsorted, each => each.id)
+  ranked
 }
 
 // The ids of the drivers who would get a turn if a week were published now.
 pub fn State.picking_order(self) -> List<Text> {
+  claim every id: Text { result.has(id) == roster_spec.is_active(self, id) }
+  claim result.all_distinct(id => id)
+  claim every later in 0..result.size {
+    every earlier in 0..later {
+      @drivers.row(result[earlier]) is some(a)
+        and @drivers.row(result[later]) is some(b)
+        and seniority.may_go_before(a, b)
+    }
+  }
+
   @drivers_by_seniority().filter(each => each.driver.is_active).map(each => each.id)
 }
 

@@ -87,6 +87,29 @@ test "the queue is by seniority, and stays as it was published" {
   })) == "a published queue keeps its order"
 }
 
+// Cy has served longest, Ann and Bo are tied but for their badges, and Di has left.
+test "of all the queues of up to four places, only the right one can be published" {
+  queue = List.filled_by(4, _ => each("ann", "bo", "cy", "di", "stranger", "gap").text())
+  rule = broken("admin", :draft, state => {
+    _ = state.drivers.update("cy", driver => { driver.serving_since = monday.with_day(7) })
+    state.drivers.put("di", Driver {
+      name: "di",
+      badge: 4,
+      serving_since: tuesday,
+      is_active: false,
+    })
+
+    state.queue.clear()
+    for position, driver in queue {
+      if driver != "gap" { state.queue.put((monday, position), Place { driver }) }
+    }
+
+    state.stages.put(monday, turn_of(queue[0], 0))
+  })
+
+  expect (rule == "") == (queue.join(" ") == "cy ann bo gap")
+}
+
 test "a duty leaves its driver their rest" {
   expect broken("sam", :assigning, state => give(edit state, tuesday, "early", "bo", :assigned))
     == ""

@@ -147,8 +147,7 @@ fn guard_assignments(before: State, after: State, edit tx: Tx) {
 
 fn guard_stages(before: State, after: State, edit tx: Tx) {
   is_by_seniority = after.stages.all_changes(before.stages, (week, was, _) => {
-    was is not none
-      or after.queue.all().under(week).map(row => row.value().driver) == before.picking_order()
+    was is not none or after.is_queued_by_seniority(week)
   })
 
   tx.guard_rule("a week is published with its drivers in order of seniority", is_by_seniority)
@@ -164,6 +163,22 @@ fn guard_stages(before: State, after: State, edit tx: Tx) {
   })
 
   tx.guard_rule("every trip of a final roster has a driver", is_covered)
+}
+
+// This sorts nothing, and shares nothing with `picking_order`. Each driver is strictly junior to
+// the one before, so none comes twice, and the count then shows that none is left out.
+fn State.is_queued_by_seniority(self, week: Date) -> Bool {
+  active = @drivers.all().values().count(driver => driver.is_active)
+  var ahead: (Date, Int)? = none
+  for position in 0..active {
+    place = @queue.get((week, position)) else return false
+    driver = @drivers.get(place.driver) else return false
+    rank: (Date, Int) = (driver.serving_since, driver.badge)
+    if not driver.is_active or (ahead is some(senior) and rank <= senior) { return false }
+    ahead = rank
+  }
+
+  @queue.count_under(week) == active
 }
 
 // This goes by the index, and shares nothing with `roster_problems`. The index is unique, so a trip
