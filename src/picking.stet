@@ -7,6 +7,8 @@ import ./access { Employee, Scheduler }
 import ./calendar { Monday, ServiceDate }
 import ./network { Name }
 import ./reasons { reject }
+import ./roster_spec { works }
+import ./shifts
 import ./state { DayKey, State, database }
 import ./views
 import ./weeks { Assignment, Outcome, Place, Turn, TurnMinutes }
@@ -93,24 +95,53 @@ data Picks is Json { duties: Choices }
 
 // A driver takes their whole week at once, or none of it. An empty list passes.
 fn pick(caller: Employee, request: Request, week: Monday, sent: Picks) -> Response {
-  database.write(request, caller, (state, tx) => {
-    :picking(turn) = state.stage(week) else fail state.wrong_stage(week)
-    if turn.driver != tx.user_id {
-      fail error.conflict("it isn't your turn", code: "not_your_turn")
+  wanted = sent.duties.map(choice => choice.key())
+  database.write(
+    request,
+    caller,
+    (state, tx) => take_turn(edit state, week, tx.user_id, wanted, tx.now),
+  )
+}
+
+fn take_turn(
+  edit state: State,
+  week: Monday,
+  user: Str,
+  wanted: [DayKey],
+  now: Moment,
+) -> Response {
+  // Every legal pick is accepted, and no other.
+  claim if roster_spec.rules_of(old state) is some(rules)
+      and shifts.is_within_a_day_of_utc(rules.local) {
+    (succeeds and result.status == 200)
+      == ((old state).stages.row(week) is some(:picking(turn))
+        and turn.driver == user
+        and (every key in wanted { key.0.monday() == week })
+        and roster_spec.may_take(old state, user, week, wanted, rules))
+  }
+
+  // The driver gets all that they asked for, and nothing else.
+  claim if succeeds and result.status == 200 {
+    every key: DayKey {
+      works(state, user, key) == (wanted.has(key) or works(old state, user, key))
     }
+  }
 
-    wanted = sent.duties.map(choice => choice.key())
-    error.check(wanted.all(key => key.0.monday() == week), "every duty must be in that week")
-    problems = state.problems_giving(turn.driver, week, wanted, state.work_rules())
-    if not problems.is_empty() { return reject("you can't take those duties", problems) }
+  :picking(turn) = state.stage(week) else fail state.wrong_stage(week)
+  if turn.driver != user {
+    fail error.conflict("it isn't your turn", code: "not_your_turn")
+  }
 
-    for key in wanted {
-      state.assignments.put(key, Assignment { driver: turn.driver, source: :picked })
-    }
+  error.check(wanted.all(key => key.0.monday() == week), "every duty must be in that week")
+  problems = state.problems_giving(user, week, wanted, state.work_rules())
+  if not problems.is_empty() { return reject("you can't take those duties", problems) }
 
-    end_turn(edit state, week, turn, :picked, tx.now)
-    http.json_of(200, views.of_week(state, week))
-  })
+  for key in wanted {
+    state.assignments.put(key, Assignment { driver: user, source: :picked })
+  }
+
+  end_turn(edit state, week, turn, :picked, now)
+  http.json_of(200, views.of_week(state, week))
 }
 
 // Naming the driver keeps a late or repeated request from skipping someone else.

@@ -74,6 +74,10 @@ pub fn State.problems_giving(
     result.is_empty() == roster_spec.may_take(self, driver, week, wanted, rules)
   }
 
+  claim if result.is_empty() {
+    every key in wanted { @assignments.row(key) is none }
+  }
+
   if not @is_active_driver(driver) {
     return [Reason { code: :not_an_active_driver, message: "no active driver has that id" }]
   }

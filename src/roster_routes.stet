@@ -8,6 +8,8 @@ import ./access { Employee, Scheduler }
 import ./calendar { ClockTime, Monday, ServiceDate }
 import ./network { Name }
 import ./reasons { Reason, reject }
+import ./roster_spec
+import ./shifts
 import ./state { DayKey, State, database }
 import ./views { DriverName, DutyView }
 import ./weeks { Assignment }
@@ -81,16 +83,31 @@ fn assign(
   name: Name,
   sent: Chosen,
 ) -> Response {
-  database.write(request, by.caller, (state, _) => {
-    key: DayKey = (date, name)
-    check_assigning(state, date.monday())
-    duty = error.found(state.duties.get(key))
-    problems = state.problems_giving(sent.driver, date.monday(), [key], state.work_rules())
-    if not problems.is_empty() { return reject("that driver can't take the duty", problems) }
+  database.write(
+    request,
+    by.caller,
+    (state, _) => give_leftover(edit state, (date, name), sent.driver),
+  )
+}
 
-    state.assignments.put(key, Assignment { driver: sent.driver, source: :assigned })
-    http.json_of(200, views.of_duty(state, key, duty))
-  })
+fn give_leftover(edit state: State, key: DayKey, driver: Str) -> Response {
+  // Every legal assignment is accepted, and no other.
+  claim if roster_spec.rules_of(old state) is some(rules)
+      and shifts.is_within_a_day_of_utc(rules.local) {
+    (succeeds and result.status == 200)
+      == ((old state).stages.row(key.0.monday()) is some(:assigning)
+        and roster_spec.may_take(old state, driver, key.0.monday(), [key], rules))
+  }
+
+  claim if succeeds and result.status == 200 { roster_spec.works(state, driver, key) }
+
+  check_assigning(state, key.0.monday())
+  duty = error.found(state.duties.get(key))
+  problems = state.problems_giving(driver, key.0.monday(), [key], state.work_rules())
+  if not problems.is_empty() { return reject("that driver can't take the duty", problems) }
+
+  state.assignments.put(key, Assignment { driver, source: :assigned })
+  http.json_of(200, views.of_duty(state, key, duty))
 }
 
 fn unassign(by: Scheduler, request: Request, date: ServiceDate, name: Name) -> Response {
@@ -112,14 +129,26 @@ fn list_problems(_: Scheduler, request: Request, week: Monday) -> Problems {
 }
 
 fn finalize(by: Scheduler, request: Request, week: Monday) -> Response {
-  database.write(request, by.caller, (state, tx) => {
-    check_assigning(state, week)
-    problems = state.roster_problems(week, state.work_rules(), tx.now)
-    if not problems.is_empty() { return reject("the roster can't be finalized", problems) }
+  database.write(request, by.caller, (state, tx) => make_final(edit state, week, tx.now))
+}
 
-    state.stages.put(week, :final)
-    http.json_of(200, views.of_week(state, week))
-  })
+fn make_final(edit state: State, week: Monday, now: Moment) -> Response {
+  // Every legal roster is accepted, and no other.
+  claim if roster_spec.rules_of(old state) is some(rules)
+      and shifts.is_within_a_day_of_utc(rules.local) {
+    (succeeds and result.status == 200)
+      == ((old state).stages.row(week) is some(:assigning)
+        and roster_spec.may_finalize(old state, week, rules, now))
+  }
+
+  claim if succeeds and result.status == 200 { state.stages.row(week) is some(:final) }
+
+  check_assigning(state, week)
+  problems = state.roster_problems(week, state.work_rules(), now)
+  if not problems.is_empty() { return reject("the roster can't be finalized", problems) }
+
+  state.stages.put(week, :final)
+  http.json_of(200, views.of_week(state, week))
 }
 
 // This is how a final roster is changed. Everyone keeps their duties until a scheduler moves them.

@@ -1,11 +1,18 @@
 // What the law asks of a roster, for the claims in roster.stet. None of this runs. It reads the
 // tables row by row, and uses no index.
 import time { Date }
+import tzdata
 import zone { Zone }
 import ./coverage
 import ./duty_spec
 import ./shifts { Shift, real_end, real_start }
-import ./state { DayKey, State, WorkRules }
+import ./state { DayKey, State, WorkRules, current }
+
+// The rules as the administrator last supplied them.
+pub spec fn rules_of(state: State) -> WorkRules? {
+  law = try state.law.row(current)
+  WorkRules { law, network: try state.network.row(current), local: try tzdata.load(law.time_zone) }
+}
 
 pub spec fn works(state: State, driver: Str, key: DayKey) -> Bool {
   state.assignments.row(key) is some(assignment) and assignment.driver == driver

@@ -82,6 +82,12 @@ pub const database = saved_state.Database<State>.new()
 pub data WorkRules { law: Law, network: Frozen<Network>, local: Zone }
 
 pub fn State.work_rules(self) -> WorkRules {
+  claim if succeeds {
+    identical(roster_spec.rules_of(self), some(result))
+  } else {
+    roster_spec.rules_of(self) is none
+  }
+
   limits = @law.get(current) else fail not_set_up()
   WorkRules { law: limits, network: @current_network(), local: limits.local_zone() }
 }
