@@ -7,6 +7,7 @@ import ./access { Employee, Scheduler }
 import ./calendar { Monday, ServiceDate }
 import ./network { Name }
 import ./reasons { reject }
+import ./roster_lemmas
 import ./roster_spec { works }
 import ./shifts
 import ./state { DayKey, State, database }
@@ -127,13 +128,16 @@ fn take_turn(
     }
   }
 
+  claim roster_spec.gives_duties_lawfully(old state, state)
+
   :picking(turn) = state.stage(week) else fail state.wrong_stage(week)
   if turn.driver != user {
     fail error.conflict("it isn't your turn", code: "not_your_turn")
   }
 
   error.check(wanted.all(key => key.0.monday() == week), "every duty must be in that week")
-  problems = state.problems_giving(user, week, wanted, state.work_rules())
+  rules = state.work_rules()
+  problems = state.problems_giving(user, week, wanted, rules)
   if not problems.is_empty() { return reject("you can't take those duties", problems) }
 
   for key in wanted {
@@ -141,6 +145,7 @@ fn take_turn(
   }
 
   end_turn(edit state, week, turn, :picked, now)
+  proof roster_lemmas.giving_is_lawful(old state, state, user, week, wanted, rules)
   http.json_of(200, views.of_week(state, week))
 }
 

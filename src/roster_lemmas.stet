@@ -4,8 +4,8 @@ import time { Date }
 import zone { Zone }
 import ./law { Law }
 import ./roster_spec {
-  may_add, may_take, are_shifts_around, driving_in, is_placed, keeps_rest, leave_rest,
-  weekly_driving, works,
+  gives_duties_lawfully, is_allowed, may_finalize, may_work, rules_of, may_add, may_take,
+  are_shifts_around, driving_in, is_placed, keeps_rest, leave_rest, weekly_driving, works,
 }
 import ./shifts { Shift, are_apart, is_within_a_day_of_utc }
 import ./state { DayKey, State, WorkRules }
@@ -140,7 +140,119 @@ pub proof fn taking_one_more(
   prove driving_in(state, week, wanted[at]) >= 0
 }
 
+// Whether two states have the same rules, drivers and schedule.
+pub spec fn share_a_schedule(a: State, b: State) -> Bool {
+  identical(a.law, b.law)
+    and identical(a.network, b.network)
+    and identical(a.drivers, b.drivers)
+    and identical(a.blocks, b.blocks)
+    and identical(a.duties, b.duties)
+}
+
+// Whether these duties have gone to this driver, and no other has changed hands.
+pub spec fn were_given(before: State, after: State, driver: Str, wanted: [DayKey]) -> Bool {
+  every key: DayKey {
+    if wanted.has(key) {
+      works(after, driver, key)
+    } else {
+      identical(after.assignments.row(key), before.assignments.row(key))
+    }
+  }
+}
+
+pub proof fn giving_is_lawful(
+  before: State,
+  after: State,
+  driver: Str,
+  week: Date,
+  wanted: [DayKey],
+  rules: WorkRules,
+) {
+  require share_a_schedule(before, after), were_given(before, after, driver, wanted)
+  require identical(rules_of(before), some(rules)), every key in wanted { key.0.monday() == week }
+  require if is_within_a_day_of_utc(rules.local) { may_take(before, driver, week, wanted, rules) }
+  claim gives_duties_lawfully(before, after)
+
+  prove identical(rules_of(after), some(rules))
+
+  if is_within_a_day_of_utc(rules.local) {
+    prove every later in 0..wanted.size {
+      every earlier in 0..later { leave_rest(before, wanted[later], wanted[earlier], rules) }
+    }
+
+    prove every key in wanted {
+      is_allowed(before, key, rules)
+        and before.assignments.row(key) is none
+        and keeps_rest(before, driver, key, rules)
+    }
+
+    prove wanted.all_distinct(key => key)
+    giving_adds_driving(before, after, driver, week, wanted)
+    prove every at in 0..wanted.size { keeps_rest(after, driver, wanted[at], rules) } by {
+      giving_keeps_rest(before, after, driver, wanted, at, rules)
+    }
+
+    prove every key in wanted { may_work(after, driver, key, rules) }
+  }
+}
+
+proof fn giving_keeps_rest(
+  before: State,
+  after: State,
+  driver: Str,
+  wanted: [DayKey],
+  at: Int,
+  rules: WorkRules,
+) {
+  require share_a_schedule(before, after), were_given(before, after, driver, wanted)
+  require 0 <= at < wanted.size, keeps_rest(before, driver, wanted[at], rules)
+  require every later in 0..wanted.size {
+    every earlier in 0..later { leave_rest(before, wanted[later], wanted[earlier], rules) }
+  }
+
+  claim keeps_rest(after, driver, wanted[at], rules)
+
+  prove every other in wanted {
+    other == wanted[at] or leave_rest(before, wanted[at], other, rules)
+  }
+
+  prove every other: DayKey {
+    leave_rest(after, wanted[at], other, rules) == leave_rest(before, wanted[at], other, rules)
+  }
+}
+
+proof fn giving_adds_driving(
+  before: State,
+  after: State,
+  driver: Str,
+  week: Date,
+  wanted: [DayKey],
+) {
+  require share_a_schedule(before, after), were_given(before, after, driver, wanted)
+  require wanted.all_distinct(key => key),
+    every key in wanted { before.assignments.row(key) is none }
+  claim weekly_driving(after, driver, week)
+    == weekly_driving(before, driver, week) + wanted.sum(key => driving_in(before, week, key))
+
+  held = before.assignments.contents().keys().filter(key => works(before, driver, key))
+  prove every key: DayKey { held.has(key) == works(before, driver, key) }
+  adds_up_to_weekly_driving(before, driver, week, held)
+  adds_up_to_weekly_driving(after, driver, week, held + wanted)
+  sum_same(held + wanted, key => driving_in(after, week, key), key => driving_in(before, week, key))
+}
+
 // ## Finalizing
+
+pub proof fn stage_is_ignored(
+  before: State,
+  after: State,
+  week: Date,
+  rules: WorkRules,
+  now: Moment,
+) {
+  require share_a_schedule(before, after), identical(before.assignments, after.assignments)
+  claim may_finalize(after, week, rules, now) == may_finalize(before, week, rules, now)
+}
 
 pub proof fn setting_one_aside(held: [Shift], shift: Shift, law: Law) {
   require held.all_distinct(each => each.key()), held.has(shift)

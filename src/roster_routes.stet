@@ -8,6 +8,7 @@ import ./access { Employee, Scheduler }
 import ./calendar { ClockTime, Monday, ServiceDate }
 import ./network { Name }
 import ./reasons { Reason, reject }
+import ./roster_lemmas
 import ./roster_spec
 import ./shifts
 import ./state { DayKey, State, database }
@@ -100,13 +101,16 @@ fn give_leftover(edit state: State, key: DayKey, driver: Str) -> Response {
   }
 
   claim if succeeds and result.status == 200 { roster_spec.works(state, driver, key) }
+  claim roster_spec.gives_duties_lawfully(old state, state)
 
   check_assigning(state, key.0.monday())
   duty = error.found(state.duties.get(key))
-  problems = state.problems_giving(driver, key.0.monday(), [key], state.work_rules())
+  rules = state.work_rules()
+  problems = state.problems_giving(driver, key.0.monday(), [key], rules)
   if not problems.is_empty() { return reject("that driver can't take the duty", problems) }
 
   state.assignments.put(key, Assignment { driver, source: :assigned })
+  proof roster_lemmas.giving_is_lawful(old state, state, driver, key.0.monday(), [key], rules)
   http.json_of(200, views.of_duty(state, key, duty))
 }
 
@@ -142,12 +146,15 @@ fn make_final(edit state: State, week: Monday, now: Moment) -> Response {
   }
 
   claim if succeeds and result.status == 200 { state.stages.row(week) is some(:final) }
+  claim roster_spec.finalizes_lawfully(old state, state, now)
 
   check_assigning(state, week)
-  problems = state.roster_problems(week, state.work_rules(), now)
+  rules = state.work_rules()
+  problems = state.roster_problems(week, rules, now)
   if not problems.is_empty() { return reject("the roster can't be finalized", problems) }
 
   state.stages.put(week, :final)
+  proof roster_lemmas.stage_is_ignored(old state, state, week, rules, now)
   http.json_of(200, views.of_week(state, week))
 }
 

@@ -5,7 +5,7 @@ import tzdata
 import zone { Zone }
 import ./coverage
 import ./duty_spec
-import ./shifts { Shift, real_end, real_start }
+import ./shifts { Shift, is_within_a_day_of_utc, real_end, real_start }
 import ./state { DayKey, State, WorkRules, current }
 
 // The rules as the administrator last supplied them.
@@ -26,6 +26,27 @@ pub spec fn is_active(state: State, driver: Str) -> Bool {
 pub spec fn is_allowed(state: State, key: DayKey, rules: WorkRules) -> Bool {
   state.duties.row(key) is some(duty)
     and duty_spec.is_workable(duty.pieces, rules.law, rules.network)
+}
+
+// ## What every change has to do
+
+// Whoever has been given a duty may work it, with all else that they have after the change.
+pub spec fn gives_duties_lawfully(before: State, after: State) -> Bool {
+  every key: DayKey {
+    if after.assignments.row(key) is some(given) and not works(before, given.driver, key) {
+      rules_of(after) is some(rules)
+        and if is_within_a_day_of_utc(rules.local) { may_work(after, given.driver, key, rules) }
+    }
+  }
+}
+
+pub spec fn finalizes_lawfully(before: State, after: State, now: Moment) -> Bool {
+  every week: Date {
+    if after.stages.row(week) is some(:final) and before.stages.row(week) is not some(:final) {
+      rules_of(after) is some(rules)
+        and if is_within_a_day_of_utc(rules.local) { may_finalize(after, week, rules, now) }
+    }
+  }
 }
 
 // ## Giving out duties

@@ -204,5 +204,11 @@ pub State is saved_state.Stored {
     guard_stages(before, after, edit tx)
     guard_assignments(before, after, edit tx)
     guard_quotas(before, after, edit tx)
+
+    // These are proved for every route too. They read whole tables, so they never run.
+    if not tx.skips_proof {
+      proved require roster_spec.gives_duties_lawfully(before, after)
+      proved require roster_spec.finalizes_lawfully(before, after, tx.now)
+    }
   }
 }
