@@ -78,12 +78,7 @@ fn withdraw(by: Scheduler, request: Request, week: Monday) -> Response {
     _ = state.queue.remove_range(:under(week))
     state.stages.remove(week)
 
-    // The proof of the rules needs these to go last, and to be tested.
-    for key in state.assigned_duties(week) {
-      if key.0.monday() != week { panic("a week's duties are in that week") }
-      state.assignments.remove(key)
-    }
-
+    for key in state.assigned_duties(week) { state.assignments.remove(key) }
     http.json_of(200, views.of_week(state, week))
   })
 }

@@ -75,6 +75,28 @@ test "a turn passes only to the next driver, and only its own driver ends it ear
   }
 }
 
+test "a turn starts with all of its time" {
+  rule = "turns follow the queue"
+  next = Turn { position: 1, driver: "bo", began_at: Moment.epoch(), minutes: 60 }
+  backdated = Turn { ..next, began_at: Moment.epoch() - 1m }
+  for short in [backdated, Turn { ..next, minutes: 59 }] {
+    expect broken("ann", turn_of("ann", 0), state => state.stages.put(monday, :picking(short)))
+      == rule
+  }
+
+  first = Turn { ..backdated, position: 0, driver: "ann" }
+  expect broken("sam", :draft, state => state.stages.put(monday, :picking(first))) == rule
+}
+
+test "no pick outlives a withdrawal" {
+  expect broken("sam", :assigning, state => state.stages.remove(monday))
+    == "a withdrawn week has no drivers"
+  expect broken("sam", :assigning, state => {
+    state.stages.remove(monday)
+    state.assignments.remove((monday, "night"))
+  }) == ""
+}
+
 test "the queue is by seniority, and stays as it was published" {
   expect broken("sam", :draft, state => state.stages.put(monday, turn_of("ann", 0))) == ""
   expect broken("sam", :draft, state => {

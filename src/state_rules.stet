@@ -92,10 +92,13 @@ fn moves_stages_in_order(before: State, after: State, tx: Tx) -> Bool {
   after.stages.all_changes(
     before.stages,
     (week, was, now) => match (was else :draft, now else :draft) {
-      (:draft, :picking(first)) => first.position == 0 and after.is_queued(week, first)
+      (:draft, :picking(first)) =>
+        first.position == 0 and first.began_at == tx.now and after.is_queued(week, first)
       (:picking(turn), :picking(next)) => {
         before.may_end(turn, tx)
           and next.position == turn.position + 1
+          and next.began_at == tx.now
+          and next.minutes == turn.minutes
           and after.is_queued(week, next)
       }
       (:picking(turn), :assigning) => {
@@ -157,6 +160,13 @@ fn guard_stages(before: State, after: State, edit tx: Tx) {
   })
 
   tx.guard_rule("a published queue keeps its order", keeps_queue)
+
+  // A pick that outlived a withdrawal would be ahead of every turn in the next round.
+  drops_picks = after.stages.all_changes(before.stages, (week, _, now) => {
+    now is not none or calendar.days_of(week).all(date => after.assignments.count_under(date) == 0)
+  })
+
+  tx.guard_rule("a withdrawn week has no drivers", drops_picks)
 
   is_covered = after.stages.all_changes(before.stages, (week, _, now) => {
     now is not some(:final) or calendar.days_of(week).all(date => after.drives_every_trip(date))
