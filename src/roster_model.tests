@@ -1,0 +1,260 @@
+// Runs random requests on the server and on a plain model of NOTES.md, which calls none of the
+// server's code. They must agree on every status, so a legal request that's refused fails this as
+// surely as an illegal one that's accepted.
+import json
+import random { Rng }
+import time { Date }
+import server/scenarios
+import ./law { Law }
+import ./samples { usual_law }
+import ./scenes { Depot, Person, with_server }
+
+with scenarios
+
+// ## The model
+
+// Two weeks, with the clocks going forward early on the Sunday between them, which is day 6.
+table Fortnight   | time_zone: Str     | first_day: Str | forward_minutes: Int {
+  new_york_spring | "America/New_York" | "2027-03-08"   | 60
+  new_york_autumn | "America/New_York" | "2027-11-01"   | -60
+  auckland_spring | "Pacific/Auckland" | "2027-09-20"   | 60
+}
+
+// A duty of one trip. Drivers are numbered from the longest-serving.
+data Job { day: Int, starts: Int, minutes: Int, driver: Int? = none }
+
+type Phase = draft | picking(List<Int>) | assigning | final
+
+data Model {
+  fortnight: Fortnight,
+  law: Law,
+  jobs: List<Job>,
+  is_active: [Bool; 3] = [true; 3],
+  phases: List<Phase> = [:draft, :draft],
+}
+
+fn Model.real_start(self, job: Job) -> Int {
+  job.day * 1_440 + job.starts - if job.day >= 6 { @fortnight.forward_minutes } else { 0 }
+}
+
+// Whether this job has a driver who may work it.
+fn Model.is_legal(self, at: Int) -> Bool {
+  job = @jobs[at]
+  driver = job.driver else return false
+  var driving = 0
+  for other_at, other in @jobs {
+    if other.driver != driver { continue }
+    if other.day / 7 == job.day / 7 { driving += other.minutes }
+    later_by = @real_start(other) - @real_start(job)
+    rest = if later_by >= 0 { later_by - job.minutes } else { -later_by - other.minutes }
+    if other_at != at and (other.day == job.day or rest < @law.min_rest_minutes) { return false }
+  }
+
+  @is_active[driver]
+    and job.minutes <= @law.max_duty_minutes
+    and driving <= @law.max_weekly_driving_minutes
+}
+
+// These return the status that the server should.
+fn Model.give(edit self, driver: Int, wanted: [Int]) -> Int {
+  var trial = copy self
+  for at in wanted {
+    if trial.jobs[at].driver is not none { return 422 }
+    trial.jobs[at].driver = driver
+  }
+
+  if not @is_active[driver] or not wanted.all(at => trial.is_legal(at)) { return 422 }
+  @jobs = trial.jobs
+  200
+}
+
+fn Model.pick(edit self, week: Int, driver: Int, wanted: [Int]) -> Int {
+  if not @is_active[driver] { return 401 }
+  :picking(queue) = copy @phases[week] else return 409
+  if queue[0] != driver { return 409 }
+  status = @give(driver, wanted)
+  if status == 200 {
+    @phases[week] = if queue.size == 1 { :assigning } else { :picking(copy queue[1..]) }
+  }
+
+  status
+}
+
+fn Model.assign(edit self, at: Int, driver: Int) -> Int {
+  if @phases[@jobs[at].day / 7] is :assigning { @give(driver, [at]) } else { 409 }
+}
+
+fn Model.unassign(edit self, at: Int) -> Int {
+  if @phases[@jobs[at].day / 7] is not :assigning { return 409 }
+  if @jobs[at].driver.take() is none { 404 } else { 204 }
+}
+
+fn Model.publish(edit self, week: Int) -> Int {
+  queue = [0, 1, 2].filter(driver => @is_active[driver])
+  if @phases[week] is not :draft { return 409 }
+  if @jobs_in(week).any(at => @jobs[at].minutes > @law.max_duty_minutes) { return 422 }
+  if queue.is_empty() { return 409 }
+  @phases[week] = :picking(queue)
+  200
+}
+
+fn Model.withdraw(edit self, week: Int) -> Int {
+  if @phases[week] is :draft | :final { return 409 }
+  for at in @jobs_in(week) { @jobs[at].driver = none }
+  @phases[week] = :draft
+  200
+}
+
+fn Model.finalize(edit self, week: Int) -> Int {
+  if @phases[week] is not :assigning { return 409 }
+  if not @jobs_in(week).all(at => @is_legal(at)) { return 422 }
+  @phases[week] = :final
+  200
+}
+
+fn Model.reopen(edit self, week: Int) -> Int {
+  if @phases[week] is not :final { return 409 }
+  @phases[week] = :assigning
+  200
+}
+
+fn Model.jobs_in(self, week: Int) -> List<Int> {
+  List.filled_by(@jobs.size, at => Int(at)).filter(at => @jobs[at].day / 7 == week)
+}
+
+fn Model.date(self, day: Int) -> Text {
+  "{Date.parse(@fortnight.first_day)?.plus_days(day) else panic("that's a date")}"
+}
+
+// ## Running it beside the server
+
+type Step = pick | assign | unassign | publish | withdraw | finalize | reopen
+
+data Trial { model: Model, depot: Depot, drivers: List<Person> }
+
+fn one_of<T: Copy>(edit rng: Rng, choices: [T]) -> T { choices[rng.below(choices.size)] }
+
+fn clock(minutes: Int) -> Text { "{(minutes / 60).zero_pad(2)}:{(minutes % 60).zero_pad(2)}" }
+
+// The times are chosen so that limits are often met exactly, or missed by a minute.
+fn start_trial(edit rng: Rng) -> Trial {
+  fortnight = one_of(edit rng, Fortnight.all)
+  jobs = [0, 5, 6, 6, 7, 8, 13].map(day => Job {
+    day,
+    starts: 60 * one_of(edit rng, [8, 9, 10, 18, 18, 22, 42]) - rng.below(2),
+    minutes: one_of(edit rng, [180, 240]),
+  })
+
+  model = Model { fortnight, law: Law { ..usual_law(), time_zone: fortnight.time_zone }, jobs }
+  depot = scenes.open_depot()
+  scenes.set_rules(depot.admin, model.law)
+  for at, job in jobs {
+    (starts, ends) = (clock(job.starts), clock(job.starts + job.minutes))
+    scenes.add_duty(depot.scheduler, model.date(job.day), "{at}", starts, ends)
+  }
+
+  drivers = List.filled_by(3, at => scenes.hire(depot.admin, "d{at}", 3 - at, "200{at}-01-01"))
+  Trial { model, depot, drivers }
+}
+
+fn Trial.change_rules(edit self, edit rng: Rng) {
+  @model.law.min_rest_minutes = one_of(edit rng, [660, 660, 661, 720, 2_880])
+  @model.law.max_duty_minutes = one_of(edit rng, [780, 780, 240, 240, 239])
+  @model.law.max_weekly_driving_minutes = one_of(edit rng, [2_400, 480, 479, 420, 419])
+  scenes.set_rules(@depot.admin, @model.law)
+}
+
+fn Trial.set_active(edit self, driver: Int, is_active: Bool) {
+  body = json.object().put("active", is_active).finish()
+  expect @depot.admin.put("/accounts/{@drivers[driver].id}/active", body).status() == 204
+  if is_active and not @model.is_active[driver] {
+    @drivers[driver].client = scenes.log_in("d{driver}")
+  }
+
+  @model.is_active[driver] = is_active
+}
+
+// Most steps suit the week's stage, or few would be accepted.
+fn choose_step(edit rng: Rng, phase: Phase) -> Step {
+  if rng.below(8) == 0 { return one_of(edit rng, Step.all) }
+  match phase {
+    :draft => :publish
+    :picking(_) => :pick
+    :assigning =>
+      one_of(edit rng, [Step.assign, :assign, :assign, :assign, :unassign, :finalize, :finalize])
+    :final => :reopen
+  }
+}
+
+// Returns the step that it took, and the status that both gave.
+fn Trial.take_step(edit self, edit rng: Rng, week: Int) -> (Step, Int) {
+  (step, driver) = (choose_step(edit rng, @model.phases[week]), rng.below(3))
+  (sam, monday, jobs) = (@depot.scheduler, @model.date(week * 7), @model.jobs_in(week))
+  at = one_of(edit rng, jobs)
+  date = @model.date(@model.jobs[at].day)
+  (reply, expected) = match step {
+    :pick => {
+      wanted = List.filled_by(rng.below(4), _ => one_of(edit rng, jobs))
+      names = wanted.map(job => "{@model.date(@model.jobs[job].day)}/{job}")
+      (
+        scenes.pick_duties(@drivers[driver], monday, names.map(name => name[..])),
+        @model.pick(week, driver, wanted),
+      )
+    }
+    :assign =>
+      (scenes.assign_duty(sam, date, "{at}", @drivers[driver].id), @model.assign(at, driver))
+    :unassign => (sam.delete("/days/{date}/duties/{at}/driver"), @model.unassign(at))
+    :publish => (scenes.publish(sam, monday), @model.publish(week))
+    :withdraw => (sam.post("/weeks/{monday}/withdraw", ""), @model.withdraw(week))
+    :finalize => (sam.post("/weeks/{monday}/finalize", ""), @model.finalize(week))
+    :reopen => (sam.post("/weeks/{monday}/reopen", ""), @model.reopen(week))
+  }
+
+  expect reply.status() == expected
+  (step, expected)
+}
+
+fn Trial.compare_rosters(self, week: Int) {
+  roster = @depot.scheduler.get("/weeks/{@model.date(week * 7)}/roster")
+  for line, at in @model.jobs_in(week) {
+    if @model.jobs[at].driver is some(driver) {
+      expect roster.text_at("duties.{line}.driver.name") == "d{driver}"
+    } else {
+      expect roster.json_at("duties.{line}.driver") == "null"
+    }
+  }
+}
+
+fn run_trial(edit rng: Rng, steps: Int) -> List<(Step, Int)> {
+  var trial = start_trial(edit rng), outcomes = List<(Step, Int)>()
+  for _ in 0..steps {
+    if rng.below(12) == 0 { trial.change_rules(edit rng) }
+    if rng.below(12) == 0 { trial.set_active(rng.below(3), rng.below(3) > 0) }
+    week = rng.below(2)
+    outcomes.push(trial.take_step(edit rng, week))
+    trial.compare_rosters(week)
+  }
+
+  outcomes
+}
+
+test "the server accepts just what a plain model does" (seed: u64) {
+  set_time_limit(120s)
+  with_server(() => {
+    var rng = random.new(seed)
+    _ = run_trial(edit rng, 100)
+  })
+}
+
+test "a long run has picks, assignments and rosters of every outcome" {
+  set_time_limit(120s)
+  with_server(() => {
+    var rng = random.new(1)
+    outcomes = run_trial(edit rng, 1_500)
+    for step in [Step.pick, :assign, :finalize] {
+      for status in [200, 409, 422] {
+        expect outcomes.count(outcome => outcome == (step, status)) >= 5
+      }
+    }
+  })
+}
