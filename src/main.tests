@@ -4,6 +4,7 @@ import tasks
 import server/access_test { Customer }
 import server/request_search
 import server/scenarios { Reply, TestClient, anonymous }
+import server/two_worlds
 import ./samples { usual_law, usual_network_json }
 import ./scenes {
   Garage, Person, add_duty, appoint, assign_duty, hire, log_in, monday, pick_duties, publish,
@@ -38,6 +39,32 @@ test "whatever fails, a pick and the end of its turn are saved together, and onl
 
     expect pick_duties(keyed, monday, choices).text_at("turn.driver.name") == "bo"
     expect ann.client.get("/weeks/{monday}/my-duties").int_at("duties.size") == 2
+  })
+}
+
+test "a driver learns nothing of a draft's duties, even from a refusal" {
+  set_time_limit(120s)
+  two_worlds.run(with_server, worlds => {
+    Garage { sam, ann, .. } = small_garage()
+    expect publish(sam, monday).status() == 200
+    draft = "2027-03-15"
+    _ = worlds.secretly(owner: sam, outsiders: [ann.client, anonymous()], () => {
+      expect scenes.load_block(sam, draft, "bus", ["x depot 08:00 depot 09:00"]).status() == 200
+      scenes.join_pieces(sam, draft, "surprise", ["x"])
+    })
+
+    // It's Ann's turn in the week before.
+    for week in [monday, draft] { _ = pick_duties(ann, week, ["{draft}/surprise"]) }
+    herself = json.object().put("driver", ann.id).finish()
+    _ = ann.client.post("/weeks/{draft}/skip", herself)
+    for step in ["finalize", "reopen"] { _ = ann.client.post("/weeks/{draft}/{step}", "") }
+    _ = ann.client.put("/days/{draft}/duties/surprise/driver", herself)
+    _ = ann.client.delete("/days/{draft}/duties/surprise/driver")
+    _ = ann.client.put("/days/{draft}/blocks/bus/cuts", `{"cut_after":[]}`)
+    _ = ann.client.delete("/days/{draft}/blocks/bus")
+
+    worlds.also_get(["", "/queue", "/roster", "/my-duties"].map(page => "/weeks/{draft}{page}"))
+    worlds.also_get(["/days/{draft}/duties", "/days/{draft}/duties/surprise"])
   })
 }
 
