@@ -50,8 +50,17 @@ pub fn Block.pieces(self, name: Name) -> List<Piece> {
   pieces
 }
 
+spec fn connects(earlier: Trip, later: Trip) -> Bool {
+  earlier.arrives.minutes <= later.departs.minutes and earlier.to == later.from
+}
+
 // Why one bus couldn't run these trips, or drivers couldn't get on and off where it's cut.
 pub fn Block.problems(self, network: Network) -> List<Reason> {
+  // Breaks and rest go by a piece's first and last trips alone, so the others have to lie between.
+  claim if result.is_empty() {
+    every at in 1..@trips.size { connects(@trips[at - 1], @trips[at]) }
+  }
+
   var found = List<Reason>(), ids = Set<Text>()
   for at, trip in @trips {
     if ids.has(trip.id) {
@@ -77,6 +86,8 @@ fn Block.cut_problems(self, network: Network, id: Str) -> List<Reason> {
 }
 
 fn connection_problems(earlier: Trip, later: Trip) -> List<Reason> {
+  claim result.is_empty() == connects(earlier, later)
+
   var found = List<Reason>()
   if later.departs.minutes < earlier.arrives.minutes {
     message = "trip {later.id} departs at {later.departs}, before trip {earlier.id} arrives at {earlier.arrives}"
