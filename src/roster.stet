@@ -40,7 +40,7 @@ pub fn State.duties_of(self, driver: Str, first: Date, last: Date) -> List<DayKe
     }
   }
 
-  // The store doesn't promise that an index gives each row only once.
+  // A proof doesn't know that this index gives each row only once.
   var found = List<DayKey>()
   for key in keys { found.push_unique(key) }
   found
@@ -74,6 +74,7 @@ pub fn State.problems_giving(
     result.is_empty() == roster_spec.may_take(self, driver, week, wanted, rules)
   }
 
+  // The rule about turns needs this much in any zone.
   claim if result.is_empty() {
     every key in wanted { @assignments.row(key) is none }
   }
@@ -170,10 +171,6 @@ pub fn State.roster_problems(self, week: Monday, rules: WorkRules, now: Moment) 
 
   drivers = @drivers_in(week)
   faults = drivers.flat_map(driver => @driver_problems(driver, week, rules, now))
-  prove every driver: Text {
-    drivers.has(driver) or roster_spec.may_work_week(self, driver, week, rules, now)
-  }
-
   prove if shifts.is_within_a_day_of_utc(rules.local) {
     faults.is_empty()
       == every driver in drivers { roster_spec.may_work_week(self, driver, week, rules, now) }

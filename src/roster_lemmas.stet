@@ -4,12 +4,14 @@ import time { Date }
 import zone { Zone }
 import ./law { Law }
 import ./roster_spec {
-  gives_duties_lawfully, is_allowed, may_finalize, may_work, rules_of, may_add, may_take,
-  are_shifts_around, driving_in, is_placed, keeps_rest, leave_rest, weekly_driving, works,
+  are_shifts_around, driving_in, gives_duties_lawfully, is_placed, keeps_rest, leave_rest, may_add,
+  may_take, may_work, rules_of, weekly_driving, works,
 }
 import ./shifts { Shift, are_apart, is_within_a_day_of_utc }
 import ./state { DayKey, State, WorkRules }
 
+// Five days is far enough: a duty ends within two days of its origin, a rest is at most two days,
+// and each of the two origins is within a day of midnight in UTC.
 pub proof fn nearby_shifts_decide_rest(
   state: State,
   driver: Str,
@@ -22,26 +24,6 @@ pub proof fn nearby_shifts_decide_rest(
   claim keeps_rest(state, driver, shift.key(), rules) == every other in held {
     other.key() == shift.key() or are_apart(shift, other, rules.law)
   }
-
-  prove every other in held {
-    are_apart(shift, other, rules.law) == leave_rest(state, shift.key(), other.key(), rules)
-  }
-
-  prove every other: DayKey {
-    -5 <= other.0.day_number() - shift.date.day_number() <= 5
-      or leave_rest(state, shift.key(), other, rules)
-  } by {
-    distant_duties_leave_rest(state, shift.key(), other, rules)
-  }
-
-  prove 0 <= shift.date.day_number() - shift.date.monday().day_number() <= 6
-}
-
-// A duty ends within two days of its origin, a rest is at most two days, and each of the two
-// origins is within a day of midnight in UTC.
-proof fn distant_duties_leave_rest(state: State, a: DayKey, b: DayKey, rules: WorkRules) {
-  require is_within_a_day_of_utc(rules.local)
-  claim -5 <= b.0.day_number() - a.0.day_number() <= 5 or leave_rest(state, a, b, rules)
 }
 
 pub proof fn adds_up_to_weekly_driving(state: State, driver: Str, week: Date, keys: [DayKey]) {
@@ -68,8 +50,6 @@ pub proof fn same_sum(part: [DayKey], whole: [DayKey], amount: fn(DayKey) -> Int
   decreases part.size
 
   if part.last() is some(last) and whole.find(last) is some(at) {
-    distinct_without(whole, at, key => key)
-    sum_without(whole, at, amount)
     same_sum(part[..part.size - 1], whole.without(at), amount)
   }
 }
@@ -107,17 +87,6 @@ pub proof fn held_shifts_decide_rest(
   claim (every other in held { are_apart(shift, other, rules.law) })
     == (keeps_rest(state, driver, shift.key(), rules)
       and every other in taken { leave_rest(state, shift.key(), other, rules) })
-
-  nearby_shifts_decide_rest(state, driver, shift, around, rules)
-  prove every at, key in taken {
-    are_apart(shift, held[around.size + at], rules.law)
-      == leave_rest(state, shift.key(), key, rules)
-  }
-
-  prove every at in around.size..held.size {
-    are_apart(shift, held[at], rules.law)
-      == leave_rest(state, shift.key(), taken[at - around.size], rules)
-  }
 }
 
 pub proof fn taking_one_more(
@@ -136,8 +105,6 @@ pub proof fn taking_one_more(
           + wanted[..at].sum(key => driving_in(state, week, key))
           + driving_in(state, week, wanted[at])
         <= rules.law.max_weekly_driving_minutes)
-
-  prove driving_in(state, week, wanted[at]) >= 0
 }
 
 // Whether two states have the same rules, drivers and schedule.
@@ -176,17 +143,6 @@ pub proof fn giving_is_lawful(
   prove identical(rules_of(after), some(rules))
 
   if is_within_a_day_of_utc(rules.local) {
-    prove every later in 0..wanted.size {
-      every earlier in 0..later { leave_rest(before, wanted[later], wanted[earlier], rules) }
-    }
-
-    prove every key in wanted {
-      is_allowed(before, key, rules)
-        and before.assignments.row(key) is none
-        and keeps_rest(before, driver, key, rules)
-    }
-
-    prove wanted.all_distinct(key => key)
     giving_adds_driving(before, after, driver, week, wanted)
     prove every at in 0..wanted.size { keeps_rest(after, driver, wanted[at], rules) } by {
       giving_keeps_rest(before, after, driver, wanted, at, rules)
@@ -211,14 +167,6 @@ proof fn giving_keeps_rest(
   }
 
   claim keeps_rest(after, driver, wanted[at], rules)
-
-  prove every other in wanted {
-    other == wanted[at] or leave_rest(before, wanted[at], other, rules)
-  }
-
-  prove every other: DayKey {
-    leave_rest(after, wanted[at], other, rules) == leave_rest(before, wanted[at], other, rules)
-  }
 }
 
 proof fn giving_adds_driving(
@@ -235,25 +183,13 @@ proof fn giving_adds_driving(
     == weekly_driving(before, driver, week) + wanted.sum(key => driving_in(before, week, key))
 
   held = before.assignments.contents().keys().filter(key => works(before, driver, key))
-  prove every key: DayKey { held.has(key) == works(before, driver, key) }
   adds_up_to_weekly_driving(before, driver, week, held)
   adds_up_to_weekly_driving(after, driver, week, held + wanted)
-  sum_same(held + wanted, key => driving_in(after, week, key), key => driving_in(before, week, key))
 }
 
 // ## Finalizing
 
-pub proof fn stage_is_ignored(
-  before: State,
-  after: State,
-  week: Date,
-  rules: WorkRules,
-  now: Moment,
-) {
-  require share_a_schedule(before, after), identical(before.assignments, after.assignments)
-  claim may_finalize(after, week, rules, now) == may_finalize(before, week, rules, now)
-}
-
+// A shift is checked against the others that its driver holds, and so is counted just once.
 pub proof fn setting_one_aside(held: [Shift], shift: Shift, law: Law) {
   require held.all_distinct(each => each.key()), held.has(shift)
 

@@ -149,12 +149,10 @@ fn make_final(edit state: State, week: Monday, now: Moment) -> Response {
   claim roster_spec.finalizes_lawfully(old state, state, now)
 
   check_assigning(state, week)
-  rules = state.work_rules()
-  problems = state.roster_problems(week, rules, now)
+  problems = state.roster_problems(week, state.work_rules(), now)
   if not problems.is_empty() { return reject("the roster can't be finalized", problems) }
 
   state.stages.put(week, :final)
-  proof roster_lemmas.stage_is_ignored(old state, state, week, rules, now)
   http.json_of(200, views.of_week(state, week))
 }
 

@@ -109,17 +109,7 @@ pub fn State.drivers_by_seniority(self) -> List<Ranked> {
   claim result.all_distinct(each => each.id)
   claim seniority.is_in_order(result)
 
-  unsorted = @drivers.all().to_list().map(((id, driver)) => Ranked { id, driver })
-  ranked = seniority.in_order(unsorted)
-  prove unsorted.all_distinct(each => each.id)
-  prove every each in unsorted { @drivers.row(each.id) == each.driver }
-  prove every id: Text {
-    @drivers.row(id) is none or any each in unsorted { each.id == id }
-  }
-
-  proof permutation_has_same_items(ranked, unsorted)
-  proof permutation_distinct(ranked, unsorted, each => each.id)
-  ranked
+  seniority.in_order(@drivers.all().to_list().map(((id, driver)) => Ranked { id, driver }))
 }
 
 // The ids of the drivers who would get a turn if a week were published now.
