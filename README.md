@@ -80,19 +80,31 @@ roster that breaks the rules gets 422, with `reasons` that each have a `code` an
 src/reasons.stet lists the codes. Send an `idempotency-key` header to make a retry safe.
 
 ## How far it's checked
+A driver *may work* a duty if they're active, today's rules allow the duty, it's their only one that
+date, it leaves the full rest before and after every other duty that they have on any date, and their
+week keeps within the driving limit. src/roster_spec.stet says that in terms of the stored rows.
+
 | Rule | Proved | Not proved |
 |-|-|-|
-| Breaks, driving limits and reaching the next bus | The duty check accepts exactly the duties that src/duty_spec.stet calls workable, with travel taken out of every break. Such a duty never has its driver on two buses at once | That only such duties are saved is checked on every write |
-| Rest | The rest check accepts a duty exactly when it leaves the full rest before and after each of the duties that it's compared with, is the only one that day, and keeps within the weekly driving limit | Finding the driver's other duties, and placing them in real time, are only tested. The check is run again on every write that gives someone a duty |
-| Every trip has exactly one driver | The check of a day passes exactly when every duty has a driver and every trip has one. Cutting a block loses and repeats no trip | Gathering the week's days is only tested. A separate check runs on every write that finalizes a week |
-| Nobody picks out of turn | For every route: during picking, a duty goes only to the driver whose turn it is, at their own request. A turn passes only to the next in the queue, and nobody else can pass it on until its time is up or its driver has left. Sorting puts the longest-serving first | That the queue is the active drivers in that order, and stays so, is checked on every write |
-| A roster doesn't change under its drivers | For every route: a final week's blocks, duties and drivers don't change, and nor does any duty that has a driver | The proofs for every route trust the store, and rely on a run-time check that a withdrawal clears only its own week |
-| Roles | Nothing | Who may change what is checked on every write. Who may read what is tested |
+| Breaks, driving limits and reaching the next bus | The duty check accepts exactly the duties that src/duty_spec.stet calls workable, with travel taken out of every break. Such a duty never has its driver on two buses at once. The block check passes only trips that follow on in time and place | That only workable duties are saved is checked on every write. The rest of the block check, and that the routes call it, are tested |
+| Rest | For every route: nobody is given a duty that they may not work. A duty's times count from twelve hours before its date's noon in the rules' time zone | A date whose noon the clocks skip is only tested, and one with two noons isn't checked. The time zone data is trusted, and tested on clock changes in six zones |
+| Every trip has exactly one driver | For every route: a week becomes final only if every duty of its seven days has a driver, every trip has exactly one, and each driver may work each of their duties in it that isn't over. Cutting a block loses and repeats no trip | The proof knows a trip by its id. That ids are unique on a date, and that a duty's trips are those of the blocks, are checked on every write |
+| Nobody picks out of turn | For every route: during picking, a duty goes only to the driver whose turn it is, at their own request. A turn passes only to the next in the queue, with all of its time, and nobody else can pass it on until that's up or its driver has left. The picking order is the active drivers, once each, longest-serving first | That the queue is saved in that order and stays so, and that a withdrawal drops every pick, are checked on every write |
+| A roster doesn't change under its drivers | For every route: a final week's blocks, duties and drivers don't change, and nor does any duty that has a driver | |
+| What's legal is accepted | The functions that make a pick, an assignment and a final roster answer 200 exactly when the request is legal, and then make the change that was asked for | That the request reaches them, that they don't panic, and that the checks on every write then let the change be saved. src/roster_model.tests compares the whole server with a plain model for those |
+| Roles | Nothing | Who may change what is checked on every write. Who may read what is tested, and so is that no reply to a driver depends on a draft's duties |
+
+The proofs trust the store, and say nothing of a request that panics, which saves nothing. Those
+about giving out duties, finalizing and accepting what's legal suppose that the time zone is within a
+day of UTC. That's tested for every zone, at each change of its clocks until 2100. They judge a duty
+by the rules at the time that it's given out or its week is finalized, and not by later ones. Whether
+a driver may work a duty is also checked on every write that gives them one.
 
 Races, crashes and disk faults are tested in simulation. test/whole_week.py runs a week through the
 built program, and slow/largest_week.sh runs the largest: 168,000 trips, 21,000 duties and 10,000
 drivers. On four cores its slowest request, finalizing, took 0.4 s, and the server used about
 330 MB. Every week is kept in memory, so allow for that.
 
-The decisions are in src/blocks.stet, duties.stet, shifts.stet, coverage.stet and seniority.stet.
-src/state.stet and its parts have the stored data, and the rules that every write has to pass.
+The decisions are in src/blocks.stet, duties.stet, shifts.stet, coverage.stet, seniority.stet and
+roster.stet. src/state.stet and state_rules.stet have the stored data, and the rules that every write
+has to pass.
