@@ -216,3 +216,17 @@ test "when a driver is taken off as the roster is finalized, only one of the two
     expect statuses == [200, 409] or statuses == [422, 204]
   })
 }
+
+test "withdrawing a week can't cost a driver the rest after a night that they've worked" {
+  with_server(() => {
+    Garage { sam, ann, .. } = fully_assigned()
+    expect post(sam, "finalize").status() == 200
+    move_clock(24h * 7 + 17h)  // to two on Tuesday morning, an hour after Ann's last arrival
+    expect post(sam, "reopen").status() == 200
+
+    _ = post(sam, "withdraw")
+    _ = publish(sam, monday)
+    expect pick_duties(ann, monday, ["{tuesday}/early"]).status() != 200
+    expect sam.get("/days/{monday}/duties/night").text_at("driver.name") == "ann"
+  })
+}
