@@ -49,6 +49,26 @@ pub spec fn finalizes_lawfully(before: State, after: State, now: Moment) -> Bool
   }
 }
 
+// Rest and weekly driving are judged by the stored assignments, so work that has begun has to stay
+// among them. It loses its driver only by a correction, which is about that one duty.
+pub spec fn remembers_work(before: State, after: State, now: Moment) -> Bool {
+  every key: DayKey {
+    if work_has_begun(before, key, now)
+        and after.assignments.row(key)?.driver != before.assignments.row(key)?.driver {
+      after.assignments.differs_only_at(before.assignments, key)
+        and identical(after.stages, before.stages)
+    }
+  }
+}
+
+// Whether the duty has a driver, and its first departure has come.
+pub spec fn work_has_begun(state: State, key: DayKey, now: Moment) -> Bool {
+  state.assignments.row(key) is not none
+    and state.duties.row(key) is some(duty)
+    and rules_of(state) is some(rules)
+    and real_start(key.0, duty, rules.local) * 60 <= now.seconds()
+}
+
 // ## Giving out duties
 
 // Whether a driver may be given all of these duties, which are in that week.

@@ -199,6 +199,7 @@ pub State is saved_state.Stored {
     if not tx.skips_proof {
       proved require roster_spec.gives_duties_lawfully(before, after)
       proved require roster_spec.finalizes_lawfully(before, after, tx.now)
+      proved require roster_spec.remembers_work(before, after, tx.now)
     }
   }
 }
