@@ -54,6 +54,8 @@ Picking
 - A missed turn: a driver may still pick after their time is up, until a scheduler skips them. They
   then lose that week's turn. A driver who is no longer active can be skipped at once.
 - The schedule can't change during picking. A scheduler waits, or withdraws the week.
+- A week can't be withdrawn once a duty that has a driver has made its first departure, even if
+  picking is still going on.
 
 Afterward
 - Leftover duties: once every turn is over, a scheduler assigns them, under the same checks as a

@@ -73,14 +73,28 @@ fn publish(by: Scheduler, request: Request, week: Monday, sent: Publication) -> 
 // This is how the schedule is changed during picking. Every pick is dropped, so that nobody has
 // chosen from different duties than their juniors will.
 fn withdraw(by: Scheduler, request: Request, week: Monday) -> Response {
-  database.write(request, by.caller, (state, _) => {
-    if state.stage(week) is not :picking(_) | :assigning { fail state.wrong_stage(week) }
-    _ = state.queue.remove_range(:under(week))
-    state.stages.remove(week)
+  database.write(request, by.caller, (state, tx) => make_draft(edit state, week, tx.now))
+}
 
-    for key in state.assigned_duties(week) { state.assignments.remove(key) }
-    http.json_of(200, views.of_week(state, week))
-  })
+fn make_draft(edit state: State, week: Monday, now: Moment) -> Response {
+  // A week that isn't final can be withdrawn until someone starts work in it.
+  claim if roster_spec.rules_of(old state) is not none {
+    (succeeds and result.status == 200)
+      == ((old state).stages.row(week) is some(:picking(_) | :assigning) and every key: DayKey {
+        not (key.0.monday() == week and roster_spec.work_has_begun(old state, key, now))
+      })
+  }
+
+  if state.stage(week) is not :picking(_) | :assigning { fail state.wrong_stage(week) }
+  begun = state.work_begun(week, now)
+  if not begun.is_empty() {
+    return reject("drivers have started work in that week", begun)
+  }
+
+  _ = state.queue.remove_range(:under(week))
+  state.stages.remove(week)
+  for key in state.assigned_duties(week) { state.assignments.remove(key) }
+  http.json_of(200, views.of_week(state, week))
 }
 
 data Choice is Json { date: ServiceDate, name: Name }

@@ -1,5 +1,5 @@
 import tasks
-import server/scenarios { Reply, TestClient, kill, start, wait }
+import server/scenarios { Reply, TestClient, kill, move_clock, start, wait }
 import ./law
 import ./samples
 import ./scenes {
@@ -233,5 +233,19 @@ test "withdrawing a week drops its picks and no others, and picking starts again
     expect sam.delete("/days/{tuesday}/duties/late").status() == 204
     expect scenes.publish(sam, monday).text_at("turn.driver.name") == "ann"
     expect pick_duties(ann, monday, [night, "{sunday}/noon"]).status() == 200
+  })
+}
+
+test "a week can be withdrawn until a driver's first departure, by the local clocks" {
+  with_server(() => {
+    Garage { admin, sam, ann, .. } = small_garage()
+    scenes.set_rules(admin, law.Law { ..samples.usual_law(), time_zone: "America/New_York" })
+    expect scenes.publish(sam, monday).status() == 200
+    expect pick_duties(ann, monday, [late]).status() == 200
+
+    // Ann leaves at noon on Tuesday. The two duties before hers have no drivers.
+    ahead_by = each(1m, 0m)
+    move_clock(24h * 8 + 8h - ahead_by)
+    expect sam.post("{week_path}/withdraw", "").status() == if ahead_by == 1m { 200 } else { 422 }
   })
 }

@@ -30,6 +30,8 @@ pub type Code =
   // of a roster
   | no_driver
   | trips_not_covered
+  // of a withdrawal
+  | duty_has_begun
 
 // `code` is for programs, and `message` is for people. Where a request is about several duties,
 // `date` and `duty` say which is at fault, and `trips` lists any that lack a duty.

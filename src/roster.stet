@@ -158,6 +158,32 @@ fn State.assigned_on(self, date: Date) -> List<DayKey> {
   @assignments.all().under(date).keys()
 }
 
+// Returns a reason for each duty that a driver has started. Their rest and weekly driving depend on
+// those, so the week can't be withdrawn.
+pub fn State.work_begun(self, week: Monday, now: Moment) -> List<Reason> {
+  claim succeeds == (roster_spec.rules_of(self) is not none)
+  claim if succeeds {
+    result.is_empty() == every key: DayKey {
+      not (key.0.monday() == week and roster_spec.work_has_begun(self, key, now))
+    }
+  }
+
+  local = @work_rules().local
+  var found = List<Reason>()
+  keys = @assigned_duties(week)
+  for at, key in keys {
+    invariant found.is_empty()
+      == every done in keys[..at] { not roster_spec.work_has_begun(self, done, now) }
+
+    if Shift.of(key.0, key.1, @assigned_duty(key), local).has_begun(now) {
+      message = "its driver has started it"
+      found.push(Reason { code: :duty_has_begun, message, date: key.0, duty: key.1 })
+    }
+  }
+
+  found
+}
+
 // Returns every reason that the week can't be finalized.
 pub fn State.roster_problems(self, week: Monday, rules: WorkRules, now: Moment) -> List<Reason> {
   claim if shifts.is_within_a_day_of_utc(rules.local) {

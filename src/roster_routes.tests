@@ -224,9 +224,21 @@ test "withdrawing a week can't cost a driver the rest after a night that they've
     move_clock(24h * 7 + 17h)  // to two on Tuesday morning, an hour after Ann's last arrival
     expect post(sam, "reopen").status() == 200
 
-    _ = post(sam, "withdraw")
-    _ = publish(sam, monday)
-    expect pick_duties(ann, monday, ["{tuesday}/early"]).status() != 200
+    rejected = post(sam, "withdraw")
+    expect codes(rejected) == "duty_has_begun" and rejected.text_at("reasons.0.duty") == "night"
+    expect publish(sam, monday).status() == 409
+    expect pick_duties(ann, monday, ["{tuesday}/early"]).status() == 409
     expect sam.get("/days/{monday}/duties/night").text_at("driver.name") == "ann"
+  })
+}
+
+test "a scheduler can record who really drove a night, and the rest is then theirs" {
+  with_server(() => {
+    Garage { sam, ann, cy, .. } = after_picking()
+    move_clock(24h * 7 + 17h)  // to two on Tuesday morning
+    expect sam.delete("/days/{monday}/duties/night/driver").status() == 204
+    expect assign_duty(sam, monday, "night", cy.id).status() == 200
+    expect codes(assign_duty(sam, tuesday, "early", cy.id)) == "too_little_rest"
+    expect assign_duty(sam, tuesday, "early", ann.id).status() == 200
   })
 }

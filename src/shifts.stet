@@ -75,6 +75,7 @@ pub spec fn Shift.places(self, duty: Duty, local: zone.Zone) -> Bool {
 
 pub fn Shift.key(self) -> (Date, Name) { (@date, @duty) }
 
+pub fn Shift.has_begun(self, now: Moment) -> Bool { @start * 60 <= now.seconds() }
 pub fn Shift.is_over(self, now: Moment) -> Bool { @end * 60 <= now.seconds() }
 
 pub spec fn are_apart(a: Shift, b: Shift, law: Law) -> Bool {
