@@ -61,8 +61,14 @@ pub fn Block.problems(self, network: Network) -> List<Reason> {
     every at in 1..@trips.size { connects(@trips[at - 1], @trips[at]) }
   }
 
+  // Coverage knows a trip by its id, so a repeated one could go without a driver.
+  claim if result.is_empty() { @trips.all_distinct(trip => trip.id) }
+
   var found = List<Reason>(), ids = Set<Text>()
   for at, trip in @trips {
+    invariant every earlier in @trips[..at] { ids.has(earlier.id) }
+    invariant if found.is_empty() { @trips[..at].all_distinct(each => each.id) }
+
     if ids.has(trip.id) {
       found.push(Reason { code: :repeated_trip, message: "trip {trip.id} is listed twice" })
     }

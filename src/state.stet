@@ -190,6 +190,7 @@ pub State is saved_state.Stored {
     proved require kept_duties
 
     guard_roles(before, after, edit tx)
+    guard_blocks(before, after, edit tx)
     guard_duties(before, after, edit tx)
     guard_stages(before, after, edit tx)
     guard_assignments(before, after, edit tx)

@@ -1,5 +1,6 @@
 // These break each rule in `State.rules` on purpose. The routes never do, so nothing else would
 // notice if a rule were weakened or removed.
+import ./calendar { ClockTime }
 import ./samples { trip, usual_law, usual_network }
 import ./weeks { Turn }
 
@@ -215,6 +216,15 @@ test "a duty is workable, and is made of its blocks' pieces" {
   }).contains("pieces")
 }
 
+// One driver would count for both trips, since coverage goes by their ids.
+test "no two trips of a block share an id" {
+  second = each("a", "b")
+  trips = [trip("a depot 08:00 depot 09:00"), trip("{second} depot 09:00 depot 10:00")]
+  block = Block { trips, cut_after: ["a"] }
+  expect broken("sam", :draft, state => state.blocks.put((monday, "bus"), block))
+    == if second == "a" { "a block can be run when it's saved" } else { "" }
+}
+
 test "each role changes only what's theirs" {
   expect broken("admin", :draft, state => state.drivers.remove("cy")) == ""
   expect broken("sam", :draft, state => state.drivers.remove("cy")).contains("administrator")
@@ -230,7 +240,10 @@ test "a day's trips and duties, and the drivers, have quotas" {
     "sam",
     :draft,
     state => for bus in 0..50 {
-      trips = List.filled_by(500, at => trip("{bus}/{at} depot 08:00 depot 09:00"))
+      trips = List.filled_by(500, at => {
+        trip("{bus}/{at} depot {ClockTime { minutes: at }} depot {ClockTime { minutes: at + 1 }}")
+      })
+
       state.blocks.put((monday, "{bus}"), Block { trips, cut_after: [] })
     },
   ).contains("25,000")

@@ -31,6 +31,16 @@ fn guard_roles(before: State, after: State, edit tx: Tx) {
   )
 }
 
+// The index of trips only keeps an id out of a second block, and not from coming twice in one.
+fn guard_blocks(before: State, after: State, edit tx: Tx) {
+  can_be_run = after.blocks.all_changes(before.blocks, (_, _, now) => {
+    block = now else return true
+    after.network.get(current) is some(points) and block.problems(points).is_empty()
+  })
+
+  tx.guard_rule("a block can be run when it's saved", can_be_run)
+}
+
 fn guard_duties(before: State, after: State, edit tx: Tx) {
   are_workable = after.duties.all_changes(before.duties, (_, _, now) => {
     duty = now else return true
