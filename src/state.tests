@@ -98,6 +98,11 @@ test "no pick outlives a withdrawal" {
   }) == ""
 }
 
+test "a week can't pass for a draft and keep its queue and its picks" {
+  expect broken("sam", :assigning, state => state.stages.put(monday, :draft))
+    == "turns follow the queue"
+}
+
 test "the queue is by seniority, and stays as it was published" {
   expect broken("sam", :draft, state => state.stages.put(monday, turn_of("ann", 0))) == ""
   expect broken("sam", :draft, state => {

@@ -114,7 +114,8 @@ fn moves_stages_in_order(before: State, after: State, tx: Tx) -> Bool {
       (:picking(turn), :assigning) => {
         before.may_end(turn, tx) and not after.queue.has((week, turn.position + 1))
       }
-      (:picking(_) | :assigning, :draft) => true
+      // The other rules know a draft by its having no row.
+      (:picking(_) | :assigning, :draft) => now is none
       (:assigning, :final) | (:final, :assigning) => true
       else => false
     },
