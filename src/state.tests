@@ -240,6 +240,13 @@ test "each role changes only what's theirs" {
   expect broken("bo", :final, state => state.stages.put(monday, :assigning)).contains("scheduler")
 }
 
+test "a driver marks only their own place in the queue" {
+  (position, driver) = each((0, "ann"), (1, "bo"))
+  place = Place { driver, outcome: :picked }
+  expect broken("ann", turn_of("ann", 0), state => state.queue.put((monday, position), place))
+    == if driver == "ann" { "" } else { "only a scheduler changes another's place in the queue" }
+}
+
 test "a day's trips and duties, and the drivers, have quotas" {
   expect broken(
     "sam",

@@ -29,6 +29,15 @@ fn guard_roles(before: State, after: State, edit tx: Tx) {
     "only a scheduler moves a week on, apart from a driver who ends their own turn",
     tx.role >= Role.scheduler.rank or ends_own_turn,
   )
+
+  marks_own_place = after.queue.all_changes(before.queue, (_, was, now) => {
+    was?.driver == tx.user_id and now?.driver == tx.user_id
+  })
+
+  tx.guard_rule(
+    "only a scheduler changes another's place in the queue",
+    tx.role >= Role.scheduler.rank or marks_own_place,
+  )
 }
 
 // The index of trips only keeps an id out of a second block, and not from coming twice in one.
