@@ -87,7 +87,7 @@ week keeps within the driving limit. src/roster_spec.stet says that in terms of 
 | Rule | Proved | Not proved |
 |-|-|-|
 | Breaks, driving limits and reaching the next bus | The duty check accepts exactly the duties that src/duty_spec.stet calls workable, with travel taken out of every break. Such a duty never has its driver on two buses at once. The block check passes only trips that follow on in time and place, and have different ids | That only duties and blocks that pass those are saved is checked on every write. The rest of the block check is tested |
-| Rest | For every route: nobody is given a duty that they may not work, and a duty that has begun loses its driver only by a change that moves no other driver and no week's stage. A duty's times count from twelve hours before its date's noon in the rules' time zone | A date whose noon the clocks skip is only tested, and one with two noons isn't checked. The time zone data is trusted, and tested on clock changes in six zones |
+| Rest | For every route: nobody is given a duty that they may not work, and a duty that has begun loses its driver only by a change that moves no other driver and no week's stage. A duty's times count from twelve hours before its date's noon in the rules' time zone | A date whose noon the clocks skip is only tested, and so is that no date from 2001 to 2099 has two noons. The time zone data is trusted, and tested on clock changes in six zones |
 | Every trip has exactly one driver | For every route: a week becomes final only if every duty of its seven days has a driver, every trip has exactly one, and each driver may work each of their duties in it that isn't over. Cutting a block loses and repeats no trip | The proof knows a trip by its id. That ids are unique on a date, and that a duty's trips are those of the blocks, are checked on every write |
 | Nobody picks out of turn | For every route: during picking, a duty goes only to the driver whose turn it is, at their own request. A turn passes only to the next in the queue, with all of its time, and nobody else can pass it on until that's up or its driver has left. The picking order is the active drivers, once each, longest-serving first | That the queue is saved in that order and stays so, and that a withdrawal drops every pick, are checked on every write |
 | A roster doesn't change under its drivers | For every route: a final week's blocks, duties and drivers don't change, and nor does any duty that has a driver | |

@@ -86,6 +86,34 @@ test "in every zone, a date's times count from within a day of its midnight in U
   }
 }
 
+// `day_origin`'s claim leaves these out, and "a date that never happened" tests them.
+test "no service date has two noons, and only one has none" {
+  var odd = Set<Text>()
+  for time_zone in tzdata.names() {
+    local = Law { ..usual_law(), time_zone }.local_zone()
+    var moment = Date { year: 2000, month: 12, day: 30 }.start_of_day()
+    while time.date(moment).year < 2100 {
+      moment = local.next_change(moment) else break
+      for day in -1..=1 {
+        date = time.date(moment + 24h * day)
+        noon = zone.LocalTime {
+          date,
+          time: time.TimeOfDay { hour: 12, minute: 0, second: 0, ms: 0 },
+        }
+
+        match local.to_moment(noon) {
+          :unique(_) => {}
+          :ambiguous(_, _) => odd.add("{date} has two in {time_zone}")
+          :skipped(_, _) => odd.add("{date} has none in {time_zone}")
+        }
+      }
+    }
+  }
+
+  expect odd.keys().sorted()
+    == ["2011-12-30 has none in Pacific/Apia", "2011-12-30 has none in Pacific/Fakaofo"]
+}
+
 test "rest is kept at both ends of the calendar" {
   expect codes("2001-01-02 06:00 09:00", ["2001-01-01 18:00 22:00"]) == "too_little_rest"
   expect codes("9000-12-31 06:00 09:00", ["9000-12-30 18:00 22:00"]) == "too_little_rest"
