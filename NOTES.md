@@ -12,6 +12,15 @@ SPEC.md is a brief, so these were decided without the owner. Each is worth confi
 - **Which rules apply if the administrator changes them partway through a week?** The newest, to
   everything that's done from then on. A roster that's already final stays as it is, and
   its list of problems shows what it now breaks.
+- **May a duty change hands after it has begun?** Here a scheduler may take its driver off, one duty
+  at a time, to record who really drove it. The first driver then counts as having rested, even if
+  they drove part of it. A free duty that's in the past can be picked or assigned too. The
+  alternative is to freeze a duty at its first departure, and then a stand-in couldn't be recorded.
+- **May a scheduler overrule a pick?** Here they may, once every turn is over, and they may add
+  duties that nobody was offered. The alternative is to offer those by seniority again.
+- **What if the administrator leaves?** Starting with a new `ADMIN_NAME` adds another, but no
+  administrator can shut out another or reset their password. So hand over the account and change
+  its password. The alternative is to let them shut each other out, as a stolen session then could.
 - **May the administrator know people's passwords?** The service sends no mail, so the administrator
   sets each first password and resets forgotten ones. They could therefore pick as any driver.
 - **How long are old weeks kept?** For ever, and in memory. Nothing archives them yet.
@@ -34,7 +43,8 @@ Times
   Sunday, Saturday's 26:00 is 03:00 on the wall.
 - Every limit may be met exactly.
 - A duty belongs to its date's week, even where it runs past Sunday midnight.
-- Dates are from 2001 to 9000, and a week in the past can be edited like any other.
+- Dates are from 2001 to 9000, and a week in the past can be edited like any other, but for
+  withdrawing it.
 
 Blocks and duties
 - Each of a block's trips leaves from where the last one ended, so an empty run is loaded as a trip.
@@ -69,3 +79,4 @@ Afterward
 Sizes
 - A name has at most 100 bytes, a block 500 trips, and a duty 50 pieces. A day has at most 25,000
   trips and 3,000 duties, and there are at most 10,000 drivers, active or not.
+- A person's name has at most 64 bytes.

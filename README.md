@@ -103,7 +103,9 @@ a driver may work a duty is also checked on every write that gives them one.
 Races, crashes and disk faults are tested in simulation. test/whole_week.py runs a week through the
 built program, and slow/largest_week.sh runs the largest: 168,000 trips, 21,000 duties and 10,000
 drivers. On four cores its slowest request, finalizing, took 0.4 s, and the server used about
-330 MB. Every week is kept in memory, so allow for that.
+330 MB. Every week is kept in memory, so allow for that. If new rules fault every duty of such a week
+in dozens of ways, the reasons don't fit in one request's memory: publishing and finalizing then get
+413, and the list of problems 507.
 
 The decisions are in src/blocks.stet, duties.stet, shifts.stet, coverage.stet, seniority.stet and
 roster.stet. src/state.stet and state_rules.stet have the stored data, and the rules that every write
