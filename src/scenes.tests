@@ -97,17 +97,23 @@ pub const tuesday = "2027-03-09"
 
 pub data Garage { admin: TestClient, sam: TestClient, ann: Person, bo: Person, cy: Person }
 
-// Ann has served longest, and then Bo, though they're added the other way round. The week of
-// `monday` is a draft, whose "night" is too close to Tuesday's "early" but not to its "late".
-pub fn small_garage() -> Garage {
+// Ann has served longest, and then Bo, though they're added the other way round.
+fn staffed_garage() -> Garage {
   Depot { admin, scheduler: sam } = open_depot()
   cy = hire(admin, "cy", 1, "2020-01-01")
   bo = hire(admin, "bo", 2, "2010-01-01")
   ann = hire(admin, "ann", 3, "2000-01-01")
-  add_duty(sam, monday, "night", "21:00", "25:00")
-  add_duty(sam, tuesday, "early", "08:00", "12:00")
-  add_duty(sam, tuesday, "late", "12:00", "16:00")
   Garage { admin, sam, ann, bo, cy }
+}
+
+// The week of `monday` is a draft, whose "night" is too close to Tuesday's "early" but not to its
+// "late".
+pub fn small_garage() -> Garage {
+  garage = staffed_garage()
+  add_duty(garage.sam, monday, "night", "21:00", "25:00")
+  add_duty(garage.sam, tuesday, "early", "08:00", "12:00")
+  add_duty(garage.sam, tuesday, "late", "12:00", "16:00")
+  garage
 }
 
 // Each duty is written as "2027-03-08/night".
@@ -125,4 +131,26 @@ pub fn assign_duty(scheduler: TestClient, date: Str, name: Str, driver_id: Str) 
     "/days/{date}/duties/{name}/driver",
     json.object().put("driver", driver_id).finish(),
   )
+}
+
+// Takes a time in UTC, such as "00:10".
+pub fn set_clock(date: Str, time_of_day: Str) {
+  moment = time.parse("{date}T{time_of_day}:00Z") else panic("that isn't a time")
+  scenarios.move_clock(moment - Moment.from_ms(scenarios.checkpoint().at))
+}
+
+// The week of `monday` is published with turns of a day, and the rest after its "night" is up
+// just as Tuesday's "exact" begins.
+pub fn busy_garage() -> Garage {
+  garage = staffed_garage()
+  sam = garage.sam
+  add_duty(sam, monday, "dawn", "05:00", "08:00")
+  trips = ["first depot 20:00 depot 24:00", "second depot 24:30 depot 28:00"]
+  expect load_block(sam, monday, "night", trips).status() == 200
+  expect join_pieces(sam, monday, "night", ["first", "second"]).status() == 200
+  add_duty(sam, tuesday, "ten", "10:00", "14:00")
+  add_duty(sam, tuesday, "near", "14:59", "18:00")
+  add_duty(sam, tuesday, "exact", "15:00", "18:00")
+  expect sam.post("/weeks/{monday}/publish", `{"turn_minutes":1440}`).status() == 200
+  garage
 }
