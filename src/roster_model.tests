@@ -14,14 +14,20 @@ with scenarios
 // ## The model
 
 // Two weeks, with the clocks going forward early on the Sunday between them, which is day 6.
-table Fortnight   | time_zone: Str     | first_day: Str | forward_minutes: Int {
-  new_york_spring | "America/New_York" | "2027-03-08"   | 60
-  new_york_autumn | "America/New_York" | "2027-11-01"   | -60
-  auckland_spring | "Pacific/Auckland" | "2027-09-20"   | 60
+table Fortnight   | time_zone: Str     | first_day: Str | offset: Str | forward_minutes: Int {
+  new_york_spring | "America/New_York" | "2027-03-08"   | "-05:00"    | 60
+  new_york_autumn | "America/New_York" | "2027-11-01"   | "-04:00"    | -60
+  auckland_spring | "Pacific/Auckland" | "2027-09-20"   | "+12:00"    | 60
 }
+
+// The model's clock counts real minutes from the start of the first day.
+const well_ahead = -2 * 1_440
 
 // A duty of one trip. Drivers are numbered from the longest-serving.
 data Job { day: Int, starts: Int, minutes: Int, driver: Int? = none }
+
+// The job at that position, as it was when its driver was taken off.
+data Record { at: Int, job: Job }
 
 type Phase = draft | picking(List<Int>) | assigning | final
 
@@ -31,18 +37,23 @@ data Model {
   jobs: List<Job>,
   is_active: [Bool; 3] = [true; 3],
   phases: List<Phase> = [:draft, :draft],
+  records: List<Record> = [],
+  now: Int = well_ahead,
 }
 
 fn Model.real_start(self, job: Job) -> Int {
   job.day * 1_440 + job.starts - if job.day >= 6 { @fortnight.forward_minutes } else { 0 }
 }
 
+fn Model.has_begun(self, at: Int) -> Bool { @real_start(@jobs[at]) <= @now }
+fn Model.is_over(self, at: Int) -> Bool { @real_start(@jobs[at]) + @jobs[at].minutes <= @now }
+
 // Whether this job has a driver who may work it.
 fn Model.is_legal(self, at: Int) -> Bool {
   job = @jobs[at]
   driver = job.driver else return false
   var driving = 0
-  for other_at, other in @jobs {
+  for other_at, other in @jobs + @records.map(record => record.job) {
     if other.driver != driver { continue }
     if other.day / 7 == job.day / 7 { driving += other.minutes }
     later_by = @real_start(other) - @real_start(job)
@@ -61,10 +72,12 @@ fn Model.give(edit self, driver: Int, wanted: [Int]) -> Int {
   for at in wanted {
     if trial.jobs[at].driver is not none { return 422 }
     trial.jobs[at].driver = driver
+    trial.records.retain(record => record.at != at or record.job.driver != driver)
   }
 
   if not @is_active[driver] or not wanted.all(at => trial.is_legal(at)) { return 422 }
   @jobs = trial.jobs
+  @records = trial.records
   200
 }
 
@@ -84,9 +97,18 @@ fn Model.assign(edit self, at: Int, driver: Int) -> Int {
   if @phases[@jobs[at].day / 7] is :assigning { @give(driver, [at]) } else { 409 }
 }
 
-fn Model.unassign(edit self, at: Int) -> Int {
+fn Model.unassign(edit self, at: Int, was_absent: Bool) -> Int {
   if @phases[@jobs[at].day / 7] is not :assigning { return 409 }
-  if @jobs[at].driver.take() is none { 404 } else { 204 }
+  if @jobs[at].driver is none { return 404 }
+  if @has_begun(at) and not was_absent { @records.push(Record { at, job: @jobs[at] }) }
+  @jobs[at].driver = none
+  204
+}
+
+fn Model.retime(edit self, at: Int, job: Job) -> Int {
+  if @phases[job.day / 7] is :picking(_) | :final or @jobs[at].driver is not none { return 409 }
+  @jobs[at] = job
+  204
 }
 
 fn Model.publish(edit self, week: Int) -> Int {
@@ -100,6 +122,8 @@ fn Model.publish(edit self, week: Int) -> Int {
 
 fn Model.withdraw(edit self, week: Int) -> Int {
   if @phases[week] is :draft | :final { return 409 }
+  if @jobs_in(week).any(at => @jobs[at].driver is not none and @has_begun(at)) { return 422 }
+  if not @records_in(week).is_empty() { return 422 }
   for at in @jobs_in(week) { @jobs[at].driver = none }
   @phases[week] = :draft
   200
@@ -107,7 +131,8 @@ fn Model.withdraw(edit self, week: Int) -> Int {
 
 fn Model.finalize(edit self, week: Int) -> Int {
   if @phases[week] is not :assigning { return 409 }
-  if not @jobs_in(week).all(at => @is_legal(at)) { return 422 }
+  if @jobs_in(week).any(at => @jobs[at].driver is none) { return 422 }
+  if not @jobs_in(week).all(at => @is_over(at) or @is_legal(at)) { return 422 }
   @phases[week] = :final
   200
 }
@@ -122,13 +147,17 @@ fn Model.jobs_in(self, week: Int) -> List<Int> {
   List.filled_by(@jobs.size, at => Int(at)).filter(at => @jobs[at].day / 7 == week)
 }
 
+fn Model.records_in(self, week: Int) -> List<Record> {
+  @records.filter(record => record.job.day / 7 == week)
+}
+
 fn Model.date(self, day: Int) -> Text {
   "{Date.parse(@fortnight.first_day)?.plus_days(day) else panic("that's a date")}"
 }
 
 // ## Running it beside the server
 
-type Step = pick | assign | unassign | publish | withdraw | finalize | reopen
+type Step = pick | assign | unassign | retime | publish | withdraw | finalize | reopen
 
 data Trial { model: Model, depot: Depot, drivers: List<Person> }
 
@@ -137,24 +166,45 @@ fn one_of<T: Copy>(edit rng: Rng, choices: [T]) -> T { choices[rng.below(choices
 fn clock(minutes: Int) -> Text { "{(minutes / 60).zero_pad(2)}:{(minutes % 60).zero_pad(2)}" }
 
 // The times are chosen so that limits are often met exactly, or missed by a minute.
+fn random_job(edit rng: Rng, day: Int, lengths: [Int]) -> Job {
+  starts = 60 * one_of(edit rng, [8, 9, 10, 18, 18, 22, 42]) - rng.below(2)
+  Job { day, starts, minutes: one_of(edit rng, lengths) }
+}
+
+fn add_job(model: Model, depot: Depot, at: Int, job: Job) {
+  (starts, ends) = (clock(job.starts), clock(job.starts + job.minutes))
+  scenes.add_duty(depot.scheduler, model.date(job.day), "{at}", starts, ends)
+}
+
+fn set_server_clock(model: Model) {
+  origin = time.parse("{model.fortnight.first_day}T00:00:00{model.fortnight.offset}")
+    else panic("that's a time")
+  scenes.set_moment(origin + 1m * model.now)
+}
+
 fn start_trial(edit rng: Rng) -> Trial {
   fortnight = one_of(edit rng, Fortnight.all)
-  jobs = [0, 5, 6, 6, 7, 8, 13].map(day => Job {
-    day,
-    starts: 60 * one_of(edit rng, [8, 9, 10, 18, 18, 22, 42]) - rng.below(2),
-    minutes: one_of(edit rng, [180, 240]),
-  })
-
+  jobs = [0, 5, 6, 6, 7, 8, 13].map(day => random_job(edit rng, day, [180, 240]))
   model = Model { fortnight, law: Law { ..usual_law(), time_zone: fortnight.time_zone }, jobs }
+  set_server_clock(model)
   depot = scenes.open_depot()
   scenes.set_rules(depot.admin, model.law)
-  for at, job in jobs {
-    (starts, ends) = (clock(job.starts), clock(job.starts + job.minutes))
-    scenes.add_duty(depot.scheduler, model.date(job.day), "{at}", starts, ends)
-  }
+  for at, job in jobs { add_job(model, depot, at, job) }
 
-  drivers = List.filled_by(3, at => scenes.hire(depot.admin, "d{at}", 3 - at, "200{at}-01-01"))
-  Trial { model, depot, drivers }
+  // They're hired last to first, so that their ids aren't in the order of their names.
+  drivers = [2, 1, 0].map(at => scenes.hire(depot.admin, "d{at}", 3 - at, "200{at}-01-01"))
+  Trial { model, depot, drivers: drivers.reversed() }
+}
+
+// This goes to a moment at which an answer changes, or to a minute before it. It goes back as well
+// as forward, or a long run would soon have nothing left to pick.
+fn Trial.change_time(edit self, edit rng: Rng) {
+  job = one_of(edit rng, @model.jobs)
+  edge = @model.real_start(job) + one_of(edit rng, [0, 0, job.minutes]) - rng.below(2)
+  now = one_of(edit rng, [edge, edge, well_ahead])
+  if now == @model.now - 1 { return }  // The store's clock doesn't follow so small a step back.
+  @model.now = now
+  set_server_clock(@model)
 }
 
 fn Trial.change_rules(edit self, edit rng: Rng) {
@@ -180,8 +230,16 @@ fn choose_step(edit rng: Rng, phase: Phase) -> Step {
   match phase {
     :draft => :publish
     :picking(_) => :pick
-    :assigning =>
-      one_of(edit rng, [Step.assign, :assign, :assign, :assign, :unassign, :finalize, :finalize])
+    :assigning if rng.below(2) == 0 => :assign
+    :assigning => one_of(edit rng, [
+      Step.assign,
+      :unassign,
+      :unassign,
+      :retime,
+      :finalize,
+      :finalize,
+      :finalize,
+    ])
     :final => :reopen
   }
 }
@@ -203,7 +261,23 @@ fn Trial.take_step(edit self, edit rng: Rng, week: Int) -> (Step, Int) {
     }
     :assign =>
       (scenes.assign_duty(sam, date, "{at}", @drivers[driver].id), @model.assign(at, driver))
-    :unassign => (sam.delete("/days/{date}/duties/{at}/driver"), @model.unassign(at))
+    :unassign => {
+      query = one_of(edit rng, ["", "?absent=false", "?absent=true"])
+      (
+        sam.delete("/days/{date}/duties/{at}/driver{query}"),
+        @model.unassign(at, query == "?absent=true"),
+      )
+    }
+    :retime => {
+      job = random_job(
+        edit rng,
+        @model.jobs[at].day,
+        [180, 240].filter(length => length <= @model.law.max_duty_minutes),
+      )
+      deleted = sam.delete("/days/{date}/duties/{at}")
+      if deleted.status() == 204 { add_job(@model, @depot, at, job) }
+      (deleted, @model.retime(at, job))
+    }
     :publish => (scenes.publish(sam, monday), @model.publish(week))
     :withdraw => (sam.post("/weeks/{monday}/withdraw", ""), @model.withdraw(week))
     :finalize => (sam.post("/weeks/{monday}/finalize", ""), @model.finalize(week))
@@ -223,6 +297,16 @@ fn Trial.compare_rosters(self, week: Int) {
       expect roster.json_at("duties.{line}.driver") == "null"
     }
   }
+
+  records = @model.records_in(week)
+    .sorted_by(record => (record.at, record.job.driver else panic("a record has a driver")))
+  expect roster.int_at("relieved.size") == records.size
+  for line, record in records {
+    expect roster.text_at("relieved.{line}.name") == "{record.at}"
+    expect roster.text_at("relieved.{line}.starts") == clock(record.job.starts)
+    expect roster.text_at("relieved.{line}.driver.name").trim_prefix("d").to_int()
+      == record.job.driver
+  }
 }
 
 fn run_trial(edit rng: Rng, steps: Int) -> List<(Step, Int)> {
@@ -230,6 +314,7 @@ fn run_trial(edit rng: Rng, steps: Int) -> List<(Step, Int)> {
   for _ in 0..steps {
     if rng.below(12) == 0 { trial.change_rules(edit rng) }
     if rng.below(12) == 0 { trial.set_active(rng.below(3), rng.below(3) > 0) }
+    if rng.below(8) == 0 { trial.change_time(edit rng) }
     week = rng.below(2)
     outcomes.push(trial.take_step(edit rng, week))
     trial.compare_rosters(week)

@@ -133,10 +133,13 @@ pub fn assign_duty(scheduler: TestClient, date: Str, name: Str, driver_id: Str) 
   )
 }
 
+pub fn set_moment(moment: Moment) {
+  scenarios.move_clock(moment - Moment.from_ms(scenarios.checkpoint().at))
+}
+
 // Takes a time in UTC, such as "00:10".
 pub fn set_clock(date: Str, time_of_day: Str) {
-  moment = time.parse("{date}T{time_of_day}:00Z") else panic("that isn't a time")
-  scenarios.move_clock(moment - Moment.from_ms(scenarios.checkpoint().at))
+  set_moment(time.parse("{date}T{time_of_day}:00Z") else panic("that isn't a time"))
 }
 
 // The week of `monday` is published with turns of a day, and the rest after its "night" is up
