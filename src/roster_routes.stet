@@ -115,12 +115,29 @@ fn give_leftover(edit state: State, key: DayKey, driver: Str) -> Response {
 }
 
 fn unassign(by: Scheduler, request: Request, date: ServiceDate, name: Name) -> Response {
-  database.write(request, by.caller, (state, _) => {
-    check_assigning(state, date.monday())
-    _ = error.found(state.assignments.get((date, name)))
-    state.assignments.remove((date, name))
+  database.write(request, by.caller, (state, tx) => {
+    take_off(edit state, (date, name), false, tx.now)
     http.empty(204)
   })
+}
+
+fn take_off(edit state: State, key: DayKey, was_absent: Bool, now: Moment) {
+  claim if succeeds { state.assignments.row(key) is none }
+
+  // Unless the driver was absent, everyone's work counts just as it did once the duty has begun.
+  claim if roster_spec.work_has_begun(old state, key, now) and not was_absent {
+    every driver: Text {
+      every other: DayKey {
+        identical(roster_spec.counted(state, driver, other), roster_spec.counted(old state, driver, other))
+      }
+    }
+  } else {
+    identical(state.relieved, (old state).relieved)
+  }
+
+  check_assigning(state, key.0.monday())
+  _ = error.found(state.assignments.get(key))
+  state.assignments.remove(key)
 }
 
 data Problems is Json { problems: List<Reason> }

@@ -4,6 +4,7 @@ import time { Date }
 import tzdata
 import zone { Zone }
 import ./coverage
+import ./duties { Duty }
 import ./duty_spec
 import ./shifts { Shift, is_within_a_day_of_utc, real_end, real_start }
 import ./state { DayKey, State, WorkRules, current }
@@ -16,6 +17,16 @@ pub spec fn rules_of(state: State) -> WorkRules? {
 
 pub spec fn works(state: State, driver: Str, key: DayKey) -> Bool {
   state.assignments.row(key) is some(assignment) and assignment.driver == driver
+}
+
+// The duty as it stood when this driver was relieved of it.
+pub spec fn record_of(state: State, driver: Str, key: DayKey) -> Duty? {
+  state.relieved.row((key.0, key.1, driver))
+}
+
+// What counts toward a driver's rest and driving, under that date and name.
+pub spec fn counted(state: State, driver: Str, key: DayKey) -> Duty? {
+  if works(state, driver, key) { state.duties.row(key) } else { record_of(state, driver, key) }
 }
 
 pub spec fn is_active(state: State, driver: Str) -> Bool {
@@ -49,14 +60,18 @@ pub spec fn finalizes_lawfully(before: State, after: State, now: Moment) -> Bool
   }
 }
 
-// Rest and weekly driving are judged by the stored assignments, so work that has begun has to stay
-// among them. It loses its driver only by a correction, which is about that one duty.
+// Work that has begun loses its driver only by a change that's about that one duty. It still counts
+// as hers, unless the duty is just left free, as for an absence. A rule can't see the request, so
+// it's `take_off` that claims that only an absence does that.
 pub spec fn remembers_work(before: State, after: State, now: Moment) -> Bool {
   every key: DayKey {
     if work_has_begun(before, key, now)
-        and after.assignments.row(key)?.driver != before.assignments.row(key)?.driver {
+        and before.assignments.row(key) is some(was)
+        and not works(after, was.driver, key) {
       after.assignments.differs_only_at(before.assignments, key)
         and identical(after.stages, before.stages)
+        and (identical(counted(after, was.driver, key), before.duties.row(key))
+          or after.assignments.row(key) is none)
     }
   }
 }

@@ -60,6 +60,18 @@ pub AssignmentIndexes is store.Indexes<DayKey, Assignment> {
   }
 }
 
+// A record of a driver who was taken off a duty that had begun is known by the duty's date and
+// name, and her id.
+pub type RecordKey = (Date, Name, Text)
+
+pub data RecordIndexes { driver_day: store.Index<(Text, Int)> }
+
+pub RecordIndexes is store.Indexes<RecordKey, Duty> {
+  fn add_keys(edit self, key: RecordKey, _duty: Duty) {
+    @driver_day.add((key.2, key.0.day_number()))
+  }
+}
+
 pub type State {
   pub law: store.Table<Text, Law> = store.Table(),
   pub network: store.Table<Text, Frozen<Network>> = store.Table(),
@@ -72,6 +84,8 @@ pub type State {
   // By duty, so a duty can't have two drivers.
   pub assignments: store.Table<DayKey, Assignment, store.InMemory, AssignmentIndexes> =
     store.Table(),
+  // Each record has its own copy of the duty, as it stood when the driver was taken off.
+  pub relieved: store.Table<RecordKey, Duty, store.InMemory, RecordIndexes> = store.Table(),
 }
 
 pub State is store.Tables
@@ -129,6 +143,10 @@ pub fn State.picking_order(self) -> List<Text> {
 
 pub fn State.is_active_driver(self, id: Str) -> Bool { @drivers.get(id)?.is_active == true }
 
+fn State.is_driver_of(self, driver: Str, key: DayKey) -> Bool {
+  @assignments.get(key) is some(assignment) and assignment.driver == driver
+}
+
 pub fn State.stage(self, week: Date) -> Stage { @stages.get(week) else :draft }
 
 pub fn State.wrong_stage(self, week: Date) -> error.Error {
@@ -168,6 +186,7 @@ pub State is saved_state.Stored {
       stages: _,
       queue: _,
       assignments: _,
+      relieved: _,
     } = after
 
     // These are proved for every route, as well as checked.
@@ -188,6 +207,12 @@ pub State is saved_state.Stored {
       keeps_duties_that_have_drivers(before, after),
     )
     proved require kept_duties
+
+    kept_records = tx.keeps_rule(
+      "a record comes and goes only as its driver leaves or regains the duty",
+      keeps_records(before, after),
+    )
+    proved require kept_records
 
     guard_roles(before, after, edit tx)
     guard_blocks(before, after, edit tx)

@@ -42,13 +42,16 @@ fn sample_state(stage: Stage) -> State {
 
 // Returns the first rule that the edit breaks, or "". Sam is a scheduler.
 fn broken(user: Str, stage: Stage, make_edit: fn(edit State)) -> Text {
+  broken_from(sample_state(stage), user, make_edit)
+}
+
+fn broken_from(before: State, user: Str, make_edit: fn(edit State)) -> Text {
   role = match user {
     "admin" => 2
     "sam" => 1
     else => 0
   }
 
-  before = sample_state(stage)
   var after = copy before, tx = saved_state.fake_tx(user, Moment.epoch(), role)
   make_edit(edit after)
   saved_state.run_rules(before, after, edit tx)
@@ -143,6 +146,33 @@ test "a duty leaves its driver their rest" {
     == ""
   expect broken("sam", :assigning, state => give(edit state, tuesday, "early", "ann", :assigned))
     .contains("rest")
+}
+
+const record_rule = "a record comes and goes only as its driver leaves or regains the duty"
+
+// Saves a record under the name "night", which has a copy of that duty.
+fn record_night(edit state: State, driver: Str, duty: DayKey) {
+  state.relieved.put((monday, "night", driver), state.assigned_duty(duty))
+}
+
+test "a record is made only of the duty that its driver is taken off, as it stands" {
+  (driver, is_taken_off) = (each("ann", "bo"), each(true, false))
+  duty: DayKey = each((monday, "night"), (tuesday, "early"))
+  expect broken("sam", :assigning, state => {
+    if is_taken_off { state.assignments.remove((monday, "night")) }
+    record_night(edit state, driver, duty)
+  }) == if driver == "ann" and is_taken_off and duty.1 == "night" { "" } else { record_rule }
+}
+
+test "a record stays until its own driver is given the duty again" {
+  var relieved = sample_state(:assigning)
+  relieved.assignments.remove((monday, "night"))
+  record_night(edit relieved, "ann", (monday, "night"))
+  taker = each("ann", "bo", "nobody")
+  expect broken_from(relieved, "sam", state => {
+    if taker != "nobody" { give(edit state, monday, "night", taker, :assigned) }
+    state.relieved.remove((monday, "night", "ann"))
+  }) == if taker == "ann" { "" } else { record_rule }
 }
 
 test "a duty goes only to an active driver" {

@@ -95,6 +95,19 @@ fn keeps_duties_that_have_drivers(before: State, after: State) -> Bool {
   after.duties.all_changes(before.duties, (key, _, _) => not after.assignments.has(key))
 }
 
+fn keeps_records(before: State, after: State) -> Bool {
+  after.relieved.all_changes(before.relieved, ((date, name, driver), _, now) => {
+    key = (date, name)
+    (had, has) = (before.is_driver_of(driver, key), after.is_driver_of(driver, key))
+    before.stages.get(date.monday()) is some(:assigning)
+      and if now is none {
+        has and not had
+      } else {
+        had and not has and now == before.duties.get(key)
+      }
+  })
+}
+
 fn gives_duties_in_turn(before: State, after: State, tx: Tx) -> Bool {
   after.assignments.all_changes(before.assignments, ((date, _), was, now) => {
     is_withdrawn = now is none and not after.stages.has(date.monday())
