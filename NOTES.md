@@ -12,10 +12,6 @@ SPEC.md is a brief, so these were decided without the owner. Each is worth confi
 - **Which rules apply if the administrator changes them partway through a week?** The newest, to
   everything that's done from then on. A roster that's already final stays as it is, and
   its list of problems shows what it now breaks.
-- **May a duty change hands after it has begun?** Here a scheduler may take its driver off, one duty
-  at a time, to record who really drove it. The first driver then counts as having rested, even if
-  they drove part of it. A free duty that's in the past can be picked or assigned too. The
-  alternative is to freeze a duty at its first departure, and then a stand-in couldn't be recorded.
 - **May a scheduler overrule a pick?** Here they may, once every turn is over, and they may add
   duties that nobody was offered. The alternative is to offer those by seniority again.
 - **What if the administrator leaves?** Starting with a new `ADMIN_NAME` adds another, but no
@@ -35,6 +31,8 @@ SPEC.md is a brief, so these were decided without the owner. Each is worth confi
    another week or across a change of the clocks.
 6. A final roster doesn't change under me, unless a scheduler openly reopens the week.
 7. Only the administrator sets the rules and seniority, and only schedulers change the schedule.
+8. Work that I've begun counts toward my rest and driving limits, whoever takes it over, unless a
+   scheduler says that I was absent or gives me that duty again.
 
 ## Other rules
 Times
@@ -65,7 +63,7 @@ Picking
   then lose that week's turn. A driver who is no longer active can be skipped at once.
 - The schedule can't change during picking. A scheduler waits, or withdraws the week.
 - A week can't be withdrawn once a duty that has a driver has made its first departure, even if
-  picking is still going on.
+  picking is still going on. The refusal names each duty once, however many drivers it has had.
 
 Afterward
 - Leftover duties: once every turn is over, a scheduler assigns them, under the same checks as a
@@ -75,6 +73,12 @@ Afterward
 - Finalizing checks each duty again, for the newest rules and an active driver, unless it's already
   over. Every trip needs a driver regardless.
 - A driver who is made inactive can't log in, and keeps their duties until a scheduler moves them.
+
+Records of relieved drivers
+- A record counts against its driver's other duties, but is never itself a problem of the roster.
+- A record keeps its timetable times, so it's placed by the newest time zone, as a duty is.
+- `absent=true` is only about the duty's present driver, and leaves others' records alone. To undo a
+  record that was left by mistake, give her the duty again, and take her off as absent.
 
 Sizes
 - A name has at most 100 bytes, a block 500 trips, and a duty 50 pieces. A day has at most 25,000

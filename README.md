@@ -44,6 +44,13 @@ A week is known by its Monday, and a piece by the id of its first trip. Times ru
 up to 47:59. A week is a `draft` until it's published for `picking`. After the last turn, schedulers
 are `assigning` what's left, and may change the schedule, until they make it `final`.
 
+Taking a driver off a duty at or after its first departure leaves a *record*. The whole duty, as it
+then stood, still counts as hers for rest, weekly driving and one duty a date, even if it's edited or
+deleted. A record covers no trip, and doesn't stop anyone else taking the duty. Giving her the duty
+of that date and name again is judged without her record, and replaces it. So to count only what she
+drove, take her off, cut the duty down and give it back. If she drove none of it, take her off with
+`?absent=true`, which leaves no record. The service takes the scheduler's word for what was driven.
+
 ## Routes
 Each role may use the routes of those above it in this table, but only a driver gets a turn.
 
@@ -54,7 +61,7 @@ Each role may use the routes of those above it in this table, but only a driver 
 | Driver | `POST /logout`, `POST /password` | The second takes `old_password` and `password`, and returns a new token |
 | | `GET /rules`, `GET /relief-points` | |
 | | `GET /weeks/:week`, `…/queue` | The stage, whose turn it is, and the picking order |
-| | `GET /weeks/:week/roster`, `…/my-duties` | Every duty with its driver, or the caller's own in full |
+| | `GET /weeks/:week/roster`, `…/my-duties` | Every duty with its driver, and the records in `relieved`, by date, duty name and driver's name. Or the caller's own in full |
 | | `GET /days/:date/duties`, `…/:name` | Duties with their pieces and trips |
 | | `POST /weeks/:week/picks` | `duties`: all that the driver wants that week, or `[]` to pass. It ends their turn |
 | Scheduler | `GET /drivers` | In order of seniority |
@@ -66,7 +73,7 @@ Each role may use the routes of those above it in this table, but only a driver 
 | | `POST /weeks/:week/skip` | `driver`: the id of the driver whose time is up |
 | | `POST /weeks/:week/withdraw` | Goes back to a draft, and takes every driver off, unless one has started work |
 | | `GET /days/:date/duties/:name/candidates` | Who could take a leftover, most junior first |
-| | `PUT`, `DELETE /days/:date/duties/:name/driver` | `driver`: an id |
+| | `PUT`, `DELETE /days/:date/duties/:name/driver` | `PUT` takes `driver`: an id. `DELETE` takes `?absent=true`, or `false`, which is the default |
 | | `GET /weeks/:week/problems` | What would keep the roster from being finalized |
 | | `POST /weeks/:week/finalize`, `…/reopen` | Goes from `assigning` to `final`, and back |
 | Administrator | `PUT /rules`, `PUT /relief-points` | As in the example |

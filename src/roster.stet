@@ -50,15 +50,40 @@ pub fn State.assigned_duty(self, key: DayKey) -> Duty {
   @duties.get(key) else panic("a duty that has a driver can't be deleted")
 }
 
-// A driver's shifts in this week, and any that are near enough to affect their rest in it.
-// `nearby_shifts_decide_rest` proves that five days is far enough.
-fn State.shifts_around(self, driver: Str, week: Date, local: Zone) -> List<Shift> {
+// The duties of these dates that a driver has a record of.
+fn State.relieved_of(self, driver: Str, first: Date, last: Date) -> List<DayKey> {
+  @relieved
+    .all_by(it => it.driver_day)
+    .from((driver, first.day_number()))
+    .through((driver, last.day_number()))
+    .keys()
+    .map(key => (key.0, key.1))
+}
+
+fn State.counted_duty(self, driver: Str, key: DayKey) -> Duty {
+  if @is_driver_of(driver, key) { return @assigned_duty(key) }
+  @relieved.get((key.0, key.1, driver)) else panic("the driver has the duty, or a record of it")
+}
+
+// A driver's shifts in this week, and any that are near enough to affect their rest in it. Those
+// that they were relieved of count too. `nearby_shifts_decide_rest` proves that five days is far
+// enough.
+fn State.shifts_around(
+  self,
+  driver: Str,
+  week: Date,
+  left_out: [DayKey],
+  local: Zone,
+) -> List<Shift> {
   claim roster_spec.are_shifts_around(self, driver, week, result, local)
   claim shifts.driving_in(result, week) == roster_spec.weekly_driving(self, driver, week)
 
-  keys = @duties_of(driver, calendar.days_after(week, -5), calendar.days_after(week, 6 + 5))
+  (first, last) = (calendar.days_after(week, -5), calendar.days_after(week, 6 + 5))
+  var nearby = @duties_of(driver, first, last)
+  for key in @relieved_of(driver, first, last) { nearby.push_unique(key) }
+  keys = nearby.filter(key => not left_out.has(key))
   proof roster_lemmas.adds_up_to_weekly_driving(self, driver, week, keys)
-  keys.map(key => Shift.of(key.0, key.1, @assigned_duty(key), local))
+  keys.map(key => Shift.of(key.0, key.1, @counted_duty(driver, key), local))
 }
 
 // Returns every reason that this driver can't be given all of these duties of one week.
@@ -83,7 +108,8 @@ pub fn State.problems_giving(
     return [Reason { code: :not_an_active_driver, message: "no active driver has that id" }]
   }
 
-  var found = List<Reason>(), held = @shifts_around(driver, week, rules.local)
+  // A duty takes the place of the driver's record of it, so it's judged without that.
+  var found = List<Reason>(), held = @shifts_around(driver, week, wanted, rules.local)
   spec around = held
   spec applies = shifts.is_within_a_day_of_utc(rules.local)
     and every key in wanted { key.0.monday() == week }
@@ -158,8 +184,17 @@ fn State.assigned_on(self, date: Date) -> List<DayKey> {
   @assignments.all().under(date).keys()
 }
 
-// Returns a reason for each duty that a driver has started. Their rest and weekly driving depend on
-// those, so the week can't be withdrawn.
+// Whether there's such a duty, and its first departure has come.
+pub fn State.has_begun(self, key: DayKey, local: Zone, now: Moment) -> Bool {
+  @duties.get(key) is some(duty) and Shift.of(key.0, key.1, duty, local).has_begun(now)
+}
+
+fn State.relieved_on(self, date: Date) -> List<DayKey> {
+  @relieved.all().under(date).keys().map(key => (key.0, key.1))
+}
+
+// Returns a reason for each duty that a driver has started, whether or not they still have it.
+// Their rest and weekly driving depend on those, so the week can't be withdrawn.
 pub fn State.work_begun(self, week: Monday, now: Moment) -> List<Reason> {
   claim succeeds == (roster_spec.rules_of(self) is not none)
   claim if succeeds {
@@ -169,19 +204,11 @@ pub fn State.work_begun(self, week: Monday, now: Moment) -> List<Reason> {
   }
 
   local = @work_rules().local
-  var found = List<Reason>()
-  keys = @assigned_duties(week)
-  for at, key in keys {
-    invariant found.is_empty()
-      == every done in keys[..at] { not roster_spec.work_has_begun(self, done, now) }
-
-    if Shift.of(key.0, key.1, @assigned_duty(key), local).has_begun(now) {
-      message = "its driver has started it"
-      found.push(Reason { code: :duty_has_begun, message, date: key.0, duty: key.1 })
-    }
-  }
-
-  found
+  held = @assigned_duties(week).filter(key => @has_begun(key, local, now))
+  recorded = calendar.days_of(week).flat_map(date => @relieved_on(date))
+  Set.of(held + recorded).keys().sorted().map(key => {
+    Reason { code: :duty_has_begun, message: "its driver has started it", date: key.0, duty: key.1 }
+  })
 }
 
 // Returns every reason that the week can't be finalized.
@@ -276,7 +303,7 @@ fn State.driver_problems(
     result.is_empty() == roster_spec.may_work_week(self, driver, week, rules, now)
   }
 
-  held = @shifts_around(driver, week, rules.local)
+  held = @shifts_around(driver, week, [], rules.local)
   var found = List<Reason>()
   for at, shift in held {
     invariant if shifts.is_within_a_day_of_utc(rules.local) {
@@ -289,6 +316,7 @@ fn State.driver_problems(
 
     prove shift.is_over(now) == roster_spec.is_over(self, shift.key(), rules.local, now)
     if shift.date.monday() != week or shift.is_over(now) { continue }
+    if not @is_driver_of(driver, shift.key()) { continue }  // A record is history too.
     found.append(reasons.about(shift.key(), @problems_working(driver, shift, held, rules)))
   }
 

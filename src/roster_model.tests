@@ -311,10 +311,12 @@ fn Trial.compare_rosters(self, week: Int) {
 
 fn run_trial(edit rng: Rng, steps: Int) -> List<(Step, Int)> {
   var trial = start_trial(edit rng), outcomes = List<(Step, Int)>()
-  for _ in 0..steps {
+  for done in 0..steps {
     if rng.below(12) == 0 { trial.change_rules(edit rng) }
     if rng.below(12) == 0 { trial.set_active(rng.below(3), rng.below(3) > 0) }
-    if rng.below(8) == 0 { trial.change_time(edit rng) }
+
+    // A week with a record is never picked again, so the clock stands still at first.
+    if done > steps / 3 and rng.below(8) == 0 { trial.change_time(edit rng) }
     week = rng.below(2)
     outcomes.push(trial.take_step(edit rng, week))
     trial.compare_rosters(week)
@@ -335,7 +337,7 @@ test "a long run has picks, assignments and rosters of every outcome" {
   set_time_limit(120s)
   with_server(() => {
     var rng = random.new(1)
-    outcomes = run_trial(edit rng, 1_500)
+    outcomes = run_trial(edit rng, 3_000)
     for step in [Step.pick, :assign, :finalize] {
       for status in [200, 409, 422] {
         expect outcomes.count(outcome => outcome == (step, status)) >= 5

@@ -6,6 +6,7 @@ import server/http { Request, Response }
 import server/verbs { Verbs }
 import ./access { Employee, Scheduler }
 import ./calendar { ClockTime, Monday, ServiceDate }
+import ./duties { Duty }
 import ./network { Name }
 import ./reasons { Reason, reject }
 import ./roster_lemmas
@@ -31,23 +32,36 @@ pub fn add_routes(edit router: http.Router<Text>) {
   )
 }
 
-data Roster is Json { stage: Text, duties: List<RosterLine> }
+data Roster is Json { stage: Text, duties: List<RosterLine>, relieved: List<RosterLine> }
 data RosterLine { date: Date, name: Text, starts: ClockTime, ends: ClockTime, driver: DriverName? }
 RosterLine is Json { writes_null = true }
+
+fn RosterLine.of(key: DayKey, duty: Duty, driver: DriverName?) -> RosterLine {
+  RosterLine { date: key.0, name: key.1, starts: duty.starts(), ends: duty.ends(), driver }
+}
 
 fn show_roster(caller: Employee, request: Request, week: Monday) -> Roster {
   database.read(request, state => {
     access.check_may_see(caller, state.stage(week))
     duties = calendar.days_of(week).flat_map(date => {
       state.duties.all().under(date).map(row => {
-        (key, duty) = (row.key(), row.value())
-        driver = state.assignments.get(key).map(each => views.of_driver(state, each.driver))
-        RosterLine { date, name: key.1, starts: duty.starts(), ends: duty.ends(), driver }
+        driver = state.assignments.get(row.key()).map(each => views.of_driver(state, each.driver))
+        RosterLine.of(row.key(), row.value(), driver)
       })
     })
 
-    Roster { stage: state.stage(week).name(), duties }
+    relieved = calendar.days_of(week).flat_map(date => record_lines(state, date))
+    Roster { stage: state.stage(week).name(), duties, relieved }
   })
+}
+
+fn record_lines(state: State, date: Date) -> List<RosterLine> {
+  lines = state.relieved.all().under(date).map(row => {
+    (_, name, driver) = row.key()
+    RosterLine.of((date, name), row.value(), views.of_driver(state, driver))
+  })
+
+  lines.sorted_by(line => (line.name, line.driver?.name else panic("a record has a driver")))
 }
 
 data OwnDuties is Json { stage: Text, duties: List<DutyView> }
@@ -110,13 +124,26 @@ fn give_leftover(edit state: State, key: DayKey, driver: Str) -> Response {
   if not problems.is_empty() { return reject("that driver can't take the duty", problems) }
 
   state.assignments.put(key, Assignment { driver, source: :assigned })
+  state.relieved.remove((key.0, key.1, driver))
   proof roster_lemmas.giving_is_lawful(old state, state, driver, key.0.monday(), [key], rules)
   http.json_of(200, views.of_duty(state, key, duty))
 }
 
-fn unassign(by: Scheduler, request: Request, date: ServiceDate, name: Name) -> Response {
+// A query's Bool accepts other spellings too.
+type TrueOrFalse = Text where it == "true" or it == "false", "must be true or false"
+
+// `absent` says that the driver drove none of the duty.
+data Removal is http.Query { absent: TrueOrFalse = "false" }
+
+fn unassign(
+  by: Scheduler,
+  request: Request,
+  date: ServiceDate,
+  name: Name,
+  sent: Removal,
+) -> Response {
   database.write(request, by.caller, (state, tx) => {
-    take_off(edit state, (date, name), false, tx.now)
+    take_off(edit state, (date, name), sent.absent == "true", tx.now)
     http.empty(204)
   })
 }
@@ -128,7 +155,10 @@ fn take_off(edit state: State, key: DayKey, was_absent: Bool, now: Moment) {
   claim if roster_spec.work_has_begun(old state, key, now) and not was_absent {
     every driver: Text {
       every other: DayKey {
-        identical(roster_spec.counted(state, driver, other), roster_spec.counted(old state, driver, other))
+        identical(
+          roster_spec.counted(state, driver, other),
+          roster_spec.counted(old state, driver, other),
+        )
       }
     }
   } else {
@@ -136,7 +166,11 @@ fn take_off(edit state: State, key: DayKey, was_absent: Bool, now: Moment) {
   }
 
   check_assigning(state, key.0.monday())
-  _ = error.found(state.assignments.get(key))
+  driver = error.found(state.assignments.get(key)).driver
+  if not was_absent and state.has_begun(key, state.work_rules().local, now) {
+    state.relieved.put((key.0, key.1, driver), state.assigned_duty(key))
+  }
+
   state.assignments.remove(key)
 }
 

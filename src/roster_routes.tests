@@ -236,7 +236,7 @@ test "a scheduler can record who really drove a night, and the rest is then thei
   with_server(() => {
     Garage { sam, ann, cy, .. } = after_picking()
     move_clock(24h * 7 + 17h)  // to two on Tuesday morning
-    expect sam.delete("/days/{monday}/duties/night/driver").status() == 204
+    expect sam.delete("/days/{monday}/duties/night/driver?absent=true").status() == 204
     expect assign_duty(sam, monday, "night", cy.id).status() == 200
     expect codes(assign_duty(sam, tuesday, "early", cy.id)) == "too_little_rest"
     expect assign_duty(sam, tuesday, "early", ann.id).status() == 200

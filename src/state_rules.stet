@@ -173,7 +173,7 @@ fn guard_assignments(before: State, after: State, edit tx: Tx) {
     assignment = now else return true
     if not after.duties.has(key) { return false }
     limits = after.law.get(current) else return false
-    held = after.shifts_around(assignment.driver, key.0.monday(), limits.local_zone())
+    held = after.shifts_around(assignment.driver, key.0.monday(), [], limits.local_zone())
     shift = held.first_where(each => (each.date, each.duty) == key) else return false
     shift.problems(held.filter(each => each != shift), limits).is_empty()
   })
