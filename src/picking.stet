@@ -80,9 +80,8 @@ fn make_draft(edit state: State, week: Monday, now: Moment) -> Response {
   // A week that isn't final can be withdrawn until someone starts work in it.
   claim if roster_spec.rules_of(old state) is not none {
     (succeeds and result.status == 200)
-      == ((old state).stages.row(week) is some(:picking(_) | :assigning) and every key: DayKey {
-        not (key.0.monday() == week and roster_spec.work_has_begun(old state, key, now))
-      })
+      == ((old state).stages.row(week) is some(:picking(_) | :assigning)
+        and roster_spec.is_unworked(old state, week, now))
   }
 
   if state.stage(week) is not :picking(_) | :assigning { fail state.wrong_stage(week) }

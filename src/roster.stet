@@ -52,17 +52,69 @@ pub fn State.assigned_duty(self, key: DayKey) -> Duty {
 
 // The duties of these dates that a driver has a record of.
 fn State.relieved_of(self, driver: Str, first: Date, last: Date) -> List<DayKey> {
-  @relieved
+  claim every key: DayKey {
+    result.has(key)
+      == (roster_spec.record_of(self, driver, key) is not none
+        and first.day_number() <= key.0.day_number() <= last.day_number())
+  }
+
+  records = @relieved
     .all_by(it => it.driver_day)
     .from((driver, first.day_number()))
     .through((driver, last.day_number()))
     .keys()
-    .map(key => (key.0, key.1))
+  prove every key in records {
+    @relieved.row(key) is not none
+      and key.2 == driver
+      and first.day_number() <= key.0.day_number() <= last.day_number()
+  }
+
+  prove every key: DayKey {
+    if roster_spec.record_of(self, driver, key) is not none
+        and first.day_number() <= key.0.day_number() <= last.day_number() {
+      records.has((key.0, key.1, driver))
+    }
+  }
+
+  records.map(key => (key.0, key.1))
 }
 
-fn State.counted_duty(self, driver: Str, key: DayKey) -> Duty {
-  if @is_driver_of(driver, key) { return @assigned_duty(key) }
-  @relieved.get((key.0, key.1, driver)) else panic("the driver has the duty, or a record of it")
+// The duties of these dates that count as a driver's.
+fn State.counted_keys(self, driver: Str, first: Date, last: Date) -> List<DayKey> {
+  claim every key: DayKey {
+    result.has(key)
+      == (roster_spec.has_or_had(self, driver, key)
+        and first.day_number() <= key.0.day_number() <= last.day_number())
+  }
+
+  claim result.all_distinct(key => key)
+
+  var found = @duties_of(driver, first, last)
+  spec held = found
+  recorded = @relieved_of(driver, first, last)
+  for at, key in recorded {
+    invariant found.all_distinct(each => each)
+    invariant every each: DayKey {
+      found.has(each) == (held.has(each) or recorded[..at].has(each))
+    }
+
+    found.push_unique(key)
+  }
+
+  found
+}
+
+fn State.counted_shift(self, driver: Str, key: DayKey, local: Zone) -> Shift {
+  claim result.key() == key
+  claim roster_spec.counted(self, driver, key) is some(counted) and result.places(counted, local)
+
+  duty = if @is_driver_of(driver, key) {
+    @assigned_duty(key)
+  } else {
+    @relieved.get((key.0, key.1, driver)) else panic("the driver has the duty, or a record of it")
+  }
+
+  Shift.of(key.0, key.1, duty, local)
 }
 
 // A driver's shifts in this week, and any that are near enough to affect their rest in it. Those
@@ -75,15 +127,15 @@ fn State.shifts_around(
   left_out: [DayKey],
   local: Zone,
 ) -> List<Shift> {
-  claim roster_spec.are_shifts_around(self, driver, week, result, local)
-  claim shifts.driving_in(result, week) == roster_spec.weekly_driving(self, driver, week)
+  claim roster_spec.are_shifts_around(self, driver, week, left_out, result, local)
+  claim shifts.driving_in(result, week) == roster_spec.weekly_driving(self, driver, week, left_out)
 
-  (first, last) = (calendar.days_after(week, -5), calendar.days_after(week, 6 + 5))
-  var nearby = @duties_of(driver, first, last)
-  for key in @relieved_of(driver, first, last) { nearby.push_unique(key) }
+  nearby = @counted_keys(driver, calendar.days_after(week, -5), calendar.days_after(week, 6 + 5))
   keys = nearby.filter(key => not left_out.has(key))
-  proof roster_lemmas.adds_up_to_weekly_driving(self, driver, week, keys)
-  keys.map(key => Shift.of(key.0, key.1, @counted_duty(driver, key), local))
+  proof roster_lemmas.adds_up_to_weekly_driving(self, driver, week, left_out, keys)
+  held = keys.map(key => @counted_shift(driver, key, local))
+  proof roster_lemmas.shifts_add_up(self, driver, week, keys, held, local)
+  held
 }
 
 // Returns every reason that this driver can't be given all of these duties of one week.
@@ -115,7 +167,8 @@ pub fn State.problems_giving(
     and every key in wanted { key.0.monday() == week }
   for at, key in wanted {
     invariant if applies {
-      found.is_empty() == roster_spec.may_take(self, driver, week, wanted[..at], rules)
+      found.is_empty()
+        == roster_spec.may_take_without(self, driver, week, wanted[..at], wanted, rules)
     }
 
     invariant if found.is_empty() {
@@ -153,6 +206,7 @@ pub fn State.problems_giving(
           held,
           around,
           wanted[..at],
+          wanted,
           rules,
         )
       }
@@ -186,10 +240,16 @@ fn State.assigned_on(self, date: Date) -> List<DayKey> {
 
 // Whether there's such a duty, and its first departure has come.
 pub fn State.has_begun(self, key: DayKey, local: Zone, now: Moment) -> Bool {
+  claim if roster_spec.rules_of(self) is some(rules) and identical(rules.local, local) {
+    result == roster_spec.has_begun(self, key, now)
+  }
+
   @duties.get(key) is some(duty) and Shift.of(key.0, key.1, duty, local).has_begun(now)
 }
 
 fn State.relieved_on(self, date: Date) -> List<DayKey> {
+  claim result.is_empty() == every key: RecordKey { key.0 != date or @relieved.row(key) is none }
+
   @relieved.all().under(date).keys().map(key => (key.0, key.1))
 }
 
@@ -198,14 +258,19 @@ fn State.relieved_on(self, date: Date) -> List<DayKey> {
 pub fn State.work_begun(self, week: Monday, now: Moment) -> List<Reason> {
   claim succeeds == (roster_spec.rules_of(self) is not none)
   claim if succeeds {
-    result.is_empty() == every key: DayKey {
-      not (key.0.monday() == week and roster_spec.work_has_begun(self, key, now))
-    }
+    result.is_empty() == roster_spec.is_unworked(self, week, now)
   }
 
   local = @work_rules().local
   held = @assigned_duties(week).filter(key => @has_begun(key, local, now))
+  prove held.is_empty() == every key: DayKey {
+    not (key.0.monday() == week and roster_spec.work_has_begun(self, key, now))
+  }
+
   recorded = calendar.days_of(week).flat_map(date => @relieved_on(date))
+  prove recorded.is_empty()
+    == every key: RecordKey { key.0.monday() != week or @relieved.row(key) is none }
+
   Set.of(held + recorded).keys().sorted().map(key => {
     Reason { code: :duty_has_begun, message: "its driver has started it", date: key.0, duty: key.1 }
   })
@@ -310,13 +375,14 @@ fn State.driver_problems(
       found.is_empty() == every done in held[..at] {
         done.date.monday() != week
           or roster_spec.is_over(self, done.key(), rules.local, now)
+          or not roster_spec.works(self, driver, done.key())
           or roster_spec.may_work(self, driver, done.key(), rules)
       }
     }
 
+    if not @is_driver_of(driver, shift.key()) { continue }  // A record is history too.
     prove shift.is_over(now) == roster_spec.is_over(self, shift.key(), rules.local, now)
     if shift.date.monday() != week or shift.is_over(now) { continue }
-    if not @is_driver_of(driver, shift.key()) { continue }  // A record is history too.
     found.append(reasons.about(shift.key(), @problems_working(driver, shift, held, rules)))
   }
 
@@ -331,17 +397,24 @@ fn State.problems_working(
   held: [Shift],
   rules: WorkRules,
 ) -> List<Reason> {
-  proved require held.has(shift)
-  proved require roster_spec.are_shifts_around(self, driver, shift.date.monday(), held, rules.local)
+  proved require held.has(shift) and roster_spec.works(self, driver, shift.key())
+  proved require roster_spec.are_shifts_around(
+    self,
+    driver,
+    shift.date.monday(),
+    [],
+    held,
+    rules.local,
+  )
   proved require shifts.driving_in(held, shift.date.monday())
-    == roster_spec.weekly_driving(self, driver, shift.date.monday())
+    == roster_spec.weekly_driving(self, driver, shift.date.monday(), [])
   claim if shifts.is_within_a_day_of_utc(rules.local) {
     result.is_empty() == roster_spec.may_work(self, driver, shift.key(), rules)
   }
 
   proof {
     if shifts.is_within_a_day_of_utc(rules.local) {
-      roster_lemmas.nearby_shifts_decide_rest(self, driver, shift, held, rules)
+      roster_lemmas.nearby_shifts_decide_rest(self, driver, shift, [], held, rules)
     }
   }
 

@@ -4,8 +4,9 @@ import time { Date }
 import zone { Zone }
 import ./law { Law }
 import ./roster_spec {
-  are_shifts_around, driving_in, gives_duties_lawfully, is_placed, keeps_rest, leave_rest, may_add,
-  may_take, may_work, rules_of, weekly_driving, works,
+  are_shifts_around, counted, counted_driving, driving_in, has_or_had, record_of, may_take_without,
+  worked_duties, gives_duties_lawfully, is_placed, keeps_rest, leave_rest, may_add, may_take,
+  may_work, rules_of, weekly_driving, works,
 }
 import ./shifts { Shift, are_apart, is_within_a_day_of_utc }
 import ./state { DayKey, State, WorkRules }
@@ -16,29 +17,63 @@ pub proof fn nearby_shifts_decide_rest(
   state: State,
   driver: Str,
   shift: Shift,
+  left_out: [DayKey],
   held: [Shift],
   rules: WorkRules,
 ) {
   require is_within_a_day_of_utc(rules.local), is_placed(state, shift, rules.local)
-  require are_shifts_around(state, driver, shift.date.monday(), held, rules.local)
-  claim keeps_rest(state, driver, shift.key(), rules) == every other in held {
+  require are_shifts_around(state, driver, shift.date.monday(), left_out, held, rules.local)
+  claim keeps_rest(state, driver, shift.key(), left_out, rules) == every other in held {
     other.key() == shift.key() or are_apart(shift, other, rules.law)
   }
 }
 
-pub proof fn adds_up_to_weekly_driving(state: State, driver: Str, week: Date, keys: [DayKey]) {
-  require keys.all_distinct(key => key), every key in keys { works(state, driver, key) }
+pub proof fn adds_up_to_weekly_driving(
+  state: State,
+  driver: Str,
+  week: Date,
+  left_out: [DayKey],
+  keys: [DayKey],
+) {
+  require keys.all_distinct(key => key)
+  require every key in keys { has_or_had(state, driver, key) and not left_out.has(key) }
   require every key: DayKey {
-    if works(state, driver, key) and key.0.monday() == week { keys.has(key) }
+    if has_or_had(state, driver, key) and key.0.monday() == week {
+      keys.has(key) or left_out.has(key)
+    }
   }
 
-  claim keys.sum(key => driving_in(state, week, key)) == weekly_driving(state, driver, week)
+  claim keys.sum(key => counted_driving(state, driver, week, key))
+    == weekly_driving(state, driver, week, left_out)
 
-  same_sum(keys, state.assignments.contents().keys(), key => if works(state, driver, key) {
-    driving_in(state, week, key)
-  } else {
+  same_sum(keys, worked_duties(state), key => if left_out.has(key) {
     0
+  } else {
+    counted_driving(state, driver, week, key)
   })
+}
+
+pub proof fn shifts_add_up(
+  state: State,
+  driver: Str,
+  week: Date,
+  keys: [DayKey],
+  held: [Shift],
+  local: Zone,
+) {
+  require held.size == keys.size
+  require every at, key in keys {
+    held[at].key() == key
+      and counted(state, driver, key) is some(duty)
+      and held[at].places(duty, local)
+  }
+
+  claim shifts.driving_in(held, week) == keys.sum(key => counted_driving(state, driver, week, key))
+  decreases keys.size
+
+  if not keys.is_empty() {
+    shifts_add_up(state, driver, week, keys[..keys.size - 1], held[..held.size - 1], local)
+  }
 }
 
 // A sum over some keys can leave out those that add nothing, and take the rest in any order.
@@ -78,15 +113,17 @@ pub proof fn held_shifts_decide_rest(
   held: [Shift],
   around: [Shift],
   taken: [DayKey],
+  wanted: [DayKey],
   rules: WorkRules,
 ) {
   require is_within_a_day_of_utc(rules.local), is_placed(state, shift, rules.local)
-  require state.assignments.row(shift.key()) is none
-  require are_shifts_around(state, driver, shift.date.monday(), around, rules.local)
+  require wanted.has(shift.key())
+  require are_shifts_around(state, driver, shift.date.monday(), wanted, around, rules.local)
   require extends(state, held, around, taken, rules.local)
   claim (every other in held { are_apart(shift, other, rules.law) })
-    == (keeps_rest(state, driver, shift.key(), rules)
-      and every other in taken { leave_rest(state, shift.key(), other, rules) })
+    == (keeps_rest(state, driver, shift.key(), wanted, rules) and every other in taken {
+      leave_rest(state, shift.key(), other.0, state.duties.row(other), rules)
+    })
 }
 
 pub proof fn taking_one_more(
@@ -98,10 +135,10 @@ pub proof fn taking_one_more(
   rules: WorkRules,
 ) {
   require 0 <= at < wanted.size
-  claim may_take(state, driver, week, wanted[..at + 1], rules)
-    == (may_take(state, driver, week, wanted[..at], rules)
-      and may_add(state, driver, wanted[..at], wanted[at], rules)
-      and weekly_driving(state, driver, week)
+  claim may_take_without(state, driver, week, wanted[..at + 1], wanted, rules)
+    == (may_take_without(state, driver, week, wanted[..at], wanted, rules)
+      and may_add(state, driver, wanted[..at], wanted[at], wanted, rules)
+      and weekly_driving(state, driver, week, wanted)
           + wanted[..at].sum(key => driving_in(state, week, key))
           + driving_in(state, week, wanted[at])
         <= rules.law.max_weekly_driving_minutes)
@@ -123,6 +160,7 @@ pub spec fn were_given(before: State, after: State, driver: Str, wanted: [DayKey
       works(after, driver, key)
     } else {
       identical(after.assignments.row(key), before.assignments.row(key))
+        and identical(record_of(after, driver, key), record_of(before, driver, key))
     }
   }
 }
@@ -144,7 +182,7 @@ pub proof fn giving_is_lawful(
 
   if is_within_a_day_of_utc(rules.local) {
     giving_adds_driving(before, after, driver, week, wanted)
-    prove every at in 0..wanted.size { keeps_rest(after, driver, wanted[at], rules) } by {
+    prove every at in 0..wanted.size { keeps_rest(after, driver, wanted[at], [], rules) } by {
       giving_keeps_rest(before, after, driver, wanted, at, rules)
     }
 
@@ -161,12 +199,20 @@ proof fn giving_keeps_rest(
   rules: WorkRules,
 ) {
   require share_a_schedule(before, after), were_given(before, after, driver, wanted)
-  require 0 <= at < wanted.size, keeps_rest(before, driver, wanted[at], rules)
+  require 0 <= at < wanted.size, keeps_rest(before, driver, wanted[at], wanted, rules)
   require every later in 0..wanted.size {
-    every earlier in 0..later { leave_rest(before, wanted[later], wanted[earlier], rules) }
+    every earlier in 0..later {
+      leave_rest(
+        before,
+        wanted[later],
+        wanted[earlier].0,
+        before.duties.row(wanted[earlier]),
+        rules,
+      )
+    }
   }
 
-  claim keeps_rest(after, driver, wanted[at], rules)
+  claim keeps_rest(after, driver, wanted[at], [], rules)
 }
 
 proof fn giving_adds_driving(
@@ -179,12 +225,27 @@ proof fn giving_adds_driving(
   require share_a_schedule(before, after), were_given(before, after, driver, wanted)
   require wanted.all_distinct(key => key),
     every key in wanted { before.assignments.row(key) is none }
-  claim weekly_driving(after, driver, week)
-    == weekly_driving(before, driver, week) + wanted.sum(key => driving_in(before, week, key))
+  claim weekly_driving(after, driver, week, [])
+    == weekly_driving(before, driver, week, wanted)
+      + wanted.sum(key => driving_in(before, week, key))
 
-  held = before.assignments.contents().keys().filter(key => works(before, driver, key))
-  adds_up_to_weekly_driving(before, driver, week, held)
-  adds_up_to_weekly_driving(after, driver, week, held + wanted)
+  held =
+    worked_duties(before).filter(key => has_or_had(before, driver, key) and not wanted.has(key))
+  adds_up_to_weekly_driving(before, driver, week, wanted, held)
+  adds_up_to_weekly_driving(after, driver, week, [], held + wanted)
+  prove every key in held {
+    counted_driving(after, driver, week, key) == counted_driving(before, driver, week, key)
+  }
+
+  prove held.sum(key => counted_driving(after, driver, week, key))
+    == held.sum(key => counted_driving(before, driver, week, key))
+  prove every key in wanted { works(after, driver, key) }
+  prove every key in wanted {
+    counted_driving(after, driver, week, key) == driving_in(before, week, key)
+  }
+
+  prove wanted.sum(key => counted_driving(after, driver, week, key))
+    == wanted.sum(key => driving_in(before, week, key))
 }
 
 // ## Finalizing

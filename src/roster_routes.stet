@@ -114,7 +114,10 @@ fn give_leftover(edit state: State, key: DayKey, driver: Str) -> Response {
         and roster_spec.may_take(old state, driver, key.0.monday(), [key], rules))
   }
 
-  claim if succeeds and result.status == 200 { roster_spec.works(state, driver, key) }
+  claim if succeeds and result.status == 200 {
+    roster_spec.works(state, driver, key) and roster_spec.record_of(state, driver, key) is none
+  }
+
   claim roster_spec.gives_duties_lawfully(old state, state)
 
   check_assigning(state, key.0.monday())

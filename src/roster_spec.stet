@@ -7,7 +7,7 @@ import ./coverage
 import ./duties { Duty }
 import ./duty_spec
 import ./shifts { Shift, is_within_a_day_of_utc, real_end, real_start }
-import ./state { DayKey, State, WorkRules, current }
+import ./state { DayKey, RecordKey, State, WorkRules, current }
 
 // The rules as the administrator last supplied them.
 pub spec fn rules_of(state: State) -> WorkRules? {
@@ -22,6 +22,10 @@ pub spec fn works(state: State, driver: Str, key: DayKey) -> Bool {
 // The duty as it stood when this driver was relieved of it.
 pub spec fn record_of(state: State, driver: Str, key: DayKey) -> Duty? {
   state.relieved.row((key.0, key.1, driver))
+}
+
+pub spec fn has_or_had(state: State, driver: Str, key: DayKey) -> Bool {
+  works(state, driver, key) or record_of(state, driver, key) is not none
 }
 
 // What counts toward a driver's rest and driving, under that date and name.
@@ -76,17 +80,28 @@ pub spec fn remembers_work(before: State, after: State, now: Moment) -> Bool {
   }
 }
 
-// Whether the duty has a driver, and its first departure has come.
-pub spec fn work_has_begun(state: State, key: DayKey, now: Moment) -> Bool {
-  state.assignments.row(key) is not none
-    and state.duties.row(key) is some(duty)
+// Whether the duty's first departure has come.
+pub spec fn has_begun(state: State, key: DayKey, now: Moment) -> Bool {
+  state.duties.row(key) is some(duty)
     and rules_of(state) is some(rules)
     and real_start(key.0, duty, rules.local) * 60 <= now.seconds()
 }
 
+pub spec fn work_has_begun(state: State, key: DayKey, now: Moment) -> Bool {
+  state.assignments.row(key) is not none and has_begun(state, key, now)
+}
+
+// Whether nobody has started work in this week, whether or not they still have the duty.
+pub spec fn is_unworked(state: State, week: Date, now: Moment) -> Bool {
+  (every key: DayKey {
+    not (key.0.monday() == week and work_has_begun(state, key, now))
+  }) and every key: RecordKey { key.0.monday() != week or state.relieved.row(key) is none }
+}
+
 // ## Giving out duties
 
-// Whether a driver may be given all of these duties, which are in that week.
+// Whether a driver may be given all of these duties, which are in that week. They're judged without
+// the driver's records of them.
 pub spec fn may_take(
   state: State,
   driver: Str,
@@ -94,10 +109,24 @@ pub spec fn may_take(
   wanted: [DayKey],
   rules: WorkRules,
 ) -> Bool {
+  may_take_without(state, driver, week, wanted, wanted, rules)
+}
+
+pub spec fn may_take_without(
+  state: State,
+  driver: Str,
+  week: Date,
+  wanted: [DayKey],
+  left_out: [DayKey],
+  rules: WorkRules,
+) -> Bool {
   is_active(state, driver)
-    and (every at in 0..wanted.size { may_add(state, driver, wanted[..at], wanted[at], rules) })
+    and (every at in 0..wanted.size {
+      may_add(state, driver, wanted[..at], wanted[at], left_out, rules)
+    })
     and (wanted.is_empty()
-      or weekly_driving(state, driver, week) + wanted.sum(key => driving_in(state, week, key))
+      or weekly_driving(state, driver, week, left_out)
+          + wanted.sum(key => driving_in(state, week, key))
         <= rules.law.max_weekly_driving_minutes)
 }
 
@@ -107,12 +136,15 @@ pub spec fn may_add(
   driver: Str,
   earlier: [DayKey],
   key: DayKey,
+  left_out: [DayKey],
   rules: WorkRules,
 ) -> Bool {
   is_allowed(state, key, rules)
     and state.assignments.row(key) is none
-    and keeps_rest(state, driver, key, rules)
-    and every other in earlier { leave_rest(state, key, other, rules) }
+    and keeps_rest(state, driver, key, left_out, rules)
+    and every other in earlier {
+      leave_rest(state, key, other.0, state.duties.row(other), rules)
+    }
 }
 
 // ## Finalizing
@@ -172,8 +204,8 @@ pub spec fn may_work_week(
 pub spec fn may_work(state: State, driver: Str, key: DayKey, rules: WorkRules) -> Bool {
   is_active(state, driver)
     and is_allowed(state, key, rules)
-    and keeps_rest(state, driver, key, rules)
-    and weekly_driving(state, driver, key.0.monday()) <= rules.law.max_weekly_driving_minutes
+    and keeps_rest(state, driver, key, [], rules)
+    and weekly_driving(state, driver, key.0.monday(), []) <= rules.law.max_weekly_driving_minutes
 }
 
 pub spec fn is_over(state: State, key: DayKey, local: Zone, now: Moment) -> Bool {
@@ -182,35 +214,77 @@ pub spec fn is_over(state: State, key: DayKey, local: Zone, now: Moment) -> Bool
 
 // ## Rest
 
-// Whether one driver would have the full rest between these two duties, whichever comes first.
-pub spec fn leave_rest(state: State, a: DayKey, b: DayKey, rules: WorkRules) -> Bool {
-  duty_a = state.duties.row(a) else return true
-  duty_b = state.duties.row(b) else return true
+// Whether one driver would have the full rest between a stored duty and the `other` of that date,
+// whichever comes first.
+pub spec fn leave_rest(
+  state: State,
+  key: DayKey,
+  date: Date,
+  other: Duty?,
+  rules: WorkRules,
+) -> Bool {
+  a = state.duties.row(key) else return true
+  b = other else return true
   (rest, local) = (rules.law.min_rest_minutes, rules.local)
-  a.0 != b.0
-    and (real_end(a.0, duty_a, local) + rest <= real_start(b.0, duty_b, local)
-      or real_end(b.0, duty_b, local) + rest <= real_start(a.0, duty_a, local))
+  key.0 != date
+    and (real_end(key.0, a, local) + rest <= real_start(date, b, local)
+      or real_end(date, b, local) + rest <= real_start(key.0, a, local))
 }
 
-// The same, between this duty and every other that the driver has, on any date at all.
-pub spec fn keeps_rest(state: State, driver: Str, key: DayKey, rules: WorkRules) -> Bool {
+// The same, between this duty and every other that counts as the driver's, on any date at all.
+pub spec fn keeps_rest(
+  state: State,
+  driver: Str,
+  key: DayKey,
+  left_out: [DayKey],
+  rules: WorkRules,
+) -> Bool {
   every other: DayKey {
-    if other != key and works(state, driver, other) { leave_rest(state, key, other, rules) }
+    if other != key and not left_out.has(other) {
+      leave_rest(state, key, other.0, counted(state, driver, other), rules)
+    }
   }
 }
 
 // ## Weekly driving
 
-// What a duty adds to a week's driving.
+// What a stored duty adds to a week's driving.
 pub spec fn driving_in(state: State, week: Date, key: DayKey) -> Int {
   duty = state.duties.row(key) else return 0
   if key.0.monday() == week { duty_spec.driving(duty.pieces) } else { 0 }
 }
 
-pub spec fn weekly_driving(state: State, driver: Str, week: Date) -> Int {
-  state.assignments.contents()
-    .keys()
-    .sum(key => if works(state, driver, key) { driving_in(state, week, key) } else { 0 })
+// The same, for what counts as this driver's.
+pub spec fn counted_driving(state: State, driver: Str, week: Date, key: DayKey) -> Int {
+  duty = counted(state, driver, key) else return 0
+  if key.0.monday() == week { duty_spec.driving(duty.pieces) } else { 0 }
+}
+
+// The duties that have a driver or a record, once each.
+pub spec fn worked_duties(state: State) -> [DayKey] {
+  claim result.all_distinct(key => key)
+  claim every driver: Text {
+    every key: DayKey {
+      if has_or_had(state, driver, key) { result.has(key) }
+    }
+  }
+
+  recorded = state.relieved.contents().keys().map(key => (key.0, key.1))
+  once_each(state.assignments.contents().keys() + recorded)
+}
+
+spec fn once_each(keys: [DayKey]) -> [DayKey] {
+  claim result.all_distinct(key => key)
+  claim every key: DayKey { result.has(key) == keys.has(key) }
+
+  last = keys.last() else return []
+  earlier = once_each(keys[..keys.size - 1])
+  if earlier.has(last) { earlier } else { earlier + [last] }
+}
+
+pub spec fn weekly_driving(state: State, driver: Str, week: Date, left_out: [DayKey]) -> Int {
+  worked_duties(state)
+    .sum(key => if left_out.has(key) { 0 } else { counted_driving(state, driver, week, key) })
 }
 
 // ## The shifts that the code compares
@@ -220,21 +294,26 @@ pub spec fn is_placed(state: State, shift: Shift, local: Zone) -> Bool {
   state.duties.row(shift.key()) is some(duty) and shift.places(duty, local)
 }
 
-// Whether these are the driver's own shifts, once each, with none missing within five days of the
-// week.
+// Whether these are the shifts that count as the driver's, once each, with none missing within five
+// days of the week but those that are left out.
 pub spec fn are_shifts_around(
   state: State,
   driver: Str,
   week: Date,
+  left_out: [DayKey],
   held: [Shift],
   local: Zone,
 ) -> Bool {
   held.all_distinct(shift => shift.key())
     and (every shift in held {
-      works(state, driver, shift.key()) and is_placed(state, shift, local)
+      not left_out.has(shift.key())
+        and counted(state, driver, shift.key()) is some(duty)
+        and shift.places(duty, local)
     })
     and every key: DayKey {
-      if works(state, driver, key) and -5 <= key.0.day_number() - week.day_number() <= 11 {
+      if has_or_had(state, driver, key)
+          and not left_out.has(key)
+          and -5 <= key.0.day_number() - week.day_number() <= 11 {
         any shift in held { shift.key() == key }
       }
     }
