@@ -3,7 +3,8 @@ import server/scenarios { Reply, TestClient, kill, move_clock, start, wait }
 import ./law
 import ./samples
 import ./scenes {
-  Garage, add_duty, codes, load_block, monday, pick_duties, small_garage, tuesday, with_server,
+  Garage, add_duty, codes, load_block, monday, pick_duties, set_clock, small_garage, tuesday,
+  with_server,
 }
 
 with scenarios
@@ -247,5 +248,34 @@ test "a week can be withdrawn until a driver's first departure, by the local clo
     ahead_by = each(1m, 0m)
     move_clock(24h * 8 + 8h - ahead_by)
     expect sam.post("{week_path}/withdraw", "").status() == if ahead_by == 1m { 200 } else { 422 }
+  })
+}
+
+const sunday_before = "2027-03-07"
+
+fn close(client: TestClient) -> Reply { client.post("{week_path}/close-picking", "") }
+
+test "picking can be closed from a day before the first duty, so that its bus gets a driver" {
+  with_server(() => {
+    Garage { sam, ann, bo, cy, .. } = scenes.busy_garage()
+    set_clock(sunday_before, "04:00")
+    expect pick_duties(ann, monday, [night]).status() == 200
+    set_clock(sunday_before, "04:59")
+    refused = close(sam)
+    expect refused.status() == 409 and refused.text_at("error") == "too_early"
+
+    set_clock(sunday_before, "05:00")
+    for driver in [bo, cy] { expect close(driver.client).status() == 403 }
+    closed = close(sam)
+    expect closed.status() == 200
+    expect closed.text_at("stage") == "assigning" and closed.json_at("turn") == "null"
+    expect queue_text(sam) == "ann:picked bo:missed cy:missed"
+    expect sam.get("/days/{monday}/duties/night").text_at("driver.name") == "ann"
+
+    for reply in [pick_duties(bo, monday, []), close(sam)] {
+      expect reply.status() == 409 and reply.text_at("error") == "wrong_stage"
+    }
+
+    expect scenes.assign_duty(sam, monday, "dawn", cy.id).status() == 200
   })
 }
