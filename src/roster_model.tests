@@ -120,6 +120,16 @@ fn Model.publish(edit self, week: Int) -> Int {
   200
 }
 
+fn Model.first_departure(self, week: Int) -> Int {
+  @jobs_in(week).map(at => @real_start(@jobs[at])).min() else panic("each week has jobs")
+}
+
+fn Model.close(edit self, week: Int) -> Int {
+  if @phases[week] is not :picking(_) or @first_departure(week) - @now > 1_440 { return 409 }
+  @phases[week] = :assigning
+  200
+}
+
 fn Model.withdraw(edit self, week: Int) -> Int {
   if @phases[week] is :draft | :final { return 409 }
   if @jobs_in(week).any(at => @jobs[at].driver is not none and @has_begun(at)) { return 422 }
@@ -157,7 +167,7 @@ fn Model.date(self, day: Int) -> Text {
 
 // ## Running it beside the server
 
-type Step = pick | assign | unassign | retime | publish | withdraw | finalize | reopen
+type Step = pick | assign | unassign | retime | publish | close | withdraw | finalize | reopen
 
 data Trial { model: Model, depot: Depot, drivers: List<Person> }
 
@@ -200,8 +210,9 @@ fn start_trial(edit rng: Rng) -> Trial {
 // as forward, or a long run would soon have nothing left to pick.
 fn Trial.change_time(edit self, edit rng: Rng) {
   job = one_of(edit rng, @model.jobs)
-  edge = @model.real_start(job) + one_of(edit rng, [0, 0, job.minutes]) - rng.below(2)
-  now = one_of(edit rng, [edge, edge, well_ahead])
+  (starts, closes) = (@model.real_start(job), @model.first_departure(job.day / 7) - 1_440)
+  now = one_of(edit rng, [starts, starts, starts + job.minutes, closes, closes, well_ahead])
+    - rng.below(2)
   if now == @model.now - 1 { return }  // The store's clock doesn't follow so small a step back.
   @model.now = now
   set_server_clock(@model)
@@ -229,7 +240,7 @@ fn choose_step(edit rng: Rng, phase: Phase) -> Step {
   if rng.below(8) == 0 { return one_of(edit rng, Step.all) }
   match phase {
     :draft => :publish
-    :picking(_) => :pick
+    :picking(_) => if rng.below(8) == 0 { :close } else { :pick }
     :assigning if rng.below(2) == 0 => :assign
     :assigning => one_of(edit rng, [
       Step.assign,
@@ -245,7 +256,7 @@ fn choose_step(edit rng: Rng, phase: Phase) -> Step {
 }
 
 // Returns the step that it took, and the status that both gave.
-fn Trial.take_step(edit self, edit rng: Rng, week: Int) -> (Step, Int) {
+fn Trial.take_step(edit self, edit rng: Rng, week: Int, may_record: Bool) -> (Step, Int) {
   (step, driver) = (choose_step(edit rng, @model.phases[week]), rng.below(3))
   (sam, monday, jobs) = (@depot.scheduler, @model.date(week * 7), @model.jobs_in(week))
   at = one_of(edit rng, jobs)
@@ -262,7 +273,12 @@ fn Trial.take_step(edit self, edit rng: Rng, week: Int) -> (Step, Int) {
     :assign =>
       (scenes.assign_duty(sam, date, "{at}", @drivers[driver].id), @model.assign(at, driver))
     :unassign => {
-      query = one_of(edit rng, ["", "?absent=false", "?absent=true"])
+      query = if may_record {
+        one_of(edit rng, ["", "?absent=false", "?absent=true"])
+      } else {
+        "?absent=true"
+      }
+
       (
         sam.delete("/days/{date}/duties/{at}/driver{query}"),
         @model.unassign(at, query == "?absent=true"),
@@ -279,6 +295,7 @@ fn Trial.take_step(edit self, edit rng: Rng, week: Int) -> (Step, Int) {
       (deleted, @model.retime(at, job))
     }
     :publish => (scenes.publish(sam, monday), @model.publish(week))
+    :close => (sam.post("/weeks/{monday}/close-picking", ""), @model.close(week))
     :withdraw => (sam.post("/weeks/{monday}/withdraw", ""), @model.withdraw(week))
     :finalize => (sam.post("/weeks/{monday}/finalize", ""), @model.finalize(week))
     :reopen => (sam.post("/weeks/{monday}/reopen", ""), @model.reopen(week))
@@ -314,11 +331,11 @@ fn run_trial(edit rng: Rng, steps: Int) -> List<(Step, Int)> {
   for done in 0..steps {
     if rng.below(12) == 0 { trial.change_rules(edit rng) }
     if rng.below(12) == 0 { trial.set_active(rng.below(3), rng.below(3) > 0) }
-
-    // A week with a record is never picked again, so the clock stands still at first.
-    if done > steps / 3 and rng.below(8) == 0 { trial.change_time(edit rng) }
+    if rng.below(4) == 0 { trial.change_time(edit rng) }
     week = rng.below(2)
-    outcomes.push(trial.take_step(edit rng, week))
+
+    // A week with a record is never picked again, so none is left at first.
+    outcomes.push(trial.take_step(edit rng, week, may_record: done > steps / 2))
     trial.compare_rosters(week)
   }
 
@@ -342,6 +359,10 @@ test "a long run has picks, assignments and rosters of every outcome" {
       for status in [200, 409, 422] {
         expect outcomes.count(outcome => outcome == (step, status)) >= 5
       }
+    }
+
+    for status in [200, 409] {
+      expect outcomes.count(outcome => outcome == (Step.close, status)) >= 5
     }
   })
 }
