@@ -33,6 +33,8 @@ SPEC.md is a brief, so these were decided without the owner. Each is worth confi
 7. Only the administrator sets the rules and seniority, and only schedulers change the schedule.
 8. Work that I've begun counts toward my rest and driving limits, whoever takes it over, unless a
    scheduler says that I was absent or gives me that duty again.
+9. Picking is never closed on me while the week's first duty is more than 24 hours away, and from
+   then on a scheduler can always close it.
 
 ## Other rules
 Times
@@ -59,9 +61,10 @@ Picking
 - The queue is fixed when the week is published. A driver who joins later can be given leftovers.
   `serving_since` only sets the order, and isn't a start date.
 - A driver has at most one duty on each date. A rejected pick takes nothing and keeps the turn.
-- A missed turn: a driver may still pick after their time is up, until a scheduler skips them. They
-  then lose that week's turn. A driver who is no longer active can be skipped at once.
-- The schedule can't change during picking. A scheduler waits, or withdraws the week.
+- A missed turn: a driver may still pick after their time is up, until a scheduler skips them or
+  closes picking. They then lose that week's turn. A driver who is no longer active can be skipped
+  at once.
+- The schedule can't change during picking. A scheduler waits, closes picking or withdraws the week.
 - A week can't be withdrawn once a duty that has a driver has made its first departure, even if
   picking is still going on. The refusal names each duty once, however many drivers it has had.
 

@@ -71,6 +71,7 @@ Each role may use the routes of those above it in this table, but only a driver 
 | | `PUT`, `DELETE /days/:date/duties/:name` | `pieces` |
 | | `POST /weeks/:week/publish` | `turn_minutes` |
 | | `POST /weeks/:week/skip` | `driver`: the id of the driver whose time is up |
+| | `POST /weeks/:week/close-picking` | Marks every turn that's left as `missed`, keeps the picks, and goes on to `assigning`. Until 24 real hours before the week's earliest departure, it gets 409 `too_early` |
 | | `POST /weeks/:week/withdraw` | Goes back to a draft, and takes every driver off, unless one has started work |
 | | `GET /days/:date/duties/:name/candidates` | Who could take a leftover, most junior first |
 | | `PUT`, `DELETE /days/:date/duties/:name/driver` | `PUT` takes `driver`: an id. `DELETE` takes `?absent=true`, or `false`, which is the default |

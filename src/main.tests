@@ -57,7 +57,10 @@ test "a driver learns nothing of a draft's duties, even from a refusal" {
     for week in [monday, draft] { _ = pick_duties(ann, week, ["{draft}/surprise"]) }
     herself = json.object().put("driver", ann.id).finish()
     _ = ann.client.post("/weeks/{draft}/skip", herself)
-    for step in ["finalize", "reopen"] { _ = ann.client.post("/weeks/{draft}/{step}", "") }
+    for step in ["close-picking", "finalize", "reopen"] {
+      _ = ann.client.post("/weeks/{draft}/{step}", "")
+    }
+
     _ = ann.client.put("/days/{draft}/duties/surprise/driver", herself)
     _ = ann.client.delete("/days/{draft}/duties/surprise/driver")
     _ = ann.client.put("/days/{draft}/blocks/bus/cuts", `{"cut_after":[]}`)
@@ -78,8 +81,9 @@ fn with_staff(scene: fn()) {
   })
 }
 
-// Takes one week to a final roster and back, and leaves the next in the middle of picking. Everyone
-// works for one operator, so a second "customer" just has other weeks.
+// Takes one week to a final roster and back, and leaves the next in the middle of picking, and a
+// past one ready to be closed. Everyone works for one operator, so a second "customer" just has
+// other weeks.
 fn set_up(name: Str) -> Customer {
   is_first = name == access_test.names[0]
   (first, second) = if is_first { (monday, "2027-03-15") } else { ("2027-04-05", "2027-04-12") }
@@ -111,6 +115,12 @@ fn set_up(name: Str) -> Customer {
   _ = assign_duty(sam, first, "early", driver.id)
   _ = sam.post("/weeks/{first}/finalize", "")
   _ = sam.post("/weeks/{first}/reopen", "")
+
+  past = if is_first { "2027-02-15" } else { "2027-02-22" }
+  add_duty(sam, past, "early", "06:00", "10:00")
+  _ = publish(sam, past)
+  for step in ["close-picking", "withdraw"] { _ = sam.post("/weeks/{past}/{step}", "") }
+  _ = publish(sam, past)
 
   own_account = "/login /logout /password /healthz"
   Customer {

@@ -23,6 +23,7 @@ pub fn add_routes(edit router: http.Router<Text>) {
   // These go through every duty of the week.
   router.with(http.Options { cpu: 2s }, group => {
     group.write("POST /weeks/:week/publish", publish)
+    group.write("POST /weeks/:week/close-picking", close_picking)
     group.write("POST /weeks/:week/withdraw", withdraw)
   })
 }
@@ -175,6 +176,35 @@ fn skip(by: Scheduler, request: Request, week: Monday, sent: Skip) -> Response {
     end_turn(edit state, week, turn, :missed, tx.now)
     http.json_of(200, views.of_week(state, week))
   })
+}
+
+// Leftovers can't be assigned during picking, so this keeps slow turns from stranding a bus.
+fn close_picking(by: Scheduler, request: Request, week: Monday) -> Response {
+  database.write(request, by.caller, (state, tx) => end_all_turns(edit state, week, tx.now))
+}
+
+fn end_all_turns(edit state: State, week: Monday, now: Moment) -> Response {
+  // Picking can be closed from a day before the week's first duty, and no sooner.
+  claim if roster_spec.rules_of(old state) is not none {
+    (succeeds and result.status == 200)
+      == ((old state).stages.row(week) is some(:picking(_))
+        and roster_spec.may_close_picking(old state, week, now))
+  }
+
+  claim if succeeds { state.stages.row(week) is some(:assigning) }
+  claim identical(state.assignments, (old state).assignments)
+
+  :picking(turn) = state.stage(week) else fail state.wrong_stage(week)
+  if not state.may_close_picking(week, now) {
+    fail error.conflict("the week's first duty is more than 24 hours away", code: "too_early")
+  }
+
+  for key in state.queue.all().under(week).from((week, turn.position)).keys() {
+    _ = state.queue.update(key, place => { place.outcome = :missed })
+  }
+
+  state.stages.put(week, :assigning)
+  http.json_of(200, views.of_week(state, week))
 }
 
 fn end_turn(edit state: State, week: Monday, turn: Turn, outcome: Outcome, now: Moment) {

@@ -279,3 +279,48 @@ test "picking can be closed from a day before the first duty, so that its bus ge
     expect scenes.assign_duty(sam, monday, "dawn", cy.id).status() == 200
   })
 }
+
+test "closing goes by the week's earliest departure in real time, picked or not" {
+  with_server(() => {
+    Garage { sam, ann, .. } = small_garage()
+    (week, saturday, sunday) = ("2027-03-22", "2027-03-27", "2027-03-28")
+    expect sam.post("/weeks/{week}/close-picking", "").text_at("error") == "wrong_stage"
+
+    // The clocks go forward that night, so "lark" leaves first, at 04:00 in UTC.
+    add_duty(sam, saturday, "owl", "28:30", "30:00")
+    add_duty(sam, sunday, "lark", "05:00", "06:00")
+    expect scenes.publish(sam, week).status() == 200
+    expect pick_duties(ann, week, ["{sunday}/lark"]).status() == 200
+    set_clock(saturday, "03:59")
+    expect sam.post("/weeks/{week}/close-picking", "").text_at("error") == "too_early"
+    set_clock(saturday, "04:00")
+    expect sam.post("/weeks/{week}/close-picking", "").status() == 200
+  })
+}
+
+test "closing a week leaves the next week's turns alone" {
+  with_server(() => {
+    sam = scenes.busy_garage().sam
+    add_duty(sam, "2027-03-15", "noon", "12:00", "13:00")
+    expect scenes.publish(sam, "2027-03-15").status() == 200
+    set_clock(tuesday, "12:00")
+    expect close(sam).status() == 200
+    expect queue_text(sam) == "ann:missed bo:missed cy:missed"
+    expect sam.get("/weeks/2027-03-15/queue").body.count("waiting") == 3
+  })
+}
+
+test "a pick that meets the closing is either kept or refused" {
+  with_server(() => {
+    Garage { sam, ann, .. } = scenes.busy_garage()
+    set_clock(sunday_before, "05:00")
+    statuses = simulate(only: [], () => tasks.map_index(2, at => {
+      if at == 0 { close(sam).status() } else { pick_duties(ann, monday, [night]).status() }
+    }))
+
+    has_picked = ann.client.get("{week_path}/my-duties").int_at("duties.size") == 1
+    expect statuses == [200, if has_picked { 200 } else { 409 }]
+    expect queue_text(sam)
+      == "ann:{if has_picked { "picked" } else { "missed" }} bo:missed cy:missed"
+  })
+}

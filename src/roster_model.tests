@@ -237,7 +237,7 @@ fn Trial.set_active(edit self, driver: Int, is_active: Bool) {
 
 // Most steps suit the week's stage, or few would be accepted.
 fn choose_step(edit rng: Rng, phase: Phase) -> Step {
-  if rng.below(8) == 0 { return one_of(edit rng, Step.all) }
+  if rng.below(3) == 0 { return one_of(edit rng, Step.all) }
   match phase {
     :draft => :publish
     :picking(_) => if rng.below(8) == 0 { :close } else { :pick }

@@ -98,6 +98,17 @@ pub spec fn is_unworked(state: State, week: Date, now: Moment) -> Bool {
   }) and every key: RecordKey { key.0.monday() != week or state.relieved.row(key) is none }
 }
 
+// Whether some duty of this week, picked or not, leaves in at most 24 hours or has already left.
+pub spec fn may_close_picking(state: State, week: Date, now: Moment) -> Bool {
+  any key: DayKey { key.0.monday() == week and is_due(state, key, now) }
+}
+
+pub spec fn is_due(state: State, key: DayKey, now: Moment) -> Bool {
+  state.duties.row(key) is some(duty)
+    and rules_of(state) is some(rules)
+    and real_start(key.0, duty, rules.local) * 60 - now.seconds() <= 86_400
+}
+
 // ## Giving out duties
 
 // Whether a driver may be given all of these duties, which are in that week. They're judged without

@@ -42,17 +42,17 @@ fn sample_state(stage: Stage) -> State {
 
 // Returns the first rule that the edit breaks, or "". Sam is a scheduler.
 fn broken(user: Str, stage: Stage, make_edit: fn(edit State)) -> Text {
-  broken_from(sample_state(stage), user, make_edit)
+  broken_from(sample_state(stage), user, Moment.epoch(), make_edit)
 }
 
-fn broken_from(before: State, user: Str, make_edit: fn(edit State)) -> Text {
+fn broken_from(before: State, user: Str, now: Moment, make_edit: fn(edit State)) -> Text {
   role = match user {
     "admin" => 2
     "sam" => 1
     else => 0
   }
 
-  var after = copy before, tx = saved_state.fake_tx(user, Moment.epoch(), role)
+  var after = copy before, tx = saved_state.fake_tx(user, now, role)
   make_edit(edit after)
   saved_state.run_rules(before, after, edit tx)
   tx.broken_rule.map(rule => "{rule.text()}") else ""
@@ -77,6 +77,16 @@ test "a turn passes only to the next driver, and only its own driver ends it ear
   for next in [turn_of("cy", 2), turn_of("cy", 1), :assigning, :final] {
     expect broken("ann", stage, state => state.stages.put(monday, next)) == rule
   }
+}
+
+test "only a scheduler closes picking, and only from a day before the first duty" {
+  (before, due) = (sample_state(turn_of("bo", 1)), monday.start_of_day() - 3h)
+  (user, now, rule) = each(
+    ("sam", due, ""),
+    ("sam", due - 1ms, "turns follow the queue"),
+    ("bo", due, "only a scheduler moves a week on, apart from a driver who ends their own turn"),
+  )
+  expect broken_from(before, user, now, state => state.stages.put(monday, :assigning)) == rule
 }
 
 test "a turn starts with all of its time" {
@@ -169,7 +179,7 @@ test "a record stays until its own driver is given the duty again" {
   relieved.assignments.remove((monday, "night"))
   record_night(edit relieved, "ann", (monday, "night"))
   taker = each("ann", "bo", "nobody")
-  expect broken_from(relieved, "sam", state => {
+  expect broken_from(relieved, "sam", Moment.epoch(), state => {
     if taker != "nobody" { give(edit state, monday, "night", taker, :assigned) }
     state.relieved.remove((monday, "night", "ann"))
   }) == if taker == "ann" { "" } else { record_rule }

@@ -21,8 +21,11 @@ fn guard_roles(before: State, after: State, edit tx: Tx) {
     tx.role >= Role.scheduler.rank or keeps_schedule,
   )
 
-  ends_own_turn = after.stages.all_changes(before.stages, (_, was, now) => {
-    was is some(:picking(turn)) and turn.driver == tx.user_id and now is not none
+  ends_own_turn = after.stages.all_changes(before.stages, (week, was, now) => {
+    was is some(:picking(turn))
+      and turn.driver == tx.user_id
+      and now is some(next)
+      and (next is :picking(_) or not after.queue.has((week, turn.position + 1)))
   })
 
   tx.guard_rule(
@@ -134,7 +137,8 @@ fn moves_stages_in_order(before: State, after: State, tx: Tx) -> Bool {
           and after.is_queued(week, next)
       }
       (:picking(turn), :assigning) => {
-        before.may_end(turn, tx) and not after.queue.has((week, turn.position + 1))
+        (before.may_end(turn, tx) and not after.queue.has((week, turn.position + 1)))
+          or before.may_close_picking(week, tx.now)
       }
       // The other rules know a draft by its having no row.
       (:picking(_) | :assigning, :draft) => now is none
