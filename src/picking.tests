@@ -324,3 +324,28 @@ test "a pick that meets the closing is either kept or refused" {
       == "ann:{if has_picked { "picked" } else { "missed" }} bo:missed cy:missed"
   })
 }
+
+const dawn = "2027-03-08/dawn"
+const exact = "2027-03-09/exact"
+
+test "a duty that has begun can be assigned, but not picked" {
+  with_server(() => {
+    Garage { sam, ann, .. } = scenes.busy_garage()
+    set_clock(monday, "05:00")
+    rejected = pick_duties(ann, monday, [dawn, exact])
+    expect codes(rejected) == "duty_has_begun" and rejected.text_at("reasons.0.duty") == "dawn"
+    expect ann.client.get("{week_path}/my-duties").int_at("duties.size") == 0
+    expect sam.get(week_path).text_at("turn.driver.name") == "ann"
+
+    expect close(sam).status() == 200
+    expect scenes.assign_duty(sam, monday, "dawn", ann.id).status() == 200
+  })
+}
+
+test "a duty can be picked until its first departure" {
+  with_server(() => {
+    ann = scenes.busy_garage().ann
+    set_clock(monday, "04:59")
+    expect pick_duties(ann, monday, [dawn, exact]).status() == 200
+  })
+}
