@@ -85,6 +85,7 @@ fn Model.pick(edit self, week: Int, driver: Int, wanted: [Int]) -> Int {
   if not @is_active[driver] { return 401 }
   :picking(queue) = copy @phases[week] else return 409
   if queue[0] != driver { return 409 }
+  if wanted.any(at => @has_begun(at)) { return 422 }
   status = @give(driver, wanted)
   if status == 200 {
     @phases[week] = if queue.size == 1 { :assigning } else { :picking(copy queue[1..]) }

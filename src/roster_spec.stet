@@ -55,6 +55,17 @@ pub spec fn gives_duties_lawfully(before: State, after: State) -> Bool {
   }
 }
 
+// No duty that has begun gets a driver during picking, which is the only time that one is picked.
+pub spec fn picks_in_time(before: State, after: State, now: Moment) -> Bool {
+  every key: DayKey {
+    if after.assignments.row(key) is some(given)
+        and not works(before, given.driver, key)
+        and before.stages.row(key.0.monday()) is some(:picking(_)) {
+      not has_begun(before, key, now)
+    }
+  }
+}
+
 pub spec fn finalizes_lawfully(before: State, after: State, now: Moment) -> Bool {
   every week: Date {
     if after.stages.row(week) is some(:final) and before.stages.row(week) is not some(:final) {

@@ -224,6 +224,7 @@ pub State is saved_state.Stored {
     // These are proved for every route too. They read whole tables, so they never run.
     if not tx.skips_proof {
       proved require roster_spec.gives_duties_lawfully(before, after)
+      proved require roster_spec.picks_in_time(before, after, tx.now)
       proved require roster_spec.finalizes_lawfully(before, after, tx.now)
       proved require roster_spec.remembers_work(before, after, tx.now)
     }
