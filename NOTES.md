@@ -35,6 +35,7 @@ SPEC.md is a brief, so these were decided without the owner. Each is worth confi
    scheduler says that I was absent or gives me that duty again.
 9. Picking is never closed on me while the week's first duty is more than 24 hours away, and from
    then on a scheduler can always close it.
+10. Nobody picks a duty that has begun.
 
 ## Other rules
 Times
@@ -44,7 +45,7 @@ Times
 - Every limit may be met exactly.
 - A duty belongs to its date's week, even where it runs past Sunday midnight.
 - Dates are from 2001 to 9000, and a week in the past can be edited like any other, but for
-  withdrawing it.
+  picking its duties and withdrawing it.
 
 Blocks and duties
 - Each of a block's trips leaves from where the last one ended, so an empty run is loaded as a trip.
@@ -61,6 +62,8 @@ Picking
 - The queue is fixed when the week is published. A driver who joins later can be given leftovers.
   `serving_since` only sets the order, and isn't a start date.
 - A driver has at most one duty on each date. A rejected pick takes nothing and keeps the turn.
+- A pick gets `duty_has_begun` once for each free duty that has begun, after its other reasons. One
+  that has a driver gets only `duty_taken`.
 - A missed turn: a driver may still pick after their time is up, until a scheduler skips them or
   closes picking. They then lose that week's turn. A driver who is no longer active can be skipped
   at once.
@@ -70,7 +73,8 @@ Picking
 
 Afterward
 - Leftover duties: once every turn is over, a scheduler assigns them, under the same checks as a
-  pick. They may choose any active driver, and may also take a driver off a duty that they picked.
+  pick, except that a duty may have begun. They may choose any active driver, and may also take a
+  driver off a duty that they picked.
 - Later schedule changes: reopen the week, take the driver off any duty that has to change, edit,
   assign and finalize again. There's no second round of picking, unless the week is withdrawn.
 - Finalizing checks each duty again, for the newest rules and an active driver, unless it's already

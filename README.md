@@ -25,19 +25,22 @@ api $admin PUT /relief-points '{"relief_points":{"depot":{"market":10},"market":
 api $admin POST /schedulers '{"name":"sam","password":"password of sam"}'
 api $admin POST /drivers '{"name":"ann","password":"password of ann","badge":7,"serving_since":"2009-04-01"}'
 
+# A duty can't be picked once it has begun, so this uses next week. 1 January 1970 was a Thursday.
+monday=$(jq -rn '(now / 86400 + 3) / 7 | (floor * 7 + 4) * 86400 | strftime("%Y-%m-%d")')
+
 # A scheduler loads a block, cuts it, joins the pieces and publishes the week.
 sam=$(login sam 'password of sam')
-api $sam PUT /days/2027-03-08/blocks/bus1 '{"trips":[
+api $sam PUT /days/$monday/blocks/bus1 '{"trips":[
   {"id":"t1","from":"depot","departs":"17:00","to":"market","arrives":"21:00"},
   {"id":"t2","from":"market","departs":"21:30","to":"depot","arrives":"25:10"}]}'
-api $sam PUT /days/2027-03-08/duties/night '{"pieces":["t1"]}'  # rejected: uncut, it has no break
-api $sam PUT /days/2027-03-08/blocks/bus1/cuts '{"cut_after":["t1"]}'
-api $sam PUT /days/2027-03-08/duties/night '{"pieces":["t1","t2"]}'
-api $sam POST /weeks/2027-03-08/publish '{"turn_minutes":60}'
+api $sam PUT /days/$monday/duties/night '{"pieces":["t1"]}'  # rejected: uncut, it has no break
+api $sam PUT /days/$monday/blocks/bus1/cuts '{"cut_after":["t1"]}'
+api $sam PUT /days/$monday/duties/night '{"pieces":["t1","t2"]}'
+api $sam POST /weeks/$monday/publish '{"turn_minutes":60}'
 
 # Ann picks, and the scheduler makes the roster final.
-api $(login ann 'password of ann') POST /weeks/2027-03-08/picks '{"duties":[{"date":"2027-03-08","name":"night"}]}'
-api $sam POST /weeks/2027-03-08/finalize
+api $(login ann 'password of ann') POST /weeks/$monday/picks '{"duties":[{"date":"'$monday'","name":"night"}]}'
+api $sam POST /weeks/$monday/finalize
 ```
 
 A week is known by its Monday, and a piece by the id of its first trip. Times run on past midnight,

@@ -127,6 +127,7 @@ fn take_turn(
       == ((old state).stages.row(week) is some(:picking(turn))
         and turn.driver == user
         and (every key in wanted { key.0.monday() == week })
+        and (every key in wanted { not roster_spec.has_begun(old state, key, now) })
         and roster_spec.may_take(old state, user, week, wanted, rules))
   }
 
@@ -147,6 +148,7 @@ fn take_turn(
   error.check(wanted.all(key => key.0.monday() == week), "every duty must be in that week")
   rules = state.work_rules()
   problems = state.problems_giving(user, week, wanted, rules)
+    + state.too_late_to_pick(wanted, rules.local, now)
   if not problems.is_empty() { return reject("you can't take those duties", problems) }
 
   for key in wanted {

@@ -131,6 +131,7 @@ test "the longest rest after the latest duty reaches three days into another wee
 
 test "a pick keeps rest across a change of the clocks, in the rules' time zone" {
   with_server(() => {
+    set_clock("2018-01-01", "09:00")  // before any of these duties begins
     scenes.Depot { admin, scheduler: sam } = scenes.open_depot()
     ann = scenes.hire(admin, "ann", 1, "2000-01-01")
     changes = samples.nights_of_clock_changes()
@@ -347,5 +348,18 @@ test "a duty can be picked until its first departure" {
     ann = scenes.busy_garage().ann
     set_clock(monday, "04:59")
     expect pick_duties(ann, monday, [dawn, exact]).status() == 200
+  })
+}
+
+test "each free duty that has begun is named once, beside a pick's other reasons" {
+  with_server(() => {
+    Garage { ann, bo, .. } = scenes.busy_garage()
+    expect pick_duties(ann, monday, [dawn]).status() == 200
+    set_clock(tuesday, "10:00")
+    rejected = pick_duties(bo, monday, [dawn, night, "{tuesday}/ten", "{monday}/unknown"])
+    expect codes(rejected)
+      == "duty_taken too_little_rest unknown_duty duty_has_begun duty_has_begun"
+    expect [3, 4].map(at => rejected.text_at("reasons.{at}.duty")) == ["night", "ten"]
+    expect codes(pick_duties(bo, monday, [night, night])) == "second_duty_in_day duty_has_begun"
   })
 }

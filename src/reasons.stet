@@ -30,7 +30,7 @@ pub type Code =
   // of a roster
   | no_driver
   | trips_not_covered
-  // of a withdrawal
+  // of a pick or a withdrawal
   | duty_has_begun
 
 // `code` is for programs, and `message` is for people. Where a request is about several duties,

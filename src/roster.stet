@@ -247,6 +247,28 @@ pub fn State.has_begun(self, key: DayKey, local: Zone, now: Moment) -> Bool {
   @duties.get(key) is some(duty) and Shift.of(key.0, key.1, duty, local).has_begun(now)
 }
 
+// Returns a reason for each of these duties that's free, but has begun.
+pub fn State.too_late_to_pick(self, wanted: [DayKey], local: Zone, now: Moment) -> List<Reason> {
+  claim if roster_spec.rules_of(self) is some(rules) and identical(rules.local, local) {
+    result.is_empty() == every key in wanted {
+      @assignments.row(key) is not none or not roster_spec.has_begun(self, key, now)
+    }
+  }
+
+  begun = wanted.filter(key => not @assignments.has(key) and @has_begun(key, local, now))
+  begun_reasons(begun, "its first departure has come")
+}
+
+// Names each of these duties once, in order.
+fn begun_reasons(keys: [DayKey], message: Str) -> List<Reason> {
+  claim result.is_empty() == keys.is_empty()
+
+  Set.of(keys)
+    .keys()
+    .sorted()
+    .map(key => Reason { code: :duty_has_begun, message, date: key.0, duty: key.1 })
+}
+
 fn State.relieved_on(self, date: Date) -> List<DayKey> {
   claim result.is_empty() == every key: RecordKey { key.0 != date or @relieved.row(key) is none }
 
@@ -271,9 +293,7 @@ pub fn State.work_begun(self, week: Monday, now: Moment) -> List<Reason> {
   prove recorded.is_empty()
     == every key: RecordKey { key.0.monday() != week or @relieved.row(key) is none }
 
-  Set.of(held + recorded).keys().sorted().map(key => {
-    Reason { code: :duty_has_begun, message: "its driver has started it", date: key.0, duty: key.1 }
-  })
+  begun_reasons(held + recorded, "its driver has started it")
 }
 
 // Whether the week's earliest departure is at most 24 hours away. That needn't be on its first date
