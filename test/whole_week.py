@@ -1,5 +1,6 @@
 #!/usr/bin/env python3
-"""Takes the built server through a whole week, with a kill on the way, and times each route.
+"""Takes the built server through a whole week, with a kill on the way, and then through one that's
+under way. It times each route.
 
 Usage: PROGRAM=... PORT=... whole_week.py [DUTIES_PER_DAY [NAME_BYTES [DRIVERS_ON_FILE]]]
 """
@@ -119,7 +120,7 @@ def try_largest_block(admin):
 
 
 # Each bus is cut into four pieces of two hours, and two duties take every other one.
-def build_schedule(admin):
+def build_schedule(admin, dates):
     def add_bus(place):
         date, bus = place
         trips = trips_of(bus, 16, 30)
@@ -130,9 +131,9 @@ def build_schedule(admin):
             duty = {"pieces": ids[half * 4::8]}
             call(admin, "PUT", "/days/{}/duties/{}", date, padded(f"duty{bus * 2 + half}"), body=duty)
 
-    each([(date, bus) for date in DATES for bus in range(BUSES)], add_bus)
-    assert len(call(admin, "GET", "/days/{}/blocks", DATES[0])["blocks"]) == BUSES
-    assert len(call(admin, "GET", "/days/{}/duties", DATES[0])["duties"]) == DUTIES
+    each([(date, bus) for date in dates for bus in range(BUSES)], add_bus)
+    assert len(call(admin, "GET", "/days/{}/blocks", dates[0])["blocks"]) == BUSES
+    assert len(call(admin, "GET", "/days/{}/duties", dates[0])["duties"]) == DUTIES
 
 
 def fill_roster(admin, drivers):
@@ -142,6 +143,7 @@ def fill_roster(admin, drivers):
 
     call(admin, "POST", f"{WEEK}/publish", body={"turn_minutes": 60})
     assert len(call(admin, "GET", f"{WEEK}/queue")["queue"]) == DRIVERS
+    assert call(admin, "POST", f"{WEEK}/close-picking", expected=409)["error"] == "too_early"
     for at in range(PICKERS):
         duties = [{"date": date, "name": padded(f"duty{at}")} for date in DATES]
         call(log_in(f"d{at}"), "POST", f"{WEEK}/picks", body={"duties": duties})
@@ -165,13 +167,46 @@ def fill_roster(admin, drivers):
     assert call(admin, "POST", f"{WEEK}/finalize")["stage"] == "final"
 
 
+# Every duty of this week has begun. Nobody has picked, and every driver who gets one is relieved.
+def relieve_everyone(admin, drivers):
+    week, dates = "/weeks/2001-01-01", [f"2001-01-0{day}" for day in range(1, 8)]
+    duties = [(date, at) for date in dates for at in range(DUTIES)]
+    route = "/days/{}/duties/{}/driver"
+
+    def assign(duty):
+        date, at = duty
+        call(admin, "PUT", route, date, padded(f"duty{at}"), body={"driver": drivers[at]})
+
+    def take_off(duty):
+        date, at = duty
+        call(admin, "DELETE", route, date, padded(f"duty{at}"), expected=204)
+
+    build_schedule(admin, dates)
+    call(admin, "POST", f"{week}/publish", body={"turn_minutes": 1440})
+    picks = {"duties": [{"date": date, "name": padded("duty0")} for date in dates]}
+    assert len(call(log_in("d0"), "POST", f"{week}/picks", body=picks, expected=422)["reasons"]) == 7
+    assert call(admin, "POST", f"{week}/close-picking")["stage"] == "assigning"
+    assert [place["outcome"] for place in call(admin, "GET", f"{week}/queue")["queue"]] == ["missed"] * DRIVERS
+
+    each(duties, assign)
+    each(duties, take_off)
+    assert len(call(admin, "GET", f"{week}/roster")["relieved"]) == len(duties)
+    assert len(call(admin, "POST", f"{week}/withdraw", expected=422)["reasons"]) == len(duties)
+    able = call(admin, "GET", "/days/{}/duties/{}/candidates", dates[0], padded("duty0"))
+    assert [driver["id"] for driver in able["drivers"]] == drivers[DUTIES:][::-1] + drivers[:1]
+
+    each(duties, assign)
+    assert call(admin, "GET", f"{week}/roster")["relieved"] == []
+    assert call(admin, "POST", f"{week}/finalize")["stage"] == "final"
+
+
 def main(folder):
     server = start(folder)
     try:
         admin = log_in("admin")
         drivers = set_up(admin)
         try_largest_block(admin)
-        build_schedule(admin)
+        build_schedule(admin, DATES)
         fill_roster(admin, drivers)
 
         server.kill()
@@ -184,6 +219,7 @@ def main(folder):
 
         call(admin, "POST", f"{WEEK}/reopen")
         assert call(admin, "POST", f"{WEEK}/withdraw")["stage"] == "draft"
+        relieve_everyone(admin, drivers)
         server.terminate()
         assert server.wait(60) == 0
     finally:
