@@ -1,25 +1,9 @@
 # Notes
 
 ## Open questions
-SPEC.md is a brief, so these were decided without the owner. Each is worth confirming.
-
-- **Is a layover a break?** Here it isn't: a driver is with the bus from a piece's first departure
-  to its last arrival, and all of that counts as driving. Only a gap between pieces can be a break.
-- **When does rest begin?** At a duty's last arrival, and it ends at the next duty's first
-  departure. Nothing is allowed for signing on or for getting back to where the duty began.
-- **Who goes first of two drivers who have served equally long?** The one with the lower badge
-  number.
-- **Which rules apply if the administrator changes them partway through a week?** The newest, to
-  everything that's done from then on. A roster that's already final stays as it is, and
-  its list of problems shows what it now breaks.
-- **May a scheduler overrule a pick?** Here they may, once every turn is over, and they may add
-  duties that nobody was offered. The alternative is to offer those by seniority again.
-- **What if the administrator leaves?** Starting with a new `ADMIN_NAME` adds another, but no
-  administrator can shut out another or reset their password. So hand over the account and change
-  its password. The alternative is to let them shut each other out, as a stolen session then could.
-- **May the administrator know people's passwords?** The service sends no mail, so the administrator
-  sets each first password and resets forgotten ones. They could therefore pick as any driver.
-- **How long are old weeks kept?** For ever, and in memory. Nothing archives them yet.
+- **Should a record be correctable once its driver can't be given the duty?** Giving it to her again
+  is the only way to cut a record down or undo it. That's refused if she's inactive, or if newer
+  rules forbid it, and the whole record then stays.
 
 ## What must always hold
 1. A week is never finalized unless every trip has exactly one driver.
@@ -43,9 +27,13 @@ Times
   difference between two of them is real elapsed time. So if the clocks go forward at 01:00 on
   Sunday, Saturday's 26:00 is 03:00 on the wall.
 - Every limit may be met exactly.
+- Rest begins at a duty's last arrival, and ends at the next duty's first departure. Nothing is
+  allowed for signing on, or for getting back to where the duty began.
+- If the rules change partway through a week, the newest apply to everything that's done from then
+  on. A roster that's already final stays as it is, and its list of problems shows what it now breaks.
 - A duty belongs to its date's week, even where it runs past Sunday midnight.
 - Dates are from 2001 to 9000, and a week in the past can be edited like any other, but for
-  picking its duties and withdrawing it.
+  picking its duties and withdrawing it. Old weeks are kept for ever, and in memory.
 
 Blocks and duties
 - Each of a block's trips leaves from where the last one ended, so an empty run is loaded as a trip.
@@ -53,12 +41,15 @@ Blocks and duties
 - A trip's id is unique on its date. A duty's pieces all come from its own date's blocks.
 - Loading a block again replaces its cuts too. It's refused if that changes a piece that's in a duty.
 - A travel time is for one direction. Without one, a duty that needs that journey is rejected.
+- A layover isn't a break. A driver is with the bus from a piece's first departure to its last
+  arrival, and all of that counts as driving.
 - A break is a gap between pieces, less the travel, if what's left is at least `min_break_minutes`.
   Travel isn't driving either, but it counts toward the duty's length.
 
 Picking
 - A week can be published with trips that are in no duty yet, but not with no duties, with no active
   driver, or with a duty that the rules now forbid. Drivers can't see a draft's duties.
+- Of two drivers who have served equally long, the one with the lower badge number goes first.
 - The queue is fixed when the week is published. A driver who joins later can be given leftovers.
   `serving_since` only sets the order, and isn't a start date.
 - A driver has at most one duty on each date. A rejected pick takes nothing and keeps the turn.
@@ -74,7 +65,7 @@ Picking
 Afterward
 - Leftover duties: once every turn is over, a scheduler assigns them, under the same checks as a
   pick, except that a duty may have begun. They may choose any active driver, and may also take a
-  driver off a duty that they picked.
+  driver off a duty that they picked, or add duties that nobody was offered.
 - Later schedule changes: reopen the week, take the driver off any duty that has to change, edit,
   assign and finalize again. There's no second round of picking, unless the week is withdrawn.
 - Finalizing checks each duty again, for the newest rules and an active driver, unless it's already
@@ -86,6 +77,12 @@ Records of relieved drivers
 - A record keeps its timetable times, so it's placed by the newest time zone, as a duty is.
 - `absent=true` is only about the duty's present driver, and leaves others' records alone. To undo a
   record that was left by mistake, give her the duty again, and take her off as absent.
+
+Accounts
+- Starting with a new `ADMIN_NAME` adds an administrator, but none can shut out another or reset
+  their password. So one who leaves hands over the account, and its password is changed.
+- The service sends no mail, so the administrator sets each first password and resets forgotten
+  ones. They could therefore pick as any driver.
 
 Sizes
 - A name has at most 100 bytes, a block 500 trips, and a duty 50 pieces. A day has at most 25,000

@@ -44,8 +44,9 @@ api $sam POST /weeks/$monday/finalize
 ```
 
 A week is known by its Monday, and a piece by the id of its first trip. Times run on past midnight,
-up to 47:59. A week is a `draft` until it's published for `picking`. After the last turn, schedulers
-are `assigning` what's left, and may change the schedule, until they make it `final`.
+up to 47:59. A week is a `draft` until it's published for `picking`. After the last turn, or once
+picking is closed, schedulers are `assigning` what's left, and may change the schedule, until they
+make it `final`. A duty that has made its first departure can be assigned, but not picked.
 
 Taking a driver off a duty at or after its first departure leaves a *record*. The whole duty, as it
 then stood, still counts as hers for rest, weekly driving and one duty a date, even if it's edited or
@@ -93,16 +94,19 @@ src/reasons.stet lists the codes. Send an `idempotency-key` header to make a ret
 ## How far it's checked
 A driver *may work* a duty if they're active, today's rules allow the duty, it's their only one that
 date, it leaves the full rest before and after every other duty that they have on any date, and their
-week keeps within the driving limit. src/roster_spec.stet says that in terms of the stored rows.
+week keeps within the driving limit. Their records count as duties that they have.
+src/roster_spec.stet says that in terms of the stored rows.
 
 | Rule | Proved | Not proved |
 |-|-|-|
 | Breaks, driving limits and reaching the next bus | The duty check accepts exactly the duties that src/duty_spec.stet calls workable, with travel taken out of every break. Such a duty never has its driver on two buses at once. The block check passes only trips that follow on in time and place, and have different ids | That only duties and blocks that pass those are saved is checked on every write. The rest of the block check is tested |
-| Rest | For every route: nobody is given a duty that they may not work, and a duty that has begun loses its driver only by a change that moves no other driver and no week's stage. A duty's times count from twelve hours before its date's noon in the rules' time zone | A date whose noon the clocks skip is only tested, and so is that no date from 2001 to 2099 has two noons. The time zone data is trusted, and tested on clock changes in six zones |
+| Rest | For every route: nobody is given a duty that they may not work. A duty's times count from twelve hours before its date's noon in the rules' time zone | A date whose noon the clocks skip is only tested, and so is that no date from 2001 to 2099 has two noons. The time zone data is trusted, and tested on clock changes in six zones |
+| Work that has begun still counts | The function that takes a driver off such a duty leaves all of it counted as hers, unless it's told that she was absent. For every route: such a duty loses its driver only by a change that moves no other driver and no week's stage, and that leaves a record or a free duty. A record is made only of the duty that its driver is losing, and stays as it is until she's given that duty again | That `absent` reaches that function, and that no other route frees such a duty without a record, are tested. So is the roster's `relieved` |
 | Every trip has exactly one driver | For every route: a week becomes final only if every duty of its seven days has a driver, every trip has exactly one, and each driver may work each of their duties in it that isn't over. Cutting a block loses and repeats no trip | The proof knows a trip by its id. That ids are unique on a date, and that a duty's trips are those of the blocks, are checked on every write |
-| Nobody picks out of turn | For every route: during picking, a duty goes only to the driver whose turn it is, at their own request. A turn passes only to the next in the queue, with all of its time, and nobody else can pass it on until that's up or its driver has left. The picking order is the active drivers, once each, longest-serving first | That the queue is saved in that order and stays so, and that a withdrawal drops every pick, are checked on every write |
+| Nobody picks out of turn | For every route: during picking, a duty goes only to the driver whose turn it is, at their own request. A turn passes only to the next in the queue, with all of its time, and nobody else can pass it on until that's up or its driver has left. Short of a withdrawal, the turns end sooner only if a duty of the week leaves within 24 hours, or has left. The picking order is the active drivers, once each, longest-serving first | That the queue is saved in that order and stays so, and that a withdrawal drops every pick, are checked on every write. That closing marks the turns as missed is tested |
+| Nobody picks a duty that has begun | For every route: during picking, no duty gets a driver at or after its first departure | The reasons that the driver is given are tested |
 | A roster doesn't change under its drivers | For every route: a final week's blocks, duties and drivers don't change, and nor does any duty that has a driver | |
-| What's legal is accepted | The functions that make a pick, an assignment, a final roster and a withdrawal answer 200 exactly when the request is legal. The first three then give out the duties, or make the week final | That the request reaches them, that they don't panic, and that the checks on every write then let the change be saved. src/roster_model.tests compares the whole server with a plain model for those |
+| What's legal is accepted | The functions that make a pick, an assignment, a final roster and a withdrawal, and the one that closes picking, answer 200 exactly when the request is legal. The first three then give out the duties, or make the week final. Closing keeps every pick, and goes on to `assigning` | That the request reaches them, that they don't panic, and that the checks on every write then let the change be saved. src/roster_model.tests compares the whole server with a plain model for those |
 | Roles | Nothing | Who may change what is checked on every write. Who may read what is tested, and so is that no reply to a driver depends on a draft's duties |
 
 The proofs trust the store, and say nothing of a request that panics, which saves nothing. Those
