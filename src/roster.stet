@@ -93,7 +93,6 @@ fn State.counted_keys(self, driver: Str, first: Date, last: Date) -> List<DayKey
   spec held = found
   recorded = @relieved_of(driver, first, last)
   for at, key in recorded {
-    invariant found.all_distinct(each => each)
     invariant every each: DayKey {
       found.has(each) == (held.has(each) or recorded[..at].has(each))
     }

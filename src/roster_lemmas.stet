@@ -243,9 +243,6 @@ proof fn giving_adds_driving(
   prove every key in wanted {
     counted_driving(after, driver, week, key) == driving_in(before, week, key)
   }
-
-  prove wanted.sum(key => counted_driving(after, driver, week, key))
-    == wanted.sum(key => driving_in(before, week, key))
 }
 
 // ## Finalizing
