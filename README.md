@@ -115,11 +115,12 @@ day of UTC. That's tested for every zone, at each change of its clocks until 210
 by the rules at the time that it's given out or its week is finalized, and not by later ones. Whether
 a driver may work a duty is also checked on every write that gives them one.
 
-Races, crashes and disk faults are tested in simulation. test/whole_week.py runs a week through the
-built program, and slow/largest_week.sh runs the largest: 168,000 trips, 21,000 duties and 10,000
-drivers. On four cores its slowest request, finalizing, took 0.4 s, and the server used about
-330 MB. Every week is kept in memory, so allow for that. If new rules fault every duty of such a week
-in dozens of ways, the reasons don't fit in one request's memory: publishing and finalizing then get
+Races, crashes and disk faults are tested in simulation. test/whole_week.py runs two weeks through
+the built program, and relieves every driver in the second. slow/largest_week.sh makes each the
+largest: 168,000 trips, 21,000 duties and 10,000 drivers. On four cores its slowest request,
+finalizing, took 0.8 s, and the server used about 670 MB. Every week is kept in memory, and each
+record has a copy of its duty, so allow for that. If new rules fault every duty of such a week in
+dozens of ways, the reasons don't fit in one request's memory: publishing and finalizing then get
 413, and the list of problems 507.
 
 The decisions are in src/blocks.stet, duties.stet, shifts.stet, coverage.stet, seniority.stet and
