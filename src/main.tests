@@ -81,9 +81,8 @@ fn with_staff(scene: fn()) {
   })
 }
 
-// Takes one week to a final roster and back, and leaves the next in the middle of picking, and a
-// past one ready to be closed. Everyone works for one operator, so a second "customer" just has
-// other weeks.
+// Takes one week to a final roster and back, and leaves the next in the middle of picking. Everyone
+// works for one operator, so a second "customer" just has other weeks.
 fn set_up(name: Str) -> Customer {
   is_first = name == access_test.names[0]
   (first, second) = if is_first { (monday, "2027-03-15") } else { ("2027-04-05", "2027-04-12") }
@@ -116,12 +115,6 @@ fn set_up(name: Str) -> Customer {
   _ = sam.post("/weeks/{first}/finalize", "")
   _ = sam.post("/weeks/{first}/reopen", "")
 
-  past = if is_first { "2027-02-15" } else { "2027-02-22" }
-  add_duty(sam, past, "early", "06:00", "10:00")
-  _ = publish(sam, past)
-  for step in ["close-picking", "withdraw"] { _ = sam.post("/weeks/{past}/{step}", "") }
-  _ = publish(sam, past)
-
   own_account = "/login /logout /password /healthz"
   Customer {
     people: [admin, sam, driver.client],
@@ -137,10 +130,22 @@ fn set_up(name: Str) -> Customer {
   }
 }
 
+// This also leaves a past week ready to be closed. That would more than double the search's time.
+fn set_up_with_past_week(name: Str) -> Customer {
+  customer = set_up(name)
+  sam = customer.people[1]
+  past = if name == access_test.names[0] { "2027-02-15" } else { "2027-02-22" }
+  add_duty(sam, past, "early", "06:00", "10:00")
+  _ = publish(sam, past)
+  for step in ["close-picking", "withdraw"] { _ = sam.post("/weeks/{past}/{step}", "") }
+  _ = publish(sam, past)
+  customer
+}
+
 // This finds every route by itself, including any that's added later.
 test "each route refuses strangers, and the roles that it isn't for" {
   set_time_limit(5m)
-  access_test.run(with_staff, set_up, [:shared("/*")])
+  access_test.run(with_staff, set_up_with_past_week, [:shared("/*")])
 }
 
 // This fails if a generated request breaks a rule in state.stet, causes a panic or gets a 500.
