@@ -81,8 +81,22 @@ fn with_staff(scene: fn()) {
   })
 }
 
-// Takes one week to a final roster and back, and leaves the next in the middle of picking. Everyone
-// works for one operator, so a second "customer" just has other weeks.
+// Takes a past week through a record of this driver and back, and leaves it ready to be closed.
+fn relieve_and_undo(sam: TestClient, week: Str, driver_id: Str) {
+  add_duty(sam, week, "early", "06:00", "10:00")
+  _ = publish(sam, week)
+  _ = sam.post("/weeks/{week}/close-picking", "")
+  for query in ["", "?absent=true"] {
+    _ = assign_duty(sam, week, "early", driver_id)
+    expect sam.delete("/days/{week}/duties/early/driver{query}").status() == 204
+  }
+
+  _ = sam.post("/weeks/{week}/withdraw", "")
+  expect publish(sam, week).status() == 200
+}
+
+// Takes one week to a final roster and back, and leaves the next and a past one in the middle of
+// picking. Everyone works for one operator, so a second "customer" just has other weeks.
 fn set_up(name: Str) -> Customer {
   is_first = name == access_test.names[0]
   (first, second) = if is_first { (monday, "2027-03-15") } else { ("2027-04-05", "2027-04-12") }
@@ -114,6 +128,7 @@ fn set_up(name: Str) -> Customer {
   _ = assign_duty(sam, first, "early", driver.id)
   _ = sam.post("/weeks/{first}/finalize", "")
   _ = sam.post("/weeks/{first}/reopen", "")
+  relieve_and_undo(sam, if is_first { "2027-02-15" } else { "2027-02-22" }, driver.id)
 
   own_account = "/login /logout /password /healthz"
   Customer {
@@ -130,22 +145,10 @@ fn set_up(name: Str) -> Customer {
   }
 }
 
-// This also leaves a past week ready to be closed. That would more than double the search's time.
-fn set_up_with_past_week(name: Str) -> Customer {
-  customer = set_up(name)
-  sam = customer.people[1]
-  past = if name == access_test.names[0] { "2027-02-15" } else { "2027-02-22" }
-  add_duty(sam, past, "early", "06:00", "10:00")
-  _ = publish(sam, past)
-  for step in ["close-picking", "withdraw"] { _ = sam.post("/weeks/{past}/{step}", "") }
-  _ = publish(sam, past)
-  customer
-}
-
 // This finds every route by itself, including any that's added later.
 test "each route refuses strangers, and the roles that it isn't for" {
   set_time_limit(5m)
-  access_test.run(with_staff, set_up_with_past_week, [:shared("/*")])
+  access_test.run(with_staff, set_up, [:shared("/*")])
 }
 
 // This fails if a generated request breaks a rule in state.stet, causes a panic or gets a 500.
