@@ -130,6 +130,10 @@ fn set_up(name: Str) -> Customer {
   _ = sam.post("/weeks/{first}/reopen", "")
   relieve_and_undo(sam, if is_first { "2027-02-15" } else { "2027-02-22" }, driver.id)
 
+  // Without an example of this, the search takes ten times as long.
+  same_again = `{"old_password":"ann password","password":"ann password"}`
+  expect ann.client.post("/password", same_again).status() == 200
+
   own_account = "/login /logout /password /healthz"
   Customer {
     people: [admin, sam, driver.client],
