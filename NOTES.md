@@ -1,9 +1,9 @@
 # Notes
 
 ## Open questions
-- **Should a record be correctable once its driver can't be given the duty?** Giving it to her again
-  is the only way to cut a record down or undo it. That's refused if she's inactive, or if newer
-  rules forbid it, and the whole record then stays.
+- **Should resetting a driver's password hide or drop her bids?** No other account can reach them,
+  but the administrator can still set her password and sign in as her. For now a reset leaves her
+  bids as they are, so that forgetting a password doesn't cost her a bid.
 
 ## What must always hold
 1. A week is never finalized unless every trip has exactly one driver.
@@ -20,6 +20,11 @@
 9. Picking is never closed on me while the week's first duty is more than 24 hours away, and from
    then on a scheduler can always close it.
 10. Nobody picks a duty that has begun.
+11. My bid is run in my place in the queue: after every senior's turn is over, and before any junior
+    gets a duty.
+12. A bid gives me only duties that I asked for and could have picked myself: from my minimum to my
+    maximum, or none.
+13. No other account, whatever its role, can read my choices or bid for me.
 
 ## Other rules
 Times
@@ -62,6 +67,19 @@ Picking
 - A week can't be withdrawn once a duty that has a driver has made its first departure, even if
   picking is still going on. The refusal names each duty once, however many drivers it has had.
 
+Bids
+- A driver may bid for as long as she may pick, so also after her time is up, until she's skipped.
+  One who isn't in the week's queue has no turn left.
+- A bid's form is checked first (400), and then the stage and her turn (409), that its dates are in
+  the week (400) and its names (422, with a reason for each such choice). `DELETE` gets its 409
+  before its 404.
+- A bid that can't be filled is still accepted, as when it names a duty that's taken, has times that
+  nothing meets, or has fewer choices than its minimum. A choice's `null` field counts as left out.
+- A bid is judged by the rules, the clock and her other duties when it's run, and not when it's left.
+- An inactive driver's bid finds nothing.
+- A short bid isn't run again unless she sends it again, even by closing. It still reads `short`
+  after she has picked or been skipped. `has_bid` is true whatever a bid's status.
+
 Afterward
 - Leftover duties: once every turn is over, a scheduler assigns them, under the same checks as a
   pick, except that a duty may have begun. They may choose any active driver, and may also take a
@@ -77,12 +95,14 @@ Records of relieved drivers
 - A record keeps its timetable times, so it's placed by the newest time zone, as a duty is.
 - `absent=true` is only about the duty's present driver, and leaves others' records alone. To undo a
   record that was left by mistake, give her the duty again, and take her off as absent.
+- A record stays whole while its driver can't be given that duty again, as when she's inactive or
+  newer rules forbid it.
 
 Accounts
 - Starting with a new `ADMIN_NAME` adds an administrator, but none can shut out another or reset
   their password. So one who leaves hands over the account, and its password is changed.
 - The service sends no mail, so the administrator sets each first password and resets forgotten
-  ones. They could therefore pick as any driver.
+  ones. They could therefore sign in as any driver, and pick or bid as her.
 
 Sizes
 - A name has at most 100 bytes, a block 500 trips, and a duty 50 pieces. A day has at most 25,000
