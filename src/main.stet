@@ -12,6 +12,7 @@ import server/saved_state
 import ./access { Role }
 import ./accounts
 import ./administration
+import ./bid_routes
 import ./block_routes
 import ./duty_routes
 import ./picking
@@ -21,6 +22,7 @@ import ./state { database }
 fn add_routes(edit router: http.Router<Text>) {
   accounts.add_routes(edit router)
   administration.add_routes(edit router)
+  bid_routes.add_routes(edit router)
   block_routes.add_routes(edit router)
   duty_routes.add_routes(edit router)
   picking.add_routes(edit router)

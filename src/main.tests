@@ -5,6 +5,7 @@ import server/access_test { Customer }
 import server/request_search
 import server/scenarios { Reply, TestClient, anonymous }
 import server/two_worlds
+import ./bid_scenes { any_on, between, bid_json, leave_bid, named }
 import ./samples { usual_law, usual_network_json }
 import ./scenes {
   Garage, Person, add_duty, appoint, assign_duty, hire, log_in, monday, pick_duties, publish,
@@ -54,7 +55,12 @@ test "a driver learns nothing of a draft's duties, even from a refusal" {
     })
 
     // It's Ann's turn in the week before.
-    for week in [monday, draft] { _ = pick_duties(ann, week, ["{draft}/surprise"]) }
+    for week in [monday, draft] {
+      _ = pick_duties(ann, week, ["{draft}/surprise"])
+      _ = ann.client.put("/weeks/{week}/bid", bid_json([named(draft, "surprise")], 1, 1))
+      _ = ann.client.delete("/weeks/{week}/bid")
+    }
+
     herself = json.object().put("driver", ann.id).finish()
     _ = ann.client.post("/weeks/{draft}/skip", herself)
     for step in ["close-picking", "finalize", "reopen"] {
@@ -68,6 +74,35 @@ test "a driver learns nothing of a draft's duties, even from a refusal" {
 
     worlds.also_get(["", "/queue", "/roster", "/my-duties"].map(page => "/weeks/{draft}{page}"))
     worlds.also_get(["/days/{draft}/duties", "/days/{draft}/duties/surprise"])
+  })
+}
+
+test "no other account learns anything of a driver's choices, whatever its role" {
+  set_time_limit(5m)
+  two_worlds.run(with_server, worlds => {
+    Garage { admin, sam, ann, cy, .. } = small_garage()
+    expect publish(sam, monday).status() == 200
+    _ = worlds.secretly_either(
+      owner: cy.client,
+      outsiders: [ann.client, sam, admin],
+      () => leave_bid(cy, [named(monday, "night")], 2, 2),
+      () => leave_bid(cy, [between(tuesday, "08:00", "12:00"), any_on(tuesday)], 3, 4),
+    )
+
+    her_id = json.object().put("driver", cy.id).finish()
+    for outsider in [ann.client, sam, admin] {
+      _ = outsider.delete("/weeks/{monday}/bid")
+      _ = outsider.post("/weeks/{monday}/skip", her_id)
+      for step in ["close-picking", "finalize", "reopen"] {
+        _ = outsider.post("/weeks/{monday}/{step}", "")
+      }
+
+      _ = outsider.put("/days/{monday}/duties/night/driver", her_id)
+      _ = outsider.delete("/days/{monday}/duties/night/driver")
+      _ = outsider.put("/days/{monday}/blocks/night/cuts", `{"cut_after":[]}`)
+    }
+
+    worlds.also_get(["", "/queue", "/roster", "/bid"].map(page => "/weeks/{monday}{page}"))
   })
 }
 
@@ -119,6 +154,12 @@ fn set_up(name: Str) -> Customer {
     _ = pick_duties(ann, week, ["{week}/early"])
   }
 
+  // Ann has "early", so this can't be filled.
+  bid = bid_json([named(second, "early"), between(second, "20:00", "22:00")], 2, 2)
+  _ = driver.client.put("/weeks/{second}/bid", bid)
+  _ = driver.client.delete("/weeks/{second}/bid")
+  _ = driver.client.put("/weeks/{second}/bid", bid)
+
   _ = pick_duties(driver, first, [])
   _ = admin.put("/accounts/{leaver}/active", `{"active":false}`)
   _ = sam.post("/weeks/{first}/skip", json.object().put("driver", leaver).finish())
@@ -130,7 +171,8 @@ fn set_up(name: Str) -> Customer {
   _ = sam.post("/weeks/{first}/reopen", "")
   relieve_and_undo(sam, if is_first { "2027-02-15" } else { "2027-02-22" }, driver.id)
 
-  // Without an example of this, the search takes ten times as long.
+  // Without an example of each of these, the search takes ten times as long.
+  expect driver.client.get("/weeks/{second}/bid").status() == 200
   same_again = `{"old_password":"ann password","password":"ann password"}`
   expect ann.client.post("/password", same_again).status() == 200
 
@@ -140,7 +182,10 @@ fn set_up(name: Str) -> Customer {
     refused: [
       (sam, "POST PUT DELETE /* except {own_account} /days/* /weeks/*"),
       (sam, "GET /accounts"),
-      (driver.client, "POST PUT DELETE /* except {own_account} /weeks/:week/picks"),
+      (
+        driver.client,
+        "POST PUT DELETE /* except {own_account} /weeks/:week/picks /weeks/:week/bid",
+      ),
       (
         driver.client,
         "GET /accounts /drivers /days/:date/blocks/* /days/:date/duties/:name/candidates /weeks/:week/problems",

@@ -31,7 +31,7 @@ pub fn add_routes(edit router: http.Router<Text>) {
 fn show_week(_: Employee, week: Monday) -> views.WeekView { views.of_week(database.state(), week) }
 
 data Queue is Json { queue: List<PlaceView> }
-data PlaceView is Json { driver: views.DriverName, outcome: Outcome }
+data PlaceView is Json { driver: views.DriverName, outcome: Outcome, has_bid: Bool }
 
 fn show_queue(_: Employee, request: Request, week: Monday) -> Queue {
   database.read(request, state => {
@@ -40,6 +40,7 @@ fn show_queue(_: Employee, request: Request, week: Monday) -> Queue {
       queue: places.map(place => PlaceView {
         driver: views.of_driver(state, place.driver),
         outcome: place.outcome,
+        has_bid: state.bids.has((week, place.driver)),
       }),
     }
   })
@@ -71,8 +72,8 @@ fn publish(by: Scheduler, request: Request, week: Monday, sent: Publication) -> 
   })
 }
 
-// This is how the schedule is changed during picking. Every pick is dropped, so that nobody has
-// chosen from different duties than their juniors will.
+// This is how the schedule is changed during picking. Every pick and bid is dropped, so that nobody
+// has chosen from different duties than their juniors will.
 fn withdraw(by: Scheduler, request: Request, week: Monday) -> Response {
   database.write(request, by.caller, (state, tx) => make_draft(edit state, week, tx.now))
 }
@@ -92,6 +93,7 @@ fn make_draft(edit state: State, week: Monday, now: Moment) -> Response {
   }
 
   _ = state.queue.remove_range(:under(week))
+  _ = state.bids.remove_range(:under(week))
   state.stages.remove(week)
   for key in state.assigned_duties(week) { state.assignments.remove(key) }
   http.json_of(200, views.of_week(state, week))

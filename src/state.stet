@@ -7,6 +7,7 @@ import zone { Zone }
 import server/saved_state { Tx }
 import server/store
 import ./access { Role }
+import ./bids { Bid }
 import ./blocks { Block, Piece }
 import ./calendar { Monday }
 import ./coverage
@@ -72,6 +73,9 @@ pub RecordIndexes is store.Indexes<RecordKey, Duty> {
   }
 }
 
+// A bid is known by its week's Monday and its driver's id.
+pub type BidKey = (Date, Text)
+
 pub type State {
   pub law: store.Table<Text, Law> = store.Table(),
   pub network: store.Table<Text, Frozen<Network>> = store.Table(),
@@ -86,6 +90,7 @@ pub type State {
     store.Table(),
   // Each record has its own copy of the duty, as it stood when the driver was taken off.
   pub relieved: store.Table<RecordKey, Duty, store.InMemory, RecordIndexes> = store.Table(),
+  pub bids: store.Table<BidKey, Bid> = store.Table(),
 }
 
 pub State is store.Tables
@@ -187,6 +192,7 @@ pub State is saved_state.Stored {
       queue: _,
       assignments: _,
       relieved: _,
+      bids: _,
     } = after
 
     // These are proved for every route, as well as checked.
@@ -213,6 +219,9 @@ pub State is saved_state.Stored {
       keeps_records(before, after),
     )
     proved require kept_records
+
+    kept_bids = tx.keeps_rule("nobody bids for another", changes_only_own_bids(before, after, tx))
+    proved require kept_bids
 
     guard_roles(before, after, edit tx)
     guard_blocks(before, after, edit tx)

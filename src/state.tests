@@ -312,3 +312,31 @@ test "a day's trips and duties, and the drivers, have quotas" {
     },
   ).contains("10,000")
 }
+
+// It asks for any one duty on Tuesday.
+fn put_bid(edit state: State, driver: Str) {
+  choices: bids.Choices = [bids.Choice { date: tuesday }]
+  state.bids.put((monday, driver), Bid { choices, min_duties: 1, max_duties: 1 })
+}
+
+test "only its driver leaves or removes a bid, and only during picking" {
+  (user, rule) = (each("bo", "ann", "sam", "admin"), "nobody bids for another")
+  expected = if user == "bo" { "" } else { rule }
+  var before = sample_state(turn_of("ann", 0))
+  expect broken_from(before, user, Moment.epoch(), state => put_bid(edit state, "bo")) == expected
+  put_bid(edit before, "bo")
+  expect broken_from(before, user, Moment.epoch(), state => state.bids.remove((monday, "bo")))
+    == expected
+  expect broken(user, :assigning, state => put_bid(edit state, "bo")) == rule
+}
+
+test "no bid outlives a withdrawal" {
+  var before = sample_state(:assigning)
+  put_bid(edit before, "bo")
+  drops_bid = each(true, false)
+  expect broken_from(before, "sam", Moment.epoch(), state => {
+    state.stages.remove(monday)
+    state.assignments.remove((monday, "night"))
+    if drops_bid { state.bids.remove((monday, "bo")) }
+  }) == if drops_bid { "" } else { "a withdrawn week has no bids" }
+}

@@ -111,6 +111,13 @@ fn keeps_records(before: State, after: State) -> Bool {
   })
 }
 
+fn changes_only_own_bids(before: State, after: State, tx: Tx) -> Bool {
+  after.bids.all_changes(before.bids, ((week, driver), _, now) => {
+    is_withdrawn = now is none and not after.stages.has(week)
+    is_withdrawn or (driver == tx.user_id and before.stages.get(week) is some(:picking(_)))
+  })
+}
+
 fn gives_duties_in_turn(before: State, after: State, tx: Tx) -> Bool {
   after.assignments.all_changes(before.assignments, ((date, _), was, now) => {
     is_withdrawn = now is none and not after.stages.has(date.monday())
@@ -204,6 +211,12 @@ fn guard_stages(before: State, after: State, edit tx: Tx) {
   })
 
   tx.guard_rule("a withdrawn week has no drivers", drops_picks)
+
+  drops_bids = after.stages.all_changes(before.stages, (week, _, now) => {
+    now is not none or after.bids.count_under(week) == 0
+  })
+
+  tx.guard_rule("a withdrawn week has no bids", drops_bids)
 
   is_covered = after.stages.all_changes(before.stages, (week, _, now) => {
     now is not some(:final) or calendar.days_of(week).all(date => after.drives_every_trip(date))

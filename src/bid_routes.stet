@@ -1,0 +1,77 @@
+// The routes for a driver's own bid. None of them takes a driver's id, so none can reach another's.
+import error
+import json { Json }
+import time { Date }
+import server/http { Request, Response }
+import server/verbs { Verbs }
+import ./access { Employee }
+import ./bids { Bid, Choice }
+import ./calendar { Monday }
+import ./reasons { Reason, reject }
+import ./state { State, database }
+
+pub fn add_routes(edit router: http.Router<Text>) {
+  router.read("GET /weeks/:week/bid", show)
+  router.write("DELETE /weeks/:week/bid", delete)
+
+  // allow(mass-assignment): the driver is meant to set every field.
+  router.write("PUT /weeks/:week/bid", leave)
+}
+
+type Status = waiting
+data FoundDuty { date: Date, name: Text }
+
+data BidView is Json {
+  choices: List<Choice>,
+  min_duties: Int,
+  max_duties: Int,
+  status: Status,
+  found: List<FoundDuty>,
+}
+
+fn view(state: State, week: Monday, driver: Str) -> BidView {
+  Bid { choices, min_duties, max_duties } = error.found(state.bids.get((week, driver)))
+  BidView { choices, min_duties, max_duties, status: :waiting, found: [] }
+}
+
+fn show(caller: Employee, week: Monday) -> BidView { view(database.state(), week, caller.id) }
+
+fn leave(caller: Employee, request: Request, week: Monday, bid: Bid) -> Response {
+  database.write(request, caller, (state, tx) => {
+    check_has_turn_left(state, week, tx.user_id)
+    error.check(
+      bid.choices.all(choice => choice.date.monday() == week),
+      "every choice must be in that week",
+    )
+    unknown = bid.choices.filter_map(choice => unknown_duty(state, choice))
+    if not unknown.is_empty() {
+      return reject("the bid names duties that don't exist", unknown)
+    }
+
+    state.bids.put((week, tx.user_id), bid)
+    http.json_of(200, view(state, week, tx.user_id))
+  })
+}
+
+fn unknown_duty(state: State, choice: Choice) -> Reason? {
+  name = try choice.name
+  if state.duties.has((choice.date, name)) { return none }
+  Reason { code: :unknown_duty, message: "there's no such duty", date: choice.date, duty: name }
+}
+
+fn delete(caller: Employee, request: Request, week: Monday) -> Response {
+  database.write(request, caller, (state, tx) => {
+    check_has_turn_left(state, week, tx.user_id)
+    _ = error.found(state.bids.get((week, tx.user_id)))
+    state.bids.remove((week, tx.user_id))
+    http.empty(204)
+  })
+}
+
+fn check_has_turn_left(state: State, week: Monday, user: Str) {
+  :picking(turn) = state.stage(week) else fail state.wrong_stage(week)
+  to_come = state.queue.all().under(week).from((week, turn.position))
+  if not to_come.any(row => row.value().driver == user) {
+    fail error.conflict("you have no turn left in that week", code: "no_turn_left")
+  }
+}

@@ -1,0 +1,76 @@
+// Steps for the tests of bids.
+import json
+import server/scenarios { Reply, TestClient }
+import ./scenes { Depot, Person, add_duty, hire, monday, tuesday }
+
+pub const wednesday = "2027-03-10"
+pub const week_path = "/weeks/2027-03-08"
+pub const bid_path = "/weeks/2027-03-08/bid"
+
+pub data Bidders {
+  admin: TestClient,
+  sam: TestClient,
+  ann: Person,
+  bob: Person,
+  cat: Person,
+  dan: Person,
+}
+
+// The week of `monday` is published, and it's Ann's turn. The rest after its "night" is up just as
+// Tuesday's "noon" begins.
+pub fn open_bidding() -> Bidders {
+  Depot { admin, scheduler: sam } = scenes.open_depot()
+  dan = hire(admin, "dan", 1, "2015-01-01")
+  cat = hire(admin, "cat", 2, "2010-01-01")
+  bob = hire(admin, "bob", 3, "2005-01-01")
+  ann = hire(admin, "ann", 4, "2000-01-01")
+  add_duty(sam, monday, "dawn", "05:00", "09:00")
+  for name in ["b", "a"] { add_duty(sam, monday, name, "06:00", "10:00") }
+  add_duty(sam, monday, "night", "21:00", "25:00")
+  add_duty(sam, tuesday, "near", "11:59", "15:59")
+  add_duty(sam, tuesday, "noon", "12:00", "16:00")
+  add_duty(sam, wednesday, "day", "09:00", "13:00")
+  expect scenes.publish(sam, monday).status() == 200
+  Bidders { admin, sam, ann, bob, cat, dan }
+}
+
+// These three write a choice.
+pub fn any_on(date: Str) -> Text { json.object().put("date", date).finish() }
+
+pub fn named(date: Str, name: Str) -> Text {
+  json.object().put("date", date).put("name", name).finish()
+}
+
+pub fn between(date: Str, starts_from: Str, ends_by: Str) -> Text {
+  json.object().put("date", date).put("starts_from", starts_from).put("ends_by", ends_by).finish()
+}
+
+pub fn bid_json(choices: [Text], least: Int, most: Int) -> Text {
+  `{"choices":[` + choices.join(",") + "],\"min_duties\":{least},\"max_duties\":{most}}"
+}
+
+pub fn leave_bid(driver: Person, choices: [Text], least: Int, most: Int) -> Reply {
+  driver.client.put(bid_path, bid_json(choices, least, most))
+}
+
+// A bid's status and the duties that it found, such as "filled night noon".
+pub fn summary(bid: Reply) -> Text {
+  expect bid.status() == 200
+  names = List.filled_by(bid.int_at("found.size"), at => " " + bid.text_at("found.{at}.name"))
+  bid.text_at("status") + names.join("")
+}
+
+pub fn bid_of(driver: Person) -> Text { summary(driver.client.get(bid_path)) }
+
+// One field of each line of the queue, with spaces between them.
+pub fn queue_column(client: TestClient, field: Str) -> Text {
+  reply = client.get("{week_path}/queue")
+  List.filled_by(reply.int_at("queue.size"), at => reply.text_at("queue.{at}.{field}")).join(" ")
+}
+
+pub fn conflict(reply: Reply) -> Text {
+  expect reply.status() == 409
+  reply.text_at("error")
+}
+
+pub fn pass(driver: Person) -> Reply { scenes.pick_duties(driver, monday, []) }
