@@ -119,7 +119,7 @@ fn State.counted_shift(self, driver: Str, key: DayKey, local: Zone) -> Shift {
 // A driver's shifts in this week, and any that are near enough to affect their rest in it. Those
 // that they were relieved of count too. `nearby_shifts_decide_rest` proves that five days is far
 // enough.
-fn State.shifts_around(
+pub fn State.shifts_around(
   self,
   driver: Str,
   week: Date,

@@ -108,8 +108,7 @@ pub fn Shift.problems(self, held: [Shift], law: Law) -> List<Reason> {
   }
 
   var found = held.filter_map(other => @clash(other, law))
-  same_week = held.filter(other => other.date.monday() == @date.monday())
-  driving = @driving_minutes + same_week.sum(other => other.driving_minutes)
+  driving = @driving_minutes + minutes_driven(held, @date.monday())
   if driving > law.max_weekly_driving_minutes {
     message =
       "the week has {driving} minutes of driving, and the limit is {law.max_weekly_driving_minutes}"
@@ -119,9 +118,25 @@ pub fn Shift.problems(self, held: [Shift], law: Law) -> List<Reason> {
   found
 }
 
+pub fn minutes_driven(held: [Shift], week: Date) -> Int {
+  claim result == driving_in(held, week)
+
+  held.filter(shift => shift.date.monday() == week).sum(shift => shift.driving_minutes)
+}
+
+pub fn Shift.is_apart_from(self, other: Shift, law: Law) -> Bool {
+  claim result == are_apart(self, other, law)
+
+  @rest_beside(other) >= law.min_rest_minutes and other.date != @date
+}
+
+// This is negative if they overlap.
+fn Shift.rest_beside(self, other: Shift) -> Int { max(other.start - @end, @start - other.end) }
+
 fn Shift.clash(self, other: Shift, law: Law) -> Reason? {
   claim (result is none) == are_apart(self, other, law)
 
+  if @is_apart_from(other, law) { return none }
   if other.date == @date {
     return Reason {
       code: :second_duty_in_day,
@@ -129,8 +144,7 @@ fn Shift.clash(self, other: Shift, law: Law) -> Reason? {
     }
   }
 
-  rest = max(other.start - @end, @start - other.end)
-  if rest >= law.min_rest_minutes { return none }
+  rest = @rest_beside(other)
   message = if rest < 0 {
     "it overlaps duty {other.duty} of {other.date}"
   } else {
