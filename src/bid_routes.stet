@@ -9,6 +9,7 @@ import ./bids { Bid, Choice }
 import ./calendar { Monday }
 import ./reasons { Reason, reject }
 import ./state { State, database }
+import ./turns
 
 pub fn add_routes(edit router: http.Router<Text>) {
   router.read("GET /weeks/:week/bid", show)
@@ -18,7 +19,7 @@ pub fn add_routes(edit router: http.Router<Text>) {
   router.write("PUT /weeks/:week/bid", leave)
 }
 
-type Status = waiting
+type Status = waiting | filled | short
 data FoundDuty { date: Date, name: Text }
 
 data BidView is Json {
@@ -31,7 +32,10 @@ data BidView is Json {
 
 fn view(state: State, week: Monday, driver: Str) -> BidView {
   Bid { choices, min_duties, max_duties } = error.found(state.bids.get((week, driver)))
-  BidView { choices, min_duties, max_duties, status: :waiting, found: [] }
+  waiting = BidView { choices, min_duties, max_duties, status: :waiting, found: [] }
+  run = state.bid_runs.get((week, driver)) else return waiting
+  found = run.found.map(((date, name)) => FoundDuty { date, name })
+  BidView { ..waiting, status: if run.is_filled { :filled } else { :short }, found }
 }
 
 fn show(caller: Employee, week: Monday) -> BidView { view(database.state(), week, caller.id) }
@@ -49,6 +53,11 @@ fn leave(caller: Employee, request: Request, week: Monday, bid: Bid) -> Response
     }
 
     state.bids.put((week, tx.user_id), bid)
+    state.bid_runs.remove((week, tx.user_id))
+    if state.stage(week) is :picking(turn) and turn.driver == tx.user_id {
+      turns.run_due_bids(edit state, week, tx.now)
+    }
+
     http.json_of(200, view(state, week, tx.user_id))
   })
 }
@@ -64,6 +73,7 @@ fn delete(caller: Employee, request: Request, week: Monday) -> Response {
     check_has_turn_left(state, week, tx.user_id)
     _ = error.found(state.bids.get((week, tx.user_id)))
     state.bids.remove((week, tx.user_id))
+    state.bid_runs.remove((week, tx.user_id))
     http.empty(204)
   })
 }

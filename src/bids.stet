@@ -1,5 +1,6 @@
 // A bid is a driver's ranked choices for a week, which pick for her when her turn comes.
 import json { Json }
+import time { Date }
 import ./calendar { ClockTime, ServiceDate }
 import ./network { Name }
 
@@ -20,3 +21,7 @@ pub data Bid { choices: Choices, min_duties: DutyCount, max_duties: DutyCount }
   where min_duties <= max_duties, "min_duties can't be more than max_duties"
 
 pub Bid is Json
+
+// What came of running a bid, in the turn at that `position` of the queue. Its driver was given the
+// duties that it `found` only if it's filled.
+pub data Run { position: Size, found: List<(Date, Name)>, is_filled: Bool }

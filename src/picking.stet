@@ -11,6 +11,7 @@ import ./roster_lemmas
 import ./roster_spec { works }
 import ./shifts
 import ./state { DayKey, State, database }
+import ./turns { end_turn }
 import ./views
 import ./weeks { Assignment, Outcome, Place, Turn, TurnMinutes }
 
@@ -94,6 +95,7 @@ fn make_draft(edit state: State, week: Monday, now: Moment) -> Response {
 
   _ = state.queue.remove_range(:under(week))
   _ = state.bids.remove_range(:under(week))
+  _ = state.bid_runs.remove_range(:under(week))
   state.stages.remove(week)
   for key in state.assigned_duties(week) { state.assignments.remove(key) }
   http.json_of(200, views.of_week(state, week))
@@ -209,11 +211,4 @@ fn end_all_turns(edit state: State, week: Monday, now: Moment) -> Response {
 
   state.stages.put(week, :assigning)
   http.json_of(200, views.of_week(state, week))
-}
-
-fn end_turn(edit state: State, week: Monday, turn: Turn, outcome: Outcome, now: Moment) {
-  state.queue.put((week, turn.position), Place { driver: turn.driver, outcome })
-  position = turn.position + 1
-  next = state.queue.get((week, position)) else return state.stages.put(week, :assigning)
-  state.stages.put(week, :picking(Turn { ..turn, position, driver: next.driver, began_at: now }))
 }

@@ -7,7 +7,7 @@ import zone { Zone }
 import server/saved_state { Tx }
 import server/store
 import ./access { Role }
-import ./bids { Bid }
+import ./bids { Bid, Run }
 import ./blocks { Block, Piece }
 import ./calendar { Monday }
 import ./coverage
@@ -91,6 +91,8 @@ pub type State {
   // Each record has its own copy of the duty, as it stood when the driver was taken off.
   pub relieved: store.Table<RecordKey, Duty, store.InMemory, RecordIndexes> = store.Table(),
   pub bids: store.Table<BidKey, Bid> = store.Table(),
+  // These are apart from the bids, so that a change that runs thousands doesn't save them again.
+  pub bid_runs: store.Table<BidKey, Run> = store.Table(),
 }
 
 pub State is store.Tables
@@ -154,6 +156,10 @@ fn State.is_driver_of(self, driver: Str, key: DayKey) -> Bool {
 
 pub fn State.stage(self, week: Date) -> Stage { @stages.get(week) else :draft }
 
+pub fn State.waiting_bid(self, week: Date, driver: Str) -> Bid? {
+  if @bid_runs.has((week, driver)) { none } else { @bids.get((week, driver)) }
+}
+
 pub fn State.wrong_stage(self, week: Date) -> error.Error {
   error.conflict(
     "that can't be done while the week's stage is {@stage(week).name()}",
@@ -193,6 +199,7 @@ pub State is saved_state.Stored {
       assignments: _,
       relieved: _,
       bids: _,
+      bid_runs: _,
     } = after
 
     // These are proved for every route, as well as checked.
@@ -223,11 +230,16 @@ pub State is saved_state.Stored {
     kept_bids = tx.keeps_rule("nobody bids for another", changes_only_own_bids(before, after, tx))
     proved require kept_bids
 
+    kept_runs =
+      tx.keeps_rule("a bid is run once, in its turn", runs_bids_in_turn(before, after, tx))
+    proved require kept_runs
+
     guard_roles(before, after, edit tx)
     guard_blocks(before, after, edit tx)
     guard_duties(before, after, edit tx)
     guard_stages(before, after, edit tx)
     guard_assignments(before, after, edit tx)
+    guard_bids(before, after, edit tx)
     guard_quotas(before, after, edit tx)
 
     // These are proved for every route too. They read whole tables, so they never run.

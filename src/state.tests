@@ -340,3 +340,60 @@ test "no bid outlives a withdrawal" {
     if drops_bid { state.bids.remove((monday, "bo")) }
   }) == if drops_bid { "" } else { "a withdrawn week has no bids" }
 }
+
+// It's Ann's turn, and these drivers have bids waiting.
+fn with_bids(drivers: [Str]) -> State {
+  var state = sample_state(turn_of("ann", 0))
+  for driver in drivers { put_bid(edit state, driver) }
+  state
+}
+
+// Saves a run that found Tuesday's "early".
+fn put_run(edit state: State, driver: Str, position: Size, is_filled: Bool) {
+  state.bid_runs.put((monday, driver), Run { position, found: [(tuesday, "early")], is_filled })
+}
+
+test "a turn passes over a driver only if her bid is filled" {
+  (is_filled, next) = (each(true, false), each(turn_of("cy", 2), Stage.assigning))
+  expect broken_from(with_bids(["bo"]), "ann", Moment.epoch(), state => {
+    put_run(edit state, "bo", 1, is_filled)
+    state.stages.put(monday, next)
+  }) == if is_filled and next is :picking(_) { "" } else { "turns follow the queue" }
+}
+
+test "another's request gives a driver only what her filled bid found, and ends her turn" {
+  var before = with_bids(["bo"])
+  put_duty(edit before, tuesday, "late", "12:00-16:00")
+  (name, is_filled, is_ended) = (each("early", "late"), each(true, false), each(true, false))
+  expect broken_from(before, "ann", Moment.epoch(), state => {
+    put_run(edit state, "bo", 1, is_filled)
+    give(edit state, tuesday, name, "bo", :picked)
+    state.stages.put(monday, if is_ended { turn_of("cy", 2) } else { turn_of("bo", 1) })
+  }) == if name == "early" and is_filled and is_ended { "" } else { "nobody picks out of turn" }
+}
+
+test "a bid is run only in its driver's own place, and only once" {
+  rule = "a bid is run once, in its turn"
+  for position in [0, 1] {
+    expect broken_from(with_bids(["bo"]), "bo", Moment.epoch(), state => {
+      put_run(edit state, "bo", position, false)
+    }) == rule
+  }
+
+  expect broken("bo", turn_of("bo", 1), state => put_run(edit state, "bo", 1, false)) == rule
+
+  var short = with_bids(["bo"])
+  put_run(edit short, "bo", 1, false)
+  (user, is_over) = (each("bo", "sam"), each(true, false))
+  short.stages.put(monday, if is_over { turn_of("cy", 2) } else { turn_of("bo", 1) })
+  expect broken_from(short, user, Moment.epoch(), state => put_run(edit state, "bo", 1, true))
+    == if user == "bo" and not is_over { "" } else { rule }
+}
+
+test "no bid is left waiting once its turn has begun" {
+  (before, rule) = (with_bids(["bo"]), "no bid is left waiting once its turn has begun")
+  expect broken_from(before, "ann", Moment.epoch(), state => put_bid(edit state, "ann")) == rule
+  expect broken_from(before, "ann", Moment.epoch(), state => {
+    state.stages.put(monday, turn_of("bo", 1))
+  }) == rule
+}

@@ -25,7 +25,7 @@ fn guard_roles(before: State, after: State, edit tx: Tx) {
     was is some(:picking(turn))
       and turn.driver == tx.user_id
       and now is some(next)
-      and (next is :picking(_) or not after.queue.has((week, turn.position + 1)))
+      and (next is :picking(_) or after.leaves_no_turn(week, turn))
   })
 
   tx.guard_rule(
@@ -33,8 +33,10 @@ fn guard_roles(before: State, after: State, edit tx: Tx) {
     tx.role >= Role.scheduler.rank or ends_own_turn,
   )
 
-  marks_own_place = after.queue.all_changes(before.queue, (_, was, now) => {
-    was?.driver == tx.user_id and now?.driver == tx.user_id
+  marks_own_place = after.queue.all_changes(before.queue, ((week, position), was, now) => {
+    is_by_bid =
+      was?.outcome == :waiting and now?.outcome == :picked and after.is_filled_at(week, position)
+    is_by_bid or (was?.driver == tx.user_id and now?.driver == tx.user_id)
   })
 
   tx.guard_rule(
@@ -119,14 +121,40 @@ fn changes_only_own_bids(before: State, after: State, tx: Tx) -> Bool {
 }
 
 fn gives_duties_in_turn(before: State, after: State, tx: Tx) -> Bool {
-  after.assignments.all_changes(before.assignments, ((date, _), was, now) => {
+  after.assignments.all_changes(before.assignments, ((date, name), was, now) => {
     is_withdrawn = now is none and not after.stages.has(date.monday())
     match before.stages.get(date.monday()) else :draft {
-      :picking(turn) =>
-        is_withdrawn or (was is none and now?.driver == turn.driver and turn.driver == tx.user_id)
+      :picking(turn) => {
+        is_own_pick = now?.driver == turn.driver and turn.driver == tx.user_id
+        is_by_bid = now is some(given) and is_won_by_bid(before, after, given.driver, (date, name))
+        is_withdrawn or (was is none and (is_own_pick or is_by_bid))
+      }
       :assigning => now?.source != :picked
       :draft | :final => false
     }
+  })
+}
+
+// Whether this change fills the driver's bid with that duty, and ends her turn.
+fn is_won_by_bid(before: State, after: State, driver: Str, key: DayKey) -> Bool {
+  week = key.0.monday()
+  run = after.bid_runs.get((week, driver)) else return false
+  run.is_filled
+    and run.found.has(key)
+    and after.queue.get((week, run.position))?.driver == driver
+    and not before.stage(week).is_past(run.position)
+    and after.stage(week).is_past(run.position)
+}
+
+// Only a driver who sends her bid again can have it run again.
+fn runs_bids_in_turn(before: State, after: State, tx: Tx) -> Bool {
+  after.bid_runs.all_changes(before.bid_runs, ((week, driver), was, now) => {
+    run = now else return driver == tx.user_id or not after.stages.has(week)
+    (was is none or driver == tx.user_id)
+      and after.bids.has((week, driver))
+      and after.queue.get((week, run.position))?.driver == driver
+      and not before.stage(week).is_past(run.position)
+      and after.stage(week).is_past(run.position - 1)
   })
 }
 
@@ -138,13 +166,13 @@ fn moves_stages_in_order(before: State, after: State, tx: Tx) -> Bool {
         first.position == 0 and first.began_at == tx.now and after.is_queued(week, first)
       (:picking(turn), :picking(next)) => {
         before.may_end(turn, tx)
-          and next.position == turn.position + 1
+          and turn.position < next.position <= after.first_unfilled(week, turn.position + 1)
           and next.began_at == tx.now
           and next.minutes == turn.minutes
           and after.is_queued(week, next)
       }
       (:picking(turn), :assigning) => {
-        (before.may_end(turn, tx) and not after.queue.has((week, turn.position + 1)))
+        (before.may_end(turn, tx) and after.leaves_no_turn(week, turn))
           or before.may_close_picking(week, tx.now)
       }
       // The other rules know a draft by its having no row.
@@ -157,6 +185,23 @@ fn moves_stages_in_order(before: State, after: State, tx: Tx) -> Bool {
 
 fn State.is_queued(self, week: Date, turn: weeks.Turn) -> Bool {
   @queue.get((week, turn.position))?.driver == turn.driver
+}
+
+fn State.is_filled_at(self, week: Date, position: Int) -> Bool {
+  place = @queue.get((week, position)) else return false
+  @bid_runs.get((week, place.driver))?.is_filled == true
+}
+
+// The first position from `start` on that has no filled bid. It may be just past the queue's end.
+fn State.first_unfilled(self, week: Date, start: Int) -> Int {
+  var position = start
+  while @is_filled_at(week, position) { position += 1 }
+  position
+}
+
+// Whether everyone who comes after this turn has a filled bid.
+fn State.leaves_no_turn(self, week: Date, turn: weeks.Turn) -> Bool {
+  not @queue.has((week, @first_unfilled(week, turn.position + 1)))
 }
 
 // Only its driver can end a turn, until their time is up or they've left.
@@ -213,7 +258,7 @@ fn guard_stages(before: State, after: State, edit tx: Tx) {
   tx.guard_rule("a withdrawn week has no drivers", drops_picks)
 
   drops_bids = after.stages.all_changes(before.stages, (week, _, now) => {
-    now is not none or after.bids.count_under(week) == 0
+    now is not none or after.bids.count_under(week) + after.bid_runs.count_under(week) == 0
   })
 
   tx.guard_rule("a withdrawn week has no bids", drops_bids)
@@ -223,6 +268,19 @@ fn guard_stages(before: State, after: State, edit tx: Tx) {
   })
 
   tx.guard_rule("every trip of a final roster has a driver", is_covered)
+}
+
+// With the rule that turns follow the queue, this keeps a junior from going ahead of a bid.
+fn guard_bids(before: State, after: State, edit tx: Tx) {
+  are_run = after.stages.all_changes(before.stages, (week, _, _) => after.has_no_bid_due(week))
+    and after.bids.all_changes(before.bids, ((week, _), _, _) => after.has_no_bid_due(week))
+    and after.bid_runs.all_changes(before.bid_runs, ((week, _), _, _) => after.has_no_bid_due(week))
+  tx.guard_rule("no bid is left waiting once its turn has begun", are_run)
+}
+
+fn State.has_no_bid_due(self, week: Date) -> Bool {
+  :picking(turn) = @stage(week) else return true
+  @waiting_bid(week, turn.driver) is none
 }
 
 // This sorts nothing, and shares nothing with `picking_order`. Each driver is strictly junior to

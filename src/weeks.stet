@@ -22,6 +22,15 @@ pub table Stage.name(self) -> Literal {
 // The schedule stands still during picking, so that every driver chooses from the same duties.
 pub fn Stage.allows_schedule_changes(self) -> Bool { self is :draft | :assigning }
 
+// Whether the turn at this position of the queue is over.
+pub fn Stage.is_past(self, position: Int) -> Bool {
+  match self {
+    :draft => false
+    :picking(turn) => position < turn.position
+    :assigning | :final => true
+  }
+}
+
 pub type Outcome = waiting | picked | missed
 pub Outcome is Json
 
