@@ -4,6 +4,7 @@ import json { Json }
 import server/http { Request, Response }
 import server/verbs { Verbs }
 import ./access { Employee, Scheduler }
+import ./bid_spec
 import ./calendar { Monday, ServiceDate }
 import ./network { Name }
 import ./reasons { reject }
@@ -198,17 +199,18 @@ fn end_all_turns(edit state: State, week: Monday, now: Moment) -> Response {
   }
 
   claim if succeeds { state.stages.row(week) is some(:assigning) }
-  claim identical(state.assignments, (old state).assignments)
 
-  :picking(turn) = state.stage(week) else fail state.wrong_stage(week)
+  // Every pick is kept, and only a filled bid adds to them.
+  claim every key: DayKey {
+    identical(state.assignments.row(key), (old state).assignments.row(key))
+      or bid_spec.went_by_bid(old state, state, key)
+  }
+
+  if state.stage(week) is not :picking(_) { fail state.wrong_stage(week) }
   if not state.may_close_picking(week, now) {
     fail error.conflict("the week's first duty is more than 24 hours away", code: "too_early")
   }
 
-  for key in state.queue.all().under(week).from((week, turn.position)).keys() {
-    _ = state.queue.update(key, place => { place.outcome = :missed })
-  }
-
-  state.stages.put(week, :assigning)
+  turns.close(edit state, week, now)
   http.json_of(200, views.of_week(state, week))
 }

@@ -396,4 +396,8 @@ test "no bid is left waiting once its turn has begun" {
   expect broken_from(before, "ann", Moment.epoch(), state => {
     state.stages.put(monday, turn_of("bo", 1))
   }) == rule
+
+  expect broken_from(before, "sam", monday.start_of_day(), state => {
+    state.stages.put(monday, :assigning)
+  }) == rule
 }

@@ -279,8 +279,8 @@ fn guard_bids(before: State, after: State, edit tx: Tx) {
 }
 
 fn State.has_no_bid_due(self, week: Date) -> Bool {
-  :picking(turn) = @stage(week) else return true
-  @waiting_bid(week, turn.driver) is none
+  if @stage(week) is :picking(turn) { return @waiting_bid(week, turn.driver) is none }
+  @bids.count_under(week) == @bid_runs.count_under(week)
 }
 
 // This sorts nothing, and shares nothing with `picking_order`. Each driver is strictly junior to

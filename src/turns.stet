@@ -21,16 +21,26 @@ fn pass_on(edit state: State, week: Monday, turn: Turn, outcome: Outcome, now: M
 pub fn run_due_bids(edit state: State, week: Monday, now: Moment) {
   // Listing the offers reads every duty of the week, which most turns can do without.
   if state.stage(week) is :picking(turn) and state.waiting_bid(week, turn.driver) is not none {
-    go_down_queue(edit state, week, now)
+    go_down_queue(edit state, week, now, is_closing: false)
   }
 }
 
-fn go_down_queue(edit state: State, week: Monday, now: Moment) {
+// Runs every waiting bid, and marks each turn that isn't filled as missed.
+pub fn close(edit state: State, week: Monday, now: Moment) {
+  go_down_queue(edit state, week, now, is_closing: true)
+}
+
+fn go_down_queue(edit state: State, week: Monday, now: Moment, is_closing: Bool) {
   rules = state.work_rules()
   var left = Offers.of(state, week, rules, now)
   while state.stage(week) is :picking(turn) {
-    bid = state.waiting_bid(week, turn.driver) else break
-    run_bid(edit state, edit left, week, turn, bid, rules, now)
+    if state.waiting_bid(week, turn.driver) is some(bid) {
+      run_bid(edit state, edit left, week, turn, bid, rules, now)
+    } else if is_closing {
+      pass_on(edit state, week, turn, :missed, now)
+    } else {
+      break
+    }
   }
 }
 

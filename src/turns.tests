@@ -192,3 +192,33 @@ test "whatever fails, a pick and the bids that it sets off are saved together" {
       or (saved == "ann, waiting, waiting []" and reply.end is not :status(200))
   })
 }
+
+fn close_picking(scheduler: TestClient) -> Reply { scheduler.post("{week_path}/close-picking", "") }
+
+test "closing first runs every waiting bid, in the queue's order" {
+  with_server(() => {
+    Bidders { sam, bob, cat, dan, .. } = open_bidding()
+    for driver in [dan, bob] {
+      expect leave_bid(driver, [any_on(monday)], 1, 1).status() == 200
+    }
+
+    expect leave_bid(cat, [named(monday, "dawn")], 1, 1).status() == 200
+    expect conflict(close_picking(sam)) == "too_early" and bid_of(bob) == "waiting"
+
+    set_clock(monday, "05:00")
+    expect close_picking(sam).text_at("stage") == "assigning"
+    expect queue_column(sam, "outcome") == "missed picked missed picked"
+    expect roster(sam) == "a:bob b:dan" and bid_of(cat) == "short"
+  })
+}
+
+test "closing doesn't run a short bid again, even if it could now be filled" {
+  with_server(() => {
+    (Bidders { admin, sam, bob, .. }, _) = bob_falls_short()
+    scenes.set_rules(admin, Law { ..usual_law(), min_rest_minutes: 600 })
+    set_clock(monday, "04:00")
+    expect close_picking(sam).status() == 200
+    expect queue_column(sam, "outcome") == "picked missed picked missed"
+    expect roster(sam) == "night:cat" and bid_of(bob) == "short night"
+  })
+}
