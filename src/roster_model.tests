@@ -5,6 +5,7 @@ import json
 import random { Rng }
 import time { Date }
 import server/scenarios
+import ./bid_scenes
 import ./law { Law }
 import ./samples { usual_law }
 import ./scenes { Depot, Person, with_server }
@@ -29,6 +30,19 @@ data Job { day: Int, starts: Int, minutes: Int, driver: Int? = none }
 // The job at that position, as it was when its driver was taken off.
 data Record { at: Int, job: Job }
 
+// One choice of a bid. `at` names the job at that position.
+data Wish { day: Int, at: Int?, starts_from: Int?, ends_by: Int? }
+
+type Status = waiting | filled | short
+
+data Bid {
+  wishes: List<Wish>,
+  least: Int,
+  most: Int,
+  status: Status = :waiting,
+  found: List<Int> = [],
+}
+
 type Phase = draft | picking(List<Int>) | assigning | final
 
 data Model {
@@ -38,6 +52,7 @@ data Model {
   is_active: [Bool; 3] = [true; 3],
   phases: List<Phase> = [:draft, :draft],
   records: List<Record> = [],
+  bids: Map<(Int, Int), Bid> = Map(),  // by week and driver
   now: Int = well_ahead,
 }
 
@@ -87,11 +102,54 @@ fn Model.pick(edit self, week: Int, driver: Int, wanted: [Int]) -> Int {
   if queue[0] != driver { return 409 }
   if wanted.any(at => @has_begun(at)) { return 422 }
   status = @give(driver, wanted)
-  if status == 200 {
-    @phases[week] = if queue.size == 1 { :assigning } else { :picking(copy queue[1..]) }
+  if status == 200 { @begin_turn(week, queue[1..]) }
+  status
+}
+
+fn Model.begin_turn(edit self, week: Int, queue: [Int]) {
+  @phases[week] = if queue.is_empty() { :assigning } else { :picking(copy queue) }
+  if queue.first() is some(driver) and @run_bid(week, driver) { @begin_turn(week, queue[1..]) }
+}
+
+fn Model.could_pick(self, driver: Int, wanted: [Int]) -> Bool {
+  var trial = copy self
+  not wanted.any(at => @has_begun(at)) and trial.give(driver, wanted) == 200
+}
+
+fn Wish.matches(self, at: Int, job: Job) -> Bool {
+  job.day == @day
+    and (@at else at) == at
+    and job.starts >= (@starts_from else 0)
+    and job.starts + job.minutes <= (@ends_by else 2_880)
+}
+
+// Returns whether she had a bid waiting that's now filled.
+fn Model.run_bid(edit self, week: Int, driver: Int) -> Bool {
+  bid = copy @bids.get((week, driver)) else return false
+  if bid.status != :waiting { return false }
+  var found = List<Int>()
+  for wish in bid.wishes {
+    open =
+      @jobs_in(week).filter(at => wish.matches(at, @jobs[at]) and @could_pick(driver, found + [at]))
+    if found.size < bid.most and open.min_by(at => (@jobs[at].starts, at)) is some(best) {
+      found.push(best)
+    }
   }
 
-  status
+  is_filled = found.size >= bid.least and @give(driver, found) == 200
+  @bids[(week, driver)] = Bid { ..bid, status: if is_filled { :filled } else { :short }, found }
+  is_filled
+}
+
+// With no bid, this deletes hers.
+fn Model.set_bid(edit self, week: Int, driver: Int, bid: Bid?) -> Int {
+  if not @is_active[driver] { return 401 }
+  :picking(queue) = copy @phases[week] else return 409
+  if not queue.has(driver) { return 409 }
+  had_one = @bids.swap_remove((week, driver)) is not none
+  @bids[(week, driver)] = bid else return if had_one { 204 } else { 404 }
+  if queue[0] == driver { @begin_turn(week, queue) }
+  200
 }
 
 fn Model.assign(edit self, at: Int, driver: Int) -> Int {
@@ -126,7 +184,9 @@ fn Model.first_departure(self, week: Int) -> Int {
 }
 
 fn Model.close(edit self, week: Int) -> Int {
-  if @phases[week] is not :picking(_) or @first_departure(week) - @now > 1_440 { return 409 }
+  :picking(queue) = copy @phases[week] else return 409
+  if @first_departure(week) - @now > 1_440 { return 409 }
+  for driver in queue { _ = @run_bid(week, driver) }
   @phases[week] = :assigning
   200
 }
@@ -136,6 +196,7 @@ fn Model.withdraw(edit self, week: Int) -> Int {
   if @jobs_in(week).any(at => @jobs[at].driver is not none and @has_begun(at)) { return 422 }
   if not @records_in(week).is_empty() { return 422 }
   for at in @jobs_in(week) { @jobs[at].driver = none }
+  @bids.retain((key, _) => key.0 != week)
   @phases[week] = :draft
   200
 }
@@ -168,7 +229,18 @@ fn Model.date(self, day: Int) -> Text {
 
 // ## Running it beside the server
 
-type Step = pick | assign | unassign | retime | publish | close | withdraw | finalize | reopen
+type Step =
+  | pick
+  | bid
+  | delete_bid
+  | assign
+  | unassign
+  | retime
+  | publish
+  | close
+  | withdraw
+  | finalize
+  | reopen
 
 data Trial { model: Model, depot: Depot, drivers: List<Person> }
 
@@ -180,6 +252,36 @@ fn clock(minutes: Int) -> Text { "{(minutes / 60).zero_pad(2)}:{(minutes % 60).z
 fn random_job(edit rng: Rng, day: Int, lengths: [Int]) -> Job {
   starts = 60 * one_of(edit rng, [8, 9, 10, 18, 18, 22, 42]) - rng.below(2)
   Job { day, starts, minutes: one_of(edit rng, lengths) }
+}
+
+// Its times are those of one of the week's jobs, or miss them by a minute.
+fn random_wish(edit rng: Rng, model: Model, week: Int) -> Wish {
+  at = one_of(edit rng, model.jobs_in(week))
+  job = model.jobs[at]
+  Wish {
+    day: job.day,
+    at: if rng.below(3) == 0 { at } else { none },
+    starts_from: if rng.below(3) == 0 { job.starts + rng.below(2) } else { none },
+    ends_by: if rng.below(3) == 0 { job.starts + job.minutes - rng.below(2) } else { none },
+  }
+}
+
+fn random_bid(edit rng: Rng, model: Model, week: Int) -> Bid {
+  wishes = List.filled_by(rng.below(6), _ => random_wish(edit rng, model, week))
+  least = rng.below(3)
+  Bid { wishes, least, most: least + rng.below(3) }
+}
+
+fn bid_json(model: Model, bid: Bid) -> Text {
+  choices = bid.wishes.map(wish => {
+    var choice = json.object().put("date", model.date(wish.day))
+    if wish.at is some(at) { choice = choice.put("name", "{at}") }
+    if wish.starts_from is some(minutes) { choice = choice.put("starts_from", clock(minutes)) }
+    if wish.ends_by is some(minutes) { choice = choice.put("ends_by", clock(minutes)) }
+    choice.finish()
+  })
+
+  bid_scenes.bid_json(choices, bid.least, bid.most)
 }
 
 fn add_job(model: Model, depot: Depot, at: Int, job: Job) {
@@ -241,6 +343,7 @@ fn choose_step(edit rng: Rng, phase: Phase) -> Step {
   if rng.below(3) == 0 { return one_of(edit rng, Step.all) }
   match phase {
     :draft => :publish
+    :picking(_) if rng.below(2) == 0 => :bid
     :picking(_) => if rng.below(8) == 0 { :close } else { :pick }
     :assigning if rng.below(2) == 0 => :assign
     :assigning => one_of(edit rng, [
@@ -271,6 +374,13 @@ fn Trial.take_step(edit self, edit rng: Rng, week: Int, may_record: Bool) -> (St
         @model.pick(week, driver, wanted),
       )
     }
+    :bid => {
+      bid = random_bid(edit rng, @model, week)
+      sent = @drivers[driver].client.put("/weeks/{monday}/bid", bid_json(@model, bid))
+      (sent, @model.set_bid(week, driver, bid))
+    }
+    :delete_bid =>
+      (@drivers[driver].client.delete("/weeks/{monday}/bid"), @model.set_bid(week, driver, none))
     :assign =>
       (scenes.assign_duty(sam, date, "{at}", @drivers[driver].id), @model.assign(at, driver))
     :unassign => {
@@ -327,6 +437,18 @@ fn Trial.compare_rosters(self, week: Int) {
   }
 }
 
+fn Trial.compare_bids(self, week: Int) {
+  for driver, person in @drivers {
+    if not @model.is_active[driver] { continue }
+    shown = person.client.get("/weeks/{@model.date(week * 7)}/bid")
+    if @model.bids.get((week, driver)) is some(bid) {
+      expect bid_scenes.summary(shown) == bid.status.name + bid.found.map(at => " {at}").join("")
+    } else {
+      expect shown.status() == 404
+    }
+  }
+}
+
 fn run_trial(edit rng: Rng, steps: Int) -> List<(Step, Int)> {
   var trial = start_trial(edit rng), outcomes = List<(Step, Int)>()
   for done in 0..steps {
@@ -338,6 +460,7 @@ fn run_trial(edit rng: Rng, steps: Int) -> List<(Step, Int)> {
     // A week with a record is never picked again, so none is left at first.
     outcomes.push(trial.take_step(edit rng, week, may_record: done > steps / 2))
     trial.compare_rosters(week)
+    trial.compare_bids(week)
   }
 
   outcomes
@@ -347,15 +470,15 @@ test "the server accepts just what a plain model does" (seed: u64) {
   set_time_limit(120s)
   with_server(() => {
     var rng = random.new(seed)
-    _ = run_trial(edit rng, 100)
+    _ = run_trial(edit rng, 120)
   })
 }
 
-test "a long run has picks, assignments and rosters of every outcome" {
+test "a long run has picks, bids, assignments and rosters of every outcome" {
   set_time_limit(120s)
   with_server(() => {
     var rng = random.new(1)
-    outcomes = run_trial(edit rng, 3_000)
+    outcomes = run_trial(edit rng, 4_000)
     for step in [Step.pick, :assign, :finalize] {
       for status in [200, 409, 422] {
         expect outcomes.count(outcome => outcome == (step, status)) >= 5
@@ -364,6 +487,7 @@ test "a long run has picks, assignments and rosters of every outcome" {
 
     for status in [200, 409] {
       expect outcomes.count(outcome => outcome == (Step.close, status)) >= 5
+      expect outcomes.count(outcome => outcome == (Step.bid, status)) >= 5
     }
   })
 }
