@@ -14,9 +14,10 @@ import ./turns
 pub fn add_routes(edit router: http.Router<Text>) {
   router.read("GET /weeks/:week/bid", show)
   router.write("DELETE /weeks/:week/bid", delete)
-
-  // allow(mass-assignment): the driver is meant to set every field.
-  router.write("PUT /weeks/:week/bid", leave)
+  router.with(turns.route_options, group => {
+    // allow(mass-assignment): the driver is meant to set every field.
+    group.write("PUT /weeks/:week/bid", leave)
+  })
 }
 
 type Status = waiting | filled | short

@@ -19,13 +19,15 @@ import ./weeks { Assignment, Outcome, Place, Turn, TurnMinutes }
 pub fn add_routes(edit router: http.Router<Text>) {
   router.read("GET /weeks/:week", show_week)
   router.read("GET /weeks/:week/queue", show_queue)
-  router.write("POST /weeks/:week/picks", pick)
-  router.write("POST /weeks/:week/skip", skip)
+  router.with(turns.route_options, group => {
+    group.write("POST /weeks/:week/picks", pick)
+    group.write("POST /weeks/:week/skip", skip)
+    group.write("POST /weeks/:week/close-picking", close_picking)
+  })
 
   // These go through every duty of the week.
   router.with(http.Options { cpu: 2s }, group => {
     group.write("POST /weeks/:week/publish", publish)
-    group.write("POST /weeks/:week/close-picking", close_picking)
     group.write("POST /weeks/:week/withdraw", withdraw)
   })
 }

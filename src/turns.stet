@@ -1,9 +1,14 @@
 // How the turn moves down a week's queue, running the bids that it comes to.
+import server/http
 import ./bids { Bid, Run }
 import ./calendar { Monday }
 import ./offers { Offers }
 import ./state { State, WorkRules }
 import ./weeks { Assignment, Outcome, Place, Turn }
+
+// For a route that can run bids, which mustn't fail however many there are. With a time limit, its
+// change shares the core with other requests, and isn't stopped for its CPU time.
+pub const route_options = http.Options { time_limit: 10m }
 
 pub fn end_turn(edit state: State, week: Monday, turn: Turn, outcome: Outcome, now: Moment) {
   pass_on(edit state, week, turn, outcome, now)

@@ -1,18 +1,13 @@
 #!/usr/bin/env python3
-"""Takes the built server through a whole week, with a kill on the way, and then through one that's
-under way. It times each route.
+"""Takes the built server through a whole week, with a kill on the way, then through the same week
+by bids, and then through one that's under way. It times each route.
 
 Usage: PROGRAM=... PORT=... whole_week.py [DUTIES_PER_DAY [NAME_BYTES [DRIVERS_ON_FILE]]]
 """
-import http.client
-import json
-import os
-import subprocess
 import sys
 import tempfile
-import threading
-import time
-from concurrent.futures import ThreadPoolExecutor
+
+from built_server import call, each, hire_drivers, log_in, print_times, set_rules, start
 
 sizes = [int(arg) for arg in sys.argv[1:]]
 DUTIES, NAME_BYTES, DRIVERS = sizes + [60, 100, 70][len(sizes):]
@@ -20,47 +15,6 @@ BUSES = DUTIES // 2
 PICKERS = 10  # These log in and pick. The others are skipped, and then given what's left.
 WEEK = "/weeks/2100-03-01"
 DATES = [f"2100-03-0{day}" for day in range(1, 8)]
-PASSWORD = "a long password"
-
-slowest = {}
-local = threading.local()
-
-
-def call(token, method, route, *names, body=None, expected=200):
-    if not hasattr(local, "connection"):
-        local.connection = http.client.HTTPConnection("127.0.0.1", int(os.environ["PORT"]))
-    headers = {"content-type": "application/json"}
-    if token:
-        headers["authorization"] = f"Bearer {token}"
-    began = time.monotonic()
-    payload = None if body is None else json.dumps(body, separators=(",", ":"))
-    local.connection.request(method, route.format(*names), payload, headers)
-    response = local.connection.getresponse()
-    text = response.read()
-    key = f"{method} {route}"
-    slowest[key] = max(slowest.get(key, 0), time.monotonic() - began)
-    assert response.status == expected, (key, names, response.status, text[:500])
-    return json.loads(text) if text else None
-
-
-def each(items, action):
-    with ThreadPoolExecutor(4) as pool:
-        return list(pool.map(action, items))
-
-
-def start(folder):
-    settings = {"DATA": f"{folder}/data", "ADMIN_NAME": "admin", "ADMIN_PASSWORD": PASSWORD}
-    with open(f"{folder}/log", "a") as log:
-        server = subprocess.Popen(
-            [os.environ["PROGRAM"]], env={**os.environ, **settings}, stdout=subprocess.PIPE, stderr=log
-        )
-    assert server.stdout.readline(), open(f"{folder}/log").read()[-2000:]
-    vars(local).clear()
-    return server
-
-
-def log_in(name):
-    return call(None, "POST", "/login", body={"name": name, "password": PASSWORD})["token"]
 
 
 def padded(name):
@@ -86,26 +40,13 @@ def trips_of(bus, count, minutes):
 
 
 def set_up(admin):
-    call(admin, "PUT", "/rules", body={
-        "time_zone": "Europe/London",
-        "min_break_minutes": 30,
-        "break_totals": [{"duty_over_minutes": 300, "break_minutes": 45}],
-        "max_driving_without_break_minutes": 270,
-        "max_daily_driving_minutes": 540,
-        "max_weekly_driving_minutes": 2400,
-        "max_duty_minutes": 780,
-        "min_rest_minutes": 660,
-    })
+    set_rules(admin)
     points = [padded("stop0"), padded("stop1")] + [f"relief point {at}" for at in range(198)]
     network = {here: {there: 10 for there in points if there != here} for here in points}
     call(admin, "PUT", "/relief-points", body={"relief_points": network}, expected=204)
     assert call(admin, "GET", "/relief-points") == {"relief_points": network}
 
-    def hire(at):
-        driver = {"name": f"d{at}", "password": PASSWORD, "badge": at + 1, "serving_since": "2000-01-01"}
-        return call(admin, "POST", "/drivers", body=driver, expected=201)["id"]
-
-    drivers = each(range(DRIVERS), hire)
+    drivers = hire_drivers(admin, DRIVERS)
     assert [driver["id"] for driver in call(admin, "GET", "/drivers")["drivers"]] == drivers
     assert len(call(admin, "GET", "/accounts")["accounts"]) == DRIVERS + 1
     return drivers
@@ -167,6 +108,26 @@ def fill_roster(admin, drivers):
     assert call(admin, "POST", f"{WEEK}/finalize")["stage"] == "final"
 
 
+# Everyone bids, and the first driver's bid sets off all the others. Only the most junior find
+# anything, so that each choice before theirs has a whole day's duties to look through.
+def fill_roster_by_bids(admin, drivers):
+    def bid(at):
+        unmet = {"date": DATES[-1], "name": padded("duty0"), "ends_by": "11:59"}
+        wanted = [{"date": date, "name": padded(f"duty{DRIVERS - 1 - at}")} for date in DATES]
+        choices = [unmet] * 23 + (wanted if at >= DRIVERS - DUTIES else [unmet] * 7)
+        body = {"choices": choices, "min_duties": 0, "max_duties": 7}
+        return call(log_in(f"d{at}"), "PUT", f"{WEEK}/bid", body=body)["status"]
+
+    call(admin, "POST", f"{WEEK}/publish", body={"turn_minutes": 60})
+    assert set(each(range(1, DRIVERS), bid)) == {"waiting"}
+    assert bid(0) == "filled"
+    for duty in call(admin, "GET", f"{WEEK}/roster")["duties"]:
+        assert duty["driver"]["id"] == drivers[-1 - int(duty["name"].strip("duty_"))], duty
+    assert call(admin, "GET", f"{WEEK}/problems") == {"problems": []}
+    assert all(place["has_bid"] for place in call(admin, "GET", f"{WEEK}/queue")["queue"])
+    call(admin, "POST", f"{WEEK}/withdraw")
+
+
 # Every duty of this week has begun. Nobody has picked, and every driver who gets one is relieved.
 def relieve_everyone(admin, drivers):
     week, dates = "/weeks/2001-01-01", [f"2001-01-0{day}" for day in range(1, 8)]
@@ -219,13 +180,13 @@ def main(folder):
 
         call(admin, "POST", f"{WEEK}/reopen")
         assert call(admin, "POST", f"{WEEK}/withdraw")["stage"] == "draft"
+        fill_roster_by_bids(admin, drivers)
         relieve_everyone(admin, drivers)
         server.terminate()
         assert server.wait(60) == 0
     finally:
         server.kill()
-        for key, seconds in slowest.items():
-            print(f"{seconds * 1000:7.0f} ms  {key}")
+        print_times()
 
 
 with tempfile.TemporaryDirectory() as temporary:

@@ -1,0 +1,106 @@
+#!/usr/bin/env python3
+"""Has one request run every driver's bid: a pass, then a skip, and then a closing.
+
+Usage: PROGRAM=... PORT=... many_bids.py [DUTIES_PER_DAY [BIDS]]
+"""
+import sys
+import tempfile
+from collections import defaultdict
+from datetime import date, datetime, timedelta, timezone
+
+from built_server import call, each, hire_drivers, log_in, print_times, set_rules, start
+
+sizes = [int(arg) for arg in sys.argv[1:]]
+DUTIES, BIDS = sizes + [1000, 1000][len(sizes):]
+
+
+def dates_of(monday):
+    return [str(monday + timedelta(days=day)) for day in range(7)]
+
+
+def add_duty(admin, day, name, starts, ends):
+    trip = {"id": name, "from": "depot", "departs": starts, "to": "depot", "arrives": ends}
+    call(admin, "PUT", "/days/{}/blocks/{}", day, name, body={"trips": [trip]})
+    call(admin, "PUT", "/days/{}/duties/{}", day, name, body={"pieces": [name]})
+
+
+def add_week(admin, monday, starts, ends):
+    duties = [(day, f"duty{at}") for day in dates_of(monday) for at in range(DUTIES)]
+    each(duties, lambda duty: add_duty(admin, *duty, starts, ends))
+
+
+# The most senior driver doesn't bid. Those who come after the duties run out will settle for none.
+def publish_and_bid(admin, tokens, monday, dates, least, most):
+    def bid(at):
+        choices = [{"date": str(monday), "ends_by": "11:59"}] * 23 + [{"date": day} for day in dates]
+        body = {"choices": choices, "min_duties": least if at <= DUTIES else 0, "max_duties": most}
+        call(tokens[at], "PUT", "/weeks/{}/bid", monday, body=body)
+
+    call(admin, "POST", "/weeks/{}/publish", monday, body={"turn_minutes": 60})
+    each(range(1, BIDS + 1), bid)
+
+
+# By driver's id.
+def dates_worked(admin, monday):
+    worked = defaultdict(list)
+    for duty in call(admin, "GET", "/weeks/{}/roster", monday)["duties"]:
+        if duty["driver"]:
+            worked[duty["driver"]["id"]].append(duty["date"])
+    return worked
+
+
+def pass_and_skip(admin, drivers, tokens):
+    monday = date(2100, 3, 1)
+    dates = dates_of(monday)
+
+    def run_bids(token, route, body):
+        assert call(token, "POST", route, monday, body=body)["stage"] == "assigning"
+        worked = dates_worked(admin, monday)
+        assert all(worked[driver] == dates[:5] for driver in drivers[1:DUTIES + 1])
+        call(admin, "POST", "/weeks/{}/withdraw", monday)
+
+    add_week(admin, monday, "08:00", "12:00")
+    publish_and_bid(admin, tokens, monday, dates, 5, 5)
+    run_bids(tokens[0], "/weeks/{}/picks", {"duties": []})
+
+    publish_and_bid(admin, tokens, monday, dates, 5, 5)
+    call(admin, "PUT", "/accounts/{}/active", drivers[0], body={"active": False}, expected=204)
+    run_bids(admin, "/weeks/{}/skip", {"driver": drivers[0]})
+    call(admin, "PUT", "/accounts/{}/active", drivers[0], body={"active": True}, expected=204)
+
+
+# Whenever this runs, the week's first duty is less than a day away, and its Sunday's haven't begun.
+def close(admin, drivers, tokens):
+    soon = (datetime.now(timezone.utc) + timedelta(hours=20)).date()
+    monday = soon - timedelta(days=soon.weekday())
+    dates = dates_of(monday)
+    add_week(admin, monday, "40:00", "44:00")
+    call(admin, "DELETE", "/days/{}/duties/duty0", monday, expected=204)
+    add_duty(admin, monday, "duty0", "00:00", "01:00")
+
+    publish_and_bid(admin, tokens, monday, dates[::-1], 1, 7)
+    assert call(admin, "POST", "/weeks/{}/close-picking", monday)["stage"] == "assigning"
+    queue = call(admin, "GET", "/weeks/{}/queue", monday)["queue"]
+    assert [place["outcome"] for place in queue] == ["missed"] + ["picked"] * BIDS
+    worked = dates_worked(admin, monday)
+    assert all(dates[-1] in worked[driver] for driver in drivers[1:DUTIES + 1])
+
+
+def main(folder):
+    server = start(folder)
+    try:
+        admin = log_in("admin")
+        set_rules(admin)
+        call(admin, "PUT", "/relief-points", body={"relief_points": {"depot": {}}}, expected=204)
+        drivers = hire_drivers(admin, BIDS + 1)
+        tokens = each(range(BIDS + 1), lambda at: log_in(f"d{at}"))
+        pass_and_skip(admin, drivers, tokens)
+        close(admin, drivers, tokens)
+    finally:
+        server.kill()
+        server.wait()
+        print_times()
+
+
+with tempfile.TemporaryDirectory() as temporary:
+    main(temporary)
