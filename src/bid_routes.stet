@@ -8,6 +8,8 @@ import ./access { Employee }
 import ./bids { Bid, Choice }
 import ./calendar { Monday }
 import ./reasons { Reason, reject }
+import ./roster_lemmas
+import ./roster_spec
 import ./state { State, database }
 import ./turns
 
@@ -53,14 +55,22 @@ fn leave(caller: Employee, request: Request, week: Monday, bid: Bid) -> Response
       return reject("the bid names duties that don't exist", unknown)
     }
 
-    state.bids.put((week, tx.user_id), bid)
-    state.bid_runs.remove((week, tx.user_id))
-    if state.stage(week) is :picking(turn) and turn.driver == tx.user_id {
-      turns.run_due_bids(edit state, week, tx.now)
-    }
-
+    replace_bid(edit state, week, tx.user_id, bid, tx.now)
     http.json_of(200, view(state, week, tx.user_id))
   })
+}
+
+fn replace_bid(edit state: State, week: Monday, driver: Str, bid: Bid, now: Moment) {
+  claim roster_spec.gives_duties_lawfully(old state, state)
+
+  state.bids.put((week, driver), bid)
+  state.bid_runs.remove((week, driver))
+  if state.stage(week) is :picking(turn) and turn.driver == driver {
+    spec saved = state
+    proof roster_lemmas.adding_nothing(old state, saved, week)
+    turns.run_due_bids(edit state, week, now)
+    proof roster_lemmas.adding_twice(old state, saved, state, week)
+  }
 }
 
 fn unknown_duty(state: State, choice: Choice) -> Reason? {

@@ -98,7 +98,7 @@ test "a duty that's removed is no longer found, but its namesake on another date
   state = state_with(usual_law(), ["22 a 06:00 10:00", "23 a 06:00 10:00"])
   rules = state.work_rules()
   var offers = Offers.of(state, monday, rules, Moment.epoch())
-  offers.remove((monday, "a"))
+  offers.remove([(monday, "a")])
   bid = Bid { choices: [on(22), on(23)], min_duties: 0, max_duties: 7 }
   expect offers.find(state, monday, "ann", bid, rules) == [(day(23), "a")]
 }

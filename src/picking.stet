@@ -138,8 +138,9 @@ fn take_turn(
         and roster_spec.may_take(old state, user, week, wanted, rules))
   }
 
-  // The driver gets all that they asked for, and nothing else.
-  claim if succeeds and result.status == 200 {
+  // The driver gets all that they asked for, and nothing else. `guard_bids` sees to it that no bid
+  // of theirs is waiting in their own turn.
+  claim if succeeds and result.status == 200 and (old state).waiting_bid(week, user) is none {
     every key: DayKey {
       works(state, user, key) == (wanted.has(key) or works(old state, user, key))
     }
@@ -162,8 +163,10 @@ fn take_turn(
     state.assignments.put(key, Assignment { driver: user, source: :picked })
   }
 
+  spec picked = state
+  proof roster_lemmas.adding_once(old state, picked, user, week, wanted, rules)
   end_turn(edit state, week, turn, :picked, now)
-  proof roster_lemmas.giving_is_lawful(old state, state, user, week, wanted, rules)
+  proof roster_lemmas.adding_twice(old state, picked, state, week)
   http.json_of(200, views.of_week(state, week))
 }
 
@@ -208,11 +211,11 @@ fn end_all_turns(edit state: State, week: Monday, now: Moment) -> Response {
       or bid_spec.went_by_bid(old state, state, key)
   }
 
-  if state.stage(week) is not :picking(_) { fail state.wrong_stage(week) }
+  :picking(turn) = state.stage(week) else fail state.wrong_stage(week)
   if not state.may_close_picking(week, now) {
     fail error.conflict("the week's first duty is more than 24 hours away", code: "too_early")
   }
 
-  turns.close(edit state, week, now)
+  turns.close(edit state, week, turn, now)
   http.json_of(200, views.of_week(state, week))
 }

@@ -117,7 +117,7 @@ pub proof fn held_shifts_decide_rest(
   rules: WorkRules,
 ) {
   require is_within_a_day_of_utc(rules.local), is_placed(state, shift, rules.local)
-  require wanted.has(shift.key())
+  require wanted.has(shift.key()) or not has_or_had(state, driver, shift.key())
   require are_shifts_around(state, driver, shift.date.monday(), wanted, around, rules.local)
   require extends(state, held, around, taken, rules.local)
   claim (every other in held { are_apart(shift, other, rules.law) })
@@ -243,6 +243,184 @@ proof fn giving_adds_driving(
   prove every key in wanted {
     counted_driving(after, driver, week, key) == driving_in(before, week, key)
   }
+}
+
+// ## Bids
+
+// Whether she may take these duties, and has no record of any of them.
+pub spec fn may_take_afresh(
+  state: State,
+  driver: Str,
+  week: Date,
+  wanted: [DayKey],
+  rules: WorkRules,
+) -> Bool {
+  may_take_without(state, driver, week, wanted, [], rules)
+    and every key in wanted { not has_or_had(state, driver, key) }
+}
+
+pub proof fn taking_a_shift_that_fits(
+  state: State,
+  driver: Str,
+  week: Date,
+  shift: Shift,
+  held: [Shift],
+  around: [Shift],
+  taken: [DayKey],
+  rules: WorkRules,
+) {
+  require is_within_a_day_of_utc(rules.local), is_placed(state, shift, rules.local)
+  require shift.date.monday() == week, state.assignments.row(shift.key()) is none
+  require roster_spec.is_allowed(state, shift.key(), rules)
+  require are_shifts_around(state, driver, week, [], around, rules.local)
+  require extends(state, held, around, taken, rules.local)
+  require every other in held { are_apart(shift, other, rules.law) }
+  require weekly_driving(state, driver, week, [])
+      + taken.sum(key => driving_in(state, week, key))
+      + shift.driving_minutes
+    <= rules.law.max_weekly_driving_minutes
+  require may_take_afresh(state, driver, week, taken, rules)
+  claim may_take_afresh(state, driver, week, taken + [shift.key()], rules)
+
+  prove every at, other in around { held[at] == other and other.date != shift.date }
+  prove not has_or_had(state, driver, shift.key())
+
+  held_shifts_decide_rest(state, driver, shift, held, around, taken, [], rules)
+  prove may_add(state, driver, taken, shift.key(), [], rules)
+  more = taken + [shift.key()]
+  prove every at in 0..=taken.size { more[..at] == taken[..at] }
+  prove every at in 0..more.size { may_add(state, driver, more[..at], more[at], [], rules) }
+}
+
+pub proof fn no_record_to_leave_out(
+  state: State,
+  driver: Str,
+  week: Date,
+  wanted: [DayKey],
+  rules: WorkRules,
+) {
+  require may_take_afresh(state, driver, week, wanted, rules)
+  claim may_take(state, driver, week, wanted, rules)
+
+  prove every key in wanted { counted_driving(state, driver, week, key) == 0 }
+  prove weekly_driving(state, driver, week, wanted) == weekly_driving(state, driver, week, [])
+}
+
+// Whether each of the week's drivers may still work whatever they could before.
+pub spec fn keeps_lawful(before: State, after: State, week: Date, rules: WorkRules) -> Bool {
+  every key: DayKey {
+    if before.assignments.row(key) is some(held)
+        and key.0.monday() == week
+        and may_work(before, held.driver, key, rules) {
+      may_work(after, held.driver, key, rules)
+    }
+  }
+}
+
+pub proof fn giving_keeps_lawful(
+  before: State,
+  after: State,
+  driver: Str,
+  week: Date,
+  wanted: [DayKey],
+  rules: WorkRules,
+) {
+  require share_a_schedule(before, after), were_given(before, after, driver, wanted)
+  require identical(before.relieved, after.relieved)
+  require every key in wanted {
+    key.0.monday() == week
+      and before.assignments.row(key) is none
+      and may_work(after, driver, key, rules)
+  }
+
+  claim keeps_lawful(before, after, week, rules)
+
+  prove every other: Text {
+    if other != driver or wanted.is_empty() {
+      weekly_driving(after, other, week, []) == weekly_driving(before, other, week, [])
+    }
+  } by {
+    same_work_same_driving(before, after, other, week)
+  }
+
+  prove if not wanted.is_empty() {
+    may_work(after, driver, wanted[0], rules)
+      and weekly_driving(after, driver, week, []) <= rules.law.max_weekly_driving_minutes
+  }
+
+  prove every key: DayKey {
+    if before.assignments.row(key) is some(held)
+        and keeps_rest(before, held.driver, key, [], rules) {
+      keeps_rest(after, held.driver, key, [], rules)
+    }
+  }
+}
+
+proof fn same_work_same_driving(before: State, after: State, driver: Str, week: Date) {
+  require share_a_schedule(before, after), identical(before.relieved, after.relieved)
+  require every key: DayKey { works(before, driver, key) == works(after, driver, key) }
+  claim weekly_driving(after, driver, week, []) == weekly_driving(before, driver, week, [])
+
+  held = worked_duties(before).filter(key => has_or_had(before, driver, key))
+  adds_up_to_weekly_driving(before, driver, week, [], held)
+  adds_up_to_weekly_driving(after, driver, week, [], held)
+  prove every key in held {
+    counted_driving(after, driver, week, key) == counted_driving(before, driver, week, key)
+  }
+}
+
+// Whether duties of this week have been given out lawfully, and none has been taken back.
+pub spec fn only_adds_lawfully(before: State, after: State, week: Date) -> Bool {
+  share_a_schedule(before, after)
+    and identical(before.relieved, after.relieved)
+    and (every key: DayKey {
+      identical(after.assignments.row(key), before.assignments.row(key))
+        or (before.assignments.row(key) is none and key.0.monday() == week)
+    })
+    and gives_duties_lawfully(before, after)
+    and if rules_of(before) is some(rules) and is_within_a_day_of_utc(rules.local) {
+      keeps_lawful(before, after, week, rules)
+    }
+}
+
+pub proof fn adding_once(
+  before: State,
+  after: State,
+  driver: Str,
+  week: Date,
+  wanted: [DayKey],
+  rules: WorkRules,
+) {
+  require share_a_schedule(before, after), were_given(before, after, driver, wanted)
+  require identical(before.relieved, after.relieved), identical(rules_of(before), some(rules))
+  require every key in wanted {
+    key.0.monday() == week and before.assignments.row(key) is none
+  }
+
+  require if is_within_a_day_of_utc(rules.local) { may_take(before, driver, week, wanted, rules) }
+  claim only_adds_lawfully(before, after, week)
+
+  giving_is_lawful(before, after, driver, week, wanted, rules)
+  prove identical(rules_of(after), some(rules))
+  if is_within_a_day_of_utc(rules.local) {
+    giving_keeps_lawful(before, after, driver, week, wanted, rules)
+  }
+}
+
+pub proof fn adding_nothing(before: State, after: State, week: Date) {
+  require share_a_schedule(before, after), identical(before.relieved, after.relieved)
+  require identical(before.assignments, after.assignments)
+  claim only_adds_lawfully(before, after, week)
+
+  if rules_of(before) is some(rules) { giving_keeps_lawful(before, after, "", week, [], rules) }
+}
+
+pub proof fn adding_twice(first: State, second: State, third: State, week: Date) {
+  require only_adds_lawfully(first, second, week), only_adds_lawfully(second, third, week)
+  claim only_adds_lawfully(first, third, week)
+
+  prove identical(rules_of(first), rules_of(second))
+    and identical(rules_of(second), rules_of(third))
 }
 
 // ## Finalizing

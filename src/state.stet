@@ -7,6 +7,7 @@ import zone { Zone }
 import server/saved_state { Tx }
 import server/store
 import ./access { Role }
+import ./bid_spec
 import ./bids { Bid, Run }
 import ./blocks { Block, Piece }
 import ./calendar { Monday }
@@ -248,6 +249,7 @@ pub State is saved_state.Stored {
       proved require roster_spec.picks_in_time(before, after, tx.now)
       proved require roster_spec.finalizes_lawfully(before, after, tx.now)
       proved require roster_spec.remembers_work(before, after, tx.now)
+      proved require bid_spec.fills_bids_as_asked(before, after)
     }
   }
 }

@@ -187,13 +187,16 @@ fn State.is_queued(self, week: Date, turn: weeks.Turn) -> Bool {
   @queue.get((week, turn.position))?.driver == turn.driver
 }
 
-fn State.is_filled_at(self, week: Date, position: Int) -> Bool {
+pub fn State.is_filled_at(self, week: Date, position: Int) -> Bool {
   place = @queue.get((week, position)) else return false
   @bid_runs.get((week, place.driver))?.is_filled == true
 }
 
 // The first position from `start` on that has no filled bid. It may be just past the queue's end.
 fn State.first_unfilled(self, week: Date, start: Int) -> Int {
+  claim result >= start and not @is_filled_at(week, result)
+  claim every passed in start..result { @is_filled_at(week, passed) }
+
   var position = start
   while @is_filled_at(week, position) { position += 1 }
   position

@@ -1,9 +1,13 @@
 // How the turn moves down a week's queue, running the bids that it comes to.
 import server/http
+import ./bid_spec
 import ./bids { Bid, Run }
 import ./calendar { Monday }
 import ./offers { Offers }
+import ./roster_lemmas { only_adds_lawfully }
+import ./roster_spec
 import ./state { State, WorkRules }
+import ./turn_lemmas { goes_on, passes_only_filled }
 import ./weeks { Assignment, Outcome, Place, Turn }
 
 // For a route that can run bids, which mustn't fail however many there are. With a time limit, its
@@ -11,8 +15,13 @@ import ./weeks { Assignment, Outcome, Place, Turn }
 pub const route_options = http.Options { time_limit: 10m }
 
 pub fn end_turn(edit state: State, week: Monday, turn: Turn, outcome: Outcome, now: Moment) {
+  claim only_adds_lawfully(old state, state, week)
+
   pass_on(edit state, week, turn, outcome, now)
+  spec passed = state
+  proof roster_lemmas.adding_nothing(old state, passed, week)
   run_due_bids(edit state, week, now)
+  proof roster_lemmas.adding_twice(old state, passed, state, week)
 }
 
 fn pass_on(edit state: State, week: Monday, turn: Turn, outcome: Outcome, now: Moment) {
@@ -26,26 +35,49 @@ fn pass_on(edit state: State, week: Monday, turn: Turn, outcome: Outcome, now: M
 pub fn run_due_bids(edit state: State, week: Monday, now: Moment) {
   // Listing the offers reads every duty of the week, which most turns can do without.
   if state.stage(week) is :picking(turn) and state.waiting_bid(week, turn.driver) is not none {
-    go_down_queue(edit state, week, now, is_closing: false)
+    go_down_queue(edit state, week, turn, now, is_closing: false)
   }
 }
 
 // Runs every waiting bid, and marks each turn that isn't filled as missed.
-pub fn close(edit state: State, week: Monday, now: Moment) {
-  go_down_queue(edit state, week, now, is_closing: true)
+pub fn close(edit state: State, week: Monday, turn: Turn, now: Moment) {
+  proved require state.stages.row(week) == some(:picking(turn))
+
+  go_down_queue(edit state, week, turn, now, is_closing: true)
 }
 
-fn go_down_queue(edit state: State, week: Monday, now: Moment, is_closing: Bool) {
+fn go_down_queue(edit state: State, week: Monday, first: Turn, now: Moment, is_closing: Bool) {
+  require state.queue.get((week, first.position))?.driver == first.driver
+  proved require state.stages.row(week) == some(:picking(first))
+  claim succeeds == (roster_spec.rules_of(old state) is not none)
+  claim goes_on(old state, state, week, first, now)
+  claim only_adds_lawfully(old state, state, week)
+  claim is_closing or passes_only_filled(state, week, first.position)
+  claim if succeeds and state.stages.row(week) is some(:picking(turn)) {
+    not is_closing and state.waiting_bid(week, turn.driver) is none
+  }
+
   rules = state.work_rules()
   var left = Offers.of(state, week, rules, now)
   while state.stage(week) is :picking(turn) {
+    invariant identical(roster_spec.rules_of(state), some(rules))
+    invariant left.are_open(state, week, rules, now)
+    invariant goes_on(old state, state, week, first, now)
+    invariant only_adds_lawfully(old state, state, week)
+    invariant is_closing or passes_only_filled(state, week, first.position)
+
+    spec between = state
     if state.waiting_bid(week, turn.driver) is some(bid) {
       run_bid(edit state, edit left, week, turn, bid, rules, now)
     } else if is_closing {
       pass_on(edit state, week, turn, :missed, now)
+      proof roster_lemmas.adding_nothing(between, state, week)
     } else {
       break
     }
+
+    proof turn_lemmas.going_on_again(old state, between, state, week, first, turn, now)
+    proof roster_lemmas.adding_twice(old state, between, state, week)
   }
 }
 
@@ -58,16 +90,31 @@ fn run_bid(
   rules: WorkRules,
   now: Moment,
 ) {
+  proved require state.stages.row(week) == some(:picking(turn))
+  proved require state.queue.row((week, turn.position))?.driver == turn.driver
+  proved require state.waiting_bid(week, turn.driver) == bid
+  proved require identical(roster_spec.rules_of(state), some(rules))
+  proved require left.are_open(state, week, rules, now)
+  claim left.are_open(state, week, rules, now)
+  claim goes_on(old state, state, week, turn, now)
+  claim only_adds_lawfully(old state, state, week)
+  claim passes_only_filled(state, week, turn.position)
+
   driver = turn.driver
   found = left.find(state, week, driver, bid, rules)
   is_filled = found.size >= bid.min_duties and state.is_active_driver(driver)
   state.bid_runs.put((week, driver), Run { position: turn.position, found, is_filled })
+  proof roster_lemmas.adding_nothing(old state, state, week)
   if not is_filled { return }
 
   for key in found {
     state.assignments.put(key, Assignment { driver, source: :picked })
   }
 
-  for key in found { left.remove(key) }
+  left.remove(found)
   pass_on(edit state, week, turn, :picked, now)
+  proof roster_lemmas.adding_once(old state, state, driver, week, found, rules)
+  proof offers.rest_stay_open(old state, state, old left, left, driver, week, found, rules, now)
+  prove bid_spec.is_filled_with(state, (week, driver), found)
+  prove state.is_filled_at(week, turn.position)
 }
