@@ -12,6 +12,7 @@ import ./roster_lemmas
 import ./roster_spec { works }
 import ./shifts
 import ./state { DayKey, State, database }
+import ./turn_lemmas
 import ./turns { end_turn }
 import ./views
 import ./weeks { Assignment, Outcome, Place, Turn, TurnMinutes }
@@ -147,6 +148,20 @@ fn take_turn(
   }
 
   claim roster_spec.gives_duties_lawfully(old state, state)
+
+  // Beyond that, a pick only ends its turn and runs the bids behind it.
+  claim if succeeds and result.status != 200 { identical(state, old state) }
+  claim if succeeds and result.status == 200 {
+    (old state).stages.row(week) is some(:picking(turn))
+      and turn.driver == user
+      and turn_lemmas.ends_turn(old state, state, week, turn, now)
+  }
+
+  claim every key: DayKey {
+    identical(state.assignments.row(key), (old state).assignments.row(key))
+      or (bid_spec.is_on_offer(old state, week, key, now)
+        and (works(state, user, key) or bid_spec.went_by_bid(old state, state, key)))
+  }
 
   :picking(turn) = state.stage(week) else fail state.wrong_stage(week)
   if turn.driver != user {

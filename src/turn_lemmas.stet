@@ -69,7 +69,7 @@ pub spec fn goes_on(before: State, after: State, week: Date, first: Turn, now: M
 }
 
 // Whether a filled bid has ended each turn that's over, from position `start` on.
-pub spec fn passes_only_filled(state: State, week: Date, start: Size) -> Bool {
+pub spec fn passes_only_filled(state: State, week: Date, start: Int) -> Bool {
   if state.stages.row(week) is some(:picking(turn)) {
     every position in start..turn.position { state.is_filled_at(week, position) }
   } else {
@@ -79,6 +79,15 @@ pub spec fn passes_only_filled(state: State, week: Date, start: Size) -> Bool {
         and every position in start..end { state.is_filled_at(week, position) }
     }
   }
+}
+
+// Whether this turn has ended, along with any after it whose bids were filled.
+pub spec fn ends_turn(before: State, after: State, week: Date, turn: Turn, now: Moment) -> Bool {
+  follows_queue(before, after, week, turn, now)
+    and runs_in_turn(before, after, week, turn)
+    and after.stage(week).is_past(turn.position)
+    and (passes_only_filled(after, week, turn.position + 1)
+      or (after.stage(week) is :assigning and after.queue.row((week, turn.position + 1)) is none))
 }
 
 pub proof fn going_on_again(

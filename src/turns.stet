@@ -15,6 +15,10 @@ import ./weeks { Assignment, Outcome, Place, Turn }
 pub const route_options = http.Options { time_limit: 10m }
 
 pub fn end_turn(edit state: State, week: Monday, turn: Turn, outcome: Outcome, now: Moment) {
+  proved require state.stages.row(week) == some(:picking(turn))
+  claim succeeds or roster_spec.rules_of(old state) is none
+  claim turn_lemmas.ends_turn(old state, state, week, turn, now)
+  claim turn_lemmas.gives_only_by_bids(old state, state, week, now)
   claim only_adds_lawfully(old state, state, week)
 
   pass_on(edit state, week, turn, outcome, now)
@@ -25,7 +29,7 @@ pub fn end_turn(edit state: State, week: Monday, turn: Turn, outcome: Outcome, n
 }
 
 fn pass_on(edit state: State, week: Monday, turn: Turn, outcome: Outcome, now: Moment) {
-  state.queue.put((week, turn.position), Place { driver: turn.driver, outcome })
+  _ = state.queue.update((week, turn.position), place => { place.outcome = outcome })
   position = turn.position + 1
   next = state.queue.get((week, position)) else return state.stages.put(week, :assigning)
   state.stages.put(week, :picking(Turn { ..turn, position, driver: next.driver, began_at: now }))
