@@ -64,9 +64,7 @@ pub fn Offers.of(state: State, week: Monday, rules: WorkRules, now: Moment) -> O
 pub fn Offers.remove(edit self, taken: [DayKey]) {
   claim @are_left_of(old self, taken)
 
-  for at, key in taken {
-    invariant @are_left_of(old self, taken[..at])
-
+  for key in taken {
     @days[key.0.weekday() - 1].retain(offer => offer.shift.duty != key.1)
   }
 }
@@ -113,9 +111,6 @@ pub fn Offers.find(
     prove roster_spec.is_placed(state, shift, rules.local) and shift.date.monday() == week
     prove bid_spec.matches(state, choice, shift.key())
     prove not roster_spec.has_begun(state, shift.key(), @listed_at)
-    prove every at, key in found {
-      held[around.size + at].date != shift.date and key != shift.key()
-    }
 
     proof {
       if shifts.is_within_a_day_of_utc(rules.local) {

@@ -283,13 +283,8 @@ pub proof fn taking_a_shift_that_fits(
   claim may_take_afresh(state, driver, week, taken + [shift.key()], rules)
 
   prove every at, other in around { held[at] == other and other.date != shift.date }
-  prove not has_or_had(state, driver, shift.key())
 
   held_shifts_decide_rest(state, driver, shift, held, around, taken, [], rules)
-  prove may_add(state, driver, taken, shift.key(), [], rules)
-  more = taken + [shift.key()]
-  prove every at in 0..=taken.size { more[..at] == taken[..at] }
-  prove every at in 0..more.size { may_add(state, driver, more[..at], more[at], [], rules) }
 }
 
 pub proof fn no_record_to_leave_out(
@@ -302,7 +297,6 @@ pub proof fn no_record_to_leave_out(
   require may_take_afresh(state, driver, week, wanted, rules)
   claim may_take(state, driver, week, wanted, rules)
 
-  prove every key in wanted { counted_driving(state, driver, week, key) == 0 }
   prove weekly_driving(state, driver, week, wanted) == weekly_driving(state, driver, week, [])
 }
 

@@ -103,14 +103,10 @@ pub proof fn going_on_again(
   require goes_on(before, between, week, first, now), goes_on(between, after, week, turn, now)
   claim goes_on(before, after, week, first, now)
 
-  prove follows_queue(before, after, week, first, now)
   prove every bidder: BidKey {
     if between.bid_runs.row(bidder) is some(run)
         and bid_spec.is_filled_with(between, bidder, run.found) {
       bid_spec.is_filled_with(after, bidder, run.found)
     }
   }
-
-  prove runs_in_turn(before, after, week, first)
-  prove identical(roster_spec.rules_of(before), roster_spec.rules_of(between))
 }

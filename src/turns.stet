@@ -25,6 +25,8 @@ pub fn end_turn(edit state: State, week: Monday, turn: Turn, outcome: Outcome, n
   spec passed = state
   proof roster_lemmas.adding_nothing(old state, passed, week)
   run_due_bids(edit state, week, now)
+
+  // Each of the two steps is lawful, and so the whole is.
   proof roster_lemmas.adding_twice(old state, passed, state, week)
 }
 
@@ -67,15 +69,16 @@ fn go_down_queue(edit state: State, week: Monday, first: Turn, now: Moment, is_c
     invariant identical(roster_spec.rules_of(state), some(rules))
     invariant left.are_open(state, week, rules, now)
     invariant goes_on(old state, state, week, first, now)
-    invariant only_adds_lawfully(old state, state, week)
     invariant is_closing or passes_only_filled(state, week, first.position)
+
+    // No later bid makes an earlier one's duties unlawful.
+    invariant only_adds_lawfully(old state, state, week)
 
     spec between = state
     if state.waiting_bid(week, turn.driver) is some(bid) {
       run_bid(edit state, edit left, week, turn, bid, rules, now)
     } else if is_closing {
       pass_on(edit state, week, turn, :missed, now)
-      proof roster_lemmas.adding_nothing(between, state, week)
     } else {
       break
     }
@@ -108,7 +111,6 @@ fn run_bid(
   found = left.find(state, week, driver, bid, rules)
   is_filled = found.size >= bid.min_duties and state.is_active_driver(driver)
   state.bid_runs.put((week, driver), Run { position: turn.position, found, is_filled })
-  proof roster_lemmas.adding_nothing(old state, state, week)
   if not is_filled { return }
 
   for key in found {
