@@ -55,6 +55,28 @@ of that date and name again is judged without her record, and replaces it. So to
 drove, take her off, cut the duty down and give it back. If she drove none of it, take her off with
 `?absent=true`, which leaves no record. The service takes the scheduler's word for what was driven.
 
+## Bids
+A driver who can't be there in her turn leaves a *bid*, which picks for her. In place of her pick
+above, Ann could have sent this at any time after the week was published:
+
+```sh
+api $(login ann 'password of ann') PUT /weeks/$monday/bid '{"min_duties":1,"max_duties":5,"choices":[
+  {"date":"'$monday'","name":"night"},
+  {"date":"'$monday'","starts_from":"06:00","ends_by":"18:00"}]}'
+```
+
+It has up to 30 `choices`, best first, and 0 ≤ `min_duties` ≤ `max_duties` ≤ 7. A choice matches the
+duties of its `date` that meet whichever of `name`, `starts_from` and `ends_by` it gives.
+
+A bid's `status` is `waiting` until it's run: when her turn begins, or at once if it already has.
+Each choice in order then finds the earliest of its matches that she could pick along with those
+already found, or of several the first by name, until there are `max_duties`. `found` lists them.
+- With at least `min_duties`, it's `filled`. That's her pick, and the next turn begins, which may run
+  another bid. It's all saved with the request that set it off.
+- With fewer, or if she's inactive, it's `short`. She gets nothing, and keeps her turn and its time.
+
+There's no limit on a week's bids, so every driver in the queue may leave one.
+
 ## Routes
 Each role may use the routes of those above it in this table, but only a driver gets a turn.
 
@@ -64,10 +86,11 @@ Each role may use the routes of those above it in this table, but only a driver 
 | | `GET /healthz` | |
 | Driver | `POST /logout`, `POST /password` | The second takes `old_password` and `password`, and returns a new token |
 | | `GET /rules`, `GET /relief-points` | |
-| | `GET /weeks/:week`, `…/queue` | The stage, whose turn it is, and the picking order |
+| | `GET /weeks/:week`, `…/queue` | The stage, whose turn it is, and the picking order, with who `has_bid` |
 | | `GET /weeks/:week/roster`, `…/my-duties` | Every duty with its driver, and the records in `relieved`, by date, duty name and driver's name. Or the caller's own in full |
 | | `GET /days/:date/duties`, `…/:name` | Duties with their pieces and trips |
 | | `POST /weeks/:week/picks` | `duties`: all that the driver wants that week, or `[]` to pass. It ends their turn |
+| | `GET`, `PUT`, `DELETE /weeks/:week/bid` | The caller's own bid, or 404. `PUT` and `DELETE` need the stage `picking`, and get 409 `no_turn_left` once her turn is over |
 | Scheduler | `GET /drivers` | In order of seniority |
 | | `GET /days/:date/blocks` | Blocks with their pieces |
 | | `GET`, `PUT`, `DELETE /days/:date/blocks/:name` | `trips`, and optionally `cut_after` |
@@ -75,8 +98,8 @@ Each role may use the routes of those above it in this table, but only a driver 
 | | `PUT`, `DELETE /days/:date/duties/:name` | `pieces` |
 | | `POST /weeks/:week/publish` | `turn_minutes` |
 | | `POST /weeks/:week/skip` | `driver`: the id of the driver whose time is up |
-| | `POST /weeks/:week/close-picking` | Marks every turn that's left as `missed`, keeps the picks, and goes on to `assigning`. Until 24 real hours before the week's earliest departure, it gets 409 `too_early` |
-| | `POST /weeks/:week/withdraw` | Goes back to a draft, and takes every driver off, unless one has started work |
+| | `POST /weeks/:week/close-picking` | Runs every waiting bid in the queue's order, marks each turn that's left unfilled as `missed`, keeps the picks, and goes on to `assigning`. Until 24 real hours before the week's earliest departure, it gets 409 `too_early` |
+| | `POST /weeks/:week/withdraw` | Goes back to a draft, drops the bids and takes every driver off, unless one has started work |
 | | `GET /days/:date/duties/:name/candidates` | Who could take a leftover, most junior first |
 | | `PUT`, `DELETE /days/:date/duties/:name/driver` | `PUT` takes `driver`: an id. `DELETE` takes `?absent=true`, or `false`, which is the default |
 | | `GET /weeks/:week/problems` | What would keep the roster from being finalized |
@@ -103,10 +126,13 @@ src/roster_spec.stet says that in terms of the stored rows.
 | Rest | For every route: nobody is given a duty that they may not work. A duty's times count from twelve hours before its date's noon in the rules' time zone | A date whose noon the clocks skip is only tested, and so is that no date from 2001 to 2099 has two noons. The time zone data is trusted, and tested on clock changes in six zones |
 | Work that has begun still counts | The function that takes a driver off such a duty leaves all of it counted as hers, unless it's told that she was absent. For every route: such a duty loses its driver only by a change that moves no other driver and no week's stage, and that leaves a record or a free duty. A record is made only of the duty that its driver is losing, and stays as it is until she's given that duty again | That `absent` reaches that function, and that no other route frees such a duty without a record, are tested. So is the roster's `relieved` |
 | Every trip has exactly one driver | For every route: a week becomes final only if every duty of its seven days has a driver, every trip has exactly one, and each driver may work each of their duties in it that isn't over. Cutting a block loses and repeats no trip | The proof knows a trip by its id. That ids are unique on a date, and that a duty's trips are those of the blocks, are checked on every write |
-| Nobody picks out of turn | For every route: during picking, a duty goes only to the driver whose turn it is, at their own request. A turn passes only to the next in the queue, with all of its time, and nobody else can pass it on until that's up or its driver has left. Short of a withdrawal, the turns end sooner only if a duty of the week leaves within 24 hours, or has left. The picking order is the active drivers, once each, longest-serving first | That the queue is saved in that order and stays so, and that a withdrawal drops every pick, are checked on every write. That closing marks the turns as missed is tested |
+| Nobody picks out of turn | For every route: during picking, a duty goes only to the driver whose turn it is, at their own request, or to one whose filled bid found it and whose turn ends in that change. A turn passes only down the queue, with all of its time, and over nobody but those whose bids are filled. Nobody else can pass it on until that time is up or its driver has left. Short of a withdrawal, the turns end sooner only if a duty of the week leaves within 24 hours, or has left. The picking order is the active drivers, once each, longest-serving first | That the queue is saved in that order and stays so, and that a withdrawal drops every pick, are checked on every write. That closing marks the turns as missed is tested |
+| A bid is run in its driver's place | For every route: a bid is run only by a change that leaves every senior's turn over, and before which hers wasn't. It's run again only at her own request | That no bid is left waiting once its turn has begun is checked on every write. That the bids which one request runs get their duties in the queue's order is tested |
+| A bid gives only what she asked for | For every route: a filled bid's driver has every duty that it found, each matches one of her choices, and they number from her minimum to her maximum. The proofs about rest and about duties that have begun cover them as they do a pick. The function that runs bids gives out no other duty, so a short bid gives none | That each choice finds its best match, that it finds at most one, and that a bid is filled whenever it should be are tested, by examples and against a plain model |
+| A bid is its driver's alone | For every route: a bid is saved or changed only at its own driver's request, during picking, and nobody else can remove it except by a withdrawal | That no reply to another account depends on a waiting bid's choices is tested. The administrator can reset her password, and so sign in as her |
 | Nobody picks a duty that has begun | For every route: during picking, no duty gets a driver at or after its first departure | The reasons that the driver is given are tested |
 | A roster doesn't change under its drivers | For every route: a final week's blocks, duties and drivers don't change, and nor does any duty that has a driver | |
-| What's legal is accepted | The functions that make a pick, an assignment, a final roster and a withdrawal, and the one that closes picking, answer 200 exactly when the request is legal. The first three then give out the duties, or make the week final. Closing keeps every pick, and goes on to `assigning` | That the request reaches them, that they don't panic, and that the checks on every write then let the change be saved. src/roster_model.tests compares the whole server with a plain model for those |
+| What's legal is accepted | The functions that make a pick, an assignment, a final roster and a withdrawal, and the one that closes picking, answer 200 exactly when the request is legal. The first three then give out the duties, or make the week final. Closing keeps every pick, adds only those of filled bids, and goes on to `assigning` | That the request reaches them, that they don't panic, and that the checks on every write then let the change be saved. src/roster_model.tests compares the whole server with a plain model for those |
 | Roles | Nothing | Who may change what is checked on every write. Who may read what is tested, and so is that no reply to a driver depends on a draft's duties |
 
 The proofs trust the store, and say nothing of a request that panics, which saves nothing. Those
@@ -116,13 +142,18 @@ by the rules at the time that it's given out or its week is finalized, and not b
 a driver may work a duty is also checked on every write that gives them one.
 
 Races, crashes and disk faults are tested in simulation. test/whole_week.py runs two weeks through
-the built program, and relieves every driver in the second. slow/largest_week.sh makes each the
-largest: 168,000 trips, 21,000 duties and 10,000 drivers. On four cores its slowest request,
-finalizing, took 0.8 s, and the server used about 670 MB. Every week is kept in memory, and each
-record has a copy of its duty, so allow for that. If new rules fault every duty of such a week in
-dozens of ways, the reasons don't fit in one request's memory: publishing and finalizing then get
-413, and the list of problems 507.
+the built program. It fills the first again by bids, and relieves every driver in the second.
+slow/largest_week.sh makes each the largest: 168,000 trips, 21,000 duties and 10,000 drivers. On four
+cores, the request that ran all 10,000 bids took 2.7 s. The next slowest, finalizing, took 0.5 s, and
+the server used about 670 MB. Every week is kept in memory with its bids, and each record has a copy
+of its duty, so allow for that. If new rules fault every duty of such a week in dozens of ways, the
+reasons don't fit in one request's memory: publishing and finalizing then get 413, and the list of
+problems 507.
 
-The decisions are in src/blocks.stet, duties.stet, shifts.stet, coverage.stet, seniority.stet and
-roster.stet. src/state.stet and state_rules.stet have the stored data, and the rules that every write
-has to pass.
+test/many_bids.py has a pass, a skip and a closing each run 1,000 bids, which took 0.2 s, and
+slow/most_bids.sh makes that 9,999, which took 1 s. Closing on 9,999 bids that were built to be slow
+took 8 s. Reads go on meanwhile, but other writes wait.
+
+The decisions are in src/blocks.stet, duties.stet, shifts.stet, coverage.stet, seniority.stet,
+roster.stet, offers.stet and turns.stet. src/state.stet and state_rules.stet have the stored data,
+and the rules that every write has to pass.
