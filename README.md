@@ -151,8 +151,9 @@ reasons don't fit in one request's memory: publishing and finalizing then get 41
 problems 507.
 
 test/many_bids.py has a pass, a skip and a closing each run 1,000 bids, which took 0.2 s, and
-slow/most_bids.sh makes that 9,999, which took 1 s. Closing on 9,999 bids that were built to be slow
-took 8 s. Reads go on meanwhile, but other writes wait.
+slow/most_bids.sh makes that 9,999, which took 1 s. Both also close picking on bids that are built
+to be slow, and 9,999 of those took 13 s. Such a request is allowed ten minutes. Reads go on
+meanwhile, but other writes wait.
 
 The decisions are in src/blocks.stet, duties.stet, shifts.stet, coverage.stet, seniority.stet,
 roster.stet, offers.stet and turns.stet. src/state.stet and state_rules.stet have the stored data,

@@ -11,8 +11,9 @@ import ./turn_lemmas { goes_on, passes_only_filled }
 import ./weeks { Assignment, Outcome, Place, Turn }
 
 // For a route that can run bids, which mustn't fail however many there are. With a time limit, its
-// change shares the core with other requests, and isn't stopped for its CPU time.
-pub const route_options = http.Options { time_limit: 10m }
+// change shares the core with other requests. It's still stopped at 40 times `cpu`, so that's set
+// to allow the same ten minutes.
+pub const route_options = http.Options { time_limit: 10m, cpu: 15s }
 
 pub fn end_turn(edit state: State, week: Monday, turn: Turn, outcome: Outcome, now: Moment) {
   proved require state.stages.row(week) == some(:picking(turn))

@@ -1,5 +1,6 @@
 #!/usr/bin/env python3
-"""Has one request run every driver's bid: a pass, then a skip, and then a closing.
+"""Has one request run every driver's bid: a pass, a skip, a closing on bids that are built to be
+slow, and then a closing that fills them all.
 
 Usage: PROGRAM=... PORT=... many_bids.py [DUTIES_PER_DAY [BIDS]]
 """
@@ -70,14 +71,49 @@ def pass_and_skip(admin, drivers, tokens):
 
 
 # Whenever this runs, the week's first duty is less than a day away, and its Sunday's haven't begun.
-def close(admin, drivers, tokens):
+def add_closable_week(admin):
     soon = (datetime.now(timezone.utc) + timedelta(hours=20)).date()
     monday = soon - timedelta(days=soon.weekday())
-    dates = dates_of(monday)
     add_week(admin, monday, "40:00", "44:00")
     call(admin, "DELETE", "/days/{}/duties/duty0", monday, expected=204)
     add_duty(admin, monday, "duty0", "00:00", "01:00")
+    return monday
 
+
+# Gives each of these drivers a record on each of the week's last five days.
+def leave_records(admin, drivers, monday):
+    def relieve(day):
+        for driver in drivers:
+            call(admin, "PUT", "/days/{}/duties/past/driver", day, body={"driver": driver})
+            call(admin, "DELETE", "/days/{}/duties/past/driver", day, expected=204)
+
+    dates = dates_of(monday)[2:]
+    for day in dates:
+        add_duty(admin, day, "past", "00:00", "01:00")
+    call(admin, "POST", "/weeks/{}/publish", monday, body={"turn_minutes": 60})
+    call(admin, "POST", "/weeks/{}/close-picking", monday)
+    each(dates, relieve)
+
+
+# Every bid is short, so no duty is ever taken. Each of its last 24 choices tries every duty of
+# Sunday against her records and all that she has found, and only the last of those rules it out.
+def close_on_slow_bids(admin, drivers, tokens, monday):
+    dates = dates_of(monday)
+    choices = [{"date": day} for day in dates[1:] + dates[-1:] * 24]
+    body = {"choices": choices, "min_duties": 7, "max_duties": 7}
+    leave_records(admin, drivers[1:], monday - timedelta(days=7))
+    call(admin, "POST", "/weeks/{}/publish", monday, body={"turn_minutes": 60})
+    each(tokens[1:], lambda token: call(token, "PUT", "/weeks/{}/bid", monday, body=body))
+
+    assert call(admin, "POST", "/weeks/{}/close-picking", monday)["stage"] == "assigning"
+    last = call(tokens[-1], "GET", "/weeks/{}/bid", monday)
+    assert last["status"] == "short" and last["found"][-1] == {"date": dates[-1], "name": "duty0"}
+    assert not dates_worked(admin, monday)
+    call(admin, "POST", "/weeks/{}/withdraw", monday)
+
+
+def close(admin, drivers, tokens, monday):
+    dates = dates_of(monday)
     publish_and_bid(admin, tokens, monday, dates[::-1], 1, 7)
     assert call(admin, "POST", "/weeks/{}/close-picking", monday)["stage"] == "assigning"
     queue = call(admin, "GET", "/weeks/{}/queue", monday)["queue"]
@@ -95,7 +131,9 @@ def main(folder):
         drivers = hire_drivers(admin, BIDS + 1)
         tokens = each(range(BIDS + 1), lambda at: log_in(f"d{at}"))
         pass_and_skip(admin, drivers, tokens)
-        close(admin, drivers, tokens)
+        monday = add_closable_week(admin)
+        close_on_slow_bids(admin, drivers, tokens, monday)
+        close(admin, drivers, tokens, monday)
     finally:
         server.kill()
         server.wait()
