@@ -1,9 +1,10 @@
 # Notes
 
 ## Open questions
-- **Should resetting a driver's password hide or drop her bids?** No other account can reach them,
-  but the administrator can still set her password and sign in as her. For now a reset leaves her
-  bids as they are, so that forgetting a password doesn't cost her a bid.
+- **Should a day that today's rules forbid be copied anyway?** The ticket lets `from` be however long
+  ago, and lists no refusal for this. But the rules or relief points may have changed since, and
+  rules 2 and 3 let no such duty be accepted. For now the whole copy gets 422, with reasons. To use
+  that day, a scheduler has to mend it first, which means reopening its week if that's final.
 
 ## What must always hold
 1. A week is never finalized unless every trip has exactly one driver.
@@ -25,6 +26,9 @@
 12. A bid gives me only duties that I asked for and could have picked myself: from my minimum to my
     maximum, or none.
 13. No other account, whatever its role, can read my choices or bid for me.
+14. Resetting my password leaves my bids as they are.
+15. A copy brings the whole day, or changes nothing.
+16. Copying never changes the day that it came from, and gives nobody a duty.
 
 ## Other rules
 Times
@@ -50,6 +54,12 @@ Blocks and duties
   arrival, and all of that counts as driving.
 - A break is a gap between pieces, less the travel, if what's left is at least `min_break_minutes`.
   Travel isn't driving either, but it counts toward the duty's length.
+
+Copying a day
+- Every block and duty is judged as if it were sent today, even a block that's in no duty. The
+  reasons have the `date` of `from`, and each names its `duty`, or its block in the `message`.
+- Blocks without duties can be copied before the administrator has supplied the rules.
+- A date that has only records is empty. They stay, and count as they did.
 
 Picking
 - A week can be published with trips that are in no duty yet, but not with no duties, with no active
@@ -102,7 +112,7 @@ Accounts
 - Starting with a new `ADMIN_NAME` adds an administrator, but none can shut out another or reset
   their password. So one who leaves hands over the account, and its password is changed.
 - The service sends no mail, so the administrator sets each first password and resets forgotten
-  ones. They could therefore sign in as any driver, and pick or bid as her.
+  ones. They're trusted with that, though they could sign in as any driver, and pick or bid as her.
 
 Sizes
 - A name has at most 100 bytes, a block 500 trips, and a duty 50 pieces. A day has at most 25,000
