@@ -14,6 +14,7 @@ import ./accounts
 import ./administration
 import ./bid_routes
 import ./block_routes
+import ./copy_routes
 import ./duty_routes
 import ./picking
 import ./roster_routes
@@ -24,6 +25,7 @@ fn add_routes(edit router: http.Router<Text>) {
   administration.add_routes(edit router)
   bid_routes.add_routes(edit router)
   block_routes.add_routes(edit router)
+  copy_routes.add_routes(edit router)
   duty_routes.add_routes(edit router)
   picking.add_routes(edit router)
   roster_routes.add_routes(edit router)

@@ -71,6 +71,7 @@ test "a driver learns nothing of a draft's duties, even from a refusal" {
     _ = ann.client.delete("/days/{draft}/duties/surprise/driver")
     _ = ann.client.put("/days/{draft}/blocks/bus/cuts", `{"cut_after":[]}`)
     _ = ann.client.delete("/days/{draft}/blocks/bus")
+    _ = scenes.copy_day(ann.client, draft, "2027-03-16")
 
     worlds.also_get(["", "/queue", "/roster", "/my-duties"].map(page => "/weeks/{draft}{page}"))
     worlds.also_get(["/days/{draft}/duties", "/days/{draft}/duties/surprise"])
@@ -100,6 +101,7 @@ test "no other account learns anything of a driver's choices, whatever its role"
       _ = outsider.put("/days/{monday}/duties/night/driver", her_id)
       _ = outsider.delete("/days/{monday}/duties/night/driver")
       _ = outsider.put("/days/{monday}/blocks/night/cuts", `{"cut_after":[]}`)
+      _ = scenes.copy_day(outsider, monday, "2027-03-15")
     }
 
     worlds.also_get(["", "/queue", "/roster", "/bid"].map(page => "/weeks/{monday}{page}"))
@@ -160,6 +162,7 @@ fn set_up(name: Str) -> Customer {
   _ = driver.client.delete("/weeks/{second}/bid")
   _ = driver.client.put("/weeks/{second}/bid", bid)
 
+  _ = scenes.copy_day(sam, first, if is_first { "2027-03-22" } else { "2027-04-19" })
   _ = pick_duties(driver, first, [])
   _ = admin.put("/accounts/{leaver}/active", `{"active":false}`)
   _ = sam.post("/weeks/{first}/skip", json.object().put("driver", leaver).finish())

@@ -157,3 +157,7 @@ pub fn busy_garage() -> Garage {
   expect sam.post("/weeks/{monday}/publish", `{"turn_minutes":1440}`).status() == 200
   garage
 }
+
+pub fn copy_day(scheduler: TestClient, from: Str, to: Str) -> Reply {
+  scheduler.post("/days/{to}/copy", json.object().put("from", from).finish())
+}

@@ -1,0 +1,161 @@
+import server/scenarios { Reply, TestClient, kill, start }
+import ./bid_scenes { conflict, pass, wednesday, week_path }
+import ./scenes {
+  Depot, Person, hire, join_pieces, load_block, monday, pick_duties, publish, tuesday, with_server,
+}
+
+with scenarios
+
+const thursday = "2027-03-11"
+
+data Office { admin: TestClient, sam: TestClient, ann: Person, bob: Person }
+
+// Monday has two blocks, each cut in two. "t4" is in no duty.
+fn open_office() -> Office {
+  Depot { admin, scheduler: sam } = scenes.open_depot()
+  bob = hire(admin, "bob", 1, "2010-01-01")
+  ann = hire(admin, "ann", 2, "2000-01-01")
+  evening = ["t1 depot 17:00 market 21:00", "t2 market 21:30 depot 25:10"]
+  morning = ["t3 depot 06:00 market 08:00", "t4 market 08:10 depot 10:00"]
+  expect load_block(sam, monday, "bus1", evening).status() == 200
+  expect load_block(sam, monday, "bus2", morning).status() == 200
+  expect join_pieces(sam, monday, "night", ["t1", "t2"]).status() == 200
+  expect join_pieces(sam, monday, "early", ["t3"]).status() == 200
+  Office { admin, sam, ann, bob }
+}
+
+fn copy_monday(client: TestClient, to: Str) -> Reply { scenes.copy_day(client, monday, to) }
+
+// How many blocks and duties were copied.
+fn counts(reply: Reply) -> (Int, Int) {
+  expect reply.status() == 200
+  (reply.int_at("blocks"), reply.int_at("duties"))
+}
+
+// One field of each item of a reply's list, with spaces between them.
+fn column(reply: Reply, list: Str, field: Str) -> Text {
+  List.filled_by(reply.int_at("{list}.size"), at => reply.text_at("{list}.{at}.{field}")).join(" ")
+}
+
+// The names of a date's blocks, and then of its duties.
+fn names_on(sam: TestClient, date: Str) -> Text {
+  ["blocks", "duties"].map(list => column(sam.get("/days/{date}/{list}"), list, "name")).join("; ")
+}
+
+// All of a date's blocks and duties, but for the date.
+fn schedule(sam: TestClient, date: Str) -> Text {
+  sam.get("/days/{date}/blocks").body + sam.get("/days/{date}/duties").body.replace(date, "")
+}
+
+test "a copy has the same blocks, cuts and duties, and the same free pieces" {
+  with_server(() => {
+    sam = open_office().sam
+    original = schedule(sam, monday)
+    expect counts(copy_monday(sam, tuesday)) == (2, 2)
+    expect schedule(sam, tuesday) == original and schedule(sam, monday) == original
+
+    problems = sam.get("{week_path}/problems")
+    uncovered = List
+      .filled_by(problems.int_at("problems.size"), at => "problems.{at}")
+      .filter(line => problems.text_at("{line}.code") == "trips_not_covered")
+      .map(line => problems.text_at("{line}.date") + problems.json_at("{line}.trips"))
+    expect uncovered == [monday + `["t4"]`, tuesday + `["t4"]`]
+  })
+}
+
+test "the two dates are separate afterward, and blocks without duties can be copied" {
+  with_server(() => {
+    sam = open_office().sam
+    expect counts(copy_monday(sam, tuesday)) == (2, 2)
+    for path in ["{tuesday}/duties/early", "{tuesday}/blocks/bus2", "{monday}/duties/night"] {
+      expect sam.delete("/days/{path}").status() == 204
+    }
+
+    kill()
+    start([])
+    expect names_on(sam, monday) == "bus1 bus2; early" and names_on(sam, tuesday) == "bus1; night"
+
+    expect sam.delete("/days/{monday}/duties/early").status() == 204
+    expect counts(copy_monday(sam, "2027-03-07")) == (2, 0)
+  })
+}
+
+test "a final week can be copied from but not to, and its drivers stay behind" {
+  with_server(() => {
+    Office { sam, ann, bob, .. } = open_office()
+    expect join_pieces(sam, monday, "early", ["t3", "t4"]).status() == 200
+    expect publish(sam, monday).status() == 200
+    expect pick_duties(ann, monday, ["{monday}/night"]).status() == 200
+    expect pick_duties(bob, monday, ["{monday}/early"]).status() == 200
+    expect sam.post("{week_path}/finalize", "").status() == 200
+    roster = sam.get("{week_path}/roster").body
+
+    expect conflict(copy_monday(sam, tuesday)) == "wrong_stage"
+    next = "2027-03-15"
+    expect counts(copy_monday(sam, next)) == (2, 2)
+    copied = sam.get("/days/{next}/duties")
+    for at in 0..2 { expect copied.json_at("duties.{at}.driver") == "null" }
+    expect sam.get("/weeks/{next}").text_at("stage") == "draft"
+    expect ann.client.get("/days/{next}/duties").status() == 403
+    expect sam.get("{week_path}/roster").body == roster
+  })
+}
+
+test "a copy waits until picking is over, and its duties are then leftovers" {
+  with_server(() => {
+    Office { sam, ann, bob, .. } = open_office()
+    expect publish(sam, monday).status() == 200
+    expect conflict(copy_monday(sam, tuesday)) == "wrong_stage"
+    expect counts(copy_monday(sam, "2027-03-15")) == (2, 2)
+    expect pick_duties(ann, monday, ["{monday}/night"]).status() == 200
+    expect pass(bob).status() == 200
+
+    expect counts(copy_monday(sam, tuesday)) == (2, 2)
+    expect sam.get(week_path).text_at("stage") == "assigning"
+    hers = ann.client.get("{week_path}/my-duties")
+    expect column(hers, "duties", "date") == monday and column(hers, "duties", "name") == "night"
+    expect column(sam.get("/days/{tuesday}/duties/early/candidates"), "drivers", "name") == "bob"
+  })
+}
+
+test "a copy's refusals come in order" {
+  with_server(() => {
+    Office { admin, sam, ann, .. } = open_office()
+    expect copy_monday(sam, monday).status() == 400
+    for from in ["2027-02-30", "2000-12-31", "9001-01-01"] {
+      expect scenes.copy_day(sam, from, tuesday).status() == 400
+    }
+
+    expect sam.post("/days/{tuesday}/copy", `{}`).status() == 400
+    expect copy_monday(ann.client, tuesday).status() == 403
+    expect counts(copy_monday(admin, tuesday)) == (2, 2)
+    expect conflict(copy_monday(admin, tuesday)) == "day_not_empty"
+    expect conflict(scenes.copy_day(sam, wednesday, tuesday)) == "day_not_empty"
+    expect conflict(scenes.copy_day(sam, wednesday, thursday)) == "nothing_to_copy"
+
+    expect publish(sam, monday).status() == 200
+    expect copy_monday(sam, monday).status() == 400
+    for to in [tuesday, thursday] {
+      expect conflict(scenes.copy_day(sam, wednesday, to)) == "wrong_stage"
+    }
+  })
+}
+
+test "a copy keeps its timetable times on the night that the clocks go forward" {
+  with_server(() => {
+    sam = open_office().sam
+    expect counts(copy_monday(sam, "2027-03-27")) == (2, 2)
+    night = sam.get("/days/2027-03-27/duties/night")
+    expect night.text_at("starts") == "17:00" and night.text_at("ends") == "25:10"
+    expect night.int_at("driving_minutes") == 460
+  })
+}
+
+test "a day can be copied between the first date and the last" {
+  with_server(() => {
+    sam = open_office().sam
+    expect counts(copy_monday(sam, "2001-01-01")) == (2, 2)
+    expect counts(scenes.copy_day(sam, "2001-01-01", "9000-12-31")) == (2, 2)
+    expect schedule(sam, "9000-12-31") == schedule(sam, monday)
+  })
+}
