@@ -6,6 +6,7 @@ import server/http { Request, Response }
 import server/verbs { Verbs }
 import ./access { Scheduler }
 import ./calendar { ServiceDate }
+import ./reasons { reject }
 import ./state { State, database }
 
 pub fn add_routes(edit router: http.Router<Text>) {
@@ -28,6 +29,11 @@ fn make_copy(edit state: State, from: Date, to: Date) -> Response {
 
   if state.blocks.count_under(from) == 0 {
     fail error.conflict("there are no blocks to copy", code: "nothing_to_copy")
+  }
+
+  problems = state.unusable_blocks_on(from) + state.unworkable_duties_on(from)
+  if not problems.is_empty() {
+    return reject("the rules or relief points have changed since that day was made", problems)
   }
 
   blocks = state.blocks.all().under(from).to_list()

@@ -1,7 +1,10 @@
 import server/scenarios { Reply, TestClient, kill, start }
 import ./bid_scenes { conflict, pass, wednesday, week_path }
+import ./law { Law }
+import ./samples { usual_law, usual_network_json }
 import ./scenes {
-  Depot, Person, hire, join_pieces, load_block, monday, pick_duties, publish, tuesday, with_server,
+  Depot, Person, codes, hire, join_pieces, load_block, monday, pick_duties, publish, tuesday,
+  with_server,
 }
 
 with scenarios
@@ -157,5 +160,65 @@ test "a day can be copied between the first date and the last" {
     expect counts(copy_monday(sam, "2001-01-01")) == (2, 2)
     expect counts(scenes.copy_day(sam, "2001-01-01", "9000-12-31")) == (2, 2)
     expect schedule(sam, "9000-12-31") == schedule(sam, monday)
+  })
+}
+
+test "a day with a duty that the rules now forbid isn't copied, even in part" {
+  with_server(() => {
+    Office { admin, sam, .. } = open_office()
+    scenes.set_rules(admin, Law { ..usual_law(), min_break_minutes: 31 })
+    rejected = copy_monday(sam, tuesday)
+    expect codes(rejected) == "too_long_without_break"
+    expect rejected.text_at("reasons.0.date") == monday
+    expect rejected.text_at("reasons.0.duty") == "night"
+    expect names_on(sam, tuesday) == "; "
+
+    // A 409 comes first.
+    expect load_block(sam, thursday, "bus3", ["t5 depot 06:00 depot 07:00"]).status() == 200
+    expect conflict(copy_monday(sam, thursday)) == "day_not_empty"
+
+    scenes.set_rules(admin, usual_law())
+    expect counts(copy_monday(sam, tuesday)) == (2, 2)
+  })
+}
+
+test "a day isn't copied if there's no longer time to reach a duty's next bus" {
+  with_server(() => {
+    Office { admin, sam, .. } = open_office()
+    expect load_block(sam, monday, "bus3", ["t5 depot 08:20 depot 09:00"]).status() == 200
+    expect join_pieces(sam, monday, "early", ["t3", "t5"]).status() == 200
+    expect counts(copy_monday(sam, tuesday)) == (3, 2)
+
+    expect admin.put("/relief-points", usual_network_json.replace("20", "21")).status() == 204
+    expect codes(copy_monday(sam, thursday)) == "cannot_reach_bus"
+  })
+}
+
+test "a day isn't copied if a block is cut at a relief point that has closed" {
+  with_server(() => {
+    Office { admin, sam, .. } = open_office()
+    expect admin.put("/relief-points", `{"relief_points":{"depot":{}}}`).status() == 204
+    expect copy_monday(sam, tuesday).int_at("reasons.size") == 5  // two cuts and three pieces
+
+    for name in ["early", "night"] {
+      expect sam.delete("/days/{monday}/duties/{name}").status() == 204
+    }
+
+    rejected = copy_monday(sam, tuesday)
+    expect codes(rejected) == "not_a_relief_point not_a_relief_point"
+    expect rejected.text_at("reasons.1.date") == monday
+    expect rejected.text_at("reasons.1.message")
+      == "in block bus2, the cut after trip t3 is at market, which isn't a relief point"
+    expect names_on(sam, tuesday) == "; "
+  })
+}
+
+test "blocks can be copied before the administrator has supplied the rules" {
+  with_server(() => {
+    admin = scenes.log_in("admin")
+    expect conflict(copy_monday(admin, tuesday)) == "nothing_to_copy"
+    expect admin.put("/relief-points", usual_network_json).status() == 204
+    expect load_block(admin, monday, "bus1", ["t1 depot 06:00 depot 07:00"]).status() == 200
+    expect counts(copy_monday(admin, tuesday)) == (1, 0)
   })
 }

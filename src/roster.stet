@@ -3,11 +3,29 @@ part of state
 
 // Duties were workable when they were saved, but the rules may have changed since.
 pub fn State.unworkable_duties(self, week: Date) -> List<Reason> {
+  calendar.days_of(week).flat_map(date => @unworkable_duties_on(date))
+}
+
+pub fn State.unworkable_duties_on(self, date: Date) -> List<Reason> {
+  // Blocks can be loaded before there are any rules.
+  if @duties.count_under(date) == 0 { return [] }
+
   rules = @work_rules()
   var found = List<Reason>()
-  for date in calendar.days_of(week) {
-    for row in @duties.all().under(date) {
-      found.append(reasons.about(row.key(), row.value().problems(rules.law, rules.network)))
+  for row in @duties.all().under(date) {
+    found.append(reasons.about(row.key(), row.value().problems(rules.law, rules.network)))
+  }
+
+  found
+}
+
+// A relief point may have been closed since a block was saved.
+pub fn State.unusable_blocks_on(self, date: Date) -> List<Reason> {
+  points = @current_network()
+  var found = List<Reason>()
+  for row in @blocks.all().under(date) {
+    for reason in row.value().problems(points) {
+      found.push(Reason { ..reason, date, message: "in block {row.key().1}, {reason.message}" })
     }
   }
 
