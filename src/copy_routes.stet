@@ -10,7 +10,11 @@ import ./reasons { reject }
 import ./state { State, database }
 
 pub fn add_routes(edit router: http.Router<Text>) {
-  router.write("POST /days/:date/copy", copy_day)
+  // The largest day takes seconds to check. With a time limit, the change shares the core with
+  // other requests, and is stopped at 40 times `cpu`.
+  router.with(http.Options { time_limit: 2m, cpu: 3s }, group => {
+    group.write("POST /days/:date/copy", copy_day)
+  })
 }
 
 data Original is Json { from: ServiceDate }

@@ -1,0 +1,96 @@
+#!/usr/bin/env python3
+"""Copies the largest day that the limits allow, with names of 100 bytes, in several shapes. It reads
+the copies back after a kill, and then has each day rejected for as many reasons as it can.
+
+Usage: PROGRAM=... PORT=... largest_day.py
+"""
+import json
+import tempfile
+
+from built_server import call, each, log_in, print_times, set_rules, start
+
+TRIPS, DUTIES = 25_000, 3_000
+
+# By month: how many blocks there are, and whether they're cut after every trip. The second has the
+# most rows and reasons, and the third is the slowest to check.
+SHAPES = {"2100-01": (3_000, False), "2100-02": (25_000, True), "2100-03": (50, True)}
+
+
+def padded(name):
+    return name.ljust(100, "_")
+
+
+def clock(minutes):
+    return f"{minutes // 60:02}:{minutes % 60:02}"
+
+
+def split(items, count):
+    return [items[at * len(items) // count:(at + 1) * len(items) // count] for at in range(count)]
+
+
+def trip(number, departs):
+    stop = padded("depot")
+    return {"id": padded(f"trip{number}"), "from": stop, "departs": clock(departs), "to": stop, "arrives": clock(departs + 1)}
+
+
+# Each duty has eight or nine trips in a row. Without cuts, those are one block.
+def build_day(admin, date, block_count, is_cut):
+    def add_block(at):
+        body = {"trips": blocks[at], "cut_after": [trip["id"] for trip in blocks[at][:-1] if is_cut]}
+        call(admin, "PUT", "/days/{}/blocks/{}", date, padded(f"bus{at}"), body=body)
+
+    def add_duty(at):
+        ids = [trip["id"] for trip in duties[at]]
+        call(admin, "PUT", "/days/{}/duties/{}", date, padded(f"duty{at}"), body={"pieces": ids if is_cut else ids[:1]})
+
+    trips = [trip(at, 360 + at % 500) for at in range(TRIPS)]
+    blocks, duties = split(trips, block_count), split(trips, DUTIES)
+    each(range(block_count), add_block)
+    each(range(DUTIES), add_duty)
+
+
+def copy(admin, month, day, expected):
+    return call(admin, "POST", f"/days/{month}-{day}/copy", body={"from": f"{month}-01"}, expected=expected)
+
+
+def schedule(admin, date):
+    lists = [call(admin, "GET", "/days/{}/" + name, date) for name in ["blocks", "duties"]]
+    return json.dumps(lists).replace(date, "")
+
+
+def forbid_everything(admin):
+    rules = call(admin, "GET", "/rules")
+    rules["break_totals"] = [{"duty_over_minutes": 0, "break_minutes": 1}] * 20
+    for limit in ["max_driving_without_break_minutes", "max_daily_driving_minutes", "max_duty_minutes"]:
+        rules[limit] = 1
+    call(admin, "PUT", "/rules", body=rules)
+    call(admin, "PUT", "/relief-points", body={"relief_points": {}}, expected=204)
+
+
+def main(folder):
+    server = start(folder)
+    try:
+        admin = log_in("admin")
+        set_rules(admin)
+        call(admin, "PUT", "/relief-points", body={"relief_points": {padded("depot"): {}}}, expected=204)
+        for month, (block_count, is_cut) in SHAPES.items():
+            build_day(admin, f"{month}-01", block_count, is_cut)
+            assert copy(admin, month, "02", 200) == {"blocks": block_count, "duties": DUTIES}
+
+        server.kill()
+        server.wait()
+        server = start(folder)
+        forbid_everything(admin)
+        for month in SHAPES:
+            assert schedule(admin, f"{month}-02") == schedule(admin, f"{month}-01")
+            reasons = copy(admin, month, "03", 422)["reasons"]
+            assert len({reason["duty"] for reason in reasons if "duty" in reason}) == DUTIES
+            assert call(admin, "GET", "/days/{}/blocks", f"{month}-03") == {"blocks": []}
+    finally:
+        server.kill()
+        server.wait()
+        print_times()
+
+
+with tempfile.TemporaryDirectory() as temporary:
+    main(temporary)
