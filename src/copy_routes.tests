@@ -1,3 +1,4 @@
+import tasks
 import server/scenarios { Reply, TestClient, kill, start }
 import ./bid_scenes { conflict, pass, wednesday, week_path }
 import ./law { Law }
@@ -220,5 +221,50 @@ test "blocks can be copied before the administrator has supplied the rules" {
     expect admin.put("/relief-points", usual_network_json).status() == 204
     expect load_block(admin, monday, "bus1", ["t1 depot 06:00 depot 07:00"]).status() == 200
     expect counts(copy_monday(admin, tuesday)) == (1, 0)
+  })
+}
+
+test "of several requests for one empty date at once, a copy is never mixed with another" {
+  with_server(() => {
+    Office { admin, sam, .. } = open_office()
+    scenes.add_duty(sam, wednesday, "noon", "12:00", "13:00")
+    originals = [monday, wednesday, monday]
+    statuses = simulate(only: [], () => tasks.map_index(3, at => {
+      scenes.copy_day(if at == 0 { admin } else { sam }, originals[at], tuesday).status()
+    }))
+
+    expect statuses.sorted() == [200, 409, 409]
+    winner = statuses.find(200) else panic("one was accepted")
+    expect schedule(sam, tuesday) == schedule(sam, originals[winner])
+  })
+}
+
+test "a copy takes its day as it was at one moment, while that's being edited" {
+  with_server(() => {
+    sam = open_office().sam
+    statuses = simulate(only: [], () => tasks.map_index(2, at => {
+      if at == 0 { return copy_monday(sam, tuesday).status() }
+      expect sam.delete("/days/{monday}/duties/early").status() == 204
+      sam.delete("/days/{monday}/blocks/bus2").status()
+    }))
+
+    expect statuses == [200, 204] and names_on(sam, monday) == "bus1; night"
+    expect names_on(sam, tuesday) is "bus1 bus2; early night" | "bus1 bus2; night" | "bus1; night"
+  })
+}
+
+// This runs many times, with a crash, a power loss or a disk fault at each write in turn.
+test "whatever fails, a copy brings the whole day or nothing" {
+  with_server(() => {
+    sam = open_office().sam
+    original = schedule(sam, monday)
+    keyed = sam.with_header("idempotency-key", "tuesday")
+    reply = simulate(() => copy_monday(keyed, tuesday))
+
+    expect schedule(sam, tuesday) == original
+      or (names_on(sam, tuesday) == "; " and reply.end is not :status(200))
+
+    expect counts(copy_monday(keyed, tuesday)) == (2, 2)
+    expect schedule(sam, tuesday) == original and schedule(sam, monday) == original
   })
 }
