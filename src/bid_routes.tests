@@ -87,3 +87,18 @@ test "a bid is its driver's alone, until she deletes it or its week is withdrawn
     expect summary(cat.client.get("/weeks/{next_week}/bid")) == "waiting"
   })
 }
+
+test "a bid outlasts a reset of its driver's password, and is then run" {
+  with_server(() => {
+    Bidders { admin, sam, ann, bob, .. } = open_bidding()
+    left = leave_bid(bob, [named(monday, "night")], 1, 1)
+    expect admin.put("/accounts/{bob.id}/password", `{"password":"a new password"}`).status() == 204
+
+    signed_in = scenarios.anonymous().post("/login", `{"name":"bob","password":"a new password"}`)
+    again = scenarios.as_user("bob").with_login(signed_in)
+    expect summary(left) == "waiting" and again.get(bid_path).body == left.body
+
+    expect pass(ann).status() == 200
+    expect sam.get("/days/{monday}/duties/night").text_at("driver.name") == "bob"
+  })
+}
