@@ -24,8 +24,9 @@ table Fortnight   | time_zone: Str     | first_day: Str | offset: Str | forward_
 // The model's clock counts real minutes from the start of the first day.
 const well_ahead = -2 * 1_440
 
-// A duty of one trip. Drivers are numbered from the longest-serving.
-data Job { day: Int, starts: Int, minutes: Int, driver: Int? = none }
+// A duty of one trip. Its name is one digit, which its copies share. Drivers are numbered from the
+// longest-serving.
+data Job { day: Int, name: Int, starts: Int, minutes: Int, driver: Int? = none }
 
 // The job at that position, as it was when its driver was taken off.
 data Record { at: Int, job: Job }
@@ -131,7 +132,8 @@ fn Model.run_bid(edit self, week: Int, driver: Int) -> Bool {
   for wish in bid.wishes {
     open =
       @jobs_in(week).filter(at => wish.matches(at, @jobs[at]) and @could_pick(driver, found + [at]))
-    if found.size < bid.most and open.min_by(at => (@jobs[at].starts, at)) is some(best) {
+    if found.size < bid.most
+        and open.min_by(at => (@jobs[at].starts, @jobs[at].name)) is some(best) {
       found.push(best)
     }
   }
@@ -168,6 +170,16 @@ fn Model.retime(edit self, at: Int, job: Job) -> Int {
   if @phases[job.day / 7] is :picking(_) | :final or @jobs[at].driver is not none { return 409 }
   @jobs[at] = job
   204
+}
+
+fn Model.copy_day(edit self, from: Int, to: Int) -> Int {
+  originals = @jobs.filter(job => job.day == from)
+  if from == to { return 400 }
+  if @phases[to / 7] is :picking(_) | :final { return 409 }
+  if @jobs.any(job => job.day == to) or originals.is_empty() { return 409 }
+  if originals.any(job => job.minutes > @law.max_duty_minutes) { return 422 }
+  for job in originals { @jobs.push(Job { ..job, day: to, driver: none }) }
+  200
 }
 
 fn Model.publish(edit self, week: Int) -> Int {
@@ -216,7 +228,10 @@ fn Model.reopen(edit self, week: Int) -> Int {
 }
 
 fn Model.jobs_in(self, week: Int) -> List<Int> {
-  List.filled_by(@jobs.size, at => Int(at)).filter(at => @jobs[at].day / 7 == week)
+  List
+    .filled_by(@jobs.size, at => Int(at))
+    .filter(at => @jobs[at].day / 7 == week)
+    .sorted_by(at => (@jobs[at].day, @jobs[at].name))
 }
 
 fn Model.records_in(self, week: Int) -> List<Record> {
@@ -236,22 +251,24 @@ type Step =
   | assign
   | unassign
   | retime
+  | copy_day
   | publish
   | close
   | withdraw
   | finalize
   | reopen
 
-data Trial { model: Model, depot: Depot, drivers: List<Person> }
+// Only some trials have copies, since three drivers can seldom cover a week that's full of them.
+data Trial { model: Model, depot: Depot, drivers: List<Person>, may_copy: Bool }
 
 fn one_of<T: Copy>(edit rng: Rng, choices: [T]) -> T { choices[rng.below(choices.size)] }
 
 fn clock(minutes: Int) -> Text { "{(minutes / 60).zero_pad(2)}:{(minutes % 60).zero_pad(2)}" }
 
 // The times are chosen so that limits are often met exactly, or missed by a minute.
-fn random_job(edit rng: Rng, day: Int, lengths: [Int]) -> Job {
+fn random_job(edit rng: Rng, day: Int, name: Int, lengths: [Int]) -> Job {
   starts = 60 * one_of(edit rng, [8, 9, 10, 18, 18, 22, 42]) - rng.below(2)
-  Job { day, starts, minutes: one_of(edit rng, lengths) }
+  Job { day, name, starts, minutes: one_of(edit rng, lengths) }
 }
 
 // Its times are those of one of the week's jobs, or miss them by a minute.
@@ -275,7 +292,7 @@ fn random_bid(edit rng: Rng, model: Model, week: Int) -> Bid {
 fn bid_json(model: Model, bid: Bid) -> Text {
   choices = bid.wishes.map(wish => {
     var choice = json.object().put("date", model.date(wish.day))
-    if wish.at is some(at) { choice = choice.put("name", "{at}") }
+    if wish.at is some(at) { choice = choice.put("name", "{model.jobs[at].name}") }
     if wish.starts_from is some(minutes) { choice = choice.put("starts_from", clock(minutes)) }
     if wish.ends_by is some(minutes) { choice = choice.put("ends_by", clock(minutes)) }
     choice.finish()
@@ -284,9 +301,9 @@ fn bid_json(model: Model, bid: Bid) -> Text {
   bid_scenes.bid_json(choices, bid.least, bid.most)
 }
 
-fn add_job(model: Model, depot: Depot, at: Int, job: Job) {
+fn add_job(model: Model, depot: Depot, job: Job) {
   (starts, ends) = (clock(job.starts), clock(job.starts + job.minutes))
-  scenes.add_duty(depot.scheduler, model.date(job.day), "{at}", starts, ends)
+  scenes.add_duty(depot.scheduler, model.date(job.day), "{job.name}", starts, ends)
 }
 
 fn set_server_clock(model: Model) {
@@ -295,18 +312,19 @@ fn set_server_clock(model: Model) {
   scenes.set_moment(origin + 1m * model.now)
 }
 
-fn start_trial(edit rng: Rng) -> Trial {
+fn start_trial(edit rng: Rng, may_copy: Bool) -> Trial {
   fortnight = one_of(edit rng, Fortnight.all)
-  jobs = [0, 5, 6, 6, 7, 8, 13].map(day => random_job(edit rng, day, [180, 240]))
+  days = [0, 5, 6, 6, 7, 8, 13]
+  jobs = List.filled_by(days.size, at => random_job(edit rng, days[at], at, [180, 240]))
   model = Model { fortnight, law: Law { ..usual_law(), time_zone: fortnight.time_zone }, jobs }
   set_server_clock(model)
   depot = scenes.open_depot()
   scenes.set_rules(depot.admin, model.law)
-  for at, job in jobs { add_job(model, depot, at, job) }
+  for job in jobs { add_job(model, depot, job) }
 
   // They're hired last to first, so that their ids aren't in the order of their names.
   drivers = [2, 1, 0].map(at => scenes.hire(depot.admin, "d{at}", 3 - at, "200{at}-01-01"))
-  Trial { model, depot, drivers: drivers.reversed() }
+  Trial { model, depot, drivers: drivers.reversed(), may_copy }
 }
 
 // This goes to a moment at which an answer changes, or to a minute before it. It goes back as well
@@ -338,9 +356,28 @@ fn Trial.set_active(edit self, driver: Int, is_active: Bool) {
   @model.is_active[driver] = is_active
 }
 
+fn Trial.set_duty_limit(edit self, minutes: law.DailyMinutes) {
+  @model.law.max_duty_minutes = minutes
+  scenes.set_rules(@depot.admin, @model.law)
+}
+
+// The limit is tight for just this request, or the empty days would fill before any was rejected.
+fn Trial.try_copy(edit self, edit rng: Rng, week: Int) -> (scenarios.Reply, Int) {
+  (from, to, limit) = (rng.below(14), week * 7 + rng.below(7), @model.law.max_duty_minutes)
+  @set_duty_limit(one_of(edit rng, [239, 240]))
+  reply = scenes.copy_day(@depot.scheduler, @model.date(from), @model.date(to))
+  expected = @model.copy_day(from, to)
+  @set_duty_limit(limit)
+  (reply, expected)
+}
+
 // Most steps suit the week's stage, or few would be accepted.
-fn choose_step(edit rng: Rng, phase: Phase) -> Step {
-  if rng.below(3) == 0 { return one_of(edit rng, Step.all) }
+fn choose_step(edit rng: Rng, phase: Phase, may_copy: Bool) -> Step {
+  if may_copy and rng.below(8) == 0 { return :copy_day }
+  if rng.below(3) == 0 {
+    return one_of(edit rng, Step.all.filter(step => step != :copy_day))
+  }
+
   match phase {
     :draft => :publish
     :picking(_) if rng.below(2) == 0 => :bid
@@ -361,16 +398,16 @@ fn choose_step(edit rng: Rng, phase: Phase) -> Step {
 
 // Returns the step that it took, and the status that both gave.
 fn Trial.take_step(edit self, edit rng: Rng, week: Int, may_record: Bool) -> (Step, Int) {
-  (step, driver) = (choose_step(edit rng, @model.phases[week]), rng.below(3))
+  (step, driver) = (choose_step(edit rng, @model.phases[week], @may_copy), rng.below(3))
   (sam, monday, jobs) = (@depot.scheduler, @model.date(week * 7), @model.jobs_in(week))
   at = one_of(edit rng, jobs)
-  date = @model.date(@model.jobs[at].day)
+  (date, name) = (@model.date(@model.jobs[at].day), @model.jobs[at].name)
   (reply, expected) = match step {
     :pick => {
       wanted = List.filled_by(rng.below(4), _ => one_of(edit rng, jobs))
-      names = wanted.map(job => "{@model.date(@model.jobs[job].day)}/{job}")
+      names = wanted.map(job => "{@model.date(@model.jobs[job].day)}/{@model.jobs[job].name}")
       (
-        scenes.pick_duties(@drivers[driver], monday, names.map(name => name[..])),
+        scenes.pick_duties(@drivers[driver], monday, names.map(each => each[..])),
         @model.pick(week, driver, wanted),
       )
     }
@@ -382,7 +419,7 @@ fn Trial.take_step(edit self, edit rng: Rng, week: Int, may_record: Bool) -> (St
     :delete_bid =>
       (@drivers[driver].client.delete("/weeks/{monday}/bid"), @model.set_bid(week, driver, none))
     :assign =>
-      (scenes.assign_duty(sam, date, "{at}", @drivers[driver].id), @model.assign(at, driver))
+      (scenes.assign_duty(sam, date, "{name}", @drivers[driver].id), @model.assign(at, driver))
     :unassign => {
       query = if may_record {
         one_of(edit rng, ["", "?absent=false", "?absent=true"])
@@ -391,7 +428,7 @@ fn Trial.take_step(edit self, edit rng: Rng, week: Int, may_record: Bool) -> (St
       }
 
       (
-        sam.delete("/days/{date}/duties/{at}/driver{query}"),
+        sam.delete("/days/{date}/duties/{name}/driver{query}"),
         @model.unassign(at, query == "?absent=true"),
       )
     }
@@ -399,12 +436,14 @@ fn Trial.take_step(edit self, edit rng: Rng, week: Int, may_record: Bool) -> (St
       job = random_job(
         edit rng,
         @model.jobs[at].day,
+        name,
         [180, 240].filter(length => length <= @model.law.max_duty_minutes),
       )
-      deleted = sam.delete("/days/{date}/duties/{at}")
-      if deleted.status() == 204 { add_job(@model, @depot, at, job) }
+      deleted = sam.delete("/days/{date}/duties/{name}")
+      if deleted.status() == 204 { add_job(@model, @depot, job) }
       (deleted, @model.retime(at, job))
     }
+    :copy_day => @try_copy(edit rng, week)
     :publish => (scenes.publish(sam, monday), @model.publish(week))
     :close => (sam.post("/weeks/{monday}/close-picking", ""), @model.close(week))
     :withdraw => (sam.post("/weeks/{monday}/withdraw", ""), @model.withdraw(week))
@@ -418,7 +457,10 @@ fn Trial.take_step(edit self, edit rng: Rng, week: Int, may_record: Bool) -> (St
 
 fn Trial.compare_rosters(self, week: Int) {
   roster = @depot.scheduler.get("/weeks/{@model.date(week * 7)}/roster")
+  expect roster.int_at("duties.size") == @model.jobs_in(week).size
   for line, at in @model.jobs_in(week) {
+    expect roster.text_at("duties.{line}.date") == @model.date(@model.jobs[at].day)
+    expect roster.text_at("duties.{line}.starts") == clock(@model.jobs[at].starts)
     if @model.jobs[at].driver is some(driver) {
       expect roster.text_at("duties.{line}.driver.name") == "d{driver}"
     } else {
@@ -426,11 +468,16 @@ fn Trial.compare_rosters(self, week: Int) {
     }
   }
 
-  records = @model.records_in(week)
-    .sorted_by(record => (record.at, record.job.driver else panic("a record has a driver")))
+  records = @model.records_in(week).sorted_by(
+    record => (
+      record.job.day,
+      record.job.name,
+      record.job.driver else panic("a record has a driver"),
+    )
+  )
   expect roster.int_at("relieved.size") == records.size
   for line, record in records {
-    expect roster.text_at("relieved.{line}.name") == "{record.at}"
+    expect roster.text_at("relieved.{line}.name") == "{record.job.name}"
     expect roster.text_at("relieved.{line}.starts") == clock(record.job.starts)
     expect roster.text_at("relieved.{line}.driver.name").trim_prefix("d").to_int()
       == record.job.driver
@@ -442,15 +489,16 @@ fn Trial.compare_bids(self, week: Int) {
     if not @model.is_active[driver] { continue }
     shown = person.client.get("/weeks/{@model.date(week * 7)}/bid")
     if @model.bids.get((week, driver)) is some(bid) {
-      expect bid_scenes.summary(shown) == bid.status.name + bid.found.map(at => " {at}").join("")
+      found = bid.found.map(at => " {@model.jobs[at].name}").join("")
+      expect bid_scenes.summary(shown) == bid.status.name + found
     } else {
       expect shown.status() == 404
     }
   }
 }
 
-fn run_trial(edit rng: Rng, steps: Int) -> List<(Step, Int)> {
-  var trial = start_trial(edit rng), outcomes = List<(Step, Int)>()
+fn run_trial(edit rng: Rng, steps: Int, may_copy: Bool = false) -> List<(Step, Int)> {
+  var trial = start_trial(edit rng, may_copy), outcomes = List<(Step, Int)>()
   for done in 0..steps {
     if rng.below(12) == 0 { trial.change_rules(edit rng) }
     if rng.below(12) == 0 { trial.set_active(rng.below(3), rng.below(3) > 0) }
@@ -489,5 +537,22 @@ test "a long run has picks, bids, assignments and rosters of every outcome" {
       expect outcomes.count(outcome => outcome == (Step.close, status)) >= 5
       expect outcomes.count(outcome => outcome == (Step.bid, status)) >= 5
     }
+  })
+}
+
+test "the server accepts just what a plain model does, when days are copied too" (seed: u64) {
+  set_time_limit(120s)
+  with_server(() => {
+    var rng = random.new(seed)
+    _ = run_trial(edit rng, 120, may_copy: true)
+  })
+}
+
+test "a long run has copies of every outcome" {
+  set_time_limit(120s)
+  with_server(() => {
+    var rng = random.new(1)
+    outcomes = run_trial(edit rng, 1_000, may_copy: true)
+    for status in [200, 400, 409, 422] { expect outcomes.has((Step.copy_day, status)) }
   })
 }
