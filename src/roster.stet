@@ -7,16 +7,33 @@ pub fn State.unworkable_duties(self, week: Date) -> List<Reason> {
 }
 
 pub fn State.unworkable_duties_on(self, date: Date) -> List<Reason> {
-  // Blocks can be loaded before there are any rules.
-  if @duties.count_under(date) == 0 { return [] }
-
-  rules = @work_rules()
-  var found = List<Reason>()
-  for row in @duties.all().under(date) {
-    found.append(reasons.about(row.key(), row.value().problems(rules.law, rules.network)))
+  claim if succeeds and result.is_empty() {
+    every key: DayKey {
+      if key.0 == date and @duties.row(key) is not none {
+        roster_spec.rules_of(self) is some(rules) and roster_spec.is_allowed(self, key, rules)
+      }
+    }
   }
 
-  found
+  keys = @duties_on(date)
+  if keys.is_empty() { return [] }  // Blocks can be loaded before there are any rules.
+  rules = @work_rules()
+  keys.flat_map(key => @duty_problems(key, rules))
+}
+
+fn State.duties_on(self, date: Date) -> List<DayKey> {
+  claim every key: DayKey {
+    result.has(key) == (key.0 == date and @duties.row(key) is not none)
+  }
+
+  @duties.all().under(date).keys()
+}
+
+fn State.duty_problems(self, key: DayKey, rules: WorkRules) -> List<Reason> {
+  claim result.is_empty() == roster_spec.is_allowed(self, key, rules)
+
+  duty = @duties.get(key) else panic("the key came from this table")
+  reasons.about(key, duty.problems(rules.law, rules.network))
 }
 
 // A relief point may have been closed since a block was saved.
