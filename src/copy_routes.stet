@@ -38,6 +38,11 @@ fn make_copy(edit state: State, from: Date, to: Date) -> Response {
     identical(state, old state)
   }
 
+  // It never adds to a week that's being picked or is final.
+  claim if succeeds and result.status == 200 {
+    (old state).stages.row(to.monday()) is none | some(:draft | :assigning)
+  }
+
   // It changes no other date, and nothing that was already there.
   claim every key: DayKey {
     if key.0 != to or key.0 == from or (old state).blocks.row(key) is not none {
