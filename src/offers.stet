@@ -93,6 +93,7 @@ pub fn Offers.find(
   var found = List<DayKey>(), held = state.shifts_around(driver, week, [], rules.local)
   spec around = held
   for choice in bid.choices {
+    // No choice takes her past her maximum, or finds a duty again.
     invariant found.size <= bid.max_duties and found.all_distinct(key => key)
     invariant every key in found {
       bid_spec.asks_for(state, bid, key) and bid_spec.is_on_offer(state, week, key, @listed_at)

@@ -24,7 +24,7 @@ pub fn end_turn(edit state: State, week: Monday, turn: Turn, outcome: Outcome, n
 
   pass_on(edit state, week, turn, outcome, now)
   spec passed = state
-  proof roster_lemmas.adding_nothing(old state, passed, week)
+  proof roster_lemmas.adding_nothing(old state, passed, week)  // Passing on gives no duty.
   run_due_bids(edit state, week, now)
 
   // Each of the two steps is lawful, and so the whole is.
