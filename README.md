@@ -55,6 +55,23 @@ of that date and name again is judged without her record, and replaces it. So to
 drove, take her off, cut the duty down and give it back. If she drove none of it, take her off with
 `?absent=true`, which leaves no record. The service takes the scheduler's word for what was driven.
 
+## Copying a day
+Sam could have given Tuesday the same schedule before publishing the week:
+
+```sh
+tuesday=$(jq -rn --arg day $monday '$day + "T00:00:00Z" | fromdate + 86400 | strftime("%Y-%m-%d")')
+api $sam POST /days/$tuesday/copy '{"from":"'$monday'"}'  # {"blocks":1,"duties":1}
+```
+
+That copies every block with its cuts, and every duty, but no driver, record or bid. The two dates
+are separate afterward. `from` may be any other date, whatever its week's stage. A copy that's
+refused changes nothing, and gets the first of these that applies:
+1. 400, if `from` is missing, isn't a date from 2001 to 9000, or is the date itself.
+2. 409 `wrong_stage`, if the date's week is `picking` or `final`.
+3. 409 `day_not_empty`, if the date has a block.
+4. 409 `nothing_to_copy`, if `from` has none.
+5. 422 with `reasons`, if today's rules or relief points forbid any of the blocks or duties.
+
 ## Bids
 A driver who can't be there in her turn leaves a *bid*, which picks for her. In place of her pick
 above, Ann could have sent this at any time after the week was published:
@@ -96,6 +113,7 @@ Each role may use the routes of those above it in this table, but only a driver 
 | | `GET`, `PUT`, `DELETE /days/:date/blocks/:name` | `trips`, and optionally `cut_after` |
 | | `PUT /days/:date/blocks/:name/cuts` | `cut_after`, which replaces the block's cuts |
 | | `PUT`, `DELETE /days/:date/duties/:name` | `pieces` |
+| | `POST /days/:date/copy` | `from`: another date. Returns how many `blocks` and `duties` were copied |
 | | `POST /weeks/:week/publish` | `turn_minutes` |
 | | `POST /weeks/:week/skip` | `driver`: the id of the driver whose time is up |
 | | `POST /weeks/:week/close-picking` | Runs every waiting bid in the queue's order, marks each turn that's left unfilled as `missed`, keeps the picks, and goes on to `assigning`. Until 24 real hours before the week's earliest departure, it gets 409 `too_early` |
@@ -110,8 +128,8 @@ Each role may use the routes of those above it in this table, but only a driver 
 | | `GET /accounts` | A `role` is 0 for a driver, 1 for a scheduler and 2 for an administrator |
 | | `PUT /accounts/:id/active`, `…/password` | `active`, or `password` |
 
-An error is `{"error", "message"}`, with 409 for the wrong stage or turn. A block, duty, pick or
-roster that breaks the rules gets 422, with `reasons` that each have a `code` and a `message`.
+An error is `{"error", "message"}`, with 409 for the wrong stage or turn. A block, duty, copy, pick
+or roster that breaks the rules gets 422, with `reasons` that each have a `code` and a `message`.
 src/reasons.stet lists the codes. Send an `idempotency-key` header to make a retry safe.
 
 ## How far it's checked
@@ -129,9 +147,10 @@ src/roster_spec.stet says that in terms of the stored rows.
 | Nobody picks out of turn | For every route: during picking, a duty goes only to the driver whose turn it is, at their own request, or to one whose filled bid found it and whose turn ends in that change. A turn passes only down the queue, with all of its time, and over nobody but those whose bids are filled. Nobody else can pass it on until that time is up or its driver has left. Short of a withdrawal, the turns end sooner only if a duty of the week leaves within 24 hours, or has left. The picking order is the active drivers, once each, longest-serving first | That the queue is saved in that order and stays so, and that a withdrawal drops every pick, are checked on every write. That closing marks the turns as missed is tested |
 | A bid is run in its driver's place | For every route: a bid is run only by a change that leaves every senior's turn over, and before which hers wasn't. It's run again only at her own request | That no bid is left waiting once its turn has begun is checked on every write. That the bids which one request runs get their duties in the queue's order is tested |
 | A bid gives only what she asked for | For every route: a filled bid's driver has every duty that it found, each matches one of her choices, and they number from her minimum to her maximum. The proofs about rest and about duties that have begun cover them as they do a pick. The function that runs bids gives out no other duty, so a short bid gives none | That each choice finds its best match, that it finds at most one, and that a bid is filled whenever it should be are tested, by examples and against a plain model |
-| A bid is its driver's alone | For every route: a bid is saved or changed only at its own driver's request, during picking, and nobody else can remove it except by a withdrawal | That no reply to another account depends on a waiting bid's choices is tested. The administrator can reset her password, and so sign in as her |
+| A bid is its driver's alone | For every route: a bid is saved or changed only at its own driver's request, during picking, and nobody else can remove it except by a withdrawal | That no reply to another account depends on a waiting bid's choices is tested. So is that her bid is still run after her password is reset. The administrator can reset it, and so sign in as her |
 | Nobody picks a duty that has begun | For every route: during picking, no duty gets a driver at or after its first departure | The reasons that the driver is given are tested |
 | A roster doesn't change under its drivers | For every route: a final week's blocks, duties and drivers don't change, and nor does any duty that has a driver | |
+| A copy brings the whole day, or changes nothing | If the function that copies a day answers 200, the date has exactly the blocks, cuts and duties of `from`, and each of those duties is free and allowed by today's rules. Otherwise it changes nothing. It never changes another date, a block or duty that was already there, or any driver, record, bid or stage | That a legal copy is accepted, the order of the refusals, the counts in the reply, and that the request's two dates reach that function are tested |
 | What's legal is accepted | The functions that make a pick, an assignment, a final roster and a withdrawal, and the one that closes picking, answer 200 exactly when the request is legal. The first three then give out the duties, or make the week final. Closing keeps every pick, adds only those of filled bids, and goes on to `assigning` | That the request reaches them, that they don't panic, and that the checks on every write then let the change be saved. src/roster_model.tests compares the whole server with a plain model for those |
 | Roles | Nothing | Who may change what is checked on every write. Who may read what is tested, and so is that no reply to a driver depends on a draft's duties |
 
@@ -154,6 +173,10 @@ test/many_bids.py has a pass, a skip and a closing each run 1,000 bids, which to
 slow/most_bids.sh makes that 9,999, which took 1 s. Both also close picking on bids that are built
 to be slow, and 9,999 of those took 13 s. Such a request is allowed ten minutes. Reads go on
 meanwhile, but other writes wait.
+
+test/largest_day.py copies days of 25,000 trips and 3,000 duties. With 3,000 blocks that took 0.4 s,
+and with 25,000 it took 0.7 s. With 50 blocks that are cut after every trip it took 5 s, and other
+writes wait meanwhile.
 
 The decisions are in src/blocks.stet, duties.stet, shifts.stet, coverage.stet, seniority.stet,
 roster.stet, offers.stet and turns.stet. src/state.stet and state_rules.stet have the stored data,
