@@ -133,32 +133,106 @@ or roster that breaks the rules gets 422, with `reasons` that each have a `code`
 src/reasons.stet lists the codes. Send an `idempotency-key` header to make a retry safe.
 
 ## How far it's checked
-A driver *may work* a duty if they're active, today's rules allow the duty, it's their only one that
-date, it leaves the full rest before and after every other duty that they have on any date, and their
-week keeps within the driving limit. Their records count as duties that they have.
-src/roster_spec.stet says that in terms of the stored rows.
+A driver *may work* a duty if all of these hold. Her records count as duties that she has.
+- She's active, and today's rules allow the duty.
+- It's her only duty on that date, and her week keeps within the driving limit.
+- It leaves the full rest before and after every other duty that she has, on any date.
 
-| Rule | Proved | Not proved |
-|-|-|-|
-| Breaks, driving limits and reaching the next bus | The duty check accepts exactly the duties that src/duty_spec.stet calls workable, with travel taken out of every break. Such a duty never has its driver on two buses at once. The block check passes only trips that follow on in time and place, and have different ids | That only duties and blocks that pass those are saved is checked on every write. The rest of the block check is tested |
-| Rest | For every route: nobody is given a duty that they may not work. A duty's times count from twelve hours before its date's noon in the rules' time zone | A date whose noon the clocks skip is only tested, and so is that no date from 2001 to 2099 has two noons. The time zone data is trusted, and tested on clock changes in six zones |
-| Work that has begun still counts | The function that takes a driver off such a duty leaves all of it counted as hers, unless it's told that she was absent. For every route: such a duty loses its driver only by a change that moves no other driver and no week's stage, and that leaves a record or a free duty. A record is made only of the duty that its driver is losing, and stays as it is until she's given that duty again | That `absent` reaches that function, and that no other route frees such a duty without a record, are tested. So is the roster's `relieved` |
-| Every trip has exactly one driver | For every route: a week becomes final only if every duty of its seven days has a driver, every trip has exactly one, and each driver may work each of their duties in it that isn't over. Cutting a block loses and repeats no trip | The proof knows a trip by its id. That ids are unique on a date, and that a duty's trips are those of the blocks, are checked on every write |
-| Nobody picks out of turn | For every route: during picking, a duty goes only to the driver whose turn it is, at their own request, or to one whose filled bid found it and whose turn ends in that change. A turn passes only down the queue, with all of its time, and over nobody but those whose bids are filled. Nobody else can pass it on until that time is up or its driver has left. Short of a withdrawal, the turns end sooner only if a duty of the week leaves within 24 hours, or has left. The picking order is the active drivers, once each, longest-serving first | That the queue is saved in that order and stays so, and that a withdrawal drops every pick, are checked on every write. That closing marks the turns as missed is tested |
-| A bid is run in its driver's place | For every route: a bid is run only by a change that leaves every senior's turn over, and before which hers wasn't. It's run again only at her own request | That no bid is left waiting once its turn has begun is checked on every write. That the bids which one request runs get their duties in the queue's order is tested |
-| A bid gives only what she asked for | For every route: a filled bid's driver has every duty that it found, each matches one of her choices, and they number from her minimum to her maximum. The proofs about rest and about duties that have begun cover them as they do a pick. The function that runs bids gives out no other duty, so a short bid gives none | That each choice finds its best match, that it finds at most one, and that a bid is filled whenever it should be are tested, by examples and against a plain model |
-| A bid is its driver's alone | For every route: a bid is saved or changed only at its own driver's request, during picking, and nobody else can remove it except by a withdrawal | That no reply to another account depends on a waiting bid's choices is tested. So is that her bid is still run after her password is reset. The administrator can reset it, and so sign in as her |
-| Nobody picks a duty that has begun | For every route: during picking, no duty gets a driver at or after its first departure | The reasons that the driver is given are tested |
-| A roster doesn't change under its drivers | For every route: a final week's blocks, duties and drivers don't change, and nor does any duty that has a driver | |
-| A copy brings the whole day, or changes nothing | If the function that copies a day answers 200, the date has exactly the blocks, cuts and duties of `from`, and each of those duties is free and allowed by today's rules. Otherwise it changes nothing. It never changes another date, a block or duty that was already there, or any driver, record, bid or stage | That a legal copy is accepted, the order of the refusals, the counts in the reply, and that the request's two dates reach that function are tested |
-| What's legal is accepted | The functions that make a pick, an assignment, a final roster and a withdrawal, and the one that closes picking, answer 200 exactly when the request is legal. The first three then give out the duties, or make the week final. Closing keeps every pick, adds only those of filled bids, and goes on to `assigning` | That the request reaches them, that they don't panic, and that the checks on every write then let the change be saved. src/roster_model.tests compares the whole server with a plain model for those |
-| Roles | Nothing | Who may change what is checked on every write. Who may read what is tested, and so is that no reply to a driver depends on a draft's duties |
+What's proved holds for every route, unless it names one check or function. *Checked on every write*
+means that the server tests each change as it runs, and saves none that breaks the rule.
 
-The proofs trust the store, and say nothing of a request that panics, which saves nothing. Those
-about giving out duties, finalizing and accepting what's legal suppose that the time zone is within a
-day of UTC. That's tested for every zone, at each change of its clocks until 2100. They judge a duty
-by the rules at the time that it's given out or its week is finalized, and not by later ones. Whether
-a driver may work a duty is also checked on every write that gives them one.
+**Breaks, driving limits and reaching the next bus**
+- Proved: the duty check accepts exactly the duties that keep those rules, as src/duty_spec.stet
+  states them. Travel never counts as a break, and no duty needs its driver on two buses at once.
+  The block check passes only trips that follow on in time and place, and have different ids.
+- Checked on every write: only duties and blocks that pass those checks are saved.
+- Only tested: that a block starts, ends and is cut at relief points.
+
+**Rest**
+- Proved: nobody is given a duty that she may not work, as src/roster_spec.stet states it. A duty's
+  times count from twelve hours before its date's noon, in the rules' time zone.
+- Only tested: a date whose noon the clocks skip, and that no date from 2001 to 2099 has two noons.
+
+**Work that has begun still counts**
+- Proved: the function that takes a driver off a duty that has begun leaves her a record of all of
+  it, unless it's told that she was absent. Such duties lose their drivers only one at a time, and
+  never by a withdrawal. A record is made only of the duty that she's losing. It stays until she's
+  given a duty of that date and name, which replaces it even if the trips are now different.
+- Only tested: that no other route frees such a duty without a record, and the roster's `relieved`.
+
+**Every trip has exactly one driver**
+- Proved: a week becomes final only if every duty has a driver, every trip has exactly one, and each
+  driver may work each of her duties in it that isn't over. Cutting a block loses and repeats no trip.
+- Checked on every write: trip ids are unique on a date, and a duty's trips are those of the blocks.
+  The proof relies on that, since it knows a trip by its id.
+
+**Nobody picks out of turn, or picks a duty that has begun**
+- Proved: the picking order is the active drivers, once each, longest-serving first. During picking,
+  a driver gets a duty only in her turn, by her own pick or bid, and only before its first departure.
+  Turns go down the queue, passing over only those whose bids are filled, and each starts with its
+  full time. Nobody else can end her turn until that time is up or she's inactive. The exceptions are
+  a withdrawal, and closing, which is possible only from 24 hours before the week's first departure.
+- Checked on every write: the queue is saved in that order and stays so, and a withdrawal drops
+  every pick and bid.
+- Only tested: that closing marks turns as missed, and the reasons that a refused driver is given.
+
+**A bid is run in its driver's place**
+- Proved: a bid is run only once every turn ahead of hers is over, and never after her own is. It's
+  run again only at her request.
+- Checked on every write: no bid is left waiting once its turn has begun.
+- Only tested: that when one request runs several bids, the senior's gets its duties first.
+
+**A bid gives only what she asked for**
+- Proved: when a bid is filled, she gets every duty that it found. Each matches one of her choices,
+  and they number from her minimum to her maximum. The function that runs bids gives out no other
+  duty, so a short bid gives none.
+- Only tested: that each choice finds its best match and no more, and that a bid is filled whenever
+  it should be.
+
+**A bid is its driver's alone**
+- Proved: only she can save or change it, and only during picking. Nobody else can remove it, except
+  by withdrawing the week.
+- Only tested: that no other account can learn a waiting bid's choices, and that it's still run after
+  her password is reset. The administrator can reset it, and so sign in as her.
+
+**A roster doesn't change under its drivers**
+- Proved: while a week is final, its blocks, duties and drivers don't change. In any week, a duty
+  can't be changed or deleted and still have a driver.
+- Only tested: that editing a duty that has a driver is refused, and doesn't just take her off it.
+- Not promised: that she keeps a pick. Once picking is over, a scheduler can take her off it,
+  reopening the week if it's final.
+
+**A copy brings the whole day, or changes nothing**
+- Proved: if the function that copies a day succeeds, the date has exactly the blocks, cuts and
+  duties of `from`. None of those duties has a driver, and today's rules allow each. Otherwise it
+  changes nothing. It never changes another date, a block or duty that was already there, or any
+  driver, record, bid or stage.
+- Checked on every copy: a date with no blocks has no duties or drivers left on it. The proof relies
+  on that.
+- Only tested: that a legal copy is accepted, the order of the refusals, and the counts in the reply.
+
+**What's legal is accepted**
+- Proved: the functions for picking, assigning, finalizing, withdrawing and closing succeed exactly
+  when the request is legal. A pick or an assignment then gives her the duties, and finalizing makes
+  the week final. Closing keeps every pick, adds only those of filled bids, and goes on to `assigning`.
+- Only tested: that the checks on every write then let the change be saved. src/roster_model.tests
+  compares the whole server with a plain model.
+
+**Roles**
+- Nothing is proved.
+- Checked on every write: who may change the rules, the drivers, the schedule and a week.
+- Only tested: who may manage accounts, who may read what, and that a driver learns nothing of a
+  draft's duties.
+
+These gaps are shared:
+- Where a proof is about one function, it's only tested that the route hands it what was sent, such
+  as `absent` or a copy's two dates.
+- The proofs trust the store, and say nothing of a request that panics, which saves nothing.
+- A duty is judged by the rules and the time zone as they are when it's given out, or its week is
+  finalized. Newer ones can make a final roster illegal, and only its list of problems shows that.
+- The time zone data is trusted, and is tested on clock changes in six zones. The proofs about giving
+  out duties and finalizing suppose that the zone is within a day of UTC, which is tested for every
+  zone until 2100. Whether a driver may work a duty is also checked on every write that gives her one.
 
 Races, crashes and disk faults are tested in simulation. test/whole_week.py runs two weeks through
 the built program. It fills the first again by bids, and relieves every driver in the second.
