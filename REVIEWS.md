@@ -59,3 +59,59 @@ Two limits on size are unlikely to matter. Publishing the largest week got 413 a
 every duty broke dozens of rules, as README.md says. And a block of 500 trips between stops with
 Greek names of 90 bytes got 413 when its JSON used `\u` escapes, but 200 as UTF-8. No page gives
 the limit on a request's body, which is 256 KiB.
+
+## 2027-01-07, at b7540d3: a second look
+No new bug. The code is the same as above, so that review's bug and nine questions are still open.
+
+### What was tried
+All of it ran against the built program, and is what the review above left out.
+- Saved data that's cut short, has a bit flipped, lacks a file, is reached through a link, is opened
+  twice, or is replaced while in use. A file that can't grow. Apart from the last question below,
+  every write that had been acknowledged was kept, or the server refused to start.
+- Data saved by the builds at 2c8d2e9, 368fe52 and 09d5b6e in the middle of picking, with a record
+  and a bid where the build had them. Going back to each of those builds, and forward again.
+- A whole week at every limit at once: 175,000 trips, 21,000 duties, 10,000 drivers, 9,999 bids of 30
+  choices and the longest names, in two shapes. Kills and a SIGTERM while the bids ran, and a retry.
+  Finalizing with 40 callers at once. No request took over 3.5 s.
+- Five races, 50 times each: picks in two weeks that share a night, a pick against a withdrawal and
+  against a suspension, publishing against an edit, and finalizing against two edits.
+- The real clock: a turn that runs on through an outage, a bid whose best duty leaves while it waits,
+  and a pick that waits behind a copy until its duty has left. 30 large and 365 ordinary copies from
+  many callers at once.
+- Time zones' names, NUL in trip ids, fields left out or given twice, the first and last weeks that
+  are allowed, `ADMIN_NAME` set to a driver's name, and whether the log shows a refused bid.
+
+### For the owner to decide
+Each of these was seen, breaks no stated rule, and could hurt someone. Worst first.
+1. **Should drivers get a day off?** Ann picked a duty on each of 21 days in a row. She also picked
+   Wednesday to the next Friday at eight hours a day, which is 56 hours' driving in seven days under
+   a weekly limit of 40. The rules have no weekly rest, and driving is added up by calendar week. A
+   Sunday duty from 24:00 to 33:45 counts toward the old week, so she drove 49 hours in the new one.
+2. **Should a bid that writes 02:00 for 26:00 be refused?** Bob bid for 0 to 5 of Monday's duties,
+   with `starts_from` 18:00 and `ends_by` 02:00. That got 200. It was later `filled` with nothing,
+   which ended his turn, and his junior got the duty from 22:00 to 25:10. A trip with the same slip
+   is refused, with a hint.
+3. **Should a trip that's in no duty let picking be closed?** A week was published with a trip that
+   left in an hour and was in no duty, and its first duty three days off. Closing got 409
+   `too_early`, and making a duty got 409 `wrong_stage`. So short of every turn ending in time, the bus
+   could be covered only by withdrawing the week, which dropped Ann's pick. NOTES.md says "first
+   duty", but README.md's "earliest departure" reads as if this trip would count.
+4. **May a scheduler get round seniority altogether?** A week whose first duty was within a day was
+   published and closed in the same second. Ann, the most senior, was marked `missed` with nearly all
+   of her hour left. In any week, a duty that's added after picking can go to the most junior driver,
+   without having been offered to anyone.
+5. **Should a bid try a later match before it falls short?** Bob bid for two duties: any on Sunday,
+   and any on Saturday. It found Sunday's 05:00, which ruled out Saturday's only duty, so it was
+   `short`, and at closing he got nothing. His junior got Sunday's 12:00 and that Saturday duty.
+6. **Should a driver who is reinstated get her place back?** Ann was inactive when a week was
+   published, and active again before anyone had picked. She wasn't in its queue, and got 409. Only
+   a withdrawal would put her there.
+7. **Should taking a driver off name her?** Two people each meant to take Ann off a duty. The first
+   did, and gave it to Bob. The second's `DELETE` then took Bob off, with the same 204. A skip names
+   its driver to prevent just this.
+8. **Should two more limits be lifted, or written down?** A block or duty can't be named `101/2`,
+   even with `%2F` (400), though NOTES.md limits only a name's length. And the relief points have to
+   fit in one request of 1 MB, so 200 with names of 20 bytes and a time for every pair got 413.
+9. **How is the data to be backed up?** README.md doesn't say. If `state.1` is cut short after a
+   clean stop, the server refuses to start. After a kill, it starts without the lost writes, such as
+   a pick that had got 200, and only its log tells. That's the store's own way of recovering.
