@@ -180,3 +180,73 @@ test "a driver's rest holds even at the moment that she's relieved" {
     expect statuses == [204, 422]
   })
 }
+
+// Monday's "x" has these pieces of one bus. Ann has picked it, and every turn is over.
+fn ann_has_x(trips: [Str], pieces: List<Text>) -> Garage {
+  garage = scenes.staffed_garage()
+  expect scenes.load_block(garage.sam, monday, "bus", trips).status() == 200
+  expect scenes.join_pieces(garage.sam, monday, "x", pieces).status() == 200
+  expect scenes.publish(garage.sam, monday).status() == 200
+  expect pick_duties(garage.ann, monday, ["{monday}/x"]).status() == 200
+  for driver in [garage.bo, garage.cy] { expect pick_duties(driver, monday, []).status() == 200 }
+  garage
+}
+
+fn take_off_x(scheduler: TestClient, time_of_day: Str) {
+  set_clock(monday, time_of_day)
+  expect scheduler.delete("/days/{monday}/duties/x/driver").status() == 204
+}
+
+test "a later piece under the same name doesn't wipe out the work that she did" {
+  with_server(() => {
+    Garage { sam, ann, bo, .. } =
+      ann_has_x(["a depot 06:00 depot 10:30", "b depot 10:30 depot 15:00"], ["a"])
+    take_off_x(sam, "09:04")
+    expect scenes.join_pieces(sam, monday, "x", ["b"]).status() == 200
+    able = sam.get("/days/{monday}/duties/x/candidates")
+    expect List.filled_by(able.int_at("drivers.size"), at => able.text_at("drivers.{at}.name"))
+      == ["cy", "bo"]
+    expect codes(assign_duty(sam, monday, "x", ann.id)) == "second_duty_in_day"
+    expect assign_duty(sam, monday, "x", bo.id).status() == 200
+
+    kill()
+    start([])
+    expect records(sam) == ["2027-03-08 x 06:00 10:30 ann"]
+    expect codes(sam.post("/weeks/{monday}/withdraw", "")) == "duty_has_begun"
+  })
+}
+
+test "a duty replaces her record only if its first departure is the same, to the minute" {
+  with_server(() => {
+    Garage { sam, ann, .. } =
+      ann_has_x(["a depot 06:00 depot 10:30", "b depot 11:00 depot 15:00"], ["a", "b"])
+    take_off_x(sam, "09:04")
+    for trip in ["later depot 06:01 depot 10:30", "sooner depot 05:59 depot 10:29"] {
+      expect scenes.load_block(sam, monday, trip.cut(' ').0, [trip]).status() == 200
+    }
+
+    for piece in ["b", "later", "sooner"] {
+      expect scenes.join_pieces(sam, monday, "x", [piece]).status() == 200
+      expect codes(assign_duty(sam, monday, "x", ann.id)) == "second_duty_in_day"
+    }
+
+    expect scenes.join_pieces(sam, monday, "x", ["a"]).status() == 200
+    expect assign_duty(sam, monday, "x", ann.id).status() == 200
+    expect records(sam).is_empty()
+  })
+}
+
+test "a copied duty of the same name doesn't wipe out her record" {
+  with_server(() => {
+    Garage { sam, ann, .. } = ann_has_x(["a depot 20:00 depot 24:00"], ["a"])
+    scenes.add_duty(sam, tuesday, "x", "05:00", "08:00")
+    take_off_x(sam, "21:00")
+    for path in ["duties/x", "blocks/bus"] {
+      expect sam.delete("/days/{monday}/{path}").status() == 204
+    }
+
+    expect scenes.copy_day(sam, tuesday, monday).status() == 200
+    expect codes(assign_duty(sam, monday, "x", ann.id)) == "second_duty_in_day"
+    expect codes(assign_duty(sam, tuesday, "x", ann.id)) == "too_little_rest"
+  })
+}

@@ -98,7 +98,7 @@ pub const tuesday = "2027-03-09"
 pub data Garage { admin: TestClient, sam: TestClient, ann: Person, bo: Person, cy: Person }
 
 // Ann has served longest, and then Bo, though they're added the other way round.
-fn staffed_garage() -> Garage {
+pub fn staffed_garage() -> Garage {
   Depot { admin, scheduler: sam } = open_depot()
   cy = hire(admin, "cy", 1, "2020-01-01")
   bo = hire(admin, "bo", 2, "2010-01-01")
