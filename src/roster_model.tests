@@ -88,7 +88,9 @@ fn Model.give(edit self, driver: Int, wanted: [Int]) -> Int {
   for at in wanted {
     if trial.jobs[at].driver is not none { return 422 }
     trial.jobs[at].driver = driver
-    trial.records.retain(record => record.at != at or record.job.driver != driver)
+    trial.records.retain(record => {
+      record.at != at or record.job.driver != driver or record.job.starts != @jobs[at].starts
+    })
   }
 
   if not @is_active[driver] or not wanted.all(at => trial.is_legal(at)) { return 422 }

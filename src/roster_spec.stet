@@ -33,6 +33,14 @@ pub spec fn counted(state: State, driver: Str, key: DayKey) -> Duty? {
   if works(state, driver, key) { state.duties.row(key) } else { record_of(state, driver, key) }
 }
 
+// Whether she has a record under this duty's date and name that's of other work: one whose first
+// departure isn't the duty's.
+pub spec fn has_other_record(state: State, driver: Str, key: DayKey) -> Bool {
+  record_of(state, driver, key) is some(record)
+    and state.duties.row(key) is some(duty)
+    and duty_spec.start(record.pieces[0]) != duty_spec.start(duty.pieces[0])
+}
+
 pub spec fn is_active(state: State, driver: Str) -> Bool {
   state.drivers.row(driver) is some(found) and found.is_active
 }
@@ -45,12 +53,16 @@ pub spec fn is_allowed(state: State, key: DayKey, rules: WorkRules) -> Bool {
 
 // ## What every change has to do
 
-// Whoever has been given a duty may work it, with all else that they have after the change.
+// Whoever has been given a duty may work it, with all else that they have after the change. It
+// takes the place of no other work that they had begun.
 pub spec fn gives_duties_lawfully(before: State, after: State) -> Bool {
   every key: DayKey {
     if after.assignments.row(key) is some(given) and not works(before, given.driver, key) {
       rules_of(after) is some(rules)
-        and if is_within_a_day_of_utc(rules.local) { may_work(after, given.driver, key, rules) }
+        and if is_within_a_day_of_utc(rules.local) {
+          may_work(after, given.driver, key, rules)
+            and not has_other_record(before, given.driver, key)
+        }
     }
   }
 }

@@ -185,6 +185,18 @@ test "a record stays until its own driver is given the duty again" {
   }) == if taker == "ann" { "" } else { record_rule }
 }
 
+test "a record isn't replaced by a duty with another first departure" {
+  var relieved = sample_state(:assigning)
+  relieved.assignments.remove((monday, "night"))
+  record_night(edit relieved, "ann", (monday, "night"))
+  times = each("21:00-22:00", "21:00-25:30", "20:59-25:00", "21:01-25:00")
+  put_duty(edit relieved, monday, "night", times)
+  expect broken_from(relieved, "sam", Moment.epoch(), state => {
+    give(edit state, monday, "night", "ann", :assigned)
+    state.relieved.remove((monday, "night", "ann"))
+  }) == if times.starts_with("21:00") { "" } else { record_rule }
+}
+
 test "a duty goes only to an active driver" {
   rule = "a duty goes only to an active driver"
   expect broken("sam", :assigning, state => give(edit state, tuesday, "early", "sam", :assigned))

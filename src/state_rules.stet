@@ -101,12 +101,12 @@ fn keeps_duties_that_have_drivers(before: State, after: State) -> Bool {
 }
 
 fn keeps_records(before: State, after: State) -> Bool {
-  after.relieved.all_changes(before.relieved, ((date, name, driver), _, now) => {
+  after.relieved.all_changes(before.relieved, ((date, name, driver), was, now) => {
     key = (date, name)
     (had, has) = (before.is_driver_of(driver, key), after.is_driver_of(driver, key))
     before.stages.get(date.monday()) is some(:assigning)
       and if now is none {
-        has and not had
+        has and not had and after.duties.get(key)?.starts() == was?.starts()
       } else {
         had and not has and now == before.duties.get(key)
       }
