@@ -17,7 +17,7 @@
 6. A final roster doesn't change under me, unless a scheduler openly reopens the week.
 7. Only the administrator sets the rules and seniority, and only schedulers change the schedule.
 8. Work that I've begun counts toward my rest and driving limits, whoever takes it over, unless a
-   scheduler says that I was absent or gives me that duty again.
+   scheduler says that I was absent, or gives me that duty again with the same first departure.
 9. Picking is never closed on me while the week's first duty is more than 24 hours away, and from
    then on a scheduler can always close it.
 10. Nobody picks a duty that has begun.
@@ -104,7 +104,8 @@ Records of relieved drivers
 - A record counts against its driver's other duties, but is never itself a problem of the roster.
 - A record keeps its timetable times, so it's placed by the newest time zone, as a duty is.
 - `absent=true` is only about the duty's present driver, and leaves others' records alone. To undo a
-  record that was left by mistake, give her the duty again, and take her off as absent.
+  record that was left by mistake, give her a duty of its name and first departure, and take her off
+  as absent.
 - A record stays whole while its driver can't be given that duty again, as when she's inactive or
   newer rules forbid it.
 

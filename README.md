@@ -50,10 +50,11 @@ make it `final`. A duty that has made its first departure can be assigned, but n
 
 Taking a driver off a duty at or after its first departure leaves a *record*. The whole duty, as it
 then stood, still counts as hers for rest, weekly driving and one duty a date, even if it's edited or
-deleted. A record covers no trip, and doesn't stop anyone else taking the duty. Giving her the duty
-of that date and name again is judged without her record, and replaces it. So to count only what she
-drove, take her off, cut the duty down and give it back. If she drove none of it, take her off with
-`?absent=true`, which leaves no record. The service takes the scheduler's word for what was driven.
+deleted. A record covers no trip, and doesn't stop anyone else taking the duty. Giving her a duty with
+the record's date, name and first departure is judged without her record, and replaces it. Any other
+duty of that date gets `second_duty_in_day`. So to count only what she drove, take her off, cut the
+duty down and give it back. If she drove none of it, take her off with `?absent=true`, which leaves
+no record. The service takes the scheduler's word for what was driven.
 
 ## Copying a day
 Sam could have given Tuesday the same schedule before publishing the week:
@@ -157,7 +158,7 @@ means that the server tests each change as it runs, and saves none that breaks t
 - Proved: the function that takes a driver off a duty that has begun leaves her a record of all of
   it, unless it's told that she was absent. Such duties lose their drivers only one at a time, and
   never by a withdrawal. A record is made only of the duty that she's losing. It stays until she's
-  given a duty of that date and name, which replaces it even if the trips are now different.
+  given a duty of that date, name and first departure, which replaces it whatever its trips are.
 - Only tested: that no other route frees such a duty without a record, and the roster's `relieved`.
 
 **Every trip has exactly one driver**

@@ -172,6 +172,14 @@ pub fn State.shifts_around(
   held
 }
 
+// A name can be used again, so a record is of this duty only if its first departure is the same.
+fn State.has_other_record(self, driver: Str, key: DayKey) -> Bool {
+  claim result == roster_spec.has_other_record(self, driver, key)
+
+  record = @relieved.get((key.0, key.1, driver)) else return false
+  @duties.get(key) is some(duty) and duty.starts() != record.starts()
+}
+
 // Returns every reason that this driver can't be given all of these duties of one week.
 pub fn State.problems_giving(
   self,
@@ -185,9 +193,12 @@ pub fn State.problems_giving(
     result.is_empty() == roster_spec.may_take(self, driver, week, wanted, rules)
   }
 
-  // The rule about turns needs this much in any zone.
+  // The rules about turns and records need this much in any zone.
   claim if result.is_empty() {
-    every key in wanted { @assignments.row(key) is none }
+    every key in wanted {
+      @assignments.row(key) is none
+        and (key.0.monday() != week or not roster_spec.has_other_record(self, driver, key))
+    }
   }
 
   if not @is_active_driver(driver) {
@@ -195,11 +206,22 @@ pub fn State.problems_giving(
   }
 
   // A duty takes the place of the driver's record of it, so it's judged without that.
-  var found = List<Reason>(), held = @shifts_around(driver, week, wanted, rules.local)
+  left_out = wanted.filter(key => not @has_other_record(driver, key))
+  var found = List<Reason>(), held = @shifts_around(driver, week, left_out, rules.local)
   spec around = held
-  spec applies = shifts.is_within_a_day_of_utc(rules.local)
-    and every key in wanted { key.0.monday() == week }
+  spec applies = shifts.is_within_a_day_of_utc(rules.local) and every key in wanted {
+    key.0.monday() == week and not roster_spec.has_other_record(self, driver, key)
+  }
+
+  prove if applies { left_out == wanted }
   for at, key in wanted {
+    // A record of other work is among those held, and clashes with any duty of its date.
+    invariant if found.is_empty() {
+      every done in wanted[..at] {
+        done.0.monday() != week or not roster_spec.has_other_record(self, driver, done)
+      }
+    }
+
     invariant if applies {
       found.is_empty()
         == roster_spec.may_take_without(self, driver, week, wanted[..at], wanted, rules)

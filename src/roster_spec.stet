@@ -135,7 +135,7 @@ pub spec fn is_due(state: State, key: DayKey, now: Moment) -> Bool {
 // ## Giving out duties
 
 // Whether a driver may be given all of these duties, which are in that week. They're judged without
-// the driver's records of them.
+// the driver's records of them. A record of other work rules one out, as a second duty on its date.
 pub spec fn may_take(
   state: State,
   driver: Str,
@@ -144,6 +144,7 @@ pub spec fn may_take(
   rules: WorkRules,
 ) -> Bool {
   may_take_without(state, driver, week, wanted, wanted, rules)
+    and every key in wanted { not has_other_record(state, driver, key) }
 }
 
 pub spec fn may_take_without(
