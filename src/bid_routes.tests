@@ -102,3 +102,25 @@ test "a bid outlasts a reset of its driver's password, and is then run" {
     expect sam.get("/days/{monday}/duties/night").text_at("driver.name") == "bob"
   })
 }
+
+test "a bid that writes 02:00 for 26:00 is refused, and the one before it is run" {
+  with_server(() => {
+    Bidders { sam, ann, bob, .. } = open_bidding()
+    expect leave_bid(bob, [`{"date":"2027-03-08","ends_by":"02:00"}`], 0, 5).status() == 200
+    for ends_by in ["18:00", "26:00"] {
+      expect leave_bid(bob, [between(monday, "18:00", ends_by)], 0, 5).status() == 200
+    }
+
+    for ends_by in ["17:59", "02:00"] {
+      refused = leave_bid(bob, [between(monday, "18:00", ends_by)], 0, 5)
+      expect refused.status() == 400 and refused.text_at("message").contains("26:00")
+      expect bob.client.get(bid_path).text_at("choices.0.ends_by") == "26:00"
+    }
+
+    expect pass(ann).status() == 200
+    expect sam.get("/days/{monday}/duties/night").text_at("driver.name") == "bob"
+
+    // It's a fault of form, so it comes before her having no turn left.
+    expect leave_bid(ann, [between(monday, "18:00", "02:00")], 0, 5).status() == 400
+  })
+}
