@@ -126,6 +126,10 @@ fn Wish.matches(self, at: Int, job: Job) -> Bool {
     and job.starts + job.minutes <= (@ends_by else 2_880)
 }
 
+fn Wish.is_backward(self) -> Bool {
+  @starts_from is some(earliest) and @ends_by is some(latest) and latest < earliest
+}
+
 // Returns whether she had a bid waiting that's now filled.
 fn Model.run_bid(edit self, week: Int, driver: Int) -> Bool {
   bid = copy @bids.get((week, driver)) else return false
@@ -148,6 +152,7 @@ fn Model.run_bid(edit self, week: Int, driver: Int) -> Bool {
 // With no bid, this deletes hers.
 fn Model.set_bid(edit self, week: Int, driver: Int, bid: Bid?) -> Int {
   if not @is_active[driver] { return 401 }
+  if bid is some(sent) and sent.wishes.any(wish => wish.is_backward()) { return 400 }
   :picking(queue) = copy @phases[week] else return 409
   if not queue.has(driver) { return 409 }
   had_one = @bids.swap_remove((week, driver)) is not none
@@ -273,15 +278,18 @@ fn random_job(edit rng: Rng, day: Int, name: Int, lengths: [Int]) -> Job {
   Job { day, name, starts, minutes: one_of(edit rng, lengths) }
 }
 
-// Its times are those of one of the week's jobs, or miss them by a minute.
+// Its times are those of one of the week's jobs, or miss them by a minute. Some end as they start,
+// or as the clock on the wall would have it.
 fn random_wish(edit rng: Rng, model: Model, week: Int) -> Wish {
   at = one_of(edit rng, model.jobs_in(week))
   job = model.jobs[at]
+  ends = job.starts + job.minutes
+  latest = one_of(edit rng, [ends, ends, ends, ends, ends % 1_440, job.starts])
   Wish {
     day: job.day,
     at: if rng.below(3) == 0 { at } else { none },
     starts_from: if rng.below(3) == 0 { job.starts + rng.below(2) } else { none },
-    ends_by: if rng.below(3) == 0 { job.starts + job.minutes - rng.below(2) } else { none },
+    ends_by: if rng.below(3) == 0 { max(latest - rng.below(2), 0) } else { none },
   }
 }
 
@@ -539,6 +547,8 @@ test "a long run has picks, bids, assignments and rosters of every outcome" {
       expect outcomes.count(outcome => outcome == (Step.close, status)) >= 5
       expect outcomes.count(outcome => outcome == (Step.bid, status)) >= 5
     }
+
+    expect outcomes.count(outcome => outcome == (Step.bid, 400)) >= 5
   })
 }
 

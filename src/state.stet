@@ -231,6 +231,12 @@ pub State is saved_state.Stored {
     kept_bids = tx.keeps_rule("nobody bids for another", changes_only_own_bids(before, after, tx))
     proved require kept_bids
 
+    kept_times = tx.keeps_rule(
+      "no new bid asks for a duty that ends before it starts",
+      keeps_bids_times_in_order(before, after),
+    )
+    proved require kept_times
+
     kept_runs =
       tx.keeps_rule("a bid is run once, in its turn", runs_bids_in_turn(before, after, tx))
     proved require kept_runs

@@ -342,6 +342,21 @@ test "only its driver leaves or removes a bid, and only during picking" {
   expect broken(user, :assigning, state => put_bid(edit state, "bo")) == rule
 }
 
+test "a bid is saved only if each choice's times are in order" {
+  ends_by = each("02:00", "17:59", "18:00", "26:00")
+  choices: bids.Choices = [
+    bids.Choice { date: tuesday },
+    bids.Choice {
+      date: monday,
+      starts_from: samples.clock("18:00"),
+      ends_by: samples.clock(ends_by),
+    },
+  ]
+  expect broken("bo", turn_of("ann", 0), state => {
+    state.bids.put((monday, "bo"), Bid { choices, min_duties: 0, max_duties: 5 })
+  }) == if ends_by < "18:00" { "no new bid asks for a duty that ends before it starts" } else { "" }
+}
+
 test "no bid outlives a withdrawal" {
   var before = sample_state(:assigning)
   put_bid(edit before, "bo")

@@ -120,6 +120,18 @@ fn changes_only_own_bids(before: State, after: State, tx: Tx) -> Bool {
   })
 }
 
+// This isn't in the type of a Bid, since some were saved without it.
+fn keeps_bids_times_in_order(before: State, after: State) -> Bool {
+  after.bids.all_changes(before.bids, (_, _, now) => {
+    bid = now else return true
+    bid.choices.all(choice => {
+      earliest = choice.starts_from else return true
+      latest = choice.ends_by else return true
+      earliest.minutes <= latest.minutes
+    })
+  })
+}
+
 fn gives_duties_in_turn(before: State, after: State, tx: Tx) -> Bool {
   after.assignments.all_changes(before.assignments, ((date, name), was, now) => {
     is_withdrawn = now is none and not after.stages.has(date.monday())
