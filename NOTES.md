@@ -84,7 +84,10 @@ Bids
   the week (400) and its names (422, with a reason for each such choice). `DELETE` gets its 409
   before its 404.
 - A bid that can't be filled is still accepted, as when it names a duty that's taken, has times that
-  nothing meets, or has fewer choices than its minimum. A choice's `null` field counts as left out.
+  are in order but that nothing meets, or has fewer choices than its minimum. A choice's `null` field
+  counts as left out.
+- A saved bid with an `ends_by` before its `starts_from` still reads and runs. That choice matches
+  nothing.
 - A bid is judged by the rules, the clock and her other duties when it's run, and not when it's left.
 - An inactive driver's bid finds nothing.
 - A short bid isn't run again unless she sends it again, even by closing. It still reads `short`

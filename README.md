@@ -84,7 +84,9 @@ api $(login ann 'password of ann') PUT /weeks/$monday/bid '{"min_duties":1,"max_
 ```
 
 It has up to 30 `choices`, best first, and 0 ≤ `min_duties` ≤ `max_duties` ≤ 7. A choice matches the
-duties of its `date` that meet whichever of `name`, `starts_from` and `ends_by` it gives.
+duties of its `date` that meet whichever of `name`, `starts_from` and `ends_by` it gives. Its times
+are the timetable's, so 02:00 the next morning is 26:00, and an `ends_by` that's earlier than its
+`starts_from` gets 400. That can't catch every such slip: an `ends_by` alone is taken as written.
 
 A bid's `status` is `waiting` until it's run: when her turn begins, or at once if it already has.
 Each choice in order then finds the earliest of its matches that she could pick along with those
@@ -186,7 +188,7 @@ means that the server tests each change as it runs, and saves none that breaks t
 **A bid gives only what she asked for**
 - Proved: when a bid is filled, she gets every duty that it found. Each matches one of her choices,
   and they number from her minimum to her maximum. The function that runs bids gives out no other
-  duty, so a short bid gives none.
+  duty, so a short bid gives none. No new bid is saved with an `ends_by` before its `starts_from`.
 - Only tested: that each choice finds its best match and no more, and that a bid is filled whenever
   it should be.
 

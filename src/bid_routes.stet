@@ -5,7 +5,7 @@ import time { Date }
 import server/http { Request, Response }
 import server/verbs { Verbs }
 import ./access { Employee }
-import ./bids { Bid, Choice }
+import ./bids { Bid, Choice, Choices, DutyCount }
 import ./calendar { Monday }
 import ./reasons { Reason, reject }
 import ./roster_lemmas
@@ -16,10 +16,7 @@ import ./turns
 pub fn add_routes(edit router: http.Router<Text>) {
   router.read("GET /weeks/:week/bid", show)
   router.write("DELETE /weeks/:week/bid", delete)
-  router.with(turns.route_options, group => {
-    // allow(mass-assignment): the driver is meant to set every field.
-    group.write("PUT /weeks/:week/bid", leave)
-  })
+  router.with(turns.route_options, group => group.write("PUT /weeks/:week/bid", leave))
 }
 
 type Status = waiting | filled | short
@@ -43,8 +40,23 @@ fn view(state: State, week: Monday, driver: Str) -> BidView {
 
 fn show(caller: Employee, week: Monday) -> BidView { view(database.state(), week, caller.id) }
 
-fn leave(caller: Employee, request: Request, week: Monday, bid: Bid) -> Response {
+fn ends_before_it_starts(choice: Choice) -> Bool {
+  choice.starts_from is some(earliest)
+    and choice.ends_by is some(latest)
+    and latest.minutes < earliest.minutes
+}
+
+// A bid that's already saved may have such a choice, so a Bid allows it.
+type NewChoices = Choices
+  where not it.any(choice => ends_before_it_starts(choice)),
+    "can't have an ends_by before its starts_from (write 02:00 the next morning as 26:00)"
+
+data NewBid is Json { choices: NewChoices, min_duties: DutyCount, max_duties: DutyCount }
+  where min_duties <= max_duties, "min_duties can't be more than max_duties"
+
+fn leave(caller: Employee, request: Request, week: Monday, new: NewBid) -> Response {
   database.write(request, caller, (state, tx) => {
+    bid = Bid { choices: new.choices, min_duties: new.min_duties, max_duties: new.max_duties }
     check_has_turn_left(state, week, tx.user_id)
     error.check(
       bid.choices.all(choice => choice.date.monday() == week),

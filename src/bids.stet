@@ -20,8 +20,6 @@ pub type DutyCount = Int where 0 <= it <= 7
 pub data Bid { choices: Choices, min_duties: DutyCount, max_duties: DutyCount }
   where min_duties <= max_duties, "min_duties can't be more than max_duties"
 
-pub Bid is Json
-
 // What came of running a bid, in the turn at that `position` of the queue. Its driver was given the
 // duties that it `found` only if it's filled.
 pub data Run { position: Size, found: List<(Date, Name)>, is_filled: Bool }

@@ -563,7 +563,7 @@ test "the server accepts just what a plain model does, when days are copied too"
 test "a long run has copies of every outcome" {
   set_time_limit(120s)
   with_server(() => {
-    var rng = random.new(1)
+    var rng = random.new(2)
     outcomes = run_trial(edit rng, 1_000, may_copy: true)
     for status in [200, 400, 409, 422] { expect outcomes.has((Step.copy_day, status)) }
   })

@@ -1,0 +1,68 @@
+#!/usr/bin/env python3
+"""Opens data that the build at 543ca49 saved, which has what today's build would never save.
+
+Usage: PROGRAM=... PORT=... old_data.py [save]
+
+With `save`, PROGRAM is that old build, and this writes the data again.
+"""
+import pathlib
+import sys
+import tarfile
+import tempfile
+
+from built_server import call, hire_drivers, log_in, set_rules, start
+
+ARCHIVE = pathlib.Path(__file__).parent / "old_data" / "543ca49.tar.xz"
+WEEK, MONDAY = "/weeks/2100-03-01", "2100-03-01"
+BID = {"choices": [{"date": MONDAY, "starts_from": "18:00", "ends_by": "02:00"}], "min_duties": 0, "max_duties": 5}
+
+
+def trip(id, departs, arrives):
+    return {"id": id, "from": "depot", "departs": departs, "to": "depot", "arrives": arrives}
+
+
+def save(admin):
+    set_rules(admin)
+    call(admin, "PUT", "/relief-points", body={"relief_points": {"depot": {}}}, expected=204)
+    hire_drivers(admin, 3)
+    call(admin, "PUT", f"/days/{MONDAY}/blocks/night", body={"trips": [trip("night", "22:00", "25:10")]})
+    call(admin, "PUT", f"/days/{MONDAY}/duties/night", body={"pieces": ["night"]})
+    call(admin, "POST", f"{WEEK}/publish", body={"turn_minutes": 60})
+    call(log_in("d1"), "PUT", f"{WEEK}/bid", body=BID)
+
+
+def run_backward_bid():
+    bidder = log_in("d1")
+    assert call(bidder, "GET", f"{WEEK}/bid") == {**BID, "status": "waiting", "found": []}
+    assert call(log_in("d0"), "POST", f"{WEEK}/picks", body={"duties": []})["turn"]["driver"]["name"] == "d2"
+    assert call(bidder, "GET", f"{WEEK}/bid") == {**BID, "status": "filled", "found": []}
+
+
+def write_archive(folder):
+    server = start(folder)
+    try:
+        save(log_in("admin"))
+    finally:
+        server.terminate()
+        server.wait()
+    with tarfile.open(ARCHIVE, "w:xz") as archive:
+        archive.add(f"{folder}/data", "data")
+
+
+def main(folder):
+    with tarfile.open(ARCHIVE) as archive:
+        for member in archive:
+            if member.isfile():
+                path = pathlib.Path(folder, member.name)
+                path.parent.mkdir(parents=True, exist_ok=True)
+                path.write_bytes(archive.extractfile(member).read())
+    server = start(folder)
+    try:
+        run_backward_bid()
+    finally:
+        server.kill()
+        server.wait()
+
+
+with tempfile.TemporaryDirectory() as temporary:
+    (write_archive if sys.argv[1:] == ["save"] else main)(temporary)
