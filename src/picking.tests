@@ -299,6 +299,30 @@ test "closing goes by the week's earliest departure in real time, picked or not"
   })
 }
 
+test "picking can be closed from a day before a trip that's in no duty, so that it's covered" {
+  with_server(() => {
+    Garage { sam, ann, bo, .. } = scenes.staffed_garage()
+    wednesday = "2027-03-10"
+    for date in [sunday_before, monday] {
+      expect load_block(sam, date, "bus", ["stray depot 05:00 depot 06:00"]).status() == 200
+    }
+
+    add_duty(sam, wednesday, "noon", "12:00", "15:00")
+    expect scenes.publish(sam, monday).status() == 200
+    expect pick_duties(ann, monday, ["{wednesday}/noon"]).status() == 200
+    set_clock(sunday_before, "04:59")
+    refused = close(sam)
+    expect refused.status() == 409 and refused.text_at("error") == "too_early"
+
+    set_clock(sunday_before, "05:00")
+    expect close(sam).status() == 200
+    expect queue_text(sam) == "ann:picked bo:missed cy:missed"
+    expect sam.get("/days/{wednesday}/duties/noon").text_at("driver.name") == "ann"
+    expect scenes.join_pieces(sam, monday, "stray", ["stray"]).status() == 200
+    expect scenes.assign_duty(sam, monday, "stray", bo.id).status() == 200
+  })
+}
+
 test "closing a week leaves the next week's turns alone" {
   with_server(() => {
     sam = scenes.busy_garage().sam
