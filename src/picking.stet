@@ -211,7 +211,7 @@ fn close_picking(by: Scheduler, request: Request, week: Monday) -> Response {
 }
 
 fn end_all_turns(edit state: State, week: Monday, now: Moment) -> Response {
-  // Picking can be closed from a day before the week's first duty, and no sooner.
+  // Picking can be closed from a day before the week's first trip, and no sooner.
   claim if roster_spec.rules_of(old state) is not none {
     (succeeds and result.status == 200)
       == ((old state).stages.row(week) is some(:picking(_))

@@ -50,6 +50,7 @@ data Model {
   fortnight: Fortnight,
   law: Law,
   jobs: List<Job>,
+  strays: List<Job> = [],  // trips that are in no duty
   is_active: [Bool; 3] = [true; 3],
   phases: List<Phase> = [:draft, :draft],
   records: List<Record> = [],
@@ -199,7 +200,8 @@ fn Model.publish(edit self, week: Int) -> Int {
 }
 
 fn Model.first_departure(self, week: Int) -> Int {
-  @jobs_in(week).map(at => @real_start(@jobs[at])).min() else panic("each week has jobs")
+  trips = (@jobs + @strays).filter(trip => trip.day / 7 == week)
+  trips.map(trip => @real_start(trip)).min() else panic("each week has jobs")
 }
 
 fn Model.close(edit self, week: Int) -> Int {
@@ -566,5 +568,40 @@ test "a long run has copies of every outcome" {
     var rng = random.new(2)
     outcomes = run_trial(edit rng, 1_000, may_copy: true)
     for status in [200, 400, 409, 422] { expect outcomes.has((Step.copy_day, status)) }
+  })
+}
+
+// The week's only duty is on its Sunday, when the clocks change. The other trips are in either
+// week.
+test "picking can be closed from just when the model says, wherever the trips are" (seed: u64) {
+  with_server(() => {
+    var rng = random.new(seed)
+    fortnight = one_of(edit rng, Fortnight.all)
+    var model = Model {
+      fortnight,
+      law: Law { ..usual_law(), time_zone: fortnight.time_zone },
+      jobs: [random_job(edit rng, 6, 0, [180])],
+      strays: List.filled_by(3, at => random_job(edit rng, rng.below(9), at + 1, [180])),
+    }
+
+    set_server_clock(model)
+    depot = scenes.open_depot()
+    (sam, monday) = (depot.scheduler, model.date(0))
+    scenes.set_rules(depot.admin, model.law)
+    _ = scenes.hire(depot.admin, "d0", 1, "2000-01-01")
+    add_job(model, depot, model.jobs[0])
+    for stray in model.strays {
+      add_job(model, depot, stray)
+      expect sam.delete("/days/{model.date(stray.day)}/duties/{stray.name}").status() == 204
+    }
+
+    expect scenes.publish(sam, monday).status() == model.publish(0)
+    for minutes_ahead in [1_441, 1_440] {
+      model.now = model.first_departure(0) - minutes_ahead
+      set_server_clock(model)
+      expect sam.post("/weeks/{monday}/close-picking", "").status() == model.close(0)
+    }
+
+    expect model.phases[0] is :assigning
   })
 }

@@ -6,7 +6,7 @@ import zone { Zone }
 import ./coverage
 import ./duties { Duty }
 import ./duty_spec
-import ./shifts { Shift, is_within_a_day_of_utc, real_end, real_start }
+import ./shifts { Shift, day_origin, is_within_a_day_of_utc, real_end, real_start }
 import ./state { DayKey, RecordKey, State, WorkRules, current }
 
 // The rules as the administrator last supplied them.
@@ -121,15 +121,18 @@ pub spec fn is_unworked(state: State, week: Date, now: Moment) -> Bool {
   }) and every key: RecordKey { key.0.monday() != week or state.relieved.row(key) is none }
 }
 
-// Whether some duty of this week, picked or not, leaves in at most 24 hours or has already left.
+// Whether some trip of this week, in a duty or not, leaves in at most 24 hours or has already left.
 pub spec fn may_close_picking(state: State, week: Date, now: Moment) -> Bool {
   any key: DayKey { key.0.monday() == week and is_due(state, key, now) }
 }
 
+// The same, for the trips of one block.
 pub spec fn is_due(state: State, key: DayKey, now: Moment) -> Bool {
-  state.duties.row(key) is some(duty)
+  state.blocks.row(key) is some(block)
     and rules_of(state) is some(rules)
-    and real_start(key.0, duty, rules.local) * 60 - now.seconds() <= 86_400
+    and any trip in block.trips {
+      (day_origin(key.0, rules.local) + trip.departs.minutes) * 60 - now.seconds() <= 86_400
+    }
 }
 
 // ## Giving out duties
