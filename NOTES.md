@@ -18,7 +18,7 @@
 7. Only the administrator sets the rules and seniority, and only schedulers change the schedule.
 8. Work that I've begun counts toward my rest and driving limits, whoever takes it over, unless a
    scheduler says that I was absent, or gives me that duty again with the same first departure.
-9. Picking is never closed on me while the week's first duty is more than 24 hours away, and from
+9. Picking is never closed on me while the week's first trip is more than 24 hours away, and from
    then on a scheduler can always close it.
 10. Nobody picks a duty that has begun.
 11. My bid is run in my place in the queue: after every senior's turn is over, and before any junior

@@ -119,7 +119,7 @@ Each role may use the routes of those above it in this table, but only a driver 
 | | `POST /days/:date/copy` | `from`: another date. Returns how many `blocks` and `duties` were copied |
 | | `POST /weeks/:week/publish` | `turn_minutes` |
 | | `POST /weeks/:week/skip` | `driver`: the id of the driver whose time is up |
-| | `POST /weeks/:week/close-picking` | Runs every waiting bid in the queue's order, marks each turn that's left unfilled as `missed`, keeps the picks, and goes on to `assigning`. Until 24 real hours before the week's earliest departure, it gets 409 `too_early` |
+| | `POST /weeks/:week/close-picking` | Runs every waiting bid in the queue's order, marks each turn that's left unfilled as `missed`, keeps the picks, and goes on to `assigning`. Until 24 real hours before the earliest departure of any trip on the week's dates, in a duty or not, it gets 409 `too_early` |
 | | `POST /weeks/:week/withdraw` | Goes back to a draft, drops the bids and takes every driver off, unless one has started work |
 | | `GET /days/:date/duties/:name/candidates` | Who could take a leftover, most junior first |
 | | `PUT`, `DELETE /days/:date/duties/:name/driver` | `PUT` takes `driver`: an id. `DELETE` takes `?absent=true`, or `false`, which is the default |
@@ -174,7 +174,7 @@ means that the server tests each change as it runs, and saves none that breaks t
   a driver gets a duty only in her turn, by her own pick or bid, and only before its first departure.
   Turns go down the queue, passing over only those whose bids are filled, and each starts with its
   full time. Nobody else can end her turn until that time is up or she's inactive. The exceptions are
-  a withdrawal, and closing, which is possible only from 24 hours before the week's first departure.
+  a withdrawal, and closing, which is possible only from 24 hours before the week's first trip.
 - Checked on every write: the queue is saved in that order and stays so, and a withdrawal drops
   every pick and bid.
 - Only tested: that closing marks turns as missed, and the reasons that a refused driver is given.

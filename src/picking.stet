@@ -228,7 +228,7 @@ fn end_all_turns(edit state: State, week: Monday, now: Moment) -> Response {
 
   :picking(turn) = state.stage(week) else fail state.wrong_stage(week)
   if not state.may_close_picking(week, now) {
-    fail error.conflict("the week's first duty is more than 24 hours away", code: "too_early")
+    fail error.conflict("the week's first trip is more than 24 hours away", code: "too_early")
   }
 
   turns.close(edit state, week, turn, now)

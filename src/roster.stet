@@ -353,24 +353,24 @@ pub fn State.work_begun(self, week: Monday, now: Moment) -> List<Reason> {
 }
 
 // Whether the week's earliest departure is at most 24 hours away. That needn't be on its first date
-// with a duty, since Monday's 26:00 comes after Tuesday's 01:00.
+// with a trip, since Monday's 26:00 comes after Tuesday's 01:00.
 pub fn State.may_close_picking(self, week: Date, now: Moment) -> Bool {
   claim if week.weekday() == 1 and roster_spec.rules_of(self) is not none {
     result == roster_spec.may_close_picking(self, week, now)
   }
 
-  calendar.days_of(week).any(date => @has_duty_due(date, now))
+  calendar.days_of(week).any(date => @has_trip_due(date, now))
 }
 
-fn State.has_duty_due(self, date: Date, now: Moment) -> Bool {
+fn State.has_trip_due(self, date: Date, now: Moment) -> Bool {
   claim if roster_spec.rules_of(self) is not none {
     result == any key: DayKey { key.0 == date and roster_spec.is_due(self, key, now) }
   }
 
   local = @law.get(current)?.local_zone() else return false
-  keys = @duties.all().under(date).keys()
+  keys = @blocks.all().under(date).keys()
   prove every key: DayKey {
-    keys.has(key) == (key.0 == date and @duties.row(key) is not none)
+    keys.has(key) == (key.0 == date and @blocks.row(key) is not none)
   }
 
   keys.any(key => @is_due(key, local, now))
@@ -381,7 +381,9 @@ fn State.is_due(self, key: DayKey, local: Zone, now: Moment) -> Bool {
     result == roster_spec.is_due(self, key, now)
   }
 
-  @duties.get(key) is some(duty) and Shift.of(key.0, key.1, duty, local).is_due_within_a_day(now)
+  day_before = shifts.day_origin(key.0, local) - 24 * 60
+  @blocks.get(key) is some(block)
+    and block.trips.any(trip => (day_before + trip.departs.minutes) * 60 <= now.seconds())
 }
 
 // Returns every reason that the week can't be finalized.

@@ -75,10 +75,6 @@ pub spec fn Shift.places(self, duty: Duty, local: zone.Zone) -> Bool {
 
 pub fn Shift.key(self) -> (Date, Name) { (@date, @duty) }
 
-pub fn Shift.is_due_within_a_day(self, now: Moment) -> Bool {
-  (@start - 24 * 60) * 60 <= now.seconds()
-}
-
 pub fn Shift.has_begun(self, now: Moment) -> Bool { @start * 60 <= now.seconds() }
 pub fn Shift.is_over(self, now: Moment) -> Bool { @end * 60 <= now.seconds() }
 
