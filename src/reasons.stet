@@ -49,7 +49,12 @@ pub fn about(duty: (Date, Text), reasons: [Reason]) -> List<Reason> {
   reasons.map(reason => Reason { ..reason, date: duty.0, duty: duty.1 })
 }
 
-data Rejection is Json { error: Text = "rejected", message: Text, reasons: List<Reason> }
+pub const most_listed = 50_000
+
+// The reasons that one reply gives.
+pub type Listed = List<Reason> where it.size <= most_listed
+
+data Rejection is Json { error: Text = "rejected", message: Text, reasons: Listed }
 
 // The 422 response for a request that's well formed, but breaks the operator's rules.
 pub fn reject(message: Str, take reasons: List<Reason>) -> http.Response {

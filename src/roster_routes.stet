@@ -8,7 +8,7 @@ import ./access { Employee, Scheduler }
 import ./calendar { ClockTime, Monday, ServiceDate }
 import ./duties { Duty }
 import ./network { Name }
-import ./reasons { Reason, reject }
+import ./reasons { Listed, reject }
 import ./roster_lemmas
 import ./roster_spec
 import ./shifts
@@ -177,7 +177,7 @@ fn take_off(edit state: State, key: DayKey, was_absent: Bool, now: Moment) {
   state.assignments.remove(key)
 }
 
-data Problems is Json { problems: List<Reason> }
+data Problems is Json { problems: Listed }
 
 fn list_problems(_: Scheduler, request: Request, week: Monday) -> Problems {
   now = Clock.now()

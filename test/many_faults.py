@@ -1,9 +1,11 @@
 #!/usr/bin/env python3
-"""Has new rules fault every duty of the largest week in 30 ways, and reads the reasons.
+"""Has new rules fault every duty of the largest week in 30 ways, and reads the reasons. It then
+does that with a week whose reasons are as long as they can be.
 
 Usage: PROGRAM=... PORT=... many_faults.py
 """
 import tempfile
+from urllib.parse import quote
 
 from built_server import PASSWORD, call, each, hire_drivers, log_in, print_times, set_rules, start
 
@@ -96,6 +98,64 @@ def refuse_roster(admin, drivers):
     check_first_faults(call(admin, "GET", f"{WEEK}/problems"), "problems", by_driver)
 
 
+# JSON takes six bytes for each byte of this padding.
+def bloated(name):
+    return name.ljust(100, "\x01")
+
+
+# Once the relief points close, each reason of Monday and Tuesday has four names in it. On the other
+# dates every trip is in no duty, and so is listed too.
+def refuse_with_longest_reasons(admin, drivers):
+    week, dates = "/weeks/2100-04-05", [f"2100-04-{day:02}" for day in range(5, 12)]
+    stops = [bloated("a"), bloated("b")]
+
+    def add_block(bus):
+        trips = [
+            {"id": bloated(f"{bus}-{at}"), "from": stops[at % 2], "departs": clock(departs), "to": stops[1 - at % 2], "arrives": clock(departs + 5)}
+            for at, departs in enumerate(range(300, 460, 10))
+        ]
+        body = {"trips": trips, "cut_after": [trip["id"] for trip in trips[:-1]]}
+        call(admin, "PUT", "/days/{}/blocks/{}", dates[0], bus, body=body)
+
+    def add_duty(duty):
+        date, at = duty
+        pieces = [bloated(f"{at // 2}-{trip}") for trip in range(at % 2, 16, 2)]
+        call(admin, "PUT", "/days/{}/duties/{}", date, quote(bloated(f"{at}")), body={"pieces": pieces})
+
+    def assign(duty):
+        date, at = duty
+        call(admin, "PUT", "/days/{}/duties/{}/driver", date, quote(bloated(f"{at}")), body={"driver": drivers[at]})
+
+    def set_relief_points(points):
+        call(admin, "PUT", "/relief-points", body={"relief_points": points}, expected=204)
+
+    def check(reply, field):
+        assert len(reply[field]) == MOST and reply["more"] is True
+        return reply[field]
+
+    open_points = {stops[0]: {stops[1]: 1}, stops[1]: {stops[0]: 1}}
+    set_relief_points(open_points)
+    each(range(DUTIES // 2), add_block)
+    for date in dates[1:]:
+        call(admin, "POST", "/days/{}/copy", date, body={"from": dates[0]})
+    duties = [(date, at) for date in dates[:2] for at in range(DUTIES)]
+    each(duties, add_duty)
+    set_relief_points({})
+    check(call(admin, "POST", f"{week}/publish", body={"turn_minutes": 60}, expected=422), "reasons")
+    check(call(admin, "POST", "/days/{}/copy", "2100-04-12", body={"from": dates[0]}, expected=422), "reasons")
+
+    set_relief_points(open_points)
+    call(admin, "POST", f"{week}/publish", body={"turn_minutes": 60})
+    queue = [place["driver"]["name"] for place in call(admin, "GET", f"{week}/queue")["queue"]]
+    each(queue[1:], lambda name: call(log_in(name), "PUT", f"{week}/bid", body={"choices": [], "min_duties": 0, "max_duties": 0}))
+    call(log_in(queue[0]), "POST", f"{week}/picks", body={"duties": []})
+    each(duties, assign)
+    set_relief_points({})
+    reasons = check(call(admin, "POST", f"{week}/finalize", expected=422), "reasons")
+    assert [len(reason["trips"]) for reason in reasons[:5]] == [8 * DUTIES] * 5
+    assert check(call(admin, "GET", f"{week}/problems"), "problems") == reasons
+
+
 def main(folder):
     server = start(folder)
     try:
@@ -107,11 +167,13 @@ def main(folder):
         refuse_draft(admin)
 
         set_rules(admin)
-        refuse_roster(admin, give_out_every_duty(admin))
+        drivers = give_out_every_duty(admin)
+        refuse_roster(admin, drivers)
 
         set_rules(admin)
         assert call(admin, "GET", f"{WEEK}/problems") == {"problems": []}
         assert call(admin, "POST", f"{WEEK}/finalize")["stage"] == "final"
+        refuse_with_longest_reasons(admin, drivers)
     finally:
         server.kill()
         server.wait()
