@@ -29,6 +29,7 @@
 14. Resetting my password leaves my bids as they are.
 15. A copy brings the whole day, or changes nothing.
 16. Copying never changes the day that it came from, and gives nobody a duty.
+17. A week that breaks the rules is refused with reasons, however many there are.
 
 ## Other rules
 Times
@@ -122,3 +123,4 @@ Sizes
 - A name has at most 100 bytes, a block 500 trips, and a duty 50 pieces. A day has at most 25,000
   trips and 3,000 duties, and there are at most 10,000 drivers, active or not.
 - A person's name has at most 64 bytes.
+- A date's `trips_not_covered` is one reason, and its `trips` are always listed in full.

@@ -133,7 +133,8 @@ Each role may use the routes of those above it in this table, but only a driver 
 
 An error is `{"error", "message"}`, with 409 for the wrong stage or turn. A block, duty, copy, pick
 or roster that breaks the rules gets 422, with `reasons` that each have a `code` and a `message`.
-src/reasons.stet lists the codes. Send an `idempotency-key` header to make a retry safe.
+src/reasons.stet lists the codes. A reply with over 50,000 `reasons` or `problems` to give has the
+first 50,000, and `"more": true`. Send an `idempotency-key` header to make a retry safe.
 
 ## How far it's checked
 A driver *may work* a duty if all of these hold. Her records count as duties that she has.
@@ -221,6 +222,12 @@ means that the server tests each change as it runs, and saves none that breaks t
 - Only tested: that the checks on every write then let the change be saved. src/roster_model.tests
   compares the whole server with a plain model.
 
+**A week that breaks the rules is refused with reasons**
+- Proved: the function that cuts a list of reasons keeps the first 50,000, and gives `more` just if
+  there were others. Stopping the search early never passes a week or a day that has a fault.
+- Only tested: that the search stops no sooner than that, the reasons' order, and that they fit in a
+  request's time and memory.
+
 **Roles**
 - Nothing is proved.
 - Checked on every write: who may change the rules, the drivers, the schedule and a week.
@@ -242,9 +249,10 @@ the built program. It fills the first again by bids, and relieves every driver i
 slow/largest_week.sh makes each the largest: 168,000 trips, 21,000 duties and 10,000 drivers. On four
 cores, the request that ran all 10,000 bids took 2.7 s. The next slowest, finalizing, took 0.5 s, and
 the server used about 670 MB. Every week is kept in memory with its bids, and each record has a copy
-of its duty, so allow for that. If new rules fault every duty of such a week in dozens of ways, the
-reasons don't fit in one request's memory: publishing and finalizing then get 413, and the list of
-problems 507.
+of its duty, so allow for that.
+
+test/many_faults.py has new rules fault every duty of such a week in 30 ways, and then makes the
+reasons as long as they can be, which is a reply of about 200 MB. No refusal took over 0.5 s.
 
 test/many_bids.py has a pass, a skip and a closing each run 1,000 bids, which took 0.2 s, and
 slow/most_bids.sh makes that 9,999, which took 1 s. Both also close picking on bids that are built

@@ -15,7 +15,7 @@ import ./state { DayKey, State, database }
 pub fn add_routes(edit router: http.Router<Text>) {
   // The largest day takes seconds to check. With a time limit, the change shares the core with
   // other requests, and is stopped at 40 times `cpu`.
-  router.with(http.Options { time_limit: 2m, cpu: 3s }, group => {
+  router.with(http.Options { time_limit: 2m, cpu: 3s, memory: reasons.request_memory }, group => {
     group.write("POST /days/:date/copy", copy_day)
   })
 }

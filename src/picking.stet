@@ -27,7 +27,7 @@ pub fn add_routes(edit router: http.Router<Text>) {
   })
 
   // These go through every duty of the week.
-  router.with(http.Options { cpu: 2s }, group => {
+  router.with(http.Options { cpu: 2s, memory: reasons.request_memory }, group => {
     group.write("POST /weeks/:week/publish", publish)
     group.write("POST /weeks/:week/withdraw", withdraw)
   })

@@ -1,4 +1,5 @@
-// Why something was rejected. A client is told every reason at once, so that it can mend them all.
+// Why something was rejected. A client is told every reason at once, up to a limit, so that it can
+// mend them all.
 import json { Json }
 import time { Date }
 import server/http
@@ -49,14 +50,44 @@ pub fn about(duty: (Date, Text), reasons: [Reason]) -> List<Reason> {
   reasons.map(reason => Reason { ..reason, date: duty.0, duty: duty.1 })
 }
 
-pub const most_listed = 50_000
+const most_listed = 50_000
+
+// For a route that judges a whole day or week. Its longest reply is about 200 MB, and the text may
+// take twice that as it grows.
+pub const request_memory = 512 << 20
 
 // The reasons that one reply gives.
 pub type Listed = List<Reason> where it.size <= most_listed
 
-data Rejection is Json { error: Text = "rejected", message: Text, reasons: Listed }
+// Returns each item's reasons in turn, but a week's may not fit in memory. So this stops at one
+// more than a reply lists, which shows that there are more.
+pub fn gather<T>(items: [T], reasons_for: fn(T) -> List<Reason>) -> List<Reason> {
+  claim result.is_empty() == every item in items { reasons_for(item).is_empty() }
+
+  var found = List<Reason>()
+  for item in items {
+    if found.size > most_listed { break }
+    found.append(reasons_for(item))
+  }
+
+  found.truncate(most_listed + 1)
+  found
+}
+
+// Returns the reasons that a reply lists, and its `more`, which is left out if that's all of them.
+pub fn shorten(take reasons: List<Reason>) -> (Listed, Bool?) {
+  claim result.0 == (old reasons).first_items(50_000)
+  claim result.1 == if (old reasons).size > 50_000 { some(true) } else { none }
+
+  if reasons.size <= most_listed { return (reasons, none) }
+  reasons.truncate(most_listed)
+  (reasons, true)
+}
+
+data Rejection is Json { error: Text = "rejected", message: Text, reasons: Listed, more: Bool? }
 
 // The 422 response for a request that's well formed, but breaks the operator's rules.
-pub fn reject(message: Str, take reasons: List<Reason>) -> http.Response {
-  http.json(422, json.encode(Rejection { message, reasons }))
+pub fn reject(message: Str, take found: List<Reason>) -> http.Response {
+  (reasons, more) = shorten(found)
+  http.json(422, json.encode(Rejection { message, reasons, more }))
 }

@@ -3,7 +3,8 @@ part of state
 
 // Duties were workable when they were saved, but the rules may have changed since.
 pub fn State.unworkable_duties(self, week: Date) -> List<Reason> {
-  calendar.days_of(week).flat_map(date => @unworkable_duties_on(date))
+  (keys, rules) = (calendar.days_of(week).flat_map(date => @duties_on(date)), @work_rules())
+  reasons.gather(keys, key => @duty_problems(key, rules))
 }
 
 pub fn State.unworkable_duties_on(self, date: Date) -> List<Reason> {
@@ -18,7 +19,7 @@ pub fn State.unworkable_duties_on(self, date: Date) -> List<Reason> {
   keys = @duties_on(date)
   if keys.is_empty() { return [] }  // Blocks can be loaded before there are any rules.
   rules = @work_rules()
-  keys.flat_map(key => @duty_problems(key, rules))
+  reasons.gather(keys, key => @duty_problems(key, rules))
 }
 
 fn State.duties_on(self, date: Date) -> List<DayKey> {
@@ -386,7 +387,8 @@ fn State.is_due(self, key: DayKey, local: Zone, now: Moment) -> Bool {
     and block.trips.any(trip => (day_before + trip.departs.minutes) * 60 <= now.seconds())
 }
 
-// Returns every reason that the week can't be finalized.
+// Returns the reasons that the week can't be finalized. If a reply can list them all, none is left
+// out.
 pub fn State.roster_problems(self, week: Monday, rules: WorkRules, now: Moment) -> List<Reason> {
   claim if shifts.is_within_a_day_of_utc(rules.local) {
     result.is_empty() == roster_spec.may_finalize(self, week, rules, now)
@@ -398,7 +400,7 @@ pub fn State.roster_problems(self, week: Monday, rules: WorkRules, now: Moment) 
   }
 
   drivers = @drivers_in(week)
-  faults = drivers.flat_map(driver => @driver_problems(driver, week, rules, now))
+  faults = reasons.gather(drivers, driver => @driver_problems(driver, week, rules, now))
   prove if shifts.is_within_a_day_of_utc(rules.local) {
     faults.is_empty()
       == every driver in drivers { roster_spec.may_work_week(self, driver, week, rules, now) }

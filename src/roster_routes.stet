@@ -22,14 +22,13 @@ pub fn add_routes(edit router: http.Router<Text>) {
   router.read("GET /days/:date/duties/:name/candidates", list_candidates)
   router.write("PUT /days/:date/duties/:name/driver", assign)
   router.write("DELETE /days/:date/duties/:name/driver", unassign)
-  router.read("GET /weeks/:week/problems", list_problems)
   router.write("POST /weeks/:week/reopen", reopen)
 
-  // This goes through every trip of the week.
-  router.with(
-    http.Options { cpu: 2s },
-    group => group.write("POST /weeks/:week/finalize", finalize),
-  )
+  // These go through every trip of the week.
+  router.with(http.Options { cpu: 2s, memory: reasons.request_memory }, group => {
+    group.read("GET /weeks/:week/problems", list_problems)
+    group.write("POST /weeks/:week/finalize", finalize)
+  })
 }
 
 data Roster is Json { stage: Text, duties: List<RosterLine>, relieved: List<RosterLine> }
@@ -177,12 +176,13 @@ fn take_off(edit state: State, key: DayKey, was_absent: Bool, now: Moment) {
   state.assignments.remove(key)
 }
 
-data Problems is Json { problems: Listed }
+data Problems is Json { problems: Listed, more: Bool? }
 
 fn list_problems(_: Scheduler, request: Request, week: Monday) -> Problems {
   now = Clock.now()
-  database.read(request, state => Problems {
-    problems: state.roster_problems(week, state.work_rules(), now),
+  database.read(request, state => {
+    (problems, more) = reasons.shorten(state.roster_problems(week, state.work_rules(), now))
+    Problems { problems, more }
   })
 }
 

@@ -67,6 +67,16 @@ def forbid_everything(admin):
     call(admin, "PUT", "/relief-points", body={"relief_points": {}}, expected=204)
 
 
+# The duty that each reason is about, once everything is forbidden. The blocks' come first, for their
+# ends and cuts. A duty has one for each piece's stops, one for each piece that ends after more than a
+# minute of driving, and 22 for its breaks and length.
+def at_fault(block_count, is_cut):
+    names = [None] * (TRIPS + block_count if is_cut else 2 * block_count)
+    for name, trips in sorted((padded(f"duty{at}"), trips) for at, trips in enumerate(split(range(TRIPS), DUTIES))):
+        names += [name] * ((2 * len(trips) - 1 if is_cut else 2) + 22)
+    return names
+
+
 def main(folder):
     server = start(folder)
     try:
@@ -83,8 +93,9 @@ def main(folder):
         forbid_everything(admin)
         for month in SHAPES:
             assert schedule(admin, f"{month}-02") == schedule(admin, f"{month}-01")
-            reasons = copy(admin, month, "03", 422)["reasons"]
-            assert len({reason["duty"] for reason in reasons if "duty" in reason}) == DUTIES
+            refusal = copy(admin, month, "03", 422)
+            assert [reason.get("duty") for reason in refusal["reasons"]] == at_fault(*SHAPES[month])[:50_000]
+            assert refusal["more"] is True
             assert call(admin, "GET", "/days/{}/blocks", f"{month}-03") == {"blocks": []}
     finally:
         server.kill()

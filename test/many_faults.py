@@ -1,6 +1,6 @@
 #!/usr/bin/env python3
-"""Has new rules fault every duty of the largest week in 30 ways, and reads the reasons. It then
-does that with a week whose reasons are as long as they can be.
+"""Has new rules fault two of the largest weeks, and reads the reasons. One has very many, and the
+other's are as long as they can be.
 
 Usage: PROGRAM=... PORT=... many_faults.py
 """
@@ -9,10 +9,9 @@ from urllib.parse import quote
 
 from built_server import PASSWORD, call, each, hire_drivers, log_in, print_times, set_rules, start
 
-DUTIES, MOST = 3_000, 50_000
+MOST = 50_000
 WEEK = "/weeks/2100-03-01"
 DATES = [f"2100-03-0{day}" for day in range(1, 8)]
-FAULTS = ["too_long_without_break"] * 8 + ["too_little_break_time"] * 20 + ["too_much_daily_driving", "duty_too_long"]
 STRICTEST = {
     "max_driving_without_break_minutes": 1,
     "max_daily_driving_minutes": 1,
@@ -21,164 +20,148 @@ STRICTEST = {
 }
 
 
-def padded(name):
-    return name.ljust(100, "_")
-
-
-def duty_name(at):
-    return padded(f"duty{at:04}")
-
-
 def clock(minutes):
     return f"{minutes // 60:02}:{minutes % 60:02}"
+
+
+def trip(id, stops, departs, minutes):
+    return {"id": id, "from": stops[0], "departs": clock(departs), "to": stops[1], "arrives": clock(departs + minutes)}
 
 
 def change_rules(admin, changes):
     call(admin, "PUT", "/rules", body={**call(admin, "GET", "/rules"), **changes})
 
 
-# Each duty is one block's eight trips, each of which is a piece.
-def build_week(admin):
-    def add_duty(at):
-        trips = [
-            {"id": padded(f"{at}-{number}"), "from": stop, "departs": clock(departs), "to": stop, "arrives": clock(departs + 15)}
-            for number, departs in enumerate(range(300, 460, 20))
-        ]
-        ids = [trip["id"] for trip in trips]
-        call(admin, "PUT", "/days/{}/blocks/{}", DATES[0], duty_name(at), body={"trips": trips, "cut_after": ids[:-1]})
-        call(admin, "PUT", "/days/{}/duties/{}", DATES[0], duty_name(at), body={"pieces": ids})
-
-    stop = padded("depot")
-    call(admin, "PUT", "/relief-points", body={"relief_points": {stop: {}}}, expected=204)
-    each(range(DUTIES), add_duty)
-    for date in DATES[1:]:
-        call(admin, "POST", "/days/{}/copy", date, body={"from": DATES[0]})
+def set_relief_points(admin, points):
+    call(admin, "PUT", "/relief-points", body={"relief_points": points}, expected=204)
 
 
-def publish(admin, expected):
+# The block is on Monday, and each trip is a piece. Returns their ids.
+def add_block(admin, name, trips):
+    ids = [trip["id"] for trip in trips]
+    call(admin, "PUT", "/days/{}/blocks/{}", DATES[0], name, body={"trips": trips, "cut_after": ids[:-1]})
+    return ids
+
+
+def add_duty(admin, name, pieces):
+    call(admin, "PUT", "/days/{}/duties/{}", DATES[0], quote(name), body={"pieces": pieces})
+
+
+def copy_monday(admin, date, expected=200):
+    return call(admin, "POST", "/days/{}/copy", date, body={"from": DATES[0]}, expected=expected)
+
+
+def publish(admin, expected=200):
     return call(admin, "POST", f"{WEEK}/publish", body={"turn_minutes": 60}, expected=expected)
 
 
-# The reply has to list the first faults of these duties, in order, and say that there are more.
-def check_first_faults(reply, field, duties):
-    expected = [(date, duty_name(at), code) for date, at in duties for code in FAULTS][:MOST]
-    assert [(reason["date"], reason["duty"], reason["code"]) for reason in reply[field]] == expected
-    assert reply["more"] is True
-
-
-def refuse_draft(admin):
-    change_rules(admin, {"max_daily_driving_minutes": 1})
-    refusal = publish(admin, 422)
-    assert len(refusal["reasons"]) == 7 * DUTIES and "more" not in refusal
-
-    change_rules(admin, STRICTEST)
-    mondays = [(DATES[0], at) for at in range(DUTIES)]
-    check_first_faults(publish(admin, 422), "reasons", mondays)
-    refusal = call(admin, "POST", "/days/{}/copy", "2100-03-08", body={"from": DATES[0]}, expected=422)
-    check_first_faults(refusal, "reasons", mondays)
-
-
-# Only one driver is in the queue, so her pass ends picking. Returns the ids of those hired later.
-def give_out_every_duty(admin):
+# Only Ann is in the queue, so her pass ends picking. A driver is then hired for each name, and gets
+# that duty on each date. Returns the names in the order of their drivers' ids.
+def give_out(admin, dates, names):
     def assign(duty):
         date, at = duty
-        call(admin, "PUT", "/days/{}/duties/{}/driver", date, duty_name(at), body={"driver": drivers[at]})
+        call(admin, "PUT", "/days/{}/duties/{}/driver", date, quote(names[at]), body={"driver": drivers[at]})
 
-    publish(admin, 200)
+    ann = {"name": "ann", "password": PASSWORD, "badge": len(names) + 1, "serving_since": "2000-01-01"}
+    call(admin, "POST", "/drivers", body=ann, expected=201)
+    publish(admin)
     call(log_in("ann"), "POST", f"{WEEK}/picks", body={"duties": []})
-    drivers = hire_drivers(admin, DUTIES)
-    each([(date, at) for date in DATES for at in range(DUTIES)], assign)
-    return drivers
+    drivers = hire_drivers(admin, len(names))
+    each([(date, at) for date in dates for at in range(len(names))], assign)
+    return [name for _, name in sorted(zip(drivers, names))]
 
 
-def refuse_roster(admin, drivers):
+def faults(dates, names, codes):
+    return [(date, name, code) for name in names for date in dates for code in codes]
+
+
+# The reply has to list the first of these in order, and say so just if there are more.
+def check(reply, field, expected):
+    assert [(reason["date"], reason.get("duty"), reason["code"]) for reason in reply[field]] == expected[:MOST]
+    assert reply.get("more", "left out") == (True if len(expected) > MOST else "left out")
+
+
+# Returns the list of problems.
+def check_roster(admin, expected):
+    check(call(admin, "POST", f"{WEEK}/finalize", expected=422), "reasons", expected)
+    listed = call(admin, "GET", f"{WEEK}/problems")
+    check(listed, "problems", expected)
+    return listed["problems"]
+
+
+# Each date has 3,000 duties of eight pieces, which the strictest rules fault in 30 ways.
+def most_reasons(admin):
+    def add_work(at):
+        trips = [trip(f"{at}-{number}".ljust(100, "_"), [stop, stop], 300 + 20 * number, 15) for number in range(8)]
+        add_duty(admin, names[at], add_block(admin, names[at], trips))
+
+    stop, names = "depot".ljust(100, "_"), [f"{at:04}".ljust(100, "_") for at in range(3_000)]
+    set_relief_points(admin, {stop: {}})
+    each(range(len(names)), add_work)
+    for date in DATES[1:]:
+        copy_monday(admin, date)
+
+    change_rules(admin, {"max_daily_driving_minutes": 1})
+    check(publish(admin, 422), "reasons", [(date, name, "too_much_daily_driving") for date in DATES for name in names])
     change_rules(admin, STRICTEST)
-    by_driver = [(date, at) for at in sorted(range(DUTIES), key=lambda at: drivers[at]) for date in DATES]
-    check_first_faults(call(admin, "POST", f"{WEEK}/finalize", expected=422), "reasons", by_driver)
-    check_first_faults(call(admin, "GET", f"{WEEK}/problems"), "problems", by_driver)
+    codes = ["too_long_without_break"] * 8 + ["too_little_break_time"] * 20 + ["too_much_daily_driving", "duty_too_long"]
+    check(publish(admin, 422), "reasons", faults(DATES[:1], names, codes))
+    check(copy_monday(admin, "2100-03-08", 422), "reasons", faults(DATES[:1], names, codes))
+
+    set_rules(admin)
+    by_driver = give_out(admin, DATES, names)
+    change_rules(admin, STRICTEST)
+    check_roster(admin, faults(DATES, by_driver, codes))
+
+    set_rules(admin)
+    assert call(admin, "GET", f"{WEEK}/problems") == {"problems": []}
+    assert call(admin, "POST", f"{WEEK}/finalize")["stage"] == "final"
 
 
-# JSON takes six bytes for each byte of this padding.
-def bloated(name):
-    return name.ljust(100, "\x01")
+# Each date has 25,000 trips. Monday's make 500 duties of 50 pieces, and the rest are in no duty, so
+# they're all listed. Without the relief points, nearly every reason has four names in it. JSON takes
+# six bytes for each byte of a name's padding, or two for a duty's, which has to go in a path.
+def longest_reasons(admin):
+    def add_bus(bus):
+        trips = [trip(f"{bus}-{at}".ljust(100, "\x01"), stops[::-1] if at % 2 else stops, 300 + 2 * at, 1) for at in range(100)]
+        return add_block(admin, bus, trips)
 
+    def forbid():
+        set_relief_points(admin, {})
+        change_rules(admin, {"max_daily_driving_minutes": 1})
 
-# Once the relief points close, each reason of Monday and Tuesday has four names in it. On the other
-# dates every trip is in no duty, and so is listed too.
-def refuse_with_longest_reasons(admin, drivers):
-    week, dates = "/weeks/2100-04-05", [f"2100-04-{day:02}" for day in range(5, 12)]
-    stops = [bloated("a"), bloated("b")]
-
-    def add_block(bus):
-        trips = [
-            {"id": bloated(f"{bus}-{at}"), "from": stops[at % 2], "departs": clock(departs), "to": stops[1 - at % 2], "arrives": clock(departs + 5)}
-            for at, departs in enumerate(range(300, 460, 10))
-        ]
-        body = {"trips": trips, "cut_after": [trip["id"] for trip in trips[:-1]]}
-        call(admin, "PUT", "/days/{}/blocks/{}", dates[0], bus, body=body)
-
-    def add_duty(duty):
-        date, at = duty
-        pieces = [bloated(f"{at // 2}-{trip}") for trip in range(at % 2, 16, 2)]
-        call(admin, "PUT", "/days/{}/duties/{}", date, quote(bloated(f"{at}")), body={"pieces": pieces})
-
-    def assign(duty):
-        date, at = duty
-        call(admin, "PUT", "/days/{}/duties/{}/driver", date, quote(bloated(f"{at}")), body={"driver": drivers[at]})
-
-    def set_relief_points(points):
-        call(admin, "PUT", "/relief-points", body={"relief_points": points}, expected=204)
-
-    def check(reply, field):
-        assert len(reply[field]) == MOST and reply["more"] is True
-        return reply[field]
-
-    open_points = {stops[0]: {stops[1]: 1}, stops[1]: {stops[0]: 1}}
-    set_relief_points(open_points)
-    each(range(DUTIES // 2), add_block)
-    for date in dates[1:]:
-        call(admin, "POST", "/days/{}/copy", date, body={"from": dates[0]})
-    duties = [(date, at) for date in dates[:2] for at in range(DUTIES)]
-    each(duties, add_duty)
-    set_relief_points({})
-    check(call(admin, "POST", f"{week}/publish", body={"turn_minutes": 60}, expected=422), "reasons")
-    check(call(admin, "POST", "/days/{}/copy", "2100-04-12", body={"from": dates[0]}, expected=422), "reasons")
-
-    set_relief_points(open_points)
-    call(admin, "POST", f"{week}/publish", body={"turn_minutes": 60})
-    queue = [place["driver"]["name"] for place in call(admin, "GET", f"{week}/queue")["queue"]]
-    each(queue[1:], lambda name: call(log_in(name), "PUT", f"{week}/bid", body={"choices": [], "min_duties": 0, "max_duties": 0}))
-    call(log_in(queue[0]), "POST", f"{week}/picks", body={"duties": []})
-    each(duties, assign)
-    set_relief_points({})
-    reasons = check(call(admin, "POST", f"{week}/finalize", expected=422), "reasons")
-    assert [len(reason["trips"]) for reason in reasons[:5]] == [8 * DUTIES] * 5
-    assert check(call(admin, "GET", f"{week}/problems"), "problems") == reasons
-
-
-def main(folder):
-    server = start(folder)
-    try:
-        admin = log_in("admin")
+    def allow():
+        set_relief_points(admin, {stops[0]: {stops[1]: 1}, stops[1]: {stops[0]: 1}})
         set_rules(admin)
-        ann = {"name": "ann", "password": PASSWORD, "badge": DUTIES + 1, "serving_since": "2000-01-01"}
-        call(admin, "POST", "/drivers", body=ann, expected=201)
-        build_week(admin)
-        refuse_draft(admin)
 
-        set_rules(admin)
-        drivers = give_out_every_duty(admin)
-        refuse_roster(admin, drivers)
+    stops, names = [stop.ljust(100, "\x01") for stop in "ab"], [f"{at:03}".ljust(100, '"') for at in range(500)]
+    allow()
+    buses = each(range(250), add_bus)
+    for date in DATES[1:]:
+        copy_monday(admin, date)
+    each(range(500), lambda at: add_duty(admin, names[at], buses[at // 2][at % 2::2]))
 
-        set_rules(admin)
-        assert call(admin, "GET", f"{WEEK}/problems") == {"problems": []}
-        assert call(admin, "POST", f"{WEEK}/finalize")["stage"] == "final"
-        refuse_with_longest_reasons(admin, drivers)
-    finally:
-        server.kill()
-        server.wait()
-        print_times()
+    forbid()
+    codes = ["not_a_relief_point"] * 50 + ["no_travel_time"] * 49 + ["too_much_daily_driving"]
+    check(publish(admin, 422), "reasons", faults(DATES[:1], names, codes))  # exactly 50,000
+    of_blocks = faults(DATES[:1], [None] * 250, ["not_a_relief_point"] * 101)
+    check(copy_monday(admin, "2100-03-08", 422), "reasons", of_blocks + faults(DATES[:1], names, codes))
+
+    allow()
+    by_driver = give_out(admin, DATES[:1], names)
+    forbid()
+    problems = check_roster(admin, faults(DATES[1:], [None], ["trips_not_covered"]) + faults(DATES[:1], by_driver, codes))
+    assert [len(problem["trips"]) for problem in problems[:6]] == [25_000] * 6
 
 
-with tempfile.TemporaryDirectory() as temporary:
-    main(temporary)
+for try_week in [most_reasons, longest_reasons]:
+    with tempfile.TemporaryDirectory() as folder:
+        server = start(folder)
+        try:
+            admin = log_in("admin")
+            set_rules(admin)
+            try_week(admin)
+        finally:
+            server.kill()
+            server.wait()
+print_times()
