@@ -9,7 +9,7 @@ import tempfile
 
 from built_server import call, each, log_in, print_times, set_rules, start
 
-TRIPS, DUTIES = 25_000, 3_000
+TRIPS, DUTIES, REPEATING_BLOCKS = 25_000, 3_000, 1_400
 
 # By month: how many blocks there are, and whether they're cut after every trip. The second has the
 # most rows and reasons, and the third is the slowest to check.
@@ -58,6 +58,15 @@ def schedule(admin, date):
     return json.dumps(lists).replace(date, "")
 
 
+# Each block lists its one cut as often as it may.
+def load_repeated_cuts(admin, date):
+    def add_block(at):
+        trips = [trip(2 * at, 360), trip(2 * at + 1, 361)]
+        call(admin, "PUT", "/days/{}/blocks/{}", date, at, body={"trips": trips, "cut_after": [trips[0]["id"]] * 500})
+
+    each(range(REPEATING_BLOCKS), add_block)
+
+
 def forbid_everything(admin):
     rules = call(admin, "GET", "/rules")
     rules["break_totals"] = [{"duty_over_minutes": 0, "break_minutes": 1}] * 20
@@ -86,10 +95,16 @@ def main(folder):
         for month, (block_count, is_cut) in SHAPES.items():
             build_day(admin, f"{month}-01", block_count, is_cut)
             assert copy(admin, month, "02", 200) == {"blocks": block_count, "duties": DUTIES}
+        load_repeated_cuts(admin, "2100-04-01")
+        assert copy(admin, "2100-04", "02", 200) == {"blocks": REPEATING_BLOCKS, "duties": 0}
 
         server.kill()
         server.wait()
         server = start(folder)
+        assert schedule(admin, "2100-04-02") == schedule(admin, "2100-04-01")
+        copied = call(admin, "GET", "/days/{}/blocks", "2100-04-02")["blocks"]
+        assert [len(block["pieces"]) for block in copied] == [2] * REPEATING_BLOCKS
+
         forbid_everything(admin)
         for month in SHAPES:
             assert schedule(admin, f"{month}-02") == schedule(admin, f"{month}-01")

@@ -10,11 +10,12 @@ import sys
 import tarfile
 import tempfile
 
-from built_server import call, hire_drivers, log_in, set_rules, start
+from built_server import call, each, hire_drivers, log_in, set_rules, start
 
 ARCHIVE = pathlib.Path(__file__).parent / "old_data" / "543ca49.tar.xz"
 WEEK, MONDAY = "/weeks/2100-03-01", "2100-03-01"
 BID = {"choices": [{"date": MONDAY, "starts_from": "18:00", "ends_by": "02:00"}], "min_duties": 0, "max_duties": 5}
+BLOCKS, ORIGINAL, COPY = 1_400, "2100-03-08", "2100-03-09"
 
 
 def trip(id, departs, arrives):
@@ -22,6 +23,10 @@ def trip(id, departs, arrives):
 
 
 def save(admin):
+    def add_block(at):
+        trips = [trip(f"{at}a".ljust(100, "_"), "06:00", "07:00"), trip(f"{at}b", "07:00", "08:00")]
+        call(admin, "PUT", "/days/{}/blocks/{}", ORIGINAL, at, body={"trips": trips, "cut_after": [trips[0]["id"]] * 500})
+
     set_rules(admin)
     call(admin, "PUT", "/relief-points", body={"relief_points": {"depot": {}}}, expected=204)
     hire_drivers(admin, 3)
@@ -29,6 +34,7 @@ def save(admin):
     call(admin, "PUT", f"/days/{MONDAY}/duties/night", body={"pieces": ["night"]})
     call(admin, "POST", f"{WEEK}/publish", body={"turn_minutes": 60})
     call(log_in("d1"), "PUT", f"{WEEK}/bid", body=BID)
+    each(range(BLOCKS), add_block)
 
 
 def run_backward_bid():
@@ -59,6 +65,14 @@ def main(folder):
     server = start(folder)
     try:
         run_backward_bid()
+        admin = log_in("admin")
+        assert call(admin, "POST", f"/days/{COPY}/copy", body={"from": ORIGINAL}) == {"blocks": BLOCKS, "duties": 0}
+
+        server.kill()
+        server.wait()
+        server = start(folder)
+        original, copied = [call(admin, "GET", f"/days/{date}/blocks")["blocks"] for date in [ORIGINAL, COPY]]
+        assert copied == original and [len(block["pieces"]) for block in copied] == [2] * BLOCKS
     finally:
         server.kill()
         server.wait()
