@@ -64,6 +64,9 @@ pub fn Block.problems(self, network: Network) -> List<Reason> {
   // Coverage knows a trip by its id, so a repeated one could go without a driver.
   claim if result.is_empty() { @trips.all_distinct(trip => trip.id) }
 
+  // So the limit on a day's trips bounds its size too, and one change can write all of it.
+  claim if result.is_empty() { @cut_after.size < @trips.size }
+
   var found = List<Reason>(), ids = Set<Text>()
   for at, trip in @trips {
     invariant every earlier in @trips[..at] { ids.has(earlier.id) }
