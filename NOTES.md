@@ -50,6 +50,7 @@ Blocks and duties
   A block starts and ends at relief points, and is cut only between trips.
 - A trip's id is unique on its date. A duty's pieces all come from its own date's blocks.
 - Loading a block again replaces its cuts too. It's refused if that changes a piece that's in a duty.
+- A repeated cut counts once, and gets one reason if it's bad. The list may have 500 ids as it's sent.
 - A travel time is for one direction. Without one, a duty that needs that journey is rejected.
 - A layover isn't a break. A driver is with the bus from a piece's first departure to its last
   arrival, and all of that counts as driving.

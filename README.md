@@ -6,7 +6,8 @@ seniority. NOTES.md has the open questions and the finer rules.
     stet build
     ADMIN_NAME=admin ADMIN_PASSWORD='choose a password' tmp/main
 
-It listens on `HOST` and `PORT` (127.0.0.1:8080), and saves to the folder `DATA` (data).
+It listens on `HOST` and `PORT` (127.0.0.1:8080), and saves to the folder `DATA` (data). It opens an
+earlier build's data, but upgrades it, so keep a copy of that folder if you may need to go back.
 
 ## A week, from start to finish
 This needs curl and jq, in a second shell.
@@ -148,7 +149,8 @@ means that the server tests each change as it runs, and saves none that breaks t
 **Breaks, driving limits and reaching the next bus**
 - Proved: the duty check accepts exactly the duties that keep those rules, as src/duty_spec.stet
   states them. Travel never counts as a break, and no duty needs its driver on two buses at once.
-  The block check passes only trips that follow on in time and place, and have different ids.
+  The block check passes only trips that follow on in time and place, and have different ids,
+  with fewer cuts than trips.
 - Checked on every write: only duties and blocks that pass those checks are saved.
 - Only tested: that a block starts, ends and is cut at relief points.
 
@@ -262,6 +264,9 @@ meanwhile, but other writes wait.
 test/largest_day.py copies days of 25,000 trips and 3,000 duties. With 3,000 blocks that took 0.4 s,
 and with 25,000 it took 0.7 s. With 50 blocks that are cut after every trip it took 5 s, and other
 writes wait meanwhile.
+
+test/old_data.py opens data that an earlier build saved, with repeated cuts and a bid whose times are
+out of order.
 
 The decisions are in src/blocks.stet, duties.stet, shifts.stet, coverage.stet, seniority.stet,
 roster.stet, offers.stet and turns.stet. src/state.stet and state_rules.stet have the stored data,

@@ -40,7 +40,7 @@ data NewBlock is Json { trips: Trips, cut_after: Cuts = [] }
 
 fn load(by: Scheduler, request: Request, date: ServiceDate, name: Name, new: NewBlock) -> Response {
   database.write(request, by.caller, (state, _) => {
-    save(edit state, date, name, Block { trips: new.trips, cut_after: new.cut_after })
+    save(edit state, date, name, Block { trips: new.trips, cut_after: Set.of(new.cut_after) })
   })
 }
 
@@ -49,7 +49,7 @@ data NewCuts is Json { cut_after: Cuts }
 fn cut(by: Scheduler, request: Request, date: ServiceDate, name: Name, new: NewCuts) -> Response {
   database.write(request, by.caller, (state, _) => {
     block = error.found(state.blocks.get((date, name)))
-    save(edit state, date, name, Block { ..block, cut_after: new.cut_after })
+    save(edit state, date, name, Block { ..block, cut_after: Set.of(new.cut_after) })
   })
 }
 

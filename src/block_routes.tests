@@ -63,6 +63,11 @@ test "a block is cut only between trips, and only at relief points" {
     expect halves.int_at("pieces.size") == 2 and halves.text_at("pieces.0.ends") == "10:00"
     expect halves.text_at("pieces.1.id") == "c" and halves.text_at("pieces.1.from") == "market"
 
+    // A repeated cut counts once.
+    expect sam.put("{path}/bus1/cuts", `{"cut_after":["b","b"]}`).body == halves.body
+    expect codes(sam.put("{path}/bus1/cuts", `{"cut_after":["z","a","z","a"]}`))
+      == "bad_cut not_a_relief_point"
+
     expect sam.put("{path}/bus1/cuts", `{"cut_after":[]}`).int_at("pieces.size") == 1
     expect sam.put("{path}/bus2/cuts", `{"cut_after":[]}`).status() == 404
   })

@@ -1,5 +1,6 @@
 // A block is one bus's trips for a day. Cuts between its trips divide it into pieces.
 import json { Json }
+import server/store
 import ./calendar { ClockTime }
 import ./network { Name, Network }
 import ./reasons { Reason }
@@ -12,10 +13,21 @@ pub Trip is Json
 
 pub type Trips = List<Trip> where 1 <= it.size <= 500, "must have 1 to 500 trips"
 
-// The ids of the trips after which the driver changes.
+// The ids of the trips after which the driver changes, as they're sent. One may be repeated.
 pub type Cuts = List<Name> where it.size <= 500, "must have at most 500 cuts"
 
-pub data Block { trips: Trips, cut_after: Cuts }
+pub data Block { trips: Trips, cut_after: Set<Name> }
+
+pub Block is store.Row {
+  version = 2
+  fn upgrade(take old: BlockV1) -> Block {
+    Block { trips: old.trips, cut_after: Set.of(old.cut_after) }
+  }
+}
+
+// A block as earlier builds saved it, with any repeats.
+data BlockV1 { trips: Trips, cut_after: Cuts }
+pub BlockV1 is store.Row
 
 // The trips from one cut to the next, which one driver works without leaving the bus.
 pub data Piece { block: Name, trips: Trips }
@@ -36,12 +48,11 @@ pub fn Block.pieces(self, name: Name) -> List<Piece> {
   // Cutting never loses, repeats or reorders a trip.
   claim result.flat_map(piece => piece.trips) == @trips
 
-  cuts = Set.of(@cut_after)
   var pieces = List<Piece>(), first = 0
   for at, trip in @trips {
     invariant first <= at and pieces.flat_map(piece => piece.trips) == @trips[..first]
 
-    if at == @trips.size - 1 or cuts.has(trip.id) {
+    if at == @trips.size - 1 or @cut_after.has(trip.id) {
       pieces.push(Piece { block: name, trips: copy @trips[first..at + 1] })
       first = at + 1
     }
@@ -82,11 +93,23 @@ pub fn Block.problems(self, network: Network) -> List<Reason> {
 
   found.append(relief_problems(network, @trips[0].from, "the block starts"))
   found.append(relief_problems(network, @trips[@trips.size - 1].to, "the block ends"))
-  for id in @cut_after { found.append(@cut_problems(network, id)) }
+  cuts = @cut_after.keys()
+  for id in cuts { found.append(@cut_problems(network, id)) }
+  proof {
+    // Each cut is after a different trip, and none is after the last.
+    if found.is_empty() {
+      pigeonhole(cuts, id => id, @trips[..@trips.size - 1].map(trip => trip.id))
+    }
+  }
+
   found
 }
 
 fn Block.cut_problems(self, network: Network, id: Str) -> List<Reason> {
+  claim if result.is_empty() {
+    any trip in @trips[..@trips.size - 1] { trip.id == id }
+  }
+
   trip = @trips[..@trips.size - 1].first_where(each => each.id == id) else return [
     Reason { code: :bad_cut, message: "the block has no trip {id} with another after it" },
   ]

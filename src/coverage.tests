@@ -8,7 +8,7 @@ fn staffing(line: Str, driver: Text?) -> Staffing {
 }
 
 fn faults(day: [Staffing]) -> List<Text> {
-  block = Block { trips: [samples.trip(a), samples.trip(b)], cut_after: ["a"] }
+  block = Block { trips: [samples.trip(a), samples.trip(b)], cut_after: Set.of(["a"]) }
   problems([block], day).map(reason => reason.trips?.join(" ") else reason.code.name)
 }
 

@@ -13,7 +13,7 @@ fn turn_of(driver: Str, position: Size) -> Stage {
 
 fn put_duty(edit state: State, date: Date, name: Name, times: Str) {
   trips = [trip("{name} depot {times.replace("-", " depot ")}")]
-  state.blocks.put((date, name), Block { trips, cut_after: [] })
+  state.blocks.put((date, name), Block { trips, cut_after: Set() })
   state.duties.put((date, name), Duty { pieces: [Piece { block: name, trips }] })
 }
 
@@ -277,7 +277,7 @@ test "a duty is workable, and is made of its blocks' pieces" {
 test "no two trips of a block share an id" {
   second = each("a", "b")
   trips = [trip("a depot 08:00 depot 09:00"), trip("{second} depot 09:00 depot 10:00")]
-  block = Block { trips, cut_after: ["a"] }
+  block = Block { trips, cut_after: Set.of(["a"]) }
   expect broken("sam", :draft, state => state.blocks.put((monday, "bus"), block))
     == if second == "a" { "a block can be run when it's saved" } else { "" }
 }
@@ -308,7 +308,7 @@ test "a day's trips and duties, and the drivers, have quotas" {
         trip("{bus}/{at} depot {ClockTime { minutes: at }} depot {ClockTime { minutes: at + 1 }}")
       })
 
-      state.blocks.put((monday, "{bus}"), Block { trips, cut_after: [] })
+      state.blocks.put((monday, "{bus}"), Block { trips, cut_after: Set() })
     },
   ).contains("25,000")
   expect broken(
