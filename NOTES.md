@@ -1,10 +1,7 @@
 # Notes
 
 ## Open questions
-- **Should a day that today's rules forbid be copied anyway?** The ticket lets `from` be however long
-  ago, and lists no refusal for this. But the rules or relief points may have changed since, and
-  rules 2 and 3 let no such duty be accepted. For now the whole copy gets 422, with reasons. To use
-  that day, a scheduler has to mend it first, which means reopening its week if that's final.
+None.
 
 ## What must always hold
 1. A week is never finalized unless every trip has exactly one driver.
@@ -30,6 +27,7 @@
 15. A copy brings the whole day, or changes nothing.
 16. Copying never changes the day that it came from, and gives nobody a duty.
 17. A week that breaks the rules is refused with reasons, however many there are.
+18. A day that today's rules or relief points forbid isn't copied.
 
 ## Other rules
 Times
@@ -41,7 +39,9 @@ Times
   allowed for signing on, or for getting back to where the duty began.
 - If the rules change partway through a week, the newest apply to everything that's done from then
   on. A roster that's already final stays as it is, and its list of problems shows what it now breaks.
-- A duty belongs to its date's week, even where it runs past Sunday midnight.
+- A duty belongs to its date's week, even where it runs past Sunday midnight. Weekly driving is added
+  up from Monday to Sunday, and not over any seven days. There's no weekly rest.
+- Whether a duty has begun goes by the newest time zone, even if it had begun in the one before.
 - Dates are from 2001 to 9000, and a week in the past can be edited like any other, but for
   picking its duties and withdrawing it. Old weeks are kept for ever, and in memory.
 
@@ -60,6 +60,7 @@ Blocks and duties
 Copying a day
 - Every block and duty is judged as if it were sent today, even a block that's in no duty. The
   reasons have the `date` of `from`, and each names its `duty`, or its block in the `message`.
+- To copy a day that's now forbidden, a scheduler mends it first, reopening its week if that's final.
 - Blocks without duties can be copied before the administrator has supplied the rules.
 - A date that has only records is empty. They stay, and count as they did.
 
@@ -67,8 +68,8 @@ Picking
 - A week can be published with trips that are in no duty yet, but not with no duties, with no active
   driver, or with a duty that the rules now forbid. Drivers can't see a draft's duties.
 - Of two drivers who have served equally long, the one with the lower badge number goes first.
-- The queue is fixed when the week is published. A driver who joins later can be given leftovers.
-  `serving_since` only sets the order, and isn't a start date.
+- The queue is fixed when the week is published. A driver who joins or is reinstated later can be
+  given leftovers. `serving_since` only sets the order, and isn't a start date.
 - A driver has at most one duty on each date. A rejected pick takes nothing and keeps the turn.
 - A pick gets `duty_has_begun` once for each free duty that has begun, after its other reasons. One
   that has a driver gets only `duty_taken`.
@@ -99,6 +100,7 @@ Afterward
 - Leftover duties: once every turn is over, a scheduler assigns them, under the same checks as a
   pick, except that a duty may have begun. They may choose any active driver, and may also take a
   driver off a duty that they picked, or add duties that nobody was offered.
+- Taking a driver off doesn't name her, so it takes off whoever has the duty by then.
 - Later schedule changes: reopen the week, take the driver off any duty that has to change, edit,
   assign and finalize again. There's no second round of picking, unless the week is withdrawn.
 - Finalizing checks each duty again, for the newest rules and an active driver, unless it's already
@@ -123,5 +125,6 @@ Accounts
 Sizes
 - A name has at most 100 bytes, a block 500 trips, and a duty 50 pieces. A day has at most 25,000
   trips and 3,000 duties, and there are at most 10,000 drivers, active or not.
-- A person's name has at most 64 bytes.
+- A person's name has at most 64 bytes. A block's or a duty's can't have a slash.
+- A request's body has at most 256 KiB, or 1 MB for the relief points.
 - A date's `trips_not_covered` is one reason, and its `trips` are always listed in full.

@@ -1,4 +1,7 @@
 # Reviews
+Nothing below is still open. The bug is fixed, and so are the first review's question 1, its limit on
+reasons, and the second's questions 2 and 3. For the rest, the owner has confirmed what the service
+does.
 
 ## 2027-01-07, at 449f4f7
 One small bug, which needs odd input. Nothing else broke a rule in SPEC.md, README.md or NOTES.md.
