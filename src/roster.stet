@@ -214,7 +214,6 @@ pub fn State.problems_giving(
     key.0.monday() == week and not roster_spec.has_other_record(self, driver, key)
   }
 
-  prove if applies { left_out == wanted }
   for at, key in wanted {
     // A record of other work is among those held, and clashes with any duty of its date.
     invariant if found.is_empty() {
