@@ -226,7 +226,8 @@ means that the server tests each change as it runs, and saves none that breaks t
 
 **A week that breaks the rules is refused with reasons**
 - Proved: the function that cuts a list of reasons keeps the first 50,000, and gives `more` just if
-  there were others. Stopping the search early never passes a week or a day that has a fault.
+  there were others. The searches for faulty duties and for a roster's problems stop early, but never
+  come back empty if there's a fault.
 - Only tested: that the search stops no sooner than that, the reasons' order, and that they fit in a
   request's time and memory.
 

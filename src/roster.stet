@@ -2,8 +2,22 @@
 part of state
 
 // Duties were workable when they were saved, but the rules may have changed since.
-pub fn State.unworkable_duties(self, week: Date) -> List<Reason> {
-  (keys, rules) = (calendar.days_of(week).flat_map(date => @duties_on(date)), @work_rules())
+pub fn State.unworkable_duties(self, week: Monday) -> List<Reason> {
+  claim if succeeds {
+    roster_spec.rules_of(self) is some(rules)
+      and result.is_empty() == every key: DayKey {
+        if key.0.monday() == week and @duties.row(key) is not none {
+          roster_spec.is_allowed(self, key, rules)
+        }
+      }
+  }
+
+  keys = calendar.days_of(week).flat_map(date => @duties_on(date))
+  prove every key: DayKey {
+    keys.has(key) == (key.0.monday() == week and @duties.row(key) is not none)
+  }
+
+  rules = @work_rules()
   reasons.gather(keys, key => @duty_problems(key, rules))
 }
 
