@@ -4,30 +4,28 @@
 None.
 
 ## What must always hold
+"I" is any driver.
 1. A week is never finalized unless every trip has exactly one driver.
-2. No duty is accepted that lacks my breaks, or has me drive longer than the law allows. Time that I
-   spend travelling is never counted as a break.
-3. No duty is accepted that leaves me too little time to reach my next bus.
-4. Nobody picks out of turn, and turns go to the longest-serving first.
-5. I'm never given a duty that cuts my overnight rest short, even if work runs past midnight, into
+2. No duty is accepted that lacks my breaks, has me drive longer than the law allows, or leaves me
+   too little time to reach my next bus. Time that I spend travelling is never counted as a break.
+3. I'm never given a duty that cuts my overnight rest short, even if work runs past midnight, into
    another week or across a change of the clocks.
-6. A final roster doesn't change under me, unless a scheduler openly reopens the week.
-7. Only the administrator sets the rules and seniority, and only schedulers change the schedule.
-8. Work that I've begun counts toward my rest and driving limits, whoever takes it over, unless a
+4. Work that I've begun counts toward my rest and driving limits, whoever takes it over, unless a
    scheduler says that I was absent, or gives me that duty again with the same first departure.
-9. Picking is never closed on me while the week's first trip is more than 24 hours away, and from
+5. Nobody picks out of turn, in person or by a bid, and turns go to the longest-serving first. So my
+   bid is run after every senior's turn is over, and before any junior gets a duty.
+6. Nobody picks a duty that has begun.
+7. Picking is never closed on me while the week's first trip is more than 24 hours away, and from
    then on a scheduler can always close it.
-10. Nobody picks a duty that has begun.
-11. My bid is run in my place in the queue: after every senior's turn is over, and before any junior
-    gets a duty.
-12. A bid gives me only duties that I asked for and could have picked myself: from my minimum to my
-    maximum, or none.
-13. No other account, whatever its role, can read my choices or bid for me.
-14. Resetting my password leaves my bids as they are.
-15. A copy brings the whole day, or changes nothing.
-16. Copying never changes the day that it came from, and gives nobody a duty.
-17. A week that breaks the rules is refused with reasons, however many there are.
-18. A day that today's rules or relief points forbid isn't copied.
+8. A bid gives me only duties that I asked for and could have picked myself: from my minimum to my
+   maximum, or none.
+9. My bids are mine alone. No other account, whatever its role, can read my choices or bid for me,
+   and resetting my password doesn't cost me a bid.
+10. A final roster doesn't change under me, unless a scheduler openly reopens the week.
+11. Only the administrator sets the rules and seniority, and only schedulers change the schedule.
+12. A copy brings the whole day or changes nothing, and never brings a day that today's rules or
+    relief points forbid. It doesn't change the day that it came from, or give anyone a duty.
+13. A week that breaks the rules is refused with reasons, however many there are.
 
 ## Other rules
 Times
