@@ -1,7 +1,8 @@
 import json
 import server/scenarios { anonymous, kill, start }
+import ./bid_scenes { conflict }
 import ./samples { usual_law, usual_network_json }
-import ./scenes { log_in, with_server }
+import ./scenes { codes, join_pieces, load_block, log_in, monday, with_server }
 
 with scenarios
 
@@ -38,5 +39,19 @@ test "travel times are kept only if they lead from one relief point to another" 
     }
 
     expect admin.get("/relief-points").body == usual_network_json
+  })
+}
+
+test "a block needs relief points, and a duty needs the rules too" {
+  with_server(() => {
+    (admin, trips) = (log_in("admin"), ["a depot 06:00 depot 10:00"])
+    expect conflict(load_block(admin, monday, "a", trips)) == "not_set_up"
+    expect admin.put("/relief-points", usual_network_json).status() == 204
+    expect load_block(admin, monday, "a", trips).status() == 200
+
+    expect conflict(join_pieces(admin, monday, "a", ["a"])) == "not_set_up"
+    expect conflict(admin.get("/weeks/{monday}/problems")) == "not_set_up"
+    expect codes(join_pieces(admin, monday, "a", ["missing"])) == "unknown_piece"
+    expect conflict(scenes.publish(admin, monday)) == "no_duties"
   })
 }

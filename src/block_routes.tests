@@ -1,4 +1,6 @@
+import json
 import server/scenarios
+import ./blocks { Trip }
 import ./samples { trip }
 import ./scenes { block_json, codes, open_depot, with_server }
 
@@ -70,5 +72,26 @@ test "a block is cut only between trips, and only at relief points" {
 
     expect sam.put("{path}/bus1/cuts", `{"cut_after":[]}`).int_at("pieces.size") == 1
     expect sam.put("{path}/bus2/cuts", `{"cut_after":[]}`).status() == 404
+  })
+}
+
+test "a block's cuts, its body and its name each have a limit" {
+  with_server(() => {
+    sam = open_depot().scheduler
+    trips: List<Trip> = [trip("a depot 06:00 depot 07:00"), trip("b depot 07:00 depot 08:00")]
+    most_cuts = json.object().put("trips", trips).put("cut_after", List.filled(500, "a")).finish()
+    cut = sam.put("{path}/bus1", most_cuts)
+    expect cut.status() == 200 and cut.int_at("pieces.size") == 2
+    too_many = json.object().put("cut_after", List.filled(501, "a")).finish()
+    expect sam.put("{path}/bus1/cuts", too_many).status() == 400
+
+    uncut = block_json(trips)
+    expect sam.put("{path}/bus1", uncut).int_at("pieces.size") == 1
+    expect sam.put("{path}/bus1", uncut.pad_end(262_144)).status() == 200
+    too_large = sam.put("{path}/bus1", uncut.pad_end(262_145))
+    expect too_large.status() == 413 and too_large.text_at("error") == "too_large"
+
+    slashed = sam.put("{path}/101%2F2", uncut)
+    expect slashed.status() == 400 and slashed.text_at("error") == "odd_path"
   })
 }

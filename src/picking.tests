@@ -1,5 +1,6 @@
 import tasks
 import server/scenarios { Reply, TestClient, kill, move_clock, start, wait }
+import ./bid_scenes { conflict, leave_bid, named }
 import ./law
 import ./samples
 import ./scenes {
@@ -62,6 +63,47 @@ test "duties are checked again when they're published" {
   })
 }
 
+test "publishing needs an active driver, but names any forbidden duty first" {
+  with_server(() => {
+    Garage { admin, sam, ann, bo, .. } = scenes.garage_of_two()
+    add_duty(sam, monday, "a", "06:00", "10:00")
+    for driver in [ann, bo] {
+      expect admin.put("/accounts/{driver.id}/active", `{"active":false}`).status() == 204
+    }
+
+    scenes.set_rules(admin, law.Law { ..samples.usual_law(), max_duty_minutes: 239 })
+    expect codes(scenes.publish(sam, monday)) == "duty_too_long"
+    scenes.set_rules(admin, samples.usual_law())
+    expect conflict(scenes.publish(sam, monday)) == "no_drivers"
+    expect sam.get(week_path).text_at("stage") == "draft" and queue_text(sam) == ""
+
+    expect admin.put("/accounts/{bo.id}/active", `{"active":true}`).status() == 204
+    published = scenes.publish(sam, monday)
+    expect published.status() == 200 and published.text_at("turn.driver.name") == "bo"
+  })
+}
+
+test "a pick's form is checked first, then whose turn it is, and then its duties" {
+  with_server(() => {
+    Garage { sam, ann, bo, .. } = scenes.garage_of_two()
+    add_duty(sam, monday, "a", "06:00", "10:00")
+    expect scenes.publish(sam, monday).status() == 200
+    for driver in [ann, bo] {
+      expect pick_duties(driver, monday, ["2027-03-08/a"; 8]).status() == 400
+    }
+
+    expect conflict(pick_duties(bo, monday, ["2027-03-15/a"])) == "not_your_turn"
+
+    // A bid that names a missing duty gets the same reason as a pick.
+    picked = pick_duties(ann, monday, ["{tuesday}/a"])
+    for reply in [picked, leave_bid(ann, [named(tuesday, "a")], 1, 1)] {
+      expect reply.status() == 422
+      expect reply.json_at("reasons")
+        == `[{"code":"unknown_duty","message":"there's no such duty","date":"2027-03-09","duty":"a"}]`
+    }
+  })
+}
+
 test "drivers pick one at a time, longest-serving first" {
   with_server(() => {
     Garage { admin, sam, ann, bo, cy } = small_garage()
@@ -94,6 +136,22 @@ test "a pick that cuts rest short takes nothing, and the driver keeps the turn" 
     expect codes(pick_duties(ann, monday, [late, late])) == "second_duty_in_day"
     expect sam.get("/days/{monday}/duties/night").json_at("driver") == "null"
     expect pick_duties(ann, monday, [night, late]).status() == 200
+  })
+}
+
+test "a reason says whether two duties overlap, or how much rest is between them" {
+  with_server(() => {
+    Garage { sam, ann, .. } = scenes.garage_of_two()
+    add_duty(sam, monday, "n", "28:00", "32:00")
+    add_duty(sam, tuesday, "e", "07:59", "09:00")
+    add_duty(sam, tuesday, "f", "08:00", "09:00")
+    expect scenes.publish(sam, monday).status() == 200
+    (name, message) = each(
+      ("e", "it overlaps duty n of 2027-03-08"),
+      ("f", "there are 0 minutes between it and duty n of 2027-03-08, and the least rest is 660"),
+    )
+    rejected = pick_duties(ann, monday, ["{monday}/n", "{tuesday}/{name}"])
+    expect codes(rejected) == "too_little_rest" and rejected.text_at("reasons.0.message") == message
   })
 }
 

@@ -111,6 +111,36 @@ test "a roster is finalized only once every trip has a driver" {
   })
 }
 
+test "a roster's problems are each date's gaps, and then its drivers' faults" {
+  with_server(() => {
+    Garage { admin, sam, ann, bo, .. } = scenes.garage_of_two()
+    scenes.add_duty(sam, monday, "a", "06:00", "10:00")
+    expect load_block(sam, monday, "extra", ["x depot 12:00 depot 13:00"]).status() == 200
+    scenes.add_duty(sam, tuesday, "b", "06:00", "10:00")
+    scenes.add_duty(sam, tuesday, "c", "12:00", "13:00")
+    expect publish(sam, monday).status() == 200
+    expect pick_duties(ann, monday, ["{monday}/a"]).status() == 200
+    expect pick_duties(bo, monday, []).status() == 200
+    scenes.set_rules(admin, law.Law { ..usual_law(), max_duty_minutes: 239 })
+    expect admin.put("/accounts/{ann.id}/active", `{"active":false}`).status() == 204
+
+    listed = sam.get("/weeks/{monday}/problems")
+    expect List.filled_by(
+      listed.int_at("problems.size"),
+      at => listed.text_at("problems.{at}.code"),
+    ) == ["trips_not_covered", "no_driver", "no_driver", "duty_too_long", "not_an_active_driver"]
+    expect listed.text_at("problems.0.date") == monday
+    expect [1, 2, 3, 4].map(at => listed.text_at("problems.{at}.duty")) == ["b", "c", "a", "a"]
+
+    // This is about the driver, so it names no date or duty.
+    rejected = assign_duty(sam, tuesday, "b", ann.id)
+    expect rejected.status() == 422
+    expect rejected.json_at("reasons")
+      == `[{"code":"not_an_active_driver","message":"no active driver has that id"}]`
+    expect candidates(sam, "b").is_empty()
+  })
+}
+
 test "a roster can't be finalized while a driver still has a turn to come" {
   with_server(() => {
     Garage { sam, ann, bo, .. } = small_garage()

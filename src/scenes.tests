@@ -106,6 +106,13 @@ pub fn staffed_garage() -> Garage {
   Garage { admin, sam, ann, bo, cy }
 }
 
+// Ann and Bo are the only active drivers.
+pub fn garage_of_two() -> Garage {
+  garage = staffed_garage()
+  expect garage.admin.put("/accounts/{garage.cy.id}/active", `{"active":false}`).status() == 204
+  garage
+}
+
 // The week of `monday` is a draft, whose "night" is too close to Tuesday's "early" but not to its
 // "late".
 pub fn small_garage() -> Garage {
