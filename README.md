@@ -270,5 +270,5 @@ test/old_data.py opens data that an earlier build saved, with repeated cuts and 
 out of order.
 
 The decisions are in src/blocks.stet, duties.stet, shifts.stet, coverage.stet, seniority.stet,
-roster.stet, offers.stet and turns.stet. src/state.stet and state_rules.stet have the stored data,
+giving.stet, finalizing.stet, offers.stet and turns.stet. src/state.stet and state_rules.stet have the stored data,
 and the rules that every write has to pass.

@@ -1,5 +1,5 @@
-// What the law asks of a roster, for the claims in roster.stet. None of this runs. It reads the
-// tables row by row, and uses no index.
+// What the law and NOTES.md ask of a roster, in the terms that the claims of the state, the routes
+// and the bids share. None of this runs. It reads the tables row by row, and uses no index.
 import time { Date }
 import tzdata
 import zone { Zone }

@@ -1,5 +1,5 @@
 // The stored data, and the rules that every change to it has to follow.
-part roster, state_rules
+part departures, driver_shifts, finalizing, giving, lookups, rechecking, state_rules
 
 import error
 import time { Date }
