@@ -81,7 +81,7 @@ fn make_copy(edit state: State, from: Date, to: Date) -> Response {
     fail error.conflict("there are no blocks to copy", code: "nothing_to_copy")
   }
 
-  problems = state.unusable_blocks_on(from) + state.unworkable_duties_on(from)
+  problems = state.unusable_blocks_on(from) + state.unworkable_duties([from])
   if not problems.is_empty() {
     return reject("the rules or relief points have changed since that day was made", problems)
   }

@@ -57,11 +57,7 @@ fn State.staffing(self, date: Date) -> List<coverage.Staffing> {
     coverage.drivers_of(result, trip) == roster_spec.drivers_of(self, date, trip)
   }
 
-  keys = @duties.all().under(date).keys()
-  prove every key: DayKey {
-    keys.has(key) == (key.0 == date and @duties.row(key) is not none)
-  }
-
+  keys = @duties_on(date)
   prove every trip: Text {
     keys.sum(key => roster_spec.times_driven(self, key, date, trip))
       == roster_spec.drivers_of(self, date, trip)

@@ -7,6 +7,8 @@ fn State.duties_on(self, date: Date) -> List<DayKey> {
     result.has(key) == (key.0 == date and @duties.row(key) is not none)
   }
 
+  claim result.all_distinct(key => key)
+
   @duties.all().under(date).keys()
 }
 

@@ -54,27 +54,44 @@ fn show_queue(_: Employee, request: Request, week: Monday) -> Queue {
 data Publication is Json { turn_minutes: TurnMinutes }
 
 fn publish(by: Scheduler, request: Request, week: Monday, sent: Publication) -> Response {
-  database.write(request, by.caller, (state, tx) => {
-    if state.stage(week) is not :draft { fail state.wrong_stage(week) }
-    if calendar.days_of(week).all(date => state.duties.count_under(date) == 0) {
-      fail error.conflict("the week has no duties", code: "no_duties")
-    }
+  database.write(
+    request,
+    by.caller,
+    (state, tx) => start_picking(edit state, week, sent.turn_minutes, tx.now),
+  )
+}
 
-    problems = state.unworkable_duties(week)
-    if not problems.is_empty() {
-      return reject("the rules have changed since some duties were made", problems)
+fn start_picking(edit state: State, week: Monday, minutes: TurnMinutes, now: Moment) -> Response {
+  // A week is rejected just if today's rules forbid one of its duties.
+  claim if succeeds {
+    (result.status == 200) == every key: DayKey {
+      if key.0.monday() == week and (old state).duties.row(key) is not none {
+        roster_spec.rules_of(old state) is some(rules)
+          and roster_spec.is_allowed(old state, key, rules)
+      }
     }
+  }
 
-    for position, driver in state.picking_order() {
-      state.queue.put((week, position), Place { driver })
-    }
+  if state.stage(week) is not :draft { fail state.wrong_stage(week) }
+  dates = calendar.days_of(week)
+  if dates.all(date => state.duties.count_under(date) == 0) {
+    fail error.conflict("the week has no duties", code: "no_duties")
+  }
 
-    first = state.queue.get((week, 0))
-      else fail error.conflict("there are no drivers", code: "no_drivers")
-    turn = Turn { position: 0, driver: first.driver, began_at: tx.now, minutes: sent.turn_minutes }
-    state.stages.put(week, :picking(turn))
-    http.json_of(200, views.of_week(state, week))
-  })
+  problems = state.unworkable_duties(dates)
+  if not problems.is_empty() {
+    return reject("the rules have changed since some duties were made", problems)
+  }
+
+  for position, driver in state.picking_order() {
+    state.queue.put((week, position), Place { driver })
+  }
+
+  first =
+    state.queue.get((week, 0)) else fail error.conflict("there are no drivers", code: "no_drivers")
+  turn = Turn { position: 0, driver: first.driver, began_at: now, minutes }
+  state.stages.put(week, :picking(turn))
+  http.json_of(200, views.of_week(state, week))
 }
 
 // This is how the schedule is changed during picking. Every pick and bid is dropped, so that nobody

@@ -2,35 +2,20 @@
 part of state
 
 // Duties were workable when they were saved, but the rules may have changed since.
-pub fn State.unworkable_duties(self, week: Monday) -> List<Reason> {
+pub fn State.unworkable_duties(self, dates: [Date]) -> List<Reason> {
   claim if succeeds {
-    roster_spec.rules_of(self) is some(rules)
-      and result.is_empty() == every key: DayKey {
-        if key.0.monday() == week and @duties.row(key) is not none {
-          roster_spec.is_allowed(self, key, rules)
-        }
-      }
-  }
-
-  keys = calendar.days_of(week).flat_map(date => @duties_on(date))
-  prove every key: DayKey {
-    keys.has(key) == (key.0.monday() == week and @duties.row(key) is not none)
-  }
-
-  rules = @work_rules()
-  reasons.gather(keys, key => @duty_problems(key, rules))
-}
-
-pub fn State.unworkable_duties_on(self, date: Date) -> List<Reason> {
-  claim if succeeds and result.is_empty() {
-    every key: DayKey {
-      if key.0 == date and @duties.row(key) is not none {
+    result.is_empty() == every key: DayKey {
+      if dates.has(key.0) and @duties.row(key) is not none {
         roster_spec.rules_of(self) is some(rules) and roster_spec.is_allowed(self, key, rules)
       }
     }
   }
 
-  keys = @duties_on(date)
+  keys = dates.flat_map(date => @duties_on(date))
+  prove every key: DayKey {
+    keys.has(key) == (dates.has(key.0) and @duties.row(key) is not none)
+  }
+
   if keys.is_empty() { return [] }  // Blocks can be loaded before there are any rules.
   rules = @work_rules()
   reasons.gather(keys, key => @duty_problems(key, rules))
