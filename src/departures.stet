@@ -37,17 +37,11 @@ pub fn State.work_begun(self, week: Monday, now: Moment) -> List<Reason> {
     not (key.0.monday() == week and roster_spec.work_has_begun(self, key, now))
   }
 
-  recorded = calendar.days_of(week).flat_map(date => @relieved_on(date))
+  recorded = calendar.days_of(week).flat_map(date => @duties_with_records(date))
   prove recorded.is_empty()
-    == every key: RecordKey { key.0.monday() != week or @relieved.row(key) is none }
+    == every key: RecordKey { key.0.monday() != week or @records.row(key) is none }
 
   begun_reasons(held + recorded, "its driver has started it")
-}
-
-fn State.relieved_on(self, date: Date) -> List<DayKey> {
-  claim result.is_empty() == every key: RecordKey { key.0 != date or @relieved.row(key) is none }
-
-  @relieved.all().under(date).keys().map(key => (key.0, key.1))
 }
 
 // Names each of these duties once, in order.

@@ -1,9 +1,8 @@
 // Finds the shifts that count toward a driver's rest and weekly driving.
 part of state
 
-// A driver's shifts in this week, and any that are near enough to affect their rest in it. Those
-// that they were relieved of count too. `nearby_shifts_decide_rest` proves that five days is far
-// enough.
+// A driver's shifts in this week, and any that are near enough to affect their rest in it. Their
+// records count too. `nearby_shifts_decide_rest` proves that five days is far enough.
 pub fn State.shifts_around(
   self,
   driver: Str,
@@ -34,7 +33,7 @@ fn State.counted_keys(self, driver: Str, first: Date, last: Date) -> List<DayKey
 
   var found = @duties_of(driver, first, last)
   spec held = found
-  recorded = @relieved_of(driver, first, last)
+  recorded = @duties_recorded_for(driver, first, last)
   for at, key in recorded {
     invariant every each: DayKey {
       found.has(each) == (held.has(each) or recorded[..at].has(each))
@@ -46,35 +45,6 @@ fn State.counted_keys(self, driver: Str, first: Date, last: Date) -> List<DayKey
   found
 }
 
-// The duties of these dates that a driver has a record of.
-fn State.relieved_of(self, driver: Str, first: Date, last: Date) -> List<DayKey> {
-  claim every key: DayKey {
-    result.has(key)
-      == (roster_spec.record_of(self, driver, key) is not none
-        and first.day_number() <= key.0.day_number() <= last.day_number())
-  }
-
-  records = @relieved
-    .all_by(it => it.driver_day)
-    .from((driver, first.day_number()))
-    .through((driver, last.day_number()))
-    .keys()
-  prove every key in records {
-    @relieved.row(key) is not none
-      and key.2 == driver
-      and first.day_number() <= key.0.day_number() <= last.day_number()
-  }
-
-  prove every key: DayKey {
-    if roster_spec.record_of(self, driver, key) is not none
-        and first.day_number() <= key.0.day_number() <= last.day_number() {
-      records.has((key.0, key.1, driver))
-    }
-  }
-
-  records.map(key => (key.0, key.1))
-}
-
 fn State.counted_shift(self, driver: Str, key: DayKey, local: Zone) -> Shift {
   claim result.key() == key
   claim roster_spec.counted(self, driver, key) is some(counted) and result.places(counted, local)
@@ -82,7 +52,7 @@ fn State.counted_shift(self, driver: Str, key: DayKey, local: Zone) -> Shift {
   duty = if @is_driver_of(driver, key) {
     @assigned_duty(key)
   } else {
-    @relieved.get((key.0, key.1, driver)) else panic("the driver has the duty, or a record of it")
+    @records.get(record_key(key, driver)) else panic("the driver has the duty, or a record of it")
   }
 
   Shift.of(key.0, key.1, duty, local)

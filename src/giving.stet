@@ -96,11 +96,3 @@ pub fn State.problems_giving(
 
   found
 }
-
-// A name can be used again, so a record is of this duty only if its first departure is the same.
-fn State.has_other_record(self, driver: Str, key: DayKey) -> Bool {
-  claim result == roster_spec.has_other_record(self, driver, key)
-
-  record = @relieved.get((key.0, key.1, driver)) else return false
-  @duties.get(key) is some(duty) and duty.starts() != record.starts()
-}

@@ -119,7 +119,7 @@ fn with_staff(scene: fn()) {
 }
 
 // Takes a past week through a record of this driver and back, and leaves it ready to be closed.
-fn relieve_and_undo(sam: TestClient, week: Str, driver_id: Str) {
+fn leave_record_and_undo(sam: TestClient, week: Str, driver_id: Str) {
   add_duty(sam, week, "early", "06:00", "10:00")
   _ = publish(sam, week)
   _ = sam.post("/weeks/{week}/close-picking", "")
@@ -172,7 +172,7 @@ fn set_up(name: Str) -> Customer {
   _ = assign_duty(sam, first, "early", driver.id)
   _ = sam.post("/weeks/{first}/finalize", "")
   _ = sam.post("/weeks/{first}/reopen", "")
-  relieve_and_undo(sam, if is_first { "2027-02-15" } else { "2027-02-22" }, driver.id)
+  leave_record_and_undo(sam, if is_first { "2027-02-15" } else { "2027-02-22" }, driver.id)
 
   // Without an example of each of these, the search takes ten times as long.
   expect driver.client.get("/weeks/{second}/bid").status() == 200

@@ -89,7 +89,7 @@ test "a record in the week before counts, and so does a duty in the week after" 
     "28 late 16:00 20:00",
     "29 dawn 05:00 09:00",
   ])
-  state.relieved.put((day(21), "owl", "ann"), state.assigned_duty((day(21), "owl")))
+  state.records.put((day(21), "owl", "ann"), state.assigned_duty((day(21), "owl")))
   state.assignments.put((day(29), "dawn"), Assignment { driver: "ann", source: :picked })
   expect found(state, [on(22), on(28)]) == "rested"
 }

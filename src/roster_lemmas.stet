@@ -320,7 +320,7 @@ pub proof fn giving_keeps_lawful(
   rules: WorkRules,
 ) {
   require share_a_schedule(before, after), were_given(before, after, driver, wanted)
-  require identical(before.relieved, after.relieved)
+  require identical(before.records, after.records)
   require every key in wanted {
     key.0.monday() == week
       and before.assignments.row(key) is none
@@ -351,7 +351,7 @@ pub proof fn giving_keeps_lawful(
 }
 
 proof fn same_work_same_driving(before: State, after: State, driver: Str, week: Date) {
-  require share_a_schedule(before, after), identical(before.relieved, after.relieved)
+  require share_a_schedule(before, after), identical(before.records, after.records)
   require every key: DayKey { works(before, driver, key) == works(after, driver, key) }
   claim weekly_driving(after, driver, week, []) == weekly_driving(before, driver, week, [])
 
@@ -366,7 +366,7 @@ proof fn same_work_same_driving(before: State, after: State, driver: Str, week: 
 // Whether duties of this week have been given out lawfully, and none has been taken back.
 pub spec fn only_adds_lawfully(before: State, after: State, week: Date) -> Bool {
   share_a_schedule(before, after)
-    and identical(before.relieved, after.relieved)
+    and identical(before.records, after.records)
     and (every key: DayKey {
       identical(after.assignments.row(key), before.assignments.row(key))
         or (before.assignments.row(key) is none and key.0.monday() == week)
@@ -386,7 +386,7 @@ pub proof fn adding_once(
   rules: WorkRules,
 ) {
   require share_a_schedule(before, after), were_given(before, after, driver, wanted)
-  require identical(before.relieved, after.relieved), identical(rules_of(before), some(rules))
+  require identical(before.records, after.records), identical(rules_of(before), some(rules))
   require every key in wanted {
     key.0.monday() == week and before.assignments.row(key) is none
   }
@@ -402,7 +402,7 @@ pub proof fn adding_once(
 }
 
 pub proof fn adding_nothing(before: State, after: State, week: Date) {
-  require share_a_schedule(before, after), identical(before.relieved, after.relieved)
+  require share_a_schedule(before, after), identical(before.records, after.records)
   require identical(before.assignments, after.assignments)
   claim only_adds_lawfully(before, after, week)
 

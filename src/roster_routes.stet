@@ -12,7 +12,7 @@ import ./reasons { Listed, reject }
 import ./roster_lemmas
 import ./roster_spec
 import ./shifts
-import ./state { DayKey, State, database }
+import ./state { DayKey, State, database, record_key }
 import ./views { DriverName, DutyView }
 import ./weeks { Assignment }
 
@@ -31,7 +31,8 @@ pub fn add_routes(edit router: http.Router<Text>) {
   })
 }
 
-data Roster is Json { stage: Text, duties: List<RosterLine>, relieved: List<RosterLine> }
+data Roster { stage: Text, duties: List<RosterLine>, records: List<RosterLine> }
+Roster is Json { records as "relieved" }
 data RosterLine { date: Date, name: Text, starts: ClockTime, ends: ClockTime, driver: DriverName? }
 RosterLine is Json { writes_null = true }
 
@@ -49,13 +50,13 @@ fn show_roster(caller: Employee, request: Request, week: Monday) -> Roster {
       })
     })
 
-    relieved = calendar.days_of(week).flat_map(date => record_lines(state, date))
-    Roster { stage: state.stage(week).name(), duties, relieved }
+    records = calendar.days_of(week).flat_map(date => record_lines(state, date))
+    Roster { stage: state.stage(week).name(), duties, records }
   })
 }
 
 fn record_lines(state: State, date: Date) -> List<RosterLine> {
-  lines = state.relieved.all().under(date).map(row => {
+  lines = state.records.all().under(date).map(row => {
     (_, name, driver) = row.key()
     RosterLine.of((date, name), row.value(), views.of_driver(state, driver))
   })
@@ -126,7 +127,7 @@ fn give_leftover(edit state: State, key: DayKey, driver: Str) -> Response {
   if not problems.is_empty() { return reject("that driver can't take the duty", problems) }
 
   state.assignments.put(key, Assignment { driver, source: :assigned })
-  state.relieved.remove((key.0, key.1, driver))
+  state.records.remove(record_key(key, driver))
   proof roster_lemmas.giving_is_lawful(old state, state, driver, key.0.monday(), [key], rules)
   http.json_of(200, views.of_duty(state, key, duty))
 }
@@ -164,13 +165,13 @@ fn take_off(edit state: State, key: DayKey, was_absent: Bool, now: Moment) {
       }
     }
   } else {
-    identical(state.relieved, (old state).relieved)
+    identical(state.records, (old state).records)
   }
 
   check_assigning(state, key.0.monday())
   driver = error.found(state.assignments.get(key)).driver
   if not was_absent and state.has_begun(key, state.work_rules().local, now) {
-    state.relieved.put((key.0, key.1, driver), state.assigned_duty(key))
+    state.records.put(record_key(key, driver), state.assigned_duty(key))
   }
 
   state.assignments.remove(key)

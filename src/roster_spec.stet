@@ -19,9 +19,10 @@ pub spec fn works(state: State, driver: Str, key: DayKey) -> Bool {
   state.assignments.row(key) is some(assignment) and assignment.driver == driver
 }
 
-// The duty as it stood when this driver was relieved of it.
+// The duty as it stood when this driver was taken off it. This spells out the key, so that a slip
+// in `record_key` can't change the code and its claims together.
 pub spec fn record_of(state: State, driver: Str, key: DayKey) -> Duty? {
-  state.relieved.row((key.0, key.1, driver))
+  state.records.row((key.0, key.1, driver))
 }
 
 pub spec fn has_or_had(state: State, driver: Str, key: DayKey) -> Bool {
@@ -118,7 +119,7 @@ pub spec fn work_has_begun(state: State, key: DayKey, now: Moment) -> Bool {
 pub spec fn is_unworked(state: State, week: Date, now: Moment) -> Bool {
   (every key: DayKey {
     not (key.0.monday() == week and work_has_begun(state, key, now))
-  }) and every key: RecordKey { key.0.monday() != week or state.relieved.row(key) is none }
+  }) and every key: RecordKey { key.0.monday() != week or state.records.row(key) is none }
 }
 
 // Whether some trip of this week, in a duty or not, leaves in at most 24 hours or has already left.
@@ -307,7 +308,7 @@ pub spec fn worked_duties(state: State) -> [DayKey] {
     }
   }
 
-  recorded = state.relieved.contents().keys().map(key => (key.0, key.1))
+  recorded = state.records.contents().keys().map(key => (key.0, key.1))
   once_each(state.assignments.contents().keys() + recorded)
 }
 

@@ -1,5 +1,5 @@
 // The stored data, and the rules that every change to it has to follow.
-part departures, driver_shifts, finalizing, giving, lookups, rechecking, state_rules
+part departures, driver_shifts, finalizing, giving, lookups, rechecking, records, state_rules
 
 import error
 import time { Date }
@@ -62,8 +62,7 @@ pub AssignmentIndexes is store.Indexes<DayKey, Assignment> {
   }
 }
 
-// A record of a driver who was taken off a duty that had begun is known by the duty's date and
-// name, and her id.
+// A record is known by its duty's date and name, and its driver's id.
 pub type RecordKey = (Date, Name, Text)
 
 pub data RecordIndexes { driver_day: store.Index<(Text, Int)> }
@@ -90,13 +89,13 @@ pub type State {
   pub assignments: store.Table<DayKey, Assignment, store.InMemory, AssignmentIndexes> =
     store.Table(),
   // Each record has its own copy of the duty, as it stood when the driver was taken off.
-  pub relieved: store.Table<RecordKey, Duty, store.InMemory, RecordIndexes> = store.Table(),
+  pub records: store.Table<RecordKey, Duty, store.InMemory, RecordIndexes> = store.Table(),
   pub bids: store.Table<BidKey, Bid> = store.Table(),
   // These are apart from the bids, so that a change that runs thousands doesn't save them again.
   pub bid_runs: store.Table<BidKey, Run> = store.Table(),
 }
 
-pub State is store.Tables
+pub State is store.Tables { records as "relieved" }
 
 pub const database = saved_state.Database<State>.new()
 
@@ -198,7 +197,7 @@ pub State is saved_state.Stored {
       stages: _,
       queue: _,
       assignments: _,
-      relieved: _,
+      records: _,
       bids: _,
       bid_runs: _,
     } = after

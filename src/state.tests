@@ -162,7 +162,7 @@ const record_rule = "a record comes and goes only as its driver leaves or regain
 
 // Saves a record under the name "night", which has a copy of that duty.
 fn record_night(edit state: State, driver: Str, duty: DayKey) {
-  state.relieved.put((monday, "night", driver), state.assigned_duty(duty))
+  state.records.put((monday, "night", driver), state.assigned_duty(duty))
 }
 
 test "a record is made only of the duty that its driver is taken off, as it stands" {
@@ -175,25 +175,25 @@ test "a record is made only of the duty that its driver is taken off, as it stan
 }
 
 test "a record stays until its own driver is given the duty again" {
-  var relieved = sample_state(:assigning)
-  relieved.assignments.remove((monday, "night"))
-  record_night(edit relieved, "ann", (monday, "night"))
+  var recorded = sample_state(:assigning)
+  recorded.assignments.remove((monday, "night"))
+  record_night(edit recorded, "ann", (monday, "night"))
   taker = each("ann", "bo", "nobody")
-  expect broken_from(relieved, "sam", Moment.epoch(), state => {
+  expect broken_from(recorded, "sam", Moment.epoch(), state => {
     if taker != "nobody" { give(edit state, monday, "night", taker, :assigned) }
-    state.relieved.remove((monday, "night", "ann"))
+    state.records.remove((monday, "night", "ann"))
   }) == if taker == "ann" { "" } else { record_rule }
 }
 
 test "a record isn't replaced by a duty with another first departure" {
-  var relieved = sample_state(:assigning)
-  relieved.assignments.remove((monday, "night"))
-  record_night(edit relieved, "ann", (monday, "night"))
+  var recorded = sample_state(:assigning)
+  recorded.assignments.remove((monday, "night"))
+  record_night(edit recorded, "ann", (monday, "night"))
   times = each("21:00-22:00", "21:00-25:30", "20:59-25:00", "21:01-25:00")
-  put_duty(edit relieved, monday, "night", times)
-  expect broken_from(relieved, "sam", Moment.epoch(), state => {
+  put_duty(edit recorded, monday, "night", times)
+  expect broken_from(recorded, "sam", Moment.epoch(), state => {
     give(edit state, monday, "night", "ann", :assigned)
-    state.relieved.remove((monday, "night", "ann"))
+    state.records.remove((monday, "night", "ann"))
   }) == if times.starts_with("21:00") { "" } else { record_rule }
 }
 

@@ -101,7 +101,7 @@ fn keeps_duties_that_have_drivers(before: State, after: State) -> Bool {
 }
 
 fn keeps_records(before: State, after: State) -> Bool {
-  after.relieved.all_changes(before.relieved, ((date, name, driver), was, now) => {
+  after.records.all_changes(before.records, ((date, name, driver), was, now) => {
     key = (date, name)
     (had, has) = (before.is_driver_of(driver, key), after.is_driver_of(driver, key))
     before.stages.get(date.monday()) is some(:assigning)

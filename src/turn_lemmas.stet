@@ -16,7 +16,7 @@ pub spec fn follows_queue(
   now: Moment,
 ) -> Bool {
   roster_lemmas.share_a_schedule(before, after)
-    and identical(before.relieved, after.relieved)
+    and identical(before.records, after.records)
     and identical(before.bids, after.bids)
     and (every key: (Date, Int) {
       after.queue.row(key)?.driver == before.queue.row(key)?.driver

@@ -82,7 +82,7 @@ def add_closable_week(admin):
 
 # Gives each of these drivers a record on each of the week's last five days.
 def leave_records(admin, drivers, monday):
-    def relieve(day):
+    def give_and_take_off(day):
         for driver in drivers:
             call(admin, "PUT", "/days/{}/duties/past/driver", day, body={"driver": driver})
             call(admin, "DELETE", "/days/{}/duties/past/driver", day, expected=204)
@@ -92,7 +92,7 @@ def leave_records(admin, drivers, monday):
         add_duty(admin, day, "past", "00:00", "01:00")
     call(admin, "POST", "/weeks/{}/publish", monday, body={"turn_minutes": 60})
     call(admin, "POST", "/weeks/{}/close-picking", monday)
-    each(dates, relieve)
+    each(dates, give_and_take_off)
 
 
 # Every bid is short, so no duty is ever taken. Each of its last 24 choices tries every duty of

@@ -128,8 +128,8 @@ def fill_roster_by_bids(admin, drivers):
     call(admin, "POST", f"{WEEK}/withdraw")
 
 
-# Every duty of this week has begun. Nobody has picked, and every driver who gets one is relieved.
-def relieve_everyone(admin, drivers):
+# Every duty of this week has begun. Nobody has picked, and every driver who gets one is taken off.
+def leave_everyone_records(admin, drivers):
     week, dates = "/weeks/2001-01-01", [f"2001-01-0{day}" for day in range(1, 8)]
     duties = [(date, at) for date in dates for at in range(DUTIES)]
     route = "/days/{}/duties/{}/driver"
@@ -181,7 +181,7 @@ def main(folder):
         call(admin, "POST", f"{WEEK}/reopen")
         assert call(admin, "POST", f"{WEEK}/withdraw")["stage"] == "draft"
         fill_roster_by_bids(admin, drivers)
-        relieve_everyone(admin, drivers)
+        leave_everyone_records(admin, drivers)
         server.terminate()
         assert server.wait(60) == 0
     finally:

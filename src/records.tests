@@ -35,7 +35,7 @@ fn records(client: TestClient) -> List<Text> {
 
 const anns_record = "2027-03-08 night 20:00 28:00 ann"
 
-test "a driver who is relieved keeps her rest" {
+test "a driver who is taken off keeps her rest" {
   with_server(() => {
     Garage { sam, ann, bo, .. } = halfway_through_the_night()
     expect take_off_night(sam).status() == 204
@@ -166,7 +166,7 @@ test "each driver of a duty has their own record, and a withdrawal names the dut
   })
 }
 
-test "a driver's rest holds even at the moment that she's relieved" {
+test "a driver's rest holds even at the moment that she's taken off" {
   with_server(() => {
     Garage { sam, ann, .. } = halfway_through_the_night()
     statuses = simulate(only: [], () => tasks.map_index(2, at => {
