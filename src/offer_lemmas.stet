@@ -1,6 +1,8 @@
 // What the claims in offers.stet say of the offers, which have to stay true to the stored rows.
 part of offers
 
+import ./roster_lemmas
+
 spec fn Offer.is_open(self, state: State, rules: WorkRules, now: Moment) -> Bool {
   state.assignments.row(@shift.key()) is none
     and not @shift.has_begun(now)

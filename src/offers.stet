@@ -6,7 +6,7 @@ import time { Date }
 import ./bid_spec
 import ./bids { Bid, Choice }
 import ./calendar { ClockTime, Monday }
-import ./roster_lemmas
+import ./fitting
 import ./roster_spec
 import ./shifts { Shift }
 import ./state { DayKey, State, WorkRules }
@@ -91,7 +91,7 @@ pub fn Offers.find(
 
   if not state.is_active_driver(driver) { return [] }
   var found = List<DayKey>(), held = state.shifts_around(driver, week, [], rules.local)
-  spec around = held
+  spec first = held
   for choice in bid.choices {
     // No choice takes her past her maximum, or finds a duty again.
     invariant found.size <= bid.max_duties and found.all_distinct(key => key)
@@ -99,38 +99,22 @@ pub fn Offers.find(
       bid_spec.asks_for(state, bid, key) and bid_spec.is_on_offer(state, week, key, @listed_at)
     }
 
-    invariant roster_lemmas.extends(state, held, around, found, rules.local)
-    invariant shifts.driving_in(held, week)
-      == shifts.driving_in(around, week)
-        + found.sum(key => roster_spec.driving_in(state, week, key))
-    invariant if shifts.is_within_a_day_of_utc(rules.local) {
-      roster_lemmas.may_take_afresh(state, driver, week, found, rules)
-    }
+    invariant fitting.extends(state, held, first, week, found, rules.local)
+    invariant fitting.all_fit(state, first, week, found, rules)
 
     if found.size == bid.max_duties { break }
     shift = @best_match(choice, held, rules) else continue
     prove roster_spec.is_placed(state, shift, rules.local) and shift.date.monday() == week
     prove bid_spec.matches(state, choice, shift.key())
     prove not roster_spec.has_begun(state, shift.key(), @listed_at)
-
-    proof {
-      if shifts.is_within_a_day_of_utc(rules.local) {
-        roster_lemmas.taking_a_shift_that_fits(
-          state, driver, week, shift, held, around, found, rules,
-        )
-      }
-    }
-
+    prove state.assignments.row(shift.key()) is none
+    prove roster_spec.is_allowed(state, shift.key(), rules)
+    proof fitting.one_more_shift(state, held, first, week, found, shift, rules)
     found.push(shift.key())
     held.push(shift)
   }
 
-  proof {
-    if shifts.is_within_a_day_of_utc(rules.local) {
-      roster_lemmas.no_record_to_leave_out(state, driver, week, found, rules)
-    }
-  }
-
+  proof fitting.suffices_for_a_bid(state, driver, week, found, first, rules)
   found
 }
 

@@ -4,9 +4,9 @@ import time { Date }
 import zone { Zone }
 import ./law { Law }
 import ./roster_spec {
-  are_shifts_around, counted, counted_driving, driving_in, has_or_had, record_of, may_take_without,
-  worked_duties, gives_duties_lawfully, is_placed, keeps_rest, leave_rest, may_add, may_take,
-  may_work, rules_of, weekly_driving, works,
+  are_shifts_around, counted, counted_driving, driving_in, gives_duties_lawfully, has_or_had,
+  is_placed, keeps_rest, leave_rest, may_take, may_work, record_of, rules_of, weekly_driving,
+  worked_duties, works,
 }
 import ./shifts { Shift, are_apart, is_within_a_day_of_utc }
 import ./state { DayKey, State, WorkRules }
@@ -90,59 +90,6 @@ pub proof fn same_sum(part: [DayKey], whole: [DayKey], amount: fn(DayKey) -> Int
 }
 
 // ## Giving out duties
-
-// Whether `held` is `around`, and then the shifts of the duties that are `taken`.
-pub spec fn extends(
-  state: State,
-  held: [Shift],
-  around: [Shift],
-  taken: [DayKey],
-  local: Zone,
-) -> Bool {
-  held.size == around.size + taken.size
-    and (every at, shift in around { held[at] == shift })
-    and every at, key in taken {
-      held[around.size + at].key() == key and is_placed(state, held[around.size + at], local)
-    }
-}
-
-pub proof fn held_shifts_decide_rest(
-  state: State,
-  driver: Str,
-  shift: Shift,
-  held: [Shift],
-  around: [Shift],
-  taken: [DayKey],
-  wanted: [DayKey],
-  rules: WorkRules,
-) {
-  require is_within_a_day_of_utc(rules.local), is_placed(state, shift, rules.local)
-  require wanted.has(shift.key()) or not has_or_had(state, driver, shift.key())
-  require are_shifts_around(state, driver, shift.date.monday(), wanted, around, rules.local)
-  require extends(state, held, around, taken, rules.local)
-  claim (every other in held { are_apart(shift, other, rules.law) })
-    == (keeps_rest(state, driver, shift.key(), wanted, rules) and every other in taken {
-      leave_rest(state, shift.key(), other.0, state.duties.row(other), rules)
-    })
-}
-
-pub proof fn taking_one_more(
-  state: State,
-  driver: Str,
-  week: Date,
-  wanted: [DayKey],
-  at: Int,
-  rules: WorkRules,
-) {
-  require 0 <= at < wanted.size
-  claim may_take_without(state, driver, week, wanted[..at + 1], wanted, rules)
-    == (may_take_without(state, driver, week, wanted[..at], wanted, rules)
-      and may_add(state, driver, wanted[..at], wanted[at], wanted, rules)
-      and weekly_driving(state, driver, week, wanted)
-          + wanted[..at].sum(key => driving_in(state, week, key))
-          + driving_in(state, week, wanted[at])
-        <= rules.law.max_weekly_driving_minutes)
-}
 
 // Whether two states have the same rules, drivers and schedule.
 pub spec fn share_a_schedule(a: State, b: State) -> Bool {
@@ -245,60 +192,7 @@ proof fn giving_adds_driving(
   }
 }
 
-// ## Bids
-
-// Whether she may take these duties, and has no record of any of them.
-pub spec fn may_take_afresh(
-  state: State,
-  driver: Str,
-  week: Date,
-  wanted: [DayKey],
-  rules: WorkRules,
-) -> Bool {
-  may_take_without(state, driver, week, wanted, [], rules)
-    and every key in wanted { not has_or_had(state, driver, key) }
-}
-
-pub proof fn taking_a_shift_that_fits(
-  state: State,
-  driver: Str,
-  week: Date,
-  shift: Shift,
-  held: [Shift],
-  around: [Shift],
-  taken: [DayKey],
-  rules: WorkRules,
-) {
-  require is_within_a_day_of_utc(rules.local), is_placed(state, shift, rules.local)
-  require shift.date.monday() == week, state.assignments.row(shift.key()) is none
-  require roster_spec.is_allowed(state, shift.key(), rules)
-  require are_shifts_around(state, driver, week, [], around, rules.local)
-  require extends(state, held, around, taken, rules.local)
-  require every other in held { are_apart(shift, other, rules.law) }
-  require weekly_driving(state, driver, week, [])
-      + taken.sum(key => driving_in(state, week, key))
-      + shift.driving_minutes
-    <= rules.law.max_weekly_driving_minutes
-  require may_take_afresh(state, driver, week, taken, rules)
-  claim may_take_afresh(state, driver, week, taken + [shift.key()], rules)
-
-  prove every at, other in around { held[at] == other and other.date != shift.date }
-
-  held_shifts_decide_rest(state, driver, shift, held, around, taken, [], rules)
-}
-
-pub proof fn no_record_to_leave_out(
-  state: State,
-  driver: Str,
-  week: Date,
-  wanted: [DayKey],
-  rules: WorkRules,
-) {
-  require may_take_afresh(state, driver, week, wanted, rules)
-  claim may_take(state, driver, week, wanted, rules)
-
-  prove weekly_driving(state, driver, week, wanted) == weekly_driving(state, driver, week, [])
-}
+// ## Several drivers' duties in one change
 
 // Whether each of the week's drivers may still work whatever they could before.
 pub spec fn keeps_lawful(before: State, after: State, week: Date, rules: WorkRules) -> Bool {

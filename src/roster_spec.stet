@@ -147,24 +147,13 @@ pub spec fn may_take(
   wanted: [DayKey],
   rules: WorkRules,
 ) -> Bool {
-  may_take_without(state, driver, week, wanted, wanted, rules)
-    and every key in wanted { not has_other_record(state, driver, key) }
-}
-
-pub spec fn may_take_without(
-  state: State,
-  driver: Str,
-  week: Date,
-  wanted: [DayKey],
-  left_out: [DayKey],
-  rules: WorkRules,
-) -> Bool {
   is_active(state, driver)
+    and (every key in wanted { not has_other_record(state, driver, key) })
     and (every at in 0..wanted.size {
-      may_add(state, driver, wanted[..at], wanted[at], left_out, rules)
+      may_add(state, driver, wanted[..at], wanted[at], wanted, rules)
     })
     and (wanted.is_empty()
-      or weekly_driving(state, driver, week, left_out)
+      or weekly_driving(state, driver, week, wanted)
           + wanted.sum(key => driving_in(state, week, key))
         <= rules.law.max_weekly_driving_minutes)
 }

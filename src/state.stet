@@ -13,6 +13,7 @@ import ./blocks { Block, Piece }
 import ./calendar { Monday }
 import ./coverage
 import ./duties { Duty }
+import ./fitting
 import ./law { Law }
 import ./network { Name, Network }
 import ./reasons { Reason }
