@@ -79,9 +79,9 @@ fn replace_bid(edit state: State, week: Monday, driver: Str, bid: Bid, now: Mome
   state.bid_runs.remove((week, driver))
   if state.stage(week) is :picking(turn) and turn.driver == driver {
     spec saved = state
-    proof roster_lemmas.adding_nothing(old state, saved, week)
-    turns.run_due_bids(edit state, week, now)
-    proof roster_lemmas.adding_twice(old state, saved, state, week)
+    proof roster_lemmas.giving_nothing_adds_lawfully(old state, saved, week)
+    turns.run_next_bids(edit state, week, now)
+    proof roster_lemmas.adding_lawfully_is_transitive(old state, saved, state, week)
   }
 }
 

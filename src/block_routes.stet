@@ -54,7 +54,7 @@ fn cut(by: Scheduler, request: Request, date: ServiceDate, name: Name, new: NewC
 }
 
 fn save(edit state: State, date: ServiceDate, name: Name, block: Block) -> Response {
-  state.check_open(date)
+  state.check_editable(date)
   problems =
     block.problems(state.current_network()) + trips_on_other_buses(state, date, name, block)
   if not problems.is_empty() { return reject("the block can't be worked", problems) }
@@ -77,7 +77,7 @@ fn trips_on_other_buses(state: State, date: ServiceDate, name: Str, block: Block
 }
 
 // A piece that's in a duty has to stay exactly as it is, or the duty would no longer be the one
-// that was checked. The rest of its block may change.
+// that was checked. Its block's other pieces may change.
 fn pieces_still_needed(state: State, date: ServiceDate, name: Name, kept: [Piece]) -> List<Reason> {
   block = state.blocks.get((date, name)) else return []
   block.pieces(name).filter_map(piece => {
@@ -89,7 +89,7 @@ fn pieces_still_needed(state: State, date: ServiceDate, name: Name, kept: [Piece
 
 fn delete(by: Scheduler, request: Request, date: ServiceDate, name: Name) -> Response {
   database.write(request, by.caller, (state, _) => {
-    state.check_open(date)
+    state.check_editable(date)
     _ = error.found(state.blocks.get((date, name)))
     needed = pieces_still_needed(state, date, name, [])
     if not needed.is_empty() {

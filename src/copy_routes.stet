@@ -72,7 +72,7 @@ fn make_copy(edit state: State, from: Date, to: Date) -> Response {
   }
 
   error.check(from != to, "a date can't be copied to itself")
-  state.check_open(to)
+  state.check_editable(to)
   if state.blocks.count_under(to) > 0 {
     fail error.conflict("that date already has blocks", code: "day_not_empty")
   }

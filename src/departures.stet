@@ -61,12 +61,14 @@ pub fn State.may_close_picking(self, week: Date, now: Moment) -> Bool {
     result == roster_spec.may_close_picking(self, week, now)
   }
 
-  calendar.days_of(week).any(date => @has_trip_due(date, now))
+  calendar.days_of(week).any(date => @has_trip_within_a_day(date, now))
 }
 
-fn State.has_trip_due(self, date: Date, now: Moment) -> Bool {
+fn State.has_trip_within_a_day(self, date: Date, now: Moment) -> Bool {
   claim if roster_spec.rules_of(self) is not none {
-    result == any key: DayKey { key.0 == date and roster_spec.is_due(self, key, now) }
+    result == any key: DayKey {
+      key.0 == date and roster_spec.leaves_within_a_day(self, key, now)
+    }
   }
 
   local = @law.get(current)?.local_zone() else return false
@@ -75,12 +77,12 @@ fn State.has_trip_due(self, date: Date, now: Moment) -> Bool {
     keys.has(key) == (key.0 == date and @blocks.row(key) is not none)
   }
 
-  keys.any(key => @is_due(key, local, now))
+  keys.any(key => @leaves_within_a_day(key, local, now))
 }
 
-fn State.is_due(self, key: DayKey, local: Zone, now: Moment) -> Bool {
+fn State.leaves_within_a_day(self, key: DayKey, local: Zone, now: Moment) -> Bool {
   claim if roster_spec.rules_of(self) is some(rules) and identical(rules.local, local) {
-    result == roster_spec.is_due(self, key, now)
+    result == roster_spec.leaves_within_a_day(self, key, now)
   }
 
   day_before = shifts.day_origin(key.0, local) - 24 * 60

@@ -95,7 +95,7 @@ fn delete(by: Scheduler, request: Request, date: ServiceDate, name: Name) -> Res
 
 // A driver's rest was checked against the duty as it is, and they may have chosen it for that.
 fn check_may_change(state: State, date: ServiceDate, name: Name) {
-  state.check_open(date)
+  state.check_editable(date)
   if state.assignments.has((date, name)) {
     fail error.conflict("take its driver off the duty first", code: "has_driver")
   }

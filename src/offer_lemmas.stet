@@ -3,7 +3,7 @@ part of offers
 
 import ./roster_lemmas
 
-spec fn Offer.is_open(self, state: State, rules: WorkRules, now: Moment) -> Bool {
+spec fn Offer.is_available(self, state: State, rules: WorkRules, now: Moment) -> Bool {
   state.assignments.row(@shift.key()) is none
     and not @shift.has_begun(now)
     and roster_spec.is_allowed(state, @shift.key(), rules)
@@ -13,13 +13,19 @@ spec fn Offer.is_open(self, state: State, rules: WorkRules, now: Moment) -> Bool
     and @ends == duty.ends()
 }
 
-// Whether each offer is open, and is listed under its own day of that week.
-pub spec fn Offers.are_open(self, state: State, week: Date, rules: WorkRules, now: Moment) -> Bool {
+// Whether each offer is available, and is listed under its own day of that week.
+pub spec fn Offers.are_available(
+  self,
+  state: State,
+  week: Date,
+  rules: WorkRules,
+  now: Moment,
+) -> Bool {
   @listed_at == now and every at, day in @days {
     every offer in day {
       offer.shift.date.monday() == week
         and offer.shift.date.weekday() == at + 1
-        and offer.is_open(state, rules, now)
+        and offer.is_available(state, rules, now)
     }
   }
 }
@@ -33,7 +39,7 @@ pub spec fn Offers.are_left_of(self, earlier: Offers, taken: [DayKey]) -> Bool {
   }
 }
 
-pub proof fn rest_stay_open(
+pub proof fn untaken_offers_stay_available(
   before: State,
   after: State,
   earlier: Offers,
@@ -44,8 +50,8 @@ pub proof fn rest_stay_open(
   rules: WorkRules,
   now: Moment,
 ) {
-  require earlier.are_open(before, week, rules, now), left.are_left_of(earlier, taken)
+  require earlier.are_available(before, week, rules, now), left.are_left_of(earlier, taken)
   require roster_lemmas.share_a_schedule(before, after),
     roster_lemmas.were_given(before, after, driver, taken)
-  claim left.are_open(after, week, rules, now)
+  claim left.are_available(after, week, rules, now)
 }

@@ -16,7 +16,7 @@ data Offer { shift: Shift, starts: ClockTime, ends: ClockTime }
 
 fn Offer.of(state: State, key: DayKey, rules: WorkRules, now: Moment) -> Offer? {
   claim if result is some(offer) {
-    offer.shift.key() == key and offer.is_open(state, rules, now)
+    offer.shift.key() == key and offer.is_available(state, rules, now)
   }
 
   if state.assignments.has(key) { return none }
@@ -36,24 +36,24 @@ fn Offer.matches(self, choice: Choice) -> Bool {
 // The earliest comes first, and then the first by name.
 fn offers_on(state: State, date: Date, rules: WorkRules, now: Moment) -> List<Offer> {
   claim every offer in result {
-    offer.shift.date == date and offer.is_open(state, rules, now)
+    offer.shift.date == date and offer.is_available(state, rules, now)
   }
 
   keys = state.duties.all().under(date).keys()
   prove every key in keys { key.0 == date }
-  open = keys.filter_map(key => Offer.of(state, key, rules, now))
-  prove every offer in open {
-    offer.shift.date == date and offer.is_open(state, rules, now)
+  available = keys.filter_map(key => Offer.of(state, key, rules, now))
+  prove every offer in available {
+    offer.shift.date == date and offer.is_available(state, rules, now)
   }
 
-  open.sorted_by(offer => (offer.starts.minutes, offer.shift.duty[..]))
+  available.sorted_by(offer => (offer.starts.minutes, offer.shift.duty[..]))
 }
 
 // What's left to pick on each day of a week, from Monday on.
 pub type Offers { days: List<List<Offer>>, listed_at: ProofOnly<Moment> }
 
 pub fn Offers.of(state: State, week: Monday, rules: WorkRules, now: Moment) -> Offers {
-  claim result.are_open(state, week, rules, now)
+  claim result.are_available(state, week, rules, now)
 
   Offers {
     days: calendar.days_of(week).map(date => offers_on(state, date, rules, now)),
@@ -78,7 +78,7 @@ pub fn Offers.find(
   bid: Bid,
   rules: WorkRules,
 ) -> List<DayKey> {
-  proved require @are_open(state, week, rules, @listed_at)
+  proved require @are_available(state, week, rules, @listed_at)
   proved require identical(roster_spec.rules_of(state), some(rules))
   claim result.size <= bid.max_duties and result.all_distinct(key => key)
   claim every key in result {

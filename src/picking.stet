@@ -122,15 +122,15 @@ fn make_draft(edit state: State, week: Monday, now: Moment) -> Response {
   http.json_of(200, views.of_week(state, week))
 }
 
-data Choice is Json { date: ServiceDate, name: Name }
-fn Choice.key(self) -> DayKey { (@date, @name) }
+data PickedDuty is Json { date: ServiceDate, name: Name }
+fn PickedDuty.key(self) -> DayKey { (@date, @name) }
 
-type Choices = List<Choice> where it.size <= 7, "must have at most one duty for each day"
-data Picks is Json { duties: Choices }
+type PickedDuties = List<PickedDuty> where it.size <= 7, "must have at most one duty for each day"
+data Picks is Json { duties: PickedDuties }
 
 // A driver takes their whole week at once, or none of it. An empty list passes.
 fn pick(caller: Employee, request: Request, week: Monday, sent: Picks) -> Response {
-  wanted = sent.duties.map(choice => choice.key())
+  wanted = sent.duties.map(duty => duty.key())
   database.write(
     request,
     caller,
@@ -196,9 +196,9 @@ fn take_turn(
   }
 
   spec picked = state
-  proof roster_lemmas.adding_once(old state, picked, user, week, wanted, rules)
+  proof roster_lemmas.giving_adds_lawfully(old state, picked, user, week, wanted, rules)
   end_turn(edit state, week, turn, :picked, now)
-  proof roster_lemmas.adding_twice(old state, picked, state, week)
+  proof roster_lemmas.adding_lawfully_is_transitive(old state, picked, state, week)
   http.json_of(200, views.of_week(state, week))
 }
 

@@ -76,7 +76,7 @@ pub proof fn shifts_add_up(
   }
 }
 
-// A sum over some keys can leave out those that add nothing, and take the rest in any order.
+// A sum over some keys can leave out those that add nothing, and take the others in any order.
 pub proof fn same_sum(part: [DayKey], whole: [DayKey], amount: fn(DayKey) -> Int) {
   require part.all_distinct(key => key), whole.all_distinct(key => key)
   require every key in part { whole.has(key) }
@@ -271,7 +271,7 @@ pub spec fn only_adds_lawfully(before: State, after: State, week: Date) -> Bool 
     }
 }
 
-pub proof fn adding_once(
+pub proof fn giving_adds_lawfully(
   before: State,
   after: State,
   driver: Str,
@@ -295,7 +295,7 @@ pub proof fn adding_once(
   }
 }
 
-pub proof fn adding_nothing(before: State, after: State, week: Date) {
+pub proof fn giving_nothing_adds_lawfully(before: State, after: State, week: Date) {
   require share_a_schedule(before, after), identical(before.records, after.records)
   require identical(before.assignments, after.assignments)
   claim only_adds_lawfully(before, after, week)
@@ -303,7 +303,7 @@ pub proof fn adding_nothing(before: State, after: State, week: Date) {
   if rules_of(before) is some(rules) { giving_keeps_lawful(before, after, "", week, [], rules) }
 }
 
-pub proof fn adding_twice(first: State, second: State, third: State, week: Date) {
+pub proof fn adding_lawfully_is_transitive(first: State, second: State, third: State, week: Date) {
   require only_adds_lawfully(first, second, week), only_adds_lawfully(second, third, week)
   claim only_adds_lawfully(first, third, week)
 

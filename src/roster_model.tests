@@ -137,10 +137,10 @@ fn Model.run_bid(edit self, week: Int, driver: Int) -> Bool {
   if bid.status != :waiting { return false }
   var found = List<Int>()
   for wish in bid.wishes {
-    open =
+    available =
       @jobs_in(week).filter(at => wish.matches(at, @jobs[at]) and @could_pick(driver, found + [at]))
     if found.size < bid.most
-        and open.min_by(at => (@jobs[at].starts, @jobs[at].name)) is some(best) {
+        and available.min_by(at => (@jobs[at].starts, @jobs[at].name)) is some(best) {
       found.push(best)
     }
   }

@@ -124,11 +124,13 @@ pub spec fn is_unworked(state: State, week: Date, now: Moment) -> Bool {
 
 // Whether some trip of this week, in a duty or not, leaves in at most 24 hours or has already left.
 pub spec fn may_close_picking(state: State, week: Date, now: Moment) -> Bool {
-  any key: DayKey { key.0.monday() == week and is_due(state, key, now) }
+  any key: DayKey {
+    key.0.monday() == week and leaves_within_a_day(state, key, now)
+  }
 }
 
 // The same, for the trips of one block.
-pub spec fn is_due(state: State, key: DayKey, now: Moment) -> Bool {
+pub spec fn leaves_within_a_day(state: State, key: DayKey, now: Moment) -> Bool {
   state.blocks.row(key) is some(block)
     and rules_of(state) is some(rules)
     and any trip in block.trips {

@@ -169,7 +169,7 @@ pub fn State.wrong_stage(self, week: Date) -> error.Error {
 }
 
 // Fails unless this date's blocks and duties may be changed.
-pub fn State.check_open(self, date: Date) {
+pub fn State.check_editable(self, date: Date) {
   if not @stage(date.monday()).allows_schedule_changes() { fail @wrong_stage(date.monday()) }
 }
 
@@ -206,7 +206,7 @@ pub State is saved_state.Stored {
     // These are proved for every route, as well as checked.
     kept_still = tx.keeps_rule(
       "the schedule stands still during picking, and once it's final",
-      changes_only_open_weeks(before, after),
+      changes_only_editable_weeks(before, after),
     )
     proved require kept_still
 

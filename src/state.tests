@@ -80,11 +80,15 @@ test "a turn passes only to the next driver, and only its own driver ends it ear
 }
 
 test "only a scheduler closes picking, and only from a day before the first duty" {
-  (before, due) = (sample_state(turn_of("bo", 1)), monday.start_of_day() - 3h)
+  (before, day_before) = (sample_state(turn_of("bo", 1)), monday.start_of_day() - 3h)
   (user, now, rule) = each(
-    ("sam", due, ""),
-    ("sam", due - 1ms, "turns follow the queue"),
-    ("bo", due, "only a scheduler moves a week on, apart from a driver who ends their own turn"),
+    ("sam", day_before, ""),
+    ("sam", day_before - 1ms, "turns follow the queue"),
+    (
+      "bo",
+      day_before,
+      "only a scheduler moves a week on, apart from a driver who ends their own turn",
+    ),
   )
   expect broken_from(before, user, now, state => state.stages.put(monday, :assigning)) == rule
 }

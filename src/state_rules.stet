@@ -91,9 +91,9 @@ fn State.is_workable(self, duty: Duty) -> Bool {
     and duty.problems(limits, points).is_empty()
 }
 
-fn changes_only_open_weeks(before: State, after: State) -> Bool {
-  after.blocks.all_changes(before.blocks, ((date, _), _, _) => before.is_open(date))
-    and after.duties.all_changes(before.duties, ((date, _), _, _) => before.is_open(date))
+fn changes_only_editable_weeks(before: State, after: State) -> Bool {
+  after.blocks.all_changes(before.blocks, ((date, _), _, _) => before.is_editable(date))
+    and after.duties.all_changes(before.duties, ((date, _), _, _) => before.is_editable(date))
 }
 
 fn keeps_duties_that_have_drivers(before: State, after: State) -> Bool {
@@ -287,13 +287,16 @@ fn guard_stages(before: State, after: State, edit tx: Tx) {
 
 // With the rule that turns follow the queue, this keeps a junior from going ahead of a bid.
 fn guard_bids(before: State, after: State, edit tx: Tx) {
-  are_run = after.stages.all_changes(before.stages, (week, _, _) => after.has_no_bid_due(week))
-    and after.bids.all_changes(before.bids, ((week, _), _, _) => after.has_no_bid_due(week))
-    and after.bid_runs.all_changes(before.bid_runs, ((week, _), _, _) => after.has_no_bid_due(week))
+  are_run = after.stages.all_changes(before.stages, (week, _, _) => after.has_no_bid_to_run(week))
+    and after.bids.all_changes(before.bids, ((week, _), _, _) => after.has_no_bid_to_run(week))
+    and after.bid_runs.all_changes(
+      before.bid_runs,
+      ((week, _), _, _) => after.has_no_bid_to_run(week),
+    )
   tx.guard_rule("no bid is left waiting once its turn has begun", are_run)
 }
 
-fn State.has_no_bid_due(self, week: Date) -> Bool {
+fn State.has_no_bid_to_run(self, week: Date) -> Bool {
   if @stage(week) is :picking(turn) { return @waiting_bid(week, turn.driver) is none }
   @bids.count_under(week) == @bid_runs.count_under(week)
 }
@@ -322,7 +325,7 @@ fn State.drives_every_trip(self, date: Date) -> Bool {
   }))
 }
 
-fn State.is_open(self, date: Date) -> Bool {
+fn State.is_editable(self, date: Date) -> Bool {
   @stages.get(date.monday()) is none | some(:draft | :assigning)
 }
 

@@ -62,7 +62,15 @@ pub spec fn gives_only_by_bids(before: State, after: State, week: Date, now: Mom
   }
 }
 
-pub spec fn goes_on(before: State, after: State, week: Date, first: Turn, now: Moment) -> Bool {
+// Whether the turn has only moved down the queue, running the bids that it came to, and no duty has
+// been given out except by those.
+pub spec fn advances_in_turn(
+  before: State,
+  after: State,
+  week: Date,
+  first: Turn,
+  now: Moment,
+) -> Bool {
   follows_queue(before, after, week, first, now)
     and runs_in_turn(before, after, week, first)
     and gives_only_by_bids(before, after, week, now)
@@ -90,7 +98,7 @@ pub spec fn ends_turn(before: State, after: State, week: Date, turn: Turn, now: 
       or (after.stage(week) is :assigning and after.queue.row((week, turn.position + 1)) is none))
 }
 
-pub proof fn going_on_again(
+pub proof fn advancing_in_turn_is_transitive(
   before: State,
   between: State,
   after: State,
@@ -100,8 +108,9 @@ pub proof fn going_on_again(
   now: Moment,
 ) {
   require between.stages.row(week) == some(:picking(turn))
-  require goes_on(before, between, week, first, now), goes_on(between, after, week, turn, now)
-  claim goes_on(before, after, week, first, now)
+  require advances_in_turn(before, between, week, first, now),
+    advances_in_turn(between, after, week, turn, now)
+  claim advances_in_turn(before, after, week, first, now)
 
   prove every bidder: BidKey {
     if between.bid_runs.row(bidder) is some(run)

@@ -7,7 +7,7 @@ import ./offers { Offers }
 import ./roster_lemmas { only_adds_lawfully }
 import ./roster_spec
 import ./state { State, WorkRules }
-import ./turn_lemmas { goes_on, passes_only_filled }
+import ./turn_lemmas { advances_in_turn, passes_only_filled }
 import ./weeks { Assignment, Outcome, Place, Turn }
 
 // For a route that can run bids, which mustn't fail however many there are. With a time limit, its
@@ -24,11 +24,13 @@ pub fn end_turn(edit state: State, week: Monday, turn: Turn, outcome: Outcome, n
 
   pass_on(edit state, week, turn, outcome, now)
   spec passed = state
-  proof roster_lemmas.adding_nothing(old state, passed, week)  // Passing on gives no duty.
-  run_due_bids(edit state, week, now)
+
+  // Passing on gives no duty.
+  proof roster_lemmas.giving_nothing_adds_lawfully(old state, passed, week)
+  run_next_bids(edit state, week, now)
 
   // Each of the two steps is lawful, and so the whole is.
-  proof roster_lemmas.adding_twice(old state, passed, state, week)
+  proof roster_lemmas.adding_lawfully_is_transitive(old state, passed, state, week)
 }
 
 fn pass_on(edit state: State, week: Monday, turn: Turn, outcome: Outcome, now: Moment) {
@@ -39,7 +41,7 @@ fn pass_on(edit state: State, week: Monday, turn: Turn, outcome: Outcome, now: M
 }
 
 // Runs bids until it's the turn of a driver who has none waiting.
-pub fn run_due_bids(edit state: State, week: Monday, now: Moment) {
+pub fn run_next_bids(edit state: State, week: Monday, now: Moment) {
   // Listing the offers reads every duty of the week, which most turns can do without.
   if state.stage(week) is :picking(turn) and state.waiting_bid(week, turn.driver) is not none {
     go_down_queue(edit state, week, turn, now, is_closing: false)
@@ -57,7 +59,7 @@ fn go_down_queue(edit state: State, week: Monday, first: Turn, now: Moment, is_c
   require state.queue.get((week, first.position))?.driver == first.driver
   proved require state.stages.row(week) == some(:picking(first))
   claim succeeds == (roster_spec.rules_of(old state) is not none)
-  claim goes_on(old state, state, week, first, now)
+  claim advances_in_turn(old state, state, week, first, now)
   claim only_adds_lawfully(old state, state, week)
   claim is_closing or passes_only_filled(state, week, first.position)
   claim if succeeds and state.stages.row(week) is some(:picking(turn)) {
@@ -68,8 +70,8 @@ fn go_down_queue(edit state: State, week: Monday, first: Turn, now: Moment, is_c
   var left = Offers.of(state, week, rules, now)
   while state.stage(week) is :picking(turn) {
     invariant identical(roster_spec.rules_of(state), some(rules))
-    invariant left.are_open(state, week, rules, now)
-    invariant goes_on(old state, state, week, first, now)
+    invariant left.are_available(state, week, rules, now)
+    invariant advances_in_turn(old state, state, week, first, now)
     invariant is_closing or passes_only_filled(state, week, first.position)
 
     // No later bid makes an earlier one's duties unlawful.
@@ -84,8 +86,16 @@ fn go_down_queue(edit state: State, week: Monday, first: Turn, now: Moment, is_c
       break
     }
 
-    proof turn_lemmas.going_on_again(old state, between, state, week, first, turn, now)
-    proof roster_lemmas.adding_twice(old state, between, state, week)
+    proof turn_lemmas.advancing_in_turn_is_transitive(
+      old state,
+      between,
+      state,
+      week,
+      first,
+      turn,
+      now,
+    )
+    proof roster_lemmas.adding_lawfully_is_transitive(old state, between, state, week)
   }
 }
 
@@ -102,9 +112,9 @@ fn run_bid(
   proved require state.queue.row((week, turn.position))?.driver == turn.driver
   proved require state.waiting_bid(week, turn.driver) == bid
   proved require identical(roster_spec.rules_of(state), some(rules))
-  proved require left.are_open(state, week, rules, now)
-  claim left.are_open(state, week, rules, now)
-  claim goes_on(old state, state, week, turn, now)
+  proved require left.are_available(state, week, rules, now)
+  claim left.are_available(state, week, rules, now)
+  claim advances_in_turn(old state, state, week, turn, now)
   claim only_adds_lawfully(old state, state, week)
   claim passes_only_filled(state, week, turn.position)
 
@@ -120,8 +130,18 @@ fn run_bid(
 
   left.remove(found)
   pass_on(edit state, week, turn, :picked, now)
-  proof roster_lemmas.adding_once(old state, state, driver, week, found, rules)
-  proof offers.rest_stay_open(old state, state, old left, left, driver, week, found, rules, now)
+  proof roster_lemmas.giving_adds_lawfully(old state, state, driver, week, found, rules)
+  proof offers.untaken_offers_stay_available(
+    old state,
+    state,
+    old left,
+    left,
+    driver,
+    week,
+    found,
+    rules,
+    now,
+  )
   prove bid_spec.is_filled_with(state, (week, driver), found)
   prove state.is_filled_at(week, turn.position)
 }
