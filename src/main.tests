@@ -203,7 +203,7 @@ test "each route refuses strangers, and the roles that it isn't for" {
   access_test.run(with_staff, set_up, [:shared("/*")])
 }
 
-// This fails if a generated request breaks a rule in state.stet, causes a panic or gets a 500.
+// This fails if a generated request breaks one of `State.rules`, causes a panic or gets a 500.
 test "no sequence of requests breaks a rule" (seed: request_search.Seed) {
   set_time_limit(5m)
   request_search.run(with_staff, seed, set_up)

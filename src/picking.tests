@@ -314,7 +314,7 @@ const sunday_before = "2027-03-07"
 
 fn close(client: TestClient) -> Reply { client.post("{week_path}/close-picking", "") }
 
-test "picking can be closed from a day before the first duty, so that its bus gets a driver" {
+test "picking can be closed from a day before the first trip, so that its bus gets a driver" {
   with_server(() => {
     Garage { sam, ann, bo, cy, .. } = scenes.busy_garage()
     set_clock(sunday_before, "04:00")

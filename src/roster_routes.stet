@@ -1,4 +1,5 @@
-// The routes for a week's roster once picking is over.
+// The routes that show a week's roster and its problems, and those by which schedulers finish it
+// once picking is over.
 import error
 import json { Json }
 import time { Date }

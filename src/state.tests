@@ -79,7 +79,7 @@ test "a turn passes only to the next driver, and only its own driver ends it ear
   }
 }
 
-test "only a scheduler closes picking, and only from a day before the first duty" {
+test "only a scheduler closes picking, and only from a day before the week's first trip" {
   (before, day_before) = (sample_state(turn_of("bo", 1)), monday.start_of_day() - 3h)
   (user, now, rule) = each(
     ("sam", day_before, ""),
@@ -256,7 +256,7 @@ test "a roster isn't covered by someone who isn't on file as a driver" {
   expect problems.map(reason => reason.code) == [:not_an_active_driver]
 }
 
-test "the schedule changes only in an open week, and not under a driver" {
+test "the schedule changes only in an editable week, and not under a driver" {
   expect broken("sam", :assigning, state => put_duty(edit state, tuesday, "early", "09:00-10:00"))
     == ""
   expect broken("sam", :assigning, state => put_duty(edit state, monday, "night", "09:00-10:00"))

@@ -1,5 +1,5 @@
-// What any number of turns add up to. The rules in state.stet see only the start and the end of a
-// change, so their proofs go by this.
+// What any number of turns add up to. `State.rules` sees only the start and the end of a change,
+// so its proofs go by this.
 import time { Date }
 import ./bid_spec
 import ./roster_lemmas

@@ -70,7 +70,7 @@ def pass_and_skip(admin, drivers, tokens):
     call(admin, "PUT", "/accounts/{}/active", drivers[0], body={"active": True}, expected=204)
 
 
-# Whenever this runs, the week's first duty is less than a day away, and its Sunday's haven't begun.
+# Whenever this runs, the week's first trip is less than a day away, and its Sunday's haven't begun.
 def add_closable_week(admin):
     soon = (datetime.now(timezone.utc) + timedelta(hours=20)).date()
     monday = soon - timedelta(days=soon.weekday())
