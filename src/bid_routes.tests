@@ -1,15 +1,15 @@
 import ./bid_scenes {
-  Bidders, any_on, between, bid_json, bid_of, bid_path, conflict, leave_bid, named, open_bidding,
-  pass, queue_column, summary, week_path,
+  any_on, between, bid_json, bid_of, bid_path, conflict, leave_bid, named, open_bidding, pass,
+  queue_column, summary, week_path,
 }
 import server/scenarios
-import ./scenes { codes, monday, tuesday, with_server }
+import ./scenes { Garage, codes, monday, tuesday, with_server }
 
 with scenarios
 
 test "a bid is shown as it was sent, and the next one replaces it" {
   with_server(() => {
-    Bidders { ann, bob, .. } = open_bidding()
+    Garage { ann, bob, .. } = open_bidding()
     expect summary(leave_bid(bob, List.filled(30, any_on("2027-03-14")), 7, 7)) == "waiting"
 
     choices = [named(monday, "night"), between(tuesday, "00:00", "47:59"), any_on(monday)]
@@ -48,7 +48,7 @@ test "a bid that's refused leaves the one before it" {
 
 test "leaving or deleting a bid needs a turn that isn't over, in a week that's being picked" {
   with_server(() => {
-    Bidders { admin, sam, ann, bob, .. } = open_bidding()
+    Garage { admin, sam, ann, bob, .. } = open_bidding()
     (draft, body) = ("/weeks/2027-03-15/bid", bid_json([], 0, 0))
     expect conflict(bob.client.put(draft, body)) == "wrong_stage"
     expect conflict(bob.client.delete(draft)) == "wrong_stage"
@@ -65,7 +65,7 @@ test "leaving or deleting a bid needs a turn that isn't over, in a week that's b
 
 test "a bid is its driver's alone, until she deletes it or its week is withdrawn" {
   with_server(() => {
-    Bidders { admin, sam, ann, bob, cat, .. } = open_bidding()
+    Garage { admin, sam, ann, bob, cat, .. } = open_bidding()
     for driver in [bob, cat] {
       expect leave_bid(driver, [any_on(monday)], 1, 1).status() == 200
     }
@@ -90,7 +90,7 @@ test "a bid is its driver's alone, until she deletes it or its week is withdrawn
 
 test "a bid outlasts a reset of its driver's password, and is then run" {
   with_server(() => {
-    Bidders { admin, sam, ann, bob, .. } = open_bidding()
+    Garage { admin, sam, ann, bob, .. } = open_bidding()
     left = leave_bid(bob, [named(monday, "night")], 1, 1)
     expect admin.put("/accounts/{bob.id}/password", `{"password":"a new password"}`).status() == 204
 
@@ -105,7 +105,7 @@ test "a bid outlasts a reset of its driver's password, and is then run" {
 
 test "a bid that writes 02:00 for 26:00 is refused, and the one before it is run" {
   with_server(() => {
-    Bidders { sam, ann, bob, .. } = open_bidding()
+    Garage { sam, ann, bob, .. } = open_bidding()
     expect leave_bid(bob, [`{"date":"2027-03-08","ends_by":"02:00"}`], 0, 5).status() == 200
     for ends_by in ["18:00", "26:00"] {
       expect leave_bid(bob, [between(monday, "18:00", ends_by)], 0, 5).status() == 200

@@ -1,29 +1,17 @@
 // Steps for the tests of bids.
 import json
 import server/scenarios { Reply, TestClient }
-import ./scenes { Depot, Person, add_duty, hire, monday, tuesday }
+import ./scenes { Garage, Person, add_duty, monday, tuesday }
 
 pub const wednesday = "2027-03-10"
 pub const week_path = "/weeks/2027-03-08"
 pub const bid_path = "/weeks/2027-03-08/bid"
 
-pub data Bidders {
-  admin: TestClient,
-  sam: TestClient,
-  ann: Person,
-  bob: Person,
-  cat: Person,
-  dan: Person,
-}
-
 // The week of `monday` is published, and it's Ann's turn. The rest after its "night" is up just as
 // Tuesday's "noon" begins.
-pub fn open_bidding() -> Bidders {
-  Depot { admin, scheduler: sam } = scenes.open_depot()
-  dan = hire(admin, "dan", 1, "2015-01-01")
-  cat = hire(admin, "cat", 2, "2010-01-01")
-  bob = hire(admin, "bob", 3, "2005-01-01")
-  ann = hire(admin, "ann", 4, "2000-01-01")
+pub fn open_bidding() -> Garage {
+  garage = scenes.staffed_garage(active_drivers: 4)
+  sam = garage.sam
   add_duty(sam, monday, "dawn", "05:00", "09:00")
   for name in ["b", "a"] { add_duty(sam, monday, name, "06:00", "10:00") }
   add_duty(sam, monday, "night", "21:00", "25:00")
@@ -31,7 +19,7 @@ pub fn open_bidding() -> Bidders {
   add_duty(sam, tuesday, "noon", "12:00", "16:00")
   add_duty(sam, wednesday, "day", "09:00", "13:00")
   expect scenes.publish(sam, monday).status() == 200
-  Bidders { admin, sam, ann, bob, cat, dan }
+  garage
 }
 
 // These three write a choice.

@@ -4,28 +4,24 @@ import ./bid_scenes { conflict, pass, wednesday, week_path }
 import ./law { Law }
 import ./samples { usual_law, usual_network_json }
 import ./scenes {
-  Depot, Person, codes, hire, join_pieces, load_block, monday, pick_duties, publish, tuesday,
-  with_server,
+  Garage, codes, join_pieces, load_block, monday, pick_duties, publish, tuesday, with_server,
 }
 
 with scenarios
 
 const thursday = "2027-03-11"
 
-data Office { admin: TestClient, sam: TestClient, ann: Person, bob: Person }
-
 // Monday has two blocks, each cut in two. "t4" is in no duty.
-fn open_office() -> Office {
-  Depot { admin, scheduler: sam } = scenes.open_depot()
-  bob = hire(admin, "bob", 1, "2010-01-01")
-  ann = hire(admin, "ann", 2, "2000-01-01")
+fn two_bus_garage() -> Garage {
+  garage = scenes.staffed_garage(active_drivers: 2)
+  sam = garage.sam
   evening = ["t1 depot 17:00 market 21:00", "t2 market 21:30 depot 25:10"]
   morning = ["t3 depot 06:00 market 08:00", "t4 market 08:10 depot 10:00"]
   expect load_block(sam, monday, "bus1", evening).status() == 200
   expect load_block(sam, monday, "bus2", morning).status() == 200
   expect join_pieces(sam, monday, "night", ["t1", "t2"]).status() == 200
   expect join_pieces(sam, monday, "early", ["t3"]).status() == 200
-  Office { admin, sam, ann, bob }
+  garage
 }
 
 fn copy_monday(client: TestClient, to: Str) -> Reply { scenes.copy_day(client, monday, to) }
@@ -53,7 +49,7 @@ fn schedule(sam: TestClient, date: Str) -> Text {
 
 test "a copy has the same blocks, cuts and duties, and the same free pieces" {
   with_server(() => {
-    sam = open_office().sam
+    sam = two_bus_garage().sam
     original = schedule(sam, monday)
     expect counts(copy_monday(sam, tuesday)) == (2, 2)
     expect schedule(sam, tuesday) == original and schedule(sam, monday) == original
@@ -69,7 +65,7 @@ test "a copy has the same blocks, cuts and duties, and the same free pieces" {
 
 test "the two dates are separate afterward, and blocks without duties can be copied" {
   with_server(() => {
-    sam = open_office().sam
+    sam = two_bus_garage().sam
     expect counts(copy_monday(sam, tuesday)) == (2, 2)
     for path in ["{tuesday}/duties/early", "{tuesday}/blocks/bus2", "{monday}/duties/night"] {
       expect sam.delete("/days/{path}").status() == 204
@@ -86,7 +82,7 @@ test "the two dates are separate afterward, and blocks without duties can be cop
 
 test "a final week can be copied from but not to, and its drivers stay behind" {
   with_server(() => {
-    Office { sam, ann, bob, .. } = open_office()
+    Garage { sam, ann, bob, .. } = two_bus_garage()
     expect join_pieces(sam, monday, "early", ["t3", "t4"]).status() == 200
     expect publish(sam, monday).status() == 200
     expect pick_duties(ann, monday, ["{monday}/night"]).status() == 200
@@ -107,7 +103,7 @@ test "a final week can be copied from but not to, and its drivers stay behind" {
 
 test "a copy waits until picking is over, and its duties are then leftovers" {
   with_server(() => {
-    Office { sam, ann, bob, .. } = open_office()
+    Garage { sam, ann, bob, .. } = two_bus_garage()
     expect publish(sam, monday).status() == 200
     expect conflict(copy_monday(sam, tuesday)) == "wrong_stage"
     expect counts(copy_monday(sam, "2027-03-15")) == (2, 2)
@@ -124,7 +120,7 @@ test "a copy waits until picking is over, and its duties are then leftovers" {
 
 test "a copy's refusals come in order" {
   with_server(() => {
-    Office { admin, sam, ann, .. } = open_office()
+    Garage { admin, sam, ann, .. } = two_bus_garage()
     expect copy_monday(sam, monday).status() == 400
     for from in ["2027-02-30", "2000-12-31", "9001-01-01"] {
       expect scenes.copy_day(sam, from, tuesday).status() == 400
@@ -147,7 +143,7 @@ test "a copy's refusals come in order" {
 
 test "a copy keeps its timetable times on the night that the clocks go forward" {
   with_server(() => {
-    sam = open_office().sam
+    sam = two_bus_garage().sam
     expect counts(copy_monday(sam, "2027-03-27")) == (2, 2)
     night = sam.get("/days/2027-03-27/duties/night")
     expect night.text_at("starts") == "17:00" and night.text_at("ends") == "25:10"
@@ -157,7 +153,7 @@ test "a copy keeps its timetable times on the night that the clocks go forward" 
 
 test "a day can be copied between the first date and the last" {
   with_server(() => {
-    sam = open_office().sam
+    sam = two_bus_garage().sam
     expect counts(copy_monday(sam, "2001-01-01")) == (2, 2)
     expect counts(scenes.copy_day(sam, "2001-01-01", "9000-12-31")) == (2, 2)
     expect schedule(sam, "9000-12-31") == schedule(sam, monday)
@@ -166,7 +162,7 @@ test "a day can be copied between the first date and the last" {
 
 test "a day with a duty that the rules now forbid isn't copied, even in part" {
   with_server(() => {
-    Office { admin, sam, .. } = open_office()
+    Garage { admin, sam, .. } = two_bus_garage()
     scenes.set_rules(admin, Law { ..usual_law(), min_break_minutes: 31 })
     rejected = copy_monday(sam, tuesday)
     expect codes(rejected) == "too_long_without_break"
@@ -185,7 +181,7 @@ test "a day with a duty that the rules now forbid isn't copied, even in part" {
 
 test "a day isn't copied if there's no longer time to reach a duty's next bus" {
   with_server(() => {
-    Office { admin, sam, .. } = open_office()
+    Garage { admin, sam, .. } = two_bus_garage()
     expect load_block(sam, monday, "bus3", ["t5 depot 08:20 depot 09:00"]).status() == 200
     expect join_pieces(sam, monday, "early", ["t3", "t5"]).status() == 200
     expect counts(copy_monday(sam, tuesday)) == (3, 2)
@@ -197,7 +193,7 @@ test "a day isn't copied if there's no longer time to reach a duty's next bus" {
 
 test "a day isn't copied if a block is cut at a relief point that has closed" {
   with_server(() => {
-    Office { admin, sam, .. } = open_office()
+    Garage { admin, sam, .. } = two_bus_garage()
     expect admin.put("/relief-points", `{"relief_points":{"depot":{}}}`).status() == 204
     expect copy_monday(sam, tuesday).int_at("reasons.size") == 5  // two cuts and three pieces
 
@@ -226,7 +222,7 @@ test "blocks can be copied before the administrator has supplied the rules" {
 
 test "of several requests for one empty date at once, a copy is never mixed with another" {
   with_server(() => {
-    Office { admin, sam, .. } = open_office()
+    Garage { admin, sam, .. } = two_bus_garage()
     scenes.add_duty(sam, wednesday, "noon", "12:00", "13:00")
     originals = [monday, wednesday, monday]
     statuses = simulate(only: [], () => tasks.map_index(3, at => {
@@ -241,7 +237,7 @@ test "of several requests for one empty date at once, a copy is never mixed with
 
 test "a copy takes its day as it was at one moment, while that's being edited" {
   with_server(() => {
-    sam = open_office().sam
+    sam = two_bus_garage().sam
     statuses = simulate(only: [], () => tasks.map_index(2, at => {
       if at == 0 { return copy_monday(sam, tuesday).status() }
       expect sam.delete("/days/{monday}/duties/early").status() == 204
@@ -256,7 +252,7 @@ test "a copy takes its day as it was at one moment, while that's being edited" {
 // This runs many times, with a crash, a power loss or a disk fault at each write in turn.
 test "whatever fails, a copy brings the whole day or nothing" {
   with_server(() => {
-    sam = open_office().sam
+    sam = two_bus_garage().sam
     original = schedule(sam, monday)
     keyed = sam.with_header("idempotency-key", "tuesday")
     reply = simulate(() => copy_monday(keyed, tuesday))

@@ -13,8 +13,8 @@ fn faults(day: [Staffing]) -> List<Text> {
 }
 
 test "a trip needs one driver, and not none or two" {
-  expect faults([staffing(a, "ann"), staffing(b, "bo")]) == []
+  expect faults([staffing(a, "ann"), staffing(b, "bob")]) == []
   expect faults([staffing(a, "ann"), staffing(b, none)]) == ["no_driver"]
   expect faults([staffing(a, "ann")]) == ["b"]
-  expect faults([staffing(a, "ann"), staffing(a, "bo")]) == ["a b"]
+  expect faults([staffing(a, "ann"), staffing(a, "bob")]) == ["a b"]
 }

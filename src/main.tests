@@ -8,8 +8,8 @@ import server/two_worlds
 import ./bid_scenes { any_on, between, bid_json, leave_bid, named }
 import ./samples { usual_law, usual_network_json }
 import ./scenes {
-  Garage, Person, add_duty, appoint, assign_duty, hire, log_in, monday, pick_duties, publish,
-  small_garage, tuesday, with_server,
+  Garage, Person, add_duty, assign_duty, log_in, monday, pick_duties, publish, small_garage,
+  tuesday, with_server,
 }
 
 with scenarios
@@ -35,10 +35,10 @@ test "whatever fails, a pick and the end of its turn are saved together, and onl
 
     taken = ann.client.get("/weeks/{monday}/my-duties").int_at("duties.size")
     turn = sam.get("/weeks/{monday}").text_at("turn.driver.name")
-    expect (taken == 2 and turn == "bo")
+    expect (taken == 2 and turn == "bob")
       or (taken == 0 and turn == "ann" and reply.end is not :status(200))
 
-    expect pick_duties(keyed, monday, choices).text_at("turn.driver.name") == "bo"
+    expect pick_duties(keyed, monday, choices).text_at("turn.driver.name") == "bob"
     expect ann.client.get("/weeks/{monday}/my-duties").int_at("duties.size") == 2
   })
 }
@@ -81,16 +81,16 @@ test "a driver learns nothing of a draft's duties, even from a refusal" {
 test "no other account learns anything of a driver's choices, whatever its role" {
   set_time_limit(5m)
   two_worlds.run(with_server, worlds => {
-    Garage { admin, sam, ann, cy, .. } = small_garage()
+    Garage { admin, sam, ann, cat, .. } = small_garage()
     expect publish(sam, monday).status() == 200
     _ = worlds.secretly_either(
-      owner: cy.client,
+      owner: cat.client,
       outsiders: [ann.client, sam, admin],
-      () => leave_bid(cy, [named(monday, "night")], 2, 2),
-      () => leave_bid(cy, [between(tuesday, "08:00", "12:00"), any_on(tuesday)], 3, 4),
+      () => leave_bid(cat, [named(monday, "night")], 2, 2),
+      () => leave_bid(cat, [between(tuesday, "08:00", "12:00"), any_on(tuesday)], 3, 4),
     )
 
-    her_id = json.object().put("driver", cy.id).finish()
+    her_id = json.object().put("driver", cat.id).finish()
     for outsider in [ann.client, sam, admin] {
       _ = outsider.delete("/weeks/{monday}/bid")
       _ = outsider.post("/weeks/{monday}/skip", her_id)
@@ -110,10 +110,7 @@ test "no other account learns anything of a driver's choices, whatever its role"
 
 fn with_staff(scene: fn()) {
   with_server(() => {
-    admin = scenes.open_depot().admin
-    _ = hire(admin, "ann", 1, "2000-01-01")
-    _ = hire(admin, "bo", 2, "2010-01-01")
-    _ = hire(admin, "cy", 3, "2020-01-01")
+    _ = scenes.staffed_garage(active_drivers: 3)
     scene()
   })
 }
@@ -142,9 +139,9 @@ fn set_up(name: Str) -> Customer {
   _ = admin.put("/relief-points", usual_network_json)
   drivers = sam.get("/drivers")
   ann = Person { id: drivers.text_at("drivers.0.id"), client: log_in("ann") }
-  driver = Person { id: drivers.text_at("drivers.1.id"), client: log_in("bo") }
+  driver = Person { id: drivers.text_at("drivers.1.id"), client: log_in("bob") }
   leaver = drivers.text_at("drivers.2.id")
-  _ = admin.put("/accounts/{leaver}/password", `{"password":"cy password"}`)
+  _ = admin.put("/accounts/{leaver}/password", `{"password":"cat password"}`)
   _ = admin.put("/accounts/{leaver}/active", `{"active":true}`)
   for week in [first, second] {
     add_duty(sam, week, "early", "06:00", "10:00")

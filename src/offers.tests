@@ -66,7 +66,7 @@ test "a duty that's taken, has begun or is now forbidden is passed over" {
     "22 long 07:00 11:00",
     "22 free 08:00 09:00",
   ])
-  state.assignments.put((monday, "taken"), Assignment { driver: "bo", source: :picked })
+  state.assignments.put((monday, "taken"), Assignment { driver: "bob", source: :picked })
   expect found(state, [on(22)], monday.start_of_day() + 5h - 1s) == "begun"
   expect found(state, [on(22)], monday.start_of_day() + 5h) == "free"
 }

@@ -15,7 +15,7 @@ const night = "2027-03-08/night"
 const early = "2027-03-09/early"
 const late = "2027-03-09/late"
 
-// Such as "ann:picked bo:waiting".
+// Such as "ann:picked bob:waiting".
 fn queue_text(client: TestClient) -> Text {
   reply = client.get("{week_path}/queue")
   places = List.filled_by(reply.int_at("queue.size"), at => {
@@ -27,13 +27,13 @@ fn queue_text(client: TestClient) -> Text {
 
 test "publishing shows the duties to drivers, and queues the active ones by seniority" {
   with_server(() => {
-    Garage { admin, sam, ann, bo, .. } = small_garage()
-    expect admin.put("/accounts/{bo.id}/active", `{"active":false}`).status() == 204
+    Garage { admin, sam, ann, bob, .. } = small_garage()
+    scenes.set_active(admin, bob, false)
     expect ann.client.get("/days/{tuesday}/duties").status() == 403
     expect ann.client.get("/days/{tuesday}/duties/late").status() == 403
 
     expect scenes.publish(sam, monday).text_at("turn.driver.name") == "ann"
-    expect queue_text(ann.client) == "ann:waiting cy:waiting"
+    expect queue_text(ann.client) == "ann:waiting cat:waiting"
     expect ann.client.get("/days/{tuesday}/duties").int_at("duties.size") == 2
     expect scenes.publish(sam, monday).text_at("error") == "wrong_stage"
     expect scenes.publish(sam, tuesday).status() == 404
@@ -65,11 +65,9 @@ test "duties are checked again when they're published" {
 
 test "publishing needs an active driver, but names any forbidden duty first" {
   with_server(() => {
-    Garage { admin, sam, ann, bo, .. } = scenes.garage_of_two()
+    Garage { admin, sam, ann, bob, .. } = scenes.staffed_garage(active_drivers: 2)
     add_duty(sam, monday, "a", "06:00", "10:00")
-    for driver in [ann, bo] {
-      expect admin.put("/accounts/{driver.id}/active", `{"active":false}`).status() == 204
-    }
+    for driver in [ann, bob] { scenes.set_active(admin, driver, false) }
 
     scenes.set_rules(admin, law.Law { ..samples.usual_law(), max_duty_minutes: 239 })
     expect codes(scenes.publish(sam, monday)) == "duty_too_long"
@@ -77,22 +75,22 @@ test "publishing needs an active driver, but names any forbidden duty first" {
     expect conflict(scenes.publish(sam, monday)) == "no_drivers"
     expect sam.get(week_path).text_at("stage") == "draft" and queue_text(sam) == ""
 
-    expect admin.put("/accounts/{bo.id}/active", `{"active":true}`).status() == 204
+    scenes.set_active(admin, bob, true)
     published = scenes.publish(sam, monday)
-    expect published.status() == 200 and published.text_at("turn.driver.name") == "bo"
+    expect published.status() == 200 and published.text_at("turn.driver.name") == "bob"
   })
 }
 
 test "a pick's form is checked first, then whose turn it is, and then its duties" {
   with_server(() => {
-    Garage { sam, ann, bo, .. } = scenes.garage_of_two()
+    Garage { sam, ann, bob, .. } = scenes.staffed_garage(active_drivers: 2)
     add_duty(sam, monday, "a", "06:00", "10:00")
     expect scenes.publish(sam, monday).status() == 200
-    for driver in [ann, bo] {
+    for driver in [ann, bob] {
       expect pick_duties(driver, monday, ["2027-03-08/a"; 8]).status() == 400
     }
 
-    expect conflict(pick_duties(bo, monday, ["2027-03-15/a"])) == "not_your_turn"
+    expect conflict(pick_duties(bob, monday, ["2027-03-15/a"])) == "not_your_turn"
 
     // A bid that names a missing duty gets the same reason as a pick.
     picked = pick_duties(ann, monday, ["{tuesday}/a"])
@@ -106,24 +104,25 @@ test "a pick's form is checked first, then whose turn it is, and then its duties
 
 test "drivers pick one at a time, longest-serving first" {
   with_server(() => {
-    Garage { admin, sam, ann, bo, cy } = small_garage()
+    Garage { admin, sam, ann, bob, cat, .. } = small_garage()
     expect pick_duties(ann, monday, [late]).text_at("error") == "wrong_stage"
     expect scenes.publish(sam, monday).status() == 200
 
     // The queue was fixed when the week was published.
-    expect admin.put("/drivers/{cy.id}", `{"badge":1,"serving_since":"1990-01-01"}`).status() == 200
-    expect pick_duties(cy, monday, [late]).text_at("error") == "not_your_turn"
-    expect pick_duties(bo, monday, [late]).text_at("error") == "not_your_turn"
+    expect admin.put("/drivers/{cat.id}", `{"badge":2,"serving_since":"1990-01-01"}`).status()
+      == 200
+    expect pick_duties(cat, monday, [late]).text_at("error") == "not_your_turn"
+    expect pick_duties(bob, monday, [late]).text_at("error") == "not_your_turn"
     expect sam.post("{week_path}/picks", `{"duties":[]}`).text_at("error") == "not_your_turn"
 
-    expect pick_duties(ann, monday, [late]).text_at("turn.driver.name") == "bo"
+    expect pick_duties(ann, monday, [late]).text_at("turn.driver.name") == "bob"
     expect pick_duties(ann, monday, [night]).text_at("error") == "not_your_turn"
-    expect codes(pick_duties(bo, monday, [late, "{monday}/dawn"])) == "duty_taken unknown_duty"
-    expect pick_duties(bo, monday, []).text_at("turn.driver.name") == "cy"
-    expect pick_duties(cy, monday, [early]).text_at("stage") == "assigning"
+    expect codes(pick_duties(bob, monday, [late, "{monday}/dawn"])) == "duty_taken unknown_duty"
+    expect pick_duties(bob, monday, []).text_at("turn.driver.name") == "cat"
+    expect pick_duties(cat, monday, [early]).text_at("stage") == "assigning"
 
-    expect queue_text(sam) == "ann:picked bo:picked cy:picked"
-    expect cy.client.get("/days/{tuesday}/duties/late").text_at("driver.name") == "ann"
+    expect queue_text(sam) == "ann:picked bob:picked cat:picked"
+    expect cat.client.get("/days/{tuesday}/duties/late").text_at("driver.name") == "ann"
   })
 }
 
@@ -141,7 +140,7 @@ test "a pick that cuts rest short takes nothing, and the driver keeps the turn" 
 
 test "a reason says whether two duties overlap, or how much rest is between them" {
   with_server(() => {
-    Garage { sam, ann, .. } = scenes.garage_of_two()
+    Garage { sam, ann, .. } = scenes.staffed_garage(active_drivers: 2)
     add_duty(sam, monday, "n", "28:00", "32:00")
     add_duty(sam, tuesday, "e", "07:59", "09:00")
     add_duty(sam, tuesday, "f", "08:00", "09:00")
@@ -222,16 +221,16 @@ test "a duty that new rules forbid can't be picked" {
 
 test "when everyone picks the same duty at once, only the senior driver gets it" {
   with_server(() => {
-    Garage { sam, ann, bo, cy, .. } = small_garage()
+    Garage { sam, ann, bob, cat, .. } = small_garage()
     expect scenes.publish(sam, monday).status() == 200
-    drivers = [cy, bo, ann, ann]
+    drivers = [cat, bob, ann, ann]
     statuses = simulate(only: [], () => {
       tasks.map_index(4, at => pick_duties(drivers[at], monday, [late]).status())
     })
 
     expect statuses.count(status => status == 200) == 1
     expect sam.get("/days/{tuesday}/duties/late").text_at("driver.name") == "ann"
-    expect queue_text(sam) == "ann:picked bo:waiting cy:waiting"
+    expect queue_text(sam) == "ann:picked bob:waiting cat:waiting"
   })
 }
 
@@ -241,18 +240,18 @@ fn skip_turn(scheduler: TestClient, driver: scenes.Person) -> Reply {
 
 test "a driver can be skipped once their time is up, and the next gets a full turn" {
   with_server(() => {
-    Garage { sam, ann, bo, .. } = small_garage()
+    Garage { sam, ann, bob, .. } = small_garage()
     expect scenes.publish(sam, monday).status() == 200
     wait(59m)
     expect skip_turn(sam, ann).text_at("error") == "turn_not_over"
     wait(5h)
-    expect skip_turn(bo.client, ann).status() == 403
-    expect skip_turn(sam, ann).text_at("turn.driver.name") == "bo"
+    expect skip_turn(bob.client, ann).status() == 403
+    expect skip_turn(sam, ann).text_at("turn.driver.name") == "bob"
 
     expect skip_turn(sam, ann).text_at("error") == "not_their_turn"
-    expect skip_turn(sam, bo).text_at("error") == "turn_not_over"
+    expect skip_turn(sam, bob).text_at("error") == "turn_not_over"
     expect pick_duties(ann, monday, [late]).text_at("error") == "not_your_turn"
-    expect queue_text(sam) == "ann:missed bo:waiting cy:waiting"
+    expect queue_text(sam) == "ann:missed bob:waiting cat:waiting"
   })
 }
 
@@ -263,7 +262,7 @@ test "an outage costs nobody their turn" {
     kill()
     wait(48h)
     start([])
-    expect pick_duties(ann, monday, [late]).text_at("turn.driver.name") == "bo"
+    expect pick_duties(ann, monday, [late]).text_at("turn.driver.name") == "bob"
   })
 }
 
@@ -271,8 +270,8 @@ test "a driver who has left can be skipped at once" {
   with_server(() => {
     Garage { admin, sam, ann, .. } = small_garage()
     expect scenes.publish(sam, monday).status() == 200
-    expect admin.put("/accounts/{ann.id}/active", `{"active":false}`).status() == 204
-    expect skip_turn(sam, ann).text_at("turn.driver.name") == "bo"
+    scenes.set_active(admin, ann, false)
+    expect skip_turn(sam, ann).text_at("turn.driver.name") == "bob"
   })
 }
 
@@ -316,7 +315,7 @@ fn close(client: TestClient) -> Reply { client.post("{week_path}/close-picking",
 
 test "picking can be closed from a day before the first trip, so that its bus gets a driver" {
   with_server(() => {
-    Garage { sam, ann, bo, cy, .. } = scenes.busy_garage()
+    Garage { sam, ann, bob, cat, .. } = scenes.busy_garage()
     set_clock(sunday_before, "04:00")
     expect pick_duties(ann, monday, [night]).status() == 200
     set_clock(sunday_before, "04:59")
@@ -324,18 +323,18 @@ test "picking can be closed from a day before the first trip, so that its bus ge
     expect refused.status() == 409 and refused.text_at("error") == "too_early"
 
     set_clock(sunday_before, "05:00")
-    for driver in [bo, cy] { expect close(driver.client).status() == 403 }
+    for driver in [bob, cat] { expect close(driver.client).status() == 403 }
     closed = close(sam)
     expect closed.status() == 200
     expect closed.text_at("stage") == "assigning" and closed.json_at("turn") == "null"
-    expect queue_text(sam) == "ann:picked bo:missed cy:missed"
+    expect queue_text(sam) == "ann:picked bob:missed cat:missed"
     expect sam.get("/days/{monday}/duties/night").text_at("driver.name") == "ann"
 
-    for reply in [pick_duties(bo, monday, []), close(sam)] {
+    for reply in [pick_duties(bob, monday, []), close(sam)] {
       expect reply.status() == 409 and reply.text_at("error") == "wrong_stage"
     }
 
-    expect scenes.assign_duty(sam, monday, "dawn", cy.id).status() == 200
+    expect scenes.assign_duty(sam, monday, "dawn", cat.id).status() == 200
   })
 }
 
@@ -359,7 +358,7 @@ test "closing goes by the week's earliest departure in real time, picked or not"
 
 test "picking can be closed from a day before a trip that's in no duty, so that it's covered" {
   with_server(() => {
-    Garage { sam, ann, bo, .. } = scenes.staffed_garage()
+    Garage { sam, ann, bob, .. } = scenes.staffed_garage(active_drivers: 3)
     wednesday = "2027-03-10"
     for date in [sunday_before, monday] {
       expect load_block(sam, date, "bus", ["stray depot 05:00 depot 06:00"]).status() == 200
@@ -374,10 +373,10 @@ test "picking can be closed from a day before a trip that's in no duty, so that 
 
     set_clock(sunday_before, "05:00")
     expect close(sam).status() == 200
-    expect queue_text(sam) == "ann:picked bo:missed cy:missed"
+    expect queue_text(sam) == "ann:picked bob:missed cat:missed"
     expect sam.get("/days/{wednesday}/duties/noon").text_at("driver.name") == "ann"
     expect scenes.join_pieces(sam, monday, "stray", ["stray"]).status() == 200
-    expect scenes.assign_duty(sam, monday, "stray", bo.id).status() == 200
+    expect scenes.assign_duty(sam, monday, "stray", bob.id).status() == 200
   })
 }
 
@@ -388,7 +387,7 @@ test "closing a week leaves the next week's turns alone" {
     expect scenes.publish(sam, "2027-03-15").status() == 200
     set_clock(tuesday, "12:00")
     expect close(sam).status() == 200
-    expect queue_text(sam) == "ann:missed bo:missed cy:missed"
+    expect queue_text(sam) == "ann:missed bob:missed cat:missed"
     expect sam.get("/weeks/2027-03-15/queue").body.count("waiting") == 3
   })
 }
@@ -404,7 +403,7 @@ test "a pick that meets the closing is either kept or refused" {
     has_picked = ann.client.get("{week_path}/my-duties").int_at("duties.size") == 1
     expect statuses == [200, if has_picked { 200 } else { 409 }]
     expect queue_text(sam)
-      == "ann:{if has_picked { "picked" } else { "missed" }} bo:missed cy:missed"
+      == "ann:{if has_picked { "picked" } else { "missed" }} bob:missed cat:missed"
   })
 }
 
@@ -435,13 +434,13 @@ test "a duty can be picked until its first departure" {
 
 test "each free duty that has begun is named once, beside a pick's other reasons" {
   with_server(() => {
-    Garage { ann, bo, .. } = scenes.busy_garage()
+    Garage { ann, bob, .. } = scenes.busy_garage()
     expect pick_duties(ann, monday, [dawn]).status() == 200
     set_clock(tuesday, "10:00")
-    rejected = pick_duties(bo, monday, [dawn, night, "{tuesday}/ten", "{monday}/unknown"])
+    rejected = pick_duties(bob, monday, [dawn, night, "{tuesday}/ten", "{monday}/unknown"])
     expect codes(rejected)
       == "duty_taken too_little_rest unknown_duty duty_has_begun duty_has_begun"
     expect [3, 4].map(at => rejected.text_at("reasons.{at}.duty")) == ["night", "ten"]
-    expect codes(pick_duties(bo, monday, [night, night])) == "second_duty_in_day duty_has_begun"
+    expect codes(pick_duties(bob, monday, [night, night])) == "second_duty_in_day duty_has_begun"
   })
 }

@@ -14,7 +14,7 @@ with scenarios
 fn halfway_through_the_night() -> Garage {
   garage = busy_garage()
   expect pick_duties(garage.ann, monday, ["{monday}/night"]).status() == 200
-  for driver in [garage.bo, garage.cy] { expect pick_duties(driver, monday, []).status() == 200 }
+  for driver in [garage.bob, garage.cat] { expect pick_duties(driver, monday, []).status() == 200 }
   set_clock(tuesday, "00:10")
   garage
 }
@@ -37,16 +37,16 @@ const anns_record = "2027-03-08 night 20:00 28:00 ann"
 
 test "a driver who is taken off keeps her rest" {
   with_server(() => {
-    Garage { sam, ann, bo, .. } = halfway_through_the_night()
+    Garage { sam, ann, bob, .. } = halfway_through_the_night()
     expect take_off_night(sam).status() == 204
-    expect assign_duty(sam, monday, "night", bo.id).status() == 200
-    expect sam.get("/weeks/{monday}/roster").text_at("duties.1.driver.name") == "bo"
+    expect assign_duty(sam, monday, "night", bob.id).status() == 200
+    expect sam.get("/weeks/{monday}/roster").text_at("duties.1.driver.name") == "bob"
     expect records(ann.client) == [anns_record]
 
     kill()
     start([])
     able = sam.get("/days/{tuesday}/duties/ten/candidates")
-    expect able.int_at("drivers.size") == 1 and able.text_at("drivers.0.name") == "cy"
+    expect able.int_at("drivers.size") == 1 and able.text_at("drivers.0.name") == "cat"
     for name in ["ten", "near"] {
       expect codes(assign_duty(sam, tuesday, name, ann.id)) == "too_little_rest"
     }
@@ -154,15 +154,15 @@ test "a record counts against a pick in the next week" {
 
 test "each driver of a duty has their own record, and a withdrawal names the duty once" {
   with_server(() => {
-    Garage { sam, bo, cy, .. } = halfway_through_the_night()
-    for driver in [cy, bo, bo] {
+    Garage { sam, bob, cat, .. } = halfway_through_the_night()
+    for driver in [cat, bob, bob] {
       expect take_off_night(sam).status() == 204
       expect assign_duty(sam, monday, "night", driver.id).status() == 200
     }
 
     expect codes(sam.post("/weeks/{monday}/withdraw", "")) == "duty_has_begun"
     expect take_off_night(sam, "?absent=true").status() == 204
-    expect records(sam) == [anns_record, "2027-03-08 night 20:00 28:00 cy"]
+    expect records(sam) == [anns_record, "2027-03-08 night 20:00 28:00 cat"]
   })
 }
 
@@ -183,12 +183,12 @@ test "a driver's rest holds even at the moment that she's taken off" {
 
 // Monday's "x" has these pieces of one bus. Ann has picked it, and every turn is over.
 fn ann_has_x(trips: [Str], pieces: List<Text>) -> Garage {
-  garage = scenes.staffed_garage()
+  garage = scenes.staffed_garage(active_drivers: 3)
   expect scenes.load_block(garage.sam, monday, "bus", trips).status() == 200
   expect scenes.join_pieces(garage.sam, monday, "x", pieces).status() == 200
   expect scenes.publish(garage.sam, monday).status() == 200
   expect pick_duties(garage.ann, monday, ["{monday}/x"]).status() == 200
-  for driver in [garage.bo, garage.cy] { expect pick_duties(driver, monday, []).status() == 200 }
+  for driver in [garage.bob, garage.cat] { expect pick_duties(driver, monday, []).status() == 200 }
   garage
 }
 
@@ -199,15 +199,15 @@ fn take_off_x(scheduler: TestClient, time_of_day: Str) {
 
 test "a later piece under the same name doesn't wipe out the work that she did" {
   with_server(() => {
-    Garage { sam, ann, bo, .. } =
+    Garage { sam, ann, bob, .. } =
       ann_has_x(["a depot 06:00 depot 10:30", "b depot 10:30 depot 15:00"], ["a"])
     take_off_x(sam, "09:04")
     expect scenes.join_pieces(sam, monday, "x", ["b"]).status() == 200
     able = sam.get("/days/{monday}/duties/x/candidates")
     expect List.filled_by(able.int_at("drivers.size"), at => able.text_at("drivers.{at}.name"))
-      == ["cy", "bo"]
+      == ["cat", "bob"]
     expect codes(assign_duty(sam, monday, "x", ann.id)) == "second_duty_in_day"
-    expect assign_duty(sam, monday, "x", bo.id).status() == 200
+    expect assign_duty(sam, monday, "x", bob.id).status() == 200
 
     kill()
     start([])

@@ -359,8 +359,7 @@ fn Trial.change_rules(edit self, edit rng: Rng) {
 }
 
 fn Trial.set_active(edit self, driver: Int, is_active: Bool) {
-  body = json.object().put("active", is_active).finish()
-  expect @depot.admin.put("/accounts/{@drivers[driver].id}/active", body).status() == 204
+  scenes.set_active(@depot.admin, @drivers[driver], is_active)
   if is_active and not @model.is_active[driver] {
     @drivers[driver].client = scenes.log_in("d{driver}")
   }

@@ -14,7 +14,7 @@ fn after_picking() -> Garage {
   garage = small_garage()
   expect publish(garage.sam, monday).status() == 200
   expect pick_duties(garage.ann, monday, ["{monday}/night"]).status() == 200
-  for driver in [garage.bo, garage.cy] { expect pick_duties(driver, monday, []).status() == 200 }
+  for driver in [garage.bob, garage.cat] { expect pick_duties(driver, monday, []).status() == 200 }
   garage
 }
 
@@ -25,34 +25,34 @@ fn candidates(scheduler: TestClient, name: Str) -> List<Text> {
 
 test "a scheduler can't hand out a duty until every driver has had a turn" {
   with_server(() => {
-    Garage { sam, ann, cy, .. } = small_garage()
-    expect assign_duty(sam, tuesday, "late", cy.id).text_at("error") == "wrong_stage"
-    expect cy.client.get("/weeks/{monday}/roster").status() == 403
+    Garage { sam, ann, cat, .. } = small_garage()
+    expect assign_duty(sam, tuesday, "late", cat.id).text_at("error") == "wrong_stage"
+    expect cat.client.get("/weeks/{monday}/roster").status() == 403
 
     expect publish(sam, monday).status() == 200
     expect pick_duties(ann, monday, ["{monday}/night"]).status() == 200
-    expect assign_duty(sam, tuesday, "late", cy.id).text_at("error") == "wrong_stage"
+    expect assign_duty(sam, tuesday, "late", cat.id).text_at("error") == "wrong_stage"
     expect sam.delete("/days/{monday}/duties/night/driver").text_at("error") == "wrong_stage"
   })
 }
 
 test "a leftover duty goes only to a driver who could have picked it" {
   with_server(() => {
-    Garage { sam, ann, bo, cy, .. } = after_picking()
-    expect candidates(sam, "early") == ["cy", "bo"]
-    expect candidates(sam, "late") == ["cy", "bo", "ann"]
+    Garage { sam, ann, bob, cat, .. } = after_picking()
+    expect candidates(sam, "early") == ["cat", "bob"]
+    expect candidates(sam, "late") == ["cat", "bob", "ann"]
     expect codes(assign_duty(sam, tuesday, "early", ann.id)) == "too_little_rest"
     expect codes(assign_duty(sam, tuesday, "early", "nobody")) == "not_an_active_driver"
-    expect assign_duty(sam, tuesday, "early", cy.id).text_at("source") == "assigned"
-    expect codes(assign_duty(sam, tuesday, "early", bo.id)) == "duty_taken"
-    expect codes(assign_duty(sam, tuesday, "late", cy.id)) == "second_duty_in_day"
+    expect assign_duty(sam, tuesday, "early", cat.id).text_at("source") == "assigned"
+    expect codes(assign_duty(sam, tuesday, "early", bob.id)) == "duty_taken"
+    expect codes(assign_duty(sam, tuesday, "late", cat.id)) == "second_duty_in_day"
 
-    roster = bo.client.get("/weeks/{monday}/roster")
+    roster = bob.client.get("/weeks/{monday}/roster")
     expect roster.text_at("duties.0.driver.name") == "ann"
-    expect roster.text_at("duties.1.driver.name") == "cy"
+    expect roster.text_at("duties.1.driver.name") == "cat"
     expect roster.json_at("duties.2.driver") == "null"
 
-    own = cy.client.get("/weeks/{monday}/my-duties")
+    own = cat.client.get("/weeks/{monday}/my-duties")
     expect own.int_at("duties.size") == 1 and own.text_at("duties.0.name") == "early"
   })
 }
@@ -69,11 +69,11 @@ test "a duty can't change until its driver is taken off" {
 
 test "two duties that clash can't both be given to a driver at the same moment" {
   with_server(() => {
-    Garage { sam, bo, .. } = after_picking()
+    Garage { sam, bob, .. } = after_picking()
     expect sam.delete("/days/{monday}/duties/night/driver").status() == 204
     duties = [(monday, "night"), (tuesday, "early")]
     statuses = simulate(only: [], () => {
-      tasks.map_index(2, at => assign_duty(sam, duties[at].0, duties[at].1, bo.id).status())
+      tasks.map_index(2, at => assign_duty(sam, duties[at].0, duties[at].1, bob.id).status())
     })
 
     expect statuses.has(200) and statuses.has(422)
@@ -82,20 +82,20 @@ test "two duties that clash can't both be given to a driver at the same moment" 
 
 fn post(scheduler: TestClient, step: Str) -> Reply { scheduler.post("/weeks/{monday}/{step}", "") }
 
-// Gives "early" to Bo and "late" to Ann, whose rest before it is exactly eleven hours.
+// Gives "early" to Bob and "late" to Ann, whose rest before it is exactly eleven hours.
 fn fully_assigned() -> Garage {
   garage = after_picking()
-  expect assign_duty(garage.sam, tuesday, "early", garage.bo.id).status() == 200
+  expect assign_duty(garage.sam, tuesday, "early", garage.bob.id).status() == 200
   expect assign_duty(garage.sam, tuesday, "late", garage.ann.id).status() == 200
   garage
 }
 
 test "a roster is finalized only once every trip has a driver" {
   with_server(() => {
-    Garage { sam, bo, cy, .. } = after_picking()
+    Garage { sam, bob, cat, .. } = after_picking()
     sunday = "2027-03-14"
     expect load_block(sam, sunday, "extra", ["x depot 08:00 depot 09:00"]).status() == 200
-    expect assign_duty(sam, tuesday, "early", bo.id).status() == 200
+    expect assign_duty(sam, tuesday, "early", bob.id).status() == 200
     rejected = post(sam, "finalize")
     expect codes(rejected) == "no_driver trips_not_covered"
     expect rejected.text_at("reasons.0.duty") == "late"
@@ -103,26 +103,26 @@ test "a roster is finalized only once every trip has a driver" {
       and rejected.json_at("reasons.1.trips") == `["x"]`
     expect sam.get("/weeks/{monday}/problems").json_at("problems") == rejected.json_at("reasons")
 
-    expect assign_duty(sam, tuesday, "late", cy.id).status() == 200
+    expect assign_duty(sam, tuesday, "late", cat.id).status() == 200
     expect join_pieces(sam, sunday, "extra", ["x"]).status() == 200
     expect codes(post(sam, "finalize")) == "no_driver"
-    expect assign_duty(sam, sunday, "extra", cy.id).status() == 200
+    expect assign_duty(sam, sunday, "extra", cat.id).status() == 200
     expect post(sam, "finalize").text_at("stage") == "final"
   })
 }
 
 test "a roster's problems are each date's gaps, and then its drivers' faults" {
   with_server(() => {
-    Garage { admin, sam, ann, bo, .. } = scenes.garage_of_two()
+    Garage { admin, sam, ann, bob, .. } = scenes.staffed_garage(active_drivers: 2)
     scenes.add_duty(sam, monday, "a", "06:00", "10:00")
     expect load_block(sam, monday, "extra", ["x depot 12:00 depot 13:00"]).status() == 200
     scenes.add_duty(sam, tuesday, "b", "06:00", "10:00")
     scenes.add_duty(sam, tuesday, "c", "12:00", "13:00")
     expect publish(sam, monday).status() == 200
     expect pick_duties(ann, monday, ["{monday}/a"]).status() == 200
-    expect pick_duties(bo, monday, []).status() == 200
+    expect pick_duties(bob, monday, []).status() == 200
     scenes.set_rules(admin, law.Law { ..usual_law(), max_duty_minutes: 239 })
-    expect admin.put("/accounts/{ann.id}/active", `{"active":false}`).status() == 204
+    scenes.set_active(admin, ann, false)
 
     listed = sam.get("/weeks/{monday}/problems")
     expect List.filled_by(
@@ -143,18 +143,18 @@ test "a roster's problems are each date's gaps, and then its drivers' faults" {
 
 test "a roster can't be finalized while a driver still has a turn to come" {
   with_server(() => {
-    Garage { sam, ann, bo, .. } = small_garage()
+    Garage { sam, ann, bob, .. } = small_garage()
     expect post(sam, "finalize").text_at("error") == "wrong_stage"
     expect publish(sam, monday).status() == 200
     expect pick_duties(ann, monday, ["{monday}/night", "{tuesday}/late"]).status() == 200
-    expect pick_duties(bo, monday, ["{tuesday}/early"]).status() == 200
+    expect pick_duties(bob, monday, ["{tuesday}/early"]).status() == 200
     for step in ["finalize", "reopen"] { expect post(sam, step).text_at("error") == "wrong_stage" }
   })
 }
 
 test "a final roster changes only after it's reopened, and is then checked again" {
   with_server(() => {
-    Garage { sam, bo, .. } = fully_assigned()
+    Garage { sam, bob, .. } = fully_assigned()
     expect post(sam, "finalize").status() == 200
     (driver_path, moved) =
       ("/days/{tuesday}/duties/early/driver", ["early depot 07:00 depot 11:00"])
@@ -169,9 +169,9 @@ test "a final roster changes only after it's reopened, and is then checked again
     expect codes(post(sam, "finalize")) == "trips_not_covered"
 
     expect join_pieces(sam, tuesday, "early", ["early"]).status() == 200
-    expect assign_duty(sam, tuesday, "early", bo.id).status() == 200
+    expect assign_duty(sam, tuesday, "early", bob.id).status() == 200
     expect post(sam, "finalize").status() == 200
-    expect bo.client.get("/weeks/{monday}/my-duties").text_at("duties.0.starts") == "07:00"
+    expect bob.client.get("/weeks/{monday}/my-duties").text_at("duties.0.starts") == "07:00"
   })
 }
 
@@ -218,16 +218,16 @@ test "assigning and finalizing keep rest across a change of the clocks" {
 
 test "a driver who has left covers only the duties that they've already worked" {
   with_server(() => {
-    Garage { admin, sam, ann, cy, .. } = fully_assigned()
+    Garage { admin, sam, ann, cat, .. } = fully_assigned()
     move_clock(24h * 8)  // to nine on Tuesday morning
-    expect admin.put("/accounts/{ann.id}/active", `{"active":false}`).status() == 204
+    scenes.set_active(admin, ann, false)
     rejected = post(sam, "finalize")
     expect codes(rejected) == "not_an_active_driver"
       and rejected.text_at("reasons.0.duty") == "late"
 
     expect sam.delete("/days/{tuesday}/duties/late/driver").status() == 204
     expect codes(assign_duty(sam, tuesday, "late", ann.id)) == "not_an_active_driver"
-    expect assign_duty(sam, tuesday, "late", cy.id).status() == 200
+    expect assign_duty(sam, tuesday, "late", cat.id).status() == 200
     expect post(sam, "finalize").status() == 200
   })
 }
@@ -264,11 +264,11 @@ test "withdrawing a week can't cost a driver the rest after a night that they've
 
 test "a scheduler can record who really drove a night, and the rest is then theirs" {
   with_server(() => {
-    Garage { sam, ann, cy, .. } = after_picking()
+    Garage { sam, ann, cat, .. } = after_picking()
     move_clock(24h * 7 + 17h)  // to two on Tuesday morning
     expect sam.delete("/days/{monday}/duties/night/driver?absent=true").status() == 204
-    expect assign_duty(sam, monday, "night", cy.id).status() == 200
-    expect codes(assign_duty(sam, tuesday, "early", cy.id)) == "too_little_rest"
+    expect assign_duty(sam, monday, "night", cat.id).status() == 200
+    expect codes(assign_duty(sam, tuesday, "early", cat.id)) == "too_little_rest"
     expect assign_duty(sam, tuesday, "early", ann.id).status() == 200
   })
 }

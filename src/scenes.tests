@@ -34,6 +34,11 @@ pub fn hire(admin: TestClient, name: Str, badge: Int, serving_since: Str) -> Per
   Person { id: admin.post("/drivers", body).text_at("id"), client: log_in(name) }
 }
 
+pub fn set_active(admin: TestClient, person: Person, is_active: Bool) {
+  body = json.object().put("active", is_active).finish()
+  expect admin.put("/accounts/{person.id}/active", body).status() == 204
+}
+
 pub fn set_rules(admin: TestClient, rules: Law) {
   expect admin.put("/rules", json.encode(rules)).status() == 200
 }
@@ -95,28 +100,34 @@ pub fn publish_night(scheduler: TestClient, night: samples.Night) -> (Text, Text
 pub const monday = "2027-03-08"
 pub const tuesday = "2027-03-09"
 
-pub data Garage { admin: TestClient, sam: TestClient, ann: Person, bo: Person, cy: Person }
-
-// Ann has served longest, and then Bo, though they're added the other way round.
-pub fn staffed_garage() -> Garage {
-  Depot { admin, scheduler: sam } = open_depot()
-  cy = hire(admin, "cy", 1, "2020-01-01")
-  bo = hire(admin, "bo", 2, "2010-01-01")
-  ann = hire(admin, "ann", 3, "2000-01-01")
-  Garage { admin, sam, ann, bo, cy }
+pub data Garage {
+  admin: TestClient,
+  sam: TestClient,
+  ann: Person,
+  bob: Person,
+  cat: Person,
+  dan: Person,
 }
 
-// Ann and Bo are the only active drivers.
-pub fn garage_of_two() -> Garage {
-  garage = staffed_garage()
-  expect garage.admin.put("/accounts/{garage.cy.id}/active", `{"active":false}`).status() == 204
-  garage
+// Sam is the scheduler. Ann has served longest, and then Bob, Cat and Dan, though they're hired and
+// numbered the other way round. Only that many of the most senior are active, and so get turns.
+pub fn staffed_garage(active_drivers: Int) -> Garage {
+  Depot { admin, scheduler: sam } = open_depot()
+  dan = hire(admin, "dan", 1, "2015-01-01")
+  cat = hire(admin, "cat", 2, "2010-01-01")
+  bob = hire(admin, "bob", 3, "2005-01-01")
+  ann = hire(admin, "ann", 4, "2000-01-01")
+  for rank, driver in [ann, bob, cat, dan] {
+    if rank >= active_drivers { set_active(admin, driver, false) }
+  }
+
+  Garage { admin, sam, ann, bob, cat, dan }
 }
 
 // The week of `monday` is a draft, whose "night" is too close to Tuesday's "early" but not to its
 // "late".
 pub fn small_garage() -> Garage {
-  garage = staffed_garage()
+  garage = staffed_garage(active_drivers: 3)
   add_duty(garage.sam, monday, "night", "21:00", "25:00")
   add_duty(garage.sam, tuesday, "early", "08:00", "12:00")
   add_duty(garage.sam, tuesday, "late", "12:00", "16:00")
@@ -152,7 +163,7 @@ pub fn set_clock(date: Str, time_of_day: Str) {
 // The week of `monday` is published with turns of a day, and the rest after its "night" is up
 // just as Tuesday's "exact" begins.
 pub fn busy_garage() -> Garage {
-  garage = staffed_garage()
+  garage = staffed_garage(active_drivers: 3)
   sam = garage.sam
   add_duty(sam, monday, "dawn", "05:00", "08:00")
   trips = ["first depot 20:00 depot 24:00", "second depot 24:30 depot 28:00"]

@@ -21,7 +21,7 @@ fn give(edit state: State, date: Date, name: Name, driver: Str, source: weeks.So
   state.assignments.put((date, name), Assignment { driver, source })
 }
 
-// Ann, Bo and Cy are queued in that order. Once it's published, Ann has "night", and "early" is
+// Ann, Bob and Cat are queued in that order. Once it's published, Ann has "night", and "early" is
 // free.
 fn sample_state(stage: Stage) -> State {
   var state = State {}
@@ -29,7 +29,7 @@ fn sample_state(stage: Stage) -> State {
   state.network.put(current, Frozen.of(usual_network()))
   put_duty(edit state, monday, "night", "21:00-25:00")
   put_duty(edit state, tuesday, "early", "08:00-12:00")
-  for at, name in ["ann", "bo", "cy"] {
+  for at, name in ["ann", "bob", "cat"] {
     state.drivers.put(name, Driver { name, badge: at + 1, serving_since: monday })
     state.queue.put((monday, at), Place { driver: name })
   }
@@ -59,33 +59,33 @@ fn broken_from(before: State, user: Str, now: Moment, make_edit: fn(edit State))
 }
 
 test "only the driver whose turn it is takes a duty, and only a free one" {
-  (stage, rule) = (turn_of("bo", 1), "nobody picks out of turn")
-  expect broken("bo", stage, state => give(edit state, tuesday, "early", "bo", :picked)) == ""
-  expect broken("cy", stage, state => give(edit state, tuesday, "early", "cy", :picked)) == rule
-  expect broken("sam", stage, state => give(edit state, tuesday, "early", "bo", :assigned)) == rule
-  expect broken("bo", stage, state => give(edit state, monday, "night", "bo", :picked)) == rule
+  (stage, rule) = (turn_of("bob", 1), "nobody picks out of turn")
+  expect broken("bob", stage, state => give(edit state, tuesday, "early", "bob", :picked)) == ""
+  expect broken("cat", stage, state => give(edit state, tuesday, "early", "cat", :picked)) == rule
+  expect broken("sam", stage, state => give(edit state, tuesday, "early", "bob", :assigned)) == rule
+  expect broken("bob", stage, state => give(edit state, monday, "night", "bob", :picked)) == rule
   expect broken("sam", stage, state => state.assignments.remove((monday, "night"))) == rule
-  expect broken("bo", :assigning, state => give(edit state, tuesday, "early", "bo", :picked))
+  expect broken("bob", :assigning, state => give(edit state, tuesday, "early", "bob", :picked))
     == rule
   expect broken("sam", :final, state => state.assignments.remove((monday, "night"))) == rule
 }
 
 test "a turn passes only to the next driver, and only its own driver ends it early" {
   (stage, rule) = (turn_of("ann", 0), "turns follow the queue")
-  expect broken("ann", stage, state => state.stages.put(monday, turn_of("bo", 1))) == ""
-  expect broken("sam", stage, state => state.stages.put(monday, turn_of("bo", 1))) == rule
-  for next in [turn_of("cy", 2), turn_of("cy", 1), :assigning, :final] {
+  expect broken("ann", stage, state => state.stages.put(monday, turn_of("bob", 1))) == ""
+  expect broken("sam", stage, state => state.stages.put(monday, turn_of("bob", 1))) == rule
+  for next in [turn_of("cat", 2), turn_of("cat", 1), :assigning, :final] {
     expect broken("ann", stage, state => state.stages.put(monday, next)) == rule
   }
 }
 
 test "only a scheduler closes picking, and only from a day before the week's first trip" {
-  (before, day_before) = (sample_state(turn_of("bo", 1)), monday.start_of_day() - 3h)
+  (before, day_before) = (sample_state(turn_of("bob", 1)), monday.start_of_day() - 3h)
   (user, now, rule) = each(
     ("sam", day_before, ""),
     ("sam", day_before - 1ms, "turns follow the queue"),
     (
-      "bo",
+      "bob",
       day_before,
       "only a scheduler moves a week on, apart from a driver who ends their own turn",
     ),
@@ -95,7 +95,7 @@ test "only a scheduler closes picking, and only from a day before the week's fir
 
 test "a turn starts with all of its time" {
   rule = "turns follow the queue"
-  next = Turn { position: 1, driver: "bo", began_at: Moment.epoch(), minutes: 60 }
+  next = Turn { position: 1, driver: "bob", began_at: Moment.epoch(), minutes: 60 }
   backdated = Turn { ..next, began_at: Moment.epoch() - 1m }
   for short in [backdated, Turn { ..next, minutes: 59 }] {
     expect broken("ann", turn_of("ann", 0), state => state.stages.put(monday, :picking(short)))
@@ -128,17 +128,17 @@ test "the queue is by seniority, and stays as it was published" {
   }).contains("seniority")
 
   expect broken("sam", turn_of("ann", 0), state => state.queue.put((monday, 1), Place {
-    driver: "cy",
+    driver: "cat",
   })) == "a published queue keeps its order"
 }
 
-// Cy has served longest, Ann and Bo are tied but for their badges, and Di has left.
+// Cat has served longest, Ann and Bob are tied but for their badges, and Dan has left.
 test "of all the queues of up to four places, only the right one can be published" {
-  queue = List.filled_by(4, _ => each("ann", "bo", "cy", "di", "stranger", "gap").text())
+  queue = List.filled_by(4, _ => each("ann", "bob", "cat", "dan", "stranger", "gap").text())
   rule = broken("admin", :draft, state => {
-    _ = state.drivers.update("cy", driver => { driver.serving_since = monday.with_day(7) })
-    state.drivers.put("di", Driver {
-      name: "di",
+    _ = state.drivers.update("cat", driver => { driver.serving_since = monday.with_day(7) })
+    state.drivers.put("dan", Driver {
+      name: "dan",
       badge: 4,
       serving_since: tuesday,
       is_active: false,
@@ -152,11 +152,11 @@ test "of all the queues of up to four places, only the right one can be publishe
     state.stages.put(monday, turn_of(queue[0], 0))
   })
 
-  expect (rule == "") == (queue.join(" ") == "cy ann bo gap")
+  expect (rule == "") == (queue.join(" ") == "cat ann bob gap")
 }
 
 test "a duty leaves its driver their rest" {
-  expect broken("sam", :assigning, state => give(edit state, tuesday, "early", "bo", :assigned))
+  expect broken("sam", :assigning, state => give(edit state, tuesday, "early", "bob", :assigned))
     == ""
   expect broken("sam", :assigning, state => give(edit state, tuesday, "early", "ann", :assigned))
     .contains("rest")
@@ -170,7 +170,7 @@ fn record_night(edit state: State, driver: Str, duty: DayKey) {
 }
 
 test "a record is made only of the duty that its driver is taken off, as it stands" {
-  (driver, is_taken_off) = (each("ann", "bo"), each(true, false))
+  (driver, is_taken_off) = (each("ann", "bob"), each(true, false))
   duty: DayKey = each((monday, "night"), (tuesday, "early"))
   expect broken("sam", :assigning, state => {
     if is_taken_off { state.assignments.remove((monday, "night")) }
@@ -182,7 +182,7 @@ test "a record stays until its own driver is given the duty again" {
   var recorded = sample_state(:assigning)
   recorded.assignments.remove((monday, "night"))
   record_night(edit recorded, "ann", (monday, "night"))
-  taker = each("ann", "bo", "nobody")
+  taker = each("ann", "bob", "nobody")
   expect broken_from(recorded, "sam", Moment.epoch(), state => {
     if taker != "nobody" { give(edit state, monday, "night", taker, :assigned) }
     state.records.remove((monday, "night", "ann"))
@@ -206,22 +206,22 @@ test "a duty goes only to an active driver" {
   expect broken("sam", :assigning, state => give(edit state, tuesday, "early", "sam", :assigned))
     == rule
 
-  // Ann keeps the duty that she has, but Bo can't be given one.
-  leaver = each("ann", "bo")
+  // Ann keeps the duty that she has, but Bob can't be given one.
+  leaver = each("ann", "bob")
   expect broken("admin", :assigning, state => {
     _ = state.drivers.update(leaver, driver => { driver.is_active = false })
-    give(edit state, tuesday, "early", "bo", :assigned)
-  }) == if leaver == "bo" { rule } else { "" }
+    give(edit state, tuesday, "early", "bob", :assigned)
+  }) == if leaver == "bob" { rule } else { "" }
 }
 
 test "a duty is given out only if today's rules allow it, but can always be taken back" {
   rule = "a duty is given out only if today's rules allow it"
   stricter = Law { ..usual_law(), max_duty_minutes: 239 }
-  expect broken("sam", :assigning, state => give(edit state, tuesday, "none", "bo", :assigned))
+  expect broken("sam", :assigning, state => give(edit state, tuesday, "none", "bob", :assigned))
     == rule
   expect broken("admin", :assigning, state => {
     state.law.put(current, stricter)
-    give(edit state, tuesday, "early", "bo", :assigned)
+    give(edit state, tuesday, "early", "bob", :assigned)
   }) == rule
 
   expect broken("admin", :assigning, state => {
@@ -233,7 +233,7 @@ test "a duty is given out only if today's rules allow it, but can always be take
 test "a final roster has a driver for every trip" {
   expect broken("sam", :assigning, state => state.stages.put(monday, :final)).contains("every trip")
   expect broken("sam", :assigning, state => {
-    give(edit state, tuesday, "early", "bo", :assigned)
+    give(edit state, tuesday, "early", "bob", :assigned)
     state.stages.put(monday, :final)
   }) == ""
 }
@@ -241,7 +241,7 @@ test "a final roster has a driver for every trip" {
 test "a trip with no driver stops its own week from being final, on whichever day it is" {
   day = each(7..=15)
   rule = broken("sam", :assigning, state => {
-    give(edit state, tuesday, "early", "bo", :assigned)
+    give(edit state, tuesday, "early", "bob", :assigned)
     put_duty(edit state, monday.with_day(day), "extra", "12:00-13:00")
     state.stages.put(monday, :final)
   })
@@ -287,17 +287,18 @@ test "no two trips of a block share an id" {
 }
 
 test "each role changes only what's theirs" {
-  expect broken("admin", :draft, state => state.drivers.remove("cy")) == ""
-  expect broken("sam", :draft, state => state.drivers.remove("cy")).contains("administrator")
+  expect broken("admin", :draft, state => state.drivers.remove("cat")) == ""
+  expect broken("sam", :draft, state => state.drivers.remove("cat")).contains("administrator")
   expect broken("sam", :draft, state => state.law.remove(current)).contains("administrator")
-  expect broken("bo", :draft, state => state.duties.remove((monday, "night"))).contains("scheduler")
-  expect broken("bo", :assigning, state => give(edit state, tuesday, "early", "bo", :assigned))
+  expect broken("bob", :draft, state => state.duties.remove((monday, "night")))
     .contains("scheduler")
-  expect broken("bo", :final, state => state.stages.put(monday, :assigning)).contains("scheduler")
+  expect broken("bob", :assigning, state => give(edit state, tuesday, "early", "bob", :assigned))
+    .contains("scheduler")
+  expect broken("bob", :final, state => state.stages.put(monday, :assigning)).contains("scheduler")
 }
 
 test "a driver marks only their own place in the queue" {
-  (position, driver) = each((0, "ann"), (1, "bo"))
+  (position, driver) = each((0, "ann"), (1, "bob"))
   place = Place { driver, outcome: :picked }
   expect broken("ann", turn_of("ann", 0), state => state.queue.put((monday, position), place))
     == if driver == "ann" { "" } else { "only a scheduler changes another's place in the queue" }
@@ -336,14 +337,14 @@ fn put_bid(edit state: State, driver: Str) {
 }
 
 test "only its driver leaves or removes a bid, and only during picking" {
-  (user, rule) = (each("bo", "ann", "sam", "admin"), "nobody bids for another")
-  expected = if user == "bo" { "" } else { rule }
+  (user, rule) = (each("bob", "ann", "sam", "admin"), "nobody bids for another")
+  expected = if user == "bob" { "" } else { rule }
   var before = sample_state(turn_of("ann", 0))
-  expect broken_from(before, user, Moment.epoch(), state => put_bid(edit state, "bo")) == expected
-  put_bid(edit before, "bo")
-  expect broken_from(before, user, Moment.epoch(), state => state.bids.remove((monday, "bo")))
+  expect broken_from(before, user, Moment.epoch(), state => put_bid(edit state, "bob")) == expected
+  put_bid(edit before, "bob")
+  expect broken_from(before, user, Moment.epoch(), state => state.bids.remove((monday, "bob")))
     == expected
-  expect broken(user, :assigning, state => put_bid(edit state, "bo")) == rule
+  expect broken(user, :assigning, state => put_bid(edit state, "bob")) == rule
 }
 
 test "a bid is saved only if each choice's times are in order" {
@@ -356,19 +357,19 @@ test "a bid is saved only if each choice's times are in order" {
       ends_by: samples.clock(ends_by),
     },
   ]
-  expect broken("bo", turn_of("ann", 0), state => {
-    state.bids.put((monday, "bo"), Bid { choices, min_duties: 0, max_duties: 5 })
+  expect broken("bob", turn_of("ann", 0), state => {
+    state.bids.put((monday, "bob"), Bid { choices, min_duties: 0, max_duties: 5 })
   }) == if ends_by < "18:00" { "no new bid asks for a duty that ends before it starts" } else { "" }
 }
 
 test "no bid outlives a withdrawal" {
   var before = sample_state(:assigning)
-  put_bid(edit before, "bo")
+  put_bid(edit before, "bob")
   drops_bid = each(true, false)
   expect broken_from(before, "sam", Moment.epoch(), state => {
     state.stages.remove(monday)
     state.assignments.remove((monday, "night"))
-    if drops_bid { state.bids.remove((monday, "bo")) }
+    if drops_bid { state.bids.remove((monday, "bob")) }
   }) == if drops_bid { "" } else { "a withdrawn week has no bids" }
 }
 
@@ -385,47 +386,47 @@ fn put_run(edit state: State, driver: Str, position: Size, is_filled: Bool) {
 }
 
 test "a turn passes over a driver only if her bid is filled" {
-  (is_filled, next) = (each(true, false), each(turn_of("cy", 2), Stage.assigning))
-  expect broken_from(with_bids(["bo"]), "ann", Moment.epoch(), state => {
-    put_run(edit state, "bo", 1, is_filled)
+  (is_filled, next) = (each(true, false), each(turn_of("cat", 2), Stage.assigning))
+  expect broken_from(with_bids(["bob"]), "ann", Moment.epoch(), state => {
+    put_run(edit state, "bob", 1, is_filled)
     state.stages.put(monday, next)
   }) == if is_filled and next is :picking(_) { "" } else { "turns follow the queue" }
 }
 
 test "another's request gives a driver only what her filled bid found, and ends her turn" {
-  var before = with_bids(["bo"])
+  var before = with_bids(["bob"])
   put_duty(edit before, tuesday, "late", "12:00-16:00")
   (name, is_filled, is_ended) = (each("early", "late"), each(true, false), each(true, false))
   expect broken_from(before, "ann", Moment.epoch(), state => {
-    put_run(edit state, "bo", 1, is_filled)
-    give(edit state, tuesday, name, "bo", :picked)
-    state.stages.put(monday, if is_ended { turn_of("cy", 2) } else { turn_of("bo", 1) })
+    put_run(edit state, "bob", 1, is_filled)
+    give(edit state, tuesday, name, "bob", :picked)
+    state.stages.put(monday, if is_ended { turn_of("cat", 2) } else { turn_of("bob", 1) })
   }) == if name == "early" and is_filled and is_ended { "" } else { "nobody picks out of turn" }
 }
 
 test "a bid is run only in its driver's own place, and only once" {
   rule = "a bid is run once, in its turn"
   for position in [0, 1] {
-    expect broken_from(with_bids(["bo"]), "bo", Moment.epoch(), state => {
-      put_run(edit state, "bo", position, false)
+    expect broken_from(with_bids(["bob"]), "bob", Moment.epoch(), state => {
+      put_run(edit state, "bob", position, false)
     }) == rule
   }
 
-  expect broken("bo", turn_of("bo", 1), state => put_run(edit state, "bo", 1, false)) == rule
+  expect broken("bob", turn_of("bob", 1), state => put_run(edit state, "bob", 1, false)) == rule
 
-  var short = with_bids(["bo"])
-  put_run(edit short, "bo", 1, false)
-  (user, is_over) = (each("bo", "sam"), each(true, false))
-  short.stages.put(monday, if is_over { turn_of("cy", 2) } else { turn_of("bo", 1) })
-  expect broken_from(short, user, Moment.epoch(), state => put_run(edit state, "bo", 1, true))
-    == if user == "bo" and not is_over { "" } else { rule }
+  var short = with_bids(["bob"])
+  put_run(edit short, "bob", 1, false)
+  (user, is_over) = (each("bob", "sam"), each(true, false))
+  short.stages.put(monday, if is_over { turn_of("cat", 2) } else { turn_of("bob", 1) })
+  expect broken_from(short, user, Moment.epoch(), state => put_run(edit state, "bob", 1, true))
+    == if user == "bob" and not is_over { "" } else { rule }
 }
 
 test "no bid is left waiting once its turn has begun" {
-  (before, rule) = (with_bids(["bo"]), "no bid is left waiting once its turn has begun")
+  (before, rule) = (with_bids(["bob"]), "no bid is left waiting once its turn has begun")
   expect broken_from(before, "ann", Moment.epoch(), state => put_bid(edit state, "ann")) == rule
   expect broken_from(before, "ann", Moment.epoch(), state => {
-    state.stages.put(monday, turn_of("bo", 1))
+    state.stages.put(monday, turn_of("bob", 1))
   }) == rule
 
   expect broken_from(before, "sam", monday.start_of_day(), state => {

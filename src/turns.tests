@@ -3,12 +3,12 @@ import sim
 import tasks
 import server/scenarios { Reply, TestClient, kill, start }
 import ./bid_scenes {
-  Bidders, any_on, between, bid_of, bid_path, conflict, leave_bid, named, open_bidding, pass,
-  queue_column, summary, wednesday, week_path,
+  any_on, between, bid_of, bid_path, conflict, leave_bid, named, open_bidding, pass, queue_column,
+  summary, wednesday, week_path,
 }
 import ./law { Law }
 import ./samples { usual_law }
-import ./scenes { Person, monday, pick_duties, set_clock, tuesday, with_server }
+import ./scenes { Garage, Person, monday, pick_duties, set_clock, tuesday, with_server }
 
 with scenarios
 
@@ -32,7 +32,7 @@ fn skip_turn(scheduler: TestClient, driver: Person) -> Reply {
 
 test "a pick runs the bids behind it by seniority, whichever was left first" {
   with_server(() => {
-    Bidders { sam, ann, bob, cat, dan, .. } = open_bidding()
+    Garage { sam, ann, bob, cat, dan, .. } = open_bidding()
     expect summary(leave_bid(cat, [named(monday, "night"), any_on(monday)], 1, 1)) == "waiting"
     choices = [named(monday, "dawn"), named(monday, "night"), any_on(tuesday), any_on(wednesday)]
     expect summary(leave_bid(bob, choices, 2, 2)) == "waiting"
@@ -59,7 +59,7 @@ test "a pick runs the bids behind it by seniority, whichever was left first" {
 
 test "a bid in her own turn is run at once, within the weekly driving limit" {
   with_server(() => {
-    Bidders { admin, ann, .. } = open_bidding()
+    Garage { admin, ann, .. } = open_bidding()
     (limit, expected) = each((719, "filled near a"), (720, "filled near a day"))
     scenes.set_rules(admin, Law { ..usual_law(), max_weekly_driving_minutes: limit })
     choices = [
@@ -76,21 +76,21 @@ test "a bid in her own turn is run at once, within the weekly driving limit" {
 }
 
 // Bob's bid falls short when Ann passes at 10:00, and it's now 10:30. Cat wants "night" too.
-fn bob_falls_short() -> (Bidders, List<Text>) {
-  bidders = open_bidding()
+fn bob_falls_short() -> (Garage, List<Text>) {
+  garage = open_bidding()
   choices: List<Text> = [named(monday, "night"), named(tuesday, "near"), named(monday, "dawn")]
-  expect leave_bid(bidders.bob, choices, 2, 2).status() == 200
-  expect leave_bid(bidders.cat, [named(monday, "night")], 1, 1).status() == 200
+  expect leave_bid(garage.bob, choices, 2, 2).status() == 200
+  expect leave_bid(garage.cat, [named(monday, "night")], 1, 1).status() == 200
   set_clock(published_on, "10:00")
-  expect pass(bidders.ann).text_at("turn.driver.name") == "bob"
+  expect pass(garage.ann).text_at("turn.driver.name") == "bob"
   set_clock(published_on, "10:30")
-  (bidders, choices)
+  (garage, choices)
 }
 
 test "a short bid gives nothing, and its driver keeps her turn, with no more time" {
   sim.set_max_delay(0ms)  // so that Ann passes at 10:00 to the millisecond
   with_server(() => {
-    (Bidders { sam, bob, cat, .. }, choices) = bob_falls_short()
+    (Garage { sam, bob, cat, .. }, choices) = bob_falls_short()
     expect bid_of(bob) == "short night" and bid_of(cat) == "waiting" and roster(sam) == ""
     expect summary(leave_bid(bob, choices, 2, 2)) == "short night"
     set_clock(published_on, "10:59")
@@ -103,7 +103,7 @@ test "a short bid gives nothing, and its driver keeps her turn, with no more tim
 
 test "after a short bid she may bid again, even once her time is up" {
   with_server(() => {
-    (Bidders { sam, bob, cat, .. }, choices) = bob_falls_short()
+    (Garage { sam, bob, cat, .. }, choices) = bob_falls_short()
     set_clock(published_on, each("10:30", "12:00"))
     expect summary(leave_bid(bob, choices, 1, 2)) == "filled night"
     expect roster(sam) == "night:bob" and whose_turn(sam) == "cat" and bid_of(cat) == "short"
@@ -112,7 +112,7 @@ test "after a short bid she may bid again, even once her time is up" {
 
 test "after a short bid she may pick, whether or not she deletes it" {
   with_server(() => {
-    (Bidders { sam, bob, dan, .. }, _) = bob_falls_short()
+    (Garage { sam, bob, dan, .. }, _) = bob_falls_short()
     if each(true, false) { expect bob.client.delete(bid_path).status() == 204 }
     expect pick_duties(bob, monday, ["{monday}/b"]).status() == 200
     expect pass(dan).text_at("stage") == "assigning" and roster(sam) == "b:bob night:cat"
@@ -121,7 +121,7 @@ test "after a short bid she may pick, whether or not she deletes it" {
 
 test "a bid is judged as things stand when it's run" {
   with_server(() => {
-    Bidders { admin, sam, ann, bob, cat, dan } = open_bidding()
+    Garage { admin, sam, ann, bob, cat, dan } = open_bidding()
     expect leave_bid(bob, [any_on(monday)], 1, 1).status() == 200
     scenes.add_duty(sam, "2027-03-07", "sunday", "15:01", "19:01")
     expect scenes.publish(sam, "2027-03-01").status() == 200
@@ -131,18 +131,18 @@ test "a bid is judged as things stand when it's run" {
 
     expect scenes.assign_duty(sam, "2027-03-07", "sunday", bob.id).status() == 200
     for driver in [cat, dan] { expect leave_bid(driver, [], 0, 0).status() == 200 }
-    expect admin.put("/accounts/{cat.id}/active", `{"active":false}`).status() == 204
+    scenes.set_active(admin, cat, false)
 
     expect pass(ann).text_at("turn.driver.name") == "cat" and roster(sam) == "night:bob"
     expect skip_turn(sam, cat).text_at("stage") == "assigning" and bid_of(dan) == "filled"
-    expect admin.put("/accounts/{cat.id}/active", `{"active":true}`).status() == 204
+    scenes.set_active(admin, cat, true)
     expect summary(scenes.log_in("cat").get(bid_path)) == "short"
   })
 }
 
 test "a withdrawal drops a filled bid, so that she can bid afresh" {
   with_server(() => {
-    Bidders { sam, ann, bob, .. } = open_bidding()
+    Garage { sam, ann, bob, .. } = open_bidding()
     for name in ["a", "b"] {
       expect summary(leave_bid(bob, [named(monday, name)], 1, 1)) == "waiting"
       expect pass(ann).status() == 200 and roster(sam) == "{name}:bob"
@@ -154,7 +154,7 @@ test "a withdrawal drops a filled bid, so that she can bid afresh" {
 
 test "when everyone bids at once, they still get their duties by seniority" {
   with_server(() => {
-    Bidders { sam, ann, bob, cat, dan, .. } = open_bidding()
+    Garage { sam, ann, bob, cat, dan, .. } = open_bidding()
     drivers = [dan, cat, bob, ann]
     statuses = simulate(only: [], () => {
       tasks.map_index(4, at => leave_bid(drivers[at], [any_on(monday)], 1, 1).status())
@@ -167,7 +167,7 @@ test "when everyone bids at once, they still get their duties by seniority" {
 
 test "a bid that's deleted as its turn begins is either run or gone" {
   with_server(() => {
-    Bidders { sam, ann, bob, .. } = open_bidding()
+    Garage { sam, ann, bob, .. } = open_bidding()
     expect leave_bid(bob, [any_on(monday)], 1, 1).status() == 200
     statuses = simulate(only: [], () => tasks.map_index(2, at => {
       if at == 0 { pass(ann).status() } else { bob.client.delete(bid_path).status() }
@@ -180,7 +180,7 @@ test "a bid that's deleted as its turn begins is either run or gone" {
 
 test "whatever fails, a pick and the bids that it sets off are saved together" {
   with_server(() => {
-    Bidders { sam, ann, bob, cat, .. } = open_bidding()
+    Garage { sam, ann, bob, cat, .. } = open_bidding()
     for driver in [bob, cat] {
       expect leave_bid(driver, [any_on(monday)], 1, 1).status() == 200
     }
@@ -197,7 +197,7 @@ fn close_picking(scheduler: TestClient) -> Reply { scheduler.post("{week_path}/c
 
 test "closing first runs every waiting bid, in the queue's order" {
   with_server(() => {
-    Bidders { sam, bob, cat, dan, .. } = open_bidding()
+    Garage { sam, bob, cat, dan, .. } = open_bidding()
     for driver in [dan, bob] {
       expect leave_bid(driver, [any_on(monday)], 1, 1).status() == 200
     }
@@ -214,7 +214,7 @@ test "closing first runs every waiting bid, in the queue's order" {
 
 test "closing doesn't run a short bid again, even if it could now be filled" {
   with_server(() => {
-    (Bidders { admin, sam, bob, .. }, _) = bob_falls_short()
+    (Garage { admin, sam, bob, .. }, _) = bob_falls_short()
     scenes.set_rules(admin, Law { ..usual_law(), min_rest_minutes: 600 })
     set_clock(monday, "04:00")
     expect close_picking(sam).status() == 200
