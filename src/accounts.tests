@@ -1,11 +1,11 @@
 import server/scenarios { TestClient, anonymous }
+import ./replies { column }
 import ./scenes { appoint, hire, with_server }
 
 with scenarios
 
-fn names_by_seniority(client: TestClient) -> List<Text> {
-  reply = client.get("/drivers")
-  List.filled_by(reply.int_at("drivers.size"), at => reply.text_at("drivers.{at}.name"))
+fn names_by_seniority(client: TestClient) -> Text {
+  column(client.get("/drivers"), "drivers", "name")
 }
 
 test "drivers are listed longest-serving first, and a tie goes to the lower badge" {
@@ -15,13 +15,13 @@ test "drivers are listed longest-serving first, and a tie goes to the lower badg
     cat = hire(admin, "cat", 1, "2020-01-01")
     _ = hire(admin, "bob", 30, "2010-05-01")
     _ = hire(admin, "ann", 4, "2010-05-01")
-    expect names_by_seniority(sam) == ["ann", "bob", "cat"]
+    expect names_by_seniority(sam) == "ann bob cat"
 
     earlier = `{"badge":1,"serving_since":"1999-12-31"}`
     expect cat.client.put("/drivers/{cat.id}", earlier).status() == 403
     expect sam.put("/drivers/{cat.id}", earlier).status() == 403
     expect admin.put("/drivers/{cat.id}", earlier).status() == 200
-    expect names_by_seniority(sam) == ["cat", "ann", "bob"]
+    expect names_by_seniority(sam) == "cat ann bob"
   })
 }
 

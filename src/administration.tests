@@ -1,8 +1,8 @@
 import json
 import server/scenarios { anonymous, kill, start }
-import ./bid_scenes { conflict }
+import ./replies { codes, conflict }
 import ./samples { usual_law, usual_network_json }
-import ./scenes { codes, join_pieces, load_block, log_in, monday, with_server }
+import ./scenes { join_pieces, load_block, log_in, monday, with_server }
 
 with scenarios
 

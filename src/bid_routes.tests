@@ -1,9 +1,9 @@
-import ./bid_scenes {
-  any_on, between, bid_json, bid_of, bid_path, conflict, leave_bid, named, open_bidding, pass,
-  queue_column, summary, week_path,
-}
 import server/scenarios
-import ./scenes { Garage, codes, monday, tuesday, with_server }
+import ./bid_scenes {
+  any_on, between, bid_json, bid_of, bid_path, leave_bid, named, open_bidding, summary,
+}
+import ./replies { codes, conflict }
+import ./scenes { Garage, monday, pass, queue_text, tuesday, week_path, with_server }
 
 with scenarios
 
@@ -16,7 +16,7 @@ test "a bid is shown as it was sent, and the next one replaces it" {
     shown = bid_json(choices, 1, 2).trim_suffix("}") + `,"status":"waiting","found":[]}`
     expect leave_bid(bob, choices, 1, 2).body == shown
     expect bob.client.get(bid_path).body == shown
-    expect queue_column(ann.client, "has_bid") == "false true false false"
+    expect queue_text(ann.client, "has_bid") == "ann:false bob:true cat:false dan:false"
   })
 }
 
@@ -83,7 +83,7 @@ test "a bid is its driver's alone, until she deletes it or its week is withdrawn
     expect sam.post("{week_path}/withdraw", "").status() == 200
     expect scenes.publish(sam, monday).status() == 200
     expect cat.client.get(bid_path).status() == 404
-    expect queue_column(sam, "has_bid") == "false false false false"
+    expect queue_text(sam, "has_bid") == "ann:false bob:false cat:false dan:false"
     expect summary(cat.client.get("/weeks/{next_week}/bid")) == "waiting"
   })
 }

@@ -1,10 +1,9 @@
 // Steps for the tests of bids.
 import json
 import server/scenarios { Reply, TestClient }
-import ./scenes { Garage, Person, add_duty, monday, tuesday }
+import ./replies { column }
+import ./scenes { Garage, Person, add_duty, monday, tuesday, wednesday }
 
-pub const wednesday = "2027-03-10"
-pub const week_path = "/weeks/2027-03-08"
 pub const bid_path = "/weeks/2027-03-08/bid"
 
 // The week of `monday` is published, and it's Ann's turn. The rest after its "night" is up just as
@@ -44,21 +43,7 @@ pub fn leave_bid(driver: Person, choices: [Text], least: Int, most: Int) -> Repl
 // A bid's status and the duties that it found, such as "filled night noon".
 pub fn summary(bid: Reply) -> Text {
   expect bid.status() == 200
-  names = List.filled_by(bid.int_at("found.size"), at => " " + bid.text_at("found.{at}.name"))
-  bid.text_at("status") + names.join("")
+  (bid.text_at("status") + " " + column(bid, "found", "name")).trim_end()
 }
 
 pub fn bid_of(driver: Person) -> Text { summary(driver.client.get(bid_path)) }
-
-// One field of each line of the queue, with spaces between them.
-pub fn queue_column(client: TestClient, field: Str) -> Text {
-  reply = client.get("{week_path}/queue")
-  List.filled_by(reply.int_at("queue.size"), at => reply.text_at("queue.{at}.{field}")).join(" ")
-}
-
-pub fn conflict(reply: Reply) -> Text {
-  expect reply.status() == 409
-  reply.text_at("error")
-}
-
-pub fn pass(driver: Person) -> Reply { scenes.pick_duties(driver, monday, []) }

@@ -1,8 +1,9 @@
 import json
 import server/scenarios
 import ./blocks { Trip }
+import ./replies { codes }
 import ./samples { trip }
-import ./scenes { block_json, codes, open_depot, with_server }
+import ./scenes { block_json, open_depot, with_server }
 
 with scenarios
 

@@ -1,10 +1,11 @@
 import tasks
 import server/scenarios { Reply, TestClient, kill, start }
-import ./bid_scenes { conflict, pass, wednesday, week_path }
 import ./law { Law }
+import ./replies { codes, column, conflict, items }
 import ./samples { usual_law, usual_network_json }
 import ./scenes {
-  Garage, codes, join_pieces, load_block, monday, pick_duties, publish, tuesday, with_server,
+  Garage, candidates, join_pieces, load_block, monday, pass, pick_duties, publish, tuesday,
+  wednesday, week_path, with_server,
 }
 
 with scenarios
@@ -32,11 +33,6 @@ fn counts(reply: Reply) -> (Int, Int) {
   (reply.int_at("blocks"), reply.int_at("duties"))
 }
 
-// One field of each item of a reply's list, with spaces between them.
-fn column(reply: Reply, list: Str, field: Str) -> Text {
-  List.filled_by(reply.int_at("{list}.size"), at => reply.text_at("{list}.{at}.{field}")).join(" ")
-}
-
 // The names of a date's blocks, and then of its duties.
 fn names_on(sam: TestClient, date: Str) -> Text {
   ["blocks", "duties"].map(list => column(sam.get("/days/{date}/{list}"), list, "name")).join("; ")
@@ -55,8 +51,7 @@ test "a copy has the same blocks, cuts and duties, and the same free pieces" {
     expect schedule(sam, tuesday) == original and schedule(sam, monday) == original
 
     problems = sam.get("{week_path}/problems")
-    uncovered = List
-      .filled_by(problems.int_at("problems.size"), at => "problems.{at}")
+    uncovered = items(problems, "problems")
       .filter(line => problems.text_at("{line}.code") == "trips_not_covered")
       .map(line => problems.text_at("{line}.date") + problems.json_at("{line}.trips"))
     expect uncovered == [monday + `["t4"]`, tuesday + `["t4"]`]
@@ -114,7 +109,7 @@ test "a copy waits until picking is over, and its duties are then leftovers" {
     expect sam.get(week_path).text_at("stage") == "assigning"
     hers = ann.client.get("{week_path}/my-duties")
     expect column(hers, "duties", "date") == monday and column(hers, "duties", "name") == "night"
-    expect column(sam.get("/days/{tuesday}/duties/early/candidates"), "drivers", "name") == "bob"
+    expect candidates(sam, tuesday, "early") == "bob"
   })
 }
 

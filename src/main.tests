@@ -8,8 +8,8 @@ import server/two_worlds
 import ./bid_scenes { any_on, between, bid_json, leave_bid, named }
 import ./samples { usual_law, usual_network_json }
 import ./scenes {
-  Garage, Person, add_duty, assign_duty, log_in, monday, pick_duties, publish, small_garage,
-  tuesday, with_server,
+  Garage, Person, add_duty, assign_duty, close_picking, log_in, monday, pass, pick_duties, publish,
+  small_garage, tuesday, with_server,
 }
 
 with scenarios
@@ -119,7 +119,7 @@ fn with_staff(scene: fn()) {
 fn leave_record_and_undo(sam: TestClient, week: Str, driver_id: Str) {
   add_duty(sam, week, "early", "06:00", "10:00")
   _ = publish(sam, week)
-  _ = sam.post("/weeks/{week}/close-picking", "")
+  _ = close_picking(sam, week)
   for query in ["", "?absent=true"] {
     _ = assign_duty(sam, week, "early", driver_id)
     expect sam.delete("/days/{week}/duties/early/driver{query}").status() == 204
@@ -160,7 +160,7 @@ fn set_up(name: Str) -> Customer {
   _ = driver.client.put("/weeks/{second}/bid", bid)
 
   _ = scenes.copy_day(sam, first, if is_first { "2027-03-22" } else { "2027-04-19" })
-  _ = pick_duties(driver, first, [])
+  _ = pass(driver, first)
   _ = admin.put("/accounts/{leaver}/active", `{"active":false}`)
   _ = sam.post("/weeks/{first}/skip", json.object().put("driver", leaver).finish())
   _ = sam.delete("/days/{first}/duties/early/driver")

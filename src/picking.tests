@@ -1,29 +1,19 @@
 import tasks
 import server/scenarios { Reply, TestClient, kill, move_clock, start, wait }
-import ./bid_scenes { conflict, leave_bid, named }
+import ./bid_scenes { leave_bid, named }
 import ./law
+import ./replies { codes, conflict }
 import ./samples
 import ./scenes {
-  Garage, add_duty, codes, load_block, monday, pick_duties, set_clock, small_garage, tuesday,
-  with_server,
+  Garage, add_duty, load_block, monday, pass, pick_duties, queue_text, set_clock, skip_turn,
+  small_garage, tuesday, wednesday, week_path, with_server,
 }
 
 with scenarios
 
-const week_path = "/weeks/2027-03-08"
 const night = "2027-03-08/night"
 const early = "2027-03-09/early"
 const late = "2027-03-09/late"
-
-// Such as "ann:picked bob:waiting".
-fn queue_text(client: TestClient) -> Text {
-  reply = client.get("{week_path}/queue")
-  places = List.filled_by(reply.int_at("queue.size"), at => {
-    reply.text_at("queue.{at}.driver.name") + ":" + reply.text_at("queue.{at}.outcome")
-  })
-
-  places.join(" ")
-}
 
 test "publishing shows the duties to drivers, and queues the active ones by seniority" {
   with_server(() => {
@@ -118,7 +108,7 @@ test "drivers pick one at a time, longest-serving first" {
     expect pick_duties(ann, monday, [late]).text_at("turn.driver.name") == "bob"
     expect pick_duties(ann, monday, [night]).text_at("error") == "not_your_turn"
     expect codes(pick_duties(bob, monday, [late, "{monday}/dawn"])) == "duty_taken unknown_duty"
-    expect pick_duties(bob, monday, []).text_at("turn.driver.name") == "cat"
+    expect pass(bob).text_at("turn.driver.name") == "cat"
     expect pick_duties(cat, monday, [early]).text_at("stage") == "assigning"
 
     expect queue_text(sam) == "ann:picked bob:picked cat:picked"
@@ -234,10 +224,6 @@ test "when everyone picks the same duty at once, only the senior driver gets it"
   })
 }
 
-fn skip_turn(scheduler: TestClient, driver: scenes.Person) -> Reply {
-  scheduler.post("{week_path}/skip", json.object().put("driver", driver.id).finish())
-}
-
 test "a driver can be skipped once their time is up, and the next gets a full turn" {
   with_server(() => {
     Garage { sam, ann, bob, .. } = small_garage()
@@ -311,26 +297,24 @@ test "a week can be withdrawn until a driver's first departure, by the local clo
 
 const sunday_before = "2027-03-07"
 
-fn close(client: TestClient) -> Reply { client.post("{week_path}/close-picking", "") }
-
 test "picking can be closed from a day before the first trip, so that its bus gets a driver" {
   with_server(() => {
     Garage { sam, ann, bob, cat, .. } = scenes.busy_garage()
     set_clock(sunday_before, "04:00")
     expect pick_duties(ann, monday, [night]).status() == 200
     set_clock(sunday_before, "04:59")
-    refused = close(sam)
+    refused = scenes.close_picking(sam)
     expect refused.status() == 409 and refused.text_at("error") == "too_early"
 
     set_clock(sunday_before, "05:00")
-    for driver in [bob, cat] { expect close(driver.client).status() == 403 }
-    closed = close(sam)
+    for driver in [bob, cat] { expect scenes.close_picking(driver.client).status() == 403 }
+    closed = scenes.close_picking(sam)
     expect closed.status() == 200
     expect closed.text_at("stage") == "assigning" and closed.json_at("turn") == "null"
     expect queue_text(sam) == "ann:picked bob:missed cat:missed"
     expect sam.get("/days/{monday}/duties/night").text_at("driver.name") == "ann"
 
-    for reply in [pick_duties(bob, monday, []), close(sam)] {
+    for reply in [pass(bob), scenes.close_picking(sam)] {
       expect reply.status() == 409 and reply.text_at("error") == "wrong_stage"
     }
 
@@ -342,7 +326,7 @@ test "closing goes by the week's earliest departure in real time, picked or not"
   with_server(() => {
     Garage { sam, ann, .. } = small_garage()
     (week, saturday, sunday) = ("2027-03-22", "2027-03-27", "2027-03-28")
-    expect sam.post("/weeks/{week}/close-picking", "").text_at("error") == "wrong_stage"
+    expect scenes.close_picking(sam, week).text_at("error") == "wrong_stage"
 
     // The clocks go forward that night, so "lark" leaves first, at 04:00 in UTC.
     add_duty(sam, saturday, "owl", "28:30", "30:00")
@@ -350,16 +334,15 @@ test "closing goes by the week's earliest departure in real time, picked or not"
     expect scenes.publish(sam, week).status() == 200
     expect pick_duties(ann, week, ["{sunday}/lark"]).status() == 200
     set_clock(saturday, "03:59")
-    expect sam.post("/weeks/{week}/close-picking", "").text_at("error") == "too_early"
+    expect scenes.close_picking(sam, week).text_at("error") == "too_early"
     set_clock(saturday, "04:00")
-    expect sam.post("/weeks/{week}/close-picking", "").status() == 200
+    expect scenes.close_picking(sam, week).status() == 200
   })
 }
 
 test "picking can be closed from a day before a trip that's in no duty, so that it's covered" {
   with_server(() => {
     Garage { sam, ann, bob, .. } = scenes.staffed_garage(active_drivers: 3)
-    wednesday = "2027-03-10"
     for date in [sunday_before, monday] {
       expect load_block(sam, date, "bus", ["stray depot 05:00 depot 06:00"]).status() == 200
     }
@@ -368,11 +351,11 @@ test "picking can be closed from a day before a trip that's in no duty, so that 
     expect scenes.publish(sam, monday).status() == 200
     expect pick_duties(ann, monday, ["{wednesday}/noon"]).status() == 200
     set_clock(sunday_before, "04:59")
-    refused = close(sam)
+    refused = scenes.close_picking(sam)
     expect refused.status() == 409 and refused.text_at("error") == "too_early"
 
     set_clock(sunday_before, "05:00")
-    expect close(sam).status() == 200
+    expect scenes.close_picking(sam).status() == 200
     expect queue_text(sam) == "ann:picked bob:missed cat:missed"
     expect sam.get("/days/{wednesday}/duties/noon").text_at("driver.name") == "ann"
     expect scenes.join_pieces(sam, monday, "stray", ["stray"]).status() == 200
@@ -386,7 +369,7 @@ test "closing a week leaves the next week's turns alone" {
     add_duty(sam, "2027-03-15", "noon", "12:00", "13:00")
     expect scenes.publish(sam, "2027-03-15").status() == 200
     set_clock(tuesday, "12:00")
-    expect close(sam).status() == 200
+    expect scenes.close_picking(sam).status() == 200
     expect queue_text(sam) == "ann:missed bob:missed cat:missed"
     expect sam.get("/weeks/2027-03-15/queue").body.count("waiting") == 3
   })
@@ -397,7 +380,11 @@ test "a pick that meets the closing is either kept or refused" {
     Garage { sam, ann, .. } = scenes.busy_garage()
     set_clock(sunday_before, "05:00")
     statuses = simulate(only: [], () => tasks.map_index(2, at => {
-      if at == 0 { close(sam).status() } else { pick_duties(ann, monday, [night]).status() }
+      if at == 0 {
+        scenes.close_picking(sam).status()
+      } else {
+        pick_duties(ann, monday, [night]).status()
+      }
     }))
 
     has_picked = ann.client.get("{week_path}/my-duties").int_at("duties.size") == 1
@@ -419,7 +406,7 @@ test "a duty that has begun can be assigned, but not picked" {
     expect ann.client.get("{week_path}/my-duties").int_at("duties.size") == 0
     expect sam.get(week_path).text_at("turn.driver.name") == "ann"
 
-    expect close(sam).status() == 200
+    expect scenes.close_picking(sam).status() == 200
     expect scenes.assign_duty(sam, monday, "dawn", ann.id).status() == 200
   })
 }

@@ -2,9 +2,11 @@
 import tasks
 import server/scenarios { Reply, TestClient, kill, start }
 import ./law { Law }
+import ./replies { codes, items }
 import ./samples { usual_law }
 import ./scenes {
-  Garage, assign_duty, busy_garage, codes, monday, pick_duties, set_clock, tuesday, with_server,
+  Garage, assign_duty, busy_garage, candidates, monday, pass, pick_duties, set_clock, tuesday,
+  with_server,
 }
 
 with scenarios
@@ -14,7 +16,7 @@ with scenarios
 fn halfway_through_the_night() -> Garage {
   garage = busy_garage()
   expect pick_duties(garage.ann, monday, ["{monday}/night"]).status() == 200
-  for driver in [garage.bob, garage.cat] { expect pick_duties(driver, monday, []).status() == 200 }
+  for driver in [garage.bob, garage.cat] { expect pass(driver).status() == 200 }
   set_clock(tuesday, "00:10")
   garage
 }
@@ -26,9 +28,9 @@ fn take_off_night(scheduler: TestClient, query: Str = "") -> Reply {
 // Such as "2027-03-08 night 20:00 28:00 ann".
 fn records(client: TestClient) -> List<Text> {
   roster = client.get("/weeks/{monday}/roster")
-  List.filled_by(roster.int_at("relieved.size"), at => {
+  items(roster, "relieved").map(record => {
     ["date", "name", "starts", "ends", "driver.name"]
-      .map(field => roster.text_at("relieved.{at}.{field}"))
+      .map(field => roster.text_at("{record}.{field}"))
       .join(" ")
   })
 }
@@ -45,8 +47,7 @@ test "a driver who is taken off keeps her rest" {
 
     kill()
     start([])
-    able = sam.get("/days/{tuesday}/duties/ten/candidates")
-    expect able.int_at("drivers.size") == 1 and able.text_at("drivers.0.name") == "cat"
+    expect candidates(sam, tuesday, "ten") == "cat"
     for name in ["ten", "near"] {
       expect codes(assign_duty(sam, tuesday, name, ann.id)) == "too_little_rest"
     }
@@ -109,7 +110,7 @@ test "a duty is cut down to what she drove by giving it to her again" {
     expect take_off_night(sam).status() == 204
     expect scenes.join_pieces(sam, monday, "night", ["first"]).status() == 200
     expect records(sam) == [anns_record]
-    expect sam.get("/days/{monday}/duties/night/candidates").text_at("drivers.2.name") == "ann"
+    expect candidates(sam, monday, "night") == "cat bob ann"
 
     expect assign_duty(sam, monday, "night", ann.id).status() == 200
     expect records(sam).is_empty()
@@ -188,7 +189,7 @@ fn ann_has_x(trips: [Str], pieces: List<Text>) -> Garage {
   expect scenes.join_pieces(garage.sam, monday, "x", pieces).status() == 200
   expect scenes.publish(garage.sam, monday).status() == 200
   expect pick_duties(garage.ann, monday, ["{monday}/x"]).status() == 200
-  for driver in [garage.bob, garage.cat] { expect pick_duties(driver, monday, []).status() == 200 }
+  for driver in [garage.bob, garage.cat] { expect pass(driver).status() == 200 }
   garage
 }
 
@@ -203,9 +204,7 @@ test "a later piece under the same name doesn't wipe out the work that she did" 
       ann_has_x(["a depot 06:00 depot 10:30", "b depot 10:30 depot 15:00"], ["a"])
     take_off_x(sam, "09:04")
     expect scenes.join_pieces(sam, monday, "x", ["b"]).status() == 200
-    able = sam.get("/days/{monday}/duties/x/candidates")
-    expect List.filled_by(able.int_at("drivers.size"), at => able.text_at("drivers.{at}.name"))
-      == ["cat", "bob"]
+    expect candidates(sam, monday, "x") == "cat bob"
     expect codes(assign_duty(sam, monday, "x", ann.id)) == "second_duty_in_day"
     expect assign_duty(sam, monday, "x", bob.id).status() == 200
 

@@ -456,7 +456,7 @@ fn Trial.take_step(edit self, edit rng: Rng, week: Int, may_record: Bool) -> (St
     }
     :copy_day => @try_copy(edit rng, week)
     :publish => (scenes.publish(sam, monday), @model.publish(week))
-    :close => (sam.post("/weeks/{monday}/close-picking", ""), @model.close(week))
+    :close => (scenes.close_picking(sam, monday), @model.close(week))
     :withdraw => (sam.post("/weeks/{monday}/withdraw", ""), @model.withdraw(week))
     :finalize => (sam.post("/weeks/{monday}/finalize", ""), @model.finalize(week))
     :reopen => (sam.post("/weeks/{monday}/reopen", ""), @model.reopen(week))
@@ -598,7 +598,7 @@ test "picking can be closed from just when the model says, wherever the trips ar
     for minutes_ahead in [1_441, 1_440] {
       model.now = model.first_departure(0) - minutes_ahead
       set_server_clock(model)
-      expect sam.post("/weeks/{monday}/close-picking", "").status() == model.close(0)
+      expect scenes.close_picking(sam, monday).status() == model.close(0)
     }
 
     expect model.phases[0] is :assigning

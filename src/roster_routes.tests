@@ -1,10 +1,11 @@
 import tasks
 import server/scenarios { Reply, TestClient, move_clock }
 import ./law
+import ./replies { codes, column }
 import ./samples { usual_law }
 import ./scenes {
-  Garage, assign_duty, codes, join_pieces, load_block, monday, pick_duties, publish, small_garage,
-  tuesday, with_server,
+  Garage, assign_duty, candidates, join_pieces, load_block, monday, pass, pick_duties, publish,
+  small_garage, tuesday, with_server,
 }
 
 with scenarios
@@ -14,13 +15,8 @@ fn after_picking() -> Garage {
   garage = small_garage()
   expect publish(garage.sam, monday).status() == 200
   expect pick_duties(garage.ann, monday, ["{monday}/night"]).status() == 200
-  for driver in [garage.bob, garage.cat] { expect pick_duties(driver, monday, []).status() == 200 }
+  for driver in [garage.bob, garage.cat] { expect pass(driver).status() == 200 }
   garage
-}
-
-fn candidates(scheduler: TestClient, name: Str) -> List<Text> {
-  reply = scheduler.get("/days/{tuesday}/duties/{name}/candidates")
-  List.filled_by(reply.int_at("drivers.size"), at => reply.text_at("drivers.{at}.name"))
 }
 
 test "a scheduler can't hand out a duty until every driver has had a turn" {
@@ -39,8 +35,8 @@ test "a scheduler can't hand out a duty until every driver has had a turn" {
 test "a leftover duty goes only to a driver who could have picked it" {
   with_server(() => {
     Garage { sam, ann, bob, cat, .. } = after_picking()
-    expect candidates(sam, "early") == ["cat", "bob"]
-    expect candidates(sam, "late") == ["cat", "bob", "ann"]
+    expect candidates(sam, tuesday, "early") == "cat bob"
+    expect candidates(sam, tuesday, "late") == "cat bob ann"
     expect codes(assign_duty(sam, tuesday, "early", ann.id)) == "too_little_rest"
     expect codes(assign_duty(sam, tuesday, "early", "nobody")) == "not_an_active_driver"
     expect assign_duty(sam, tuesday, "early", cat.id).text_at("source") == "assigned"
@@ -120,15 +116,13 @@ test "a roster's problems are each date's gaps, and then its drivers' faults" {
     scenes.add_duty(sam, tuesday, "c", "12:00", "13:00")
     expect publish(sam, monday).status() == 200
     expect pick_duties(ann, monday, ["{monday}/a"]).status() == 200
-    expect pick_duties(bob, monday, []).status() == 200
+    expect pass(bob).status() == 200
     scenes.set_rules(admin, law.Law { ..usual_law(), max_duty_minutes: 239 })
     scenes.set_active(admin, ann, false)
 
     listed = sam.get("/weeks/{monday}/problems")
-    expect List.filled_by(
-      listed.int_at("problems.size"),
-      at => listed.text_at("problems.{at}.code"),
-    ) == ["trips_not_covered", "no_driver", "no_driver", "duty_too_long", "not_an_active_driver"]
+    expect column(listed, "problems", "code")
+      == "trips_not_covered no_driver no_driver duty_too_long not_an_active_driver"
     expect listed.text_at("problems.0.date") == monday
     expect [1, 2, 3, 4].map(at => listed.text_at("problems.{at}.duty")) == ["b", "c", "a", "a"]
 
@@ -137,7 +131,7 @@ test "a roster's problems are each date's gaps, and then its drivers' faults" {
     expect rejected.status() == 422
     expect rejected.json_at("reasons")
       == `[{"code":"not_an_active_driver","message":"no active driver has that id"}]`
-    expect candidates(sam, "b").is_empty()
+    expect candidates(sam, tuesday, "b") == ""
   })
 }
 
@@ -199,7 +193,7 @@ test "assigning and finalizing keep rest across a change of the clocks" {
     rules = law.Law { ..usual_law(), time_zone: night.zone }
     scenes.set_rules(admin, rules)
     (first_week, week) = scenes.publish_night(sam, night)
-    for passed in Set.of([first_week, week]) { expect pick_duties(ann, passed, []).status() == 200 }
+    for passed in Set.of([first_week, week]) { expect pass(ann, passed).status() == 200 }
 
     expect assign_duty(sam, night.evening, "evening", ann.id).status() == 200
     expect codes(assign_duty(sam, night.morning, "too-soon", ann.id)) == "too_little_rest"

@@ -5,7 +5,16 @@ import server/scenarios { Reply, TestClient, anonymous, as_user }
 import ./blocks { Trip }
 import ./law { Law }
 import ./main
+import ./replies { column, items }
 import ./samples { usual_law, usual_network_json }
+
+// Most tests are about this week, which begins seven days after the simulated clock starts.
+pub const monday = "2027-03-08"
+pub const tuesday = "2027-03-09"
+pub const wednesday = "2027-03-10"
+pub const week_path = "/weeks/2027-03-08"
+
+// ## The server and its people
 
 pub fn with_server(scene: fn()) {
   scenarios.run(main.main, settings: ["ADMIN_NAME=admin", "ADMIN_PASSWORD=admin password"], scene)
@@ -53,13 +62,18 @@ pub fn open_depot() -> Depot {
   Depot { admin, scheduler: appoint(admin, "sam").client }
 }
 
-pub fn block_json(trips: List<Trip>) -> Text { json.object().put("trips", trips).finish() }
-
-// The codes of a rejection's reasons, with spaces between them.
-pub fn codes(reply: Reply) -> Text {
-  expect reply.status() == 422
-  List.filled_by(reply.int_at("reasons.size"), at => reply.text_at("reasons.{at}.code")).join(" ")
+pub fn set_moment(moment: Moment) {
+  scenarios.move_clock(moment - Moment.from_ms(scenarios.checkpoint().at))
 }
+
+// Takes a time in UTC, such as "00:10".
+pub fn set_clock(date: Str, time_of_day: Str) {
+  set_moment(time.parse("{date}T{time_of_day}:00Z") else panic("that isn't a time"))
+}
+
+// ## The schedule
+
+pub fn block_json(trips: List<Trip>) -> Text { json.object().put("trips", trips).finish() }
 
 // Loads a block that's cut after every trip but its last. Each line is as for `samples.trip`.
 pub fn load_block(scheduler: TestClient, date: Str, name: Str, lines: [Str]) -> Reply {
@@ -79,6 +93,12 @@ pub fn add_duty(scheduler: TestClient, date: Str, name: Str, starts: Str, ends: 
   expect join_pieces(scheduler, date, name, [name]).status() == 200
 }
 
+pub fn copy_day(scheduler: TestClient, from: Str, to: Str) -> Reply {
+  scheduler.post("/days/{to}/copy", json.object().put("from", from).finish())
+}
+
+// ## Picking and assigning
+
 pub fn publish(scheduler: TestClient, week: Str) -> Reply {
   scheduler.post("/weeks/{week}/publish", `{"turn_minutes":60}`)
 }
@@ -97,8 +117,47 @@ pub fn publish_night(scheduler: TestClient, night: samples.Night) -> (Text, Text
   (first, second)
 }
 
-pub const monday = "2027-03-08"
-pub const tuesday = "2027-03-09"
+// Each duty is written as "2027-03-08/night".
+pub fn pick_duties(driver: Person, week: Str, duties: [Str]) -> Reply {
+  picked = duties.map(duty => {
+    (date, name) = duty.cut('/')
+    json.object().put("date", date).put("name", name else panic("a duty has a name")).finish()
+  })
+
+  driver.client.post("/weeks/{week}/picks", `{"duties":[` + picked.join(",") + "]}")
+}
+
+pub fn pass(driver: Person, week: Str = monday) -> Reply { pick_duties(driver, week, []) }
+
+pub fn skip_turn(scheduler: TestClient, driver: Person) -> Reply {
+  scheduler.post("{week_path}/skip", json.object().put("driver", driver.id).finish())
+}
+
+pub fn close_picking(scheduler: TestClient, week: Str = monday) -> Reply {
+  scheduler.post("/weeks/{week}/close-picking", "")
+}
+
+// Each driver in the queue with one field of her place, such as "ann:picked bob:waiting".
+pub fn queue_text(client: TestClient, field: Str = "outcome") -> Text {
+  reply = client.get("{week_path}/queue")
+  items(reply, "queue")
+    .map(place => reply.text_at("{place}.driver.name") + ":" + reply.text_at("{place}.{field}"))
+    .join(" ")
+}
+
+// The names of those who could take a duty, with spaces between them.
+pub fn candidates(scheduler: TestClient, date: Str, name: Str) -> Text {
+  column(scheduler.get("/days/{date}/duties/{name}/candidates"), "drivers", "name")
+}
+
+pub fn assign_duty(scheduler: TestClient, date: Str, name: Str, driver_id: Str) -> Reply {
+  scheduler.put(
+    "/days/{date}/duties/{name}/driver",
+    json.object().put("driver", driver_id).finish(),
+  )
+}
+
+// ## Where tests start from
 
 pub data Garage {
   admin: TestClient,
@@ -134,32 +193,6 @@ pub fn small_garage() -> Garage {
   garage
 }
 
-// Each duty is written as "2027-03-08/night".
-pub fn pick_duties(driver: Person, week: Str, duties: [Str]) -> Reply {
-  choices = duties.map(duty => {
-    (date, name) = duty.cut('/')
-    json.object().put("date", date).put("name", name else panic("a duty has a name")).finish()
-  })
-
-  driver.client.post("/weeks/{week}/picks", `{"duties":[` + choices.join(",") + "]}")
-}
-
-pub fn assign_duty(scheduler: TestClient, date: Str, name: Str, driver_id: Str) -> Reply {
-  scheduler.put(
-    "/days/{date}/duties/{name}/driver",
-    json.object().put("driver", driver_id).finish(),
-  )
-}
-
-pub fn set_moment(moment: Moment) {
-  scenarios.move_clock(moment - Moment.from_ms(scenarios.checkpoint().at))
-}
-
-// Takes a time in UTC, such as "00:10".
-pub fn set_clock(date: Str, time_of_day: Str) {
-  set_moment(time.parse("{date}T{time_of_day}:00Z") else panic("that isn't a time"))
-}
-
 // The week of `monday` is published with turns of a day, and the rest after its "night" is up
 // just as Tuesday's "exact" begins.
 pub fn busy_garage() -> Garage {
@@ -174,8 +207,4 @@ pub fn busy_garage() -> Garage {
   add_duty(sam, tuesday, "exact", "15:00", "18:00")
   expect sam.post("/weeks/{monday}/publish", `{"turn_minutes":1440}`).status() == 200
   garage
-}
-
-pub fn copy_day(scheduler: TestClient, from: Str, to: Str) -> Reply {
-  scheduler.post("/days/{to}/copy", json.object().put("from", from).finish())
 }

@@ -1,14 +1,14 @@
-import json
 import sim
 import tasks
 import server/scenarios { Reply, TestClient, kill, start }
-import ./bid_scenes {
-  any_on, between, bid_of, bid_path, conflict, leave_bid, named, open_bidding, pass, queue_column,
-  summary, wednesday, week_path,
-}
+import ./bid_scenes { any_on, between, bid_of, bid_path, leave_bid, named, open_bidding, summary }
 import ./law { Law }
+import ./replies { conflict, items }
 import ./samples { usual_law }
-import ./scenes { Garage, Person, monday, pick_duties, set_clock, tuesday, with_server }
+import ./scenes {
+  Garage, close_picking, monday, pass, pick_duties, queue_text, set_clock, skip_turn, tuesday,
+  wednesday, week_path, with_server,
+}
 
 with scenarios
 
@@ -17,8 +17,7 @@ const published_on = "2027-03-01"
 // The duties that have drivers, such as "dawn:ann night:bob".
 fn roster(client: TestClient) -> Text {
   reply = client.get("{week_path}/roster")
-  List
-    .filled_by(reply.int_at("duties.size"), at => "duties.{at}")
+  items(reply, "duties")
     .filter(line => reply.json_at("{line}.driver") != "null")
     .map(line => reply.text_at("{line}.name") + ":" + reply.text_at("{line}.driver.name"))
     .join(" ")
@@ -26,17 +25,14 @@ fn roster(client: TestClient) -> Text {
 
 fn whose_turn(client: TestClient) -> Text { client.get(week_path).text_at("turn.driver.name") }
 
-fn skip_turn(scheduler: TestClient, driver: Person) -> Reply {
-  scheduler.post("{week_path}/skip", json.object().put("driver", driver.id).finish())
-}
-
 test "a pick runs the bids behind it by seniority, whichever was left first" {
   with_server(() => {
     Garage { sam, ann, bob, cat, dan, .. } = open_bidding()
     expect summary(leave_bid(cat, [named(monday, "night"), any_on(monday)], 1, 1)) == "waiting"
     choices = [named(monday, "dawn"), named(monday, "night"), any_on(tuesday), any_on(wednesday)]
     expect summary(leave_bid(bob, choices, 2, 2)) == "waiting"
-    expect roster(sam) == "" and queue_column(sam, "has_bid") == "false true true false"
+    expect roster(sam) == ""
+    expect queue_text(sam, "has_bid") == "ann:false bob:true cat:true dan:false"
 
     kill()
     start([])
@@ -47,13 +43,13 @@ test "a pick runs the bids behind it by seniority, whichever was left first" {
       expect sam.get("/days/{duty}").text_at("source") == "picked"
     }
 
-    expect queue_column(sam, "outcome") == "picked picked picked waiting"
+    expect queue_text(sam) == "ann:picked bob:picked cat:picked dan:waiting"
     expect conflict(leave_bid(bob, choices, 0, 7)) == "no_turn_left"
     expect conflict(bob.client.delete(bid_path)) == "no_turn_left"
 
     expect pass(dan).text_at("stage") == "assigning"
     expect cat.client.get(bid_path).json_at("found") == `[{"date":"2027-03-08","name":"a"}]`
-    expect queue_column(sam, "has_bid") == "false true true false"
+    expect queue_text(sam, "has_bid") == "ann:false bob:true cat:true dan:false"
   })
 }
 
@@ -125,9 +121,7 @@ test "a bid is judged as things stand when it's run" {
     expect leave_bid(bob, [any_on(monday)], 1, 1).status() == 200
     scenes.add_duty(sam, "2027-03-07", "sunday", "15:01", "19:01")
     expect scenes.publish(sam, "2027-03-01").status() == 200
-    for driver in [ann, bob, cat, dan] {
-      expect pick_duties(driver, "2027-03-01", []).status() == 200
-    }
+    for driver in [ann, bob, cat, dan] { expect pass(driver, "2027-03-01").status() == 200 }
 
     expect scenes.assign_duty(sam, "2027-03-07", "sunday", bob.id).status() == 200
     for driver in [cat, dan] { expect leave_bid(driver, [], 0, 0).status() == 200 }
@@ -193,8 +187,6 @@ test "whatever fails, a pick and the bids that it sets off are saved together" {
   })
 }
 
-fn close_picking(scheduler: TestClient) -> Reply { scheduler.post("{week_path}/close-picking", "") }
-
 test "closing first runs every waiting bid, in the queue's order" {
   with_server(() => {
     Garage { sam, bob, cat, dan, .. } = open_bidding()
@@ -207,7 +199,7 @@ test "closing first runs every waiting bid, in the queue's order" {
 
     set_clock(monday, "05:00")
     expect close_picking(sam).text_at("stage") == "assigning"
-    expect queue_column(sam, "outcome") == "missed picked missed picked"
+    expect queue_text(sam) == "ann:missed bob:picked cat:missed dan:picked"
     expect roster(sam) == "a:bob b:dan" and bid_of(cat) == "short"
   })
 }
@@ -218,7 +210,7 @@ test "closing doesn't run a short bid again, even if it could now be filled" {
     scenes.set_rules(admin, Law { ..usual_law(), min_rest_minutes: 600 })
     set_clock(monday, "04:00")
     expect close_picking(sam).status() == 200
-    expect queue_column(sam, "outcome") == "picked missed picked missed"
+    expect queue_text(sam) == "ann:picked bob:missed cat:picked dan:missed"
     expect roster(sam) == "night:cat" and bid_of(bob) == "short night"
   })
 }
