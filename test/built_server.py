@@ -3,9 +3,11 @@ import http.client
 import json
 import os
 import subprocess
+import tempfile
 import threading
 import time
 from concurrent.futures import ThreadPoolExecutor
+from contextlib import contextmanager
 
 PASSWORD = "a long password"
 
@@ -37,15 +39,47 @@ def each(items, action):
     return results
 
 
-def start(folder):
-    settings = {"DATA": f"{folder}/data", "ADMIN_NAME": "admin", "ADMIN_PASSWORD": PASSWORD}
-    with open(f"{folder}/log", "a") as log:
-        server = subprocess.Popen(
-            [os.environ["PROGRAM"]], env={**os.environ, **settings}, stdout=subprocess.PIPE, stderr=log
-        )
-    assert server.stdout.readline(), open(f"{folder}/log").read()[-2000:]
-    vars(local).clear()
-    return server
+class Server:
+    def __init__(self, folder):
+        self.folder = folder
+        self.process = None
+
+    def start(self):
+        settings = {"DATA": f"{self.folder}/data", "ADMIN_NAME": "admin", "ADMIN_PASSWORD": PASSWORD}
+        with open(f"{self.folder}/log", "a") as log:
+            self.process = subprocess.Popen(
+                [os.environ["PROGRAM"]], env={**os.environ, **settings}, stdout=subprocess.PIPE, stderr=log
+            )
+        assert self.process.stdout.readline(), open(f"{self.folder}/log").read()[-2000:]
+        vars(local).clear()
+
+    def stop(self):
+        self.process.terminate()
+        assert self.process.wait(60) == 0
+
+    def kill(self):
+        if self.process:
+            self.process.kill()
+            self.process.wait()
+
+    def kill_and_restart(self):
+        self.kill()
+        self.start()
+
+
+@contextmanager
+def running_server(prepare=None):
+    """Runs the server in a new folder, which `prepare` may fill first, and then prints the times."""
+    with tempfile.TemporaryDirectory() as folder:
+        if prepare:
+            prepare(folder)
+        server = Server(folder)
+        try:
+            server.start()
+            yield server
+        finally:
+            server.kill()
+            print_times()
 
 
 def log_in(name):
@@ -65,6 +99,14 @@ def set_rules(admin):
     })
 
 
+def change_rules(admin, changes):
+    call(admin, "PUT", "/rules", body={**call(admin, "GET", "/rules"), **changes})
+
+
+def set_relief_points(admin, points):
+    call(admin, "PUT", "/relief-points", body={"relief_points": points}, expected=204)
+
+
 # Returns their ids, in order of seniority. They log in as d0, d1 and so on.
 def hire_drivers(admin, count):
     def hire(at):
@@ -77,3 +119,4 @@ def hire_drivers(admin, count):
 def print_times():
     for key, seconds in slowest.items():
         print(f"{seconds * 1000:7.0f} ms  {key}")
+    slowest.clear()

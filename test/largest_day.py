@@ -5,9 +5,9 @@ the copies back after a kill, and then has each day rejected for as many reasons
 Usage: PROGRAM=... PORT=... largest_day.py
 """
 import json
-import tempfile
 
-from built_server import call, each, log_in, print_times, set_rules, start
+from built_server import call, change_rules, each, log_in, running_server, set_relief_points, set_rules
+from samples import STRICTEST_RULES, padded, trip
 
 TRIPS, DUTIES, REPEATING_BLOCKS = 25_000, 3_000, 1_400
 
@@ -16,21 +16,12 @@ TRIPS, DUTIES, REPEATING_BLOCKS = 25_000, 3_000, 1_400
 SHAPES = {"2100-01": (3_000, False), "2100-02": (25_000, True), "2100-03": (50, True)}
 
 
-def padded(name):
-    return name.ljust(100, "_")
-
-
-def clock(minutes):
-    return f"{minutes // 60:02}:{minutes % 60:02}"
-
-
 def split(items, count):
     return [items[at * len(items) // count:(at + 1) * len(items) // count] for at in range(count)]
 
 
-def trip(number, departs):
-    stop = padded("depot")
-    return {"id": padded(f"trip{number}"), "from": stop, "departs": clock(departs), "to": stop, "arrives": clock(departs + 1)}
+def short_trip(number, departs):
+    return trip(padded(f"trip{number}"), departs, 1, [padded("depot")] * 2)
 
 
 # Each duty has eight or nine trips in a row. Without cuts, those are one block.
@@ -43,7 +34,7 @@ def build_day(admin, date, block_count, is_cut):
         ids = [trip["id"] for trip in duties[at]]
         call(admin, "PUT", "/days/{}/duties/{}", date, padded(f"duty{at}"), body={"pieces": ids if is_cut else ids[:1]})
 
-    trips = [trip(at, 360 + at % 500) for at in range(TRIPS)]
+    trips = [short_trip(at, 360 + at % 500) for at in range(TRIPS)]
     blocks, duties = split(trips, block_count), split(trips, DUTIES)
     each(range(block_count), add_block)
     each(range(DUTIES), add_duty)
@@ -61,19 +52,15 @@ def schedule(admin, date):
 # Each block lists its one cut as often as it may.
 def load_repeated_cuts(admin, date):
     def add_block(at):
-        trips = [trip(2 * at, 360), trip(2 * at + 1, 361)]
+        trips = [short_trip(2 * at, 360), short_trip(2 * at + 1, 361)]
         call(admin, "PUT", "/days/{}/blocks/{}", date, at, body={"trips": trips, "cut_after": [trips[0]["id"]] * 500})
 
     each(range(REPEATING_BLOCKS), add_block)
 
 
 def forbid_everything(admin):
-    rules = call(admin, "GET", "/rules")
-    rules["break_totals"] = [{"duty_over_minutes": 0, "break_minutes": 1}] * 20
-    for limit in ["max_driving_without_break_minutes", "max_daily_driving_minutes", "max_duty_minutes"]:
-        rules[limit] = 1
-    call(admin, "PUT", "/rules", body=rules)
-    call(admin, "PUT", "/relief-points", body={"relief_points": {}}, expected=204)
+    change_rules(admin, STRICTEST_RULES)
+    set_relief_points(admin, {})
 
 
 # The duty that each reason is about, once everything is forbidden. The blocks' come first, for their
@@ -86,21 +73,18 @@ def at_fault(block_count, is_cut):
     return names
 
 
-def main(folder):
-    server = start(folder)
-    try:
+def main():
+    with running_server() as server:
         admin = log_in("admin")
         set_rules(admin)
-        call(admin, "PUT", "/relief-points", body={"relief_points": {padded("depot"): {}}}, expected=204)
+        set_relief_points(admin, {padded("depot"): {}})
         for month, (block_count, is_cut) in SHAPES.items():
             build_day(admin, f"{month}-01", block_count, is_cut)
             assert copy(admin, month, "02", 200) == {"blocks": block_count, "duties": DUTIES}
         load_repeated_cuts(admin, "2100-04-01")
         assert copy(admin, "2100-04", "02", 200) == {"blocks": REPEATING_BLOCKS, "duties": 0}
 
-        server.kill()
-        server.wait()
-        server = start(folder)
+        server.kill_and_restart()
         assert schedule(admin, "2100-04-02") == schedule(admin, "2100-04-01")
         copied = call(admin, "GET", "/days/{}/blocks", "2100-04-02")["blocks"]
         assert [len(block["pieces"]) for block in copied] == [2] * REPEATING_BLOCKS
@@ -112,11 +96,6 @@ def main(folder):
             assert [reason.get("duty") for reason in refusal["reasons"]] == at_fault(*SHAPES[month])[:50_000]
             assert refusal["more"] is True
             assert call(admin, "GET", "/days/{}/blocks", f"{month}-03") == {"blocks": []}
-    finally:
-        server.kill()
-        server.wait()
-        print_times()
 
 
-with tempfile.TemporaryDirectory() as temporary:
-    main(temporary)
+main()

@@ -5,11 +5,11 @@ slow, and then a closing that fills them all.
 Usage: PROGRAM=... PORT=... many_bids.py [DUTIES_PER_DAY [BIDS]]
 """
 import sys
-import tempfile
 from collections import defaultdict
 from datetime import date, datetime, timedelta, timezone
 
-from built_server import call, each, hire_drivers, log_in, print_times, set_rules, start
+from built_server import call, each, hire_drivers, log_in, running_server, set_relief_points, set_rules
+from samples import trip
 
 sizes = [int(arg) for arg in sys.argv[1:]]
 DUTIES, BIDS = sizes + [1000, 1000][len(sizes):]
@@ -19,15 +19,14 @@ def dates_of(monday):
     return [str(monday + timedelta(days=day)) for day in range(7)]
 
 
-def add_duty(admin, day, name, starts, ends):
-    trip = {"id": name, "from": "depot", "departs": starts, "to": "depot", "arrives": ends}
-    call(admin, "PUT", "/days/{}/blocks/{}", day, name, body={"trips": [trip]})
+def add_duty(admin, day, name, from_hour, hours):
+    call(admin, "PUT", "/days/{}/blocks/{}", day, name, body={"trips": [trip(name, from_hour * 60, hours * 60)]})
     call(admin, "PUT", "/days/{}/duties/{}", day, name, body={"pieces": [name]})
 
 
-def add_week(admin, monday, starts, ends):
+def add_week(admin, monday, from_hour, hours):
     duties = [(day, f"duty{at}") for day in dates_of(monday) for at in range(DUTIES)]
-    each(duties, lambda duty: add_duty(admin, *duty, starts, ends))
+    each(duties, lambda duty: add_duty(admin, *duty, from_hour, hours))
 
 
 # The most senior driver doesn't bid. Those who come after the duties run out will settle for none.
@@ -60,7 +59,7 @@ def pass_and_skip(admin, drivers, tokens):
         assert all(worked[driver] == dates[:5] for driver in drivers[1:DUTIES + 1])
         call(admin, "POST", "/weeks/{}/withdraw", monday)
 
-    add_week(admin, monday, "08:00", "12:00")
+    add_week(admin, monday, from_hour=8, hours=4)
     publish_and_bid(admin, tokens, monday, dates, 5, 5)
     run_bids(tokens[0], "/weeks/{}/picks", {"duties": []})
 
@@ -74,9 +73,9 @@ def pass_and_skip(admin, drivers, tokens):
 def add_closable_week(admin):
     soon = (datetime.now(timezone.utc) + timedelta(hours=20)).date()
     monday = soon - timedelta(days=soon.weekday())
-    add_week(admin, monday, "40:00", "44:00")
+    add_week(admin, monday, from_hour=40, hours=4)
     call(admin, "DELETE", "/days/{}/duties/duty0", monday, expected=204)
-    add_duty(admin, monday, "duty0", "00:00", "01:00")
+    add_duty(admin, monday, "duty0", from_hour=0, hours=1)
     return monday
 
 
@@ -89,7 +88,7 @@ def leave_records(admin, drivers, monday):
 
     dates = dates_of(monday)[2:]
     for day in dates:
-        add_duty(admin, day, "past", "00:00", "01:00")
+        add_duty(admin, day, "past", from_hour=0, hours=1)
     call(admin, "POST", "/weeks/{}/publish", monday, body={"turn_minutes": 60})
     call(admin, "POST", "/weeks/{}/close-picking", monday)
     each(dates, give_and_take_off)
@@ -122,23 +121,17 @@ def close(admin, drivers, tokens, monday):
     assert all(dates[-1] in worked[driver] for driver in drivers[1:DUTIES + 1])
 
 
-def main(folder):
-    server = start(folder)
-    try:
+def main():
+    with running_server():
         admin = log_in("admin")
         set_rules(admin)
-        call(admin, "PUT", "/relief-points", body={"relief_points": {"depot": {}}}, expected=204)
+        set_relief_points(admin, {"depot": {}})
         drivers = hire_drivers(admin, BIDS + 1)
         tokens = each(range(BIDS + 1), lambda at: log_in(f"d{at}"))
         pass_and_skip(admin, drivers, tokens)
         monday = add_closable_week(admin)
         close_on_slow_bids(admin, drivers, tokens, monday)
         close(admin, drivers, tokens, monday)
-    finally:
-        server.kill()
-        server.wait()
-        print_times()
 
 
-with tempfile.TemporaryDirectory() as temporary:
-    main(temporary)
+main()

@@ -4,36 +4,14 @@ other's are as long as they can be.
 
 Usage: PROGRAM=... PORT=... many_faults.py
 """
-import tempfile
 from urllib.parse import quote
 
-from built_server import PASSWORD, call, each, hire_drivers, log_in, print_times, set_rules, start
+from built_server import PASSWORD, call, change_rules, each, hire_drivers, log_in, running_server, set_relief_points, set_rules
+from samples import STRICTEST_RULES, padded, trip
 
 MOST = 50_000
 WEEK = "/weeks/2100-03-01"
 DATES = [f"2100-03-0{day}" for day in range(1, 8)]
-STRICTEST = {
-    "max_driving_without_break_minutes": 1,
-    "max_daily_driving_minutes": 1,
-    "max_duty_minutes": 1,
-    "break_totals": [{"duty_over_minutes": 0, "break_minutes": 1}] * 20,
-}
-
-
-def clock(minutes):
-    return f"{minutes // 60:02}:{minutes % 60:02}"
-
-
-def trip(id, stops, departs, minutes):
-    return {"id": id, "from": stops[0], "departs": clock(departs), "to": stops[1], "arrives": clock(departs + minutes)}
-
-
-def change_rules(admin, changes):
-    call(admin, "PUT", "/rules", body={**call(admin, "GET", "/rules"), **changes})
-
-
-def set_relief_points(admin, points):
-    call(admin, "PUT", "/relief-points", body={"relief_points": points}, expected=204)
 
 
 # The block is on Monday, and each trip is a piece. Returns their ids.
@@ -92,10 +70,10 @@ def check_roster(admin, expected):
 # Each date has 3,000 duties of eight pieces, which the strictest rules fault in 30 ways.
 def most_reasons(admin):
     def add_work(at):
-        trips = [trip(f"{at}-{number}".ljust(100, "_"), [stop, stop], 300 + 20 * number, 15) for number in range(8)]
+        trips = [trip(padded(f"{at}-{number}"), 300 + 20 * number, 15, [stop, stop]) for number in range(8)]
         add_duty(admin, names[at], add_block(admin, names[at], trips))
 
-    stop, names = "depot".ljust(100, "_"), [f"{at:04}".ljust(100, "_") for at in range(3_000)]
+    stop, names = padded("depot"), [padded(f"{at:04}") for at in range(3_000)]
     set_relief_points(admin, {stop: {}})
     each(range(len(names)), add_work)
     for date in DATES[1:]:
@@ -103,14 +81,14 @@ def most_reasons(admin):
 
     change_rules(admin, {"max_daily_driving_minutes": 1})
     check(publish(admin, 422), "reasons", [(date, name, "too_much_daily_driving") for date in DATES for name in names])
-    change_rules(admin, STRICTEST)
+    change_rules(admin, STRICTEST_RULES)
     codes = ["too_long_without_break"] * 8 + ["too_little_break_time"] * 20 + ["too_much_daily_driving", "duty_too_long"]
     check(publish(admin, 422), "reasons", faults(DATES[:1], names, codes))
     check(copy_monday(admin, "2100-03-08", 422), "reasons", faults(DATES[:1], names, codes))
 
     set_rules(admin)
     by_driver = give_out(admin, DATES, names)
-    change_rules(admin, STRICTEST)
+    change_rules(admin, STRICTEST_RULES)
     check_roster(admin, faults(DATES, by_driver, codes))
 
     set_rules(admin)
@@ -123,7 +101,7 @@ def most_reasons(admin):
 # six bytes for each byte of a name's padding, or two for a duty's, which has to go in a path.
 def longest_reasons(admin):
     def add_bus(bus):
-        trips = [trip(f"{bus}-{at}".ljust(100, "\x01"), stops[::-1] if at % 2 else stops, 300 + 2 * at, 1) for at in range(100)]
+        trips = [trip(padded(f"{bus}-{at}", fill="\x01"), 300 + 2 * at, 1, stops[::-1] if at % 2 else stops) for at in range(100)]
         return add_block(admin, bus, trips)
 
     def forbid():
@@ -134,7 +112,7 @@ def longest_reasons(admin):
         set_relief_points(admin, {stops[0]: {stops[1]: 1}, stops[1]: {stops[0]: 1}})
         set_rules(admin)
 
-    stops, names = [stop.ljust(100, "\x01") for stop in "ab"], [f"{at:03}".ljust(100, '"') for at in range(500)]
+    stops, names = [padded(stop, fill="\x01") for stop in "ab"], [padded(f"{at:03}", fill='"') for at in range(500)]
     allow()
     buses = each(range(250), add_bus)
     for date in DATES[1:]:
@@ -155,13 +133,7 @@ def longest_reasons(admin):
 
 
 for try_week in [most_reasons, longest_reasons]:
-    with tempfile.TemporaryDirectory() as folder:
-        server = start(folder)
-        try:
-            admin = log_in("admin")
-            set_rules(admin)
-            try_week(admin)
-        finally:
-            server.kill()
-            server.wait()
-print_times()
+    with running_server():
+        admin = log_in("admin")
+        set_rules(admin)
+        try_week(admin)

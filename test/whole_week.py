@@ -1,40 +1,26 @@
 #!/usr/bin/env python3
 """Takes the built server through a whole week, with a kill on the way, then through the same week
-by bids, and then through one that's under way. It times each route.
+by bids, and then through one that's under way. Names have 100 bytes.
 
-Usage: PROGRAM=... PORT=... whole_week.py [DUTIES_PER_DAY [NAME_BYTES [DRIVERS_ON_FILE]]]
+Usage: PROGRAM=... PORT=... whole_week.py [DUTIES_PER_DAY [DRIVERS_ON_FILE]]
 """
 import sys
-import tempfile
 
-from built_server import call, each, hire_drivers, log_in, print_times, set_rules, start
+from built_server import call, each, hire_drivers, log_in, running_server, set_relief_points, set_rules
+from samples import padded, trip
 
 sizes = [int(arg) for arg in sys.argv[1:]]
-DUTIES, NAME_BYTES, DRIVERS = sizes + [60, 100, 70][len(sizes):]
+DUTIES, DRIVERS = sizes + [60, 70][len(sizes):]
 BUSES = DUTIES // 2
 PICKERS = 10  # These log in and pick. The others are skipped, and then given what's left.
 WEEK = "/weeks/2100-03-01"
 DATES = [f"2100-03-0{day}" for day in range(1, 8)]
 
 
-def padded(name):
-    return name.ljust(NAME_BYTES, "_")
-
-
-def clock(minutes):
-    return f"{minutes // 60:02}:{minutes % 60:02}"
-
-
 def trips_of(bus, count, minutes):
     stops = [padded("stop0"), padded("stop1")]
     return [
-        {
-            "id": padded(f"{bus}-{at}"),
-            "from": stops[at % 2],
-            "departs": clock(360 + at * minutes),
-            "to": stops[(at + 1) % 2],
-            "arrives": clock(360 + (at + 1) * minutes),
-        }
+        trip(padded(f"{bus}-{at}"), 360 + at * minutes, minutes, stops[::-1] if at % 2 else stops)
         for at in range(count)
     ]
 
@@ -43,7 +29,7 @@ def set_up(admin):
     set_rules(admin)
     points = [padded("stop0"), padded("stop1")] + [f"relief point {at}" for at in range(198)]
     network = {here: {there: 10 for there in points if there != here} for here in points}
-    call(admin, "PUT", "/relief-points", body={"relief_points": network}, expected=204)
+    set_relief_points(admin, network)
     assert call(admin, "GET", "/relief-points") == {"relief_points": network}
 
     drivers = hire_drivers(admin, DRIVERS)
@@ -161,18 +147,15 @@ def leave_everyone_records(admin, drivers):
     assert call(admin, "POST", f"{week}/finalize")["stage"] == "final"
 
 
-def main(folder):
-    server = start(folder)
-    try:
+def main():
+    with running_server() as server:
         admin = log_in("admin")
         drivers = set_up(admin)
         try_largest_block(admin)
         build_schedule(admin, DATES)
         fill_roster(admin, drivers)
 
-        server.kill()
-        server.wait()
-        server = start(folder)
+        server.kill_and_restart()
         roster = call(admin, "GET", f"{WEEK}/roster")
         assert roster["stage"] == "final" and len(roster["duties"]) == 7 * DUTIES
         for duty in roster["duties"]:
@@ -182,12 +165,7 @@ def main(folder):
         assert call(admin, "POST", f"{WEEK}/withdraw")["stage"] == "draft"
         fill_roster_by_bids(admin, drivers)
         leave_everyone_records(admin, drivers)
-        server.terminate()
-        assert server.wait(60) == 0
-    finally:
-        server.kill()
-        print_times()
+        server.stop()
 
 
-with tempfile.TemporaryDirectory() as temporary:
-    main(temporary)
+main()
