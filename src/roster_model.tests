@@ -20,11 +20,8 @@ pub const well_ahead = -2 * 1_440
 // longest-serving.
 pub data Job { day: Int, name: Int, starts: Int, minutes: Int, driver: Int? = none }
 
-// The job at that position, as it was when its driver was taken off.
-pub data Record { at: Int, job: Job }
-
-// One choice of a bid. `at` names the job at that position.
-pub data Wish { day: Int, at: Int?, starts_from: Int?, ends_by: Int? }
+// One choice of a bid.
+pub data Wish { day: Int, name: Int?, starts_from: Int?, ends_by: Int? }
 
 pub type Status = waiting | filled | short
 
@@ -33,7 +30,7 @@ pub data Bid {
   least: Int,
   most: Int,
   status: Status = :waiting,
-  found: List<Int> = [],
+  found: List<Int> = [],  // the jobs' names
 }
 
 pub type Phase = draft | picking(List<Int>) | assigning | final
@@ -44,7 +41,7 @@ pub data Model {
   jobs: List<Job>,
   is_active: [Bool; 3] = [true; 3],
   phases: List<Phase> = [:draft, :draft],
-  records: List<Record> = [],
+  records: List<Job> = [],             // each as it was when its driver was taken off
   bids: Map<(Int, Int), Bid> = Map(),  // by week and driver
   now: Int = well_ahead,
 }
@@ -61,7 +58,7 @@ fn Model.is_legal(self, at: Int) -> Bool {
   job = @jobs[at]
   driver = job.driver else return false
   var driving = 0
-  for other_at, other in @jobs + @records.map(record => record.job) {
+  for other_at, other in @jobs + @records {
     if other.driver != driver { continue }
     if other.day / 7 == job.day / 7 { driving += other.minutes }
     later_by = @real_start(other) - @real_start(job)
@@ -80,9 +77,10 @@ fn Model.give(edit self, driver: Int, wanted: [Int]) -> Int {
   for at in wanted {
     if trial.jobs[at].driver is not none { return 422 }
     trial.jobs[at].driver = driver
-    trial.records.retain(record => {
-      record.at != at or record.job.driver != driver or record.job.starts != @jobs[at].starts
-    })
+
+    // It replaces her record of the same day, name and start, however long that was.
+    job = copy trial.jobs[at]
+    trial.records.retain(record => Job { ..record, minutes: job.minutes } != job)
   }
 
   if not @is_active[driver] or not wanted.all(at => trial.is_legal(at)) { return 422 }
@@ -111,9 +109,9 @@ fn Model.could_pick(self, driver: Int, wanted: [Int]) -> Bool {
   not wanted.any(at => @has_begun(at)) and trial.give(driver, wanted) == 200
 }
 
-fn Wish.matches(self, at: Int, job: Job) -> Bool {
+fn Wish.matches(self, job: Job) -> Bool {
   job.day == @day
-    and (@at else at) == at
+    and (@name else job.name) == job.name
     and job.starts >= (@starts_from else 0)
     and job.starts + job.minutes <= (@ends_by else 2_880)
 }
@@ -129,7 +127,7 @@ fn Model.run_bid(edit self, week: Int, driver: Int) -> Bool {
   var found = List<Int>()
   for wish in bid.wishes {
     available =
-      @jobs_in(week).filter(at => wish.matches(at, @jobs[at]) and @could_pick(driver, found + [at]))
+      @jobs_in(week).filter(at => wish.matches(@jobs[at]) and @could_pick(driver, found + [at]))
     if found.size < bid.most
         and available.min_by(at => (@jobs[at].starts, @jobs[at].name)) is some(best) {
       found.push(best)
@@ -137,7 +135,8 @@ fn Model.run_bid(edit self, week: Int, driver: Int) -> Bool {
   }
 
   is_filled = found.size >= bid.least and @give(driver, found) == 200
-  @bids[(week, driver)] = Bid { ..bid, status: if is_filled { :filled } else { :short }, found }
+  status: Status = if is_filled { :filled } else { :short }
+  @bids[(week, driver)] = Bid { ..bid, status, found: found.map(at => @jobs[at].name) }
   is_filled
 }
 
@@ -160,14 +159,18 @@ pub fn Model.assign(edit self, at: Int, driver: Int) -> Int {
 pub fn Model.unassign(edit self, at: Int, was_absent: Bool) -> Int {
   if @phases[@jobs[at].day / 7] is not :assigning { return 409 }
   if @jobs[at].driver is none { return 404 }
-  if @has_begun(at) and not was_absent { @records.push(Record { at, job: @jobs[at] }) }
+  if @has_begun(at) and not was_absent { @records.push(@jobs[at]) }
   @jobs[at].driver = none
   204
 }
 
-pub fn Model.retime(edit self, at: Int, job: Job) -> Int {
-  if @phases[job.day / 7] is :picking(_) | :final or @jobs[at].driver is not none { return 409 }
-  @jobs[at] = job
+// With no job, this deletes the one that's there.
+pub fn Model.replace_job(edit self, at: Int, job: Job?) -> Int {
+  if @phases[@jobs[at].day / 7] is :picking(_) | :final or @jobs[at].driver is not none {
+    return 409
+  }
+
+  if job is some(new) { @jobs[at] = new } else { @jobs.remove(at) }
   204
 }
 
@@ -233,8 +236,8 @@ pub fn Model.jobs_in(self, week: Int) -> List<Int> {
     .sorted_by(at => (@jobs[at].day, @jobs[at].name))
 }
 
-pub fn Model.records_in(self, week: Int) -> List<Record> {
-  @records.filter(record => record.job.day / 7 == week)
+pub fn Model.records_in(self, week: Int) -> List<Job> {
+  @records.filter(record => record.day / 7 == week)
 }
 
 pub fn Model.date(self, day: Int) -> Text {

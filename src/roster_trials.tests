@@ -7,7 +7,7 @@ import time
 import server/scenarios { Reply }
 import ./bid_scenes
 import ./law { Law }
-import ./roster_model { Bid, Fortnight, Job, Model, Phase, Wish, well_ahead }
+import ./roster_model { Bid, Fortnight, Job, Model, Wish, well_ahead }
 import ./samples { usual_law }
 import ./scenes { Depot, Person, with_server }
 
@@ -23,6 +23,7 @@ type Step =
   | unassign
   | retime
   | copy_day
+  | delete_copy
   | publish
   | close
   | withdraw
@@ -40,13 +41,12 @@ fn random_job(edit rng: Rng, day: Int, name: Int, lengths: [Int]) -> Job {
 // Its times are those of one of the week's jobs, or miss them by a minute. Some end as they start,
 // or as the clock on the wall would have it.
 fn random_wish(edit rng: Rng, model: Model, week: Int) -> Wish {
-  at = one_of(edit rng, model.jobs_in(week))
-  job = model.jobs[at]
+  job = model.jobs[one_of(edit rng, model.jobs_in(week))]
   ends = job.starts + job.minutes
   latest = one_of(edit rng, [ends, ends, ends, ends, ends % 1_440, job.starts])
   Wish {
     day: job.day,
-    at: if rng.below(3) == 0 { at } else { none },
+    name: if rng.below(3) == 0 { job.name } else { none },
     starts_from: if rng.below(3) == 0 { job.starts + rng.below(2) } else { none },
     ends_by: if rng.below(3) == 0 { max(latest - rng.below(2), 0) } else { none },
   }
@@ -58,14 +58,24 @@ fn random_bid(edit rng: Rng, model: Model, week: Int) -> Bid {
   Bid { wishes, least, most: least + rng.below(3) }
 }
 
-// Most steps suit the week's stage, or few would be accepted.
-fn choose_step(edit rng: Rng, phase: Phase, may_copy: Bool) -> Step {
-  if may_copy and rng.below(8) == 0 { return :copy_day }
+// A trial starts with one job on each of these days, which is named for its position here.
+const first_days = [0, 5, 6, 6, 7, 8, 13]
+
+// The positions of a week's other jobs.
+fn copies_in(model: Model, week: Int) -> List<Int> {
+  model.jobs_in(week).filter(at => model.jobs[at].day != first_days[model.jobs[at].name])
+}
+
+// Most steps suit the week's stage, or few would be accepted. Copies are deleted now and then,
+// since three drivers can seldom cover a week that's full of them.
+fn choose_step(edit rng: Rng, model: Model, week: Int) -> Step {
+  if rng.below(8) == 0 { return :copy_day }
+  if rng.below(8) == 0 and not copies_in(model, week).is_empty() { return :delete_copy }
   if rng.below(3) == 0 {
-    return one_of(edit rng, Step.all.filter(step => step != :copy_day))
+    return one_of(edit rng, Step.all.filter(step => step is not :copy_day | :delete_copy))
   }
 
-  match phase {
+  match model.phases[week] {
     :draft => :publish
     :picking(_) if rng.below(2) == 0 => :bid
     :picking(_) => if rng.below(8) == 0 { :close } else { :pick }
@@ -102,8 +112,7 @@ fn set_server_clock(model: Model) {
 
 fn start_trial(edit rng: Rng) -> Trial {
   fortnight = one_of(edit rng, Fortnight.all)
-  days = [0, 5, 6, 6, 7, 8, 13]
-  jobs = List.filled_by(days.size, at => random_job(edit rng, days[at], at, [180, 240]))
+  jobs = List.filled_by(first_days.size, at => random_job(edit rng, first_days[at], at, [180, 240]))
   model = Model { fortnight, law: Law { ..usual_law(), time_zone: fortnight.time_zone }, jobs }
   set_server_clock(model)
   depot = scenes.open_depot()
@@ -172,7 +181,7 @@ fn Trial.pick(edit self, edit rng: Rng, week: Int, driver: Int) -> Int {
 fn bid_json(model: Model, bid: Bid) -> Text {
   choices = bid.wishes.map(wish => {
     var choice = json.object().put("date", model.date(wish.day))
-    if wish.at is some(at) { choice = choice.put("name", "{model.jobs[at].name}") }
+    if wish.name is some(name) { choice = choice.put("name", "{name}") }
     if wish.starts_from is some(minutes) { choice = choice.put("starts_from", clock(minutes)) }
     if wish.ends_by is some(minutes) { choice = choice.put("ends_by", clock(minutes)) }
     choice.finish()
@@ -210,7 +219,7 @@ fn Trial.retime(edit self, edit rng: Rng, at: Int) -> Int {
   job = random_job(edit rng, @model.jobs[at].day, @model.jobs[at].name, lengths)
   deleted = @depot.scheduler.delete(@duty_path(at))
   if deleted.status() == 204 { add_job(@model, @depot, job) }
-  agree(deleted, @model.retime(at, job))
+  agree(deleted, @model.replace_job(at, job))
 }
 
 // The limit is tight for just this request, or the empty days would fill before any was rejected.
@@ -221,6 +230,17 @@ fn Trial.copy_day(edit self, edit rng: Rng, week: Int) -> Int {
   status = agree(reply, @model.copy_day(from, to))
   @set_duty_limit(limit)
   status
+}
+
+fn Trial.delete_copy(edit self, edit rng: Rng, week: Int) -> Int {
+  at = one_of(edit rng, copies_in(@model, week))
+  (sam, path) = (@depot.scheduler, @duty_path(at))
+  deleted = sam.delete(path)
+  if deleted.status() == 204 {
+    expect sam.delete(path.replace("duties", "blocks")).status() == 204
+  }
+
+  agree(deleted, @model.replace_job(at, none))
 }
 
 fn Trial.take_step(edit self, edit rng: Rng, step: Step, week: Int, may_record: Bool) -> Int {
@@ -234,6 +254,7 @@ fn Trial.take_step(edit self, edit rng: Rng, step: Step, week: Int, may_record: 
     :unassign => @unassign(edit rng, at, may_record)
     :retime => @retime(edit rng, at)
     :copy_day => @copy_day(edit rng, week)
+    :delete_copy => @delete_copy(edit rng, week)
     :publish => agree(scenes.publish(sam, monday), @model.publish(week))
     :close => agree(scenes.close_picking(sam, monday), @model.close(week))
     :withdraw => agree(sam.post("/weeks/{monday}/withdraw", ""), @model.withdraw(week))
@@ -258,18 +279,13 @@ fn Trial.compare_rosters(self, week: Int) {
   }
 
   records = @model.records_in(week).sorted_by(
-    record => (
-      record.job.day,
-      record.job.name,
-      record.job.driver else panic("a record has a driver"),
-    )
+    record => (record.day, record.name, record.driver else panic("a record has a driver"))
   )
   expect roster.int_at("relieved.size") == records.size
   for line, record in records {
-    expect roster.text_at("relieved.{line}.name") == "{record.job.name}"
-    expect roster.text_at("relieved.{line}.starts") == clock(record.job.starts)
-    expect roster.text_at("relieved.{line}.driver.name").trim_prefix("d").to_int()
-      == record.job.driver
+    expect roster.text_at("relieved.{line}.name") == "{record.name}"
+    expect roster.text_at("relieved.{line}.starts") == clock(record.starts)
+    expect roster.text_at("relieved.{line}.driver.name").trim_prefix("d").to_int() == record.driver
   }
 }
 
@@ -278,7 +294,7 @@ fn Trial.compare_bids(self, week: Int) {
     if not @model.is_active[driver] { continue }
     shown = person.client.get("{@week_path(week)}/bid")
     if @model.bids.get((week, driver)) is some(bid) {
-      found = bid.found.map(at => " {@model.jobs[at].name}").join("")
+      found = bid.found.map(name => " {name}").join("")
       expect bid_scenes.summary(shown) == bid.status.name + found
     } else {
       expect shown.status() == 404
@@ -286,15 +302,14 @@ fn Trial.compare_bids(self, week: Int) {
   }
 }
 
-// Only some trials have copies, since three drivers can seldom cover a week that's full of them.
-fn run_trial(edit rng: Rng, steps: Int, may_copy: Bool = false) -> List<(Step, Int)> {
+fn run_trial(edit rng: Rng, steps: Int) -> List<(Step, Int)> {
   var trial = start_trial(edit rng), outcomes = List<(Step, Int)>()
   for done in 0..steps {
     if rng.below(12) == 0 { trial.change_rules(edit rng) }
     if rng.below(12) == 0 { trial.set_active(rng.below(3), rng.below(3) > 0) }
     if rng.below(4) == 0 { trial.change_time(edit rng) }
     week = rng.below(2)
-    step = choose_step(edit rng, trial.model.phases[week], may_copy)
+    step = choose_step(edit rng, trial.model, week)
 
     // A week with a record is never picked again, so none is left at first.
     outcomes.push((step, trial.take_step(edit rng, step, week, may_record: done > steps / 2)))
@@ -309,16 +324,18 @@ test "the server accepts just what a plain model does" (seed: u64) {
   set_time_limit(120s)
   with_server(() => {
     var rng = random.new(seed)
-    _ = run_trial(edit rng, 120)
+    _ = run_trial(edit rng, 240)
   })
 }
 
-test "a long run has picks, bids, assignments and rosters of every outcome" {
+// This shows that the draws reach every outcome. If a change to them leaves one short, make that
+// outcome likelier, since any seed should do.
+test "a long run has picks, bids, assignments, copies and rosters of every outcome" {
   set_time_limit(120s)
   with_server(() => {
     var rng = random.new(1)
-    outcomes = run_trial(edit rng, 4_000)
-    for step in [Step.pick, :assign, :finalize] {
+    outcomes = run_trial(edit rng, 5_000)
+    for step in [Step.pick, :assign, :copy_day, :finalize] {
       for status in [200, 409, 422] {
         expect outcomes.count(outcome => outcome == (step, status)) >= 5
       }
@@ -329,24 +346,9 @@ test "a long run has picks, bids, assignments and rosters of every outcome" {
       expect outcomes.count(outcome => outcome == (Step.bid, status)) >= 5
     }
 
-    expect outcomes.count(outcome => outcome == (Step.bid, 400)) >= 5
-  })
-}
-
-test "the server accepts just what a plain model does, when days are copied too" (seed: u64) {
-  set_time_limit(120s)
-  with_server(() => {
-    var rng = random.new(seed)
-    _ = run_trial(edit rng, 120, may_copy: true)
-  })
-}
-
-test "a long run has copies of every outcome" {
-  set_time_limit(120s)
-  with_server(() => {
-    var rng = random.new(2)
-    outcomes = run_trial(edit rng, 1_000, may_copy: true)
-    for status in [200, 400, 409, 422] { expect outcomes.has((Step.copy_day, status)) }
+    for step in [Step.bid, :copy_day] {
+      expect outcomes.count(outcome => outcome == (step, 400)) >= 5
+    }
   })
 }
 
