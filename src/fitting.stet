@@ -100,8 +100,6 @@ pub proof fn one_more_shift(
   require shift.driving_minutes + shifts.driving_in(held, week)
     <= rules.law.max_weekly_driving_minutes
   claim all_fit(state, first, week, taken + [shift.key()], rules)
-
-  one_more(state, first, week, taken, shift.key(), rules)
 }
 
 // Whether an active driver's shifts were gathered for these duties, as `State.shifts_around` does.
