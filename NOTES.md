@@ -28,6 +28,8 @@ None.
 13. A week that breaks the rules is refused with reasons, however many there are.
 
 ## Other rules
+These are the ones that neither SPEC.md nor README.md gives.
+
 Times
 - As in GTFS, a date's times count from twelve hours before its noon in the rules' time zone, and a
   difference between two of them is real elapsed time. So if the clocks go forward at 01:00 on
@@ -35,20 +37,18 @@ Times
 - Every limit may be met exactly.
 - Rest begins at a duty's last arrival, and ends at the next duty's first departure. Nothing is
   allowed for signing on, or for getting back to where the duty began.
-- If the rules change partway through a week, the newest apply to everything that's done from then
-  on. A roster that's already final stays as it is, and its list of problems shows what it now breaks.
 - A duty belongs to its date's week, even where it runs past Sunday midnight. Weekly driving is added
   up from Monday to Sunday, and not over any seven days. There's no weekly rest.
-- Whether a duty has begun goes by the newest time zone, even if it had begun in the one before.
-- Dates are from 2001 to 9000, and a week in the past can be edited like any other, but for
-  picking its duties and withdrawing it. Old weeks are kept for ever, and in memory.
+- The newest rules apply at once, even partway through a week. Their time zone places every duty and
+  record, so a new one can make a duty that had begun not yet begun.
+- A week in the past can be edited like any other, but for picking its duties and withdrawing it.
 
 Blocks and duties
 - Each of a block's trips leaves from where the last one ended, so an empty run is loaded as a trip.
-  A block starts and ends at relief points, and is cut only between trips.
-- A trip's id is unique on its date. A duty's pieces all come from its own date's blocks.
+  A block is cut only between trips.
+- A duty's pieces all come from its own date's blocks.
 - Loading a block again replaces its cuts too. It's refused if that changes a piece that's in a duty.
-- A repeated cut counts once, and gets one reason if it's bad. The list may have 500 ids as it's sent.
+- A repeated cut counts once, and gets one reason if it's bad.
 - A travel time is for one direction. Without one, a duty that needs that journey is rejected.
 - A layover isn't a break. A driver is with the bus from a piece's first departure to its last
   arrival, and all of that counts as driving.
@@ -58,56 +58,43 @@ Blocks and duties
 Copying a day
 - Every block and duty is judged as if it were sent today, even a block that's in no duty. The
   reasons have the `date` of `from`, and each names its `duty`, or its block in the `message`.
-- To copy a day that's now forbidden, a scheduler mends it first, reopening its week if that's final.
 - Blocks without duties can be copied before the administrator has supplied the rules.
-- A date that has only records is empty. They stay, and count as they did.
+- A date that has only records counts as empty.
 
 Picking
 - A week can be published with trips that are in no duty yet, but not with no duties, with no active
-  driver, or with a duty that the rules now forbid. Drivers can't see a draft's duties.
+  driver, or with a duty that the rules now forbid.
 - Of two drivers who have served equally long, the one with the lower badge number goes first.
-- The queue is fixed when the week is published. A driver who joins or is reinstated later can be
-  given leftovers. `serving_since` only sets the order, and isn't a start date.
-- A driver has at most one duty on each date. A rejected pick takes nothing and keeps the turn.
-- A pick gets `duty_has_begun` once for each free duty that has begun, after its other reasons. One
-  that has a driver gets only `duty_taken`.
-- A missed turn: a driver may still pick after their time is up, until a scheduler skips them or
-  closes picking. They then lose that week's turn. A driver who is no longer active can be skipped
-  at once.
-- The schedule can't change during picking. A scheduler waits, closes picking or withdraws the week.
-- A week can't be withdrawn once a duty that has a driver has made its first departure, even if
-  picking is still going on. The refusal names each duty once, however many drivers it has had.
+- The queue is fixed when the week is published. A driver who joins or is reinstated later has no
+  turn, but can be given leftovers. `serving_since` only sets the order, and isn't a start date.
+- A rejected pick takes nothing and keeps the turn. It gets `duty_has_begun` once for each free duty
+  that has begun, after its other reasons. One that has a driver gets only `duty_taken`.
+- A driver who is no longer active can be skipped at once.
+- A week that's refused a withdrawal has each begun duty named once, however many drivers it has had.
 
 Bids
 - A driver may bid for as long as she may pick, so also after her time is up, until she's skipped.
-  One who isn't in the week's queue has no turn left.
 - A bid's form is checked first (400), and then the stage and her turn (409), that its dates are in
   the week (400) and its names (422, with a reason for each such choice). `DELETE` gets its 409
   before its 404.
 - A bid that can't be filled is still accepted, as when it names a duty that's taken, has times that
   are in order but that nothing meets, or has fewer choices than its minimum. A choice's `null` field
   counts as left out.
-- A saved bid with an `ends_by` before its `starts_from` still reads and runs. That choice matches
-  nothing.
 - A bid is judged by the rules, the clock and her other duties when it's run, and not when it's left.
-- An inactive driver's bid finds nothing.
+  It finds nothing if she's inactive by then.
 - A short bid isn't run again unless she sends it again, even by closing. It still reads `short`
   after she has picked or been skipped. `has_bid` is true whatever a bid's status.
 
 Afterward
-- Leftover duties: once every turn is over, a scheduler assigns them, under the same checks as a
-  pick, except that a duty may have begun. They may choose any active driver, and may also take a
-  driver off a duty that they picked, or add duties that nobody was offered.
+- A scheduler may give a duty to any driver who may work it, whatever her seniority, and may add
+  duties that nobody was offered. There's no second round of picking, unless the week is withdrawn.
 - Taking a driver off doesn't name her, so it takes off whoever has the duty by then.
-- Later schedule changes: reopen the week, take the driver off any duty that has to change, edit,
-  assign and finalize again. There's no second round of picking, unless the week is withdrawn.
-- Finalizing checks each duty again, for the newest rules and an active driver, unless it's already
-  over. Every trip needs a driver regardless.
-- A driver who is made inactive can't log in, and keeps their duties until a scheduler moves them.
+- A duty that's over isn't judged again by finalizing, though its trips still need a driver.
+- A date's `trips_not_covered` is one reason, and its `trips` are always listed in full.
+- A driver who is made inactive can't log in, and keeps her duties until a scheduler moves them.
 
-Records of relieved drivers
+Records
 - A record counts against its driver's other duties, but is never itself a problem of the roster.
-- A record keeps its timetable times, so it's placed by the newest time zone, as a duty is.
 - `absent=true` is only about the duty's present driver, and leaves others' records alone. To undo a
   record that was left by mistake, give her a duty of its name and first departure, and take her off
   as absent.
@@ -117,12 +104,4 @@ Records of relieved drivers
 Accounts
 - Starting with a new `ADMIN_NAME` adds an administrator, but none can shut out another or reset
   their password. So one who leaves hands over the account, and its password is changed.
-- The service sends no mail, so the administrator sets each first password and resets forgotten
-  ones. They're trusted with that, though they could sign in as any driver, and pick or bid as her.
-
-Sizes
-- A name has at most 100 bytes, a block 500 trips, and a duty 50 pieces. A day has at most 25,000
-  trips and 3,000 duties, and there are at most 10,000 drivers, active or not.
-- A person's name has at most 64 bytes. A block's or a duty's can't have a slash.
-- A request's body has at most 256 KiB, or 1 MB for the relief points.
-- A date's `trips_not_covered` is one reason, and its `trips` are always listed in full.
+- The service sends no mail, so the administrator sets each first password and resets forgotten ones.
