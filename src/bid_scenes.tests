@@ -9,7 +9,7 @@ pub const bid_path = "/weeks/2027-03-08/bid"
 // The week of `monday` is published, and it's Ann's turn. The rest after its "night" is up just as
 // Tuesday's "noon" begins.
 pub fn open_bidding() -> Garage {
-  garage = scenes.staffed_garage(active_drivers: 4)
+  garage = scenes.staffed_garage(drivers: 4)
   sam = garage.sam
   add_duty(sam, monday, "dawn", "05:00", "09:00")
   for name in ["b", "a"] { add_duty(sam, monday, name, "06:00", "10:00") }

@@ -14,7 +14,7 @@ const thursday = "2027-03-11"
 
 // Monday has two blocks, each cut in two. "t4" is in no duty.
 fn two_bus_garage() -> Garage {
-  garage = scenes.staffed_garage(active_drivers: 2)
+  garage = scenes.staffed_garage(drivers: 2)
   sam = garage.sam
   evening = ["t1 depot 17:00 market 21:00", "t2 market 21:30 depot 25:10"]
   morning = ["t3 depot 06:00 market 08:00", "t4 market 08:10 depot 10:00"]

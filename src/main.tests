@@ -110,7 +110,7 @@ test "no other account learns anything of a driver's choices, whatever its role"
 
 fn with_staff(scene: fn()) {
   with_server(() => {
-    _ = scenes.staffed_garage(active_drivers: 3)
+    _ = scenes.staffed_garage(drivers: 3)
     scene()
   })
 }

@@ -55,7 +55,7 @@ test "duties are checked again when they're published" {
 
 test "publishing needs an active driver, but names any forbidden duty first" {
   with_server(() => {
-    Garage { admin, sam, ann, bob, .. } = scenes.staffed_garage(active_drivers: 2)
+    Garage { admin, sam, ann, bob, .. } = scenes.staffed_garage(drivers: 2)
     add_duty(sam, monday, "a", "06:00", "10:00")
     for driver in [ann, bob] { scenes.set_active(admin, driver, false) }
 
@@ -73,7 +73,7 @@ test "publishing needs an active driver, but names any forbidden duty first" {
 
 test "a pick's form is checked first, then whose turn it is, and then its duties" {
   with_server(() => {
-    Garage { sam, ann, bob, .. } = scenes.staffed_garage(active_drivers: 2)
+    Garage { sam, ann, bob, .. } = scenes.staffed_garage(drivers: 2)
     add_duty(sam, monday, "a", "06:00", "10:00")
     expect scenes.publish(sam, monday).status() == 200
     for driver in [ann, bob] {
@@ -130,7 +130,7 @@ test "a pick that cuts rest short takes nothing, and the driver keeps the turn" 
 
 test "a reason says whether two duties overlap, or how much rest is between them" {
   with_server(() => {
-    Garage { sam, ann, .. } = scenes.staffed_garage(active_drivers: 2)
+    Garage { sam, ann, .. } = scenes.staffed_garage(drivers: 2)
     add_duty(sam, monday, "n", "28:00", "32:00")
     add_duty(sam, tuesday, "e", "07:59", "09:00")
     add_duty(sam, tuesday, "f", "08:00", "09:00")
@@ -342,7 +342,7 @@ test "closing goes by the week's earliest departure in real time, picked or not"
 
 test "picking can be closed from a day before a trip that's in no duty, so that it's covered" {
   with_server(() => {
-    Garage { sam, ann, bob, .. } = scenes.staffed_garage(active_drivers: 3)
+    Garage { sam, ann, bob, .. } = scenes.staffed_garage(drivers: 3)
     for date in [sunday_before, monday] {
       expect load_block(sam, date, "bus", ["stray depot 05:00 depot 06:00"]).status() == 200
     }

@@ -184,7 +184,7 @@ test "a driver's rest holds even at the moment that she's taken off" {
 
 // Monday's "x" has these pieces of one bus. Ann has picked it, and every turn is over.
 fn ann_has_x(trips: [Str], pieces: List<Text>) -> Garage {
-  garage = scenes.staffed_garage(active_drivers: 3)
+  garage = scenes.staffed_garage(drivers: 3)
   expect scenes.load_block(garage.sam, monday, "bus", trips).status() == 200
   expect scenes.join_pieces(garage.sam, monday, "x", pieces).status() == 200
   expect scenes.publish(garage.sam, monday).status() == 200

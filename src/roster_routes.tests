@@ -109,7 +109,7 @@ test "a roster is finalized only once every trip has a driver" {
 
 test "a roster's problems are each date's gaps, and then its drivers' faults" {
   with_server(() => {
-    Garage { admin, sam, ann, bob, .. } = scenes.staffed_garage(active_drivers: 2)
+    Garage { admin, sam, ann, bob, .. } = scenes.staffed_garage(drivers: 2)
     scenes.add_duty(sam, monday, "a", "06:00", "10:00")
     expect load_block(sam, monday, "extra", ["x depot 12:00 depot 13:00"]).status() == 200
     scenes.add_duty(sam, tuesday, "b", "06:00", "10:00")

@@ -169,24 +169,23 @@ pub data Garage {
 }
 
 // Sam is the scheduler. Ann has served longest, and then Bob, Cat and Dan, though they're hired and
-// numbered the other way round. Only that many of the most senior are active, and so get turns.
-pub fn staffed_garage(active_drivers: Int) -> Garage {
+// numbered the other way round. Only that many of the most senior are hired, and the others are
+// strangers, whose requests get 401.
+pub fn staffed_garage(drivers: Int) -> Garage {
   Depot { admin, scheduler: sam } = open_depot()
-  dan = hire(admin, "dan", 1, "2015-01-01")
-  cat = hire(admin, "cat", 2, "2010-01-01")
-  bob = hire(admin, "bob", 3, "2005-01-01")
-  ann = hire(admin, "ann", 4, "2000-01-01")
-  for rank, driver in [ann, bob, cat, dan] {
-    if rank >= active_drivers { set_active(admin, driver, false) }
+  names = ["ann", "bob", "cat", "dan"]
+  var cast = List.filled(names.size, Person { id: "", client: anonymous() })
+  for rank in reverse 0..drivers {
+    cast[rank] = hire(admin, names[rank], names.size - rank, "{2000 + 5 * rank}-01-01")
   }
 
-  Garage { admin, sam, ann, bob, cat, dan }
+  Garage { admin, sam, ann: cast[0], bob: cast[1], cat: cast[2], dan: cast[3] }
 }
 
 // The week of `monday` is a draft, whose "night" is too close to Tuesday's "early" but not to its
 // "late".
 pub fn small_garage() -> Garage {
-  garage = staffed_garage(active_drivers: 3)
+  garage = staffed_garage(drivers: 3)
   add_duty(garage.sam, monday, "night", "21:00", "25:00")
   add_duty(garage.sam, tuesday, "early", "08:00", "12:00")
   add_duty(garage.sam, tuesday, "late", "12:00", "16:00")
@@ -196,7 +195,7 @@ pub fn small_garage() -> Garage {
 // The week of `monday` is published with turns of a day, and the rest after its "night" is up
 // just as Tuesday's "exact" begins.
 pub fn busy_garage() -> Garage {
-  garage = staffed_garage(active_drivers: 3)
+  garage = staffed_garage(drivers: 3)
   sam = garage.sam
   add_duty(sam, monday, "dawn", "05:00", "08:00")
   trips = ["first depot 20:00 depot 24:00", "second depot 24:30 depot 28:00"]
