@@ -158,7 +158,7 @@ Dates are from 2001 to 9000, and times from 00:00 to 47:59. A block's or a duty'
 slash. Every driver in a week's queue may leave a bid.
 
 Every week is kept for ever, in memory, with its bids and records. Allow about 700 MB for two of the
-largest. Once memory is full, writes get 507.
+largest. Once memory is full, a write that adds data gets 507.
 
 ## Routes
 Each role may use the routes of those above it in this table, but only a driver gets a turn.
@@ -314,10 +314,10 @@ while a long one runs.
 | test/readme.py | The examples on this page | |
 | test/old_data.py | An earlier build's data, with repeated cuts and a bid whose times are out of order | |
 | test/whole_week.py | A week by picks and then by bids, and another that leaves every driver records | |
-| test/largest_day.py | Copies of the largest day, in three shapes | 5 s |
-| test/many_faults.py | The largest week with every duty at fault, and a reply of about 200 MB | 0.5 s to refuse |
-| test/many_bids.py | A pass, a skip and a closing that each run 1,000 bids | 0.2 s |
-| slow/largest_week.sh | whole_week.py with 168,000 trips, 21,000 duties and 10,000 drivers | 2.7 s |
+| test/largest_day.py | Copies of the largest day, in three shapes | 2 to 5 s |
+| test/many_faults.py | The largest week with every duty at fault, and a reply of about 200 MB | 0.7 s |
+| test/many_bids.py | A pass, a skip and a closing that each run 1,000 bids | 0.6 s |
+| slow/largest_week.sh | whole_week.py with 168,000 trips, 21,000 duties and 10,000 drivers | 3 s |
 | slow/most_bids.sh | many_bids.py with 9,999 bids, which are allowed ten minutes | 1 s, or 13 s if built to be slow |
 
 ## Where things are
